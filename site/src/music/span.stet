@@ -23,6 +23,10 @@ pub fn Span.divide(self, weights: [Int]) -> List<Span> {
     share.ticks == @ticks * weights.sum() and share.to - share.from == (@to - @from) * weights[i]
   }
 
+  claim every i, share in result {
+    share.from == @from * weights.sum() + (@to - @from) * weights[..i].sum()
+  }
+
   // The shares add up to the span, and follow one another from its start to its end.
   claim result.sum(share => share.to - share.from) == (@to - @from) * weights.sum()
   claim is_same(result[0].start(), @start()) and is_same(result[result.size - 1].end(), @end())
