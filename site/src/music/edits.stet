@@ -1,0 +1,222 @@
+// The changes that can be made to a line, and how far each one may reach.
+import ./layout { Cell, is_on_time }
+import ./part { Body, Line, Part, Parts, Sound, Weight, levels, silence, sound_count }
+import ./span { whole_bar }
+
+pub type Pieces = Int where 2 <= it <= part.max_parts
+
+pub type Edit =
+  | write(Sound)
+  | split(Pieces)
+  | merge
+  | weigh(Weight)
+  | add_after
+  | remove
+  | move_earlier
+  | move_later
+  | indent
+  | outdent
+
+pub table Refusal | message: Str {
+  no_such_part    | "That part isn’t there any more."
+  too_many_parts  | "A bar, a beat or a part can be divided into 12 at most."
+  too_deep        | "The outline goes four levels deep at most."
+  too_busy        | "A voice can have 96 notes, rests and ties in a bar at most."
+  is_divided      | "This is already divided. Choose one of its parts, or merge it first."
+  is_undivided    | "This isn’t divided, so there’s nothing to merge."
+  only_beat       | "A bar needs at least one beat."
+  nothing_before  | "There’s nothing before this at the same level."
+  nothing_after   | "There’s nothing after this at the same level."
+  already_a_beat  | "This is already a whole beat."
+  no_room_outside | "That would shift the notes around it. Only a beat’s last part can leave, into a rest that follows."
+}
+
+// `path` is where the edited part is now, or else the part to work on next.
+pub data Edited { line: Line, path: List<Int> }
+
+data Siblings { parts: Parts, path: List<Int> }
+
+// These are the only edits that aren't inside a beat. They change how the bar is cut into beats.
+pub spec fn redivides_bar(path: [Int], change: Edit) -> Bool {
+  path.size == 1 and change is :weigh(_) | :add_after | :remove | :move_earlier | :move_later
+}
+
+pub spec fn have_same_weights(before: [Part], after: [Part]) -> Bool {
+  after.size == before.size and every i in 0..before.size { after[i].weight == before[i].weight }
+}
+
+// Indenting a whole beat also changes the beat that it goes into, and a part that leaves its beat
+// takes the place of the rest after it.
+pub spec fn is_involved(beats: [Part], beat: Int, path: [Int], change: Edit) -> Bool {
+  path.first() == beat
+    or (change is :indent and path.size == 1 and beat == path[0] - 1)
+    or (change is :outdent
+      and path.size == 2
+      and beat == path[0] + 1
+      and beats.get(beat)?.body == silence.body)
+}
+
+pub spec fn keeps_other_beats(before: [Part], after: [Part], path: [Int], change: Edit) -> Bool {
+  have_same_weights(before, after) and every beat in 0..before.size {
+    is_involved(before, beat, path, change) or identical(after[beat], before[beat])
+  }
+}
+
+pub fn apply(line: Line, path: [Int], change: Edit) -> Edited fails Refusal {
+  claim if succeeds and not redivides_bar(path, change) {
+    keeps_other_beats(line.beats, result.line.beats, path, change)
+  }
+
+  edited = match (path, change) {
+    ([beat], :indent) => indent_beat(line.beats, beat)
+    ([beat, at], :outdent) => leave_beat(line.beats, beat, at)
+    else => edit_within(line.beats, path, change)
+  }
+
+  if levels(edited.parts) > part.max_levels { fail Refusal.too_deep }
+  if sound_count(edited.parts) > part.max_sounds { fail Refusal.too_busy }
+  Edited { line: Line { beats: edited.parts }, path: edited.path }
+}
+
+// Editing inside one beat never shifts a note outside it. Every cell that `cells_of` gives is on
+// time, so here `before` is any cell of the old line, and `after` is the same cell of the new one.
+pub proof fn other_notes_stay(line: Line, path: [Int], change: Edit, before: Cell, after: Cell) {
+  require not redivides_bar(path, change)
+  require is_on_time(before, line.beats, whole_bar) and after.path == before.path
+  require not is_involved(line.beats, before.path[0], path, change)
+
+  claim if apply(line, path, change) returns edited {
+    if is_on_time(after, edited.line.beats, whole_bar) { after.span == before.span }
+  }
+}
+
+fn edit_within(parts: Parts, path: [Int], change: Edit) -> Siblings fails Refusal {
+  claim if succeeds
+      and (path.size > 2
+        or (path.size == 2 and change is not :outdent)
+        or change is :write(_) | :split(_) | :merge) {
+    have_same_weights(parts, result.parts)
+      and every i in 0..parts.size { path.first() == i or identical(result.parts[i], parts[i]) }
+  }
+
+  at = path.first() else fail Refusal.no_such_part
+  if not 0 <= at < parts.size { fail Refusal.no_such_part }
+  if path.size == 1 { return edit_sibling(parts, at, change) }
+  :group(children) = parts[at].body else fail Refusal.no_such_part
+  if path.size == 2 and change is :outdent { return outdent(parts, at, children, path[1]) }
+
+  inner = edit_within(children, path[1..], change)
+  inner_path = if inner.parts.size == 1 { inner.path[1..] } else { inner.path[..] }
+  Siblings { parts: with_body(parts, at, body_of(inner.parts)), path: [at] + inner_path }
+}
+
+fn edit_sibling(parts: Parts, at: Int, change: Edit) -> Siblings {
+  body = parts[at].body
+  match change {
+    :write(_) | :split(_) if body is :group(_) => fail Refusal.is_divided
+    :merge if body is :single(_) => fail Refusal.is_undivided
+    :write(sound) => Siblings { parts: with_body(parts, at, :single(sound)), path: [at] }
+    :split(pieces) => Siblings {
+      parts: with_body(parts, at, split(first_sound(body), pieces)),
+      path: [at, 0],
+    }
+    :merge => Siblings { parts: with_body(parts, at, :single(first_sound(body))), path: [at] }
+    :weigh(weight) => splice(parts, at, 1, [Part { body, weight }], [at])
+    :add_after => splice(parts, at + 1, 0, [echo(first_sound(body))], [at + 1])
+    :remove if parts.size == 1 => fail Refusal.only_beat
+    :remove => splice(parts, at, 1, [], [max(at - 1, 0)])
+    :move_earlier | :indent if at == 0 => fail Refusal.nothing_before
+    :move_earlier => splice(parts, at - 1, 2, [parts[at], parts[at - 1]], [at - 1])
+    :move_later if at == parts.size - 1 => fail Refusal.nothing_after
+    :move_later => splice(parts, at, 2, [parts[at + 1], parts[at]], [at + 1])
+    :indent => indent(parts, at)
+    :outdent => fail Refusal.already_a_beat
+  }
+}
+
+fn split(sound: Sound, pieces: Pieces) -> Body {
+  :group(List.filled_by(pieces, i => if i == 0 {
+    Part { body: :single(sound) }
+  } else {
+    echo(sound)
+  }))
+}
+
+// A new part repeats its neighbor, but not its syllable.
+fn echo(sound: Sound) -> Part {
+  Part {
+    body: :single(
+      if sound is :note(note) { :note(part.Note { pitch: note.pitch }) } else { sound }
+    ),
+  }
+}
+
+fn first_sound(body: Body) -> Sound {
+  match body {
+    :single(sound) => sound
+    :group(parts) => first_sound(parts[0].body)
+  }
+}
+
+fn indent(parts: Parts, at: Int) -> Siblings {
+  children = squeezed(parts[at - 1], parts[at])
+  parent = Part { body: :group(children), weight: parts[at - 1].weight }
+  splice(parts, at - 1, 2, [parent], [at - 1, children.size - 1])
+}
+
+// A beat leaves a rest behind it, so that the bar's other beats stay where they are.
+fn indent_beat(beats: Parts, at: Int) -> Siblings {
+  if not 0 <= at < beats.size { fail Refusal.no_such_part }
+  if at == 0 { fail Refusal.nothing_before }
+  children = squeezed(beats[at - 1], beats[at])
+  parts = with_body(with_body(beats, at - 1, :group(children)), at, silence.body)
+  Siblings { parts, path: [at - 1, children.size - 1] }
+}
+
+// Returns what `parent` holds once `newcomer` has joined it.
+fn squeezed(parent: Part, newcomer: Part) -> Parts {
+  :group(children) = parent.body else return [parent, newcomer]
+  Parts.of(children + [newcomer]) else fail Refusal.too_many_parts
+}
+
+// The notes stay in the order that they're sung, so a part that leaves from the middle of its
+// parent cuts that in two.
+fn outdent(parts: Parts, parent: Int, children: Parts, at: Int) -> Siblings {
+  leaver = children.get(at) else fail Refusal.no_such_part
+  earlier = gathered(children[..at], parts[parent].weight)
+  later = gathered(children[at + 1..], parts[parent].weight)
+  splice(parts, parent, 1, earlier + [leaver] + later, [parent + earlier.size])
+}
+
+// Returns one part that holds the children, or nothing if there are none.
+fn gathered(children: [Part], weight: Weight) -> List<Part> {
+  if Parts.of(copy children) is some(parts) { [Part { body: body_of(parts), weight }] } else { [] }
+}
+
+// This undoes `indent_beat`. Making a new beat instead would shift all the others.
+fn leave_beat(beats: Parts, beat: Int, at: Int) -> Siblings {
+  if not 0 <= beat < beats.size { fail Refusal.no_such_part }
+  :group(children) = beats[beat].body else fail Refusal.no_such_part
+  has_room = at == children.size - 1 and beats.get(beat + 1)?.body == silence.body
+  if not has_room { fail Refusal.no_room_outside }
+
+  remaining = Parts.of(copy children[..at]) else fail Refusal.already_a_beat
+  parts = with_body(with_body(beats, beat, body_of(remaining)), beat + 1, children[at].body)
+  Siblings { parts, path: [beat + 1] }
+}
+
+// An only child has all of its parent's time, so it takes its parent's place.
+fn body_of(children: Parts) -> Body {
+  if children.size == 1 { children[0].body } else { :group(children) }
+}
+
+fn with_body(take parts: Parts, at: Int, take body: Body) -> Parts {
+  parts[at].body = body
+  parts
+}
+
+// Replaces `count` parts, from position `at` on.
+fn splice(parts: Parts, at: Int, count: Int, new_parts: [Part], path: [Int]) -> Siblings {
+  spliced = Parts.of(parts[..at] + new_parts + parts[at + count..]) else fail Refusal.too_many_parts
+  Siblings { parts: spliced, path }
+}

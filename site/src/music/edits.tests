@@ -1,0 +1,84 @@
+import ./layout { cells_of }
+import ./part { part_at }
+import ./shorthand { read_line }
+
+fn edit_line(text: Str, path: [Int], change: Edit) -> Edited {
+  apply(read_line(text), path, change)
+}
+
+fn gives(text: Str, path: [Int]) -> Edited { Edited { line: read_line(text), path } }
+
+test "a split keeps the syllable on its first piece, and a merge takes it back" {
+  expect edit_line("d:la*2 r", [0], :split(3)) == gives("(d:la d d)*2 r", [0, 0])
+  expect edit_line("((d:la m) f)*2 r", [0], :merge) == gives("d:la*2 r", [0])
+  expect edit_line("(d r) m", [0], each(Edit.split(2), Edit.write(:rest))) fails Refusal.is_divided
+  expect edit_line("(d r) m", [1], :merge) fails Refusal.is_undivided
+}
+
+test "a part is rewritten, weighed, added and moved" {
+  expect edit_line("(d r*2) m", [0, 1], :write(:tie)) == gives("(d -*2) m", [0, 1])
+  expect edit_line("(d r) m", [0, 0], :weigh(3)) == gives("(d*3 r) m", [0, 0])
+  expect edit_line("(d:la r) m", [0, 0], :add_after) == gives("(d:la d r) m", [0, 1])
+  expect edit_line("(d r*2) m", [0, 1], :move_earlier) == gives("(r*2 d) m", [0, 0])
+  expect edit_line("(d r) m", [0], :move_later) == gives("m (d r)", [1])
+  expect edit_line("(d r) m", [0, 1], :move_later) fails Refusal.nothing_after
+  expect edit_line("m (d r)", [1, 0], :move_earlier) fails Refusal.nothing_before
+}
+
+test "a part that's left alone takes its parent's place" {
+  expect edit_line("(d r m) f", [0, 2], :remove) == gives("(d r) f", [0, 1])
+  expect edit_line("(d r*3)*2 f", [0, 0], :remove) == gives("r*2 f", [0])
+  expect edit_line("d", [0], :remove) fails Refusal.only_beat
+}
+
+test "indenting squeezes a part into the one before it" {
+  expect edit_line("(d r*2 m) f", [0, 2], :indent) == gives("(d (r*2 m)*2) f", [0, 1, 1])
+  expect edit_line("((d r) m s) f", [0, 1], :indent) == gives("((d r m) s) f", [0, 0, 2])
+  expect edit_line("((d r) m) f", [0, 1], :indent) == gives("(d r m) f", [0, 2])
+  expect edit_line("d r", [0], :indent) fails Refusal.nothing_before
+}
+
+test "an indented beat leaves a rest, which it can go back to" {
+  expect edit_line("d r*2 m", [1], :indent) == gives("(d r*2) .*2 m", [0, 1])
+  expect edit_line("(d r*2) .*2 m", [0, 1], :outdent) == gives("d r*2 m", [1])
+  expect edit_line("(d r) m", [0, 1], :outdent) fails Refusal.no_room_outside
+  expect edit_line("(d r) .", [0, 0], :outdent) fails Refusal.no_room_outside
+  expect edit_line("d r", [1], :outdent) fails Refusal.already_a_beat
+}
+
+test "outdenting keeps the notes in order" {
+  expect edit_line("(d (r*2 m)*2) f", [0, 1, 1], :outdent) == gives("(d r*2 m) f", [0, 2])
+  expect edit_line("((d r m f) s) l", [0, 0, 1], :outdent) == gives("(d r (m f) s) l", [0, 1])
+  expect edit_line("((d r m) s) l", [0, 0, 0], :outdent) == gives("(d (r m) s) l", [0, 0])
+}
+
+test "an outline can't outgrow its limits" {
+  twelve = "({"d ".repeat(12)})"
+  expect edit_line(twelve, [0, 0], :add_after) fails Refusal.too_many_parts
+  expect edit_line(twelve.repeat(8), [0], :add_after) fails Refusal.too_busy
+  expect edit_line("(((d r) m) f)", [0, 0, 0, 0], :split(2)) fails Refusal.too_deep
+  expect edit_line("d", [0, 1], :remove) fails Refusal.no_such_part
+}
+
+test "no run of edits loses its place, or disturbs a note in another beat" (
+  steps: List<(u8, Edit)>,
+) {
+  var line = read_line("(d (r m)*2 f) s . (l - t)*3")
+  for (choice, change) in steps {
+    paths = cells_of(line).map(cell => cell.path) + layout.groups_of(line).map(group => group.path)
+    path = paths[Int(choice) % paths.size]
+    edited = apply(line, path, change) catch refusal {
+      expect refusal != :no_such_part
+      continue
+    }
+
+    expect part_at(edited.line.beats, edited.path) is not none
+    if path.size > 1 {
+      outside = cells_of(line).filter(cell => cell.path[0] != path[0] and cell.sound != :rest)
+      after = cells_of(edited.line)
+      expect outside.all(cell => after.has(cell))
+    }
+
+    line = edited.line
+  }
+}
