@@ -1,0 +1,62 @@
+// Finds the fewest equal pulses that a bar can be counted in.
+part proofs/pulse
+
+import ./fraction { Fraction }
+
+// A larger count could overflow, and nobody could count even this many.
+pub const max_pulses = 1_000_000_000
+
+pub spec fn is_on_pulse(time: Fraction, pulses: Int) -> Bool {
+  time.top * pulses % time.bottom == 0
+}
+
+pub spec fn fits_all(times: [Fraction], pulses: Int) -> Bool {
+  pulses >= 1 and every time in times { is_on_pulse(time, pulses) }
+}
+
+// Returns the least count that puts every time on a pulse, or none if that's over `max_pulses`.
+pub fn fewest_pulses(times: [Fraction]) -> Int? {
+  claim if result is some(pulses) { fits_all(times, pulses) }
+  claim every other: Int {
+    if fits_all(times, other) { other >= (result else (max_pulses + 1)) }
+  }
+
+  var pulses = 1
+  for at, time in times {
+    invariant fits_all(times[..at], pulses)
+    invariant every other: Int {
+      if fits_all(times, other) { other % pulses == 0 }
+    }
+
+    finer = refine(pulses, time)
+    prove every earlier in times[..at] { is_on_pulse(earlier, finer) } by {
+      stays_on_pulse(earlier, pulses, finer)
+    }
+
+    if finer > max_pulses { return none }
+    pulses = finer
+  }
+
+  pulses
+}
+
+// Returns the least multiple of `pulses` that has a pulse at `time`.
+fn refine(pulses: Int, time: Fraction) -> Int {
+  require pulses >= 1
+  claim result >= 1 and result % pulses == 0 and is_on_pulse(time, result)
+  claim every other: Int {
+    if other >= 1 and other % pulses == 0 and is_on_pulse(time, other) { other % result == 0 }
+  }
+
+  common = (time.top * pulses).gcd(time.bottom)
+  proof refinement_fits(time, pulses, common)
+  prove every other: Int {
+    if other >= 1 and other % pulses == 0 and is_on_pulse(time, other) {
+      other % (pulses * (time.bottom / common)) == 0
+    }
+  } by {
+    refinement_is_least(time, pulses, common, other)
+  }
+
+  pulses * (time.bottom / common)
+}
