@@ -3,8 +3,8 @@ part proofs/pulse
 
 import ./fraction { Fraction }
 
-// A larger count could overflow, and nobody could count even this many.
-pub const max_pulses = 1_000_000_000
+// Nobody could count this many, and stopping here keeps the arithmetic within an Int.
+pub const max_pulses = 1_000_000
 
 pub spec fn is_on_pulse(time: Fraction, pulses: Int) -> Bool {
   time.top * pulses % time.bottom == 0

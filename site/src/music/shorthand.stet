@@ -7,6 +7,7 @@
 import scan
 import ./part { Body, Line, Note, Part, Parts, Sound, Syllable, Weight }
 import ./solfa { Pitch }
+import ./song { Bar, Steps }
 
 const digits = ascii_set("0123456789")
 const separators = ascii_set(" ()*")
@@ -38,3 +39,5 @@ fn read_sound(word: Str) -> Sound? {
   (name, syllable) = word.cut(':')
   :note(Note { pitch: try Pitch.parse(name), syllable: try Syllable.of(syllable else "") })
 }
+
+pub fn read_bar(steps: Steps, lines: [Str]) -> Bar { Bar { steps, lines: lines.map(read_line) } }

@@ -1,0 +1,46 @@
+import ./samples
+import ./shorthand { read_bar }
+
+test "the sample songs are counted as a choir would count them" {
+  wozani = score_of(samples.wozani().bars)
+  expect wozani.map(bar => bar.pulses else 0) == [6, 6, 12, 12]
+  expect wozani.map(bar => bar.entries.size) == [1, 2, 4, 2]
+  expect wozani.map(bar => bar.breaths.size) == [0, 1, 0, 1]
+  expect common_pulse(wozani)?.label() == "1/6"
+
+  warm_up = score_of(samples.cross_rhythms().bars)
+  expect warm_up.map(bar => bar.pulses else 0) == [6, 12, 10, 24]
+  expect common_pulse(warm_up)?.label() == "1/60"
+}
+
+test "a note that's tied over bar lines leaves no room to breathe" {
+  leader = [". s", "-", "- .", "-"]
+  bars = score_of(leader.map(line => read_bar(2, [line, ".", ".", "."])))
+  expect bars.map(bar => bar.breaths.map(breath => breath.from.label()).join(" "))
+    == ["0", "", "1/2", "0"]
+}
+
+test "the pulse counts where notes begin and end, and nothing else" {
+  expect score_of([read_bar(2, ["(s - -) (. . . . .)", ".", ".", "."])])[0].pulses == 2
+  expect score_of([read_bar(2, ["s*4 .", ".", ".", "."])])[0].pulses == 5
+}
+
+test "the finest outlines that can be written don't overflow" {
+  lines = ["d*8", "d*7", "d*5", "d"].map(last => {
+    filler = "{".*8 ".repeat(10)}{last}"
+    "{filler} ({filler} ({filler} ({filler} d*8)*8)*8)*8"
+  })
+
+  bars = score_of([read_bar(12, lines.map(line => line[..]))])
+  expect bars[0].pulses is none and common_pulse(bars) is none
+  expect bars[0].breaths.all(breath => breath.length().times(12).label() != "0")
+}
+
+test "a long song of bars with unrelated fine pulses doesn't overflow" {
+  fine = ["d*7", "d"].map(last => {
+    filler = "{".*8 ".repeat(10)}{last}"
+    read_bar(1, ["{filler} ({filler} ({filler} ({filler} d*8)*8)*8)*8", ".", ".", "."])
+  })
+
+  expect common_pulse(score_of(fine + List.filled(each(0, 1, 98), Bar.silent(10)))) is none
+}
