@@ -1,0 +1,152 @@
+.chart {
+  --lane: 3.3rem;
+  --bracket: 0.8rem;
+  --count: 1.2rem;
+  --names: 3.75rem;
+  overflow-x: auto;
+  print-color-adjust: exact;
+}
+
+.bars {
+  display: flex;
+  flex-wrap: wrap;
+  row-gap: 1rem;
+  padding: 0 2px 2px var(--names);
+  isolation: isolate;
+}
+
+.bar {
+  position: relative;
+  flex-basis: 19rem;
+  background: var(--paper);
+  break-inside: avoid;
+}
+
+/* Every bar has the voices' names to its left, where the bar before it covers them. So they show at
+   the start of each row, wherever the rows happen to wrap. */
+.names {
+  position: absolute;
+  inset: auto 100% 0 auto;
+  z-index: -1;
+  display: grid;
+  grid-template-rows: var(--count) repeat(4, var(--lane));
+  align-items: center;
+  width: var(--names);
+  font-size: 0.78rem;
+  font-weight: 600;
+}
+
+.names span { color: var(--voice); padding-top: var(--bracket); }
+.names .count-name { padding: 0; color: var(--muted-foreground); font-size: 0.7rem; font-weight: 400; }
+
+header { display: flex; gap: 0.5rem; align-items: baseline; margin-bottom: 0.2rem; font-size: 0.78rem; }
+header b { padding: 0.05rem 0.5rem; border-radius: 1rem; background: var(--desk); }
+.pulses { color: var(--muted-foreground); }
+
+.count { position: relative; height: var(--count); color: var(--muted-foreground); font-size: 0.7rem; }
+.count span { position: absolute; translate: -50%; }
+.count .shared { color: var(--foreground); font-weight: 700; }
+
+.staff { position: relative; padding-bottom: 0; box-shadow: -1px 0 var(--foreground), 1px 0 var(--foreground); }
+.rule, .breath, .entry { position: absolute; inset-block: 0; }
+.rule { border-left: 1px solid color-mix(in srgb, var(--foreground) 8%, transparent); }
+
+.breath { overflow: hidden; background: var(--breath-wash); color: var(--breath); text-align: center; }
+.breath::before { content: "’"; font: 700 2.4rem/1 var(--font-heading); }
+
+.lane { position: relative; height: var(--lane); }
+.tone, .cell { position: absolute; inset-block: var(--bracket) 0; border-radius: 0 0.5rem 0.5rem 0; }
+
+.tone {
+  border-left: 2px solid var(--voice);
+  border-right: 2px solid transparent;
+  background: color-mix(in srgb, var(--voice) 15%, var(--paper)) padding-box;
+}
+
+.tone.held-over { border-left: 0; }
+
+.bracket {
+  position: absolute;
+  top: 1px;
+  display: flex;
+  gap: 0.2rem;
+  align-items: end;
+  height: calc(var(--bracket) - 2px);
+  padding-inline: 4px;
+  overflow: hidden;
+  color: var(--voice);
+  font-size: 0.62rem;
+  line-height: 1;
+}
+
+.bracket::before, .bracket::after { content: ""; flex: 1; height: 5px; border: 0 solid; opacity: 0.5; }
+.bracket::before { border-width: 1px 0 0 1px; }
+.bracket::after { border-width: 1px 1px 0 0; }
+
+.cell {
+  display: flex;
+  flex-direction: column;
+  gap: 0;
+  align-items: start;
+  justify-content: center;
+  height: auto;
+  min-width: 0;
+  min-height: 0;
+  padding: 0;
+  overflow: hidden;
+  line-height: 1.1;
+  text-indent: 0.6rem;
+  white-space: nowrap;
+}
+
+.cell:hover { background: color-mix(in srgb, var(--voice) 10%, transparent); }
+.cell b { color: var(--voice); font: 700 1.05rem/1 var(--font-heading); }
+.syllable { min-height: 1.1em; font-size: 0.85rem; }
+.rest { color: var(--muted-foreground); }
+
+.entry {
+  --mark: var(--foreground);
+  --thickness: 2px;
+  --dot: 7px;
+  z-index: 1;
+  display: grid;
+  grid-auto-rows: var(--lane);
+  pointer-events: none;
+}
+
+.entry.everyone { --mark: var(--together); --thickness: 4px; --dot: 11px; }
+.entry span { position: relative; }
+
+.joined::before, .dot::after {
+  content: "";
+  position: absolute;
+  top: calc(50% + var(--bracket) / 2);
+  left: 1px;
+  background: var(--mark);
+}
+
+.joined::before { width: var(--thickness); height: 100%; translate: -50%; }
+.dot::after { width: var(--dot); height: var(--dot); border-radius: 50%; translate: -50% -50%; }
+
+.legend {
+  display: flex;
+  flex-wrap: wrap;
+  gap: 0.4rem 1.25rem;
+  margin: 0.9rem 0 0;
+  padding: 0;
+  color: var(--muted-foreground);
+  font-size: 0.8rem;
+  print-color-adjust: exact;
+}
+
+.legend li { display: flex; gap: 0.4rem; align-items: center; margin: 0; }
+.legend .common-pulse { margin-left: auto; }
+.legend b { color: var(--foreground); }
+.swatch.some { width: 7px; height: 7px; border-radius: 50%; background: var(--foreground); }
+.swatch.all { width: 11px; height: 11px; border-radius: 50%; background: var(--together); }
+.swatch.air { width: 1.1rem; height: 0.9rem; background: var(--breath-wash); }
+
+@media screen {
+  .current header b { background: var(--foreground); color: var(--paper); }
+  .cell.selected { box-shadow: inset 0 0 0 2px var(--voice); }
+}

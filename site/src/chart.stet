@@ -1,0 +1,175 @@
+// The rehearsal chart, in which every voice of a bar is drawn against the same time.
+import ./music/entries { Entry }
+import ./music/fraction { Fraction }
+import ./music/layout { Cell }
+import ./music/score { Lane, ScoredBar, common_pulse }
+import ./music/song { Voice }
+import ./wording { division_label, place_label, pulses_label, sound_label, steps_label }
+import ./workspace { Cursor }
+
+// Beyond this many pulses, only those with a shared entry are numbered.
+const most_numbered_pulses = 36
+
+// These widths are in rem.
+const narrowest_bar = 14.0
+const widest_bar = 120.0
+const pulse_width = 1.15
+const letter_width = 0.5
+
+pub view Chart() {
+  <div class="chart">
+    <div class="bars">
+      for bar in workspace.score { <ChartBar bar={bar}/> }
+    </div>
+  </div>
+  <ul class="legend">
+    <li><span class="swatch some"></span>"Enter together"</li>
+    <li><span class="swatch all"></span>"All four enter"</li>
+    <li><span class="swatch air"></span>"Everyone can breathe"</li>
+    <li class="common-pulse">
+      "Pulse for the whole song: "
+      <b>{common_pulse(workspace.score).map(steps_label) else "too fine to count"}</b>
+    </li>
+  </ul>
+}
+
+view ChartBar(bar: ScoredBar) {
+  <section
+    id="bar-{bar.index + 1}"
+    class="bar"
+    class.current={workspace.cursor.bar == bar.index}
+    aria-label="Bar {bar.index + 1}"
+    style.flex-grow={bar.steps}
+    style.min-width="{width_needed(bar)}rem"
+  >
+    <div class="names" aria-hidden="true">
+      <span class="count-name">"Count"</span>
+      for voice in Voice.all { <span class="voice-{voice.name}">{voice.label}</span> }
+    </div>
+    <header>
+      <b>"Bar {bar.index + 1}"</b>
+      <span class="pulses">{pulses_label(bar.pulses)}</span>
+    </header>
+    <Count bar={bar}/>
+    <div class="staff">
+      <Backdrop bar={bar}/>
+      for lane in bar.lanes { <ChartLane bar={bar.index} lane={lane}/> }
+      for i, entry in bar.entries key i { <EntryMark entry={entry}/> }
+    </div>
+  </section>
+}
+
+view Count(bar: ScoredBar) {
+  <div class="count" aria-hidden="true">
+    for i, time in numbered_times(bar) key i {
+      number = bar.pulse_at(time) else continue
+      <span
+        class.shared={bar.entries.any(entry => entry.time.equals(time))}
+        style.left="{percent(time)}%"
+      >
+        "{number}"
+      </span>
+    }
+  </div>
+}
+
+view Backdrop(bar: ScoredBar) {
+  for i, time in numbered_times(bar) key i {
+    <span class="rule" style.left="{percent(time)}%"></span>
+  }
+  for i, breath in bar.breaths key i {
+    <span
+      class="breath"
+      role="img"
+      aria-label="Breath for {steps_label(breath.length().times(bar.steps))}"
+      style.left="{percent(breath.from)}%"
+      style.width="{percent(breath.length())}%"
+    ></span>
+  }
+}
+
+view ChartLane(bar: Int, lane: Lane) {
+  <div class="lane voice-{lane.voice.name}">
+    for i, tone in lane.tones key i {
+      <span
+        class="tone"
+        class.held-over={tone.is_held_over}
+        style.left="{percent(tone.interval.from)}%"
+        style.width="{percent(tone.interval.length())}%"
+      ></span>
+    }
+    for i, group in lane.groups key i {
+      // Brackets for the deeper levels would crowd out the words.
+      if group.path.size > 1 { continue }
+      <span
+        class="bracket"
+        aria-hidden="true"
+        style.left="{percent(group.span.start())}%"
+        style.width="{percent(group.span.length())}%"
+      >
+        {division_label(group.weights)}
+      </span>
+    }
+    for i, cell in lane.cells key i {
+      <ChartCell place={Cursor { bar, voice: lane.voice, path: cell.path }} cell={cell}/>
+    }
+  </div>
+}
+
+view ChartCell(place: Cursor, cell: Cell) {
+  <button
+    class="plain cell"
+    class.selected={workspace.cursor.holds(place)}
+    aria-label="{place.voice.label}, bar {place.bar + 1}, {place_label(cell.path)}: {sound_label(cell.sound)}"
+    style.left="{percent(cell.span.start())}%"
+    style.width="{percent(cell.span.length())}%"
+    on.click={workspace.select(place)}
+  >
+    match cell.sound {
+      :note(note) => {
+        <b>{note.pitch.label()}</b>
+        <span class="syllable">{note.syllable}</span>
+      }
+      :tie => <b>"–"</b>
+      :rest => <span class="rest">"·"</span>
+    }
+  </button>
+}
+
+// A line joins the voices that enter together, and has a dot on each of them.
+view EntryMark(entry: Entry) {
+  <div
+    class="entry"
+    class.everyone={entry.voices.size == Voice.all.size}
+    role="img"
+    aria-label="Together: {entry.voices.map(voice => voice.label).join(", ")}"
+    style.left="{percent(entry.time)}%"
+  >
+    for voice in Voice.all {
+      is_joined = entry.voices.any(it => Int(it) <= Int(voice))
+        and entry.voices.any(it => Int(it) > Int(voice))
+      <span class.dot={entry.voices.has(voice)} class.joined={is_joined}></span>
+    }
+  </div>
+}
+
+pub fn percent(share: Fraction) -> F64 { (share.to_float() * 100_000.0).round() / 1000.0 }
+
+pub fn numbered_times(bar: ScoredBar) -> List<Fraction> {
+  pulses = bar.pulses else return []
+  if pulses > most_numbered_pulses { return bar.entries.map(entry => entry.time) }
+  List.filled_by(pulses, i => Fraction(i, pulses))
+}
+
+// A bar is drawn to scale, so it's as wide as its most crowded syllable needs.
+fn width_needed(bar: ScoredBar) -> F64 {
+  var width = max(narrowest_bar, F64(numbered_times(bar).size) * pulse_width)
+  for lane in bar.lanes {
+    for cell in lane.cells {
+      letters = if cell.sound is :note(note) { max(note.syllable.char_count(), 2) } else { 0 }
+      width = max(width, F64(letters + 2) * letter_width / cell.span.length().to_float())
+    }
+  }
+
+  min(width, widest_bar)
+}

@@ -1,0 +1,40 @@
+import test_tabs { css, open_tab }
+
+with test_tabs
+
+test "the chart has each voice's notes and syllables, and each bar's count" {
+  tab = open_tab("/")
+  expect tab.texts(css("#bar-1 .voice-leader .cell b")) == ["s", "l", "s"]
+  expect tab.texts(css("#bar-1 .voice-bass .syllable")) == ["Wo-", "za"]
+  expect tab.texts(css("#bar-3 .voice-leader .bracket")) == ["3", "2+1"]
+  expect tab.texts(css(".pulses")) == ["6 pulses", "6 pulses", "12 pulses", "12 pulses"]
+  expect tab.texts(css("#bar-1 .count span")) == ["1", "2", "3", "4", "5", "6"]
+  expect tab.texts(css(".common-pulse b")) == ["1/6 step"]
+}
+
+test "shared entries are marked on just the voices that enter" {
+  tab = open_tab("/")
+  expect tab.attribute(css("#bar-1 .entry"), "aria-label") == "Together: Leader, Bass"
+  expect tab.count(css("#bar-1 .dot:first-child, #bar-1 .dot:last-child")) == 2
+  expect tab.count(css("#bar-1 .dot")) == 2
+  expect tab.texts(css("#bar-3 .count .shared")) == ["1", "4", "7", "10"]
+  expect tab.count(css("#bar-3 .dot")) == 4 + 2 + 3 + 3
+  expect tab.count(css("#bar-3 .everyone")) == 1
+}
+
+test "notes, entries and breaths are drawn where they fall in the bar" {
+  tab = open_tab("/")
+  staff = tab.bounding_box(css("#bar-2 .staff"))
+  for (selector, from, length) in [
+    (".voice-leader [aria-label*='cu-']", 2.0, 2.0),
+    (".voice-alto .tone", 3.0, 2.0),
+    ("[aria-label='Together: Alto, Tenor, Bass']", 3.0, 0.0),
+    (".breath", 5.0, 1.0),
+  ] {
+    box = tab.bounding_box(css("#bar-2 {selector}"))
+    expect (box.x - staff.x - staff.width * from / 6.0).abs() < 0.5
+    expect (box.width - staff.width * length / 6.0).abs() < 0.5
+  }
+
+  expect tab.attribute(css("#bar-2 .breath"), "aria-label") == "Breath for 1/3 step"
+}

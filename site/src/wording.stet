@@ -1,0 +1,28 @@
+// How the page puts times, sounds and lists into words.
+import ./music/fraction { Fraction }
+import ./music/part { Sound }
+
+pub fn steps_label(steps: Fraction) -> Text {
+  "{steps.label()} {if steps.top > steps.bottom { "steps" } else { "step" }}"
+}
+
+pub fn pulses_label(pulses: Int?) -> Text { pulses?.with_noun("pulse") else "too fine to count" }
+
+// Names a place in the outline, as in "beat 2" or "part 2.1".
+pub fn place_label(path: [Int]) -> Text {
+  "{if path.size == 1 { "beat" } else { "part" }} {path.map(at => "{at + 1}").join(".")}"
+}
+
+pub fn sound_label(sound: Sound) -> Text {
+  match sound {
+    :note(note) => "{note.pitch.label()} {note.syllable}".trim()
+    :rest => "rest"
+    :tie => "tie"
+  }
+}
+
+// Gives "3" for three equal parts, and "2+1" for unequal ones.
+pub fn division_label(weights: [Int]) -> Text {
+  if weights.min() == weights.max() { return "{weights.size}" }
+  weights.map(weight => "{weight}").join("+")
+}
