@@ -11,7 +11,7 @@
   --breath-wash: light-dark(#d9eefa, #1d3b4c);
 }
 
-body { background: var(--desk); }
+html, body { background: var(--desk); }
 
 .voice-leader { --voice: light-dark(#b93a16, #ff9670); }
 .voice-alto { --voice: light-dark(#9c2f86, #ee9bdc); }

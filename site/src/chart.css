@@ -47,12 +47,12 @@ header b { padding: 0.05rem 0.5rem; border-radius: 1rem; background: var(--desk)
 .count span { position: absolute; translate: -50%; }
 .count .shared { color: var(--foreground); font-weight: 700; }
 
-.staff { position: relative; padding-bottom: 0; box-shadow: -1px 0 var(--foreground), 1px 0 var(--foreground); }
+.staff { position: relative; box-shadow: -1px 0 var(--input), 1px 0 var(--input); }
 .rule, .breath, .entry { position: absolute; inset-block: 0; }
 .rule { border-left: 1px solid color-mix(in srgb, var(--foreground) 8%, transparent); }
 
 .breath { overflow: hidden; background: var(--breath-wash); color: var(--breath); text-align: center; }
-.breath::before { content: "’"; font: 700 2.4rem/1 var(--font-heading); }
+.breath::before { content: "’"; font: 700 2.4rem/2.1 var(--font-heading); }
 
 .lane { position: relative; height: var(--lane); }
 .tone, .cell { position: absolute; inset-block: var(--bracket) 0; border-radius: 0 0.5rem 0.5rem 0; }
@@ -80,7 +80,7 @@ header b { padding: 0.05rem 0.5rem; border-radius: 1rem; background: var(--desk)
 }
 
 .bracket::before, .bracket::after { content: ""; flex: 1; height: 5px; border: 0 solid; opacity: 0.5; }
-.bracket::before { border-width: 1px 0 0 1px; }
+.bracket::before { flex: 0 0 0.4rem; border-width: 1px 0 0 1px; }
 .bracket::after { border-width: 1px 1px 0 0; }
 
 .cell {
@@ -107,7 +107,8 @@ header b { padding: 0.05rem 0.5rem; border-radius: 1rem; background: var(--desk)
 .entry {
   --mark: var(--foreground);
   --thickness: 2px;
-  --dot: 7px;
+  --dot: 8px;
+  --middle: calc(50% + var(--bracket) / 2);
   z-index: 1;
   display: grid;
   grid-auto-rows: var(--lane);
@@ -117,16 +118,30 @@ header b { padding: 0.05rem 0.5rem; border-radius: 1rem; background: var(--desk)
 .entry.everyone { --mark: var(--together); --thickness: 4px; --dot: 11px; }
 .entry span { position: relative; }
 
-.joined::before, .dot::after {
+.dot::after {
   content: "";
   position: absolute;
-  top: calc(50% + var(--bracket) / 2);
+  top: var(--middle);
   left: 1px;
+  width: var(--dot);
+  height: var(--dot);
+  border-radius: 50%;
   background: var(--mark);
+  translate: -50% -50%;
 }
 
-.joined::before { width: var(--thickness); height: 100%; translate: -50%; }
-.dot::after { width: var(--dot); height: var(--dot); border-radius: 50%; translate: -50% -50%; }
+/* The line runs from the first dot to the last, and is dotted where it only passes a voice. */
+.dot::before, .dot ~ span:has(~ .dot)::before {
+  content: "";
+  position: absolute;
+  inset: 0 auto 0 1px;
+  border-left: var(--thickness) solid var(--mark);
+  translate: -50%;
+}
+
+.entry .dot ~ span:not(.dot)::before { border-left-style: dotted; opacity: 0.4; }
+.dot:nth-child(1 of .dot)::before { top: var(--middle); }
+.dot:nth-last-child(1 of .dot)::before { bottom: calc(100% - var(--middle)); }
 
 .legend {
   display: flex;

@@ -145,11 +145,7 @@ view EntryMark(entry: Entry) {
     aria-label="Together: {entry.voices.map(voice => voice.label).join(", ")}"
     style.left="{percent(entry.time)}%"
   >
-    for voice in Voice.all {
-      is_joined = entry.voices.any(it => Int(it) <= Int(voice))
-        and entry.voices.any(it => Int(it) > Int(voice))
-      <span class.dot={entry.voices.has(voice)} class.joined={is_joined}></span>
-    }
+    for voice in Voice.all { <span class.dot={entry.voices.has(voice)}></span> }
   </div>
 }
 

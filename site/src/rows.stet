@@ -1,0 +1,202 @@
+// The rows of the outline: one for each beat of the voice, and one for each part inside it.
+import browser
+import ./chart { percent }
+import ./music/part { Sound, Syllable, Weight, max_syllable_size, max_weight, part_at }
+import ./music/score { Lane }
+import ./music/solfa { Pitch }
+import ./music/span { Span }
+import ./wording { place_label }
+import ./workspace
+
+type Content = sound(Sound) | parts(Int)
+data Row { path: List<Int>, span: Span, content: Content }
+
+type Column = note | syllable
+
+live rows = rows_of(workspace.bar.lane(workspace.cursor.voice))
+
+// The keys stay in the column where she last typed.
+var column = Column.note
+
+fn rows_of(lane: Lane) -> List<Row> {
+  sounds = lane.cells.map(it => Row { path: it.path, span: it.span, content: :sound(it.sound) })
+  groups =
+    lane.groups.map(it => Row { path: it.path, span: it.span, content: :parts(it.weights.size) })
+  (sounds + groups).sorted_by(row => row.path[..])
+}
+
+fn cursor_position() -> Int? { @rows.find_where(row => row.path == workspace.cursor.path) }
+
+pub fn focus_cursor() { focus_row(cursor_position() else return) }
+
+fn focus_row(position: Int) {
+  row = @rows.get(position) else return
+  Window.focus(
+    if row.content is :sound(_) { "{@column.name}-{position}" } else { "group-{position}" }
+  )
+}
+
+// Enter passes over the groups, so that a line of words can be typed straight through.
+fn focus_next_sound(position: Int) {
+  skipped = @rows[position + 1..].find_where(row => row.content is :sound(_)) else return
+  focus_row(position + 1 + skipped)
+}
+
+fn move_by_key(event: KeyEvent, position: Int) {
+  if event.ctrl or event.meta or event.alt or event.shift { return }
+  match event.key {
+    "ArrowUp" => focus_row(position - 1)
+    "ArrowDown" => focus_row(position + 1)
+    "Enter" => focus_next_sound(position)
+    else => return
+  }
+
+  event.prevent_default()
+}
+
+pub view Rows() {
+  <div class="headings" aria-hidden="true">
+    <span>"Beat, note and syllable"</span>
+    <span>"Weight"</span>
+    <span>"Steps"</span>
+  </div>
+  <ol class="rows" tabindex="-1">
+    for position, row in @rows key position { <OutlineRow row={row} position={position}/> }
+  </ol>
+}
+
+view OutlineRow(row: Row, position: Int) {
+  live name = place_label(row.path)
+  live weight = Int(part_at(workspace.line.beats, row.path)?.weight else 1)
+
+  fn weigh(chosen: Int) {
+    workspace.select_path(row.path)
+    workspace.edit_part(:weigh(Weight.of(chosen) else return))
+  }
+
+  <li
+    class="level-{row.path.size}"
+    aria-current={workspace.cursor.path == row.path}
+    on.focusin={workspace.select_path(row.path)}
+    on.pointerdown={workspace.select_path(row.path)}
+  >
+    <div class="content" on.keydown={move_by_key(event, position)}>
+      <span class="place">{row.path.map(at => "{at + 1}").join(".")}</span>
+      match row.content {
+        :sound(sound) => {
+          <NoteField sound={sound} path={row.path} position={position}/>
+          <SyllableField sound={sound} path={row.path} position={position}/>
+        }
+        :parts(count) => <button
+          id="group-{position}"
+          class="plain group"
+          aria-label="{@name}, in {count} parts"
+          on.click={workspace.select_path(row.path)}
+        >
+          "in {count} parts"
+        </button>
+      }
+    </div>
+    <select aria-label="Weight of {@name}" value={@weight} on.change={weigh(value)}>
+      for choice in 1..=max_weight { <option value={choice}>"×{choice}"</option> }
+    </select>
+    <div class="length">
+      {row.span.length().times(workspace.bar.steps).label()}
+      <span class="track">
+        <span
+          style.left="{percent(row.span.start())}%"
+          style.width="{percent(row.span.length())}%"
+        ></span>
+      </span>
+    </div>
+  </li>
+}
+
+view NoteField(sound: Sound, path: List<Int>, position: Int) {
+  // What's been typed but isn't in the song. An emptied field only becomes a rest when it's left,
+  // so that retyping a note doesn't lose its syllable.
+  var draft: Text? = none
+
+  live is_wrong = @draft is some(text) and not text.is_blank()
+  live written: Text = match sound {
+    :note(note) => note.pitch.label()
+    :tie => "-"
+    :rest => ""
+  }
+
+  // After any other change, this row may be showing a different part.
+  task drop_draft {
+    restart on workspace.line
+
+    @draft = none
+  }
+
+  fn type_in(text: Str) {
+    workspace.select_path(path)
+    @draft = none
+    if Pitch.parse(text) is some(pitch) {
+      workspace.write_pitch(pitch)
+    } else if text.trim() == "-" {
+      workspace.edit_part(:write(:tie))
+    } else {
+      @draft = text
+    }
+  }
+
+  fn leave() {
+    if @draft is some(text) and text.is_blank() {
+      workspace.select_path(path)
+      workspace.edit_part(:write(:rest))
+    }
+
+    @draft = none
+  }
+
+  <input
+    id="note-{position}"
+    class="note"
+    aria-label="Note of {place_label(path)}"
+    aria-invalid={@is_wrong}
+    placeholder="rest"
+    autocomplete="off"
+    autocapitalize="off"
+    spellcheck="false"
+    value={@draft else @written}
+    on.input={type_in(value)}
+    on.focus={enter_field(:note)}
+    on.blur={leave()}
+  />
+  if @is_wrong {
+    <small class="hint" role="alert">
+      "Type d r m f s l or t, with , for low or ' for high. A dash is a tie."
+    </small>
+  }
+}
+
+view SyllableField(sound: Sound, path: List<Int>, position: Int) {
+  live written: Text = if sound is :note(note) { note.syllable } else { "" }
+
+  fn type_in(text: Str) {
+    workspace.select_path(path)
+    workspace.write_syllable(Syllable.of(text) else return)
+  }
+
+  <input
+    id="syllable-{position}"
+    aria-label="Syllable of {place_label(path)}"
+    placeholder={if sound is :tie { "held" } else if sound is :note(_) { "syllable" } else { "" }}
+    maxlength={max_syllable_size}
+    autocomplete="off"
+    autocapitalize="off"
+    spellcheck="false"
+    value={@written}
+    on.input={type_in(value)}
+    on.focus={enter_field(:syllable)}
+  />
+}
+
+// The text is selected, so that typing replaces it.
+fn enter_field(entered: Column) {
+  @column = entered
+  if document.active_element?.as<HTMLInputElement>() is some(field) { field.select() }
+}
