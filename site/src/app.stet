@@ -1,10 +1,15 @@
+import icons { Icon }
 import widgets/toasts
+import widgets/tooltips
 import ./chart { Chart }
+import ./help { Help }
+import ./keyboard
 import ./outline { Outline }
 import ./workspace
 
 view Page() {
-  <div class="app">
+  <div on.keydown={keyboard.press(event)}>
+    <TopBar/>
     <main>
       <Outline/>
       <section class="paper sheet" aria-label="Song">
@@ -13,5 +18,44 @@ view Page() {
       </section>
     </main>
     <toasts.ToastList/>
+    <tooltips.Tooltips/>
   </div>
+}
+
+view TopBar() {
+  <header class="top">
+    <h1>
+      // The mark is three beats over two.
+      <svg viewBox="0 0 32 22" aria-hidden="true">
+        for i in 0..3 {
+          <rect class="voice-leader" x={i * 11} width="9" height="10" rx="3"/>
+        }
+        for i in 0..2 {
+          <rect class="voice-bass" x={F64(i) * 16.5} y="12" width="14.5" height="10" rx="3"/>
+        }
+      </svg>
+      <span>"Rhythms Within Rhythms"</span>
+    </h1>
+    <div class="actions">
+      <button
+        class="ghost icon"
+        aria-label="Undo"
+        data-tip="Undo"
+        disabled={not workspace.can_undo}
+        on.click={workspace.undo_change()}
+      >
+        <Icon name={icons.undo_2}/>
+      </button>
+      <button
+        class="ghost icon"
+        aria-label="Redo"
+        data-tip="Redo"
+        disabled={not workspace.can_redo}
+        on.click={workspace.redo_change()}
+      >
+        <Icon name={icons.redo_2}/>
+      </button>
+      <Help/>
+    </div>
+  </header>
 }

@@ -2,6 +2,7 @@
 import widgets/tabs
 import ./music/song { Voice }
 import ./rows { Rows }
+import ./tools { Tools }
 import ./workspace { Cursor }
 
 pub view Outline() {
@@ -19,5 +20,6 @@ pub view Outline() {
       }
     </tabs.Tabs>
     <tabs.Panel id="voices" class="line"><Rows/></tabs.Panel>
+    <Tools/>
   </section>
 }

@@ -1,11 +1,12 @@
 // The song that's open, and the composer's place in it.
+import extra/undo
 import widgets/toasts
 import ./music/edits { Edit }
 import ./music/part { Note, Sound, Syllable, part_at }
 import ./music/samples
 import ./music/score { score_of }
 import ./music/solfa { Pitch }
-import ./music/song { Voice }
+import ./music/song { Song, Voice }
 
 pub data Cursor { bar: Int = 0, voice: Voice = :leader, path: List<Int> = [0] }
 
@@ -17,6 +18,19 @@ pub fn Cursor.holds(self, other: Cursor) -> Bool {
 
 pub var song = samples.wozani()
 pub var cursor = Cursor {}
+
+data Snapshot { song: Song, cursor: Cursor }
+
+const undo_steps = 200
+
+var history = undo.History<Snapshot>.new(max_steps: undo_steps)
+
+// A run of changes to one note is a single step to undo.
+pub type Retouch = note(Cursor)
+var last_retouch: Retouch? = none
+
+pub live can_undo = @history.can_undo()
+pub live can_redo = @history.can_redo()
 
 pub live score = score_of(@song.bars)
 pub live bar = @score[@cursor.bar]
@@ -31,14 +45,50 @@ pub fn select(place: Cursor) { @cursor = place }
 
 pub fn select_path(path: [Int]) { @cursor.path = path }
 
+// Every change to the song goes through here.
+pub fn revise(take revised: Song, take place: Cursor, retouch: Retouch? = none) {
+  if revised != @song {
+    if retouch is none or retouch != @last_retouch { @history.record(snapshot()) }
+    @last_retouch = retouch
+    @song = revised
+  }
+
+  @cursor = place
+}
+
+fn snapshot() -> Snapshot { Snapshot { song: @song, cursor: @cursor } }
+
+fn restore(take state: Snapshot) {
+  @last_retouch = none
+  @song = state.song
+  @cursor = state.cursor
+}
+
+pub fn undo_change() {
+  var state = snapshot()
+  if @history.undo(edit state) { restore(state) }
+}
+
+pub fn redo_change() {
+  var state = snapshot()
+  if @history.redo(edit state) { restore(state) }
+}
+
 // Edits the part at the cursor, or says why it can't.
 pub fn edit_part(change: Edit) {
   edited = edits.apply(@line, @cursor.path, change) catch refusal {
     return toasts.show(refusal.message)
   }
 
-  @song.bars[@cursor.bar].lines[Int(@cursor.voice)] = edited.line
-  @cursor.path = edited.path
+  var revised = @song
+  revised.bars[@cursor.bar].lines[Int(@cursor.voice)] = edited.line
+  retouch: Retouch? = if @note is not none and change is :write(:note(_)) {
+    :note(@cursor)
+  } else {
+    none
+  }
+
+  revise(revised, Cursor { ..@cursor, path: edited.path }, retouch)
 }
 
 pub fn write_pitch(pitch: Pitch) {

@@ -1,0 +1,32 @@
+// The page's keyboard shortcuts.
+import widgets/shortcuts { Command }
+import ./rows
+import ./tools { Tool, edit_for }
+import ./workspace
+
+pub type Shortcut = tool(Tool) | undo | redo
+
+pub const commands: List<Command<Shortcut>> = Tool.all.map(tool => Command {
+  id: Shortcut.tool(tool),
+  label: tool.label,
+  keys: tool.keys,
+})
+  + [
+    Command { id: Shortcut.undo, label: "Undo", keys: "mod+z" },
+    Command { id: Shortcut.redo, label: "Redo", keys: "mod+shift+z" },
+  ]
+
+var listener = shortcuts.Listener()
+
+pub fn press(event: KeyEvent) {
+  // The outline is made of text fields, whose own undo knows nothing of the song. So these
+  // shortcuts are taken even from a field.
+  key = KeyEvent { ..event, in_text_field: false }
+  match @listener.press(key, commands) else return {
+    :tool(tool) => workspace.edit_part(edit_for(tool))
+    :undo => workspace.undo_change()
+    :redo => workspace.redo_change()
+  }
+
+  rows.focus_cursor()
+}

@@ -1,0 +1,114 @@
+// The buttons under the outline, and the keys that do the same jobs.
+import icons { Icon }
+import ./music/edits { Edit }
+import ./music/solfa { Degree, Octave, Pitch, major_scale }
+import ./workspace
+
+pub table Tool | label: Str | keys: Str             | tip: Str {
+  indent       | "Indent"   | "mod+]"               | "Squeeze it into the time of the one before"
+  outdent      | "Outdent"  | "mod+["               | "Take it back out of its parent"
+  add          | "Add"      | "mod+enter"           | "Add another after it, at the same level"
+  remove       | "Remove"   | "mod+shift+backspace" | "Remove it, and share its time among its neighbors"
+  earlier      | "Earlier"  | "mod+up"              | "Swap it with the one before"
+  later        | "Later"    | "mod+down"            | "Swap it with the one after"
+}
+
+pub table edit_for(tool: Tool) -> Edit {
+  :indent  => :indent
+  :outdent => :outdent
+  :add     => :add_after
+  :remove  => :remove
+  :earlier => :move_earlier
+  :later   => :move_later
+}
+
+pub view Tools() {
+  <div class="tools">
+    <div class="keys" role="group" aria-label="Sound">
+      for degree in major_scale {
+        <button
+          class="degree"
+          aria-pressed={workspace.note?.pitch.degree == degree}
+          on.click={write_degree(degree)}
+        >
+          {degree.name}
+        </button>
+      }
+      <button
+        aria-label="Octave down"
+        data-tip="Octave down"
+        disabled={shifted(-1) is none}
+        on.click={shift(-1)}
+      >
+        <Icon name={icons.chevrons_down}/>
+      </button>
+      <button
+        aria-label="Octave up"
+        data-tip="Octave up"
+        disabled={shifted(1) is none}
+        on.click={shift(1)}
+      >
+        <Icon name={icons.chevrons_up}/>
+      </button>
+    </div>
+    <div class="keys">
+      <button class="word" on.click={workspace.edit_part(:write(:rest))}>"Rest"</button>
+      <button
+        class="word"
+        data-tip="Hold the note before"
+        on.click={workspace.edit_part(:write(:tie))}
+      >
+        "Tie"
+      </button>
+      <span>"Split in"</span>
+      for pieces in 2..=5 {
+        <button aria-label="Split in {pieces}" on.click={workspace.edit_part(:split(pieces))}>
+          "{pieces}"
+        </button>
+      }
+      <button class="word" data-tip="Make the parts one again" on.click={merge()}>"Merge"</button>
+    </div>
+    <div class="keys" role="group" aria-label="Arrange">
+      for tool in Tool.all {
+        <button
+          class="ghost arrange"
+          data-tip={tool.tip}
+          on.click={workspace.edit_part(edit_for(tool))}
+        >
+          <ToolIcon tool={tool}/>
+          {tool.label}
+        </button>
+      }
+    </div>
+  </div>
+}
+
+view ToolIcon(tool: Tool) {
+  match tool {
+    :indent => <Icon name={icons.arrow_right_to_line}/>
+    :outdent => <Icon name={icons.arrow_left_to_line}/>
+    :add => <Icon name={icons.plus}/>
+    :remove => <Icon name={icons.x}/>
+    :earlier => <Icon name={icons.arrow_up}/>
+    :later => <Icon name={icons.arrow_down}/>
+  }
+}
+
+fn write_degree(degree: Degree) {
+  workspace.write_pitch(Pitch { degree, octave: workspace.note?.pitch.octave else 0 })
+}
+
+fn shifted(octaves: Int) -> Pitch? {
+  pitch = try workspace.note?.pitch
+  Pitch { ..pitch, octave: try Octave.of(pitch.octave + octaves) }
+}
+
+fn shift(octaves: Int) { workspace.write_pitch(shifted(octaves) else return) }
+
+// From a note, Merge applies to its parent, so that it reverses a split.
+fn merge() {
+  path = workspace.cursor.path
+  is_sound = workspace.bar.lane(workspace.cursor.voice).cells.any(cell => cell.path == path)
+  if is_sound and path.size > 1 { workspace.select_path(path[..path.size - 1]) }
+  workspace.edit_part(:merge)
+}

@@ -1,0 +1,83 @@
+import test_tabs { css, open_tab, role }
+import ./helpers { lengths, notes, words }
+
+with test_tabs
+
+test "a beat is split, filled in from the keypad, and merged again" {
+  tab = open_tab("/")
+  tab.click("Split in 3")
+  expect lengths(tab) == "2/3 2/9 2/9 2/9 2/3 2/3"
+  tab.click("Octave up")
+  tab.click("m")
+  tab.click("Leader, bar 1, part 1.2: s")
+  tab.click("Tie")
+  tab.click("Leader, bar 1, part 1.3: s")
+  tab.click("Rest")
+  expect notes(tab, 1, "leader") == "m' – · l s" and tab.is_disabled("Octave down")
+  expect tab.texts(css("#bar-1 .pulses")) == ["18 pulses"]
+  tab.click("Merge")
+  expect notes(tab, 1, "leader") == "m' l s" and words(tab, 1, "leader") == "Wo- za- ni"
+}
+
+test "an indented beat is squeezed in, and outdenting puts it back" {
+  tab = open_tab("/")
+  tab.click("Leader, bar 1, beat 2: l za-")
+  tab.click("Indent")
+  expect notes(tab, 1, "leader") == "s l · s" and lengths(tab) == "2/3 1/3 1/3 2/3 2/3"
+  tab.click("Outdent")
+  expect notes(tab, 1, "leader") == "s l s" and lengths(tab) == "2/3 2/3 2/3"
+}
+
+test "beats are added, moved and removed" {
+  tab = open_tab("/")
+  tab.click("Later")
+  tab.click("Later")
+  tab.click("Earlier")
+  expect words(tab, 1, "leader") == "za- Wo- ni"
+  tab.click("Add")
+  expect lengths(tab) == "1/2 1/2 1/2 1/2"
+  expect tab.count(css("#bar-1 .entry")) == 2
+  for _ in 0..4 { tab.click("Remove") }
+  expect lengths(tab) == "2" and tab.is_visible("A bar needs at least one beat.")
+}
+
+test "the keys edit the row that's being typed in, and the focus follows it" {
+  tab = open_tab("/")
+  tab.press_in("Syllable of beat 2", "ctrl+]")
+  expect tab.is_focused("Syllable of part 1.2")
+  tab.press("ctrl+enter")
+  expect tab.is_focused("Syllable of part 1.3") and notes(tab, 1, "leader") == "s l l · s"
+  tab.press("ctrl+z")
+  tab.press("ctrl+z")
+  expect tab.is_focused("Syllable of beat 2") and notes(tab, 1, "leader") == "s l s"
+}
+
+test "a half-typed note isn't applied to the part that takes its row" {
+  tab = open_tab("/")
+  tab.type("Note of beat 1", "")
+  tab.press("ctrl+down")
+  expect notes(tab, 1, "leader") == "l s s"
+}
+
+test "typing a syllable is one step to undo, and a refused edit is none" {
+  tab = open_tab("/")
+  tab.click("Indent")
+  expect tab.is_disabled("Undo")
+  tab.type("Syllable of beat 1", "H")
+  tab.type("Syllable of beat 1", "Ha")
+  tab.click("Rest")
+  tab.click("Undo")
+  expect words(tab, 1, "leader") == "Ha za- ni"
+  tab.click("Undo")
+  expect words(tab, 1, "leader") == "Wo- za- ni" and tab.is_disabled("Undo")
+  tab.click("Redo")
+  expect words(tab, 1, "leader") == "Ha za- ni"
+}
+
+test "help opens and closes" {
+  tab = open_tab("/")
+  tab.click("Help")
+  expect tab.is_visible(role(:dialog))
+  tab.click("Close")
+  expect not tab.is_visible(role(:dialog))
+}
