@@ -2,6 +2,7 @@ import icons { Icon }
 import widgets/toasts
 import widgets/tooltips
 import ./chart { Chart }
+import ./heading { Heading }
 import ./help { Help }
 import ./keyboard
 import ./outline { Outline }
@@ -13,7 +14,7 @@ view Page() {
     <main>
       <Outline/>
       <section class="paper sheet" aria-label="Song">
-        <h1>{workspace.song.title}</h1>
+        <Heading/>
         <Chart/>
       </section>
     </main>

@@ -20,6 +20,7 @@
   flex-basis: 19rem;
   background: var(--paper);
   break-inside: avoid;
+  scroll-margin: 5rem 0 1rem var(--names);
 }
 
 /* Every bar has the voices' names to its left, where the bar before it covers them. So they show at

@@ -1,5 +1,4 @@
 .outline { display: flex; flex-direction: column; gap: 0.25rem; padding: 0.75rem; }
-h2 { margin: 0; font-size: 1.15rem; }
 .voice { color: var(--voice); font-weight: 600; }
 .outline :global([role="tablist"]) { flex: none; }
 .outline :global([role="tab"]) { flex: 1; justify-content: center; }

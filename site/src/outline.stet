@@ -1,5 +1,6 @@
 // The editor, which shows one voice's bar at a time.
 import widgets/tabs
+import ./bars { BarHeader }
 import ./music/song { Voice }
 import ./rows { Rows }
 import ./tools { Tools }
@@ -7,7 +8,7 @@ import ./workspace { Cursor }
 
 pub view Outline() {
   <section class="paper outline voice-{workspace.cursor.voice.name}" aria-label="Outline">
-    <h2>"Bar {workspace.cursor.bar + 1}"</h2>
+    <BarHeader/>
     <tabs.Tabs
       id="voices"
       aria-label="Voice"

@@ -1,4 +1,4 @@
-.headings, li { display: grid; grid-template-columns: minmax(0, 1fr) 3.4rem 3.4rem; gap: 0.4rem; align-items: center; }
+.headings, li { display: grid; grid-template-columns: minmax(0, 1fr) 3.6rem 3.4rem; gap: 0.4rem; align-items: center; }
 .headings { padding: 0.6rem 0.4rem 0.25rem; color: var(--muted-foreground); font-size: 0.72rem; }
 .headings span:last-child { text-align: right; }
 
@@ -27,7 +27,7 @@ li::before {
 
 input, select, .group { height: 2rem; min-height: 0; min-width: 0; padding-block: 0; }
 input, select { padding-left: 0.4rem; border-color: var(--border); background-color: var(--paper); box-shadow: none; }
-select { padding-right: 1.2rem; background-position: right 0.25rem center; }
+select { padding-right: 1.5rem; }
 input, .group { flex: 1; width: 0; padding-right: 0.2rem; }
 .note { flex: 0 0 2.8rem; color: var(--voice); font: 700 1.05rem var(--font-heading); }
 input::placeholder { font: italic 0.8rem var(--font-sans); }

@@ -25,8 +25,8 @@ const undo_steps = 200
 
 var history = undo.History<Snapshot>.new(max_steps: undo_steps)
 
-// A run of changes to one note is a single step to undo.
-pub type Retouch = note(Cursor)
+// A run of changes to one note, the title or the tempo is a single step to undo.
+pub type Retouch = note(Cursor) | title | tempo
 var last_retouch: Retouch? = none
 
 pub live can_undo = @history.can_undo()

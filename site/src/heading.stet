@@ -1,0 +1,33 @@
+// The song's title and key, at the top of its sheet.
+import ./music/solfa { SongKey }
+import ./music/song { Song, Title, max_title_size }
+import ./workspace
+
+pub view Heading() {
+  live title: Text = workspace.song.title
+
+  <header>
+    <input
+      class="title"
+      aria-label="Title"
+      placeholder="Untitled song"
+      maxlength={max_title_size}
+      value={@title}
+      on.input={set_title(value)}
+    />
+    <label>
+      "Doh is"
+      <select
+        value={workspace.song.key}
+        on.change={workspace.revise(Song { ..workspace.song, key: value }, workspace.cursor)}
+      >
+        for choice in SongKey.all { <option value={choice.name}>{choice.label}</option> }
+      </select>
+    </label>
+  </header>
+}
+
+fn set_title(text: Str) {
+  title = Title.of(text) else return
+  workspace.revise(Song { ..workspace.song, title }, workspace.cursor, retouch: :title)
+}
