@@ -1,4 +1,5 @@
 import icons { Icon }
+import widgets/dialog
 import widgets/toasts
 import widgets/tooltips
 import ./chart { Chart }
@@ -6,9 +7,11 @@ import ./heading { Heading }
 import ./help { Help }
 import ./keyboard
 import ./outline { Outline }
+import ./songbook { Songbook }
 import ./workspace
 
 view Page() {
+  if workspace.is_loading { return }
   <div on.keydown={keyboard.press(event)}>
     <TopBar/>
     <main>
@@ -18,6 +21,7 @@ view Page() {
         <Chart/>
       </section>
     </main>
+    <dialog.ConfirmDialog/>
     <toasts.ToastList/>
     <tooltips.Tooltips/>
   </div>
@@ -56,6 +60,7 @@ view TopBar() {
       >
         <Icon name={icons.redo_2}/>
       </button>
+      <Songbook/>
       <Help/>
     </div>
   </header>

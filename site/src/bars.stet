@@ -70,19 +70,19 @@ view BarMenu() {
 pub fn start_of(bar: Int) -> Cursor { Cursor { bar, voice: workspace.cursor.voice } }
 
 fn insert(bar: Bar, position: Int) {
-  var song = workspace.song
+  var song = copy workspace.song
   song.bars.insert(position, bar)
   workspace.revise(song, start_of(position))
 }
 
 fn delete() {
-  var song = workspace.song
+  var song = copy workspace.song
   _ = song.bars.remove(@at)
   workspace.revise(song, start_of(min(@at, @bar_count - 2)))
 }
 
 fn set_steps(steps: Steps) {
-  var song = workspace.song
+  var song = copy workspace.song
   edit bar = song.bars[@at]
 
   // A bar that hasn't been written in yet goes on having a beat on each step.
@@ -91,7 +91,7 @@ fn set_steps(steps: Steps) {
 }
 
 fn copy_line_to(voice: Voice) {
-  var song = workspace.song
+  var song = copy workspace.song
   song.bars[@at].lines[Int(voice)] = workspace.line
   workspace.revise(song, Cursor { bar: @at, voice })
 }

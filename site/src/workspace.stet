@@ -1,4 +1,6 @@
 // The song that's open, and the composer's place in it.
+import page
+import storage
 import extra/undo
 import widgets/toasts
 import ./music/edits { Edit }
@@ -10,14 +12,31 @@ import ./music/song { Song, Voice }
 
 pub data Cursor { bar: Int = 0, voice: Voice = :leader, path: List<Int> = [0] }
 
+fn Cursor.is_in(self, music: Song) -> Bool {
+  music.bars.get(@bar) is some(found) and part_at(found.line(@voice).beats, @path) is not none
+}
+
 // Whether `other` is this part, or is inside it.
 pub fn Cursor.holds(self, other: Cursor) -> Bool {
   is_same_line = @bar == other.bar and @voice == other.voice
   is_same_line and other.path.size >= @path.size and other.path[..@path.size] == @path
 }
 
-pub var song = samples.wozani()
-pub var cursor = Cursor {}
+// The sample that a newcomer sees has this id, and is only saved once it's been changed.
+const first_id = "first"
+
+// Storage won't take a type that contains itself, so each song is kept as its text.
+live saved = storage.records<Text>("songs", on.outside_change: forget_history())
+live last_opened = storage.slot<Text>("open-song", first_id, on.outside_change: forget_history())
+
+pub live is_loading = @saved.is_loading
+pub live song_ids = @saved.all.keys()
+pub live song_id = @last_opened.value
+pub live song: Song = saved_song(@song_id) else samples.wozani()
+
+// Another tab may take away the part that was chosen here.
+var chosen = Cursor {}
+pub live cursor = if @chosen.is_in(@song) { @chosen } else { Cursor {} }
 
 data Snapshot { song: Song, cursor: Cursor }
 
@@ -41,27 +60,53 @@ pub live note: Note? = match part_at(@line.beats, @cursor.path)?.body {
   else => none
 }
 
-pub fn select(place: Cursor) { @cursor = place }
+pub fn select(place: Cursor) { @chosen = place }
 
-pub fn select_path(path: [Int]) { @cursor.path = path }
+pub fn select_path(path: [Int]) { @chosen = Cursor { ..@cursor, path } }
+
+pub fn saved_song(id: Str) -> Song? { Song.from_text(try @saved.all.get(id)) }
+
+pub fn open_song(id: Str) {
+  if id == @song_id { return }
+  @last_opened.set(id)
+  @chosen = Cursor {}
+  forget_history()
+}
+
+pub fn add_song(added: Song) {
+  id = "{page.uuid()}"
+  @saved.set(id, added.to_text())
+  open_song(id)
+}
+
+pub fn delete_song(id: Str) {
+  @saved.remove(id)
+  forget_history()
+  open_song(@song_ids.first() else first_id)
+}
+
+fn forget_history() {
+  @history.clear()
+  @last_retouch = none
+}
 
 // Every change to the song goes through here.
-pub fn revise(take revised: Song, take place: Cursor, retouch: Retouch? = none) {
+pub fn revise(revised: Song, take place: Cursor, retouch: Retouch? = none) {
   if revised != @song {
     if retouch is none or retouch != @last_retouch { @history.record(snapshot()) }
     @last_retouch = retouch
-    @song = revised
+    @saved.set(@song_id, revised.to_text())
   }
 
-  @cursor = place
+  @chosen = place
 }
 
 fn snapshot() -> Snapshot { Snapshot { song: @song, cursor: @cursor } }
 
 fn restore(take state: Snapshot) {
   @last_retouch = none
-  @song = state.song
-  @cursor = state.cursor
+  @saved.set(@song_id, state.song.to_text())
+  @chosen = state.cursor
 }
 
 pub fn undo_change() {
@@ -80,7 +125,7 @@ pub fn edit_part(change: Edit) {
     return toasts.show(refusal.message)
   }
 
-  var revised = @song
+  var revised = copy @song
   revised.bars[@cursor.bar].lines[Int(@cursor.voice)] = edited.line
   retouch: Retouch? = if @note is not none and change is :write(:note(_)) {
     :note(@cursor)

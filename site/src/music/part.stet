@@ -1,4 +1,5 @@
 // The outline: a beat is a part, and any part can hold smaller ones.
+import json { Json }
 import ./solfa { Pitch }
 
 // These limits keep a bar to at most (8 × 12)⁴ ticks, so that two times can always be compared by
@@ -15,20 +16,22 @@ pub const max_syllable_size = 24
 pub type Weight = Int where 1 <= it <= max_weight
 pub type Syllable = Text where it.char_count() <= max_syllable_size
 
-pub data Note { pitch: Pitch, syllable: Syllable = "" }
+pub data Note is Json { pitch: Pitch, syllable: Syllable = "" }
 
 // A tie goes on with whatever came before it, even from another bar.
 pub type Sound = note(Note) | rest | tie
+pub Sound is Json
 
 pub type Body = single(Sound) | group(Parts)
+pub Body is Json
 
 // A part gets its weight's share of its parent's time. No part stores a time of its own.
-pub data Part { body: Body, weight: Weight = 1 }
+pub data Part is Json { body: Body, weight: Weight = 1 }
 
 pub type Parts = List<Part> where 1 <= it.size <= max_parts
 
 // What one voice does in one bar. Its outermost parts are that voice's beats.
-pub data Line { beats: Parts }
+pub data Line is Json { beats: Parts }
   where levels(beats) <= max_levels and sound_count(beats) <= max_sounds
 
 pub const silence = Part { body: :single(:rest) }

@@ -1,4 +1,5 @@
 // Tonic sol-fa, in which a note is named by its place in the key: doh, ray, me and so on.
+import json { Json }
 
 pub table Degree | semitones: Int {
   d              | 0
@@ -36,7 +37,7 @@ pub table SongKey | label: Str | doh: Int {
 }
 
 pub type Octave = Int where -2 <= it <= 2
-pub data Pitch { degree: Degree, octave: Octave = 0 }
+pub data Pitch is Json { degree: Degree, octave: Octave = 0 }
 
 // Writes a comma for each octave down and an apostrophe for each one up, as in "s," or "d'".
 pub fn Pitch.label(self) -> Text {

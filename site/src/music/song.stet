@@ -1,4 +1,5 @@
 // A song, just as the composer writes it. Everything else is worked out from this.
+import json { Json }
 import ./part { Line, silence }
 import ./solfa { SongKey }
 
@@ -24,9 +25,9 @@ pub type Tempo = Int where 20 <= it <= 160
 pub type Title = Text where it.char_count() <= max_title_size
 
 // `lines` is in the order of `Voice.all`.
-pub data Bar { steps: Steps, lines: List<Line> } where lines.size == 4
+pub data Bar is Json { steps: Steps, lines: List<Line> } where lines.size == 4
 
-pub data Song { title: Title = "", key: SongKey = :f, tempo: Tempo = 66, bars: List<Bar> }
+pub data Song is Json { title: Title = "", key: SongKey = :f, tempo: Tempo = 66, bars: List<Bar> }
   where 1 <= bars.size <= max_bars
 
 // Returns a bar in which every voice rests, with a beat on each step.
@@ -35,3 +36,10 @@ pub fn Bar.silent(steps: Steps) -> Bar {
 }
 
 pub fn Bar.line(self, voice: Voice) -> edit Line { @lines[Int(voice)] }
+
+// This is how a song is kept, both in the browser and in a file.
+pub fn Song.to_text(self) -> Text {
+  json.encode_deep(self) catch _ { panic("an outline is only four levels deep") }
+}
+
+pub fn Song.from_text(text: Str) -> Song? { json.try_decode<Song>(text) }

@@ -1,0 +1,65 @@
+import test_tabs { css, open_tab }
+import ./helpers { notes, words }
+
+with test_tabs
+
+test "each song keeps its own changes, through a reload" {
+  tab = open_tab("/")
+  tab.type("Syllable of beat 1", "Yi-")
+  tab.click("Songs")
+  tab.click("New song")
+  expect tab.is_disabled("Undo")
+  tab.click("m")
+  tab.reload()
+  expect notes(tab, 1, "leader") == "m · · ·"
+  tab.click("Songs")
+  expect tab.texts(css(".list .link")) == ["Untitled song", "Wozani sicule"]
+  tab.click("Wozani sicule")
+  expect words(tab, 1, "leader") == "Yi- za- ni"
+}
+
+test "a song is only deleted once that's confirmed" {
+  tab = open_tab("/")
+  tab.type("Title", "Draft")
+  tab.click("Songs")
+  tab.click("Delete Draft")
+  tab.click("Cancel")
+  expect tab.count(css(".list li")) == 1
+  tab.click("Delete Draft")
+  tab.click("Delete")
+  expect tab.count(css(".list li")) == 0
+}
+
+test "a downloaded song opens in another browser" {
+  tab = open_tab("/")
+  for _ in 0..3 { tab.click("Split in 2") }
+  tab.click("Songs")
+  tab.click("Download Wozani sicule")
+
+  phone = open_tab("/", browser: "phone")
+  phone.add_file("song.json", "application/json", tab.downloads()[0].body)
+  phone.click("Songs")
+  phone.type(css("input[type=file]"), "song.json")
+  expect notes(phone, 1, "leader") == "s s s s l s"
+}
+
+test "a file that isn't a valid song is refused" {
+  song = samples.wozani().to_text()
+  text = each("hello", `{"bars":[]}`, song.replace(`"weight":2`, `"weight":0`))
+  tab = open_tab("/")
+  tab.add_file("song.json", "application/json", text.bytes)
+  tab.click("Songs")
+  tab.type(css("input[type=file]"), "song.json")
+  expect tab.is_visible("That file isn’t a song from this page.")
+  expect tab.count(css(".list li")) == 0
+}
+
+test "two tabs share a song, and Undo in one can't erase the other's work" {
+  (first, second) = (open_tab("/"), open_tab("/"))
+  first.click("Alto, bar 4, beat 1: m son-")
+  first.click("f")
+  second.click("More for this bar")
+  second.click("Delete this bar")
+  expect notes(first, 3, "alto") == "f d ·" and notes(second, 3, "alto") == "f d ·"
+  expect first.texts(css("h2")) == ["Bar 1 of 3"] and first.is_disabled("Undo")
+}
