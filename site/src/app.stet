@@ -2,11 +2,10 @@ import icons { Icon }
 import widgets/dialog
 import widgets/toasts
 import widgets/tooltips
-import ./chart { Chart }
-import ./heading { Heading }
 import ./help { Help }
 import ./keyboard
 import ./outline { Outline }
+import ./sheet { Sheet }
 import ./songbook { Songbook }
 import ./workspace
 
@@ -16,10 +15,7 @@ view Page() {
     <TopBar/>
     <main>
       <Outline/>
-      <section class="paper sheet" aria-label="Song">
-        <Heading/>
-        <Chart/>
-      </section>
+      <section class="paper sheet" aria-label="Song"><Sheet/></section>
     </main>
     <dialog.ConfirmDialog/>
     <toasts.ToastList/>

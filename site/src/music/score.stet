@@ -3,6 +3,7 @@ import ./breaths { Interval, Tone, breaths_between, tones_of }
 import ./entries { Entry, shared_entries }
 import ./fraction { Fraction }
 import ./layout { Cell, Group, cells_of, groups_of }
+import ./part { Note }
 import ./pulse { fewest_pulses }
 import ./solfa { Pitch }
 import ./song { Bar, Steps, Voice }
@@ -77,4 +78,26 @@ pub fn common_pulse(bars: [ScoredBar]) -> Fraction? {
   }
 
   Fraction(steps, try fewest_pulses(shares_of_song))
+}
+
+// A note and the time at which it begins.
+pub data Onset { time: Fraction, note: Note }
+
+pub fn Lane.onsets(self) -> List<Onset> {
+  @cells.filter_map(cell => {
+    if cell.sound is :note(note) { some(Onset { time: cell.span.start(), note }) } else { none }
+  })
+}
+
+// Returns [3, 2] for three against two. It's empty unless two voices fill the bar with evenly
+// spaced notes, and neither just subdivides the other's.
+pub fn ScoredBar.cross_rhythm(self) -> List<Int> {
+  var counts = List<Int>()
+  for lane in @lanes {
+    onsets = lane.onsets()
+    is_even = onsets.size.all_below(i => onsets[i].time.equals(Fraction(i, onsets.size)))
+    if is_even and onsets.size > 1 and not counts.has(onsets.size) { counts.push(onsets.size) }
+  }
+
+  counts.filter(count => counts.any(other => count % other != 0 and other % count != 0))
 }

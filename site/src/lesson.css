@@ -1,0 +1,30 @@
+.lesson {
+  display: grid;
+  grid-template-columns: repeat(auto-fit, minmax(min(19rem, 100%), 1fr));
+  gap: 1.5rem;
+  align-items: center;
+  print-color-adjust: exact;
+}
+
+h3 { margin: 0; font: 700 1.5rem var(--font-heading); }
+.advice { margin: 0.25rem 0 0.75rem; font-size: 1rem; }
+
+dl { display: block; margin: 0; }
+dl > div { display: flex; align-items: center; min-height: 4.2rem; padding-block: 0.4rem; border-top: 1px solid var(--border); }
+dt { flex: 0 0 4.75rem; color: var(--voice); font-weight: 600; }
+dd { display: flex; flex-wrap: wrap; gap: 0.4rem; margin: 0; color: var(--muted-foreground); }
+.together { --voice: var(--foreground); }
+.breathe { --voice: var(--breath); }
+
+.on-count { display: grid; justify-items: center; min-width: 3.2rem; color: var(--foreground); font-size: 0.85rem; }
+
+.on-count b {
+  min-width: 1.9rem;
+  padding-inline: 0.35rem;
+  border-radius: 1rem;
+  background: var(--voice);
+  color: var(--paper);
+  font-size: 1rem;
+  line-height: 1.9rem;
+  text-align: center;
+}

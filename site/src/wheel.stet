@@ -1,0 +1,82 @@
+// A bar drawn as a clock face, with a ring for each voice. Time runs clockwise from the top.
+import math { tau }
+import ./chart { numbered_times, percent }
+import ./music/breaths { Interval }
+import ./music/fraction { Fraction }
+import ./music/score { Lane, ScoredBar }
+import ./music/song { Voice }
+
+const rim = 104.0
+const number_radius = 114.0
+
+table ring_radius(voice: Voice) -> F64 {
+  :leader => 92.0
+  :alto   => 74.0
+  :tenor  => 56.0
+  :bass   => 38.0
+}
+
+fn point(time: Fraction, radius: F64) -> (F64, F64) {
+  angle = time.to_float() * tau
+  (radius * angle.sin(), -radius * angle.cos())
+}
+
+pub view Wheel(bar: ScoredBar) {
+  <svg
+    class="wheel"
+    viewBox="-124 -124 248 248"
+    role="img"
+    aria-label="Bar {bar.index + 1} as a wheel"
+  >
+    for i, breath in bar.breaths key i {
+      <g class="air"><Arc interval={breath} radius={rim / 2.0} width={rim}/></g>
+    }
+    for i, time in numbered_times(bar) key i {
+      number = bar.pulse_at(time) else continue
+      (x, y) = point(time, number_radius)
+      <g class="tick"><Spoke time={time}/></g>
+      <text class="pulse" x={x} y={y}>"{number}"</text>
+    }
+    for i, entry in bar.entries key i {
+      <g class="meeting" class.everyone={entry.voices.size == Voice.all.size}>
+        <Spoke time={entry.time}/>
+      </g>
+    }
+    for lane in bar.lanes { <Ring lane={lane}/> }
+    <circle class="hub" r="3"/>
+  </svg>
+}
+
+view Ring(lane: Lane) {
+  radius = ring_radius(lane.voice)
+
+  <g class="voice-{lane.voice.name}">
+    <circle class="ring" r={radius}/>
+    for i, tone in lane.tones key i {
+      <g class="held"><Arc interval={tone.interval} radius={radius} width={10.0}/></g>
+    }
+    for i, onset in lane.onsets() key i {
+      (x, y) = point(onset.time, radius)
+      <circle class="onset" cx={x} cy={y} r="8"/>
+      <text class="name" x={x} y={y}>{onset.note.pitch.label()}</text>
+    }
+  </g>
+}
+
+view Spoke(time: Fraction) {
+  (x, y) = point(time, rim)
+
+  <line x2={x} y2={y}/>
+}
+
+// An arc is one dash of a circle's outline, which also works for a whole turn.
+view Arc(interval: Interval, radius: F64, width: F64) {
+  <circle
+    r={radius}
+    fill="none"
+    pathLength="100"
+    stroke-width={width}
+    stroke-dasharray="{percent(interval.length())} 100"
+    transform="rotate({interval.from.to_float() * 360.0 - 90.0})"
+  />
+}
