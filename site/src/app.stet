@@ -7,6 +7,7 @@ import ./keyboard
 import ./outline { Outline }
 import ./sheet { Sheet }
 import ./songbook { Songbook }
+import ./transport { Transport }
 import ./workspace
 
 view Page() {
@@ -37,6 +38,7 @@ view TopBar() {
       </svg>
       <span>"Rhythms Within Rhythms"</span>
     </h1>
+    <Transport/>
     <div class="actions">
       <button
         class="ghost icon"

@@ -144,6 +144,8 @@ header b { padding: 0.05rem 0.5rem; border-radius: 1rem; background: var(--desk)
 .dot:nth-child(1 of .dot)::before { top: var(--middle); }
 .dot:nth-last-child(1 of .dot)::before { bottom: calc(100% - var(--middle)); }
 
+.playhead { position: absolute; inset-block: -0.25rem 0; z-index: 1; border-left: 2px solid var(--primary-text); box-shadow: -4px 0 8px var(--primary-text); pointer-events: none; }
+
 .legend {
   display: flex;
   flex-wrap: wrap;

@@ -4,6 +4,7 @@ import ./music/fraction { Fraction }
 import ./music/layout { Cell }
 import ./music/score { Lane, ScoredBar, common_pulse }
 import ./music/song { Voice }
+import ./player
 import ./wording { division_label, place_label, pulses_label, sound_label, steps_label }
 import ./workspace { Cursor }
 
@@ -17,6 +18,13 @@ const pulse_width = 1.15
 const letter_width = 0.5
 
 pub view Chart() {
+  task follow_the_music {
+    run while player.mode == :whole_song
+    restart on player.sounding_bar
+
+    if player.sounding_bar is some(index) { Window.scroll_into_view("bar-{index + 1}") }
+  }
+
   <div class="chart">
     <div class="bars">
       for bar in workspace.score { <ChartBar bar={bar}/> }
@@ -55,6 +63,7 @@ view ChartBar(bar: ScoredBar) {
       <Backdrop bar={bar}/>
       for lane in bar.lanes { <ChartLane bar={bar.index} lane={lane}/> }
       for i, entry in bar.entries key i { <EntryMark entry={entry}/> }
+      if player.sounding_bar == bar.index { <Playhead/> }
     </div>
   </section>
 }
@@ -168,4 +177,8 @@ fn width_needed(bar: ScoredBar) -> F64 {
   }
 
   min(width, widest_bar)
+}
+
+view Playhead() {
+  <span class="playhead" style.left="{player.progress * 100.0}%"></span>
 }

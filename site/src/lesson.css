@@ -28,3 +28,6 @@ dd { display: flex; flex-wrap: wrap; gap: 0.4rem; margin: 0; color: var(--muted-
   line-height: 1.9rem;
   text-align: center;
 }
+
+/* While the bar plays, each count lights up as it's reached. */
+.ahead b { background: var(--desk); color: var(--voice); }

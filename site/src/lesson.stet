@@ -1,12 +1,14 @@
 // How to teach the chosen bar: what to count, and on which counts each voice sings.
 import ./music/fraction { Fraction }
 import ./music/score { Lane, ScoredBar }
+import ./player
 import ./wheel { Wheel }
 import ./wording { steps_label }
 import ./workspace
 
 pub view Lesson() {
-  live bar = workspace.bar
+  live bar: ScoredBar =
+    workspace.score.first_where(it => player.sounding_bar == it.index) else workspace.bar
   live counts = @bar.cross_rhythm().map(count => "{count}")
 
   <div class="lesson">
@@ -78,7 +80,9 @@ view VoiceCounts(bar: ScoredBar, lane: Lane) {
 }
 
 view CountChip(bar: ScoredBar, time: Fraction, label: Str) {
+  live is_ahead = player.sounding_bar == bar.index and player.progress <= time.to_float()
+
   number = bar.pulse_at(time) else return
 
-  <span class="on-count"><b>"{number}"</b> " {label}"</span>
+  <span class="on-count" class.ahead={@is_ahead}><b>"{number}"</b> " {label}"</span>
 }

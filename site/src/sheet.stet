@@ -3,6 +3,7 @@ import widgets/tabs
 import ./chart { Chart }
 import ./heading { Heading }
 import ./lesson { Lesson }
+import ./transport { Mixer }
 
 table View | label: Str {
   chart    | "Rehearsal chart"
@@ -13,16 +14,18 @@ var shown = View.chart
 
 pub view Sheet() {
   <Heading/>
-  <tabs.Tabs
-    id="views"
-    class="views"
-    aria-label="View"
-    items={View.all}
-    selected={@shown}
-    on.select={@shown = value}
-  >
-    view label(choice) { {choice.label} }
-  </tabs.Tabs>
+  <div class="choices">
+    <tabs.Tabs
+      id="views"
+      aria-label="View"
+      items={View.all}
+      selected={@shown}
+      on.select={@shown = value}
+    >
+      view label(choice) { {choice.label} }
+    </tabs.Tabs>
+    <Mixer/>
+  </div>
   <tabs.Panel id="views" class="view">
     match @shown {
       :chart => <Chart/>

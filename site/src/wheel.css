@@ -6,6 +6,7 @@ text { text-anchor: middle; dominant-baseline: central; }
 .pulse { fill: var(--foreground); font-size: 9px; font-weight: 600; }
 .meeting { stroke: var(--foreground); stroke-width: 1.2; }
 .meeting.everyone { stroke: var(--together); stroke-width: 2.5; }
+.hand { stroke: var(--primary-text); stroke-width: 2; stroke-linecap: round; }
 .hub { fill: var(--foreground); }
 
 .ring { fill: none; stroke: var(--voice); stroke-width: 0.5; stroke-dasharray: 0.6 2; }

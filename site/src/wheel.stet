@@ -5,6 +5,7 @@ import ./music/breaths { Interval }
 import ./music/fraction { Fraction }
 import ./music/score { Lane, ScoredBar }
 import ./music/song { Voice }
+import ./player
 
 const rim = 104.0
 const number_radius = 114.0
@@ -43,6 +44,7 @@ pub view Wheel(bar: ScoredBar) {
       </g>
     }
     for lane in bar.lanes { <Ring lane={lane}/> }
+    if player.sounding_bar == bar.index { <Hand/> }
     <circle class="hub" r="3"/>
   </svg>
 }
@@ -79,4 +81,8 @@ view Arc(interval: Interval, radius: F64, width: F64) {
     stroke-dasharray="{percent(interval.length())} 100"
     transform="rotate({interval.from.to_float() * 360.0 - 90.0})"
   />
+}
+
+view Hand() {
+  <line class="hand" y2={-rim} transform="rotate({player.progress * 360.0})"/>
 }

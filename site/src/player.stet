@@ -1,0 +1,97 @@
+// Plays the song a bar at a time, so that a change is heard from the next bar line.
+import ./music/performance { click_times, notes_to_sing, seconds_in }
+import ./music/song { Voice }
+import ./synth
+import ./workspace
+
+pub type Mode = stopped | whole_song | one_bar
+
+// `start` and `length` are in seconds, on the clock that `now` reads.
+data Pass { bar: Int, start: F64, length: F64 }
+
+pub var mode = Mode.stopped
+pub var muted = List<Voice>()
+pub var has_clicks = false
+
+// How much of the sounding bar has been heard, from 0 to 1.
+pub var progress = 0.0
+
+var pass: Pass? = none
+var opened_at = Clock.monotonic()
+
+pub live sounding_bar = @pass?.bar
+
+pub fn toggle(wanted: Mode) {
+  if @mode == wanted { return stop() }
+  synth.wake()
+  @mode = wanted
+}
+
+pub fn toggle_voice(voice: Voice) {
+  if @muted.has(voice) { @muted.retain(other => other != voice) } else { @muted.push(voice) }
+}
+
+pub fn toggle_clicks() { @has_clicks = not @has_clicks }
+
+fn stop() {
+  synth.silence()
+  @mode = :stopped
+  @pass = none
+}
+
+fn now() -> F64 { F64((Clock.monotonic() - @opened_at).ms()) / 1000.0 }
+
+fn sleep_until(time: F64) {
+  await sleep(Duration.from_ms(((time - now()) * 1000.0).to_int_clamped(0, Int.max_value())))
+}
+
+task perform {
+  run while @mode != :stopped
+  restart on @mode
+
+  var played = 0, start = now()
+  loop {
+    bar = if @mode == :one_bar { workspace.cursor.bar } else { played }
+    if bar >= workspace.score.size { break }
+    length = play_bar(bar)
+    @pass = Pass { bar, start, length }
+    @progress = 0.0
+    played += 1
+    await sleep_until(start + length)
+
+    // After a long pause, as when the device has slept, go on from now rather than catch up.
+    start = max(start + length, now() - synth.latency)
+  }
+
+  await sleep_until(start + synth.latency)
+  stop()
+}
+
+// Returns how many seconds the bar lasts.
+fn play_bar(index: Int) -> F64 {
+  tempo = workspace.song.tempo
+  is_alone = @mode == :one_bar
+  bars = workspace.score[index..if is_alone { index + 1 } else { workspace.score.size }]
+  notes = notes_to_sing(bars, workspace.song.key, tempo, is_alone)
+  clicks: List<F64> = if @has_clicks { click_times(bars[0], tempo) } else { [] }
+  seconds = seconds_in(bars[0], tempo)
+  synth.queue_bar(notes.filter(note => not @muted.has(note.voice)), clicks, seconds)
+  seconds
+}
+
+task move_playhead {
+  run while @mode != :stopped
+
+  loop {
+    _ = await Window.next_frame()
+    if @pass is some(pass) {
+      @progress = ((now() - synth.latency - pass.start) / pass.length).clamp(0.0, 1.0)
+    }
+  }
+}
+
+task stop_for_another_song {
+  restart on workspace.song_id
+
+  stop()
+}

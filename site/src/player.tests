@@ -1,0 +1,46 @@
+import test_tabs { css, open_tab, wait }
+
+with test_tabs
+
+test "the song plays through at its tempo, and stops by itself" {
+  tab = open_tab("/")
+  tab.set_frame_rate(10)
+  tab.type("Tempo", "120")
+  tab.click("Hear the pulse")
+  tab.click("Play")
+  wait(2500ms)
+  expect tab.count(css("#bar-3 .playhead")) == 1 and tab.count(css(".playhead")) == 1
+  tab.click("Teach this bar")
+  expect tab.texts(css("h3")) == ["Bar 3"] and tab.count(css(".hand")) == 1
+  wait(2s)
+  expect tab.is_visible("Play") and tab.count(css(".hand")) == 0
+}
+
+test "a loop stays on the chosen bar, follows a new choice, and can be stopped" {
+  tab = open_tab("/")
+  tab.set_frame_rate(10)
+  tab.type("Tempo", "120")
+  tab.click("Loop bar 1")
+  wait(2500ms)
+  expect tab.count(css("#bar-1 .playhead")) == 1
+  tab.click("Next bar")
+  wait(1s)
+  expect tab.count(css("#bar-2 .playhead")) == 1
+  tab.click("Loop bar 2")
+  expect tab.count(css(".playhead")) == 0
+}
+
+test "the music stops if its last bar is deleted, or another song is opened" {
+  tab = open_tab("/")
+  tab.set_frame_rate(10)
+  tab.click("Teach this bar")
+  tab.click("Play")
+  wait(7s)
+  tab.click("More for this bar")
+  tab.click("Delete this bar")
+  wait(2s)
+  tab.click("Play")
+  tab.click("Songs")
+  tab.click("New song")
+  expect tab.is_visible("Play")
+}

@@ -1,0 +1,80 @@
+// A small synthesizer, which queues each bar on the audio clock so that its rhythm is steady.
+import browser
+import ./music/performance { SungNote }
+import ./music/song { Voice }
+
+// Sound is queued this many seconds ahead, so that a late timer doesn't make the music stumble.
+pub const latency = 0.1
+
+var audio: AudioContext? = none
+var output: GainNode? = none
+var next_bar_at = 0.0
+
+// The voices stand apart, as they would in the hall, which makes each easier to follow.
+table pan_of(voice: Voice) -> F64 {
+  :leader => -0.5
+  :alto   => -0.15
+  :tenor  => 0.15
+  :bass   => 0.5
+}
+
+// A browser only allows sound after a click, so call this from one.
+pub fn wake() {
+  if @audio is none and window.supports("AudioContext") { @audio = AudioContext() }
+  context = @audio else return
+  silence()
+  volume = GainNode(context, gain: 0.8)
+  volume.connect(context.destination)
+  @output = volume
+  @next_bar_at = 0.0
+}
+
+pub fn silence() {
+  if @output is some(volume) { volume.disconnect() }
+  @output = none
+}
+
+pub fn queue_bar(notes: [SungNote], clicks: [F64], seconds: F64) {
+  context = @audio else return
+  speaker = @output else return
+  now = context.current_time
+  start = if now < @next_bar_at < now + 3.0 * latency { @next_bar_at } else { now + latency }
+  @next_bar_at = start + seconds
+  for note in notes { sing(context, speaker, note, start + note.start) }
+  for i, time in clicks {
+    click(context, speaker, if i == 0 { 1760.0 } else { 1175.0 }, start + time)
+  }
+}
+
+fn sing(context: AudioContext, speaker: GainNode, note: SungNote, start: F64) {
+  frequency = 440.0 * 2.0.pow(F64(note.midi - 69) / 12.0)
+  tone = OscillatorNode(context, frequency: frequency, type: :sawtooth)
+  vowel = BiquadFilterNode(context, frequency: 600.0 + frequency * 1.5)
+  place = StereoPannerNode(context, pan: pan_of(note.voice))
+
+  // Each note starts crisply and dies away, so that two of the same pitch are heard as two.
+  edge = min(0.015, note.length / 8.0)
+  volume = GainNode(context, gain: 0.0)
+  volume.gain.set_value_at_time(0.0, start)
+  volume.gain.linear_ramp_to_value_at_time(0.2, start + edge)
+  volume.gain.linear_ramp_to_value_at_time(0.09, start + note.length - 4.0 * edge)
+  volume.gain.linear_ramp_to_value_at_time(0.0, start + note.length)
+
+  tone.connect(vowel)
+  vowel.connect(volume)
+  volume.connect(place)
+  place.connect(speaker)
+  tone.start(start)
+  tone.stop(start + note.length)
+}
+
+fn click(context: AudioContext, speaker: GainNode, frequency: F64, start: F64) {
+  tone = OscillatorNode(context, frequency: frequency)
+  volume = GainNode(context, gain: 0.0)
+  volume.gain.set_value_at_time(0.25, start)
+  volume.gain.exponential_ramp_to_value_at_time(0.001, start + 0.04)
+  tone.connect(volume)
+  volume.connect(speaker)
+  tone.start(start)
+  tone.stop(start + 0.04)
+}
