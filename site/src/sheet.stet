@@ -1,6 +1,7 @@
 // The sheet beside the outline, with its different views of the song.
 import widgets/tabs
 import ./chart { Chart }
+import ./cues { Cues }
 import ./heading { Heading }
 import ./lesson { Lesson }
 import ./transport { Mixer }
@@ -8,6 +9,7 @@ import ./transport { Mixer }
 table View | label: Str {
   chart    | "Rehearsal chart"
   lesson   | "Teach this bar"
+  cues     | "Cues"
 }
 
 var shown = View.chart
@@ -30,6 +32,7 @@ pub view Sheet() {
     match @shown {
       :chart => <Chart/>
       :lesson => <Lesson/>
+      :cues => <Cues/>
     }
   </tabs.Panel>
 }

@@ -1,0 +1,73 @@
+// A list of every shared entry and breath in the song, with the syllables that fall together.
+import fields
+import extra/data_table
+import ./music/entries { Entry, note_at }
+import ./music/fraction { Fraction }
+import ./music/score { ScoredBar }
+import ./music/song { Voice }
+import ./wording { steps_label }
+import ./workspace
+
+pub data Cue {
+  id: Text,
+  bar: Int,
+  count: Text,
+  what: Text,
+  leader: Text = "",
+  alto: Text = "",
+  tenor: Text = "",
+  bass: Text = "",
+}
+
+pub Cue is fields.Fields
+
+pub view Cues() {
+  live columns = [("bar", "Bar"), ("count", "Count"), ("what", "Cue")].map(
+    ((field, label)) => data_table.column(field, label, sortable: false)
+  ) + Voice.all.map(voice => data_table.column(voice.name, voice.label, sortable: false))
+  live cues = workspace.score.flat_map(cues_in)
+  live listing = data_table.table(@cues, cue => cue.id, @columns, is_paged: false)
+
+  <data_table.Table table={@listing} label="Cues" class="cues">
+    view cell(cue, field) {
+      <span class="cue-{field} voice-{field}">{@listing.cell_text(cue, field)}</span>
+    }
+  </data_table.Table>
+}
+
+fn cues_in(bar: ScoredBar) -> List<Cue> {
+  var timed = bar.entries.map(entry => (entry.time, entry_cue(bar, entry)))
+  for breath in bar.breaths {
+    length = steps_label(breath.length().times(bar.steps))
+    timed.push((breath.from, cue_at(bar, breath.from, "Breathe for {length}")))
+  }
+
+  timed.sort_with((a, b) => a.0.is_before(b.0))
+  timed.map(((_, cue)) => cue)
+}
+
+fn cue_at(bar: ScoredBar, time: Fraction, what: Str) -> Cue {
+  count = if bar.pulse_at(time) is some(number) and bar.pulses is some(pulses) {
+    "{number} of {pulses}"
+  } else {
+    "{time.label()} of the bar"
+  }
+
+  Cue { id: "{bar.index} {time.label()}", bar: bar.index + 1, count, what }
+}
+
+fn entry_cue(bar: ScoredBar, entry: Entry) -> Cue {
+  what = if entry.voices.size == Voice.all.size { "All four enter" } else { "Enter together" }
+  Cue {
+    ..cue_at(bar, entry.time, what),
+    leader: sung_at(bar, :leader, entry.time),
+    alto: sung_at(bar, :alto, entry.time),
+    tenor: sung_at(bar, :tenor, entry.time),
+    bass: sung_at(bar, :bass, entry.time),
+  }
+}
+
+fn sung_at(bar: ScoredBar, voice: Voice, time: Fraction) -> Text {
+  some(:note(note)) = note_at(bar.lane(voice).cells, time)?.sound else return ""
+  "{note.syllable} ({note.pitch.label()})".trim()
+}
