@@ -18,6 +18,7 @@
 .bar {
   position: relative;
   flex-basis: 19rem;
+  min-width: var(--width-needed);
   background: var(--paper);
   break-inside: avoid;
   scroll-margin: 5rem 0 1rem var(--names);
@@ -167,4 +168,15 @@ header b { padding: 0.05rem 0.5rem; border-radius: 1rem; background: var(--desk)
 @media screen {
   .current header b { background: var(--foreground); color: var(--paper); }
   .cell.selected { box-shadow: inset 0 0 0 2px var(--voice); }
+}
+
+/* On a phone the bars stay in one row, so that the outline is just below them. */
+@media screen and (width < 56rem) {
+  .bars { flex-wrap: nowrap; }
+  .bar { flex-basis: 16rem; flex-shrink: 0; }
+}
+
+@media print {
+  .chart { overflow: visible; }
+  .bar { min-width: min(var(--width-needed), 100%); }
 }

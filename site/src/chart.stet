@@ -18,11 +18,13 @@ const pulse_width = 1.15
 const letter_width = 0.5
 
 pub view Chart() {
-  task follow_the_music {
-    run while player.mode == :whole_song
-    restart on player.sounding_bar
+  live bar_to_show = player.sounding_bar else workspace.cursor.bar
 
-    if player.sounding_bar is some(index) { Window.scroll_into_view("bar-{index + 1}") }
+  task keep_in_view {
+    restart on @bar_to_show
+
+    await next_draw()
+    Window.scroll_into_view("bar-{@bar_to_show + 1}")
   }
 
   <div class="chart">
@@ -48,7 +50,7 @@ view ChartBar(bar: ScoredBar) {
     class.current={workspace.cursor.bar == bar.index}
     aria-label="Bar {bar.index + 1}"
     style.flex-grow={bar.steps}
-    style.min-width="{width_needed(bar)}rem"
+    style.--width-needed="{width_needed(bar)}rem"
   >
     <div class="names" aria-hidden="true">
       <span class="count-name">"Count"</span>

@@ -22,17 +22,28 @@ pub data Cue {
 pub Cue is fields.Fields
 
 pub view Cues() {
-  live columns = [("bar", "Bar"), ("count", "Count"), ("what", "Cue")].map(
-    ((field, label)) => data_table.column(field, label, sortable: false)
-  ) + Voice.all.map(voice => data_table.column(voice.name, voice.label, sortable: false))
+  live columns = [
+    data_table.column("bar", "Bar", sortable: false, width: 56),
+    data_table.column("count", "Count", sortable: false, width: 136, cell_class: "wrap"),
+    data_table.column("what", "Cue", sortable: false, width: 170, cell_class: "wrap"),
+  ] + Voice.all.map(voice_column)
   live cues = workspace.score.flat_map(cues_in)
   live listing = data_table.table(@cues, cue => cue.id, @columns, is_paged: false)
+
+  if @cues.is_empty() {
+    <p class="empty">"No two voices enter together, and they never all rest at once."</p>
+    return
+  }
 
   <data_table.Table table={@listing} label="Cues" class="cues">
     view cell(cue, field) {
       <span class="cue-{field} voice-{field}">{@listing.cell_text(cue, field)}</span>
     }
   </data_table.Table>
+}
+
+fn voice_column(voice: Voice) -> data_table.Column {
+  data_table.column(voice.name, voice.label, sortable: false, width: 108, cell_class: "wrap")
 }
 
 fn cues_in(bar: ScoredBar) -> List<Cue> {

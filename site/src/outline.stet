@@ -21,6 +21,9 @@ pub view Outline() {
       }
     </tabs.Tabs>
     <tabs.Panel id="voices" class="line"><Rows/></tabs.Panel>
+    <p class="tip">
+      "Pick a note here or on the chart. Split it, or indent it into the one before."
+    </p>
     <Tools/>
   </section>
 }

@@ -55,6 +55,17 @@ fn move_by_key(event: KeyEvent, position: Int) {
 }
 
 pub view Rows() {
+  task keep_in_view {
+    restart on workspace.cursor
+
+    await next_draw()
+
+    // On a phone the rows don't scroll by themselves, so this would pull the chart out of sight.
+    if cursor_position() is some(position) and Window.matches_media("(min-width: 56rem)") {
+      Window.scroll_into_view("row-{position}")
+    }
+  }
+
   <div class="headings" aria-hidden="true">
     <span>"Beat, note and syllable"</span>
     <span>"Weight"</span>
@@ -75,6 +86,7 @@ view OutlineRow(row: Row, position: Int) {
   }
 
   <li
+    id="row-{position}"
     class="level-{row.path.size}"
     aria-current={workspace.cursor.path == row.path}
     on.focusin={workspace.select_path(row.path)}

@@ -2,7 +2,7 @@
 .play { min-width: 5.25rem; }
 .loop { white-space: nowrap; }
 .loop[aria-pressed="true"] { background: var(--together); color: var(--paper); }
-.tempo { display: grid; flex: 1; min-width: 0; margin-left: 0.5rem; color: var(--muted-foreground); font-size: 0.72rem; }
+.tempo { display: grid; grid-template-columns: minmax(0, 1fr); flex: 1; min-width: 0; margin-left: 0.5rem; color: var(--muted-foreground); font-size: 0.72rem; }
 .tempo input { width: 10rem; max-width: 100%; height: 1.2rem; min-height: 0; margin: 0; }
 
 .mixer { --voice: var(--foreground); display: flex; flex-wrap: wrap; gap: 0.25rem; align-items: center; color: var(--muted-foreground); font-size: 0.78rem; }
