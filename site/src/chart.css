@@ -170,9 +170,10 @@ header b { padding: 0.05rem 0.5rem; border-radius: 1rem; background: var(--desk)
   .cell.selected { box-shadow: inset 0 0 0 2px var(--voice); }
 }
 
-/* On a phone the bars stay in one row, so that the outline is just below them. */
+/* On a phone the bars stay in one row, so that the outline is just below them. The gap
+   uncovers each bar's names. */
 @media screen and (width < 56rem) {
-  .bars { flex-wrap: nowrap; }
+  .bars { flex-wrap: nowrap; column-gap: calc(var(--names) + 0.5rem); }
   .bar { flex-basis: 16rem; flex-shrink: 0; }
 }
 

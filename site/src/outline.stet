@@ -22,7 +22,7 @@ pub view Outline() {
     </tabs.Tabs>
     <tabs.Panel id="voices" class="line"><Rows/></tabs.Panel>
     <p class="tip">
-      "Pick a note here or on the chart. Split it, or indent it into the one before."
+      "Pick a note, here or on the chart, and then change it."
     </p>
     <Tools/>
   </section>
