@@ -7,6 +7,7 @@ pub view Heading() {
   live title: Text = workspace.song.title
 
   <header>
+    // The title keeps its keys, which would otherwise be shortcuts for the outline.
     <input
       class="title"
       aria-label="Title"
@@ -14,6 +15,7 @@ pub view Heading() {
       maxlength={max_title_size}
       value={@title}
       on.input={set_title(value)}
+      on.keydown={event.stop_propagation()}
     />
     <label>
       "Doh is"

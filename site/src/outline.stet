@@ -21,9 +21,7 @@ pub view Outline() {
       }
     </tabs.Tabs>
     <tabs.Panel id="voices" class="line"><Rows/></tabs.Panel>
-    <p class="tip">
-      "Pick a note, here or on the chart, and then change it."
-    </p>
+    <p class="tip">"Pick a note, here or on the chart, and then change it."</p>
     <Tools/>
   </section>
 }

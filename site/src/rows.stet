@@ -177,6 +177,7 @@ view NoteField(sound: Sound, path: List<Int>, position: Int) {
     on.input={type_in(value)}
     on.focus={enter_field(:note)}
     on.blur={leave()}
+    on.keydown.enter={leave()}
   />
   if @is_wrong {
     <small class="hint" role="alert">

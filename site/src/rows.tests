@@ -72,3 +72,10 @@ test "Enter goes to the next syllable, and the arrows visit every row" {
   tab.press("up")
   expect tab.is_focused("Syllable of part 1.3")
 }
+
+test "Enter makes an emptied note a rest, even in the last row" {
+  tab = open_tab("/")
+  tab.type("Note of beat 3", "")
+  tab.press("enter")
+  expect notes(tab, 1, "leader") == "s l ·"
+}

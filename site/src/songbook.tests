@@ -63,3 +63,13 @@ test "two tabs share a song, and Undo in one can't erase the other's work" {
   expect notes(first, 3, "alto") == "f d ·" and notes(second, 3, "alto") == "f d ·"
   expect first.texts(css("h2")) == ["Bar 1 of 3"] and first.is_disabled("Undo")
 }
+
+test "a saved song that can't be read isn't overwritten" {
+  tab = open_tab("/")
+  tab.store_file("songs/first", `"damaged"`.bytes)
+  tab.reload()
+  tab.click("m")
+  tab.reload()
+  expect notes(tab, 1, "leader") == "m l s"
+  expect tab.stored_file("songs/first")?.body.utf8_lossy() == `"damaged"`
+}

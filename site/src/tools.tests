@@ -81,3 +81,9 @@ test "help opens and closes" {
   tab.click("Close")
   expect not tab.is_visible(role(:dialog))
 }
+
+test "keys that are pressed in the title leave the outline alone" {
+  tab = open_tab("/")
+  tab.press_in("Title", "ctrl+down")
+  expect notes(tab, 1, "leader") == "s l s" and tab.is_focused("Title")
+}

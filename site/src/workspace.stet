@@ -31,8 +31,9 @@ live last_opened = storage.slot<Text>("open-song", first_id, on.outside_change: 
 
 pub live is_loading = @saved.is_loading
 pub live song_ids = @saved.all.keys()
-pub live song_id = @last_opened.value
-pub live song: Song = saved_song(@song_id) else samples.wozani()
+live opened = song_or_sample(@last_opened.value)
+pub live song_id: Text = @opened.0
+pub live song: Song = @opened.1
 
 // Another tab may take away the part that was chosen here.
 var chosen = Cursor {}
@@ -65,6 +66,12 @@ pub fn select(place: Cursor) { @chosen = place }
 pub fn select_path(path: [Int]) { @chosen = Cursor { ..@cursor, path } }
 
 pub fn saved_song(id: Str) -> Song? { Song.from_text(try @saved.all.get(id)) }
+
+// If a saved song can't be read, the sample stands in under another id, so as not to overwrite it.
+fn song_or_sample(id: Str) -> (Text, Song) {
+  if saved_song(id) is some(found) { return (id, found) }
+  if @saved.all.has(id) { song_or_sample("{id}-new") } else { (id, samples.wozani()) }
+}
 
 pub fn open_song(id: Str) {
   if id == @song_id { return }

@@ -15,7 +15,8 @@ pub spec fn any_covers(intervals: [Interval], time: Fraction) -> Bool {
 }
 
 pub fn Interval.length(self) -> Fraction {
-  Fraction(@to.top * @from.bottom - @from.top * @to.bottom, @from.bottom * @to.bottom)
+  top = @to.top * @from.bottom - @from.top * @to.bottom
+  Fraction(top, @from.bottom * @to.bottom).in_lowest_terms()
 }
 
 // A note together with the ties that hold it, as far as the end of its bar.

@@ -33,3 +33,11 @@ test "there's no breath while a voice holds a tie, or where rests only touch" {
   expect breaths_in(["s -", "d ."]).is_empty()
   expect breaths_in(["s .", ". d"]).is_empty()
 }
+
+test "a breath between two heavily weighted notes can be measured in pulses" {
+  rests = ".*8 ".repeat(11)
+  first = "(((d*8 {rests})*8 {rests})*8 {rests})*8 {rests}"
+  sung = [first, "{rests} ({rests} ({rests} ({rests} d*8)*8)*8)*8"]
+  breaths = breaths_between(sung.flat_map(text => tones_in(text)).map(tone => tone.interval))
+  expect breaths.map(breath => breath.length().times(20_736).label()) == ["20734"]
+}
