@@ -17,3 +17,10 @@ test "the chart brings the chosen bar into view" {
   for _ in 0..3 { tab.click("Next bar") }
   expect 0.0 <= tab.bounding_box(css("#bar-4")).x < 180.0
 }
+
+test "no run of random clicks and typing breaks the page" {
+  set_time_limit(120s)
+  tab = open_tab("/")
+  tab.set_frame_rate(4)
+  tab.run_random_steps(200)
+}
