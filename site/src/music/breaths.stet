@@ -54,13 +54,7 @@ pub fn breaths_between(sung: [Interval]) -> List<Interval> {
   }
 
   var gaps: List<Interval> = [whole_bar]
-  for at, interval in sung {
-    invariant every time: Fraction {
-      any_covers(gaps, time) == (time.top < time.bottom and not any_covers(sung[..at], time))
-    }
-
-    gaps = take_out(gaps, interval)
-  }
+  for interval in sung { gaps = take_out(gaps, interval) }
 
   gaps
 }

@@ -1,5 +1,5 @@
 // Finds the moments at which two or more voices begin a note.
-import ./fraction { Fraction, is_same, same_is_transitive }
+import ./fraction { Fraction, is_same }
 import ./layout { Cell }
 import ./song { Voice }
 
@@ -91,11 +91,5 @@ proof fn is_listed(lanes: [List<Cell>], times: [Fraction], time: Fraction) {
   require has_every_start(times, lanes)
   claim if is_shared(lanes, time) {
     any known in times { is_same(known, time) and is_shared(lanes, known) }
-  }
-
-  prove every a: Fraction, b: Fraction, c: Fraction {
-    if is_same(a, b) and is_same(b, c) { is_same(a, c) }
-  } by {
-    same_is_transitive(a, b, c)
   }
 }

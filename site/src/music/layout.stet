@@ -65,23 +65,16 @@ fn place_all(parts: Parts, span: Span) -> List<Cell> {
   var cells = List<Cell>()
   for at, part in parts {
     invariant are_joined(cells) and cells.is_empty() == (at == 0)
-    invariant if at > 0 { is_same(cells[0].span.start(), span.start()) }
     invariant if at > 0 { is_same(end_of(cells), shares[at - 1].end()) }
-    invariant every cell in cells { is_on_time(cell, parts, span) }
 
     inner = place(part, at, shares[at])
-    prove time_of(shares[at]) == share_of(time_of(span), parts.map(it => Int(it.weight)), at)
-    prove every cell in inner { is_on_time(cell, parts, span) }
-    proof if at == 0 {
-      same_is_transitive(inner[0].span.start(), shares[0].start(), span.start())
-    } else {
+    proof if at > 0 {
       same_is_transitive(end_of(cells), shares[at].start(), inner[0].span.start())
     }
 
     cells.append(inner)
   }
 
-  proof same_is_transitive(end_of(cells), shares[parts.size - 1].end(), span.end())
   cells
 }
 

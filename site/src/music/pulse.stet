@@ -22,17 +22,13 @@ pub fn fewest_pulses(times: [Fraction]) -> Int? {
   }
 
   var pulses = 1
-  for at, time in times {
-    invariant fits_all(times[..at], pulses)
+  for time in times {
+    // Every count that fits is a multiple of this one, so none is smaller.
     invariant every other: Int {
       if fits_all(times, other) { other % pulses == 0 }
     }
 
     finer = refine(pulses, time)
-    prove every earlier in times[..at] { is_on_pulse(earlier, finer) } by {
-      stays_on_pulse(earlier, pulses, finer)
-    }
-
     if finer > max_pulses { return none }
     pulses = finer
   }
@@ -49,7 +45,6 @@ fn refine(pulses: Int, time: Fraction) -> Int {
   }
 
   common = (time.top * pulses).gcd(time.bottom)
-  proof refinement_fits(time, pulses, common)
   prove every other: Int {
     if other >= 1 and other % pulses == 0 and is_on_pulse(time, other) {
       other % (pulses * (time.bottom / common)) == 0

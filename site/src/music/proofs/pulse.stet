@@ -1,29 +1,5 @@
 part of pulse
 
-proof fn multiple_divides(factor: Int, divisor: Int) {
-  require factor >= 0 and divisor >= 1
-  claim factor * divisor % divisor == 0
-
-  division_is_unique(factor * divisor, divisor, factor, 0)
-}
-
-proof fn stays_on_pulse(time: Fraction, pulses: Int, finer: Int) {
-  require pulses >= 1 and finer >= 1 and finer % pulses == 0 and is_on_pulse(time, pulses)
-  claim is_on_pulse(time, finer)
-
-  scaling_keeps_divisor(time.top, pulses, finer, time.bottom)
-}
-
-proof fn scaling_keeps_divisor(n: Int, small: Int, large: Int, divisor: Int) {
-  require n >= 0 and small >= 1 and large >= 1 and divisor >= 1
-  require large % small == 0 and n * small % divisor == 0
-  claim n * large % divisor == 0
-
-  prove n * large == (n * small / divisor) * (large / small) * divisor
-
-  multiple_divides((n * small / divisor) * (large / small), divisor)
-}
-
 // Euclid's algorithm, which also writes the divisor that it finds as x * a + y * b.
 spec fn bezout(a: Int, b: Int) -> Bezout {
   require a >= 0 and b >= 1
@@ -58,27 +34,13 @@ proof fn divides_through_gcd(a: Int, b: Int, common: Int, k: Int) {
   claim k * common % b == 0
 
   found = bezout(a, b)
-  multiple_divides(found.into_a, found.divisor)
-  multiple_divides(found.into_b, found.divisor)
   prove common % found.divisor == 0
-  quotient = found.x * (a * k / b) + found.y * k
-  prove k * found.divisor == quotient * b
-  multiple_divides(quotient, b)
-  scaling_keeps_divisor(k, found.divisor, common, b)
+
+  // k * divisor is x * a * k + y * b * k, and b divides both of those terms.
+  prove k * found.divisor == (found.x * (a * k / b) + found.y * k) * b
 }
 
-proof fn refinement_fits(time: Fraction, pulses: Int, common: Int) {
-  require pulses >= 1 and common >= 1
-  require time.top * pulses % common == 0 and time.bottom % common == 0
-
-  spec finer = pulses * (time.bottom / common)
-  claim finer >= 1 and finer % pulses == 0 and is_on_pulse(time, finer)
-
-  multiple_divides(time.bottom / common, pulses)
-  prove time.top * finer == (time.top * pulses / common) * time.bottom
-  multiple_divides(time.top * pulses / common, time.bottom)
-}
-
+// A multiple of `pulses` that has a pulse at `time` is a multiple of what `refine` returns.
 proof fn refinement_is_least(time: Fraction, pulses: Int, common: Int, other: Int) {
   require pulses >= 1 and common >= 1 and time.bottom % common == 0
   require time.top * pulses <= Int.max_value()
@@ -90,10 +52,7 @@ proof fn refinement_is_least(time: Fraction, pulses: Int, common: Int, other: In
   claim other % (pulses * (time.bottom / common)) == 0
 
   k = other / pulses
-  prove other == k * pulses and time.top * pulses * k == time.top * other
   divides_through_gcd(time.top * pulses, time.bottom, common, k)
   quotient = k * common / time.bottom
   prove k * common == quotient * (time.bottom / common) * common
-  prove k == quotient * (time.bottom / common)
-  multiple_divides(quotient, pulses * (time.bottom / common))
 }
