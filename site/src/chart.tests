@@ -29,6 +29,7 @@ test "notes, entries and breaths are drawn where they fall in the bar" {
     (".voice-leader [aria-label*='cu-']", 2.0, 2.0),
     (".voice-alto .tone", 3.0, 2.0),
     ("[aria-label='Together: Alto, Tenor, Bass']", 3.0, 0.0),
+    (".voice-leader .bracket", 4.0, 2.0),
     (".breath", 5.0, 1.0),
   ] {
     box = tab.bounding_box(css("#bar-2 {selector}"))

@@ -39,3 +39,11 @@ test "an empty bar says what to do" {
   tab.click("Teach this bar")
   expect tab.has_text(css(".advice"), "Nobody sings in this bar yet.")
 }
+
+test "time runs clockwise, so a note a quarter of the way through is at three o'clock" {
+  tab = open_tab("/")
+  tab.click("Add")
+  tab.click("t")
+  tab.click("Teach this bar")
+  expect tab.attribute(css(".wheel .voice-leader text", text: "t"), "x") == "92"
+}

@@ -44,3 +44,13 @@ test "the music stops if its last bar is deleted, or another song is opened" {
   tab.click("New song")
   expect tab.is_visible("Play")
 }
+
+test "the playhead is halfway along a bar when half of it has been heard" {
+  tab = open_tab("/")
+  tab.set_frame_rate(20)
+  tab.type("Tempo", "30")
+  tab.click("Play")
+  wait(2100ms)
+  staff = tab.bounding_box(css("#bar-1 .staff"))
+  expect 0.48 < (tab.bounding_box(css(".playhead")).x - staff.x) / staff.width < 0.52
+}
