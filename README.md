@@ -43,7 +43,7 @@ The proofs are about calls that return. An overflow would stop the calculation a
 
 - Whole scores are compared with a plain model that writes the voices out on a grid.
 - Page tests read back the chart, the outline, the lesson and the cues. They also cover undo, saving, files, two tabs, a phone's width and random use.
-- The pitches and times to play are tested, and so is the playhead. No test hears the synthesizer or checks muting, and the printed page hasn't been checked.
+- The pitches and times to play are tested, and so is the playhead. No test hears the synthesizer or checks muting, and the print styles have only been looked at on a screen.
 
 ## Stet's parts
 

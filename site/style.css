@@ -29,3 +29,7 @@ html, body { background: var(--desk); }
 @media (width < 40rem) {
   .paper { padding: 0.75rem; }
 }
+
+@media print {
+  :root { --desk: white; --paper: white; }
+}
