@@ -1,6 +1,6 @@
 // Works out exactly when each part of an outline begins and ends.
 import ./fraction { Fraction, is_same, same_is_transitive }
-import ./part { Line, Part, Parts, Sound, weights }
+import ./part { Line, Part, Parts, Sound, sound_at, sound_in, sounds_in, weights }
 import ./span { Span, whole_bar }
 
 // A note, a rest or a tie, with its place in the outline and its time in the bar.
@@ -50,9 +50,27 @@ pub spec fn is_on_time(cell: Cell, parts: [Part], span: Span) -> Bool {
   cell.path.size > 0 and time_of(cell.span) == time_due(parts, time_of(span), cell.path)
 }
 
+pub spec fn sounds_of(cells: [Cell]) -> [Sound] { cells.map(cell => cell.sound) }
+
+// Each cell has the sound that's written at its path, and each note, rest and tie has a cell.
+pub spec fn spells(cells: [Cell], parts: [Part]) -> Bool {
+  sounds_of(cells) == sounds_in(parts)
+    and (every cell in cells { sound_at(parts, cell.path) == cell.sound })
+    and every path: List<Int> {
+      if sound_at(parts, path) is not none {
+        any cell in cells { cell.path == path }
+      }
+    }
+}
+
+pub spec fn lays_out(cells: [Cell], line: Line) -> Bool {
+  fills(cells, whole_bar)
+    and spells(cells, line.beats)
+    and every cell in cells { is_on_time(cell, line.beats, whole_bar) }
+}
+
 pub fn cells_of(line: Line) -> List<Cell> {
-  claim fills(result, whole_bar)
-  claim every cell in result { is_on_time(cell, line.beats, whole_bar) }
+  claim lays_out(result, line)
 
   place_all(line.beats, whole_bar)
 }
@@ -60,18 +78,27 @@ pub fn cells_of(line: Line) -> List<Cell> {
 fn place_all(parts: Parts, span: Span) -> List<Cell> {
   claim fills(result, span)
   claim every cell in result { is_on_time(cell, parts, span) }
+  claim spells(result, parts)
 
   shares = span.divide(weights(parts))
   var cells = List<Cell>()
   for at, part in parts {
     invariant are_joined(cells) and cells.is_empty() == (at == 0)
     invariant if at > 0 { is_same(end_of(cells), shares[at - 1].end()) }
+    invariant sounds_of(cells) == sounds_in(parts[..at])
+    invariant every cell in cells { sound_at(parts, cell.path) == cell.sound }
+    invariant every path: List<Int> {
+      if sound_at(parts, path) is not none and path[0] < at {
+        any cell in cells { cell.path == path }
+      }
+    }
 
     inner = place(part, at, shares[at])
     proof if at > 0 {
       same_is_transitive(end_of(cells), shares[at].start(), inner[0].span.start())
     }
 
+    prove every cell in inner { sound_at(parts, cell.path) == sound_in(part, cell.path[1..]) }
     cells.append(inner)
   }
 
@@ -89,20 +116,71 @@ fn place(part: Part, at: Int, span: Span) -> List<Cell> {
     }
   }
 
+  claim sounds_of(result) == sounds_in([part])
+  claim every cell in result { sound_in(part, cell.path[1..]) == cell.sound }
+  claim every path: List<Int> {
+    if path.first() == at and sound_in(part, path[1..]) is not none {
+      any cell in result { cell.path == path }
+    }
+  }
+
   match part.body {
     :single(sound) => [Cell { path: [at], span, sound }]
     :group(parts) => place_all(parts, span).map(cell => Cell { ..cell, path: [at] + cell.path })
   }
 }
 
-pub fn groups_of(line: Line) -> List<Group> { groups_among(line.beats, whole_bar, []) }
+// Each group has the time and the weights of the divided part at its path, and each of those parts
+// has a group.
+pub spec fn outlines(groups: [Group], parts: [Part], span: Span) -> Bool {
+  (every group in groups {
+    group.weights == weights_at(parts, group.path)
+      and group.weights.size > 0
+      and time_of(group.span) == time_due(parts, time_of(span), group.path)
+  })
+    and every path: List<Int> {
+      if weights_at(parts, path).size > 0 {
+        any group in groups { group.path == path }
+      }
+    }
+}
 
-fn groups_among(parts: Parts, span: Span, path: [Int]) -> List<Group> {
+// It's empty unless there's a divided part at the path.
+pub spec fn weights_at(parts: [Part], path: [Int]) -> [Int] {
+  decreases path.size
+
+  if path.is_empty() or not 0 <= path[0] < parts.size { return [] }
+  :group(inner) = parts[path[0]].body else return []
+  if path.size == 1 { inner.map(part => Int(part.weight)) } else { weights_at(inner, path[1..]) }
+}
+
+pub fn groups_of(line: Line) -> List<Group> {
+  claim outlines(result, line.beats, whole_bar)
+
+  groups_among(line.beats, whole_bar)
+}
+
+fn groups_among(parts: Parts, span: Span) -> List<Group> {
+  claim outlines(result, parts, span)
+
   var groups = List<Group>()
   for at, share in span.divide(weights(parts)) {
+    invariant every group in groups {
+      group.weights == weights_at(parts, group.path)
+        and group.weights.size > 0
+        and time_of(group.span) == time_due(parts, time_of(span), group.path)
+    }
+
+    invariant every path: List<Int> {
+      if weights_at(parts, path).size > 0 and path[0] < at {
+        any group in groups { group.path == path }
+      }
+    }
+
     :group(inner) = parts[at].body else continue
-    groups.push(Group { path: path + [at], span: share, weights: weights(inner) })
-    groups.append(groups_among(inner, share, path + [at]))
+    groups.push(Group { path: [at], span: share, weights: weights(inner) })
+    groups.append(groups_among(inner, share)
+      .map(group => Group { ..group, path: [at] + group.path }))
   }
 
   groups

@@ -58,3 +58,30 @@ pub fn part_at(parts: [Part], path: [Int]) -> Part? {
   :group(inner) = part.body else return none
   part_at(inner, path[1..])
 }
+
+// What's written at a path. It's none if there's no part there, or if that part is divided.
+pub spec fn sound_at(parts: [Part], path: [Int]) -> Sound? {
+  decreases path.size
+
+  if path.is_empty() or not 0 <= path[0] < parts.size { return none }
+  match parts[path[0]].body {
+    :single(sound) => if path.size == 1 { some(sound) } else { none }
+    :group(inner) => sound_at(inner, path[1..])
+  }
+}
+
+// The same for a path that goes on from inside a part.
+pub spec fn sound_in(part: Part, path: [Int]) -> Sound? {
+  match part.body {
+    :single(sound) => if path.is_empty() { some(sound) } else { none }
+    :group(inner) => sound_at(inner, path)
+  }
+}
+
+// The notes, rests and ties, in the order that they're written.
+pub spec fn sounds_in(parts: [Part]) -> [Sound] {
+  parts.flat_map(part => match part.body {
+    :single(sound) => [sound]
+    :group(inner) => sounds_in(inner)
+  })
+}
