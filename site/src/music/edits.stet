@@ -1,7 +1,6 @@
 // The changes that can be made to a line, and how far each one may reach.
-import ./layout { Cell, is_on_time }
+import ./layout { Cell, cells_are_as_written, cells_of }
 import ./part { Body, Line, Part, Parts, Sound, Weight, levels, silence, sound_count }
-import ./span { whole_bar }
 
 pub type Pieces = Int where 2 <= it <= part.max_parts
 
@@ -78,15 +77,39 @@ pub fn apply(line: Line, path: [Int], change: Edit) -> Edited fails Refusal {
   Edited { line: Line { beats: edited.parts }, path: edited.path }
 }
 
-// Editing inside one beat never shifts a note outside it. Every cell that `cells_of` gives is on
-// time, so here `before` is any cell of the old line, and `after` is the same cell of the new one.
-pub proof fn other_notes_stay(line: Line, path: [Int], change: Edit, before: Cell, after: Cell) {
+// Editing inside one beat never shifts a note outside it. The other beats have just the cells that
+// they had, with the same sounds at the same times.
+pub proof fn other_notes_stay(line: Line, path: [Int], change: Edit, cell: Cell) {
   require not redivides_bar(path, change)
-  require is_on_time(before, line.beats, whole_bar) and after.path == before.path
-  require not is_involved(line.beats, before.path[0], path, change)
+  require cell.path.size > 0 and not is_involved(line.beats, cell.path[0], path, change)
 
-  claim if apply(line, path, change) returns edited {
-    if is_on_time(after, edited.line.beats, whole_bar) { after.span == before.span }
+  claim if apply(line, path, change) returns edited
+      and cells_of(line) returns before
+      and cells_of(edited.line) returns after {
+    after.has(cell) == before.has(cell)
+  }
+
+  if apply(line, path, change) returns edited
+      and cells_of(line) returns before
+      and cells_of(edited.line) returns after {
+    cells_are_as_written(before, line, cell)
+    cells_are_as_written(after, edited.line, cell)
+  }
+}
+
+// The same with no list of exceptions: whatever is done to a part of a beat, nobody has to relearn
+// a note in another.
+pub proof fn no_note_is_disturbed(line: Line, path: [Int], change: Edit, cell: Cell) {
+  require path.size > 1 and cell.path.first() != path[0] and cell.sound is not :rest
+
+  claim if apply(line, path, change) returns edited
+      and cells_of(line) returns before
+      and cells_of(edited.line) returns after {
+    if before.has(cell) { after.has(cell) }
+  }
+
+  if cell.path.size > 0 and not is_involved(line.beats, cell.path[0], path, change) {
+    other_notes_stay(line, path, change, cell)
   }
 }
 

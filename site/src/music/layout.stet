@@ -75,6 +75,13 @@ pub fn cells_of(line: Line) -> List<Cell> {
   place_all(line.beats, whole_bar)
 }
 
+// So the outline alone says which cells there are.
+pub proof fn cells_are_as_written(cells: [Cell], line: Line, cell: Cell) {
+  require lays_out(cells, line)
+  claim cells.has(cell)
+    == (sound_at(line.beats, cell.path) == cell.sound and is_on_time(cell, line.beats, whole_bar))
+}
+
 fn place_all(parts: Parts, span: Span) -> List<Cell> {
   claim fills(result, span)
   claim every cell in result { is_on_time(cell, parts, span) }
