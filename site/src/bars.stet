@@ -70,28 +70,17 @@ view BarMenu() {
 pub fn start_of(bar: Int) -> Cursor { Cursor { bar, voice: workspace.cursor.voice } }
 
 fn insert(bar: Bar, position: Int) {
-  var song = copy workspace.song
-  song.bars.insert(position, bar)
-  workspace.revise(song, start_of(position))
+  workspace.revise(workspace.song.with_bar(position, bar), start_of(position))
 }
 
 fn delete() {
-  var song = copy workspace.song
-  _ = song.bars.remove(@at)
-  workspace.revise(song, start_of(min(@at, @bar_count - 2)))
+  workspace.revise(workspace.song.without_bar(@at), start_of(min(@at, @bar_count - 2)))
 }
 
 fn set_steps(steps: Steps) {
-  var song = copy workspace.song
-  edit bar = song.bars[@at]
-
-  // A bar that hasn't been written in yet goes on having a beat on each step.
-  if bar == Bar.silent(bar.steps) { bar = Bar.silent(steps) } else { bar.steps = steps }
-  workspace.revise(song, start_of(@at))
+  workspace.revise(workspace.song.with_steps(@at, steps), start_of(@at))
 }
 
 fn copy_line_to(voice: Voice) {
-  var song = copy workspace.song
-  song.bars[@at].lines[Int(voice)] = workspace.line
-  workspace.revise(song, Cursor { bar: @at, voice })
+  workspace.revise(workspace.song.with_line(@at, voice, workspace.line), Cursor { bar: @at, voice })
 }

@@ -1,5 +1,7 @@
 import test_tabs { css, open_tab }
-import ./helpers { lengths, notes, words }
+import ./helpers { lengths, notes, open_with, saved_song, words }
+import ./music/samples
+import ./music/song { Song }
 
 with test_tabs
 
@@ -47,4 +49,27 @@ test "the title and the key can be changed and undone" {
   expect tab.value("Doh is") == "b_flat"
   tab.click("Undo")
   expect tab.value("Doh is") == "f" and tab.value("Title") == "Siyahamba"
+}
+
+test "bars are added and deleted just where the menu says" {
+  tab = open_tab("/")
+  bars = samples.wozani().bars
+  for choice in ["Repeat this bar", "New bar before it", "Delete this bar"] {
+    tab.click("Next bar")
+    tab.click("More for this bar")
+    tab.click(choice)
+  }
+
+  expect saved_song(tab)?.bars == [bars[0], bars[1], bars[1], Bar.silent(2), bars[3]]
+}
+
+test "a song can grow to 100 bars, and no further" {
+  set_time_limit(120s)
+  tab = open_with(Song { bars: List.filled(99, Bar.silent(1)) })
+  tab.click("New bar")
+  expect tab.texts(css("h2")) == ["Bar 2 of 100"] and tab.is_disabled("New bar")
+  tab.click("More for this bar")
+  for choice in ["Repeat this bar", "Repeat it at the end", "New bar before it"] {
+    expect tab.is_disabled(choice)
+  }
 }

@@ -1,4 +1,19 @@
-import test_tabs { BrowserTab, css }
+import json
+import test_tabs { BrowserTab, css, open_tab }
+import ./music/song { Song }
+
+// Opens the page on a song that has been saved before.
+pub fn open_with(song: Song) -> BrowserTab {
+  tab = open_tab("/")
+  tab.store_file("songs/first", json.encode(song.to_text()).bytes)
+  tab.reload()
+  tab
+}
+
+pub fn saved_song(tab: BrowserTab) -> Song? {
+  file = try tab.stored_file("songs/first")
+  Song.from_text(try json.try_decode<Text>(try file.body.utf8()))
+}
 
 // Reads a voice's bar off the chart, as in "s l ·".
 pub fn notes(tab: BrowserTab, bar: Int, voice: Str) -> Text {

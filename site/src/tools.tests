@@ -1,5 +1,7 @@
 import test_tabs { css, open_tab, role }
-import ./helpers { lengths, notes, words }
+import ./helpers { lengths, notes, saved_song, words }
+import ./music/samples
+import ./music/shorthand { read_line }
 
 with test_tabs
 
@@ -86,4 +88,13 @@ test "keys that are pressed in the title leave the outline alone" {
   tab = open_tab("/")
   tab.press_in("Title", "ctrl+down")
   expect notes(tab, 1, "leader") == "s l s" and tab.is_focused("Title")
+}
+
+test "an edit is saved in the chosen bar and voice, and nowhere else" {
+  tab = open_tab("/")
+  tab.click("Tenor, bar 3, part 2.2: s nye")
+  tab.click("Split in 2")
+  var expected = samples.wozani()
+  expected.bars[2].lines[2] = read_line("d':ka- (- (s:nye s))")
+  expect saved_song(tab) == expected
 }

@@ -128,19 +128,23 @@ pub fn redo_change() {
 
 // Edits the part at the cursor, or says why it can't.
 pub fn edit_part(change: Edit) {
-  edited = edits.apply(@line, @cursor.path, change) catch refusal {
+  claim before revise(revised, _, _) {
+    last edits.apply_to_song returned edited and revised == edited.song
+  }
+
+  edited = edits.apply_to_song(
+    @song, @cursor.bar, @cursor.voice, @cursor.path, change,
+  ) catch refusal {
     return toasts.show(refusal.message)
   }
 
-  var revised = copy @song
-  revised.bars[@cursor.bar].lines[Int(@cursor.voice)] = edited.line
   retouch: Retouch? = if @note is not none and change is :write(:note(_)) {
     :note(@cursor)
   } else {
     none
   }
 
-  revise(revised, Cursor { ..@cursor, path: edited.path }, retouch)
+  revise(edited.song, Cursor { ..@cursor, path: edited.path }, retouch)
 }
 
 pub fn write_pitch(pitch: Pitch) {

@@ -1,6 +1,7 @@
 // The changes that can be made to a line, and how far each one may reach.
 import ./layout { Cell, cells_are_as_written, cells_of }
 import ./part { Body, Line, Part, Parts, Sound, Weight, levels, silence, sound_count }
+import ./song { Song, Voice, differ_only_in }
 
 pub type Pieces = Int where 2 <= it <= part.max_parts
 
@@ -75,6 +76,23 @@ pub fn apply(line: Line, path: [Int], change: Edit) -> Edited fails Refusal {
   if levels(edited.parts) > part.max_levels { fail Refusal.too_deep }
   if sound_count(edited.parts) > part.max_sounds { fail Refusal.too_busy }
   Edited { line: Line { beats: edited.parts }, path: edited.path }
+}
+
+pub data Revision { song: Song, path: List<Int> }
+
+pub fn apply_to_song(song: Song, at: Int, voice: Voice, path: [Int], change: Edit) -> Revision
+    fails Refusal {
+  require 0 <= at < song.bars.size
+  spec line = song.bars[at].line(voice)
+  claim succeeds == (apply(line, path, change) succeeds)
+  claim if succeeds {
+    result.song.bars[at].line(voice) == apply(line, path, change).line
+  }
+
+  claim if succeeds { differ_only_in(song, result.song, at, voice) }
+
+  edited = apply(song.bars[at].line(voice), path, change)
+  Revision { song: song.with_line(at, voice, edited.line), path: edited.path }
 }
 
 // Editing inside one beat never shifts a note outside it. The other beats have just the cells that

@@ -37,6 +37,68 @@ pub fn Bar.silent(steps: Steps) -> Bar {
 
 pub fn Bar.line(self, voice: Voice) -> edit Line { @lines[Int(voice)] }
 
+pub spec fn have_same_heading(a: Song, b: Song) -> Bool {
+  a.title == b.title and a.key == b.key and a.tempo == b.tempo
+}
+
+// The songs are the same, apart from what one voice does in one bar.
+pub spec fn differ_only_in(a: Song, b: Song, at: Int, voice: Voice) -> Bool {
+  have_same_heading(a, b) and a.bars.size == b.bars.size and every i, bar in a.bars {
+    b.bars[i].steps == bar.steps and every other: Voice {
+      (i == at and other == voice) or identical(b.bars[i].line(other), bar.line(other))
+    }
+  }
+}
+
+pub fn Song.with_line(take self, at: Int, voice: Voice, line: Line) -> Song {
+  require 0 <= at < @bars.size
+  claim differ_only_in(old self, result, at, voice)
+  claim identical(result.bars[at].line(voice), line)
+
+  @bars[at].lines[Int(voice)] = line
+  self
+}
+
+pub fn Song.with_bar(take self, at: Int, bar: Bar) -> Song {
+  require 0 <= at <= @bars.size < max_bars
+  claim have_same_heading(old self, result)
+  claim identical(result.bars, (old @bars)[..at] + [bar] + (old @bars)[at..])
+
+  @bars.insert(at, bar)
+  self
+}
+
+pub fn Song.without_bar(take self, at: Int) -> Song {
+  require 0 <= at < @bars.size and @bars.size > 1
+  claim have_same_heading(old self, result)
+  claim identical(result.bars, (old @bars)[..at] + (old @bars)[at + 1..])
+
+  _ = @bars.remove(at)
+  self
+}
+
+pub spec fn is_blank(bar: Bar) -> Bool {
+  every line in bar.lines {
+    every beat in line.beats { beat == silence }
+  }
+}
+
+// A bar that hasn't been written in yet goes on having a beat on each step.
+pub fn Song.with_steps(take self, at: Int, steps: Steps) -> Song {
+  require 0 <= at < @bars.size
+  claim have_same_heading(old self, result) and result.bars.size == old @bars.size
+  claim every i, bar in old @bars { i == at or identical(result.bars[i], bar) }
+  claim result.bars[at].steps == steps
+
+  // Nothing that's been written is lost, and nothing is made up.
+  claim result.bars[at].lines == (old @bars)[at].lines
+    or (is_blank((old @bars)[at]) and is_blank(result.bars[at]))
+
+  edit bar = @bars[at]
+  if bar == Bar.silent(bar.steps) { bar = Bar.silent(steps) } else { bar.steps = steps }
+  self
+}
+
 // This is how a song is kept, both in the browser and in a file.
 pub fn Song.to_text(self) -> Text {
   json.encode_deep(self) catch _ { panic("an outline is only four levels deep") }
