@@ -1,7 +1,13 @@
 // The changes that can be made to a line, and how far each one may reach.
 import ./layout { Cell, cells_are_as_written, cells_of }
-import ./part { Body, Line, Part, Parts, Sound, Weight, levels, silence, sound_count }
+import ./part {
+  Body, Line, Part, Parts, Sound, Weight, are_within, depth, levels, silence, sound_at, sound_count,
+  sounds_in, sounds_under,
+}
 import ./song { Song, Voice, differ_only_in }
+import ./validity {
+  can_edit, can_edit_part, can_join, can_leave_beat, can_outdent, is_valid, sounds_added,
+}
 
 pub type Pieces = Int where 2 <= it <= part.max_parts
 
@@ -62,17 +68,39 @@ pub spec fn keeps_other_beats(before: [Part], after: [Part], path: [Int], change
   }
 }
 
+// A whole beat's indent isn't one of these, since it leaves a rest, and nor is the outdent that
+// takes that rest back.
+pub spec fn only_retimes(path: [Int], change: Edit) -> Bool {
+  change is :weigh(_)
+    or (change is :indent and path.size > 1)
+    or (change is :outdent and path.size > 2)
+}
+
 pub fn apply(line: Line, path: [Int], change: Edit) -> Edited fails Refusal {
+  claim if is_valid(line, path, change) { succeeds }
+
+  // No word is lost, repeated or put out of order by an edit that's only about time.
+  claim if succeeds and only_retimes(path, change) {
+    sounds_in(result.line.beats) == sounds_in(line.beats)
+  }
+
+  claim if succeeds and change is :write(sound) {
+    sound_at(result.line.beats, result.path) == sound
+  }
+
   claim if succeeds and not redivides_bar(path, change) {
     keeps_other_beats(line.beats, result.line.beats, path, change)
   }
 
+  prove are_within(line.beats, part.max_levels)
   edited = match (path, change) {
     ([beat], :indent) => indent_beat(line.beats, beat)
     ([beat, at], :outdent) => leave_beat(line.beats, beat, at)
     else => edit_within(line.beats, path, change)
   }
 
+  prove if is_valid(line, path, change) { are_within(edited.parts, part.max_levels) }
+  prove sounds_in(edited.parts).size <= sounds_in(line.beats).size + sounds_added(path, change)
   if levels(edited.parts) > part.max_levels { fail Refusal.too_deep }
   if sound_count(edited.parts) > part.max_sounds { fail Refusal.too_busy }
   Edited { line: Line { beats: edited.parts }, path: edited.path }
@@ -131,6 +159,11 @@ pub proof fn no_note_is_disturbed(line: Line, path: [Int], change: Edit, cell: C
   }
 }
 
+spec fn keeps_sounds(before: [Part], after: [Part], change: Edit) -> Bool {
+  if change is :indent | :outdent | :weigh(_) { return sounds_in(after) == sounds_in(before) }
+  sounds_in(after).size <= sounds_in(before).size + sounds_added([], change)
+}
+
 fn edit_within(parts: Parts, path: [Int], change: Edit) -> Siblings fails Refusal {
   claim if succeeds
       and (path.size > 2
@@ -139,6 +172,20 @@ fn edit_within(parts: Parts, path: [Int], change: Edit) -> Siblings fails Refusa
     have_same_weights(parts, result.parts)
       and every i in 0..parts.size { path.first() == i or identical(result.parts[i], parts[i]) }
   }
+
+  claim every spare: Int {
+    if can_edit(parts, path, change, spare) and are_within(parts, spare + 1) {
+      succeeds
+        and if path.size == 1 and change is :indent {
+          depth(body_of(result.parts)) <= spare + 1
+        } else {
+          are_within(result.parts, spare + 1)
+        }
+    }
+  }
+
+  claim if succeeds { keeps_sounds(parts, result.parts, change) }
+  claim if succeeds and change is :write(sound) { sound_at(result.parts, result.path) == sound }
 
   at = path.first() else fail Refusal.no_such_part
   if not 0 <= at < parts.size { fail Refusal.no_such_part }
@@ -152,6 +199,20 @@ fn edit_within(parts: Parts, path: [Int], change: Edit) -> Siblings fails Refusa
 }
 
 fn edit_sibling(parts: Parts, at: Int, change: Edit) -> Siblings {
+  require 0 <= at < parts.size
+  claim every spare: Int {
+    if can_edit_part(parts, at, change, spare) and are_within(parts, spare + 1) {
+      succeeds
+        and if change is :indent {
+          depth(body_of(result.parts)) <= spare + 1
+        } else {
+          are_within(result.parts, spare + 1)
+        }
+    }
+  }
+
+  claim if succeeds { keeps_sounds(parts, result.parts, change) }
+
   body = parts[at].body
   match change {
     :write(_) | :split(_) if body is :group(_) => fail Refusal.is_divided
@@ -207,6 +268,14 @@ fn indent(parts: Parts, at: Int) -> Siblings {
 
 // A beat leaves a rest behind it, so that the bar's other beats stay where they are.
 fn indent_beat(beats: Parts, at: Int) -> Siblings {
+  claim if succeeds {
+    sounds_in(result.parts) == sounds_in(beats[..at + 1]) + [:rest] + sounds_in(beats[at + 1..])
+  }
+
+  claim if can_join(beats, at, part.max_levels - 1) and are_within(beats, part.max_levels) {
+    succeeds and are_within(result.parts, part.max_levels)
+  }
+
   if not 0 <= at < beats.size { fail Refusal.no_such_part }
   if at == 0 { fail Refusal.nothing_before }
   children = squeezed(beats[at - 1], beats[at])
@@ -223,9 +292,22 @@ fn squeezed(parent: Part, newcomer: Part) -> Parts {
 // The notes stay in the order that they're sung, so a part that leaves from the middle of its
 // parent cuts that in two.
 fn outdent(parts: Parts, parent: Int, children: Parts, at: Int) -> Siblings {
+  require 0 <= parent < parts.size
+  proved require parts[parent].body == :group(children)
+  claim if succeeds { sounds_in(result.parts) == sounds_in(parts) }
+  claim every limit: Int {
+    if can_outdent(parts, children, at) and are_within(parts, limit) {
+      succeeds and are_within(result.parts, limit)
+    }
+  }
+
   leaver = children.get(at) else fail Refusal.no_such_part
+  prove sounds_in(children)
+    == sounds_in(children[..at]) + sounds_under(leaver.body) + sounds_in(children[at + 1..])
   earlier = gathered(children[..at], parts[parent].weight)
   later = gathered(children[at + 1..], parts[parent].weight)
+  prove sounds_in(earlier + [leaver] + later) == sounds_in(children)
+  prove sounds_in(parts[parent..parent + 1]) == sounds_in(children)
   splice(parts, parent, 1, earlier + [leaver] + later, [parent + earlier.size])
 }
 
@@ -236,6 +318,11 @@ fn gathered(children: [Part], weight: Weight) -> List<Part> {
 
 // This undoes `indent_beat`. Making a new beat instead would shift all the others.
 fn leave_beat(beats: Parts, beat: Int, at: Int) -> Siblings {
+  claim if succeeds { sounds_in(result.parts).size < sounds_in(beats).size }
+  claim if can_leave_beat(beats, beat, at) and are_within(beats, part.max_levels) {
+    succeeds and are_within(result.parts, part.max_levels)
+  }
+
   if not 0 <= beat < beats.size { fail Refusal.no_such_part }
   :group(children) = beats[beat].body else fail Refusal.no_such_part
   has_room = at == children.size - 1 and beats.get(beat + 1)?.body == silence.body
@@ -252,12 +339,26 @@ fn body_of(children: Parts) -> Body {
 }
 
 fn with_body(take parts: Parts, at: Int, take body: Body) -> Parts {
+  require 0 <= at < parts.size
+  claim sounds_in(result)
+    == sounds_in((old parts)[..at]) + sounds_under(old body) + sounds_in((old parts)[at + 1..])
+  claim sounds_in(old parts)
+    == sounds_in((old parts)[..at])
+      + sounds_under((old parts)[at].body)
+      + sounds_in((old parts)[at + 1..])
+
   parts[at].body = body
   parts
 }
 
 // Replaces `count` parts, from position `at` on.
 fn splice(parts: Parts, at: Int, count: Int, new_parts: [Part], path: [Int]) -> Siblings {
+  require 0 <= at <= at + count <= parts.size
+  claim if succeeds {
+    sounds_in(result.parts)
+      == sounds_in(parts[..at]) + sounds_in(new_parts) + sounds_in(parts[at + count..])
+  }
+
   spliced = Parts.of(parts[..at] + new_parts + parts[at + count..]) else fail Refusal.too_many_parts
   Siblings { parts: spliced, path }
 }

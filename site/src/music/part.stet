@@ -36,9 +36,38 @@ pub data Line is Json { beats: Parts }
 
 pub const silence = Part { body: :single(:rest) }
 
+// How many times over the body is divided.
+pub spec fn depth(body: Body) -> Int {
+  claim result >= 0
+
+  if body is :group(parts) { 1 + greatest_depth(parts, 0) } else { 0 }
+}
+
+pub spec fn greatest_depth(parts: [Part], from: Int) -> Int {
+  require 0 <= from
+  claim result >= 0
+  claim every i in from..parts.size { depth(parts[i].body) <= result }
+  claim result == 0 or any i in from..parts.size { depth(parts[i].body) == result }
+
+  if from >= parts.size {
+    0
+  } else {
+    max(depth(parts[from].body), greatest_depth(parts, from + 1))
+  }
+}
+
+pub spec fn are_within(parts: [Part], limit: Int) -> Bool {
+  limit >= 1 and every part in parts { depth(part.body) < limit }
+}
+
 pub fn levels(parts: [Part]) -> Int {
+  claim result == 1 + greatest_depth(parts, 0)
+
   var deepest = 0
-  for part in parts {
+  for at, part in parts {
+    invariant 0 <= deepest <= greatest_depth(parts, 0)
+    invariant every i in 0..at { depth(parts[i].body) <= deepest }
+
     if part.body is :group(inner) { deepest = max(deepest, levels(inner)) }
   }
 
@@ -46,6 +75,8 @@ pub fn levels(parts: [Part]) -> Int {
 }
 
 pub fn sound_count(parts: [Part]) -> Int {
+  claim result == sounds_in(parts).size
+
   parts.sum(part => if part.body is :group(inner) { sound_count(inner) } else { 1 })
 }
 
@@ -79,9 +110,13 @@ pub spec fn sound_in(part: Part, path: [Int]) -> Sound? {
 }
 
 // The notes, rests and ties, in the order that they're written.
-pub spec fn sounds_in(parts: [Part]) -> [Sound] {
-  parts.flat_map(part => match part.body {
+pub spec fn sounds_in(parts: [Part]) -> [Sound] { parts.flat_map(part => sounds_under(part.body)) }
+
+pub spec fn sounds_under(body: Body) -> [Sound] {
+  claim result.size >= 1
+
+  match body {
     :single(sound) => [sound]
-    :group(inner) => sounds_in(inner)
-  })
+    :group(parts) => sounds_in(parts)
+  }
 }

@@ -1,0 +1,73 @@
+// Says which edits have to be accepted: those that make sense where they're made, and that leave
+// the line within its limits.
+import ./edits { Edit }
+import ./part { Line, Part, depth, max_levels, max_parts, max_sounds, silence, sounds_in }
+
+pub spec fn is_valid(line: Line, path: [Int], change: Edit) -> Bool {
+  sounds_in(line.beats).size + sounds_added(path, change) <= max_sounds
+    and if path.size == 2 and change is :outdent {
+      can_leave_beat(line.beats, path[0], path[1])
+    } else if path.size == 1 and change is :indent {
+      can_join(line.beats, path[0], max_levels - 1)
+    } else {
+      can_edit(line.beats, path, change, max_levels - 1)
+    }
+}
+
+// An indented beat leaves a rest behind.
+pub spec fn sounds_added(path: [Int], change: Edit) -> Int {
+  match change {
+    :split(pieces) => pieces - 1
+    :add_after => 1
+    :indent if path.size == 1 => 1
+    else => 0
+  }
+}
+
+// `spare` is how many more times one of these parts may be divided.
+pub spec fn can_edit(parts: [Part], path: [Int], change: Edit, spare: Int) -> Bool {
+  decreases path.size
+
+  if path.is_empty() or not 0 <= path[0] < parts.size { return false }
+  if path.size == 1 { return can_edit_part(parts, path[0], change, spare) }
+  :group(children) = parts[path[0]].body else return false
+  if path.size == 2 and change is :outdent { return can_outdent(parts, children, path[1]) }
+  can_edit(children, path[1..], change, spare - 1)
+}
+
+pub spec fn can_edit_part(parts: [Part], at: Int, change: Edit, spare: Int) -> Bool {
+  0 <= at < parts.size and match change {
+    :write(_) => parts[at].body is :single(_)
+    :split(_) => parts[at].body is :single(_) and spare >= 1
+    :merge => parts[at].body is :group(_)
+    :weigh(_) => true
+    :add_after => parts.size < max_parts
+    :remove => parts.size > 1
+    :move_earlier => at > 0
+    :move_later => at < parts.size - 1
+    // If there are just the two of them, they go on being their parent's parts, at the same level.
+    :indent => can_join(parts, at, if parts.size == 2 { spare + 1 } else { spare })
+    :outdent => false
+  }
+}
+
+// The part goes a level down, into the one before it.
+pub spec fn can_join(parts: [Part], at: Int, spare: Int) -> Bool {
+  0 < at < parts.size
+    and depth(parts[at].body) < spare
+    and if parts[at - 1].body is :group(children) { children.size < max_parts }
+}
+
+// The parent gives way to the part, and to any that were before it or after it.
+pub spec fn can_outdent(parts: [Part], children: [Part], at: Int) -> Bool {
+  0 <= at < children.size
+    and parts.size + (if at > 0 { 1 } else { 0 }) + (if at < children.size - 1 { 1 } else { 0 })
+      <= max_parts
+}
+
+pub spec fn can_leave_beat(beats: [Part], beat: Int, at: Int) -> Bool {
+  0 <= beat < beats.size - 1
+    and beats[beat].body is :group(children)
+    and 0 < at == children.size - 1
+    and beats[beat + 1].body == silence.body
+}
