@@ -3,6 +3,12 @@
 // A fraction isn't kept in lowest terms, so compare two with `equals` and not with `==`.
 pub data Fraction { top: Int, bottom: Int } where top >= 0 and bottom >= 1
 
+// The outline's limits never cut a bar finer than this, which is (8 × 12)⁴.
+pub const max_ticks = 84_934_656
+
+// A time as a share of its bar. Any two can be compared without overflow.
+pub type BarTime = Fraction where it.top <= it.bottom <= max_ticks
+
 pub spec fn is_same(a: Fraction, b: Fraction) -> Bool { a.top * b.bottom == b.top * a.bottom }
 
 pub spec fn is_less(a: Fraction, b: Fraction) -> Bool { a.top * b.bottom < b.top * a.bottom }

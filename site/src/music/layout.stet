@@ -1,6 +1,8 @@
 // Works out exactly when each part of an outline begins and ends.
-import ./fraction { Fraction, is_same, same_is_transitive }
-import ./part { Line, Part, Parts, Sound, sound_at, sound_in, sounds_in, weights }
+import ./fraction { Fraction, is_same, max_ticks, same_is_transitive }
+import ./part {
+  Line, Part, Parts, Sound, depth, max_parts, max_weight, sound_at, sound_in, sounds_in, weights,
+}
 import ./span { Span, whole_bar }
 
 // A note, a rest or a tie, with its place in the outline and its time in the bar.
@@ -71,6 +73,7 @@ pub spec fn lays_out(cells: [Cell], line: Line) -> Bool {
 
 pub fn cells_of(line: Line) -> List<Cell> {
   claim lays_out(result, line)
+  claim never panics except ["deep recursion"]
 
   place_all(line.beats, whole_bar)
 }
@@ -82,7 +85,21 @@ pub proof fn cells_are_as_written(cells: [Cell], line: Line, cell: Cell) {
     == (sound_at(line.beats, cell.path) == cell.sound and is_on_time(cell, line.beats, whole_bar))
 }
 
+// The span is coarse enough to be divided this many times over, each time as finely as is allowed.
+spec fn has_room(span: Span, levels: Int) -> Bool {
+  finest = max_weight * max_parts
+  match levels {
+    0 => true
+    1 => span.ticks * finest <= max_ticks
+    2 => span.ticks * finest * finest <= max_ticks
+    3 => span.ticks * finest * finest * finest <= max_ticks
+    4 => span.ticks * finest * finest * finest * finest <= max_ticks
+    else => false
+  }
+}
+
 fn place_all(parts: Parts, span: Span) -> List<Cell> {
+  proved require has_room(span, depth(:group(parts)))
   claim fills(result, span)
   claim every cell in result { is_on_time(cell, parts, span) }
   claim spells(result, parts)
@@ -114,6 +131,7 @@ fn place_all(parts: Parts, span: Span) -> List<Cell> {
 
 // Places the part that's at position `at` among its siblings.
 fn place(part: Part, at: Int, span: Span) -> List<Cell> {
+  proved require has_room(span, depth(part.body))
   claim fills(result, span)
   claim every cell in result { cell.path.size > 0 and cell.path[0] == at }
   claim every cell in result {
@@ -163,11 +181,13 @@ pub spec fn weights_at(parts: [Part], path: [Int]) -> [Int] {
 
 pub fn groups_of(line: Line) -> List<Group> {
   claim outlines(result, line.beats, whole_bar)
+  claim never panics except ["deep recursion"]
 
   groups_among(line.beats, whole_bar)
 }
 
 fn groups_among(parts: Parts, span: Span) -> List<Group> {
+  proved require has_room(span, depth(:group(parts)))
   claim outlines(result, parts, span)
 
   var groups = List<Group>()
@@ -185,6 +205,8 @@ fn groups_among(parts: Parts, span: Span) -> List<Group> {
     }
 
     :group(inner) = parts[at].body else continue
+    prove time_of(share) == share_of(time_of(span), parts.map(part => Int(part.weight)), at)
+    prove weights(inner) == weights_at(parts, [at])
     groups.push(Group { path: [at], span: share, weights: weights(inner) })
     groups.append(groups_among(inner, share)
       .map(group => Group { ..group, path: [at] + group.path }))

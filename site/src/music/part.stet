@@ -2,8 +2,7 @@
 import json { Json }
 import ./solfa { Pitch }
 
-// These limits keep a bar to at most (8 × 12)⁴ ticks, so that two times can always be compared by
-// multiplying out in an Int.
+// These limits keep a bar within `fraction.max_ticks`. Raising one breaks the proof of that.
 pub const max_weight = 8
 pub const max_parts = 12
 pub const max_levels = 4
@@ -80,7 +79,11 @@ pub fn sound_count(parts: [Part]) -> Int {
   parts.sum(part => if part.body is :group(inner) { sound_count(inner) } else { 1 })
 }
 
-pub fn weights(parts: [Part]) -> List<Int> { parts.map(part => Int(part.weight)) }
+pub fn weights(parts: [Part]) -> List<Int> {
+  claim result.sum() <= max_weight * parts.size
+
+  parts.map(part => Int(part.weight))
+}
 
 // A path has a part's position at each level, so [1, 0] is the first part of the second beat.
 pub fn part_at(parts: [Part], path: [Int]) -> Part? {

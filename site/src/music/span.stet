@@ -1,14 +1,14 @@
 // A stretch of time within a bar, and the one place where time is divided.
-import ./fraction { Fraction, is_same }
+import ./fraction { BarTime, Fraction, is_same, max_ticks }
 
 // With the bar cut into `ticks` equal pieces, the span runs from one tick to a later one.
-pub data Span { from: Int, to: Int, ticks: Int } where 0 <= from < to <= ticks
+pub data Span { from: Int, to: Int, ticks: Int } where 0 <= from < to <= ticks <= max_ticks
 
 pub const whole_bar = Span { from: 0, to: 1, ticks: 1 }
 
-pub fn Span.start(self) -> Fraction { Fraction(@from, @ticks) }
+pub fn Span.start(self) -> BarTime { Fraction(@from, @ticks) }
 
-pub fn Span.end(self) -> Fraction { Fraction(@to, @ticks) }
+pub fn Span.end(self) -> BarTime { Fraction(@to, @ticks) }
 
 pub fn Span.length(self) -> Fraction { Fraction(@to - @from, @ticks) }
 
@@ -16,6 +16,8 @@ pub fn Span.length(self) -> Fraction { Fraction(@to - @from, @ticks) }
 // any number, so there's never a remainder to lose.
 pub fn Span.divide(self, weights: [Int]) -> List<Span> {
   require not weights.is_empty() and weights.all(weight => weight >= 1)
+  proved require @ticks * weights.sum() <= max_ticks
+  claim never panics
   claim result.size == weights.size
 
   // Each share lasts weight / total of the span.
@@ -40,6 +42,9 @@ pub fn Span.divide(self, weights: [Int]) -> List<Span> {
       shares[at - 1].to == from and shares[0].from == @from * total
     }
 
+    prove weights[..at].sum() + weight <= total
+    prove (@to - @from) * (weights[..at].sum() + weight) <= (@to - @from) * total
+    prove @to * total <= @ticks * total
     to = from + (@to - @from) * weight
     shares.push(Span { from, to, ticks: @ticks * total })
     from = to
