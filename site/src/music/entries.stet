@@ -1,9 +1,11 @@
 // Finds the moments at which two or more voices begin a note.
-import ./fraction { Fraction, is_same }
-import ./layout { Cell }
+import ./fraction {
+  BarTime, Fraction, is_less, is_same, less_is_transitive, order_is_linear, same_is_transitive,
+}
+import ./layout { Cell, are_joined, cells_are_in_order }
 import ./song { Voice }
 
-pub data Entry { time: Fraction, voices: List<Voice> }
+pub data Entry { time: BarTime, voices: List<Voice> }
 
 // A tie isn't an entry, since nobody sings a new syllable on it.
 pub spec fn enters_at(cells: [Cell], time: Fraction) -> Bool {
@@ -16,29 +18,66 @@ pub spec fn is_shared(lanes: [List<Cell>], time: Fraction) -> Bool {
   }
 }
 
-pub fn note_at(cells: [Cell], time: Fraction) -> Cell? {
+pub fn note_at(cells: [Cell], time: BarTime) -> Cell? {
   claim (result is not none) == enters_at(cells, time)
+  claim if result is some(cell) {
+    cells.has(cell) and cell.sound is :note(_) and is_same(cell.span.start(), time)
+  }
 
   cells.first_where(cell => cell.sound is :note(_) and cell.span.start().equals(time))
 }
 
-// `lanes` has the cells of each voice. The entries come in the order that they're sung.
-pub fn shared_entries(lanes: [List<Cell>]) -> List<Entry> {
+// No other note of the voice begins then, so the one that's found is the one that's sung.
+pub proof fn each_note_is_found(cells: [Cell], at: Int, time: BarTime) {
+  require are_joined(cells) and 0 <= at < cells.size
+  require cells[at].sound is :note(_) and is_same(cells[at].span.start(), time)
+  claim note_at(cells, time) == cells[at]
+
+  prove every i in 0..cells.size {
+    if is_same(cells[i].span.start(), time) { i == at }
+  } by {
+    same_is_transitive(cells[i].span.start(), time, cells[at].span.start())
+    if i != at { cells_are_in_order(cells, min(i, at), max(i, at)) }
+  }
+}
+
+// The entry lists just the voices that begin a note at exactly its time, from the top down.
+pub spec fn is_true_entry(entry: Entry, lanes: [List<Cell>]) -> Bool {
   require lanes.size == 4
 
-  // An entry lists just the voices that begin a note at exactly its time.
-  claim every entry in result {
-    entry.voices.size >= 2 and every voice: Voice {
+  entry.voices.size >= 2
+    and (every i in 1..entry.voices.size { Int(entry.voices[i - 1]) < Int(entry.voices[i]) })
+    and every voice: Voice {
       entry.voices.has(voice) == enters_at(lanes[Int(voice)], entry.time)
     }
-  }
+}
 
-  // Whenever two voices do begin a note together, there's an entry.
-  claim every time: Fraction {
+// Whenever two voices do begin a note together, there's an entry.
+pub spec fn miss_no_meeting(entries: [Entry], lanes: [List<Cell>]) -> Bool {
+  every time: Fraction {
     if is_shared(lanes, time) {
-      any entry in result { is_same(entry.time, time) }
+      any entry in entries { is_same(entry.time, time) }
     }
   }
+}
+
+pub spec fn are_in_sung_order(entries: [Entry]) -> Bool {
+  every later in 0..entries.size {
+    every earlier in 0..later { is_less(entries[earlier].time, entries[later].time) }
+  }
+}
+
+pub spec fn are_the_entries(entries: [Entry], lanes: [List<Cell>]) -> Bool {
+  lanes.size == 4
+    and (every entry in entries { is_true_entry(entry, lanes) })
+    and miss_no_meeting(entries, lanes)
+    and are_in_sung_order(entries)
+}
+
+// `lanes` has the cells of each voice.
+pub fn shared_entries(lanes: [List<Cell>]) -> List<Entry> {
+  require lanes.size == 4
+  claim are_the_entries(result, lanes)
 
   var entries = List<Entry>()
   times = starting_times(lanes)
@@ -48,6 +87,13 @@ pub fn shared_entries(lanes: [List<Cell>]) -> List<Entry> {
         any entry in entries { entry.time == times[i] }
       }
     }
+
+    invariant every entry in entries {
+      every i in at..times.size { is_less(entry.time, times[i]) }
+    }
+
+    invariant are_in_sung_order(entries)
+    invariant every entry in entries { is_true_entry(entry, lanes) }
 
     voices = Voice.all.filter(voice => note_at(lanes[Int(voice)], time) is not none)
     if voices.size >= 2 { entries.push(Entry { time, voices }) }
@@ -64,10 +110,13 @@ pub fn shared_entries(lanes: [List<Cell>]) -> List<Entry> {
   entries
 }
 
-fn starting_times(lanes: [List<Cell>]) -> List<Fraction> {
+fn starting_times(lanes: [List<Cell>]) -> List<BarTime> {
   claim has_every_start(result, lanes)
+  claim every later in 0..result.size {
+    every earlier in 0..later { is_less(result[earlier], result[later]) }
+  }
 
-  var times = List<Fraction>()
+  var times = List<BarTime>()
   for cells in lanes {
     for cell in cells {
       start = cell.span.start()
@@ -75,11 +124,29 @@ fn starting_times(lanes: [List<Cell>]) -> List<Fraction> {
     }
   }
 
+  prove every a: Fraction, b: Fraction, c: Fraction {
+    if is_less(a, c) { is_less(a, b) or is_less(b, c) }
+  } by {
+    order_is_linear(a, b, c)
+  }
+
+  prove every later in 0..times.size {
+    every earlier in 0..later { not is_same(times[earlier], times[later]) }
+  }
+
   times.sort_with((a, b) => a.is_before(b))
+  prove every later in 0..times.size {
+    every earlier in 0..later { not is_less(times[later], times[earlier]) }
+  }
+
+  prove every later in 0..times.size {
+    every earlier in 0..later { not is_same(times[earlier], times[later]) }
+  }
+
   times
 }
 
-spec fn has_every_start(times: [Fraction], lanes: [List<Cell>]) -> Bool {
+spec fn has_every_start(times: [BarTime], lanes: [List<Cell>]) -> Bool {
   every cells in lanes {
     every cell in cells {
       any time in times { is_same(cell.span.start(), time) }
@@ -87,7 +154,7 @@ spec fn has_every_start(times: [Fraction], lanes: [List<Cell>]) -> Bool {
   }
 }
 
-proof fn is_listed(lanes: [List<Cell>], times: [Fraction], time: Fraction) {
+proof fn is_listed(lanes: [List<Cell>], times: [BarTime], time: Fraction) {
   require has_every_start(times, lanes)
   claim if is_shared(lanes, time) {
     any known in times { is_same(known, time) and is_shared(lanes, known) }
