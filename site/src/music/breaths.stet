@@ -1,10 +1,11 @@
 // Finds what each voice is singing, and the places where none of them is.
-import ./fraction { Fraction, is_less, order_is_linear }
-import ./layout { Cell }
+import ./fraction { BarTime, Fraction, is_less, is_same, less_is_transitive, order_is_linear }
+import ./layout { Cell, are_joined, cells_are_in_order, sounds_of }
 import ./solfa { Pitch }
+import ./ties { is_during, is_release, pitch_after, pitch_in, sings }
 
 // It includes `from`, and stops just short of `to`.
-pub data Interval { from: Fraction, to: Fraction }
+pub data Interval { from: BarTime, to: BarTime } where from.is_before(to)
 
 pub spec fn covers(interval: Interval, time: Fraction) -> Bool {
   not is_less(time, interval.from) and is_less(time, interval.to)
@@ -15,6 +16,10 @@ pub spec fn any_covers(intervals: [Interval], time: Fraction) -> Bool {
 }
 
 pub fn Interval.length(self) -> Fraction {
+  claim never panics
+  claim result.top * @from.bottom * @to.bottom
+    == (@to.top * @from.bottom - @from.top * @to.bottom) * result.bottom
+
   top = @to.top * @from.bottom - @from.top * @to.bottom
   Fraction(top, @from.bottom * @to.bottom).in_lowest_terms()
 }
@@ -22,10 +27,85 @@ pub fn Interval.length(self) -> Fraction {
 // A note together with the ties that hold it, as far as the end of its bar.
 pub data Tone { interval: Interval, pitch: Pitch, is_held_over: Bool }
 
+// At each moment, the tones have just the pitch that the voice is singing.
+pub spec fn sound_as_written(tones: [Tone], cells: [Cell], held_over: Pitch?) -> Bool {
+  every pitch: Pitch, time: Fraction {
+    (any tone in tones { tone.pitch == pitch and covers(tone.interval, time) })
+      == sings(cells, held_over, pitch, time)
+  }
+}
+
+// Each note begins a tone. No other tone begins, but for one that's held over the bar line.
+pub spec fn begin_as_written(tones: [Tone], cells: [Cell]) -> Bool {
+  (every cell in cells {
+    if cell.sound is :note(_) {
+      any tone in tones {
+        not tone.is_held_over and tone.interval.from == cell.span.start()
+      }
+    }
+  })
+    and every tone in tones {
+      any at in 0..cells.size {
+        tone.interval.from == cells[at].span.start()
+          and if tone.is_held_over {
+            at == 0 and cells[at].sound is :tie
+          } else {
+            cells[at].sound is :note(_)
+          }
+      }
+    }
+}
+
+pub spec fn end_as_written(tones: [Tone], cells: [Cell], held_over: Pitch?) -> Bool {
+  (every at in 0..cells.size {
+    if is_release(cells, at, held_over) {
+      any tone in tones { tone.interval.to == cells[at].span.end() }
+    }
+  })
+    and every tone in tones {
+      any at in 0..cells.size {
+        is_release(cells, at, held_over) and tone.interval.to == cells[at].span.end()
+      }
+    }
+}
+
 // `held_over` is what the voice was singing as the last bar ended. A tie after a rest is silent.
 pub fn tones_of(cells: [Cell], held_over: Pitch?) -> List<Tone> {
+  proved require are_joined(cells)
+  claim sound_as_written(result, cells, held_over)
+  claim begin_as_written(result, cells)
+  claim end_as_written(result, cells, held_over)
+
   var tones = List<Tone>(), sounding = held_over
-  for cell in cells {
+  for done, cell in cells {
+    invariant sounding == pitch_after(sounds_of(cells), done, held_over)
+    invariant if done == 0 { tones.is_empty() }
+    invariant if done > 0 and sounding is some(pitch) {
+      tones.size > 0
+        and tones[tones.size - 1].pitch == pitch
+        and tones[tones.size - 1].interval.to == cells[done - 1].span.end()
+    }
+
+    invariant begin_as_written(tones, cells[..done])
+    invariant every pitch: Pitch, time: Fraction {
+      (any tone in tones { tone.pitch == pitch and covers(tone.interval, time) })
+        == any at in 0..done {
+          is_during(time, cells[at]) and pitch_in(cells, at, held_over) == pitch
+        }
+    }
+
+    invariant every at in 0..done {
+      if is_release(cells, at, held_over) {
+        any tone in tones { tone.interval.to == cells[at].span.end() }
+      }
+    }
+
+    invariant every i, tone in tones {
+      (i == tones.size - 1 and sounding is not none) or any at in 0..done {
+        is_release(cells, at, held_over) and tone.interval.to == cells[at].span.end()
+      }
+    }
+
     sounding = match cell.sound {
       :note(note) => note.pitch
       :rest => none
@@ -34,7 +114,23 @@ pub fn tones_of(cells: [Cell], held_over: Pitch?) -> List<Tone> {
 
     pitch = sounding else continue
     if cell.sound is :tie and not tones.is_empty() {
-      tones[tones.size - 1].interval.to = cell.span.end()
+      spec before = tones
+      spec last = tones.size - 1
+      prove done > 0 and not is_release(cells, done - 1, held_over)
+      tones[tones.size - 1].interval = lengthen(tones[tones.size - 1].interval, cell)
+      prove every sung: Pitch, time: Fraction {
+        (any tone in tones { tone.pitch == sung and covers(tone.interval, time) })
+          == ((any tone in before { tone.pitch == sung and covers(tone.interval, time) })
+            or (sung == pitch and is_during(time, cell)))
+      } by {
+        prove tones[last].pitch == pitch
+        prove covers(tones[last].interval, time)
+          == (covers(before[last].interval, time) or is_during(time, cell))
+      }
+
+      prove every at in 0..done - 1 { cells[at].span.end() != before[last].interval.to } by {
+        cells_are_in_order(cells, at, done - 1)
+      }
     } else {
       interval = Interval { from: cell.span.start(), to: cell.span.end() }
       tones.push(Tone { interval, pitch, is_held_over: cell.sound is :tie })
@@ -44,7 +140,25 @@ pub fn tones_of(cells: [Cell], held_over: Pitch?) -> List<Tone> {
   tones
 }
 
+fn lengthen(held: Interval, tie: Cell) -> Interval {
+  proved require is_same(held.to, tie.span.start())
+  claim result.from == held.from and result.to == tie.span.end()
+  claim every time: Fraction {
+    covers(result, time) == (covers(held, time) or is_during(time, tie))
+  }
+
+  proof order_is_linear()
+  Interval { ..held, to: tie.span.end() }
+}
+
 const whole_bar = Interval { from: Fraction(0, 1), to: Fraction(1, 1) }
+
+// They're in order, and no two touch, so one breath is never shown as two.
+pub spec fn are_apart(gaps: [Interval]) -> Bool {
+  every later in 0..gaps.size {
+    every earlier in 0..later { is_less(gaps[earlier].to, gaps[later].from) }
+  }
+}
 
 // Returns what's left of a bar once all that's sung has been taken out.
 pub fn breaths_between(sung: [Interval]) -> List<Interval> {
@@ -52,6 +166,8 @@ pub fn breaths_between(sung: [Interval]) -> List<Interval> {
   claim every time: Fraction {
     any_covers(result, time) == (time.top < time.bottom and not any_covers(sung, time))
   }
+
+  claim are_apart(result)
 
   var gaps: List<Interval> = [whole_bar]
   for interval in sung { gaps = take_out(gaps, interval) }
@@ -64,7 +180,25 @@ fn take_out(gaps: [Interval], sung: Interval) -> List<Interval> {
     any_covers(result, time) == (any_covers(gaps, time) and not covers(sung, time))
   }
 
-  gaps.flat_map(gap => remains(gap, sung))
+  claim if are_apart(gaps) { are_apart(result) }
+
+  var left = List<Interval>()
+  for done, gap in gaps {
+    invariant if are_apart(gaps) {
+      are_apart(left) and every piece in left {
+        every i in done..gaps.size { is_less(piece.to, gaps[i].from) }
+      }
+    }
+
+    invariant every time: Fraction {
+      any_covers(left, time) == (any_covers(gaps[..done], time) and not covers(sung, time))
+    }
+
+    proof order_is_linear()
+    left.append(remains(gap, sung))
+  }
+
+  left
 }
 
 fn remains(gap: Interval, sung: Interval) -> List<Interval> {
@@ -72,13 +206,26 @@ fn remains(gap: Interval, sung: Interval) -> List<Interval> {
     any_covers(result, time) == (covers(gap, time) and not covers(sung, time))
   }
 
-  prove every a: Fraction, b: Fraction, c: Fraction {
-    if is_less(a, c) { is_less(a, b) or is_less(b, c) }
-  } by {
-    order_is_linear(a, b, c)
+  claim are_apart(result)
+  claim every piece in result {
+    not is_less(piece.from, gap.from) and not is_less(gap.to, piece.to)
   }
 
-  before = Interval { ..gap, to: if sung.from.is_before(gap.to) { sung.from } else { gap.to } }
-  after = Interval { ..gap, from: if gap.from.is_before(sung.to) { sung.to } else { gap.from } }
-  [before, after].filter(piece => piece.from.is_before(piece.to))
+  proof order_is_linear()
+  var pieces = List<Interval>()
+  if gap.from.is_before(sung.from) {
+    pieces.push(Interval {
+      ..gap,
+      to: if sung.from.is_before(gap.to) { sung.from } else { gap.to },
+    })
+  }
+
+  if sung.to.is_before(gap.to) {
+    pieces.push(Interval {
+      ..gap,
+      from: if gap.from.is_before(sung.to) { sung.to } else { gap.from },
+    })
+  }
+
+  pieces
 }

@@ -124,12 +124,7 @@ fn starting_times(lanes: [List<Cell>]) -> List<BarTime> {
     }
   }
 
-  prove every a: Fraction, b: Fraction, c: Fraction {
-    if is_less(a, c) { is_less(a, b) or is_less(b, c) }
-  } by {
-    order_is_linear(a, b, c)
-  }
-
+  proof order_is_linear()
   prove every later in 0..times.size {
     every earlier in 0..later { not is_same(times[earlier], times[later]) }
   }

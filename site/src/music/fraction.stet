@@ -48,8 +48,10 @@ pub proof fn same_is_transitive(a: Fraction, b: Fraction, c: Fraction) {
 }
 
 // Wherever `b` is, it's after `a` or before `c`.
-pub proof fn order_is_linear(a: Fraction, b: Fraction, c: Fraction) {
-  claim if is_less(a, c) { is_less(a, b) or is_less(b, c) }
+pub proof fn order_is_linear() {
+  claim every a: Fraction, b: Fraction, c: Fraction {
+    if is_less(a, c) { is_less(a, b) or is_less(b, c) }
+  }
 }
 
 pub proof fn less_is_transitive(a: Fraction, b: Fraction, c: Fraction) {
