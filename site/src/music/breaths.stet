@@ -1,6 +1,6 @@
 // Finds what each voice is singing, and the places where none of them is.
 import ./fraction { BarTime, Fraction, is_less, is_same, less_is_transitive, order_is_linear }
-import ./layout { Cell, are_joined, cells_are_in_order, sounds_of }
+import ./layout { Cell, are_joined, cells_are_in_order, end_of, sounds_of }
 import ./solfa { Pitch }
 import ./ties { is_during, is_release, pitch_after, pitch_in, sings }
 
@@ -69,12 +69,20 @@ pub spec fn end_as_written(tones: [Tone], cells: [Cell], held_over: Pitch?) -> B
     }
 }
 
+// If the voice is singing as the bar ends, that's its last tone.
+pub spec fn end_as_the_bar_does(tones: [Tone], cells: [Cell], held_over: Pitch?) -> Bool {
+  if cells.size > 0 and pitch_in(cells, cells.size - 1, held_over) is some(pitch) {
+    tones.last()?.pitch == pitch and tones.last()?.interval.to == end_of(cells)
+  }
+}
+
 // `held_over` is what the voice was singing as the last bar ended. A tie after a rest is silent.
 pub fn tones_of(cells: [Cell], held_over: Pitch?) -> List<Tone> {
   proved require are_joined(cells)
   claim sound_as_written(result, cells, held_over)
   claim begin_as_written(result, cells)
   claim end_as_written(result, cells, held_over)
+  claim end_as_the_bar_does(result, cells, held_over)
 
   var tones = List<Tone>(), sounding = held_over
   for done, cell in cells {

@@ -16,7 +16,7 @@ pub spec fn fits_all(times: [Fraction], pulses: Int) -> Bool {
 
 // Returns the least count that puts every time on a pulse, or none if that's over `max_pulses`.
 pub fn fewest_pulses(times: [Fraction]) -> Int? {
-  claim if result is some(pulses) { fits_all(times, pulses) }
+  claim if result is some(pulses) { pulses <= max_pulses and fits_all(times, pulses) }
   claim every other: Int {
     if fits_all(times, other) { other >= (result else (max_pulses + 1)) }
   }

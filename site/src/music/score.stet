@@ -1,15 +1,29 @@
 // Puts the rules together, to give all that the page shows about each bar.
-import ./breaths { Interval, Tone, breaths_between, tones_of }
-import ./entries { Entry, shared_entries }
-import ./fraction { Fraction }
-import ./layout { Cell, Group, cells_of, groups_of }
-import ./part { Note }
-import ./pulse { fewest_pulses }
+part proofs/score
+
+import ./breaths { Interval, Tone, any_covers, breaths_between, covers, sound_as_written, tones_of }
+import ./entries { Entry, are_the_entries, enters_at, shared_entries }
+import ./faithful {
+  anyone_sings, are_the_breaths, counts_everyone, is_counted_by, follows_ties, is_the_pulse,
+  is_true_to, shows_line,
+}
+import ./fraction { Fraction, is_same }
+import ./layout { Cell, Group, cells_are_as_written, cells_of, groups_of, is_on_time }
+import ./part { Note, sound_at }
+import ./pulse { fewest_pulses, fits_all, is_on_pulse }
 import ./solfa { Pitch }
 import ./song { Bar, Steps, Voice }
+import ./span { whole_bar }
+import ./ties { is_during, pitch_in, sings }
 
-// One voice in one bar.
-pub data Lane { key voice: Voice, cells: List<Cell>, groups: List<Group>, tones: List<Tone> }
+// One voice in one bar. `held_over` is what it was singing as the bar before ended.
+pub data Lane {
+  key voice: Voice,
+  held_over: Pitch?,
+  cells: List<Cell>,
+  groups: List<Group>,
+  tones: List<Tone>,
+}
 
 // `pulses` is none if the bar would need more than `pulse.max_pulses`.
 pub data ScoredBar {
@@ -22,8 +36,14 @@ pub data ScoredBar {
 }
 
 pub fn score_of(bars: [Bar]) -> List<ScoredBar> {
+  claim result.size == bars.size
+  claim every index, bar in result { is_true_to(bar, bars, index) }
+
   var scored = List<ScoredBar>()
   for index, bar in bars {
+    invariant scored.size == index
+    invariant every i, done in scored { is_true_to(done, bars, i) }
+
     lanes = Voice.all.map(voice => {
       lane_of(
         bar,
@@ -38,26 +58,139 @@ pub fn score_of(bars: [Bar]) -> List<ScoredBar> {
   scored
 }
 
+// Nobody is told to breathe in the middle of a note that's written for them.
+pub proof fn no_breath_cuts_a_note(
+  bars: [Bar],
+  index: Int,
+  voice: Voice,
+  cell: Cell,
+  time: Fraction,
+) {
+  require 0 <= index < bars.size and cell.sound is :note(_) and is_during(time, cell)
+
+  spec beats = bars[index].lines[Int(voice)].beats
+
+  require sound_at(beats, cell.path) == cell.sound and is_on_time(cell, beats, whole_bar)
+
+  claim if score_of(bars) returns scored { not any_covers(scored[index].breaths, time) }
+
+  if score_of(bars) returns scored and cell.sound is :note(note) {
+    lane = scored[index].lanes[Int(voice)]
+    cells_are_as_written(lane.cells, bars[index].lines[Int(voice)], cell)
+    prove sings(lane.cells, lane.held_over, note.pitch, time)
+  }
+}
+
+// No entry is called between two counts.
+pub proof fn entries_fall_on_counts(bars: [Bar], index: Int, entry: Entry) {
+  require 0 <= index < bars.size
+
+  claim if score_of(bars) returns scored and scored[index].pulses is some(pulses) {
+    if scored[index].entries.has(entry) { is_on_pulse(entry.time, pulses) }
+  }
+
+  if score_of(bars) returns scored
+      and scored[index].pulses is some(pulses)
+      and scored[index].entries.has(entry) {
+    lane = scored[index].lanes[Int(entry.voices[0])]
+    prove enters_at(lane.cells, entry.time) and is_counted_by(lane, pulses)
+    prove every cell in lane.cells {
+      if cell.sound is :note(_) and is_same(cell.span.start(), entry.time) {
+        is_on_pulse(entry.time, pulses)
+      }
+    } by {
+      same_time_is_on_pulse(cell.span.start(), entry.time, pulses)
+    }
+  }
+}
+
 fn lane_of(bar: Bar, voice: Voice, held_over: Pitch?) -> Lane {
+  claim result.voice == voice and result.held_over == held_over
+  claim shows_line(result, bar.lines[Int(voice)]) and follows_ties(result)
+
   cells = cells_of(bar.line(voice))
-  Lane { voice, groups: groups_of(bar.line(voice)), tones: tones_of(cells, held_over), cells }
+  Lane {
+    voice,
+    held_over,
+    groups: groups_of(bar.line(voice)),
+    tones: tones_of(cells, held_over),
+    cells,
+  }
 }
 
 fn score_bar(index: Int, steps: Steps, take lanes: List<Lane>) -> ScoredBar {
-  sung = lanes.flat_map(lane => lane.tones.map(tone => tone.interval))
+  proved require lanes.size == 4 and every lane in lanes { follows_ties(lane) }
+  claim result.index == index and result.steps == steps and identical(result.lanes, old lanes)
+  claim are_the_entries(result.entries, result.lanes.map(lane => lane.cells))
+  claim are_the_breaths(result.breaths, result.lanes)
+  claim is_the_pulse(result.pulses, result.lanes)
+
   ScoredBar {
     index,
     steps,
     entries: shared_entries(lanes.map(lane => lane.cells)),
-    breaths: breaths_between(sung),
-    // Only what can be heard has to be counted, so the joins inside a tie or a rest don't matter.
-    pulses: fewest_pulses(sung.flat_map(interval => [interval.from, interval.to])),
+    breaths: breaths_of(lanes),
+    pulses: pulses_of(lanes),
     lanes,
   }
 }
 
+fn sung_in(lanes: [Lane]) -> List<Interval> {
+  claim every lane in lanes {
+    every tone in lane.tones { result.has(tone.interval) }
+  }
+
+  claim every interval in result {
+    any lane in lanes {
+      any tone in lane.tones { tone.interval == interval }
+    }
+  }
+
+  lanes.flat_map(lane => lane.tones.map(tone => tone.interval))
+}
+
+fn breaths_of(lanes: [Lane]) -> List<Interval> {
+  proved require every lane in lanes { follows_ties(lane) }
+  claim are_the_breaths(result, lanes)
+
+  sung = sung_in(lanes)
+  prove every time: Fraction { any_covers(sung, time) == anyone_sings(lanes, time) } by {
+    prove every lane in lanes {
+      (any tone in lane.tones { covers(tone.interval, time) })
+        == any pitch: Pitch { sings(lane.cells, lane.held_over, pitch, time) }
+    } by {
+      tones_cover_singing(lane, time)
+    }
+  }
+
+  breaths_between(sung)
+}
+
+// Only what can be heard has to be counted, so the joins inside a tie or a rest don't matter.
+fn pulses_of(lanes: [Lane]) -> Int? {
+  proved require every lane in lanes { follows_ties(lane) }
+  claim is_the_pulse(result, lanes)
+
+  sung = sung_in(lanes)
+  times = sung.flat_map(interval => [interval.from, interval.to])
+  prove every pulses: Int { fits_all(times, pulses) == counts_everyone(pulses, lanes) } by {
+    prove every lane in lanes {
+      is_counted_by(lane, pulses) == every tone in lane.tones { fits(tone.interval, pulses) }
+    } by {
+      tones_are_counted(lane, pulses)
+    }
+
+    prove fits_all(times, pulses)
+      == (pulses >= 1 and every interval in sung { fits(interval, pulses) })
+  }
+
+  fewest_pulses(times)
+}
+
 // Returns what the voice is singing as the bar ends.
 fn Lane.final_pitch(self) -> Pitch? {
+  claim if follows_ties(self) { result == pitch_in(@cells, @cells.size - 1, @held_over) }
+
   last = try @tones.last()
   if last.interval.to.equals(Fraction(1, 1)) { last.pitch } else { none }
 }

@@ -1,0 +1,89 @@
+// Says what it is for a scored bar to be true to the song that was written.
+import ./breaths {
+  Interval, any_covers, are_apart, begin_as_written, end_as_the_bar_does, end_as_written,
+  sound_as_written,
+}
+import ./entries { are_the_entries }
+import ./fraction { Fraction }
+import ./layout { fills, lays_out, outlines }
+import ./part { Line, sounds_in }
+import ./pulse { is_on_pulse }
+import ./score { Lane, ScoredBar }
+import ./solfa { Pitch }
+import ./song { Bar, Voice }
+import ./span { whole_bar }
+import ./ties { is_release, pitch_after, sings }
+
+pub spec fn is_true_to(bar: ScoredBar, bars: [Bar], index: Int) -> Bool {
+  0 <= index < bars.size
+    and bar.index == index
+    and bar.steps == bars[index].steps
+    and bar.lanes.size == 4
+    and (every voice: Voice { is_lane_of(bar.lanes[Int(voice)], bars, index, voice) })
+    and are_the_entries(bar.entries, bar.lanes.map(lane => lane.cells))
+    and are_the_breaths(bar.breaths, bar.lanes)
+    and is_the_pulse(bar.pulses, bar.lanes)
+}
+
+pub spec fn is_lane_of(lane: Lane, bars: [Bar], index: Int, voice: Voice) -> Bool {
+  require 0 <= index < bars.size
+
+  lane.voice == voice
+    and lane.held_over == held_into(bars, index, voice)
+    and shows_line(lane, bars[index].lines[Int(voice)])
+    and follows_ties(lane)
+}
+
+// What the voice is singing as it comes to a bar.
+pub spec fn held_into(bars: [Bar], index: Int, voice: Voice) -> Pitch? {
+  decreases index
+
+  if not 0 < index <= bars.size { return none }
+  sounds = sounds_in(bars[index - 1].lines[Int(voice)].beats)
+  pitch_after(sounds, sounds.size, held_into(bars, index - 1, voice))
+}
+
+pub spec fn shows_line(lane: Lane, line: Line) -> Bool {
+  lays_out(lane.cells, line) and outlines(lane.groups, line.beats, whole_bar)
+}
+
+pub spec fn follows_ties(lane: Lane) -> Bool {
+  fills(lane.cells, whole_bar)
+    and sound_as_written(lane.tones, lane.cells, lane.held_over)
+    and begin_as_written(lane.tones, lane.cells)
+    and end_as_written(lane.tones, lane.cells, lane.held_over)
+    and end_as_the_bar_does(lane.tones, lane.cells, lane.held_over)
+}
+
+pub spec fn anyone_sings(lanes: [Lane], time: Fraction) -> Bool {
+  any lane in lanes {
+    any pitch: Pitch { sings(lane.cells, lane.held_over, pitch, time) }
+  }
+}
+
+// A moment of the bar is in a breath exactly when nobody is singing.
+pub spec fn are_the_breaths(gaps: [Interval], lanes: [Lane]) -> Bool {
+  are_apart(gaps) and every time: Fraction {
+    any_covers(gaps, time) == (time.top < time.bottom and not anyone_sings(lanes, time))
+  }
+}
+
+// With the bar counted in this many pulses, each of the voice's notes begins and ends on one.
+pub spec fn is_counted_by(lane: Lane, pulses: Int) -> Bool {
+  every at, cell in lane.cells {
+    (if cell.sound is :note(_) { is_on_pulse(cell.span.start(), pulses) })
+      and if is_release(lane.cells, at, lane.held_over) { is_on_pulse(cell.span.end(), pulses) }
+  }
+}
+
+pub spec fn counts_everyone(pulses: Int, lanes: [Lane]) -> Bool {
+  pulses >= 1 and every lane in lanes { is_counted_by(lane, pulses) }
+}
+
+// It's the least count that fits every voice. It's none only if that's over a million.
+pub spec fn is_the_pulse(pulses: Int?, lanes: [Lane]) -> Bool {
+  (if pulses is some(count) { count <= 1_000_000 and counts_everyone(count, lanes) })
+    and every other: Int {
+      if counts_everyone(other, lanes) { other >= (pulses else 1_000_001) }
+    }
+}
