@@ -4,10 +4,10 @@ import ./breaths {
   sound_as_written,
 }
 import ./entries { are_the_entries }
-import ./fraction { Fraction }
+import ./fraction { Fraction, is_less }
 import ./layout { fills, lays_out, outlines }
 import ./part { Line, sounds_in }
-import ./pulse { is_on_pulse }
+import ./pulse { Pulses, is_on_pulse }
 import ./score { Lane, ScoredBar }
 import ./solfa { Pitch }
 import ./song { Bar, Voice }
@@ -81,9 +81,30 @@ pub spec fn counts_everyone(pulses: Int, lanes: [Lane]) -> Bool {
 }
 
 // It's the least count that fits every voice. It's none only if that's over a million.
-pub spec fn is_the_pulse(pulses: Int?, lanes: [Lane]) -> Bool {
+pub spec fn is_the_pulse(pulses: Pulses?, lanes: [Lane]) -> Bool {
   (if pulses is some(count) { count <= 1_000_000 and counts_everyone(count, lanes) })
     and every other: Int {
       if counts_everyone(other, lanes) { other >= (pulses else 1_000_001) }
     }
+}
+
+// The pulse, which is in steps, goes a whole number of times into each bar's own.
+pub spec fn counts_the_song(pulse: Fraction, bars: [ScoredBar]) -> Bool {
+  pulse.top >= 1 and every bar in bars {
+    bar.pulses is some(count) and bar.steps * pulse.bottom % (count * pulse.top) == 0
+  }
+}
+
+// It's the longest that counts the song. It's none only if the song would have over a million.
+pub spec fn is_the_common_pulse(pulse: Fraction?, bars: [ScoredBar]) -> Bool {
+  steps = bars.sum(bar => Int(bar.steps))
+  (if pulse is some(found) { counts_the_song(found, bars) }) and every other: Fraction {
+    if counts_the_song(other, bars) {
+      if pulse is some(found) {
+        not is_less(found, other)
+      } else {
+        steps * other.bottom > 1_000_000 * other.top
+      }
+    }
+  }
 }

@@ -6,6 +6,8 @@ import ./fraction { Fraction }
 // Nobody could count this many, and stopping here keeps the arithmetic within an Int.
 pub const max_pulses = 1_000_000
 
+pub type Pulses = Int where 1 <= it <= max_pulses
+
 pub spec fn is_on_pulse(time: Fraction, pulses: Int) -> Bool {
   time.top * pulses % time.bottom == 0
 }
@@ -15,8 +17,8 @@ pub spec fn fits_all(times: [Fraction], pulses: Int) -> Bool {
 }
 
 // Returns the least count that puts every time on a pulse, or none if that's over `max_pulses`.
-pub fn fewest_pulses(times: [Fraction]) -> Int? {
-  claim if result is some(pulses) { pulses <= max_pulses and fits_all(times, pulses) }
+pub fn fewest_pulses(times: [Fraction]) -> Pulses? {
+  claim if result is some(pulses) { fits_all(times, pulses) }
   claim every other: Int {
     if fits_all(times, other) { other >= (result else (max_pulses + 1)) }
   }

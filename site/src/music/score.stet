@@ -4,15 +4,15 @@ part proofs/score
 import ./breaths { Interval, Tone, any_covers, breaths_between, covers, sound_as_written, tones_of }
 import ./entries { Entry, are_the_entries, enters_at, shared_entries }
 import ./faithful {
-  anyone_sings, are_the_breaths, counts_everyone, is_counted_by, follows_ties, is_the_pulse,
-  is_true_to, shows_line,
+  anyone_sings, are_the_breaths, counts_everyone, counts_the_song, is_the_common_pulse,
+  is_counted_by, follows_ties, is_the_pulse, is_true_to, shows_line,
 }
-import ./fraction { Fraction, is_same }
+import ./fraction { BarTime, Fraction, is_same }
 import ./layout { Cell, Group, cells_are_as_written, cells_of, groups_of, is_on_time }
 import ./part { Note, sound_at }
-import ./pulse { fewest_pulses, fits_all, is_on_pulse }
+import ./pulse { Pulses, fewest_pulses, fits_all, is_on_pulse }
 import ./solfa { Pitch }
-import ./song { Bar, Steps, Voice }
+import ./song { Bar, Steps, Voice, max_bars }
 import ./span { whole_bar }
 import ./ties { is_during, pitch_in, sings }
 
@@ -32,7 +32,7 @@ pub data ScoredBar {
   lanes: List<Lane>,
   entries: List<Entry>,
   breaths: List<Interval>,
-  pulses: Int?,
+  pulses: Pulses?,
 }
 
 pub fn score_of(bars: [Bar]) -> List<ScoredBar> {
@@ -167,7 +167,7 @@ fn breaths_of(lanes: [Lane]) -> List<Interval> {
 }
 
 // Only what can be heard has to be counted, so the joins inside a tie or a rest don't matter.
-fn pulses_of(lanes: [Lane]) -> Int? {
+fn pulses_of(lanes: [Lane]) -> Pulses? {
   proved require every lane in lanes { follows_ties(lane) }
   claim is_the_pulse(result, lanes)
 
@@ -198,25 +198,50 @@ fn Lane.final_pitch(self) -> Pitch? {
 pub fn ScoredBar.lane(self, voice: Voice) -> read Lane { @lanes[Int(voice)] }
 
 // Returns the pulse on which a tone begins or ends, counting from 1.
-pub fn ScoredBar.pulse_at(self, time: Fraction) -> Int? {
+pub fn ScoredBar.pulse_at(self, time: BarTime) -> Int? {
+  claim (result is none) == (@pulses is none)
+  claim if result is some(count) and @pulses is some(pulses) and is_on_pulse(time, pulses) {
+    (count - 1) * time.bottom == time.top * pulses
+  }
+
   time.top * (try @pulses) / time.bottom + 1
 }
 
 // Returns the length, in steps, of the longest pulse that can count every bar.
 pub fn common_pulse(bars: [ScoredBar]) -> Fraction? {
+  require 1 <= bars.size <= max_bars
+  claim is_the_common_pulse(result, bars)
+
   steps = bars.sum(bar => Int(bar.steps))
   var shares_of_song = List<Fraction>()
-  for bar in bars {
+  for done, bar in bars {
+    invariant are_shares_of(shares_of_song, bars[..done], steps)
+
     shares_of_song.push(Fraction(bar.steps, (try bar.pulses) * steps))
+  }
+
+  prove every other: Fraction {
+    if counts_the_song(other, bars) {
+      steps * other.bottom % other.top == 0
+        and fits_all(shares_of_song, steps * other.bottom / other.top)
+    }
+  } by {
+    whole_song_is_counted(bars, shares_of_song, other)
   }
 
   Fraction(steps, try fewest_pulses(shares_of_song))
 }
 
 // A note and the time at which it begins.
-pub data Onset { time: Fraction, note: Note }
+pub data Onset { time: BarTime, note: Note }
 
 pub fn Lane.onsets(self) -> List<Onset> {
+  claim every onset: Onset {
+    result.has(onset) == any cell in @cells {
+      cell.sound == :note(onset.note) and cell.span.start() == onset.time
+    }
+  }
+
   @cells.filter_map(cell => {
     if cell.sound is :note(note) { some(Onset { time: cell.span.start(), note }) } else { none }
   })

@@ -29,3 +29,45 @@ proof fn same_time_is_on_pulse(a: Fraction, b: Fraction, pulses: Int) {
   prove b.top * pulses * a.bottom == count * b.bottom * a.bottom
   prove b.top * pulses == count * b.bottom
 }
+
+// Each is the length of one bar's pulse, as a share of a song that lasts this many steps.
+spec fn are_shares_of(shares: [Fraction], bars: [ScoredBar], steps: Int) -> Bool {
+  shares.size == bars.size and every i, bar in bars {
+    bar.pulses is some(count) and shares[i].top == bar.steps and shares[i].bottom == count * steps
+  }
+}
+
+// A pulse that counts every bar cuts the whole song into a count that fits every share.
+proof fn whole_song_is_counted(bars: [ScoredBar], shares: [Fraction], pulse: Fraction) {
+  spec steps = bars.sum(bar => Int(bar.steps))
+
+  require bars.size >= 1 and are_shares_of(shares, bars, steps) and counts_the_song(pulse, bars)
+
+  claim steps * pulse.bottom % pulse.top == 0
+  claim fits_all(shares, steps * pulse.bottom / pulse.top)
+
+  pulses_add_up(bars, pulse)
+  total = steps * pulse.bottom / pulse.top
+  prove every i in 0..shares.size { is_on_pulse(shares[i], total) } by {
+    if bars[i].pulses is some(count) {
+      within = bars[i].steps * pulse.bottom / (count * pulse.top)
+      prove bars[i].steps * pulse.bottom == within * count * pulse.top
+      prove bars[i].steps * total * pulse.top == within * count * steps * pulse.top
+      prove bars[i].steps * total == within * (count * steps)
+    }
+  }
+}
+
+proof fn pulses_add_up(bars: [ScoredBar], pulse: Fraction) {
+  require counts_the_song(pulse, bars)
+  decreases bars.size
+  claim bars.sum(bar => Int(bar.steps)) * pulse.bottom % pulse.top == 0
+
+  if bars.last() is some(last) and last.pulses is some(count) {
+    earlier = bars[..bars.size - 1]
+    pulses_add_up(earlier, pulse)
+    before = earlier.sum(bar => Int(bar.steps)) * pulse.bottom / pulse.top
+    within = last.steps * pulse.bottom / (count * pulse.top)
+    prove bars.sum(bar => Int(bar.steps)) * pulse.bottom == (before + within * count) * pulse.top
+  }
+}
