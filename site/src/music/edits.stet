@@ -119,6 +119,9 @@ pub fn apply_to_song(song: Song, at: Int, voice: Voice, path: [Int], change: Edi
 
   claim if succeeds { differ_only_in(song, result.song, at, voice) }
 
+  // The two functions only count levels and sounds, of which a line has far too few to overflow.
+  claim never panics except ["deep recursion", "deep values", levels, prelude.Slice.sum]
+
   edited = apply(song.bars[at].line(voice), path, change)
   Revision { song: song.with_line(at, voice, edited.line), path: edited.path }
 }
@@ -185,6 +188,7 @@ fn edit_within(parts: Parts, path: [Int], change: Edit) -> Siblings fails Refusa
   }
 
   claim if succeeds { keeps_sounds(parts, result.parts, change) }
+  claim if succeeds { result.path.size > 0 }
   claim if succeeds and change is :write(sound) { sound_at(result.parts, result.path) == sound }
 
   at = path.first() else fail Refusal.no_such_part
@@ -194,6 +198,7 @@ fn edit_within(parts: Parts, path: [Int], change: Edit) -> Siblings fails Refusa
   if path.size == 2 and change is :outdent { return outdent(parts, at, children, path[1]) }
 
   inner = edit_within(children, path[1..], change)
+  prove depth(body_of(inner.parts)) <= depth(:group(inner.parts))
   inner_path = if inner.parts.size == 1 { inner.path[1..] } else { inner.path[..] }
   Siblings { parts: with_body(parts, at, body_of(inner.parts)), path: [at] + inner_path }
 }
@@ -211,7 +216,9 @@ fn edit_sibling(parts: Parts, at: Int, change: Edit) -> Siblings {
     }
   }
 
-  claim if succeeds { keeps_sounds(parts, result.parts, change) }
+  claim if succeeds {
+    keeps_sounds(parts, result.parts, change) and result.path.size > 0
+  }
 
   body = parts[at].body
   match change {
@@ -294,7 +301,10 @@ fn squeezed(parent: Part, newcomer: Part) -> Parts {
 fn outdent(parts: Parts, parent: Int, children: Parts, at: Int) -> Siblings {
   require 0 <= parent < parts.size
   proved require parts[parent].body == :group(children)
-  claim if succeeds { sounds_in(result.parts) == sounds_in(parts) }
+  claim if succeeds {
+    sounds_in(result.parts) == sounds_in(parts) and result.path.size > 0
+  }
+
   claim every limit: Int {
     if can_outdent(parts, children, at) and are_within(parts, limit) {
       succeeds and are_within(result.parts, limit)

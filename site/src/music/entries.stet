@@ -112,33 +112,32 @@ pub fn shared_entries(lanes: [List<Cell>]) -> List<Entry> {
 
 fn starting_times(lanes: [List<Cell>]) -> List<BarTime> {
   claim has_every_start(result, lanes)
-  claim every later in 0..result.size {
-    every earlier in 0..later { is_less(result[earlier], result[later]) }
-  }
+  claim are_ascending(result)
 
   var times = List<BarTime>()
   for cells in lanes {
-    for cell in cells {
-      start = cell.span.start()
-      if not times.any(time => start.equals(time)) { times.push(start) }
-    }
-  }
-
-  proof order_is_linear()
-  prove every later in 0..times.size {
-    every earlier in 0..later { not is_same(times[earlier], times[later]) }
-  }
-
-  times.sort_with((a, b) => a.is_before(b))
-  prove every later in 0..times.size {
-    every earlier in 0..later { not is_less(times[later], times[earlier]) }
-  }
-
-  prove every later in 0..times.size {
-    every earlier in 0..later { not is_same(times[earlier], times[later]) }
+    for cell in cells { add_in_order(edit times, cell.span.start()) }
   }
 
   times
+}
+
+// A time that's there already isn't added again, however it's written.
+fn add_in_order(edit times: List<BarTime>, added: BarTime) {
+  proved require are_ascending(times)
+  claim are_ascending(times)
+  claim every time in old times { times.has(time) }
+  claim any time in times { is_same(added, time) }
+
+  proof order_is_linear()
+  at = times.find_where(time => not time.is_before(added)) else times.size
+  if at == times.size or added.is_before(times[at]) { times.insert(at, added) }
+}
+
+spec fn are_ascending(times: [BarTime]) -> Bool {
+  every later in 0..times.size {
+    every earlier in 0..later { is_less(times[earlier], times[later]) }
+  }
 }
 
 spec fn has_every_start(times: [BarTime], lanes: [List<Cell>]) -> Bool {

@@ -38,6 +38,7 @@ pub data ScoredBar {
 pub fn score_of(bars: [Bar]) -> List<ScoredBar> {
   claim result.size == bars.size
   claim every index, bar in result { is_true_to(bar, bars, index) }
+  claim never panics except ["deep recursion"]
 
   var scored = List<ScoredBar>()
   for index, bar in bars {
@@ -199,6 +200,7 @@ pub fn ScoredBar.lane(self, voice: Voice) -> read Lane { @lanes[Int(voice)] }
 
 // Returns the pulse on which a tone begins or ends, counting from 1.
 pub fn ScoredBar.pulse_at(self, time: BarTime) -> Int? {
+  claim never panics
   claim (result is none) == (@pulses is none)
   claim if result is some(count) and @pulses is some(pulses) and is_on_pulse(time, pulses) {
     (count - 1) * time.bottom == time.top * pulses
@@ -211,6 +213,7 @@ pub fn ScoredBar.pulse_at(self, time: BarTime) -> Int? {
 pub fn common_pulse(bars: [ScoredBar]) -> Fraction? {
   require 1 <= bars.size <= max_bars
   claim is_the_common_pulse(result, bars)
+  claim never panics
 
   steps = bars.sum(bar => Int(bar.steps))
   var shares_of_song = List<Fraction>()
