@@ -1,0 +1,168 @@
+// Checks songs of full depth and weight against a plain model. No grid is fine enough for those, so
+// this one lists each voice's notes on a timeline, in fractions of its own.
+import ./drawn { draw_song }
+import ./entries { note_at }
+import ./fraction { Fraction }
+import ./part { Note, Part, Sound }
+import ./performance { notes_to_sing }
+import ./score { common_pulse, score_of }
+import ./song { Song, Voice }
+
+// It's always in lowest terms, so `==` compares two.
+data Ratio { over: i128, under: i128 }
+
+fn gcd(a: i128, b: i128) -> i128 {
+  if b == 0 { a } else { gcd(b, a % b) }
+}
+
+fn ratio(over: i128, under: i128) -> Ratio {
+  Ratio { over: over / gcd(over, under), under: under / gcd(over, under) }
+}
+
+fn Ratio.plus(self, other: Ratio) -> Ratio {
+  ratio(@over * other.under + other.over * @under, @under * other.under)
+}
+
+fn Ratio.is_below(self, other: Ratio) -> Bool { @over * other.under < other.over * @under }
+
+// On the timeline each bar lasts 1, so 5/2 is halfway through the third.
+fn on_timeline(bar: Int, time: Fraction) -> Ratio {
+  ratio(time.top, time.bottom).plus(ratio(bar, 1))
+}
+
+data Written { from: Ratio, to: Ratio, sound: Sound }
+data Sung { from: Ratio, to: Ratio, note: Note }
+
+fn write_out(edit written: List<Written>, parts: [Part], start: Ratio, length: Ratio) {
+  var from = start
+  for part in parts {
+    share = ratio(length.over * Int(part.weight), length.under * parts.sum(it => Int(it.weight)))
+    match part.body {
+      :single(sound) => written.push(Written { from, to: from.plus(share), sound })
+      :group(inner) => write_out(edit written, inner, from, share)
+    }
+
+    from = from.plus(share)
+  }
+}
+
+fn sung_by(song: Song, voice: Int) -> List<Sung> {
+  var written = List<Written>(), notes = List<Sung>()
+  for index, bar in song.bars {
+    write_out(edit written, bar.lines[voice].beats, ratio(index, 1), ratio(1, 1))
+  }
+
+  for at, first in written {
+    :note(note) = first.sound else continue
+    var last = at
+    while written.get(last + 1)?.sound == :tie { last += 1 }
+    notes.push(Sung { from: first.from, to: written[last].to, note })
+  }
+
+  notes
+}
+
+// Every moment of a bar at which a note begins or ends, in order, and both of its bar lines.
+fn moments_in(bar: Int, notes: [Sung]) -> List<Ratio> {
+  (start, end) = (ratio(bar, 1), ratio(bar + 1, 1))
+  var moments: List<Ratio> = [start, end]
+  for moment in notes.flat_map(sung => [sung.from, sung.to]) {
+    if start.is_below(moment) and moment.is_below(end) and not moments.has(moment) {
+      moments.push(moment)
+    }
+  }
+
+  moments.sort_with((a, b) => a.is_below(b))
+  moments
+}
+
+// The lowest common denominator, unless it's over a million.
+fn count_for(moments: [Ratio]) -> Int? {
+  var count: i128 = 1
+  for moment in moments {
+    count = count * moment.under / gcd(count, moment.under)
+    if count > 1_000_000 { return none }
+  }
+
+  Int(count)
+}
+
+// How many steps have gone by at a moment on the timeline.
+fn steps_until(song: Song, moment: Ratio) -> Ratio {
+  bar = min(Int(moment.over / moment.under), song.bars.size - 1)
+  within = ratio((moment.over - bar * moment.under) * Int(song.bars[bar].steps), moment.under)
+  within.plus(ratio(song.bars[..bar].sum(it => Int(it.steps)), 1))
+}
+
+fn seconds_until(song: Song, moment: Ratio) -> F64 {
+  steps = steps_until(song, moment)
+  F64(Int(steps.over)) / F64(Int(steps.under)) * 60.0 / F64(song.tempo)
+}
+
+test "the entries, their notes and the breaths match the timeline's" (seed: u64) {
+  song = draw_song(seed)
+  voices = List.filled_by(4, voice => sung_by(song, voice))
+  everyone = voices.flat_map(notes => notes)
+  for index, bar in score_of(song.bars) {
+    moments = moments_in(index, everyone)
+    var meetings = List<(Ratio, List<Note?>)>(), silences = List<(Ratio, Ratio)>()
+    for at, moment in moments[..moments.size - 1] {
+      begun = voices.map(notes => notes.first_where(sung => sung.from == moment)?.note)
+      if begun.count(note => note is not none) >= 2 { meetings.push((moment, begun)) }
+      if not everyone.any(sung => not moment.is_below(sung.from) and moment.is_below(sung.to)) {
+        silences.push((moment, moments[at + 1]))
+      }
+    }
+
+    expect bar.entries.map(entry => on_timeline(index, entry.time)) == meetings.map(it => it.0)
+    for at, entry in bar.entries {
+      begun = meetings[at].1
+      expect entry.voices == Voice.all.filter(voice => begun[Int(voice)] is not none)
+      expect bar.lanes.map(lane => note_at(lane.cells, entry.time)?.sound)
+        == begun.map(found => found.map(note => Sound.note(note)))
+    }
+
+    expect bar.breaths.map(it => (on_timeline(index, it.from), on_timeline(index, it.to)))
+      == silences
+  }
+}
+
+test "each bar's pulse and the whole song's match the timeline's" (seed: u64) {
+  song = draw_song(seed)
+  everyone = List.filled_by(4, voice => sung_by(song, voice)).flat_map(notes => notes)
+  moments = List.filled_by(song.bars.size, index => moments_in(index, everyone))
+  scored = score_of(song.bars)
+  expect scored.map(bar => bar.pulses.map(count => Int(count))) == moments.map(count_for)
+
+  steps = song.bars.sum(bar => Int(bar.steps))
+  shares_of_song = moments.flat_map(it => it).map(moment => {
+    elapsed = steps_until(song, moment)
+    ratio(elapsed.over, elapsed.under * steps)
+  })
+
+  expect common_pulse(scored).map(pulse => ratio(pulse.top, pulse.bottom))
+    == count_for(shares_of_song).map(count => ratio(steps, count))
+}
+
+test "played bar by bar, each voice sings the timeline's notes" (seed: u64) {
+  song = draw_song(seed)
+  scored = score_of(song.bars)
+  for voice in Voice.all {
+    played = scored.flat_map(bar => {
+      bar_line = seconds_until(song, ratio(bar.index, 1))
+      notes_to_sing(scored[bar.index..], song.key, song.tempo, false)
+        .filter(note => note.voice == voice)
+        .map(note => (note.midi, bar_line + note.start, bar_line + note.start + note.length))
+    })
+
+    expected = sung_by(song, Int(voice))
+    expect played.size == expected.size
+    for at, (midi, from, to) in played {
+      pitch = expected[at].note.pitch
+      octave = if voice is :tenor | :bass { pitch.octave - 1 } else { Int(pitch.octave) }
+      expect midi == song.key.doh + pitch.degree.semitones + 12 * octave
+      expect (from - seconds_until(song, expected[at].from)).abs() < 1e-9
+      expect (to - seconds_until(song, expected[at].to)).abs() < 1e-9
+    }
+  }
+}
