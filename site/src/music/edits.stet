@@ -6,7 +6,8 @@ import ./part {
 }
 import ./song { Song, Voice, differ_only_in }
 import ./validity {
-  can_edit, can_edit_part, can_join, can_leave_beat, can_outdent, is_valid, sounds_added,
+  can_edit, can_edit_part, can_join, can_leave_beat, can_outdent, is_valid, meets_an_only_child,
+  sounds_added,
 }
 
 pub type Pieces = Int where 2 <= it <= part.max_parts
@@ -78,6 +79,9 @@ pub spec fn only_retimes(path: [Int], change: Edit) -> Bool {
 
 pub fn apply(line: Line, path: [Int], change: Edit) -> Edited fails Refusal {
   claim if is_valid(line, path, change) { succeeds }
+  tested claim if succeeds {
+    is_valid(line, path, change) or meets_an_only_child(line.beats, path)
+  }
 
   // No word is lost, repeated or put out of order by an edit that's only about time.
   claim if succeeds and only_retimes(path, change) {

@@ -1,3 +1,5 @@
+import random
+import ./drawn { draw_line }
 import ./layout { cells_of }
 import ./part { part_at }
 import ./shorthand { read_line }
@@ -81,4 +83,47 @@ test "no run of edits loses its place, or disturbs a note in another beat" (
 
     line = edited.line
   }
+}
+
+// Each of these calls also tries the tested claim on `apply`.
+test "an edit anywhere in a full outline keeps its place, or is refused for a real reason" (
+  seed: u64,
+) {
+  var rng = random.new(seed)
+  line = draw_line(edit rng, 4)
+  paths = cells_of(line).map(cell => cell.path) + layout.groups_of(line).map(group => group.path)
+  changes: List<Edit> = [
+    :write(:tie), :split(2 + rng.below(11)), :merge, :weigh(1 + rng.below(8)), :add_after, :remove,
+    :move_earlier, :move_later, :indent, :outdent,
+  ]
+
+  for _ in 0..8 {
+    path = paths[rng.below(paths.size)]
+    for change in changes {
+      edited = apply(line, path, change) catch refusal {
+        expect refusal != :no_such_part
+        continue
+      }
+
+      landed = part_at(edited.line.beats, edited.path)
+      expect landed is not none
+
+      // The cursor goes with a part that's moved, so the next key acts on the same one.
+      if change is :move_earlier | :move_later | :indent | :outdent {
+        expect landed?.body == part_at(line.beats, path)?.body
+      }
+    }
+  }
+}
+
+test "an edit that just reaches a limit is accepted" {
+  expect edit_line("({"d ".repeat(11)})", [0, 0], :add_after).line
+    == read_line("({"d ".repeat(12)})")
+  expect levels(edit_line("((d r) m) f", [0, 0, 0], :split(2)).line.beats) == 4
+  busy = "({"d ".repeat(12)})".repeat(7) + "d"
+  expect sound_count(edit_line(busy, [7], :split(12)).line.beats) == 96
+}
+
+test "a group of one gives up its level to an edit that needs it" {
+  expect edit_line("(((d) r) m)", [0, 0, 0, 0], :split(2)) == gives("(((d d) r) m)", [0, 0, 0, 0])
 }

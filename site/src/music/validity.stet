@@ -71,3 +71,13 @@ pub spec fn can_leave_beat(beats: [Part], beat: Int, at: Int) -> Bool {
     and 0 < at == children.size - 1
     and beats[beat + 1].body == silence.body
 }
+
+// Only a file that was written by hand has a group of one. An edit undoes any on its way down, and
+// so may find a spare level that `is_valid` doesn't count on.
+pub spec fn meets_an_only_child(parts: [Part], path: [Int]) -> Bool {
+  decreases path.size
+
+  if path.size < 2 or not 0 <= path[0] < parts.size { return false }
+  :group(children) = parts[path[0]].body else return false
+  children.size == 1 or meets_an_only_child(children, path[1..])
+}
