@@ -7,8 +7,11 @@ import ./keyboard
 import ./outline { Outline }
 import ./sheet { Sheet }
 import ./songbook { Songbook }
+import ./synth { Speakers, Synth }
 import ./transport { Transport }
 import ./workspace
+
+with Speakers = Synth {}
 
 view Page() {
   if workspace.is_loading { return }

@@ -1,7 +1,7 @@
 // Plays the song a bar at a time, so that a change is heard from the next bar line.
 import ./music/performance { click_times, notes_to_sing, seconds_in }
 import ./music/song { Voice }
-import ./synth
+import ./synth { Speakers }
 import ./workspace
 
 pub type Mode = stopped | whole_song | one_bar
@@ -23,7 +23,7 @@ pub live sounding_bar = @pass?.bar
 
 pub fn toggle(wanted: Mode) {
   if @mode == wanted { return stop() }
-  synth.wake()
+  Speakers.wake()
   @mode = wanted
 }
 
@@ -34,7 +34,7 @@ pub fn toggle_voice(voice: Voice) {
 pub fn toggle_clicks() { @has_clicks = not @has_clicks }
 
 fn stop() {
-  synth.silence()
+  Speakers.silence()
   @mode = :stopped
   @pass = none
 }
@@ -75,7 +75,7 @@ fn play_bar(index: Int) -> F64 {
   notes = notes_to_sing(bars, workspace.song.key, tempo, is_alone)
   clicks: List<F64> = if @has_clicks { click_times(bars[0], tempo) } else { [] }
   seconds = seconds_in(bars[0], tempo)
-  synth.queue_bar(notes.filter(note => not @muted.has(note.voice)), clicks, seconds)
+  Speakers.queue_bar(notes.filter(note => not @muted.has(note.voice)), clicks, seconds)
   seconds
 }
 

@@ -6,6 +6,23 @@ import ./music/song { Voice }
 // Sound is queued this many seconds ahead, so that a late timer doesn't make the music stumble.
 pub const latency = 0.1
 
+// All that the page plays goes through here, so that a test can listen in.
+pub port Speakers {
+  wake()
+  silence()
+  queue_bar(notes: [SungNote], clicks: [F64], seconds: F64)
+}
+
+pub data Synth {}
+
+pub Synth is Speakers {
+  fn wake(self) { wake() }
+  fn silence(self) { silence() }
+  fn queue_bar(self, notes: [SungNote], clicks: [F64], seconds: F64) {
+    queue_bar(notes, clicks, seconds)
+  }
+}
+
 var audio: AudioContext? = none
 var output: GainNode? = none
 var next_bar_at = 0.0
@@ -19,7 +36,7 @@ table pan_of(voice: Voice) -> F64 {
 }
 
 // A browser only allows sound after a click, so call this from one.
-pub fn wake() {
+fn wake() {
   if @audio is none and window.supports("AudioContext") { @audio = AudioContext() }
   context = @audio else return
   silence()
@@ -29,12 +46,12 @@ pub fn wake() {
   @next_bar_at = 0.0
 }
 
-pub fn silence() {
+fn silence() {
   if @output is some(volume) { volume.disconnect() }
   @output = none
 }
 
-pub fn queue_bar(notes: [SungNote], clicks: [F64], seconds: F64) {
+fn queue_bar(notes: [SungNote], clicks: [F64], seconds: F64) {
   context = @audio else return
   speaker = @output else return
   now = context.current_time

@@ -1,0 +1,96 @@
+// Listens to what the page sends to its speakers.
+import test_tabs { open_tab, wait }
+import ./helpers { open_with }
+import ./music/performance { SungNote }
+import ./music/shorthand { read_bar }
+import ./music/song { Song }
+import ./synth { Speakers }
+
+data Ear {}
+
+Ear is Speakers {
+  fn wake(self) {}
+  fn silence(self) {}
+  fn queue_bar(self, _notes: [SungNote], _clicks: [F64], _seconds: F64) {}
+}
+
+with test_tabs, Speakers = Ear {}
+
+// Each bar that's been played, as the voice and the MIDI number of each note.
+fn bars_heard() -> List<Text> {
+  Speakers.queue_bar.calls.map(
+    call => call.args.notes.map(note => "{note.voice.name} {note.midi}").join(", ")
+  )
+}
+
+test "a muted voice is left out, and comes back at the next bar line" {
+  tab = open_tab("/")
+  tab.set_frame_rate(2)
+  tab.type("Tempo", "120")
+  tab.click("Hear Leader")
+  tab.click("Play")
+  wait(500ms)
+  tab.click("Hear Leader")
+  tab.click("Hear Tenor")
+  tab.click("Hear Bass")
+  wait(1s)
+  expect bars_heard() == ["bass 53, bass 48", "leader 69, leader 67, leader 65, alto 60"]
+}
+
+test "each voice's button mutes that voice and no other" {
+  tab = open_with(Song { key: :c, bars: [read_bar(1, ["d'", "s", "m", "d"])] })
+  (label, rest) = each(
+    ("Leader", "alto 67, tenor 52, bass 48"),
+    ("Alto", "leader 72, tenor 52, bass 48"),
+    ("Tenor", "leader 72, alto 67, bass 48"),
+    ("Bass", "leader 72, alto 67, tenor 52"),
+  )
+  tab.click("Hear {label}")
+  tab.click(each("Play", "Loop bar 1"))
+  expect bars_heard() == [rest]
+}
+
+test "the pulse only clicks when it's asked for, and muting leaves it as it was" {
+  tab = open_with(Song { tempo: 60, bars: [read_bar(3, ["d d d", ".", ".", "d d"])] })
+  tab.set_frame_rate(2)
+  tab.click("Loop bar 1")
+  tab.click("Hear the pulse")
+  tab.click("Hear Leader")
+  wait(4s)
+  expect Speakers.queue_bar.calls.map(call => copy call.args.clicks)
+    == [[], [0.0, 0.5, 1.0, 1.5, 2.0, 2.5]]
+}
+
+test "a new note, key and tempo are heard from the next bar line" {
+  tab = open_with(Song { key: :c, tempo: 60, bars: [read_bar(2, ["d", ".", ".", "."])] })
+  tab.set_frame_rate(2)
+  tab.click("Loop bar 1")
+  tab.click("m")
+  tab.type("Doh is", "D")
+  tab.type("Tempo", "30")
+  wait(3s)
+  expect bars_heard() == ["leader 60", "leader 66"]
+  expect Speakers.queue_bar.calls.map(call => call.args.seconds) == [2.0, 4.0]
+}
+
+test "a tie is sung once in the song, and afresh each time in a loop of its bar" {
+  bars = ["d", "-"].map(line => read_bar(1, [line, ".", ".", "."]))
+  tab = open_with(Song { key: :c, tempo: 60, bars })
+  tab.set_frame_rate(2)
+  tab.click("Play")
+  wait(3s)
+  tab.click("Next bar")
+  tab.click("Loop bar 2")
+  wait(1500ms)
+  expect bars_heard() == ["leader 60", "", "leader 60", "leader 60"]
+}
+
+test "Stop silences what's been queued, and nothing more is played" {
+  tab = open_tab("/")
+  tab.set_frame_rate(2)
+  tab.click("Play")
+  silences = Speakers.silence.calls.size
+  tab.click("Stop")
+  wait(5s)
+  expect Speakers.silence.calls.size == silences + 1 and bars_heard().size == 1
+}
