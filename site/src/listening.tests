@@ -11,7 +11,7 @@ data Ear {}
 Ear is Speakers {
   fn wake(self) {}
   fn silence(self) {}
-  fn queue_bar(self, _notes: [SungNote], _clicks: [F64], _seconds: F64) {}
+  fn queue_bar(self, _notes: [SungNote], _clicks: [F64], _seconds: F64, _cuts_off: Bool) {}
 }
 
 with test_tabs, Speakers = Ear {}
@@ -93,4 +93,58 @@ test "Stop silences what's been queued, and nothing more is played" {
   tab.click("Stop")
   wait(5s)
   expect Speakers.silence.calls.size == silences + 1 and bars_heard().size == 1
+}
+
+// The MIDI numbers that are sounding halfway through each bar that's been played.
+fn sounding_in_each_bar() -> List<List<Int>> {
+  var ringing = List<(Int, F64, F64)>(), bar_line = 0.0, heard = List<List<Int>>()
+  for call in Speakers.queue_bar.calls {
+    if call.args.cuts_off { ringing.clear() }
+    for note in call.args.notes {
+      ringing.push((note.midi, bar_line + note.start, bar_line + note.start + note.length))
+    }
+
+    middle = bar_line + call.args.seconds / 2.0
+    heard.push(ringing.filter(((_, from, to)) => from <= middle < to).map(it => it.0))
+    bar_line += call.args.seconds
+  }
+
+  heard
+}
+
+// The basses hold one note through four bars of a second each, under a leader who doesn't.
+fn play_drone() -> test_tabs.BrowserTab {
+  bars = ["d", "-", "-", "-"].map(bass => read_bar(1, ["s", ".", ".", bass]))
+  tab = open_with(Song { key: :c, tempo: 60, bars })
+  tab.set_frame_rate(2)
+  tab.click("Play")
+  wait(500ms)
+  tab
+}
+
+test "a voice that's muted in a long tie stops at the next bar line, and can come back in" {
+  tab = play_drone()
+  tab.click("Hear Bass")
+  wait(2s)
+  tab.click("Hear Bass")
+  wait(2s)
+  expect sounding_in_each_bar().map(midis => midis.sorted()) == [[48, 67], [67], [67], [48, 67]]
+}
+
+test "a long tie that's edited as it's sung is heard as it's now written" {
+  tab = play_drone()
+  tab.click("Bass, bar 1, beat 1: d")
+  tab.click("r")
+  tab.click("Bass, bar 4, beat 1: tie")
+  tab.click("Rest")
+  wait(4s)
+  expect sounding_in_each_bar().map(midis => midis.sorted()) == [[48, 67], [50, 67], [50, 67], [67]]
+}
+
+test "a long tie isn't sung again for a change that doesn't touch it" {
+  tab = play_drone()
+  tab.click("m")
+  tab.click("Hear Alto")
+  wait(4s)
+  expect bars_heard() == ["leader 67, bass 48", "leader 67", "leader 67", "leader 67"]
 }

@@ -1,5 +1,5 @@
 // Plays the song a bar at a time, so that a change is heard from the next bar line.
-import ./music/performance { click_times, notes_to_sing, seconds_in }
+import ./music/performance { SungNote, click_times, seconds_in, turn_for }
 import ./music/song { Voice }
 import ./synth { Speakers }
 import ./workspace
@@ -49,11 +49,11 @@ task perform {
   run while @mode != :stopped
   restart on @mode
 
-  var played = 0, start = now()
+  var played = 0, start = now(), ringing = List<SungNote>()
   loop {
     bar = if @mode == :one_bar { workspace.cursor.bar } else { played }
     if bar >= workspace.score.size { break }
-    length = play_bar(bar)
+    length = play_bar(bar, edit ringing)
     @pass = Pass { bar, start, length }
     @progress = 0.0
     played += 1
@@ -68,14 +68,15 @@ task perform {
 }
 
 // Returns how many seconds the bar lasts.
-fn play_bar(index: Int) -> F64 {
+fn play_bar(index: Int, edit ringing: List<SungNote>) -> F64 {
   tempo = workspace.song.tempo
   is_alone = @mode == :one_bar
   bars = workspace.score[index..if is_alone { index + 1 } else { workspace.score.size }]
-  notes = notes_to_sing(bars, workspace.song.key, tempo, is_alone)
+  turn = turn_for(bars, workspace.song.key, tempo, @muted, ringing)
   clicks: List<F64> = if @has_clicks { click_times(bars[0], tempo) } else { [] }
   seconds = seconds_in(bars[0], tempo)
-  Speakers.queue_bar(notes.filter(note => not @muted.has(note.voice)), clicks, seconds)
+  Speakers.queue_bar(turn.notes, clicks, seconds, turn.cuts_off)
+  ringing = turn.ringing
   seconds
 }
 

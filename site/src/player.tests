@@ -1,4 +1,7 @@
 import test_tabs { css, open_tab, wait }
+import ./helpers { open_with }
+import ./music/shorthand { read_bar }
+import ./music/song { Song }
 
 with test_tabs
 
@@ -53,4 +56,17 @@ test "the playhead is halfway along a bar when half of it has been heard" {
   wait(2100ms)
   staff = tab.bounding_box(css("#bar-1 .staff"))
   expect 0.48 < (tab.bounding_box(css(".playhead")).x - staff.x) / staff.width < 0.52
+}
+
+test "the real synthesizer plays on after a long tie is cut off" {
+  tab = open_with(Song {
+    tempo: 60,
+    bars: ["d", "-", "-"].map(bass => read_bar(1, ["s", ".", ".", bass])),
+  })
+
+  tab.set_frame_rate(4)
+  tab.click("Play")
+  tab.click("Hear Bass")
+  wait(2500ms)
+  expect tab.count(css("#bar-3 .playhead")) == 1
 }

@@ -10,7 +10,9 @@ pub const latency = 0.1
 pub port Speakers {
   wake()
   silence()
-  queue_bar(notes: [SungNote], clicks: [F64], seconds: F64)
+
+  // With `cuts_off`, any note from an earlier bar stops as this one begins.
+  queue_bar(notes: [SungNote], clicks: [F64], seconds: F64, cuts_off: Bool)
 }
 
 pub data Synth {}
@@ -18,13 +20,16 @@ pub data Synth {}
 pub Synth is Speakers {
   fn wake(self) { wake() }
   fn silence(self) { silence() }
-  fn queue_bar(self, notes: [SungNote], clicks: [F64], seconds: F64) {
-    queue_bar(notes, clicks, seconds)
+  fn queue_bar(self, notes: [SungNote], clicks: [F64], seconds: F64, cuts_off: Bool) {
+    queue_bar(notes, clicks, seconds, cuts_off)
   }
 }
 
 var audio: AudioContext? = none
 var output: GainNode? = none
+
+// The notes reach the output through this, which is swapped for another to cut them off.
+var choir: GainNode? = none
 var next_bar_at = 0.0
 
 // The voices stand apart, as they would in the hall, which makes each easier to follow.
@@ -49,18 +54,34 @@ fn wake() {
 fn silence() {
   if @output is some(volume) { volume.disconnect() }
   @output = none
+  @choir = none
 }
 
-fn queue_bar(notes: [SungNote], clicks: [F64], seconds: F64) {
+fn queue_bar(notes: [SungNote], clicks: [F64], seconds: F64, cuts_off: Bool) {
   context = @audio else return
   speaker = @output else return
   now = context.current_time
   start = if now < @next_bar_at < now + 3.0 * latency { @next_bar_at } else { now + latency }
   @next_bar_at = start + seconds
-  for note in notes { sing(context, speaker, note, start + note.start) }
+  if cuts_off { cut_off(start) }
+  singers = @choir else new_choir(context, speaker)
+  for note in notes { sing(context, singers, note, start + note.start) }
   for i, time in clicks {
     click(context, speaker, if i == 0 { 1760.0 } else { 1175.0 }, start + time)
   }
+}
+
+// The notes fade over a few milliseconds, since a sudden stop would click.
+fn cut_off(time: F64) {
+  if @choir is some(volume) { volume.gain.set_target_at_time(0.0, time, 0.005) }
+  @choir = none
+}
+
+fn new_choir(context: AudioContext, speaker: GainNode) -> GainNode {
+  volume = GainNode(context)
+  volume.connect(speaker)
+  @choir = volume
+  volume
 }
 
 fn sing(context: AudioContext, speaker: GainNode, note: SungNote, start: F64) {

@@ -7,9 +7,42 @@ import ./song { Tempo, Voice }
 // Clicks that are closer than this many seconds blur into a buzz.
 const shortest_click_gap = 0.07
 
-pub data SungNote { voice: Voice, midi: Int, start: F64, length: F64 }
+pub data SungNote { voice: Voice, midi: Int, start: F64, length: F64, is_held_over: Bool }
 
 pub fn seconds_in(bar: ScoredBar, tempo: Tempo) -> F64 { F64(bar.steps) * 60.0 / F64(tempo) }
+
+// What to do at one bar line. `ringing` is what will then be left of these notes, or of earlier
+// ones, at the next.
+pub data Turn { cuts_off: Bool, notes: List<SungNote>, ringing: List<SungNote> }
+
+// A tied note is queued whole, so it can't hear a change that's made while it's `ringing`. If it's
+// no longer what should be heard, it's cut off, and the tied notes begin afresh.
+pub fn turn_for(
+  bars: [ScoredBar],
+  song_key: SongKey,
+  tempo: Tempo,
+  muted: [Voice],
+  ringing: [SungNote],
+) -> Turn {
+  require not bars.is_empty()
+
+  // A muted voice begins no note, and holds none from before.
+  claim every note in result.notes { not muted.has(note.voice) }
+  claim every note in ringing { result.cuts_off or not muted.has(note.voice) }
+
+  cuts_off = tied_into(bars, song_key, tempo, muted) != ringing
+  Turn {
+    cuts_off,
+    notes: notes_to_sing(bars, song_key, tempo, cuts_off).filter(note => not muted.has(note.voice)),
+    ringing: tied_into(bars[1..], song_key, tempo, muted),
+  }
+}
+
+fn tied_into(bars: [ScoredBar], song_key: SongKey, tempo: Tempo, muted: [Voice]) -> List<SungNote> {
+  if bars.is_empty() { return [] }
+  notes_to_sing(bars, song_key, tempo, true)
+    .filter(note => note.is_held_over and not muted.has(note.voice))
+}
 
 // Returns the notes of the first of `bars`, each held through any ties into the later ones. So a
 // note that's tied over from an earlier bar is only included if the music starts here.
@@ -35,6 +68,7 @@ pub fn notes_to_sing(
         midi: song_key.doh + tone.pitch.semitones_above_doh() + 12 * lane.voice.octave,
         start: tone.interval.from.to_float() * seconds,
         length: tone.interval.length().to_float() * seconds + held,
+        is_held_over: tone.is_held_over,
       })
     }
   }
