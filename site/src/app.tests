@@ -1,4 +1,10 @@
 import test_tabs { css, open_tab }
+import ./helpers { open_with }
+import ./music/drawn { draw_song }
+import ./music/score { score_of }
+import ./music/shorthand { read_bar }
+import ./music/song { Song }
+import ./wording { pulses_label }
 
 with test_tabs
 
@@ -23,4 +29,52 @@ test "no run of random clicks and typing breaks the page" {
   tab = open_tab("/")
   tab.set_frame_rate(4)
   tab.run_random_steps(200)
+}
+
+test "the finest rhythms that can be written are shown in every view" {
+  lines = ["d*8", "d*7"].map(last => {
+    filler = "{".*8 ".repeat(10)}{last}"
+    "{filler} ({filler} ({filler} ({filler} d*8)*8)*8)*8"
+  })
+
+  tab = open_with(Song { bars: [read_bar(12, [lines[0], lines[1], ".", "."])] })
+  expect tab.texts(css(".pulses, .common-pulse b")) == ["too fine to count", "too fine to count"]
+  expect tab.count(css(".entry")) == 0 and tab.count(css(".count span")) == 0
+
+  // The last note has 1/12 of 1/12 of 1/12 of 1/12 of twelve steps.
+  expect tab.texts(css(".rows .length")).last() == "1/1728"
+  tab.click("Teach this bar")
+  expect tab.texts(css(".advice")) == ["These rhythms only share a pulse that’s too fine to count."]
+  tab.click("Cues")
+  expect tab.texts(css(".cues td"))[..3] == ["1", "0 of the bar", "Breathe for 10 steps"]
+}
+
+// The page runs as JavaScript, where the other tests of the score don't.
+test "the page marks the entries and breaths that the score has, in songs of any depth" {
+  set_time_limit(120s)
+  song = draw_song(u64(each(0..6)))
+  tab = open_with(song)
+  scored = score_of(song.bars)
+  expect tab.texts(css(".pulses")) == scored.map(bar => pulses_label(bar.pulses))
+  for bar in scored {
+    name = "#bar-{bar.index + 1}"
+    expect tab.count(css("{name} .dot")) == bar.entries.sum(entry => entry.voices.size)
+    expect tab.count(css("{name} .breath")) == bar.breaths.size
+  }
+
+  tab.click("Teach this bar")
+  expect tab.count(css(".wheel .meeting")) == scored[0].entries.size
+  tab.click("Cues")
+  expect tab.count(css(".cues .cue-what")) == scored.sum(bar => bar.entries.size + bar.breaths.size)
+}
+
+test "paper gets the whole chart, and none of the controls" {
+  tab = open_tab("/")
+  controls = ["Play", "Indent", "Hear Alto", "Cues"]
+  expect controls.all(name => tab.is_visible(name))
+  tab.resize(720, 1000)
+  tab.set_printing(true)
+  expect not controls.any(name => tab.is_visible(name))
+  expect tab.bounding_boxes(css(".bar")).count(box => box.x >= 0.0 and box.x + box.width <= 720.0)
+    == 4
 }

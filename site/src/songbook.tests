@@ -45,7 +45,8 @@ test "a downloaded song opens in another browser" {
 
 test "a file that isn't a valid song is refused" {
   song = samples.wozani().to_text()
-  text = each("hello", `{"bars":[]}`, song.replace(`"weight":2`, `"weight":0`))
+  too_deep = `{"bars":[{"steps":1,"lines":[{"beats":[` + `{"body":{"group":[`.repeat(10_000)
+  text = each("hello", `{"bars":[]}`, song.replace(`"weight":2`, `"weight":0`), too_deep)
   tab = open_tab("/")
   tab.add_file("song.json", "application/json", text.bytes)
   tab.click("Songs")

@@ -127,3 +127,8 @@ test "an edit that just reaches a limit is accepted" {
 test "a group of one gives up its level to an edit that needs it" {
   expect edit_line("(((d) r) m)", [0, 0, 0, 0], :split(2)) == gives("(((d d) r) m)", [0, 0, 0, 0])
 }
+
+test "an edit of a part that isn't there is refused" (change: Edit) {
+  path: List<Int> = each([], [-1], [2], [2, 0], [1, 0], [0, 0, 2], [0, 0, -1], [0, 1, 0])
+  expect edit_line("((d r) m) .", path, change) fails Refusal.no_such_part
+}

@@ -11,3 +11,8 @@ test "a shared factor is only counted once" {
 test "a count that's too large is none, and not an overflow" {
   expect fewest_pulses([Fraction(84_000_000, 84_934_655), Fraction(84_000_001, 84_934_656)]) is none
 }
+
+test "a million pulses can be counted, and one more can't" {
+  expect fewest_pulses([Fraction(1, 64), Fraction(1, 15_625)]) == 1_000_000
+  expect fewest_pulses([Fraction(1, 101), Fraction(1, 9901)]) is none
+}
