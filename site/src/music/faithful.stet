@@ -5,8 +5,8 @@ import ./breaths {
 }
 import ./entries { are_the_entries }
 import ./fraction { Fraction, is_less }
-import ./layout { fills, lays_out, outlines }
-import ./part { Line, sounds_in }
+import ./layout { Time, fills, lays_out, outlines, time_due }
+import ./part { Line, sound_at, sounds_in }
 import ./pulse { Pulses, is_on_pulse }
 import ./score { Lane, ScoredBar }
 import ./solfa { Pitch }
@@ -53,6 +53,18 @@ pub spec fn follows_ties(lane: Lane) -> Bool {
     and begin_as_written(lane.tones, lane.cells)
     and end_as_written(lane.tones, lane.cells, lane.held_over)
     and end_as_the_bar_does(lane.tones, lane.cells, lane.held_over)
+}
+
+// This goes by the outline alone, and by nothing that the code works out.
+pub spec fn begins_a_note(line: Line, time: Fraction) -> Bool {
+  any path: List<Int> {
+    sound_at(line.beats, path) is some(:note(_))
+      and starts_at(time_due(line.beats, Time { from: 0, to: 1, ticks: 1 }, path), time)
+  }
+}
+
+pub spec fn starts_at(due: Time, time: Fraction) -> Bool {
+  due.from * time.bottom == time.top * due.ticks
 }
 
 pub spec fn anyone_sings(lanes: [Lane], time: Fraction) -> Bool {

@@ -30,6 +30,8 @@ pub fn Fraction.is_before(self, other: Fraction) -> Bool {
 pub fn Fraction.times(self, factor: Int) -> Fraction { Fraction(@top * factor, @bottom) }
 
 pub fn Fraction.in_lowest_terms(self) -> Fraction {
+  claim is_same(result, self)
+
   divisor = @top.gcd(@bottom)
   Fraction(@top / divisor, @bottom / divisor)
 }

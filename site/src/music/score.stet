@@ -4,12 +4,12 @@ part proofs/score
 import ./breaths { Interval, Tone, any_covers, breaths_between, covers, sound_as_written, tones_of }
 import ./entries { Entry, are_the_entries, enters_at, shared_entries }
 import ./faithful {
-  anyone_sings, are_the_breaths, counts_everyone, counts_the_song, is_the_common_pulse,
-  is_counted_by, follows_ties, is_the_pulse, is_true_to, shows_line,
+  anyone_sings, are_the_breaths, begins_a_note, counts_everyone, counts_the_song,
+  is_the_common_pulse, is_counted_by, follows_ties, is_the_pulse, is_true_to, shows_line,
 }
 import ./fraction { BarTime, Fraction, is_same }
-import ./layout { Cell, Group, cells_are_as_written, cells_of, groups_of, is_on_time }
-import ./part { Note, sound_at }
+import ./layout { Cell, Group, cells_are_as_written, cells_of, groups_of, is_on_time, lays_out }
+import ./part { Line, Note, sound_at }
 import ./pulse { Pulses, fewest_pulses, fits_all, is_on_pulse }
 import ./solfa { Pitch }
 import ./song { Bar, Steps, Voice, max_bars }
@@ -57,6 +57,21 @@ pub fn score_of(bars: [Bar]) -> List<ScoredBar> {
   }
 
   scored
+}
+
+// A voice is shown entering just when it has a note written to begin at exactly that time.
+pub proof fn entries_are_as_written(bars: [Bar], index: Int, entry: Entry, voice: Voice) {
+  require 0 <= index < bars.size
+
+  spec line = bars[index].lines[Int(voice)]
+
+  claim if score_of(bars) returns scored and scored[index].entries.has(entry) {
+    entry.voices.has(voice) == begins_a_note(line, entry.time)
+  }
+
+  if score_of(bars) returns scored {
+    enters_as_written(scored[index].lanes[Int(voice)].cells, line, entry.time)
+  }
 }
 
 // Nobody is told to breathe in the middle of a note that's written for them.

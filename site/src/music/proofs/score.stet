@@ -71,3 +71,8 @@ proof fn pulses_add_up(bars: [ScoredBar], pulse: Fraction) {
     prove bars.sum(bar => Int(bar.steps)) * pulse.bottom == (before + within * count) * pulse.top
   }
 }
+
+proof fn enters_as_written(cells: [Cell], line: Line, time: Fraction) {
+  require lays_out(cells, line)
+  claim enters_at(cells, time) == begins_a_note(line, time)
+}
