@@ -1,5 +1,5 @@
 // Finds what each voice is singing, and the places where none of them is.
-import ./fraction { BarTime, Fraction, is_less, is_same, less_is_transitive, order_is_linear }
+import ./fraction { BarTime, Fraction, is_less, is_same, order_is_linear }
 import ./layout { Cell, are_joined, cells_are_in_order, end_of, sounds_of }
 import ./solfa { Pitch }
 import ./ties { is_during, is_release, pitch_after, pitch_in, sings }
@@ -56,6 +56,7 @@ pub spec fn begin_as_written(tones: [Tone], cells: [Cell]) -> Bool {
     }
 }
 
+// A tone ends wherever a note is let go, and nowhere else.
 pub spec fn end_as_written(tones: [Tone], cells: [Cell], held_over: Pitch?) -> Bool {
   (every at in 0..cells.size {
     if is_release(cells, at, held_over) {
@@ -87,7 +88,6 @@ pub fn tones_of(cells: [Cell], held_over: Pitch?) -> List<Tone> {
   var tones = List<Tone>(), sounding = held_over
   for done, cell in cells {
     invariant sounding == pitch_after(sounds_of(cells), done, held_over)
-    invariant if done == 0 { tones.is_empty() }
     invariant if done > 0 and sounding is some(pitch) {
       tones.size > 0
         and tones[tones.size - 1].pitch == pitch
@@ -100,12 +100,6 @@ pub fn tones_of(cells: [Cell], held_over: Pitch?) -> List<Tone> {
         == any at in 0..done {
           is_during(time, cells[at]) and pitch_in(cells, at, held_over) == pitch
         }
-    }
-
-    invariant every at in 0..done {
-      if is_release(cells, at, held_over) {
-        any tone in tones { tone.interval.to == cells[at].span.end() }
-      }
     }
 
     invariant every i, tone in tones {
@@ -122,21 +116,19 @@ pub fn tones_of(cells: [Cell], held_over: Pitch?) -> List<Tone> {
 
     pitch = sounding else continue
     if cell.sound is :tie and not tones.is_empty() {
+      // The last tone now covers this cell too, and no earlier release was at its old end.
       spec before = tones
-      spec last = tones.size - 1
       prove done > 0 and not is_release(cells, done - 1, held_over)
       tones[tones.size - 1].interval = lengthen(tones[tones.size - 1].interval, cell)
       prove every sung: Pitch, time: Fraction {
         (any tone in tones { tone.pitch == sung and covers(tone.interval, time) })
           == ((any tone in before { tone.pitch == sung and covers(tone.interval, time) })
             or (sung == pitch and is_during(time, cell)))
-      } by {
-        prove tones[last].pitch == pitch
-        prove covers(tones[last].interval, time)
-          == (covers(before[last].interval, time) or is_during(time, cell))
       }
 
-      prove every at in 0..done - 1 { cells[at].span.end() != before[last].interval.to } by {
+      prove every at in 0..done - 1 {
+        cells[at].span.end() != before[before.size - 1].interval.to
+      } by {
         cells_are_in_order(cells, at, done - 1)
       }
     } else {
@@ -155,7 +147,6 @@ fn lengthen(held: Interval, tie: Cell) -> Interval {
     covers(result, time) == (covers(held, time) or is_during(time, tie))
   }
 
-  proof order_is_linear()
   Interval { ..held, to: tie.span.end() }
 }
 
@@ -196,10 +187,6 @@ fn take_out(gaps: [Interval], sung: Interval) -> List<Interval> {
       are_apart(left) and every piece in left {
         every i in done..gaps.size { is_less(piece.to, gaps[i].from) }
       }
-    }
-
-    invariant every time: Fraction {
-      any_covers(left, time) == (any_covers(gaps[..done], time) and not covers(sung, time))
     }
 
     proof order_is_linear()

@@ -104,7 +104,6 @@ pub fn apply(line: Line, path: [Int], change: Edit) -> Edited fails Refusal {
   }
 
   prove if is_valid(line, path, change) { are_within(edited.parts, part.max_levels) }
-  prove sounds_in(edited.parts).size <= sounds_in(line.beats).size + sounds_added(path, change)
   if levels(edited.parts) > part.max_levels { fail Refusal.too_deep }
   if sound_count(edited.parts) > part.max_sounds { fail Refusal.too_busy }
   Edited { line: Line { beats: edited.parts }, path: edited.path }

@@ -1,7 +1,5 @@
 // Finds the moments at which two or more voices begin a note.
-import ./fraction {
-  BarTime, Fraction, is_less, is_same, less_is_transitive, order_is_linear, same_is_transitive,
-}
+import ./fraction { BarTime, Fraction, is_less, is_same }
 import ./layout { Cell, are_joined, cells_are_in_order }
 import ./song { Voice }
 
@@ -36,7 +34,6 @@ pub proof fn each_note_is_found(cells: [Cell], at: Int, time: BarTime) {
   prove every i in 0..cells.size {
     if is_same(cells[i].span.start(), time) { i == at }
   } by {
-    same_is_transitive(cells[i].span.start(), time, cells[at].span.start())
     if i != at { cells_are_in_order(cells, min(i, at), max(i, at)) }
   }
 }
@@ -129,7 +126,6 @@ fn add_in_order(edit times: List<BarTime>, added: BarTime) {
   claim every time in old times { times.has(time) }
   claim any time in times { is_same(added, time) }
 
-  proof order_is_linear()
   at = times.find_where(time => not time.is_before(added)) else times.size
   if at == times.size or added.is_before(times[at]) { times.insert(at, added) }
 }

@@ -55,8 +55,3 @@ pub proof fn order_is_linear() {
     if is_less(a, c) { is_less(a, b) or is_less(b, c) }
   }
 }
-
-pub proof fn less_is_transitive(a: Fraction, b: Fraction, c: Fraction) {
-  claim if is_less(a, b) and not is_less(c, b) { is_less(a, c) }
-  claim if not is_less(b, a) and is_less(b, c) { is_less(a, c) }
-}

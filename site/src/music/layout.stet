@@ -1,5 +1,5 @@
 // Works out exactly when each part of an outline begins and ends.
-import ./fraction { Fraction, is_less, is_same, less_is_transitive, max_ticks, same_is_transitive }
+import ./fraction { Fraction, is_less, is_same, max_ticks, same_is_transitive }
 import ./part {
   Line, Part, Parts, Sound, depth, max_parts, max_weight, sound_at, sound_in, sounds_in, weights,
 }
@@ -93,21 +93,7 @@ pub proof fn cells_are_in_order(cells: [Cell], earlier: Int, later: Int) {
   claim is_less(cells[earlier].span.start(), cells[later].span.start())
   claim is_less(cells[earlier].span.end(), cells[later].span.end())
 
-  if earlier < later - 1 {
-    cells_are_in_order(cells, earlier, later - 1)
-    less_is_transitive(
-      cells[earlier].span.end(),
-      cells[later - 1].span.end(),
-      cells[later].span.start(),
-    )
-  }
-
-  less_is_transitive(
-    cells[earlier].span.start(),
-    cells[earlier].span.end(),
-    cells[later].span.start(),
-  )
-  less_is_transitive(cells[earlier].span.end(), cells[later].span.start(), cells[later].span.end())
+  if earlier < later - 1 { cells_are_in_order(cells, earlier, later - 1) }
 }
 
 // The span is coarse enough to be divided this many times over, each time as finely as is allowed.

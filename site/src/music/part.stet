@@ -63,9 +63,8 @@ pub fn levels(parts: [Part]) -> Int {
   claim result == 1 + greatest_depth(parts, 0)
 
   var deepest = 0
-  for at, part in parts {
+  for part in parts {
     invariant 0 <= deepest <= greatest_depth(parts, 0)
-    invariant every i in 0..at { depth(parts[i].body) <= deepest }
 
     if part.body is :group(inner) { deepest = max(deepest, levels(inner)) }
   }

@@ -4,8 +4,8 @@ part proofs/score
 import ./breaths { Interval, Tone, any_covers, breaths_between, covers, sound_as_written, tones_of }
 import ./entries { Entry, are_the_entries, enters_at, shared_entries }
 import ./faithful {
-  anyone_sings, are_the_breaths, begins_a_note, counts_everyone, counts_the_song,
-  is_the_common_pulse, is_counted_by, follows_ties, is_the_pulse, is_true_to, shows_line,
+  anyone_sings, are_the_breaths, begins_a_note, counts_everyone, counts_the_song, follows_ties,
+  is_counted_by, is_the_common_pulse, is_the_pulse, is_true_to, shows_line,
 }
 import ./fraction { BarTime, Fraction, is_same }
 import ./layout { Cell, Group, cells_are_as_written, cells_of, groups_of, is_on_time, lays_out }

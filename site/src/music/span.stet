@@ -42,7 +42,6 @@ pub fn Span.divide(self, weights: [Int]) -> List<Span> {
       shares[at - 1].to == from and shares[0].from == @from * total
     }
 
-    prove weights[..at].sum() + weight <= total
     prove (@to - @from) * (weights[..at].sum() + weight) <= (@to - @from) * total
     prove @to * total <= @ticks * total
     to = from + (@to - @from) * weight

@@ -17,8 +17,6 @@ spec fn fits(interval: Interval, pulses: Int) -> Bool {
 proof fn tones_are_counted(lane: Lane, pulses: Int) {
   require follows_ties(lane)
   claim is_counted_by(lane, pulses) == every tone in lane.tones { fits(tone.interval, pulses) }
-
-  prove is_on_pulse(lane.cells[0].span.start(), pulses)
 }
 
 proof fn same_time_is_on_pulse(a: Fraction, b: Fraction, pulses: Int) {
@@ -27,7 +25,6 @@ proof fn same_time_is_on_pulse(a: Fraction, b: Fraction, pulses: Int) {
 
   count = a.top * pulses / a.bottom
   prove b.top * pulses * a.bottom == count * b.bottom * a.bottom
-  prove b.top * pulses == count * b.bottom
 }
 
 // Each is the length of one bar's pulse, as a share of a song that lasts this many steps.
@@ -51,8 +48,6 @@ proof fn whole_song_is_counted(bars: [ScoredBar], shares: [Fraction], pulse: Fra
   prove every i in 0..shares.size { is_on_pulse(shares[i], total) } by {
     if bars[i].pulses is some(count) {
       within = bars[i].steps * pulse.bottom / (count * pulse.top)
-      prove bars[i].steps * pulse.bottom == within * count * pulse.top
-      prove bars[i].steps * total * pulse.top == within * count * steps * pulse.top
       prove bars[i].steps * total == within * (count * steps)
     }
   }
@@ -66,6 +61,8 @@ proof fn pulses_add_up(bars: [ScoredBar], pulse: Fraction) {
   if bars.last() is some(last) and last.pulses is some(count) {
     earlier = bars[..bars.size - 1]
     pulses_add_up(earlier, pulse)
+
+    // The pulses in the earlier bars, and those in each of the last bar's own, are whole numbers.
     before = earlier.sum(bar => Int(bar.steps)) * pulse.bottom / pulse.top
     within = last.steps * pulse.bottom / (count * pulse.top)
     prove bars.sum(bar => Int(bar.steps)) * pulse.bottom == (before + within * count) * pulse.top
