@@ -14,7 +14,7 @@ It's written in Stet, whose pages are experimental, and has only been tried in C
 - **Write.** Pick a note on the chart, and its bar opens in the outline. Type a note (`d r m f s l t`, `fe`, `s,` or `d'`) and a syllable, or use the keypad. A dash is a tie, and an empty note is a rest.
 - **Divide.** A bar lasts a number of *steps*, and each voice cuts it into its own beats, so the leader can have three where the basses have two. Split a beat into parts, give a part more weight, or indent a note to squeeze it into the one before.
 - **Teach.** *Rehearsal chart* draws each bar to scale. *Teach this bar* shows a bar as a wheel, with the counts on which each voice sings. *Cues* lists the syllables that fall together, and the breaths.
-- **Listen.** Play the song or loop a bar, with any of the voices and a click on the pulse. A change is heard from the next bar line.
+- **Listen.** Play the song or loop a bar, with any of the voices and a click on the pulse. A change is heard from the next bar line. If it affects a note that's tied over that line, all the notes that are tied over it are sung afresh.
 - **Keep.** Songs are saved in the browser as they change. *Songs* downloads and opens them as files. *Help* lists the keys.
 
 ## Where the brief was silent
@@ -29,21 +29,43 @@ It's written in Stet, whose pages are experimental, and has only been tried in C
 
 ## What's proved
 
-The rules are in site/src/music, which has no vars or views.
+The rules are in site/src/music, which has no vars or views. The proofs end at the values that it gives the page, so all the drawing is only tested.
 
-- **The parts of a beat add up to it exactly.** Each part gets its weight's share of its parent's time, at every level, and a voice's notes, rests and ties fill the bar with no gap or overlap (span.stet, layout.stet).
-- **Editing inside one beat never shifts a note outside it.** The other beats of the line keep their contents and their times, except that an outdented part replaces the rest after its beat. Indenting a whole beat changes only it and the beat that it joins (edits.stet). That each edit does what it should inside the beat, and is stored in the right bar and voice, is only tested.
-- **Voices enter together only at exactly equal times.** An entry lists just the voices that begin a note at its time, and no such meeting is missed (entries.stet). That entries come in order, once each, is only tested.
-- **The breaths are exactly the times outside every sung stretch** (breaths.stet). Finding those stretches, by following ties, is only tested.
-- **A bar's pulse falls on every time that it's given, and no smaller count does** (pulse.stet). Giving it the starts and ends of the notes is only tested, and so is the whole song's pulse.
+**Time** (span.stet, layout.stet)
 
-The proofs are about calls that return. An overflow would stop the calculation and not give a wrong time, and that the limits rule one out is only tested.
+- **The parts of a beat add up to it exactly.** Each part, divided or not, gets its weight's share of its parent's time, at every level, and a voice's notes, rests and ties fill the bar with no gap or overlap.
+- **What's laid out is what's written.** Each note, rest and tie appears once, in order, with its own pitch and syllable.
+
+**Editing** (edits.stet, validity.stet, song.stet)
+
+- **Editing inside one beat never shifts a note outside it.** The other beats have the same notes, rests and ties at the same times, except that an outdented part replaces the rest after its beat. Indenting a whole beat changes only it and the beat that it joins.
+- **An edit leaves the other voices and bars alone,** and the title, key and tempo. So does copying a line. Adding, deleting or resizing a bar changes no other bar, and resizing loses nothing that's been written. That the page passes on the bar, voice and part that she chose is only tested.
+- **A valid edit is accepted,** which is one that makes sense where it's made and stays within the limits. That the others are refused is only tested.
+- **A note that's written is at the cursor afterward.** Weighting a part, or indenting or outdenting within a beat, keeps every note in its order. The rest of what each edit does inside its beat is only tested.
+
+**The score** (`score_of` in score.stet, whose claim is spelled out in faithful.stet and ties.stet)
+
+- **Each voice is shown with its own line,** and with its ties followed across beats and bars. It sounds just when, and at the pitch that, its notes and ties say. That no held note is listed twice is only tested.
+- **Voices enter together only at exactly equal times.** An entry lists just the voices that have a note written to begin at its time, no such meeting is missed, and entries come in order, once each. The note that's looked up for a cue is the one that begins then.
+- **The breaths are exactly the times when nobody sings,** in order, and with none cut in two. So no breath falls in a written note.
+- **A bar's pulse is the smallest count on which every note begins and ends,** and so each entry falls on a count. **The song's pulse is the longest that goes into every bar's.** Either is called too fine only if it would take over a million.
+- **Nothing overflows** in working out the score or either pulse, for any song within the limits, and no index is out of range. The same goes for an edit, leaving aside its two counts of levels and sounds. Running out of memory or stack isn't covered, and nor are the views' own sums or naming a cross-rhythm.
+
+**Playing** (performance.stet)
+
+- **A muted voice is given no note at a bar line,** and if it's holding one, the held notes are cut off. Keeping track of what's being held, and playing everyone else, are only tested.
+
+## What's checked as it runs
+
+The limits are conditions on the types. A song is checked against them when it's read from a file or from the browser's storage, and a line is checked after each edit. The proofs start from a song that has passed.
 
 ## What's only tested
 
-- Whole scores are compared with a plain model that writes the voices out on a grid.
-- Page tests read back the chart, the outline, the lesson and the cues. They also cover undo, saving, files, two tabs, a phone's width and random use.
-- The pitches and times to play are tested, and so is the playhead. No test hears the synthesizer or checks muting, and the print styles have only been looked at on a screen.
+- Whole scores are compared with two plain models. One writes simple rhythms out on a grid (model.tests). The other takes four levels and weights up to 8, and also checks the song's pulse and each note's pitch and time in playback (timeline.tests).
+- A file is tried on both sides of the limits on bars, steps, parts, weights, levels and sounds, and songs are saved and read back.
+- Page tests read back the chart, the outline, the lesson and the cues, including for the finest rhythms that can be written. They also cover undo, saving, files, two tabs, the playhead, a phone's width and random use.
+- listening.tests sees all that's sent to the synthesizer: muting, clicks, loops, and changes made while a song plays. No test hears the synthesizer itself, so its sound and its cutting off of a note are only run.
+- With the print styles on, the controls are hidden and the sample's bars fit the width. Nothing has been printed on paper.
 
 ## Stet's parts
 
