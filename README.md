@@ -41,7 +41,7 @@ The rules are in site/src/music, which has no vars or views. The proofs end at t
 - **Editing inside one beat never shifts a note outside it.** The other beats have the same notes, rests and ties at the same times, except that an outdented part replaces the rest after its beat. Indenting a whole beat changes only it and the beat that it joins.
 - **An edit leaves the other voices and bars alone,** and the title, key and tempo. So does copying a line. Adding, deleting or resizing a bar changes no other bar, and resizing loses nothing that's been written. That the page passes on the bar, voice and part that she chose is only tested.
 - **A valid edit is accepted,** which is one that makes sense where it's made and stays within the limits. That the others are refused is only tested.
-- **A note that's written is at the cursor afterward.** Weighting a part, or indenting or outdenting within a beat, keeps every note in its order. The rest of what each edit does inside its beat is only tested.
+- **An edit that's only about time loses no word.** Weighting a part, or indenting or outdenting within a beat, keeps every note, in its order. The rest of what each edit does inside its beat is only tested.
 
 **The score** (`score_of` in score.stet, whose claim is spelled out in faithful.stet and ties.stet)
 
