@@ -74,3 +74,13 @@ test "a saved song that can't be read isn't overwritten" {
   expect notes(tab, 1, "leader") == "m l s"
   expect tab.stored_file("songs/first")?.body.utf8_lossy() == `"damaged"`
 }
+
+test "a saved song that's been cut short isn't overwritten" {
+  tab = open_tab("/")
+  tab.store_file("songs/first", `"{\"title\":\"Siya`.bytes)
+  tab.reload()
+  tab.click("m")
+  tab.reload()
+  expect notes(tab, 1, "leader") == "m l s"
+  expect tab.stored_file("songs/first")?.body.utf8_lossy() == `"{\"title\":\"Siya`
+}
