@@ -84,3 +84,18 @@ test "a saved song that's been cut short isn't overwritten" {
   expect notes(tab, 1, "leader") == "m l s"
   expect tab.stored_file("songs/first")?.body.utf8_lossy() == `"{\"title\":\"Siya`
 }
+
+// A song that seems to be missing may be one that the browser wouldn't read this time.
+test "whatever keeps her song from opening, nothing is saved in its place" {
+  id = each("first", "hers")
+  record: List<u8>? =
+    each(none, some([]), some([0xff]), some(concat(["\{}"])), some(concat([`"7"`])))
+  tab = open_tab("/")
+  if id != "first" { tab.store(:local, "open-song", `"hers"`) }
+  if record is some(bytes) { tab.store_file("songs/{id}", bytes) }
+  tab.reload()
+  for step in ["m", "Undo", "Redo"] { tab.click(step) }
+  tab.reload()
+  expect notes(tab, 1, "leader") == "m l s"
+  expect tab.stored_file("songs/{id}")?.body == record
+}
