@@ -11,7 +11,8 @@ pub fn open_with(song: Song) -> BrowserTab {
 }
 
 pub fn saved_song(tab: BrowserTab) -> Song? {
-  file = try tab.stored_file("songs/first")
+  id = json.try_decode<Text>(tab.stored(:local, "open-song") else "") else "first"
+  file = try tab.stored_file("songs/{id}")
   Song.from_text(try json.try_decode<Text>(try file.body.utf8()))
 }
 

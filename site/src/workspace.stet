@@ -22,8 +22,12 @@ pub fn Cursor.holds(self, other: Cursor) -> Bool {
   is_same_line and other.path.size >= @path.size and other.path[..@path.size] == @path
 }
 
-// The sample that a newcomer sees has this id, and is only saved once it's been changed.
+// Earlier versions saved a newcomer's song under this id, without noting that it was open.
 const first_id = "first"
+
+// The sample stands in when there's no song to open, and is only saved once it's been changed. Its
+// id is a new one, since a song that seems to be missing may just not have been read.
+var sample_id = "{page.uuid()}"
 
 // Storage won't take a type that contains itself, so each song is kept as its text.
 live saved = storage.records<Text>("songs", on.outside_change: forget_history())
@@ -67,10 +71,15 @@ pub fn select_path(path: [Int]) { @chosen = Cursor { ..@cursor, path } }
 
 pub fn saved_song(id: Str) -> Song? { Song.from_text(try @saved.all.get(id)) }
 
-// If a saved song can't be read, the sample stands in under another id, so as not to overwrite it.
 fn song_or_sample(id: Str) -> (Text, Song) {
   if saved_song(id) is some(found) { return (id, found) }
-  if @saved.all.has(id) { song_or_sample("{id}-new") } else { (id, samples.wozani()) }
+  (@sample_id, saved_song(@sample_id) else samples.wozani())
+}
+
+fn save(changed: Song) {
+  id: Text = @song_id
+  @saved.set(id, changed.to_text())
+  if @last_opened.value != id { @last_opened.set(id) }
 }
 
 pub fn open_song(id: Str) {
@@ -102,7 +111,7 @@ pub fn revise(revised: Song, take place: Cursor, retouch: Retouch? = none) {
   if revised != @song {
     if retouch is none or retouch != @last_retouch { @history.record(snapshot()) }
     @last_retouch = retouch
-    @saved.set(@song_id, revised.to_text())
+    save(revised)
   }
 
   @chosen = place
@@ -112,7 +121,7 @@ fn snapshot() -> Snapshot { Snapshot { song: @song, cursor: @cursor } }
 
 fn restore(take state: Snapshot) {
   @last_retouch = none
-  @saved.set(@song_id, state.song.to_text())
+  save(state.song)
   @chosen = state.cursor
 }
 
