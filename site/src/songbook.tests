@@ -99,3 +99,16 @@ test "whatever keeps her song from opening, nothing is saved in its place" {
   expect notes(tab, 1, "leader") == "m l s"
   expect tab.stored_file("songs/{id}")?.body == record
 }
+
+test "deleting another song leaves hers open, with its Undo" {
+  tab = open_tab("/")
+  tab.type("Title", "Old")
+  tab.click("Songs")
+  tab.click("New song")
+  tab.click("m")
+  tab.click("Songs")
+  tab.click("Delete Old")
+  tab.click("Delete")
+  tab.click("Close")
+  expect notes(tab, 1, "leader") == "m · · ·" and not tab.is_disabled("Undo")
+}
