@@ -112,3 +112,30 @@ test "deleting another song leaves hers open, with its Undo" {
   tab.click("Close")
   expect notes(tab, 1, "leader") == "m · · ·" and not tab.is_disabled("Undo")
 }
+
+test "only deleting the open song closes it, and then another of hers opens" {
+  titles: List<Text> = ["A", "B", "C"]
+  (opened, deleted) = (titles[each(0..3)], titles[each(0..3)])
+  tab = open_tab("/")
+  tab.store_file("songs/0", `"damaged"`.bytes)
+  for title in titles {
+    tab.click("Songs")
+    tab.click("Three against two")
+    tab.type("Title", title)
+  }
+
+  for step in ["Songs", opened, "Next bar", "t", "Songs", "Delete {deleted}", "Delete"] {
+    tab.click(step)
+  }
+
+  left = tab.texts(css(".list .link"))
+  expect left == titles.filter(title => title != deleted)
+  tab.click("Close")
+  if opened == deleted {
+    expect left.has(tab.value("Title")) and tab.is_disabled("Undo")
+  } else {
+    expect tab.value("Title") == opened and tab.texts(css("h2")) == ["Bar 2 of 4"]
+    tab.click("Undo")
+    expect notes(tab, 2, "leader") == "m r d ·"
+  }
+}
