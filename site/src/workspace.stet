@@ -83,7 +83,10 @@ fn save(changed: Song) {
 }
 
 pub fn open_song(id: Str) {
-  if id == @song_id { return }
+  if id != @song_id { switch_to(id) }
+}
+
+fn switch_to(id: Str) {
   @last_opened.set(id)
   @chosen = Cursor {}
   forget_history()
@@ -96,9 +99,9 @@ pub fn add_song(added: Song) {
 }
 
 pub fn delete_song(id: Str) {
+  was_open = id == @song_id
   @saved.remove(id)
-  forget_history()
-  open_song(@song_ids.first() else first_id)
+  if was_open { switch_to(@song_ids.first_where(it => saved_song(it) is not none) else @sample_id) }
 }
 
 fn forget_history() {
