@@ -98,3 +98,13 @@ test "an edit is saved in the chosen bar and voice, and nowhere else" {
   expected.bars[2].lines[2] = read_line("d':ka- (- (s:nye s))")
   expect saved_song(tab) == expected
 }
+
+test "Undo brings back a syllable that she came back to and typed over" {
+  tab = open_tab("/")
+  tab.type("Syllable of beat 1", "Thu-")
+  tab.click("Next bar")
+  tab.click("Previous bar")
+  tab.type("Syllable of beat 1", "x")
+  tab.click("Undo")
+  expect words(tab, 1, "leader") == "Thu- za- ni"
+}
