@@ -108,3 +108,23 @@ test "Undo brings back a syllable that she came back to and typed over" {
   tab.click("Undo")
   expect words(tab, 1, "leader") == "Thu- za- ni"
 }
+
+test "each visit to a field is one step to undo, wherever she goes in between" {
+  (field, values) = each(
+    ("Syllable of beat 1", ["H", "Ha", "x", "xo"]),
+    ("Note of beat 1", ["f", "fe", "t", "ta"]),
+    ("Title", ["S", "Si", "x", "xo"]),
+    ("Tempo", ["70", "80", "90", "100"]),
+  )
+  tab = open_tab("/")
+  at_first = tab.value(field)
+  for value in values[..2] { tab.type(field, value) }
+  tab.click(each("Note of beat 2", "Hear Alto", "Teach this bar"))
+  for value in values[2..] { tab.type(field, value) }
+  for expected in [values[1], at_first[..]] {
+    tab.click("Undo")
+    expect tab.value(field) == expected
+  }
+
+  expect tab.is_disabled("Undo")
+}
