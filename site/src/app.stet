@@ -15,7 +15,7 @@ with Speakers = Synth {}
 
 view Page() {
   if workspace.is_loading { return }
-  <div on.keydown={keyboard.press(event)}>
+  <div on.keydown={keyboard.press(event)} on.focusin={workspace.end_retouch()}>
     <TopBar/>
     <main>
       <Outline/>

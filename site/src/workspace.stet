@@ -49,9 +49,12 @@ const undo_steps = 200
 
 var history = undo.History<Snapshot>.new(max_steps: undo_steps)
 
-// A run of changes to one note, the title or the tempo is a single step to undo.
+// A run of changes to one note, the title or the tempo is a single step to undo. It ends when the
+// focus moves.
 pub type Retouch = note(Cursor) | title | tempo
 var last_retouch: Retouch? = none
+
+pub fn end_retouch() { @last_retouch = none }
 
 pub live can_undo = @history.can_undo()
 pub live can_redo = @history.can_redo()
