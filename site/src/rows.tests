@@ -79,3 +79,21 @@ test "Enter makes an emptied note a rest, even in the last row" {
   tab.press("enter")
   expect notes(tab, 1, "leader") == "s l ·"
 }
+
+test "Ctrl+Z in an emptied note puts it back, and undoes nothing else" {
+  tab = open_tab("/")
+  tab.click("More for this bar")
+  tab.click("Copy Leader to Tenor")
+  tab.type("Note of beat 1", "")
+  tab.press("ctrl+z")
+  tab.press("enter")
+  expect words(tab, 1, "leader") == "Wo- za- ni" and words(tab, 1, "tenor") == "Wo- za- ni"
+}
+
+test "the row that she picks stays picked, as an emptied note becomes a rest" {
+  tab = open_tab("/")
+  tab.type("Note of beat 1", "")
+  tab.click(css("#row-2 .length"))
+  tab.click("m")
+  expect notes(tab, 1, "leader") == "· l m"
+}
