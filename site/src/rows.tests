@@ -1,5 +1,7 @@
 import test_tabs { css, open_tab, role }
-import ./helpers { lengths, notes, words }
+import ./helpers { lengths, notes, saved_song, words }
+import ./keyboard
+import ./music/shorthand { read_line }
 
 with test_tabs
 
@@ -96,4 +98,57 @@ test "the row that she picks stays picked, as an emptied note becomes a rest" {
   tab.click(css("#row-2 .length"))
   tab.click("m")
   expect notes(tab, 1, "leader") == "· l m"
+}
+
+// A bar has been repeated and a line copied, so Undo and Redo each lead to a line that's the same.
+fn among_equal_lines(browser: Str) -> test_tabs.BrowserTab {
+  tab = open_tab("/", browser: browser)
+  for choice in ["Repeat this bar", "Copy Leader to Tenor"] {
+    tab.click("More for this bar")
+    tab.click(choice)
+  }
+
+  tab.click("Undo")
+  tab
+}
+
+test "no shortcut makes an emptied note silence anything but itself" {
+  set_time_limit(120s)
+  keys = keyboard.commands[each(0..keyboard.commands.size)].keys.replace("mod", "ctrl")
+  (tab, untouched) = (among_equal_lines("one"), among_equal_lines("other"))
+  at_first = saved_song(tab) else panic("it's been changed, so it's saved")
+  tab.type("Note of beat 2", "")
+  tab.press(keys)
+  tab.click("Title")
+
+  // Enter makes it a rest at once. Otherwise it's put back, unless the shortcut is refused.
+  untouched.focus("Note of beat 2")
+  if keys == "ctrl+enter" { untouched.click("Rest") }
+  untouched.press_in("Note of beat 2", keys)
+  expected = if keys == "ctrl+z" {
+    some(at_first)
+  } else if saved_song(untouched) == at_first {
+    some(at_first.with_line(1, :leader, read_line("s:Wo- . s:ni")))
+  } else {
+    saved_song(untouched)
+  }
+
+  expect saved_song(tab) == expected
+}
+
+test "emptying a note makes no difference to what a click then picks" {
+  target = each(
+    css("#row-2 .length"),
+    css("#row-2 .place"),
+    css("#syllable-2"),
+    role(:tab, "Bass"),
+    role(:button, "Alto, bar 3, part 2.1: r ka-"),
+  )
+  (tab, untouched) = (open_tab("/"), open_tab("/", browser: "other"))
+  tab.type("Note of beat 1", "")
+  tab.click(target)
+  untouched.click(target)
+  expect notes(tab, 1, "leader") == "· l s"
+  expect tab.attribute(css(".selected"), "aria-label")
+    == untouched.attribute(css(".selected"), "aria-label")
 }
