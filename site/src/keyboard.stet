@@ -6,13 +6,15 @@ import ./workspace
 
 pub type Shortcut = tool(Tool) | undo | redo
 
+pub const undo_keys = "mod+z"
+
 pub const commands: List<Command<Shortcut>> = Tool.all.map(tool => Command {
   id: Shortcut.tool(tool),
   label: tool.label,
   keys: tool.keys,
 })
   + [
-    Command { id: Shortcut.undo, label: "Undo", keys: "mod+z" },
+    Command { id: Shortcut.undo, label: "Undo", keys: undo_keys },
     Command { id: Shortcut.redo, label: "Redo", keys: "mod+shift+z" },
   ]
 

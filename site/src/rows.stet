@@ -1,6 +1,8 @@
 // The rows of the outline: one for each beat of the voice, and one for each part inside it.
 import browser
+import widgets/shortcuts
 import ./chart { percent }
+import ./keyboard
 import ./music/part { Sound, Syllable, Weight, max_syllable_size, max_weight, part_at }
 import ./music/score { Lane }
 import ./music/solfa { Pitch }
@@ -138,7 +140,7 @@ view NoteField(sound: Sound, path: List<Int>, position: Int) {
 
   // After any other change, this row may be showing a different part.
   task drop_draft {
-    restart on workspace.line
+    restart on workspace.line, workspace.cursor.bar, workspace.cursor.voice
 
     @draft = none
   }
@@ -157,11 +159,22 @@ view NoteField(sound: Sound, path: List<Int>, position: Int) {
 
   fn leave() {
     if @draft is some(text) and text.is_blank() {
+      // A press on another row has already picked that one.
+      picked = copy workspace.cursor
       workspace.select_path(path)
       workspace.edit_part(:write(:rest))
+      workspace.select(picked)
     }
 
     @draft = none
+  }
+
+  // The draft is her latest change, though the song's history doesn't have it.
+  fn undo_draft(event: KeyEvent) {
+    if @draft is none or shortcuts.keys_of(event) != keyboard.undo_keys { return }
+    @draft = none
+    event.prevent_default()
+    event.stop_propagation()
   }
 
   <input
@@ -177,6 +190,7 @@ view NoteField(sound: Sound, path: List<Int>, position: Int) {
     on.input={type_in(value)}
     on.focus={enter_field(:note)}
     on.blur={leave()}
+    on.keydown={undo_draft(event)}
     on.keydown.enter={leave()}
   />
   if @is_wrong {

@@ -1,6 +1,5 @@
 import test_tabs { css, open_tab, role }
 import ./helpers { lengths, notes, saved_song, words }
-import ./keyboard
 import ./music/shorthand { read_line }
 
 with test_tabs
