@@ -128,3 +128,11 @@ test "each visit to a field is one step to undo, wherever she goes in between" {
 
   expect tab.is_disabled("Undo")
 }
+
+test "the keys split the row that's being typed in, and merge it again" {
+  tab = open_tab("/")
+  tab.press_in("Syllable of beat 2", "ctrl+/")
+  expect notes(tab, 1, "leader") == "s l l s" and tab.is_focused("Syllable of part 2.1")
+  tab.press("ctrl+j")
+  expect notes(tab, 1, "leader") == "s l s" and tab.is_focused("Syllable of beat 2")
+}
