@@ -1,7 +1,8 @@
 import test_tabs { css, open_tab, role }
-import ./helpers { lengths, notes, saved_song, words }
+import ./helpers { lengths, notes, open_with, saved_song, words }
 import ./music/samples
-import ./music/shorthand { read_line }
+import ./music/shorthand { read_bar, read_line }
+import ./music/song { Song }
 
 with test_tabs
 
@@ -135,4 +136,42 @@ test "the keys split the row that's being typed in, and merge it again" {
   expect notes(tab, 1, "leader") == "s l l s" and tab.is_focused("Syllable of part 2.1")
   tab.press("ctrl+j")
   expect notes(tab, 1, "leader") == "s l s" and tab.is_focused("Syllable of beat 2")
+}
+
+// Tab picks each row that it passes, so it can't be the way from a row to a button.
+test "whatever a button under the outline does to a row, keys can do without leaving it" {
+  set_time_limit(120s)
+  ways: List<(Text, Text)> = major_scale.map(degree => ("{degree.name}", "{degree.name}"))
+    + [
+      ("Octave down", "s,"),
+      ("Octave up", "s'"),
+      ("Rest", ""),
+      ("Tie", "-"),
+      ("Split in 2", "ctrl+/"),
+      ("Split in 3", "ctrl+/ ctrl+enter"),
+      ("Split in 4", "ctrl+/ ctrl+enter ctrl+enter"),
+      ("Split in 5", "ctrl+/ ctrl+enter ctrl+enter ctrl+enter"),
+      ("Merge", "ctrl+j"),
+    ]
+    + Tool.all.map(tool => ("{tool.label}", tool.keys.replace("mod", "ctrl")))
+  song = Song { bars: [read_bar(2, ["((d s:la m) f) l", ".", ".", "."])] }
+  tab = open_with(song)
+  expect tab.count(css(".tools button")) == ways.size
+  for (button, keys) in ways {
+    tab.focus("Note of part 1.1.2")
+    tab.click(role(:button, button))
+    clicked = saved_song(tab)
+    while not tab.is_disabled("Undo") { tab.click("Undo") }
+
+    tab.focus("Note of part 1.1.2")
+    if keys.starts_with("ctrl") {
+      for chord in keys.split(' ') { tab.press(chord) }
+    } else {
+      tab.type("Note of part 1.1.2", keys)
+      tab.press("enter")
+    }
+
+    expect (button, saved_song(tab) == clicked) == (button, true)
+    while not tab.is_disabled("Undo") { tab.click("Undo") }
+  }
 }
