@@ -4,7 +4,7 @@ import ./rows
 import ./tools { Tool, edit_for }
 import ./workspace
 
-pub type Shortcut = tool(Tool) | undo | redo
+pub type Shortcut = tool(Tool) | split | merge | undo | redo
 
 pub const undo_keys = "mod+z"
 
@@ -14,6 +14,8 @@ pub const commands: List<Command<Shortcut>> = Tool.all.map(tool => Command {
   keys: tool.keys,
 })
   + [
+    Command { id: Shortcut.split, label: "Split in 2", keys: "mod+/" },
+    Command { id: Shortcut.merge, label: "Merge", keys: "mod+j" },
     Command { id: Shortcut.undo, label: "Undo", keys: undo_keys },
     Command { id: Shortcut.redo, label: "Redo", keys: "mod+shift+z" },
   ]
@@ -26,6 +28,8 @@ pub fn press(event: KeyEvent) {
   key = KeyEvent { ..event, in_text_field: false }
   match @listener.press(key, commands) else return {
     :tool(tool) => workspace.edit_part(edit_for(tool))
+    :split => workspace.edit_part(:split(2))
+    :merge => tools.merge()
     :undo => workspace.undo_change()
     :redo => workspace.redo_change()
   }

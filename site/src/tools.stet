@@ -106,7 +106,7 @@ fn shifted(octaves: Int) -> Pitch? {
 fn shift(octaves: Int) { workspace.write_pitch(shifted(octaves) else return) }
 
 // From a note, Merge applies to its parent, so that it reverses a split.
-fn merge() {
+pub fn merge() {
   path = workspace.cursor.path
   is_sound = workspace.bar.lane(workspace.cursor.voice).cells.any(cell => cell.path == path)
   if is_sound and path.size > 1 { workspace.select_path(path[..path.size - 1]) }
