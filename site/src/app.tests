@@ -78,3 +78,14 @@ test "paper gets the whole chart, and none of the controls" {
   expect tab.bounding_boxes(css(".bar")).count(box => box.x >= 0.0 and box.x + box.width <= 720.0)
     == 4
 }
+
+test "quick notes and a long title can be read on paper" {
+  title = "Siyahamba ekukhanyeni kwenkhosi, for the Easter festival at Orlando West hall"
+  leader = "(d:ngi-*7 (r:ya- m:thwa)) s - ."
+  tab = open_with(Song { title, bars: [read_bar(4, [leader, ".", ".", "d:dum d:dum"])] })
+  tab.resize(720, 1000)
+  tab.set_printing(true)
+  expect tab.overflows_horizontally(css(".lane.voice-leader .cell"))
+  expect tab.texts(css(".written-out")) == ["Leader: d ngi- / r ya- / m thwa / s / tie / rest"]
+  expect tab.is_visible(title) and not tab.overflows_horizontally(css(".sheet > header > *"))
+}
