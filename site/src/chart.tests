@@ -1,4 +1,9 @@
 import test_tabs { css, open_tab }
+import ./helpers { open_with }
+import ./music/drawn { draw_song }
+import ./music/score { score_of }
+import ./music/shorthand { read_bar }
+import ./music/song { Bar, Song }
 
 with test_tabs
 
@@ -38,4 +43,33 @@ test "notes, entries and breaths are drawn where they fall in the bar" {
   }
 
   expect tab.attribute(css("#bar-2 .breath"), "aria-label") == "Breath for 1/3 step"
+}
+
+// Each bar has a note over and over, from roomy to crowded.
+fn crowded_song() -> Song {
+  var bars = List<Bar>()
+  for beats in [2, 3, 4, 5, 9, 12] {
+    lines = ["ma,", "fe'':i", "d:mmm", "s:WOZA-"].map(note => "({note} {note} {note} {note}) ")
+    for line in lines { bars.push(read_bar(4, [line.repeat(beats), ".", ".", "."])) }
+  }
+
+  Song { bars }
+}
+
+test "every note and syllable can be read in full, on the screen and on paper" {
+  set_time_limit(120s)
+  song = each(crowded_song(), draw_song(1), draw_song(2), draw_song(3))
+  tab = open_with(song)
+  tab.resize(720, 1000)
+  for is_printing in [false, true] {
+    tab.set_printing(is_printing)
+    for bar in score_of(song.bars) {
+      for lane in bar.lanes.filter(it => not it.onsets().is_empty()) {
+        place = "#bar-{bar.index + 1} .voice-{lane.voice.name}"
+        if not tab.overflows_horizontally(css("{place} .cell:has(.syllable)")) { continue }
+        sounds = lane.cells.map(cell => sound_label(cell.sound)).join(" / ")
+        expect tab.texts(css("{place}.written-out")) == ["{lane.voice.label}: {sounds}"]
+      }
+    }
+  }
 }
