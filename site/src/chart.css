@@ -10,6 +10,7 @@
 .bars {
   display: flex;
   flex-wrap: wrap;
+  align-items: end;
   row-gap: 1rem;
   padding: 0 2px 2px var(--names);
   isolation: isolate;
@@ -44,6 +45,9 @@
 header { display: flex; gap: 0.5rem; align-items: baseline; margin-bottom: 0.2rem; font-size: 0.78rem; }
 header b { padding: 0.05rem 0.5rem; border-radius: 1rem; background: var(--desk); }
 .pulses { color: var(--muted-foreground); }
+
+/* It wraps to the bar's width, and doesn't add to it. */
+.written-out { contain: inline-size; margin: 0 0 0.2rem; color: var(--voice); font-size: 0.85rem; }
 
 .count { position: relative; height: var(--count); color: var(--muted-foreground); font-size: 0.7rem; }
 .count span { position: absolute; translate: -50%; }
@@ -166,6 +170,7 @@ header b { padding: 0.05rem 0.5rem; border-radius: 1rem; background: var(--desk)
 .swatch.air { width: 1.1rem; height: 0.9rem; background: var(--breath-wash); }
 
 @media screen {
+  .fits-screen { display: none; }
   .current header b { background: var(--foreground); color: var(--paper); }
   .cell.selected { box-shadow: inset 0 0 0 2px var(--voice); }
 }

@@ -14,8 +14,11 @@ const most_numbered_pulses = 36
 // These widths are in rem.
 const narrowest_bar = 14.0
 const widest_bar = 120.0
+const paper_width = 40.0
 const pulse_width = 1.15
 const letter_width = 0.5
+const wide_letter_width = 0.85
+const cell_margin = 1.0
 
 pub view Chart() {
   live bar_to_show = player.sounding_bar else workspace.cursor.bar
@@ -60,6 +63,7 @@ view ChartBar(bar: ScoredBar) {
       <b>"Bar {bar.index + 1}"</b>
       <span class="pulses">{pulses_label(bar.pulses)}</span>
     </header>
+    for lane in bar.lanes { <WrittenOut lane={lane}/> }
     <Count bar={bar}/>
     <div class="staff">
       <Backdrop bar={bar}/>
@@ -68,6 +72,16 @@ view ChartBar(bar: ScoredBar) {
       if player.sounding_bar == bar.index { <Playhead/> }
     </div>
   </section>
+}
+
+// A bar can only be so wide, so a voice whose notes may then be cut off is also given in full.
+view WrittenOut(lane: Lane) {
+  live width = width_to_read(lane)
+
+  if @width <= paper_width { return }
+  <p class="written-out voice-{lane.voice.name}" class.fits-screen={@width <= widest_bar}>
+    "{lane.voice.label}: {lane.cells.map(cell => sound_label(cell.sound)).join(" / ")}"
+  </p>
 }
 
 view Count(bar: ScoredBar) {
@@ -171,14 +185,34 @@ pub fn numbered_times(bar: ScoredBar) -> List<Fraction> {
 // A bar is drawn to scale, so it's as wide as its most crowded syllable needs.
 fn width_needed(bar: ScoredBar) -> F64 {
   var width = max(narrowest_bar, F64(numbered_times(bar).size) * pulse_width)
-  for lane in bar.lanes {
-    for cell in lane.cells {
-      letters = if cell.sound is :note(note) { max(note.syllable.char_count(), 2) } else { 0 }
-      width = max(width, F64(letters + 2) * letter_width / cell.span.length().to_float())
-    }
-  }
+  for lane in bar.lanes { width = max(width, width_to_read(lane)) }
 
   min(width, widest_bar)
+}
+
+fn width_to_read(lane: Lane) -> F64 {
+  var width = 0.0
+  for cell in lane.cells {
+    text = if cell.sound is :note(note) {
+      max(text_width(note.pitch.label()), text_width(note.syllable))
+    } else {
+      0.0
+    }
+
+    width = max(width, (text + cell_margin) / cell.span.length().to_float())
+  }
+
+  width
+}
+
+fn text_width(text: Str) -> F64 {
+  var width = 0.0
+  for letter in text.chars {
+    is_narrow = letter is ' '..='?' | 'a'..='l' | 'n'..='v' | 'x'..='z'
+    width += if is_narrow { letter_width } else { wide_letter_width }
+  }
+
+  width
 }
 
 view Playhead() {

@@ -1,6 +1,7 @@
 // The song's title and key, at the top of its sheet.
 import ./music/solfa { SongKey }
 import ./music/song { Song, Title, max_title_size }
+import ./wording { title_of }
 import ./workspace
 
 pub view Heading() {
@@ -17,6 +18,7 @@ pub view Heading() {
       on.input={set_title(value)}
       on.keydown={event.stop_propagation()}
     />
+    <p class="title">{title_of(workspace.song)}</p>
     <label>
       "Doh is"
       <select

@@ -6,6 +6,7 @@ import widgets/dialog
 import widgets/toasts
 import ./music/samples
 import ./music/song { Bar, Song }
+import ./wording { title_of }
 import ./workspace
 
 var is_open = false
@@ -75,10 +76,6 @@ view SongList() {
       </li>
     }
   </ul>
-}
-
-fn title_of(song: Song) -> Text {
-  if song.title.is_blank() { "Untitled song" } else { song.title }
 }
 
 fn choose(id: Str) {

@@ -1,6 +1,11 @@
 // How the page puts times, sounds and lists into words.
 import ./music/fraction { Fraction }
 import ./music/part { Sound }
+import ./music/song { Song }
+
+pub fn title_of(song: Song) -> Text {
+  if song.title.is_blank() { "Untitled song" } else { song.title }
+}
 
 pub fn steps_label(steps: Fraction) -> Text {
   "{steps.label()} {if steps.top > steps.bottom { "steps" } else { "step" }}"
