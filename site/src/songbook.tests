@@ -1,4 +1,5 @@
-import test_tabs { css, open_tab }
+import json
+import test_tabs { css, open_tab, role }
 import ./helpers { notes, words }
 
 with test_tabs
@@ -138,4 +139,15 @@ test "only deleting the open song closes it, and then another of hers opens" {
     tab.click("Undo")
     expect notes(tab, 2, "leader") == "m r d ·"
   }
+}
+
+test "the songbook says when it has a song that it can't read, and only then" {
+  record = each(`"damaged"`, `"cut sho`, json.encode(samples.wozani().to_text()))
+  tab = open_tab("/")
+  tab.store_file("songs/first", record.bytes)
+  tab.reload()
+  tab.click("Songs")
+  is_listed = tab.count(css(".list li")) == 1
+  expect tab.has_text(role(:dialog), "couldn’t be read") == not is_listed
+  expect not tab.has_text(role(:dialog), "There are none yet.")
 }

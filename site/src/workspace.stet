@@ -104,7 +104,9 @@ pub fn add_song(added: Song) {
 pub fn delete_song(id: Str) {
   was_open = id == @song_id
   @saved.remove(id)
-  if was_open { switch_to(@song_ids.first_where(it => saved_song(it) is not none) else @sample_id) }
+  if was_open {
+    switch_to(@song_ids.first_where(it => saved_song(it) is not none) else @sample_id)
+  }
 }
 
 fn forget_history() {
