@@ -56,7 +56,11 @@ view SongList() {
     .sorted()
 
   <p class="muted">
-    if @listed.is_empty() { "There are none yet. " }
+    if workspace.has_unread_songs() {
+      "Some of your songs couldn’t be read, and have been left as they are. Reloading may help. "
+    } else if @listed.is_empty() {
+      "There are none yet. "
+    }
     "A song is saved in this browser whenever you change it. Download it to share it or keep it safe."
   </p>
   <ul class="list">

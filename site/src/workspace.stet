@@ -74,6 +74,12 @@ pub fn select_path(path: [Int]) { @chosen = Cursor { ..@cursor, path } }
 
 pub fn saved_song(id: Str) -> Song? { Song.from_text(try @saved.all.get(id)) }
 
+pub fn has_unread_songs() -> Bool {
+  @saved.is_unavailable
+    or not @saved.unreadable.is_empty()
+    or @song_ids.any(id => saved_song(id) is none)
+}
+
 fn song_or_sample(id: Str) -> (Text, Song) {
   if saved_song(id) is some(found) { return (id, found) }
   (@sample_id, saved_song(@sample_id) else samples.wozani())
