@@ -5,6 +5,7 @@ import ./part {
   sounds_in, sounds_under,
 }
 import ./song { Song, Voice, differ_only_in }
+import ./span
 import ./validity {
   can_edit, can_edit_part, can_join, can_leave_beat, can_outdent, is_valid, meets_an_only_child,
   sounds_added,
@@ -69,6 +70,23 @@ pub spec fn keeps_other_beats(before: [Part], after: [Part], path: [Int], change
   }
 }
 
+// Even then, the beats that she didn't pick keep their weights and all that's written in them.
+pub spec fn redivides_as_asked(before: [Part], after: [Part], at: Int, change: Edit) -> Bool {
+  0 <= at < before.size and match change {
+    :weigh(weight) => after == before[..at] + [Part { ..before[at], weight }] + before[at + 1..]
+    :add_after => after.size == before.size + 1 and after[..at + 1] + after[at + 2..] == before
+    :remove => after == before[..at] + before[at + 1..]
+    :move_earlier => swaps(before, after, at - 1)
+    :move_later => swaps(before, after, at)
+    else => true
+  }
+}
+
+pub spec fn swaps(before: [Part], after: [Part], first: Int) -> Bool {
+  0 <= first < before.size - 1
+    and after == before[..first] + [before[first + 1], before[first]] + before[first + 2..]
+}
+
 // A whole beat's indent isn't one of these, since it leaves a rest, and nor is the outdent that
 // takes that rest back.
 pub spec fn only_retimes(path: [Int], change: Edit) -> Bool {
@@ -94,6 +112,10 @@ pub fn apply(line: Line, path: [Int], change: Edit) -> Edited fails Refusal {
 
   claim if succeeds and not redivides_bar(path, change) {
     keeps_other_beats(line.beats, result.line.beats, path, change)
+  }
+
+  claim if succeeds and path.size == 1 {
+    redivides_as_asked(line.beats, result.line.beats, path[0], change)
   }
 
   prove are_within(line.beats, part.max_levels)
@@ -165,6 +187,37 @@ pub proof fn no_note_is_disturbed(line: Line, path: [Int], change: Edit, cell: C
   }
 }
 
+// Two beats that change places have the same time between them, so no other beat moves.
+pub proof fn a_swap_moves_no_other_beat(before: Line, after: Line, first: Int, cell: Cell) {
+  require swaps(before.beats, after.beats, first)
+  require cell.path.size > 0 and cell.path[0] != first and cell.path[0] != first + 1
+
+  claim if cells_of(before) returns earlier and cells_of(after) returns later {
+    later.has(cell) == earlier.has(cell)
+  }
+
+  at = cell.path[0]
+  (old_weights, new_weights) =
+    (before.beats.map(beat => Int(beat.weight)), after.beats.map(beat => Int(beat.weight)))
+  prove new_weights
+    == old_weights[..first]
+      + [old_weights[first + 1], old_weights[first]]
+      + old_weights[first + 2..]
+  prove new_weights.sum() == old_weights.sum()
+  if 0 <= at < before.beats.size {
+    prove new_weights[..at].sum() == old_weights[..at].sum()
+    prove after.beats[at] == before.beats[at]
+  }
+
+  prove sound_at(after.beats, cell.path) == sound_at(before.beats, cell.path)
+  prove layout.is_on_time(cell, after.beats, span.whole_bar)
+    == layout.is_on_time(cell, before.beats, span.whole_bar)
+  if cells_of(before) returns earlier and cells_of(after) returns later {
+    cells_are_as_written(earlier, before, cell)
+    cells_are_as_written(later, after, cell)
+  }
+}
+
 spec fn keeps_sounds(before: [Part], after: [Part], change: Edit) -> Bool {
   if change is :indent | :outdent | :weigh(_) { return sounds_in(after) == sounds_in(before) }
   sounds_in(after).size <= sounds_in(before).size + sounds_added([], change)
@@ -191,6 +244,7 @@ fn edit_within(parts: Parts, path: [Int], change: Edit) -> Siblings fails Refusa
   }
 
   claim if succeeds { keeps_sounds(parts, result.parts, change) }
+  claim if succeeds and path.size == 1 { redivides_as_asked(parts, result.parts, path[0], change) }
   claim if succeeds { result.path.size > 0 }
   claim if succeeds and change is :write(sound) { sound_at(result.parts, result.path) == sound }
 
@@ -222,6 +276,8 @@ fn edit_sibling(parts: Parts, at: Int, change: Edit) -> Siblings {
   claim if succeeds {
     keeps_sounds(parts, result.parts, change) and result.path.size > 0
   }
+
+  claim if succeeds { redivides_as_asked(parts, result.parts, at, change) }
 
   body = parts[at].body
   match change {

@@ -79,7 +79,7 @@ pub fn Song.without_bar(take self, at: Int) -> Song {
 
 pub spec fn is_blank(bar: Bar) -> Bool {
   every line in bar.lines {
-    every beat in line.beats { beat == silence }
+    line.beats.size == bar.steps and every beat in line.beats { beat == silence }
   }
 }
 
