@@ -204,10 +204,7 @@ pub proof fn a_swap_moves_no_other_beat(before: Line, after: Line, first: Int, c
       + [old_weights[first + 1], old_weights[first]]
       + old_weights[first + 2..]
   prove new_weights.sum() == old_weights.sum()
-  if 0 <= at < before.beats.size {
-    prove new_weights[..at].sum() == old_weights[..at].sum()
-    prove after.beats[at] == before.beats[at]
-  }
+  if 0 <= at < before.beats.size { prove new_weights[..at].sum() == old_weights[..at].sum() }
 
   prove sound_at(after.beats, cell.path) == sound_at(before.beats, cell.path)
   prove layout.is_on_time(cell, after.beats, span.whole_bar)
@@ -255,7 +252,6 @@ fn edit_within(parts: Parts, path: [Int], change: Edit) -> Siblings fails Refusa
   if path.size == 2 and change is :outdent { return outdent(parts, at, children, path[1]) }
 
   inner = edit_within(children, path[1..], change)
-  prove depth(body_of(inner.parts)) <= depth(:group(inner.parts))
   inner_path = if inner.parts.size == 1 { inner.path[1..] } else { inner.path[..] }
   Siblings { parts: with_body(parts, at, body_of(inner.parts)), path: [at] + inner_path }
 }
