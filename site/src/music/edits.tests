@@ -132,3 +132,70 @@ test "an edit of a part that isn't there is refused" (change: Edit) {
   path: List<Int> = each([], [-1], [2], [2, 0], [1, 0], [0, 0, 2], [0, 0, -1], [0, 1, 0])
   expect edit_line("((d r) m) .", path, change) fails Refusal.no_such_part
 }
+
+fn is_under(cell: Cell, path: [Int]) -> Bool {
+  cell.path.size >= path.size and cell.path[..path.size] == path
+}
+
+fn wordless(sound: Sound) -> Sound {
+  if sound is :note(note) { :note(part.Note { pitch: note.pitch }) } else { sound }
+}
+
+// What an edit should leave, worked out on the flat list of what's sung and not on the outline.
+fn sounds_after(cells: [Cell], path: [Int], change: Edit) -> List<Sound> {
+  sounds = cells.map(cell => cell.sound)
+  from = cells.find_where(cell => is_under(cell, path)) else panic("the path is in the line")
+  to = from + cells.count(cell => is_under(cell, path))
+  (before, own, after) = (sounds[..from], sounds[from..to], sounds[to..])
+  step = if change is :move_earlier { -1 } else { 1 }
+  neighbor = path[..path.size - 1] + [path[path.size - 1] + step]
+  passed = cells.count(cell => is_under(cell, neighbor))
+  match change {
+    :write(sound) => before + [sound] + after
+    :split(pieces) => before + own + List.filled(pieces - 1, wordless(own[0])) + after
+    :merge => before + own[..1] + after
+    :add_after => before + own + [wordless(own[0])] + after
+    :remove => before + after
+    :move_earlier => before[..from - passed] + own + before[from - passed..] + after
+    :move_later => before + after[..passed] + own + after[passed..]
+    :indent if path.size == 1 => before + own + [:rest] + after
+    :outdent if path.size == 2 => before + own + after[1..]
+    :weigh(_) | :indent | :outdent => sounds
+  }
+}
+
+// The part within which an edit may move notes. It's empty if that's the whole bar.
+fn reach_of(path: [Int], change: Edit) -> [Int] {
+  match change {
+    :write(_) | :split(_) | :merge => path
+    :outdent => path[..path.size - 2]
+    else => path[..path.size - 1]
+  }
+}
+
+test "an edit at any level changes just the words that it should, and no time beyond its reach" (
+  seed: u64,
+) {
+  var rng = random.new(seed)
+  line = draw_line(edit rng, 4)
+  cells = cells_of(line)
+  paths = cells.map(cell => cell.path) + layout.groups_of(line).map(group => group.path)
+  path = paths[rng.below(paths.size)]
+  changes: List<Edit> = [
+    :write(:tie), :split(2 + rng.below(11)), :merge, :weigh(1 + rng.below(8)), :add_after, :remove,
+    :move_earlier, :move_later, :indent, :outdent,
+  ]
+
+  for change in changes {
+    edited = apply(line, path, change) catch _ { continue }
+    after = cells_of(edited.line)
+    expect after.map(cell => cell.sound) == sounds_after(cells, path, change)
+    for cell in cells.filter(it => not is_under(it, reach_of(path, change))) {
+      expect after.any(it => {
+        it.sound == cell.sound
+          and it.span.start().equals(cell.span.start())
+          and it.span.end().equals(cell.span.end())
+      })
+    }
+  }
+}
