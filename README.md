@@ -9,23 +9,32 @@ It's written in Stet, whose pages are experimental, and has only been tried in C
     stet prove          # proves the claims
     stet release        # writes the site to site/dist
 
+## Questions for the owner
+
+- **Should an edit be able to silence a tie in another beat?** In `d r -`, indenting `r` gives `(d r) . -`. The tie now follows a rest, so the last beat goes silent and may be marked as a breath. An indented beat could leave a tie behind instead, when a tie follows it.
+- **Should Add, Remove and a weight work on a whole beat without warning?** They shift that voice's other beats. A beat of two parts becomes a whole beat when one is removed, so a second press of Remove does that. The page could ask first, or leave a rest.
+- **Should a gap of any length be a breath?** A few thousandths of a second is marked as one, and a gap across a bar line is listed as two. There could be a shortest length, and one cue for the whole gap.
+- **Should each tab have its own song?** Opening a song in one tab opens it in the others, and clears their Undo, so two songs can't be compared side by side.
+- **Should the sound or the playhead give way when speakers are slow to start?** If they take over 0.2 s, the first bar is cut short by that much, to keep up with the playhead. It could be played in full, with the playhead running ahead.
+
 ## Using it
 
 - **Write.** Pick a note on the chart, and its bar opens in the outline. Type a note (`d r m f s l t`, `fe`, `s,` or `d'`) and a syllable, or use the keypad. A dash is a tie, and an empty note is a rest.
 - **Divide.** A bar lasts a number of *steps*, and each voice cuts it into its own beats, so the leader can have three where the basses have two. Split a beat into parts, give a part more weight, or indent a note to squeeze it into the one before.
-- **Teach.** *Rehearsal chart* draws each bar to scale. *Teach this bar* shows a bar as a wheel, with the counts on which each voice sings. *Cues* lists the syllables that fall together, and the breaths.
+- **Teach.** *Rehearsal chart* draws each bar to scale. *Teach this bar* shows a bar as a wheel, with the counts on which each voice sings. *Cues* lists the syllables that fall together, and the breaths. A voice whose notes may be too crowded to read, on the screen or on A4 paper, is also written out above its bar.
 - **Listen.** Play the song or loop a bar, with any of the voices and a click on the pulse. A change is heard from the next bar line. If it affects a note that's tied over that line, all the notes that are tied over it are sung afresh.
-- **Keep.** Songs are saved in the browser as they change. *Songs* downloads and opens them as files. *Help* lists the keys.
+- **Keep.** Songs are saved in the browser as they change. *Songs* downloads and opens them as files. A saved song that can't be read is left as it is, and the sample opens instead. *Help* lists the keys.
+- **Undo.** All that's typed in one visit to a field is one step. Undo goes back 200 steps, until the page is reloaded, another song is opened or another tab makes a change.
 
 ## Where the brief was silent
 
 - The "smallest common pulse" is the fewest equal pulses in a bar on which every note begins and ends. The chart also gives the longest pulse that fits every bar. Over a million pulses is called too fine to count.
 - Two voices are enough for a shared entry, and a tie isn't an entry. A breath is a time when all four are silent, however short. One that crosses a bar line is shown in each bar.
 - A tie holds whatever came before it, across beats and bars, and is silent after a rest. So an edit can change how long a note from another beat is held, but never when it begins.
-- Adding, removing, moving or weighting a *whole beat* divides that voice's bar afresh. That isn't an edit inside a beat, and it does move the bar's other beats.
+- Adding, removing or weighting a *whole beat* divides that voice's bar afresh. That isn't an edit inside a beat, and it does move the bar's other beats. Moving a beat swaps it with its neighbor, and moves no other.
 - An indented beat leaves a rest behind. A part can leave its beat only from the end, into a rest that follows, since anything else would shift other notes.
 - Tenor and bass sound an octave below what's written.
-- The limits are 100 bars, 12 steps to a bar, 12 parts to a division, weights up to 8, four levels, and 96 notes, rests and ties in one voice's bar.
+- The limits are 100 bars, 12 steps to a bar, 12 parts to a division, weights up to 8, four levels, and 96 notes, rests and ties in one voice's bar. The whole song is worked out again at each key, which takes about 0.2 s for 100 bars of eight notes a voice, and seconds for a song at every limit.
 
 ## What's proved
 
@@ -38,7 +47,8 @@ The rules are in site/src/music, which has no vars or views. The proofs end at t
 
 **Editing** (edits.stet, validity.stet, song.stet)
 
-- **Editing inside one beat never shifts a note outside it.** The other beats have the same notes, rests and ties at the same times, except that an outdented part replaces the rest after its beat. Indenting a whole beat changes only it and the beat that it joins.
+- **Editing inside one beat never shifts a note outside it.** The other beats have the same notes, rests and ties at the same times, except that an outdented part replaces the rest after its beat. Indenting a whole beat changes only it and the beat that it joins. This is about what's written, so it doesn't cover what a tie in another beat then holds.
+- **A change to a whole beat keeps what's written in the others.** Adding, removing, weighting or moving a beat leaves their notes, weights and order as they were, and when two beats swap, the rest keep their times too.
 - **An edit leaves the other voices and bars alone,** and the title, key and tempo. So does copying a line. Adding, deleting or resizing a bar changes no other bar, and resizing loses nothing that's been written. That the page passes on the bar, voice and part that she chose is only tested.
 - **A valid edit is accepted,** which is one that makes sense where it's made and stays within the limits. That the others are refused is only tested.
 - **An edit that's only about time loses no word.** Weighting a part, or indenting or outdenting within a beat, keeps every note, in its order. The rest of what each edit does inside its beat is only tested.
@@ -62,10 +72,11 @@ The limits are conditions on the types. A song is checked against them when it's
 ## What's only tested
 
 - Whole scores are compared with two plain models. One writes simple rhythms out on a grid (model.tests). The other takes four levels and weights up to 8, and also checks the song's pulse and each note's pitch and time in playback (timeline.tests).
+- Every kind of edit is compared with a flat model of the words, at every level, and moves no note outside the part that it shares out afresh (edits.tests).
 - A file is tried on both sides of the limits on bars, steps, parts, weights, levels and sounds, and songs are saved and read back.
-- Page tests read back the chart, the outline, the lesson and the cues, including for the finest rhythms that can be written. They also cover undo, saving, files, two tabs, the playhead, a phone's width and random use.
-- listening.tests sees all that's sent to the synthesizer: muting, clicks, loops, and changes made while a song plays. No test hears the synthesizer itself, so its sound and its cutting off of a note are only run.
-- With the print styles on, the controls are hidden and the sample's bars fit the width. Nothing has been printed on paper.
+- Page tests read back the chart, the outline, the lesson and the cues, including for the finest rhythms that can be written. They also cover undo, the keys, saving, damaged songs, deleting, files, two tabs, the playhead, a phone's width and random use.
+- listening.tests sees all that's sent to the synthesizer: muting, clicks, loops, and changes made while a song plays. No test hears the synthesizer itself, so its sound and its cutting off of a note are only run, and nobody has listened to it.
+- With the print styles on, the controls are hidden and the sample's bars fit the width. On the screen and with those styles, each note fits its cell or is written out, in the fonts that the test has. Nothing has been printed on paper.
 
 ## Stet's parts
 
