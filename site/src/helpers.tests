@@ -1,6 +1,12 @@
 import json
 import test_tabs { BrowserTab, css, open_tab }
-import ./music/song { Song }
+import ./music/shorthand { read_bar }
+import ./music/song { Song, Steps }
+
+// A song that the leader sings alone, as in "d r | - m".
+pub fn solo(steps: Steps, leader: Str) -> Song {
+  Song { bars: leader.split('|').list().map(line => read_bar(steps, [line, ".", ".", "."])) }
+}
 
 // Opens the page on a song that has been saved before.
 pub fn open_with(song: Song) -> BrowserTab {

@@ -1,5 +1,5 @@
 import test_tabs { css, open_tab, role }
-import ./helpers { lengths, notes, open_with, saved_song, words }
+import ./helpers { lengths, notes, open_with, saved_song, solo, words }
 import ./music/samples
 import ./music/shorthand { read_bar, read_line }
 import ./music/song { Song }
@@ -29,6 +29,17 @@ test "an indented beat is squeezed in, and outdenting puts it back" {
   expect notes(tab, 1, "leader") == "s l · s" and lengths(tab) == "2/3 1/3 1/3 2/3 2/3"
   tab.click("Outdent")
   expect notes(tab, 1, "leader") == "s l s" and lengths(tab) == "2/3 2/3 2/3"
+}
+
+test "an indented note is still held by the tie after it, and outdenting puts it back" {
+  (steps, written, indented) = each((3, "d r -", "(d r) - -"), (2, "d r | - m", "(d r) - | - m"))
+  tab = open_with(solo(steps, written))
+  tab.click("Leader, bar 1, beat 2: r")
+  tab.click("Indent")
+  expect tab.count(css(".breath")) == 0
+  expect saved_song(tab) == solo(steps, indented)
+  tab.click("Outdent")
+  expect saved_song(tab) == solo(steps, written)
 }
 
 test "beats are added, moved and removed" {
