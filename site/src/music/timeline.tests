@@ -1,6 +1,7 @@
 // Checks songs of full depth and weight against a plain model. No grid is fine enough for those, so
 // this one lists each voice's notes on a timeline, in fractions of its own.
 import ./drawn { draw_song }
+import ./edits { apply_to_song }
 import ./entries { note_at }
 import ./fraction { Fraction }
 import ./part { Note, Part, Sound }
@@ -163,6 +164,28 @@ test "played bar by bar, each voice sings the timeline's notes" (seed: u64) {
       expect midi == song.key.doh + pitch.degree.semitones + 12 * octave
       expect (from - seconds_until(song, expected[at].from)).abs() < 1e-9
       expect (to - seconds_until(song, expected[at].to)).abs() < 1e-9
+    }
+  }
+}
+
+// What's left of a voice's notes from a moment on.
+fn sung_from(moment: Ratio, song: Song, voice: Voice) -> List<Sung> {
+  sung_by(song, Int(voice))
+    .filter(sung => moment.is_below(sung.to))
+    .map(sung => Sung { ..sung, from: if sung.from.is_below(moment) { moment } else { sung.from } })
+}
+
+test "whichever beat is indented, the voice sings just the same after it" (
+  seed: u64,
+  voice: Voice,
+) {
+  song = draw_song(seed)
+  for index, bar in song.bars {
+    weights = bar.line(voice).beats.map(beat => Int(beat.weight))
+    for beat in 1..weights.size {
+      edited = apply_to_song(song, index, voice, [beat], :indent) catch _ { continue }
+      end = on_timeline(index, Fraction(weights[..beat + 1].sum(), weights.sum()))
+      expect sung_from(end, edited.song, voice) == sung_from(end, song, voice)
     }
   }
 }
