@@ -11,7 +11,6 @@ It's written in Stet, whose pages are experimental, and has only been tried in C
 
 ## Questions for the owner
 
-- **Should an edit be able to silence a tie in another beat?** In `d r -`, indenting `r` gives `(d r) . -`. The tie now follows a rest, so the last beat goes silent and may be marked as a breath. An indented beat could leave a tie behind instead, when a tie follows it.
 - **Should Add, Remove and a weight work on a whole beat without warning?** They shift that voice's other beats. A beat of two parts becomes a whole beat when one is removed, so a second press of Remove does that. The page could ask first, or leave a rest.
 - **Should a gap of any length be a breath?** A few thousandths of a second is marked as one, and a gap across a bar line is listed as two. There could be a shortest length, and one cue for the whole gap.
 - **Should each tab have its own song?** Opening a song in one tab opens it in the others, and clears their Undo, so two songs can't be compared side by side.
@@ -32,7 +31,7 @@ It's written in Stet, whose pages are experimental, and has only been tried in C
 - Two voices are enough for a shared entry, and a tie isn't an entry. A breath is a time when all four are silent, however short. One that crosses a bar line is shown in each bar.
 - A tie holds whatever came before it, across beats and bars, and is silent after a rest. So an edit can change how long a note from another beat is held, but never when it begins.
 - Adding, removing or weighting a *whole beat* divides that voice's bar afresh. That isn't an edit inside a beat, and it does move the bar's other beats. Moving a beat swaps it with its neighbor, and moves no other.
-- An indented beat leaves a rest behind. A part can leave its beat only from the end, into a rest that follows, since anything else would shift other notes.
+- An indented beat leaves a tie behind if the voice's next sound is a tie, in that bar or at the start of the next, and otherwise a rest. A part can leave its beat only from the end, into a whole-beat rest or tie that follows in the bar, since anything else would shift other notes.
 - Tenor and bass sound an octave below what's written.
 - The limits are 100 bars, 12 steps to a bar, 12 parts to a division, weights up to 8, four levels, and 96 notes, rests and ties in one voice's bar. The whole song is worked out again at each key, which takes about 0.2 s for 100 bars of eight notes a voice, and seconds for a song at every limit.
 
@@ -45,9 +44,10 @@ The rules are in site/src/music, which has no vars or views. The proofs end at t
 - **The parts of a beat add up to it exactly.** Each part, divided or not, gets its weight's share of its parent's time, at every level, and a voice's notes, rests and ties fill the bar with no gap or overlap.
 - **What's laid out is what's written.** Each note, rest and tie appears once, in order, with its own pitch and syllable.
 
-**Editing** (edits.stet, validity.stet, song.stet)
+**Editing** (edits.stet, indenting.stet, validity.stet, song.stet)
 
-- **Editing inside one beat never shifts a note outside it.** The other beats have the same notes, rests and ties at the same times, except that an outdented part replaces the rest after its beat. Indenting a whole beat changes only it and the beat that it joins. This is about what's written, so it doesn't cover what a tie in another beat then holds.
+- **Editing inside one beat never shifts a note outside it.** The other beats have the same notes, rests and ties at the same times, except that an outdented part replaces the whole-beat rest or tie after its beat. Indenting a whole beat changes only it and the beat that it joins. This is about what's written, so it doesn't cover what a tie in another beat then holds.
+- **Indenting a beat never changes what the voice sings after that beat.** Every later note, rest and tie, to the end of the song, has the pitch or the silence that it had.
 - **A change to a whole beat keeps what's written in the others.** Adding, removing, weighting or moving a beat leaves their notes, weights and order as they were, and when two beats swap, the rest keep their times too.
 - **An edit leaves the other voices and bars alone,** and the title, key and tempo. So does copying a line. Adding, deleting or resizing a bar changes no other bar, and resizing loses nothing that's been written. That the page passes on the bar, voice and part that she chose is only tested.
 - **A valid edit is accepted,** which is one that makes sense where it's made and stays within the limits. That the others are refused is only tested.

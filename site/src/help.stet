@@ -29,7 +29,7 @@ pub view Help() {
         <p>
           <b>"Indenting. "</b>
           "An indented note is squeezed into the time of the one before it. A whole beat leaves a rest "
-          "behind, so that the other beats stay put."
+          "behind, so that the other beats stay put, or a tie if a tie comes next."
         </p>
         <p>
           <b>"Notes. "</b>

@@ -36,7 +36,7 @@ pub table Refusal | message: Str {
   nothing_before  | "There’s nothing before this at the same level."
   nothing_after   | "There’s nothing after this at the same level."
   already_a_beat  | "This is already a whole beat."
-  no_room_outside | "That would shift the notes around it. Only a beat’s last part can leave, into a rest that follows."
+  no_room_outside | "That would shift the notes around it. Only a beat’s last part can leave, into a rest or a tie that follows."
 }
 
 // `path` is where the edited part is now, or else the part to work on next.
@@ -54,14 +54,14 @@ pub spec fn have_same_weights(before: [Part], after: [Part]) -> Bool {
 }
 
 // Indenting a whole beat also changes the beat that it goes into, and a part that leaves its beat
-// takes the place of the rest after it.
+// takes the place of the rest or tie after it.
 pub spec fn is_involved(beats: [Part], beat: Int, path: [Int], change: Edit) -> Bool {
   path.first() == beat
     or (change is :indent and path.size == 1 and beat == path[0] - 1)
     or (change is :outdent
       and path.size == 2
       and beat == path[0] + 1
-      and beats.get(beat)?.body == silence.body)
+      and beats.get(beat)?.body is some(:single(:rest | :tie)))
 }
 
 pub spec fn keeps_other_beats(before: [Part], after: [Part], path: [Int], change: Edit) -> Bool {
@@ -87,15 +87,16 @@ pub spec fn swaps(before: [Part], after: [Part], first: Int) -> Bool {
     and after == before[..first] + [before[first + 1], before[first]] + before[first + 2..]
 }
 
-// A whole beat's indent isn't one of these, since it leaves a rest, and nor is the outdent that
-// takes that rest back.
+// A whole beat's indent isn't one of these, since it leaves a rest or a tie, and nor is the outdent
+// that takes that back.
 pub spec fn only_retimes(path: [Int], change: Edit) -> Bool {
   change is :weigh(_)
     or (change is :indent and path.size > 1)
     or (change is :outdent and path.size > 2)
 }
 
-pub fn apply(line: Line, path: [Int], change: Edit) -> Edited fails Refusal {
+// `is_tied_over` says that the voice's next bar begins with a tie.
+pub fn apply(line: Line, path: [Int], change: Edit, is_tied_over: Bool) -> Edited fails Refusal {
   claim if is_valid(line, path, change) { succeeds }
   tested claim if succeeds {
     is_valid(line, path, change) or meets_an_only_child(line.beats, path)
@@ -120,7 +121,7 @@ pub fn apply(line: Line, path: [Int], change: Edit) -> Edited fails Refusal {
 
   prove are_within(line.beats, part.max_levels)
   edited = match (path, change) {
-    ([beat], :indent) => indent_beat(line.beats, beat)
+    ([beat], :indent) => indent_beat(line.beats, beat, is_tied_over)
     ([beat, at], :outdent) => leave_beat(line.beats, beat, at)
     else => edit_within(line.beats, path, change)
   }
@@ -137,33 +138,44 @@ pub fn apply_to_song(song: Song, at: Int, voice: Voice, path: [Int], change: Edi
     fails Refusal {
   require 0 <= at < song.bars.size
   spec line = song.bars[at].line(voice)
-  claim succeeds == (apply(line, path, change) succeeds)
+  spec is_tied_over = begins_with_tie(song, at + 1, voice)
+  claim succeeds == (apply(line, path, change, is_tied_over) succeeds)
   claim if succeeds {
-    result.song.bars[at].line(voice) == apply(line, path, change).line
+    result.song.bars[at].line(voice) == apply(line, path, change, is_tied_over).line
   }
 
   claim if succeeds { differ_only_in(song, result.song, at, voice) }
 
   // The two functions only count levels and sounds, of which a line has far too few to overflow.
-  claim never panics except ["deep recursion", "deep values", levels, prelude.Slice.sum]
+  claim never panics except ["deep recursion", levels, prelude.Slice.sum]
 
-  edited = apply(song.bars[at].line(voice), path, change)
+  edited = apply(song.bars[at].line(voice), path, change, begins_with_tie(song, at + 1, voice))
   Revision { song: song.with_line(at, voice, edited.line), path: edited.path }
+}
+
+fn begins_with_tie(song: Song, at: Int, voice: Voice) -> Bool {
+  song.bars.get(at) is some(bar) and first_sound(:group(bar.line(voice).beats)) is :tie
 }
 
 // Editing inside one beat never shifts a note outside it. The other beats have just the cells that
 // they had, with the same sounds at the same times.
-pub proof fn other_notes_stay(line: Line, path: [Int], change: Edit, cell: Cell) {
+pub proof fn other_notes_stay(
+  line: Line,
+  path: [Int],
+  change: Edit,
+  is_tied_over: Bool,
+  cell: Cell,
+) {
   require not redivides_bar(path, change)
   require cell.path.size > 0 and not is_involved(line.beats, cell.path[0], path, change)
 
-  claim if apply(line, path, change) returns edited
+  claim if apply(line, path, change, is_tied_over) returns edited
       and cells_of(line) returns before
       and cells_of(edited.line) returns after {
     after.has(cell) == before.has(cell)
   }
 
-  if apply(line, path, change) returns edited
+  if apply(line, path, change, is_tied_over) returns edited
       and cells_of(line) returns before
       and cells_of(edited.line) returns after {
     cells_are_as_written(before, line, cell)
@@ -171,19 +183,29 @@ pub proof fn other_notes_stay(line: Line, path: [Int], change: Edit, cell: Cell)
   }
 }
 
-// The same with no list of exceptions: whatever is done to a part of a beat, nobody has to relearn
-// a note in another.
-pub proof fn no_note_is_disturbed(line: Line, path: [Int], change: Edit, cell: Cell) {
+// The same from the singers' side: whatever is done to a part of a beat, nobody has to relearn a
+// note in another. Nor a tie, but for the whole beat that an outdented part takes.
+pub proof fn no_note_is_disturbed(
+  line: Line,
+  path: [Int],
+  change: Edit,
+  is_tied_over: Bool,
+  cell: Cell,
+) {
   require path.size > 1 and cell.path.first() != path[0] and cell.sound is not :rest
+  require not (change is :outdent
+    and path.size == 2
+    and cell.sound is :tie
+    and cell.path == [path[0] + 1])
 
-  claim if apply(line, path, change) returns edited
+  claim if apply(line, path, change, is_tied_over) returns edited
       and cells_of(line) returns before
       and cells_of(edited.line) returns after {
     if before.has(cell) { after.has(cell) }
   }
 
   if cell.path.size > 0 and not is_involved(line.beats, cell.path[0], path, change) {
-    other_notes_stay(line, path, change, cell)
+    other_notes_stay(line, path, change, is_tied_over, cell)
   }
 }
 
@@ -316,6 +338,12 @@ fn echo(sound: Sound) -> Part {
 }
 
 fn first_sound(body: Body) -> Sound {
+  claim result == sounds_under(body)[0]
+
+  prove if body is :group(parts) {
+    sounds_in(parts) == sounds_under(parts[0].body) + sounds_in(parts[1..])
+  }
+
   match body {
     :single(sound) => sound
     :group(parts) => first_sound(parts[0].body)
@@ -328,10 +356,18 @@ fn indent(parts: Parts, at: Int) -> Siblings {
   splice(parts, at - 1, 2, [parent], [at - 1, children.size - 1])
 }
 
-// A beat leaves a rest behind it, so that the bar's other beats stay where they are.
-fn indent_beat(beats: Parts, at: Int) -> Siblings {
+// A beat leaves a rest behind it, so that the bar's other beats stay where they are. If a tie comes
+// next it leaves a tie, since a rest would silence that.
+fn indent_beat(beats: Parts, at: Int, is_tied_over: Bool) -> Siblings {
   claim if succeeds {
-    sounds_in(result.parts) == sounds_in(beats[..at + 1]) + [:rest] + sounds_in(beats[at + 1..])
+    later = sounds_in(beats[at + 1..])
+    left: Sound = if later.first() == :tie or (later.is_empty() and is_tied_over) {
+      :tie
+    } else {
+      :rest
+    }
+
+    sounds_in(result.parts) == sounds_in(beats[..at + 1]) + [left] + later
   }
 
   claim if can_join(beats, at, part.max_levels - 1) and are_within(beats, part.max_levels) {
@@ -341,7 +377,14 @@ fn indent_beat(beats: Parts, at: Int) -> Siblings {
   if not 0 <= at < beats.size { fail Refusal.no_such_part }
   if at == 0 { fail Refusal.nothing_before }
   children = squeezed(beats[at - 1], beats[at])
-  parts = with_body(with_body(beats, at - 1, :group(children)), at, silence.body)
+  is_held = if beats.get(at + 1) is some(next) {
+    first_sound(next.body) is :tie
+  } else {
+    is_tied_over
+  }
+
+  left_behind: Sound = if is_held { :tie } else { :rest }
+  parts = with_body(with_body(beats, at - 1, :group(children)), at, :single(left_behind))
   Siblings { parts, path: [at - 1, children.size - 1] }
 }
 
@@ -390,7 +433,7 @@ fn leave_beat(beats: Parts, beat: Int, at: Int) -> Siblings {
 
   if not 0 <= beat < beats.size { fail Refusal.no_such_part }
   :group(children) = beats[beat].body else fail Refusal.no_such_part
-  has_room = at == children.size - 1 and beats.get(beat + 1)?.body == silence.body
+  has_room = at == children.size - 1 and beats.get(beat + 1)?.body is some(:single(:rest | :tie))
   if not has_room { fail Refusal.no_room_outside }
 
   remaining = Parts.of(copy children[..at]) else fail Refusal.already_a_beat

@@ -5,7 +5,7 @@ import ./part { part_at }
 import ./shorthand { read_line }
 
 fn edit_line(text: Str, path: [Int], change: Edit) -> Edited {
-  apply(read_line(text), path, change)
+  apply(read_line(text), path, change, false)
 }
 
 fn gives(text: Str, path: [Int]) -> Edited { Edited { line: read_line(text), path } }
@@ -48,6 +48,19 @@ test "an indented beat leaves a rest, which it can go back to" {
   expect edit_line("d r", [1], :outdent) fails Refusal.already_a_beat
 }
 
+test "an indented beat leaves a tie just when one comes next, and can go back to that too" {
+  (written, indented) = each(
+    ("d r -", "(d r) - -"),
+    ("d r*2 ((- m) f)", "(d r*2) -*2 ((- m) f)"),
+    ("d . -", "(d .) - -"),
+    ("d r m", "(d r) . m"),
+    ("d r (m -)", "(d r) . (m -)"),
+  )
+  expect edit_line(written, [1], :indent) == gives(indented, [0, 1])
+  expect edit_line(indented, [0, 1], :outdent) == gives(written, [1])
+  expect edit_line("(d r) (- m)", [0, 1], :outdent) fails Refusal.no_room_outside
+}
+
 test "outdenting keeps the notes in order" {
   expect edit_line("(d (r*2 m)*2) f", [0, 1, 1], :outdent) == gives("(d r*2 m) f", [0, 2])
   expect edit_line("((d r m f) s) l", [0, 0, 1], :outdent) == gives("(d r (m f) s) l", [0, 1])
@@ -64,12 +77,13 @@ test "an outline can't outgrow its limits" {
 
 test "no run of edits loses its place, or disturbs a note in another beat" (
   steps: List<(u8, Edit)>,
+  is_tied_over: Bool,
 ) {
   var line = read_line("(d (r m)*2 f) s . (l - t)*3")
   for (choice, change) in steps {
     paths = cells_of(line).map(cell => cell.path) + layout.groups_of(line).map(group => group.path)
     path = paths[Int(choice) % paths.size]
-    edited = apply(line, path, change) catch refusal {
+    edited = apply(line, path, change, is_tied_over) catch refusal {
       expect refusal != :no_such_part
       continue
     }
@@ -78,7 +92,9 @@ test "no run of edits loses its place, or disturbs a note in another beat" (
     if path.size > 1 {
       outside = cells_of(line).filter(cell => cell.path[0] != path[0] and cell.sound != :rest)
       after = cells_of(edited.line)
-      expect outside.all(cell => after.has(cell))
+      for lost in outside.filter(cell => not after.has(cell)) {
+        expect change is :outdent and lost.sound is :tie and lost.path == edited.path
+      }
     }
 
     line = edited.line
@@ -88,6 +104,7 @@ test "no run of edits loses its place, or disturbs a note in another beat" (
 // Each of these calls also tries the tested claim on `apply`.
 test "an edit anywhere in a full outline keeps its place, or is refused for a real reason" (
   seed: u64,
+  is_tied_over: Bool,
 ) {
   var rng = random.new(seed)
   line = draw_line(edit rng, 4)
@@ -100,7 +117,7 @@ test "an edit anywhere in a full outline keeps its place, or is refused for a re
   for _ in 0..8 {
     path = paths[rng.below(paths.size)]
     for change in changes {
-      edited = apply(line, path, change) catch refusal {
+      edited = apply(line, path, change, is_tied_over) catch refusal {
         expect refusal != :no_such_part
         continue
       }
@@ -142,7 +159,7 @@ fn wordless(sound: Sound) -> Sound {
 }
 
 // What an edit should leave, worked out on the flat list of what's sung and not on the outline.
-fn sounds_after(cells: [Cell], path: [Int], change: Edit) -> List<Sound> {
+fn sounds_after(cells: [Cell], path: [Int], change: Edit, is_tied_over: Bool) -> List<Sound> {
   sounds = cells.map(cell => cell.sound)
   from = cells.find_where(cell => is_under(cell, path)) else panic("the path is in the line")
   to = from + cells.count(cell => is_under(cell, path))
@@ -150,6 +167,7 @@ fn sounds_after(cells: [Cell], path: [Int], change: Edit) -> List<Sound> {
   step = if change is :move_earlier { -1 } else { 1 }
   neighbor = path[..path.size - 1] + [path[path.size - 1] + step]
   passed = cells.count(cell => is_under(cell, neighbor))
+  is_held = if after.is_empty() { is_tied_over } else { after[0] is :tie }
   match change {
     :write(sound) => before + [sound] + after
     :split(pieces) => before + own + List.filled(pieces - 1, wordless(own[0])) + after
@@ -158,6 +176,7 @@ fn sounds_after(cells: [Cell], path: [Int], change: Edit) -> List<Sound> {
     :remove => before + after
     :move_earlier => before[..from - passed] + own + before[from - passed..] + after
     :move_later => before + after[..passed] + own + after[passed..]
+    :indent if path.size == 1 and is_held => before + own + [:tie] + after
     :indent if path.size == 1 => before + own + [:rest] + after
     :outdent if path.size == 2 => before + own + after[1..]
     :weigh(_) | :indent | :outdent => sounds
@@ -175,6 +194,7 @@ fn reach_of(path: [Int], change: Edit) -> [Int] {
 
 test "an edit at any level changes just the words that it should, and no time beyond its reach" (
   seed: u64,
+  is_tied_over: Bool,
 ) {
   var rng = random.new(seed)
   line = draw_line(edit rng, 4)
@@ -187,9 +207,9 @@ test "an edit at any level changes just the words that it should, and no time be
   ]
 
   for change in changes {
-    edited = apply(line, path, change) catch _ { continue }
+    edited = apply(line, path, change, is_tied_over) catch _ { continue }
     after = cells_of(edited.line)
-    expect after.map(cell => cell.sound) == sounds_after(cells, path, change)
+    expect after.map(cell => cell.sound) == sounds_after(cells, path, change, is_tied_over)
     for cell in cells.filter(it => not is_under(it, reach_of(path, change))) {
       expect after.any(it => {
         it.sound == cell.sound

@@ -14,7 +14,7 @@ pub spec fn is_valid(line: Line, path: [Int], change: Edit) -> Bool {
     }
 }
 
-// An indented beat leaves a rest behind.
+// An indented beat leaves a rest or a tie behind.
 pub spec fn sounds_added(path: [Int], change: Edit) -> Int {
   match change {
     :split(pieces) => pieces - 1
@@ -69,7 +69,7 @@ pub spec fn can_leave_beat(beats: [Part], beat: Int, at: Int) -> Bool {
   0 <= beat < beats.size - 1
     and beats[beat].body is :group(children)
     and 0 < at == children.size - 1
-    and beats[beat + 1].body == silence.body
+    and beats[beat + 1].body is :single(:rest | :tie)
 }
 
 // Only a file that was written by hand has a group of one. An edit undoes any on its way down, and
