@@ -59,13 +59,13 @@ test "the page marks the entries and breaths that the score has, in songs of any
   for bar in scored {
     name = "#bar-{bar.index + 1}"
     expect tab.count(css("{name} .dot")) == bar.entries.sum(entry => entry.voices.size)
-    expect tab.count(css("{name} .breath")) == bar.breaths.size
+    expect tab.count(css("{name} .breath")) == bar.gaps.size
   }
 
   tab.click("Teach this bar")
   expect tab.count(css(".wheel .meeting")) == scored[0].entries.size
   tab.click("Cues")
-  expect tab.count(css(".cues .cue-what")) == scored.sum(bar => bar.entries.size + bar.breaths.size)
+  expect tab.count(css(".cues .cue-what")) == scored.sum(bar => bar.entries.size + bar.gaps.size)
 }
 
 test "paper gets the whole chart, and none of the controls" {

@@ -102,7 +102,7 @@ view Backdrop(bar: ScoredBar) {
   for i, time in numbered_times(bar) key i {
     <span class="rule" style.left="{percent(time)}%"></span>
   }
-  for i, breath in bar.breaths key i {
+  for i, breath in bar.gaps key i {
     <span
       class="breath"
       role="img"

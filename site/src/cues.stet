@@ -48,7 +48,7 @@ fn voice_column(voice: Voice) -> data_table.Column {
 
 fn cues_in(bar: ScoredBar) -> List<Cue> {
   var timed = bar.entries.map(entry => (entry.time, entry_cue(bar, entry)))
-  for breath in bar.breaths {
+  for breath in bar.gaps {
     length = steps_label(breath.length().times(bar.steps))
     timed.push((breath.from, cue_at(bar, breath.from, "Breathe for {length}")))
   }

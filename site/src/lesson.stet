@@ -47,8 +47,8 @@ view Counting(bar: ScoredBar, pulses: Int) {
     <div class="breathe">
       <dt>"Breathe"</dt>
       <dd>
-        if bar.breaths.is_empty() { "no shared gap in this bar" }
-        for i, breath in bar.breaths key i {
+        if bar.gaps.is_empty() { "no shared gap in this bar" }
+        for i, breath in bar.gaps key i {
           <CountChip
             bar={bar}
             time={breath.from}

@@ -1,9 +1,9 @@
 // A bar drawn as a clock face, with a ring for each voice. Time runs clockwise from the top.
 import math { tau }
 import ./chart { numbered_times, percent }
-import ./music/breaths { Interval }
 import ./music/fraction { Fraction }
 import ./music/score { Lane, ScoredBar }
+import ./music/singing { Interval }
 import ./music/song { Voice }
 import ./player
 
@@ -29,7 +29,7 @@ pub view Wheel(bar: ScoredBar) {
     role="img"
     aria-label="Bar {bar.index + 1} as a wheel"
   >
-    for i, breath in bar.breaths key i {
+    for i, breath in bar.gaps key i {
       <g class="air"><Arc interval={breath} radius={rim / 2.0} width={rim}/></g>
     }
     for i, time in numbered_times(bar) key i {

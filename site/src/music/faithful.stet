@@ -1,14 +1,14 @@
 // Says what it is for a scored bar to be true to the song that was written.
-import ./breaths {
-  Interval, any_covers, are_apart, begin_as_written, end_as_the_bar_does, end_as_written,
-  sound_as_written,
-}
 import ./entries { are_the_entries }
 import ./fraction { Fraction, is_less }
 import ./layout { Time, fills, lays_out, outlines, time_due }
 import ./part { Line, sound_at, sounds_in }
 import ./pulse { Pulses, is_on_pulse }
 import ./score { Lane, ScoredBar }
+import ./singing {
+  Interval, any_covers, are_apart, begin_as_written, end_as_the_bar_does, end_as_written,
+  sound_as_written,
+}
 import ./solfa { Pitch }
 import ./song { Bar, Voice }
 import ./span { whole_bar }
@@ -21,7 +21,7 @@ pub spec fn is_true_to(bar: ScoredBar, bars: [Bar], index: Int) -> Bool {
     and bar.lanes.size == 4
     and (every voice: Voice { is_lane_of(bar.lanes[Int(voice)], bars, index, voice) })
     and are_the_entries(bar.entries, bar.lanes.map(lane => lane.cells))
-    and are_the_breaths(bar.breaths, bar.lanes)
+    and are_the_gaps(bar.gaps, bar.lanes)
     and is_the_pulse(bar.pulses, bar.lanes)
 }
 
@@ -73,8 +73,8 @@ pub spec fn anyone_sings(lanes: [Lane], time: Fraction) -> Bool {
   }
 }
 
-// A moment of the bar is in a breath exactly when nobody is singing.
-pub spec fn are_the_breaths(gaps: [Interval], lanes: [Lane]) -> Bool {
+// A moment of the bar is in a gap exactly when nobody is singing.
+pub spec fn are_the_gaps(gaps: [Interval], lanes: [Lane]) -> Bool {
   are_apart(gaps) and every time: Fraction {
     any_covers(gaps, time) == (time.top < time.bottom and not anyone_sings(lanes, time))
   }

@@ -45,7 +45,7 @@ fn write_out(edit grid: List<Tick>, beats: Beats) {
 
 fn tick_at(time: Fraction) -> Int { time.top * ticks / time.bottom }
 
-test "a second bar's entries, breaths and pulse match the grid's" (
+test "a second bar's entries, gaps and pulse match the grid's" (
   first: [Beats; 4],
   second: [Beats; 4],
 ) {
@@ -68,7 +68,7 @@ test "a second bar's entries, breaths and pulse match the grid's" (
   expect bar.entries.map(entry => tick_at(entry.time))
     == all_ticks.filter(tick => grids.count(grid => grid[tick] == :begins) >= 2)
 
-  expect all_ticks.filter(tick => bar.breaths.any(it => tick_at(it.from) <= tick < tick_at(it.to)))
+  expect all_ticks.filter(tick => bar.gaps.any(it => tick_at(it.from) <= tick < tick_at(it.to)))
     == all_ticks.filter(tick => grids.all(grid => grid[tick] == :silent))
 
   changes = all_ticks[1..].filter(tick => {

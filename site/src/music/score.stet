@@ -1,16 +1,16 @@
 // Puts the rules together, to give all that the page shows about each bar.
 part proofs/score
 
-import ./breaths { Interval, Tone, any_covers, breaths_between, covers, sound_as_written, tones_of }
 import ./entries { Entry, are_the_entries, enters_at, shared_entries }
 import ./faithful {
-  anyone_sings, are_the_breaths, begins_a_note, counts_everyone, counts_the_song, follows_ties,
+  anyone_sings, are_the_gaps, begins_a_note, counts_everyone, counts_the_song, follows_ties,
   is_counted_by, is_the_common_pulse, is_the_pulse, is_true_to, shows_line,
 }
 import ./fraction { BarTime, Fraction, is_same }
 import ./layout { Cell, Group, cells_are_as_written, cells_of, groups_of, is_on_time, lays_out }
 import ./part { Line, Note, sound_at }
 import ./pulse { Pulses, fewest_pulses, fits_all, is_on_pulse }
+import ./singing { Interval, Tone, any_covers, gaps_between, covers, sound_as_written, tones_of }
 import ./solfa { Pitch }
 import ./song { Bar, Steps, Voice, max_bars }
 import ./span { whole_bar }
@@ -31,7 +31,7 @@ pub data ScoredBar {
   steps: Steps,
   lanes: List<Lane>,
   entries: List<Entry>,
-  breaths: List<Interval>,
+  gaps: List<Interval>,
   pulses: Pulses?,
 }
 
@@ -75,20 +75,14 @@ pub proof fn entries_are_as_written(bars: [Bar], index: Int, entry: Entry, voice
 }
 
 // Nobody is told to breathe in the middle of a note that's written for them.
-pub proof fn no_breath_cuts_a_note(
-  bars: [Bar],
-  index: Int,
-  voice: Voice,
-  cell: Cell,
-  time: Fraction,
-) {
+pub proof fn no_gap_cuts_a_note(bars: [Bar], index: Int, voice: Voice, cell: Cell, time: Fraction) {
   require 0 <= index < bars.size and cell.sound is :note(_) and is_during(time, cell)
 
   spec beats = bars[index].lines[Int(voice)].beats
 
   require sound_at(beats, cell.path) == cell.sound and is_on_time(cell, beats, whole_bar)
 
-  claim if score_of(bars) returns scored { not any_covers(scored[index].breaths, time) }
+  claim if score_of(bars) returns scored { not any_covers(scored[index].gaps, time) }
 
   if score_of(bars) returns scored and cell.sound is :note(note) {
     lane = scored[index].lanes[Int(voice)]
@@ -138,14 +132,14 @@ fn score_bar(index: Int, steps: Steps, take lanes: List<Lane>) -> ScoredBar {
   proved require lanes.size == 4 and every lane in lanes { follows_ties(lane) }
   claim result.index == index and result.steps == steps and identical(result.lanes, old lanes)
   claim are_the_entries(result.entries, result.lanes.map(lane => lane.cells))
-  claim are_the_breaths(result.breaths, result.lanes)
+  claim are_the_gaps(result.gaps, result.lanes)
   claim is_the_pulse(result.pulses, result.lanes)
 
   ScoredBar {
     index,
     steps,
     entries: shared_entries(lanes.map(lane => lane.cells)),
-    breaths: breaths_of(lanes),
+    gaps: gaps_of(lanes),
     pulses: pulses_of(lanes),
     lanes,
   }
@@ -165,9 +159,9 @@ fn sung_in(lanes: [Lane]) -> List<Interval> {
   lanes.flat_map(lane => lane.tones.map(tone => tone.interval))
 }
 
-fn breaths_of(lanes: [Lane]) -> List<Interval> {
+fn gaps_of(lanes: [Lane]) -> List<Interval> {
   proved require every lane in lanes { follows_ties(lane) }
-  claim are_the_breaths(result, lanes)
+  claim are_the_gaps(result, lanes)
 
   sung = sung_in(lanes)
   prove every time: Fraction { any_covers(sung, time) == anyone_sings(lanes, time) } by {
@@ -179,7 +173,7 @@ fn breaths_of(lanes: [Lane]) -> List<Interval> {
     }
   }
 
-  breaths_between(sung)
+  gaps_between(sung)
 }
 
 // Only what can be heard has to be counted, so the joins inside a tie or a rest don't matter.

@@ -5,7 +5,7 @@ test "the sample songs are counted as a choir would count them" {
   wozani = score_of(samples.wozani().bars)
   expect wozani.map(bar => bar.pulses else 0) == [6, 6, 12, 12]
   expect wozani.map(bar => bar.entries.size) == [1, 2, 4, 2]
-  expect wozani.map(bar => bar.breaths.size) == [0, 1, 0, 1]
+  expect wozani.map(bar => bar.gaps.size) == [0, 1, 0, 1]
   expect common_pulse(wozani)?.label() == "1/6"
 
   warm_up = score_of(samples.cross_rhythms().bars)
@@ -16,8 +16,7 @@ test "the sample songs are counted as a choir would count them" {
 test "a note that's tied over bar lines leaves no room to breathe" {
   leader = [". s", "-", "- .", "-"]
   bars = score_of(leader.map(line => read_bar(2, [line, ".", ".", "."])))
-  expect bars.map(bar => bar.breaths.map(breath => breath.from.label()).join(" "))
-    == ["0", "", "1/2", "0"]
+  expect bars.map(bar => bar.gaps.map(gap => gap.from.label()).join(" ")) == ["0", "", "1/2", "0"]
 }
 
 test "the pulse counts where notes begin and end, and nothing else" {
@@ -33,7 +32,7 @@ test "the finest outlines that can be written don't overflow" {
 
   bars = score_of([read_bar(12, lines.map(line => line[..]))])
   expect bars[0].pulses is none and common_pulse(bars) is none
-  expect bars[0].breaths.all(breath => breath.length().times(12).label() != "0")
+  expect bars[0].gaps.all(gap => gap.length().times(12).label() != "0")
 }
 
 test "a long song of bars with unrelated fine pulses doesn't overflow" {

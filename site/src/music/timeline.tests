@@ -100,7 +100,7 @@ fn seconds_until(song: Song, moment: Ratio) -> F64 {
   F64(Int(steps.over)) / F64(Int(steps.under)) * 60.0 / F64(song.tempo)
 }
 
-test "the entries, their notes and the breaths match the timeline's" (seed: u64) {
+test "the entries, their notes and the gaps match the timeline's" (seed: u64) {
   song = draw_song(seed)
   voices = List.filled_by(4, voice => sung_by(song, voice))
   everyone = voices.flat_map(notes => notes)
@@ -123,8 +123,7 @@ test "the entries, their notes and the breaths match the timeline's" (seed: u64)
         == begun.map(found => found.map(note => Sound.note(note)))
     }
 
-    expect bar.breaths.map(it => (on_timeline(index, it.from), on_timeline(index, it.to)))
-      == silences
+    expect bar.gaps.map(it => (on_timeline(index, it.from), on_timeline(index, it.to))) == silences
   }
 }
 

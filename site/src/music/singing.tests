@@ -7,8 +7,8 @@ fn tones_in(text: Str, held_over: Pitch? = none) -> List<Tone> {
   tones_of(cells_of(read_line(text)), held_over)
 }
 
-fn breaths_in(lines: [Str]) -> List<Text> {
-  breaths_between(lines.flat_map(text => tones_in(text)).map(tone => tone.interval)).map(describe)
+fn gaps_in(lines: [Str]) -> List<Text> {
+  gaps_between(lines.flat_map(text => tones_in(text)).map(tone => tone.interval)).map(describe)
 }
 
 test "a tie lengthens a note, and is silent after a rest" {
@@ -23,21 +23,21 @@ test "a tie at the start of a bar holds what was being sung, if anything was" {
   expect tones_in("- - d").map(tone => describe(tone.interval)) == ["2/3 to 1"]
 }
 
-test "a breath is where every voice's rests overlap" {
-  expect breaths_in(["s . s", "d .", "(m .) (. m)"]) == ["1/2 to 2/3"]
-  expect breaths_in([". s .", ". d . ."]) == ["0 to 1/4", "2/3 to 1"]
-  expect breaths_in([". .", ". . ."]) == ["0 to 1"]
+test "a gap is where every voice's rests overlap" {
+  expect gaps_in(["s . s", "d .", "(m .) (. m)"]) == ["1/2 to 2/3"]
+  expect gaps_in([". s .", ". d . ."]) == ["0 to 1/4", "2/3 to 1"]
+  expect gaps_in([". .", ". . ."]) == ["0 to 1"]
 }
 
-test "there's no breath while a voice holds a tie, or where rests only touch" {
-  expect breaths_in(["s -", "d ."]).is_empty()
-  expect breaths_in(["s .", ". d"]).is_empty()
+test "there's no gap while a voice holds a tie, or where rests only touch" {
+  expect gaps_in(["s -", "d ."]).is_empty()
+  expect gaps_in(["s .", ". d"]).is_empty()
 }
 
-test "a breath between two heavily weighted notes can be measured in pulses" {
+test "a gap between two heavily weighted notes can be measured in pulses" {
   rests = ".*8 ".repeat(11)
   first = "(((d*8 {rests})*8 {rests})*8 {rests})*8 {rests}"
   sung = [first, "{rests} ({rests} ({rests} ({rests} d*8)*8)*8)*8"]
-  breaths = breaths_between(sung.flat_map(text => tones_in(text)).map(tone => tone.interval))
-  expect breaths.map(breath => breath.length().times(20_736).label()) == ["20734"]
+  gaps = gaps_between(sung.flat_map(text => tones_in(text)).map(tone => tone.interval))
+  expect gaps.map(gap => gap.length().times(20_736).label()) == ["20734"]
 }

@@ -152,7 +152,7 @@ fn lengthen(held: Interval, tie: Cell) -> Interval {
 
 const whole_bar = Interval { from: Fraction(0, 1), to: Fraction(1, 1) }
 
-// They're in order, and no two touch, so one breath is never shown as two.
+// They're in order, and no two touch, so one gap is never shown as two.
 pub spec fn are_apart(gaps: [Interval]) -> Bool {
   every later in 0..gaps.size {
     every earlier in 0..later { is_less(gaps[earlier].to, gaps[later].from) }
@@ -160,8 +160,8 @@ pub spec fn are_apart(gaps: [Interval]) -> Bool {
 }
 
 // Returns what's left of a bar once all that's sung has been taken out.
-pub fn breaths_between(sung: [Interval]) -> List<Interval> {
-  // A moment of the bar is in a breath exactly when nobody is singing.
+pub fn gaps_between(sung: [Interval]) -> List<Interval> {
+  // A moment of the bar is in a gap exactly when nobody is singing.
   claim every time: Fraction {
     any_covers(result, time) == (time.top < time.bottom and not any_covers(sung, time))
   }
