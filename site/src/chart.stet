@@ -99,10 +99,12 @@ view Count(bar: ScoredBar) {
 }
 
 view Backdrop(bar: ScoredBar) {
+  live breaths = workspace.breaths_by_bar[bar.index].map(breath => breath.interval)
+
   for i, time in numbered_times(bar) key i {
     <span class="rule" style.left="{percent(time)}%"></span>
   }
-  for i, breath in bar.gaps key i {
+  for i, breath in @breaths key i {
     <span
       class="breath"
       role="img"

@@ -48,9 +48,10 @@ fn voice_column(voice: Voice) -> data_table.Column {
 
 fn cues_in(bar: ScoredBar) -> List<Cue> {
   var timed = bar.entries.map(entry => (entry.time, entry_cue(bar, entry)))
-  for breath in bar.gaps {
-    length = steps_label(breath.length().times(bar.steps))
-    timed.push((breath.from, cue_at(bar, breath.from, "Breathe for {length}")))
+  for breath in workspace.breaths_by_bar[bar.index] {
+    if not breath.begins_here { continue }
+    time = breath.interval.from
+    timed.push((time, cue_at(bar, time, "Breathe for {steps_label(breath.whole_steps)}")))
   }
 
   timed.sort_with((a, b) => a.0.is_before(b.0))

@@ -1,6 +1,7 @@
 // How to teach the chosen bar: what to count, and on which counts each voice sings.
 import ./music/fraction { Fraction }
 import ./music/score { Lane, ScoredBar }
+import ./music/singing { Interval }
 import ./player
 import ./wheel { Wheel }
 import ./wording { steps_label }
@@ -9,10 +10,11 @@ import ./workspace
 pub view Lesson() {
   live bar: ScoredBar =
     workspace.score.first_where(it => player.sounding_bar == it.index) else workspace.bar
+  live breaths = workspace.breaths_by_bar[@bar.index].map(breath => breath.interval)
   live counts = @bar.cross_rhythm().map(count => "{count}")
 
   <div class="lesson">
-    <Wheel bar={@bar}/>
+    <Wheel bar={@bar} breaths={@breaths}/>
     <div>
       <h3>
         "Bar {@bar.index + 1}"
@@ -21,7 +23,7 @@ pub view Lesson() {
       if @bar.lanes.all(lane => lane.tones.is_empty()) {
         <p class="advice">"Nobody sings in this bar yet. Give a beat a note in the outline."</p>
       } else if @bar.pulses is some(pulses) {
-        <Counting bar={@bar} pulses={pulses}/>
+        <Counting bar={@bar} breaths={@breaths} pulses={pulses}/>
       } else {
         <p class="advice">"These rhythms only share a pulse that’s too fine to count."</p>
       }
@@ -29,7 +31,7 @@ pub view Lesson() {
   </div>
 }
 
-view Counting(bar: ScoredBar, pulses: Int) {
+view Counting(bar: ScoredBar, breaths: [Interval], pulses: Int) {
   <p class="advice">
     "Count to " <b>"{pulses}"</b> ". Each pulse lasts {steps_label(Fraction(bar.steps, pulses))}."
   </p>
@@ -47,8 +49,8 @@ view Counting(bar: ScoredBar, pulses: Int) {
     <div class="breathe">
       <dt>"Breathe"</dt>
       <dd>
-        if bar.gaps.is_empty() { "no shared gap in this bar" }
-        for i, breath in bar.gaps key i {
+        if breaths.is_empty() { "no shared gap in this bar" }
+        for i, breath in breaths key i {
           <CountChip
             bar={bar}
             time={breath.from}

@@ -22,14 +22,14 @@ fn point(time: Fraction, radius: F64) -> (F64, F64) {
   (radius * angle.sin(), -radius * angle.cos())
 }
 
-pub view Wheel(bar: ScoredBar) {
+pub view Wheel(bar: ScoredBar, breaths: [Interval]) {
   <svg
     class="wheel"
     viewBox="-124 -124 248 248"
     role="img"
     aria-label="Bar {bar.index + 1} as a wheel"
   >
-    for i, breath in bar.gaps key i {
+    for i, breath in breaths key i {
       <g class="air"><Arc interval={breath} radius={rim / 2.0} width={rim}/></g>
     }
     for i, time in numbered_times(bar) key i {

@@ -3,6 +3,7 @@ import page
 import storage
 import extra/undo
 import widgets/toasts
+import ./music/breaths { breaths_in }
 import ./music/edits { Edit }
 import ./music/part { Note, Sound, Syllable, part_at }
 import ./music/samples
@@ -60,6 +61,7 @@ pub live can_undo = @history.can_undo()
 pub live can_redo = @history.can_redo()
 
 pub live score = score_of(@song.bars)
+pub live breaths_by_bar = @score.map(scored => breaths_in(@score, scored.index, @song.tempo))
 pub live bar = @score[@cursor.bar]
 pub live line = @song.bars[@cursor.bar].line(@cursor.voice)
 

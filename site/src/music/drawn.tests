@@ -79,6 +79,19 @@ pub fn draw_song(seed: u64) -> Song {
   Song { key: SongKey.all[rng.below(12)], tempo: 20 + rng.below(141), bars }
 }
 
+// Four voices are seldom all silent, so here the leader sings alone, and misses some whole bars.
+pub fn draw_solo(seed: u64) -> Song {
+  var rng = random.new(seed), bars = List<Bar>()
+  for _ in 0..1 + rng.below(8) {
+    var bar = Bar.silent(1 + rng.below([2, 12][rng.below(2)]))
+    most_levels = 1 + rng.below(4)
+    if rng.below(4) > 0 { bar.lines[0] = draw_line(edit rng, most_levels) }
+    bars.push(bar)
+  }
+
+  Song { tempo: 20 + rng.below(141), bars }
+}
+
 test "the songs that are drawn reach every limit of an outline" {
   songs = List.filled_by(200, seed => draw_song(u64(seed)))
   lines = songs.flat_map(song => song.bars.flat_map(bar => bar.lines))

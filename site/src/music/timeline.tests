@@ -1,6 +1,7 @@
 // Checks songs of full depth and weight against a plain model. No grid is fine enough for those, so
 // this one lists each voice's notes on a timeline, in fractions of its own.
-import ./drawn { draw_song }
+import ./breaths { breaths_in }
+import ./drawn { draw_solo, draw_song }
 import ./edits { apply_to_song }
 import ./entries { note_at }
 import ./fraction { Fraction }
@@ -125,6 +126,48 @@ test "the entries, their notes and the gaps match the timeline's" (seed: u64) {
 
     expect bar.gaps.map(it => (on_timeline(index, it.from), on_timeline(index, it.to))) == silences
   }
+}
+
+// Each silence, as the pieces that the bar lines cut it into.
+fn silences_in(song: Song) -> List<List<(Ratio, Ratio)>> {
+  everyone = List.filled_by(4, voice => sung_by(song, voice)).flat_map(notes => notes)
+  var runs: List<List<(Ratio, Ratio)>> = [[]]
+  for index in 0..song.bars.size {
+    moments = moments_in(index, everyone)
+    for at, moment in moments[..moments.size - 1] {
+      if everyone.any(sung => not moment.is_below(sung.from) and moment.is_below(sung.to)) {
+        runs.push([])
+      } else {
+        runs[runs.size - 1].push((moment, moments[at + 1]))
+      }
+    }
+  }
+
+  runs.filter(pieces => not pieces.is_empty())
+}
+
+test "the breaths are the timeline's silences of a fifth of a second, and each begins once" (
+  seed: u64,
+) {
+  song = each(draw_solo(seed), draw_song(seed))
+  var marks = List<(Ratio, Ratio)>(), cues = List<(Ratio, Ratio)>()
+  for pieces in silences_in(song) {
+    (from, to) = (steps_until(song, pieces[0].0), steps_until(song, pieces[pieces.size - 1].1))
+    steps = ratio(to.over * from.under - from.over * to.under, to.under * from.under)
+    if ratio(steps.over * 60, steps.under * Int(song.tempo)).is_below(ratio(1, 5)) { continue }
+    marks.extend(pieces)
+    cues.push((pieces[0].0, steps))
+  }
+
+  scored = score_of(song.bars)
+  found =
+    scored.flat_map(bar => breaths_in(scored, bar.index, song.tempo).map(it => (bar.index, it)))
+  expect marks == found.map(
+    ((bar, it)) => (on_timeline(bar, it.interval.from), on_timeline(bar, it.interval.to))
+  )
+  expect cues == found.filter(((_, it)) => it.begins_here).map(((bar, it)) => {
+    (on_timeline(bar, it.interval.from), ratio(it.whole_steps.top, it.whole_steps.bottom))
+  })
 }
 
 test "each bar's pulse and the whole song's match the timeline's" (seed: u64) {
