@@ -12,7 +12,6 @@ It's written in Stet, whose pages are experimental, and has only been tried in C
 ## Questions for the owner
 
 - **Should Add, Remove and a weight work on a whole beat without warning?** They shift that voice's other beats. A beat of two parts becomes a whole beat when one is removed, so a second press of Remove does that. The page could ask first, or leave a rest.
-- **Should a gap of any length be a breath?** A few thousandths of a second is marked as one, and a gap across a bar line is listed as two. There could be a shortest length, and one cue for the whole gap.
 - **Should each tab have its own song?** Opening a song in one tab opens it in the others, and clears their Undo, so two songs can't be compared side by side.
 - **Should the sound or the playhead give way when speakers are slow to start?** If they take over 0.2 s, the first bar is cut short by that much, to keep up with the playhead. It could be played in full, with the playhead running ahead.
 
@@ -28,7 +27,9 @@ It's written in Stet, whose pages are experimental, and has only been tried in C
 ## Where the brief was silent
 
 - The "smallest common pulse" is the fewest equal pulses in a bar on which every note begins and ends. The chart also gives the longest pulse that fits every bar. Over a million pulses is called too fine to count.
-- Two voices are enough for a shared entry, and a tie isn't an entry. A breath is a time when all four are silent, however short. One that crosses a bar line is shown in each bar.
+- Two voices are enough for a shared entry, and a tie isn't an entry.
+- A breath is a silence of all four voices that lasts at least a fifth of a second, exactly, at the song's tempo. The whole silence counts, across any bar lines, but those at the song's start and end aren't joined. A shorter silence is marked nowhere.
+- *Cues* lists a breath once, where it begins, with its whole length. The chart and *Teach this bar* mark it in every bar that it reaches, with the length that falls there. A sliver is drawn wide enough to see.
 - A tie holds whatever came before it, across beats and bars, and is silent after a rest. So an edit can change how long a note from another beat is held, but never when it begins.
 - Adding, removing or weighting a *whole beat* divides that voice's bar afresh. That isn't an edit inside a beat, and it does move the bar's other beats. Moving a beat swaps it with its neighbor, and moves no other.
 - An indented beat leaves a tie behind if the voice's next sound is a tie, in that bar or at the start of the next, and otherwise a rest. A part can leave its beat only from the end, into a whole-beat rest or tie that follows in the bar, since anything else would shift other notes.

@@ -1,6 +1,7 @@
 import test_tabs { css, open_tab }
 import ./helpers { open_with }
-import ./music/drawn { draw_song }
+import ./music/breaths { breaths_in }
+import ./music/drawn { draw_solo, draw_song }
 import ./music/score { score_of }
 import ./music/shorthand { read_bar }
 import ./music/song { Song }
@@ -52,20 +53,23 @@ test "the finest rhythms that can be written are shown in every view" {
 // The page runs as JavaScript, where the other tests of the score don't.
 test "the page marks the entries and breaths that the score has, in songs of any depth" {
   set_time_limit(120s)
-  song = draw_song(u64(each(0..6)))
+  seed = u64(each(0..8))
+  song = if seed < 6 { draw_song(seed) } else { draw_solo(seed) }
   tab = open_with(song)
   scored = score_of(song.bars)
+  by_bar = scored.map(bar => breaths_in(scored, bar.index, song.tempo))
   expect tab.texts(css(".pulses")) == scored.map(bar => pulses_label(bar.pulses))
   for bar in scored {
     name = "#bar-{bar.index + 1}"
     expect tab.count(css("{name} .dot")) == bar.entries.sum(entry => entry.voices.size)
-    expect tab.count(css("{name} .breath")) == bar.gaps.size
+    expect tab.count(css("{name} .breath")) == by_bar[bar.index].size
   }
 
   tab.click("Teach this bar")
   expect tab.count(css(".wheel .meeting")) == scored[0].entries.size
   tab.click("Cues")
-  expect tab.count(css(".cues .cue-what")) == scored.sum(bar => bar.entries.size + bar.gaps.size)
+  expect tab.count(css(".cues .cue-what"))
+    == scored.sum(bar => bar.entries.size + by_bar[bar.index].count(breath => breath.begins_here))
 }
 
 test "paper gets the whole chart, and none of the controls" {

@@ -57,7 +57,16 @@ header b { padding: 0.05rem 0.5rem; border-radius: 1rem; background: var(--desk)
 .rule, .breath, .entry { position: absolute; inset-block: 0; }
 .rule { border-left: 1px solid color-mix(in srgb, var(--foreground) 8%, transparent); }
 
-.breath { overflow: hidden; background: var(--breath-wash); color: var(--breath); text-align: center; }
+/* However little of a breath falls in a bar, it's wide enough to see. */
+.breath {
+  left: min(var(--from), 100% - 4px);
+  min-width: 4px;
+  overflow: hidden;
+  background: var(--breath-wash);
+  color: var(--breath);
+  text-align: center;
+}
+
 .breath::before { content: "’"; font: 700 2.4rem/2.1 var(--font-heading); }
 
 .lane { position: relative; height: var(--lane); }

@@ -3,6 +3,7 @@ import ./music/entries { Entry }
 import ./music/fraction { Fraction }
 import ./music/layout { Cell }
 import ./music/score { Lane, ScoredBar, common_pulse }
+import ./music/singing { Interval }
 import ./music/song { Voice }
 import ./player
 import ./wording { division_label, place_label, pulses_label, sound_label, steps_label }
@@ -32,7 +33,9 @@ pub view Chart() {
 
   <div class="chart">
     <div class="bars">
-      for bar in workspace.score { <ChartBar bar={bar}/> }
+      for bar in workspace.score {
+        <ChartBar bar={bar} breaths={workspace.breaths_by_bar[bar.index].map(it => it.interval)}/>
+      }
     </div>
   </div>
   <ul class="legend">
@@ -46,7 +49,7 @@ pub view Chart() {
   </ul>
 }
 
-view ChartBar(bar: ScoredBar) {
+view ChartBar(bar: ScoredBar, breaths: [Interval]) {
   <section
     id="bar-{bar.index + 1}"
     class="bar"
@@ -66,7 +69,7 @@ view ChartBar(bar: ScoredBar) {
     for lane in bar.lanes { <WrittenOut lane={lane}/> }
     <Count bar={bar}/>
     <div class="staff">
-      <Backdrop bar={bar}/>
+      <Backdrop bar={bar} breaths={breaths}/>
       for lane in bar.lanes { <ChartLane bar={bar.index} lane={lane}/> }
       for i, entry in bar.entries key i { <EntryMark entry={entry}/> }
       if player.sounding_bar == bar.index { <Playhead/> }
@@ -98,18 +101,16 @@ view Count(bar: ScoredBar) {
   </div>
 }
 
-view Backdrop(bar: ScoredBar) {
-  live breaths = workspace.breaths_by_bar[bar.index].map(breath => breath.interval)
-
+view Backdrop(bar: ScoredBar, breaths: [Interval]) {
   for i, time in numbered_times(bar) key i {
     <span class="rule" style.left="{percent(time)}%"></span>
   }
-  for i, breath in @breaths key i {
+  for i, breath in breaths key i {
     <span
       class="breath"
       role="img"
       aria-label="Breath for {steps_label(breath.length().times(bar.steps))}"
-      style.left="{percent(breath.from)}%"
+      style.--from="{percent(breath.from)}%"
       style.width="{percent(breath.length())}%"
     ></span>
   }

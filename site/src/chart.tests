@@ -1,5 +1,5 @@
 import test_tabs { css, open_tab }
-import ./helpers { open_with }
+import ./helpers { open_with, solo }
 import ./music/drawn { draw_song }
 import ./music/score { score_of }
 import ./music/shorthand { read_bar }
@@ -72,4 +72,18 @@ test "every note and syllable can be read in full, on the screen and on paper" {
       }
     }
   }
+}
+
+test "a breath can be seen in a bar that it only just reaches, on the chart and on the wheel" {
+  tab = open_with(solo(2, "d*8 (d*8 (d*8 (d*8 .))) | . | (((. d*8) d*8) d*8) d*8"))
+  for bar in [1, 3] {
+    (staff, mark) =
+      (tab.bounding_box(css("#bar-{bar} .staff")), tab.bounding_box(css("#bar-{bar} .breath")))
+    expect mark.width >= 4.0
+    expect staff.x - 0.5 < mark.x and mark.x + mark.width < staff.x + staff.width + 0.5
+  }
+
+  tab.click("Teach this bar")
+  expect tab.attribute(css(".wheel .air circle"), "stroke-dasharray") == "1 100"
+  expect tab.attribute(css(".wheel .air circle"), "transform") == "rotate(266.4)"
 }

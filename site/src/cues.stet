@@ -31,7 +31,9 @@ pub view Cues() {
   live listing = data_table.table(@cues, cue => cue.id, @columns, is_paged: false)
 
   if @cues.is_empty() {
-    <p class="empty">"No two voices enter together, and they never all rest at once."</p>
+    <p class="empty">
+      "No two voices enter together, and they never all rest long enough to breathe."
+    </p>
     return
   }
 

@@ -49,7 +49,7 @@ view Counting(bar: ScoredBar, breaths: [Interval], pulses: Int) {
     <div class="breathe">
       <dt>"Breathe"</dt>
       <dd>
-        if breaths.is_empty() { "no shared gap in this bar" }
+        if breaths.is_empty() { "no shared gap in this bar is long enough" }
         for i, breath in breaths key i {
           <CountChip
             bar={bar}

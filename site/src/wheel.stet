@@ -9,6 +9,8 @@ import ./player
 
 const rim = 104.0
 const number_radius = 114.0
+const first_sliver = Interval { from: Fraction(0, 100), to: Fraction(1, 100) }
+const last_sliver = Interval { from: Fraction(99, 100), to: Fraction(100, 100) }
 
 table ring_radius(voice: Voice) -> F64 {
   :leader => 92.0
@@ -22,6 +24,19 @@ fn point(time: Fraction, radius: F64) -> (F64, F64) {
   (radius * angle.sin(), -radius * angle.cos())
 }
 
+// A breath may reach only just over a bar line.
+fn wide_enough_to_see(breath: Interval) -> Interval {
+  if breath.from.equals(first_sliver.from) and breath.to.is_before(first_sliver.to) {
+    return first_sliver
+  }
+
+  if breath.to.equals(last_sliver.to) and last_sliver.from.is_before(breath.from) {
+    return last_sliver
+  }
+
+  breath
+}
+
 pub view Wheel(bar: ScoredBar, breaths: [Interval]) {
   <svg
     class="wheel"
@@ -30,7 +45,7 @@ pub view Wheel(bar: ScoredBar, breaths: [Interval]) {
     aria-label="Bar {bar.index + 1} as a wheel"
   >
     for i, breath in breaths key i {
-      <g class="air"><Arc interval={breath} radius={rim / 2.0} width={rim}/></g>
+      <g class="air"><Arc interval={wide_enough_to_see(breath)} radius={rim / 2.0} width={rim}/></g>
     }
     for i, time in numbered_times(bar) key i {
       number = bar.pulse_at(time) else continue
