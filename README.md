@@ -58,9 +58,9 @@ The rules are in site/src/music, which has no vars or views. The proofs end at t
 
 - **Each voice is shown with its own line,** and with its ties followed across beats and bars. It sounds just when, and at the pitch that, its notes and ties say. That no held note is listed twice is only tested.
 - **Voices enter together only at exactly equal times.** An entry lists just the voices that have a note written to begin at its time, no such meeting is missed, and entries come in order, once each. The note that's looked up for a cue is the one that begins then.
-- **The breaths are exactly the times when nobody sings,** in order, and with none cut in two. So no breath falls in a written note.
+- **A moment is marked as a breath exactly when it's in a silence of all four voices that lasts a fifth of a second or more,** across any bar lines (breaths.stet, spelled out in silences.stet). So no breath falls in a written note. **Each such silence has one cue,** where it begins and with its whole length, and there are no others. That the page passes on the song's tempo is only tested.
 - **A bar's pulse is the smallest count on which every note begins and ends,** and so each entry falls on a count. **The song's pulse is the longest that goes into every bar's.** Either is called too fine only if it would take over a million.
-- **Nothing overflows** in working out the score or either pulse, for any song within the limits, and no index is out of range. The same goes for an edit, leaving aside its two counts of levels and sounds. Running out of memory or stack isn't covered, and nor are the views' own sums or naming a cross-rhythm.
+- **Nothing overflows** in working out the score, the breaths or either pulse, for any song within the limits, and no index is out of range. The same goes for an edit, leaving aside its two counts of levels and sounds. Running out of memory or stack isn't covered, and nor are the views' own sums or naming a cross-rhythm.
 
 **Playing** (performance.stet)
 
@@ -72,7 +72,7 @@ The limits are conditions on the types. A song is checked against them when it's
 
 ## What's only tested
 
-- Whole scores are compared with two plain models. One writes simple rhythms out on a grid (model.tests). The other takes four levels and weights up to 8, and also checks the song's pulse and each note's pitch and time in playback (timeline.tests).
+- Whole scores are compared with two plain models. One writes simple rhythms out on a grid (model.tests). The other takes four levels and weights up to 8, and also checks the breaths, the song's pulse, what's sung after an indent, and each note's pitch and time in playback (timeline.tests).
 - Every kind of edit is compared with a flat model of the words, at every level, and moves no note outside the part that it shares out afresh (edits.tests).
 - A file is tried on both sides of the limits on bars, steps, parts, weights, levels and sounds, and songs are saved and read back.
 - Page tests read back the chart, the outline, the lesson and the cues, including for the finest rhythms that can be written. They also cover undo, the keys, saving, damaged songs, deleting, files, two tabs, the playhead, a phone's width and random use.
