@@ -55,6 +55,31 @@ test "beats are added, moved and removed" {
   expect lengths(tab) == "2" and tab.is_visible("A bar needs at least one beat.")
 }
 
+const warning = "This voice's other notes in the bar have moved. Undo puts them back."
+
+test "Remove clears a beat before it takes it away, and then says that the others have moved" {
+  tab = open_with(solo(3, "(d r) m f"))
+  tab.click("Leader, bar 1, part 1.2: r")
+  for left in ["d m f", ". m f"] {
+    tab.click("Remove")
+    expect notes(tab, 1, "leader") == left.replace(".", "·") and lengths(tab) == "1 1 1"
+    expect not tab.is_visible(warning)
+  }
+
+  tab.click("Remove")
+  expect notes(tab, 1, "leader") == "m f" and lengths(tab) == "3/2 3/2" and tab.is_visible(warning)
+  tab.click("Undo")
+  expect saved_song(tab) == solo(3, ". m f")
+}
+
+test "Add says that the other notes have moved, if there are any" {
+  (leader, is_warned) = each(("d r m", true), (". . .", false))
+  tab = open_with(solo(3, leader))
+  tab.focus("Note of beat 3")
+  tab.click("Add")
+  expect lengths(tab) == "3/4 3/4 3/4 3/4" and tab.is_visible(warning) == is_warned
+}
+
 test "the keys edit the row that's being typed in, and the focus follows it" {
   tab = open_tab("/")
   tab.press_in("Syllable of beat 2", "ctrl+]")
