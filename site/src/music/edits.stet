@@ -45,8 +45,12 @@ pub data Edited { line: Line, path: List<Int> }
 data Siblings { parts: Parts, path: List<Int> }
 
 // These are the only edits that aren't inside a beat. They change how the bar is cut into beats.
-pub spec fn redivides_bar(path: [Int], change: Edit) -> Bool {
-  path.size == 1 and change is :weigh(_) | :add_after | :remove | :move_earlier | :move_later
+pub spec fn redivides_bar(beats: [Part], path: [Int], change: Edit) -> Bool {
+  path.size == 1 and match change {
+    :weigh(_) | :add_after | :move_earlier | :move_later => true
+    :remove => beats.get(path[0])?.body == silence.body
+    else => false
+  }
 }
 
 pub spec fn have_same_weights(before: [Part], after: [Part]) -> Bool {
@@ -111,12 +115,16 @@ pub fn apply(line: Line, path: [Int], change: Edit, is_tied_over: Bool) -> Edite
     sound_at(result.line.beats, result.path) == sound
   }
 
-  claim if succeeds and not redivides_bar(path, change) {
+  claim if succeeds and not redivides_bar(line.beats, path, change) {
     keeps_other_beats(line.beats, result.line.beats, path, change)
   }
 
-  claim if succeeds and path.size == 1 {
+  claim if succeeds and redivides_bar(line.beats, path, change) {
     redivides_as_asked(line.beats, result.line.beats, path[0], change)
+  }
+
+  claim if succeeds and path.size == 1 and change is :remove {
+    redivides_bar(line.beats, path, change) or sound_at(result.line.beats, path) == :rest
   }
 
   prove are_within(line.beats, part.max_levels)
@@ -166,7 +174,7 @@ pub proof fn other_notes_stay(
   is_tied_over: Bool,
   cell: Cell,
 ) {
-  require not redivides_bar(path, change)
+  require not redivides_bar(line.beats, path, change)
   require cell.path.size > 0 and not is_involved(line.beats, cell.path[0], path, change)
 
   claim if apply(line, path, change, is_tied_over) returns edited

@@ -2,12 +2,13 @@
 // this one lists each voice's notes on a timeline, in fractions of its own.
 import ./breaths { breaths_in }
 import ./drawn { draw_solo, draw_song }
-import ./edits { apply_to_song }
+import ./edits { Edit, apply_to_song }
 import ./entries { note_at }
 import ./fraction { Fraction }
 import ./part { Note, Part, Sound }
 import ./performance { notes_to_sing }
 import ./score { common_pulse, score_of }
+import ./shifts { shifts_other_notes }
 import ./song { Song, Voice }
 
 // It's always in lowest terms, so `==` compares two.
@@ -228,6 +229,42 @@ test "whichever beat is indented, the voice sings just the same after it" (
       edited = apply_to_song(song, index, voice, [beat], :indent) catch _ { continue }
       end = on_timeline(index, Fraction(weights[..beat + 1].sum(), weights.sum()))
       expect sung_from(end, edited.song, voice) == sung_from(end, song, voice)
+    }
+  }
+}
+
+test "a change to a whole beat is warned of just when it retimes a note of another" (
+  seed: u64,
+  change: Edit,
+) {
+  song = draw_solo(seed)
+  notes = sung_by(song, 0)
+  index = Int(seed % u64(song.bars.size))
+  line = song.bars[index].lines[0]
+  held_over = score_of(song.bars)[index].lanes[0].held_over
+  weights = line.beats.map(beat => Int(beat.weight))
+  for at, beat in line.beats {
+    from = on_timeline(index, Fraction(weights[..at].sum(), weights.sum()))
+    to = on_timeline(index, Fraction(weights[..at + 1].sum(), weights.sum()))
+
+    // A note that's tied over the bar line belongs to the first beat.
+    others = notes.filter(sung => {
+      is_earlier = if at == 0 { not from.is_below(sung.to) } else { sung.from.is_below(from) }
+      is_earlier or not sung.from.is_below(to)
+    })
+
+    for tried in [change, :add_after, :remove] {
+      edited = apply_to_song(song, index, :leader, [at], tried) catch _ { continue }
+      after = sung_by(edited.song, 0)
+      is_warned = shifts_other_notes(line, edited.song.bars[index].lines[0], at, held_over)
+      redivides =
+        tried is :add_after | :weigh(_) or (tried is :remove and beat.body is :single(:rest))
+      expect is_warned == (redivides and others.any(sung => not after.has(sung)))
+
+      // No note begins elsewhere without a warning, unless she swapped it or squeezed it.
+      if not is_warned and tried is not :move_earlier | :move_later | :indent {
+        expect others.all(sung => after.any(it => it.from == sung.from and it.note == sung.note))
+      }
     }
   }
 }
