@@ -11,7 +11,6 @@ It's written in Stet, whose pages are experimental, and has only been tried in C
 
 ## Questions for the owner
 
-- **Should Add, Remove and a weight work on a whole beat without warning?** They shift that voice's other beats. A beat of two parts becomes a whole beat when one is removed, so a second press of Remove does that. The page could ask first, or leave a rest.
 - **Should each tab have its own song?** Opening a song in one tab opens it in the others, and clears their Undo, so two songs can't be compared side by side.
 - **Should the sound or the playhead give way when speakers are slow to start?** If they take over 0.2 s, the first bar is cut short by that much, to keep up with the playhead. It could be played in full, with the playhead running ahead.
 
@@ -31,7 +30,8 @@ It's written in Stet, whose pages are experimental, and has only been tried in C
 - A breath is a silence of all four voices that lasts at least a fifth of a second, exactly, at the song's tempo. The whole silence counts, across any bar lines, but those at the song's start and end aren't joined. A shorter silence is marked nowhere.
 - *Cues* lists a breath once, where it begins, with its whole length. The chart and *Teach this bar* mark it in every bar that it reaches, with the length that falls there. A sliver is drawn wide enough to see.
 - A tie holds whatever came before it, across beats and bars, and is silent after a rest. So an edit can change how long a note from another beat is held, but never when it begins.
-- Adding, removing or weighting a *whole beat* divides that voice's bar afresh. That isn't an edit inside a beat, and it does move the bar's other beats. Moving a beat swaps it with its neighbor, and moves no other.
+- Remove makes a *whole beat* one rest of the same weight, and moves nothing. If it's a rest already, Remove takes it away, unless it's the bar's only beat.
+- Adding, weighting or taking away a whole beat divides that voice's bar afresh. That isn't an edit inside a beat, and a message says so if it shifts a note in another beat. A note is taken with its ties, even from the bar before, and has shifted if it begins or ends at another time. Moving a beat swaps it with its neighbor, and moves no other.
 - An indented beat leaves a tie behind if the voice's next sound is a tie, in that bar or at the start of the next, and otherwise a rest. A part can leave its beat only from the end, into a whole-beat rest or tie that follows in the bar, since anything else would shift other notes.
 - Tenor and bass sound an octave below what's written.
 - The limits are 100 bars, 12 steps to a bar, 12 parts to a division, weights up to 8, four levels, and 96 notes, rests and ties in one voice's bar. The whole song is worked out again at each key, which takes about 0.2 s for 100 bars of eight notes a voice, and seconds for a song at every limit.
@@ -49,7 +49,7 @@ The rules are in site/src/music, which has no vars or views. The proofs end at t
 
 - **Editing inside one beat never shifts a note outside it.** The other beats have the same notes, rests and ties at the same times, except that an outdented part replaces the whole-beat rest or tie after its beat. Indenting a whole beat changes only it and the beat that it joins. This is about what's written, so it doesn't cover what a tie in another beat then holds.
 - **Indenting a beat never changes what the voice sings after that beat.** Every later note, rest and tie, to the end of the song, has the pitch or the silence that it had.
-- **A change to a whole beat keeps what's written in the others.** Adding, removing, weighting or moving a beat leaves their notes, weights and order as they were, and when two beats swap, the rest keep their times too.
+- **A change to a whole beat keeps what's written in the others.** Adding, removing, weighting or moving a beat leaves their notes, weights and order as they were. They keep their times too when two other beats swap, and when Remove meets anything but a single rest, which it makes a rest. When to show the message is only tested.
 - **An edit leaves the other voices and bars alone,** and the title, key and tempo. So does copying a line. Adding, deleting or resizing a bar changes no other bar, and resizing loses nothing that's been written. That the page passes on the bar, voice and part that she chose is only tested.
 - **A valid edit is accepted,** which is one that makes sense where it's made and stays within the limits. That the others are refused is only tested.
 - **An edit that's only about time loses no word.** Weighting a part, or indenting or outdenting within a beat, keeps every note, in its order. The rest of what each edit does inside its beat is only tested.
@@ -72,7 +72,7 @@ The limits are conditions on the types. A song is checked against them when it's
 
 ## What's only tested
 
-- Whole scores are compared with two plain models. One writes simple rhythms out on a grid (model.tests). The other takes four levels and weights up to 8, and also checks the breaths, the song's pulse, what's sung after an indent, and each note's pitch and time in playback (timeline.tests).
+- Whole scores are compared with two plain models. One writes simple rhythms out on a grid (model.tests). The other takes four levels and weights up to 8, and also checks the breaths, the song's pulse, what's sung after an indent, when notes are said to have moved, and each note's pitch and time in playback (timeline.tests).
 - Every kind of edit is compared with a flat model of the words, at every level, and moves no note outside the part that it shares out afresh (edits.tests).
 - A file is tried on both sides of the limits on bars, steps, parts, weights, levels and sounds, and songs are saved and read back.
 - Page tests read back the chart, the outline, the lesson and the cues, including for the finest rhythms that can be written. They also cover undo, the keys, saving, damaged songs, deleting, files, two tabs, the playhead, a phone's width and random use.

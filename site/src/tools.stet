@@ -8,7 +8,7 @@ pub table Tool | label: Str | keys: Str             | tip: Str {
   indent       | "Indent"   | "mod+]"               | "Squeeze it into the time of the one before"
   outdent      | "Outdent"  | "mod+["               | "Take it back out of its parent"
   add          | "Add"      | "mod+enter"           | "Add another after it, at the same level"
-  remove       | "Remove"   | "mod+shift+backspace" | "Remove it, and share its time among its neighbors"
+  remove       | "Remove"   | "mod+shift+backspace" | "Share its time among its neighbors. A whole beat becomes a rest first"
   earlier      | "Earlier"  | "mod+up"              | "Swap it with the one before"
   later        | "Later"    | "mod+down"            | "Swap it with the one after"
 }

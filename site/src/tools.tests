@@ -51,7 +51,7 @@ test "beats are added, moved and removed" {
   tab.click("Add")
   expect lengths(tab) == "1/2 1/2 1/2 1/2"
   expect tab.count(css("#bar-1 .entry")) == 2
-  for _ in 0..4 { tab.click("Remove") }
+  for _ in 0..8 { tab.click("Remove") }
   expect lengths(tab) == "2" and tab.is_visible("A bar needs at least one beat.")
 }
 
@@ -78,6 +78,22 @@ test "Add says that the other notes have moved, if there are any" {
   tab.focus("Note of beat 3")
   tab.click("Add")
   expect lengths(tab) == "3/4 3/4 3/4 3/4" and tab.is_visible(warning) == is_warned
+}
+
+test "a weight is warned of when another note begins or ends elsewhere, even a held one" {
+  (leader, place, is_warned) = each(
+    (". | d r", "beat 1", true),
+    (". | d .", "beat 2", true),
+    ("d | - .", "beat 2", true),
+    (". | - .", "beat 2", false),
+    (". | d .", "beat 1", false),
+    (". | d -", "beat 1", false),
+    (". | (d r) m", "part 1.1", false),
+  )
+  tab = open_with(solo(2, leader))
+  tab.click("Next bar")
+  tab.type("Weight of {place}", "×2")
+  expect tab.value("Weight of {place}") == "2" and tab.is_visible(warning) == is_warned
 }
 
 test "the keys edit the row that's being typed in, and the focus follows it" {

@@ -8,6 +8,7 @@ import ./music/edits { Edit }
 import ./music/part { Note, Sound, Syllable, part_at }
 import ./music/samples
 import ./music/score { score_of }
+import ./music/shifts { shifts_other_notes }
 import ./music/solfa { Pitch }
 import ./music/song { Song, Voice }
 
@@ -161,6 +162,11 @@ pub fn edit_part(change: Edit) {
     @song, @cursor.bar, @cursor.voice, @cursor.path, change,
   ) catch refusal {
     return toasts.show(refusal.message)
+  }
+
+  new_line = edited.song.bars[@cursor.bar].line(@cursor.voice)
+  if shifts_other_notes(@line, new_line, @cursor.path[0], @bar.lane(@cursor.voice).held_over) {
+    toasts.show("This voice's other notes in the bar have moved. Undo puts them back.")
   }
 
   retouch: Retouch? = if @note is not none and change is :write(:note(_)) {

@@ -131,6 +131,11 @@ pub fn apply(line: Line, path: [Int], change: Edit, is_tied_over: Bool) -> Edite
   edited = match (path, change) {
     ([beat], :indent) => indent_beat(line.beats, beat, is_tied_over)
     ([beat, at], :outdent) => leave_beat(line.beats, beat, at)
+    ([beat], :remove)
+      if line.beats.get(beat) is some(picked) and picked.body is not :single(:rest) => Siblings {
+        parts: with_body(line.beats, beat, silence.body),
+        path,
+      }
     else => edit_within(line.beats, path, change)
   }
 

@@ -30,7 +30,14 @@ test "a part is rewritten, weighed, added and moved" {
 test "a part that's left alone takes its parent's place" {
   expect edit_line("(d r m) f", [0, 2], :remove) == gives("(d r) f", [0, 1])
   expect edit_line("(d r*3)*2 f", [0, 0], :remove) == gives("r*2 f", [0])
-  expect edit_line("d", [0], :remove) fails Refusal.only_beat
+}
+
+test "a whole beat that's removed becomes a rest, and only a rest is taken away" {
+  beat = each("d:la", "-", "(d r)", "(. .)", "(.)")
+  expect edit_line("m {beat}*3 f", [1], :remove) == gives("m .*3 f", [1])
+  expect edit_line("m .*3 f", [1], :remove) == gives("m f", [0])
+  expect edit_line(beat, [0], :remove) == gives(".", [0])
+  expect edit_line(".", [0], :remove) fails Refusal.only_beat
 }
 
 test "indenting squeezes a part into the one before it" {
@@ -167,12 +174,14 @@ fn sounds_after(cells: [Cell], path: [Int], change: Edit, is_tied_over: Bool) ->
   step = if change is :move_earlier { -1 } else { 1 }
   neighbor = path[..path.size - 1] + [path[path.size - 1] + step]
   passed = cells.count(cell => is_under(cell, neighbor))
+  is_whole_rest = cells[from].path.size == 1 and own[0] is :rest
   is_held = if after.is_empty() { is_tied_over } else { after[0] is :tie }
   match change {
     :write(sound) => before + [sound] + after
     :split(pieces) => before + own + List.filled(pieces - 1, wordless(own[0])) + after
     :merge => before + own[..1] + after
     :add_after => before + own + [wordless(own[0])] + after
+    :remove if path.size == 1 and not is_whole_rest => before + [:rest] + after
     :remove => before + after
     :move_earlier => before[..from - passed] + own + before[from - passed..] + after
     :move_later => before + after[..passed] + own + after[passed..]

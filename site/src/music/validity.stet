@@ -9,6 +9,8 @@ pub spec fn is_valid(line: Line, path: [Int], change: Edit) -> Bool {
       can_leave_beat(line.beats, path[0], path[1])
     } else if path.size == 1 and change is :indent {
       can_join(line.beats, path[0], max_levels - 1)
+    } else if path.size == 1 and change is :remove {
+      line.beats.get(path[0]) is some(beat) and (line.beats.size > 1 or beat.body != silence.body)
     } else {
       can_edit(line.beats, path, change, max_levels - 1)
     }
