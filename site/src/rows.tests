@@ -1,5 +1,5 @@
 import test_tabs { css, open_tab, role }
-import ./helpers { lengths, notes, saved_song, words }
+import ./helpers { lengths, notes, open_with, saved_song, solo, words }
 import ./music/shorthand { read_line }
 
 with test_tabs
@@ -97,6 +97,18 @@ test "the row that she picks stays picked, as an emptied note becomes a rest" {
   tab.click(css("#row-2 .length"))
   tab.click("m")
   expect notes(tab, 1, "leader") == "· l m"
+}
+
+test "the keypad keeps an emptied note's syllable and octave, as one step to undo" {
+  tab = open_with(solo(2, "d':Wo- r"))
+  tab.type("Note of beat 1", "")
+  tab.click("s")
+  expect notes(tab, 1, "leader") == "s' r" and words(tab, 1, "leader") == "Wo-"
+  tab.click("Undo")
+  expect saved_song(tab) == solo(2, "d':Wo- r")
+  tab.type("Note of beat 1", "")
+  tab.click("Title")
+  expect saved_song(tab) == solo(2, ". r")
 }
 
 // A bar has been repeated and a line copied, so Undo and Redo each lead to a line that's the same.
