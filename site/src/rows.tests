@@ -111,6 +111,41 @@ test "the keypad keeps an emptied note's syllable and octave, as one step to und
   expect saved_song(tab) == solo(2, ". r")
 }
 
+// The first beat as it is now, and after each press of Undo.
+fn undo_all(tab: test_tabs.BrowserTab) -> List<Text> {
+  var seen = List<Text>()
+  loop {
+    seen.push("{tab.value("Note of beat 1")} {tab.value("Syllable of beat 1")}")
+    if tab.is_disabled("Undo") { return seen }
+    tab.click("Undo")
+  }
+}
+
+type Erasing = not_at_all | at_once | by_letter
+
+test "however a note was emptied, a note key does just what it would have done" {
+  set_time_limit(120s)
+  (button, is_touch) = (role(:button, each("s", "d", "Octave up")), each(false, true))
+  tab = open_with(solo(2, "d':Wo- r"))
+  for retyped in [false, true] {
+    var outcomes = List<List<Text>>()
+    for erasing in Erasing.all {
+      tab.focus("Note of beat 1")
+      if retyped { tab.type("Note of beat 1", "fe,") }
+      if erasing == :at_once { tab.type("Note of beat 1", "") }
+      if erasing == :by_letter {
+        tab.press("end")
+        while tab.value("Note of beat 1") != "" { tab.press("backspace") }
+      }
+
+      if is_touch { tab.tap(button) } else { tab.click(button) }
+      tab.click("Title")
+      outcomes.push(undo_all(tab))
+      expect (erasing, outcomes.last()) == (erasing, outcomes.first())
+    }
+  }
+}
+
 // A bar has been repeated and a line copied, so Undo and Redo each lead to a line that's the same.
 fn among_equal_lines(browser: Str) -> test_tabs.BrowserTab {
   tab = open_tab("/", browser: browser)
