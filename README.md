@@ -16,7 +16,7 @@ It's written in Stet, whose pages are experimental, and has only been tried in C
 
 ## Using it
 
-- **Write.** Pick a note on the chart, and its bar opens in the outline. Type a note (`d r m f s l t`, `fe`, `s,` or `d'`) and a syllable, or use the keypad. A dash is a tie, and an empty note is a rest.
+- **Write.** Pick a note on the chart, and its bar opens in the outline. Type a note (`d r m f s l t`, `fe`, `s,` or `d'`) and a syllable, or use the keypad. A dash is a tie, and an emptied note becomes a rest when its field is left. The keypad's note and octave keys act as if it hadn't been emptied.
 - **Divide.** A bar lasts a number of *steps*, and each voice cuts it into its own beats, so the leader can have three where the basses have two. Split a beat into parts, give a part more weight, or indent a note to squeeze it into the one before.
 - **Teach.** *Rehearsal chart* draws each bar to scale. *Teach this bar* shows a bar as a wheel, with the counts on which each voice sings. *Cues* lists the syllables that fall together, and the breaths. A voice whose notes may be too crowded to read, on the screen or on A4 paper, is also written out above its bar.
 - **Listen.** Play the song or loop a bar, with any of the voices and a click on the pulse. A change is heard from the next bar line. If it affects a note that's tied over that line, all the notes that are tied over it are sung afresh.

@@ -20,6 +20,24 @@ live rows = rows_of(workspace.bar.lane(workspace.cursor.voice))
 // The keys stay in the column where she last typed.
 var column = Column.note
 
+// What's been typed in a note's field but isn't in the song. An emptied field only becomes a rest
+// when it's left, so that retyping a note doesn't lose its syllable.
+data Draft { position: Int, text: Text }
+var draft: Draft? = none
+
+// After any other change, the draft's row may be showing a different part.
+task drop_draft {
+  restart on workspace.line, workspace.cursor.bar, workspace.cursor.voice
+
+  @draft = none
+}
+
+// Puts an emptied note back, so that leaving its field won't make it a rest.
+pub fn refill_note() {
+  if @draft is some(typed) and typed.text.is_blank() { workspace.take_back_erasing() }
+  @draft = none
+}
+
 fn rows_of(lane: Lane) -> List<Row> {
   sounds = lane.cells.map(it => Row { path: it.path, span: it.span, content: :sound(it.sound) })
   groups =
@@ -127,38 +145,29 @@ view OutlineRow(row: Row, position: Int) {
 }
 
 view NoteField(sound: Sound, path: List<Int>, position: Int) {
-  // What's been typed but isn't in the song. An emptied field only becomes a rest when it's left,
-  // so that retyping a note doesn't lose its syllable.
-  var draft: Text? = none
-
-  live is_wrong = @draft is some(text) and not text.is_blank()
+  live typed: Text? = if @draft?.position == position { @draft?.text } else { none }
+  live is_wrong = @typed is some(text) and not text.is_blank()
   live written: Text = match sound {
     :note(note) => note.pitch.label()
     :tie => "-"
     :rest => ""
   }
 
-  // After any other change, this row may be showing a different part.
-  task drop_draft {
-    restart on workspace.line, workspace.cursor.bar, workspace.cursor.voice
-
-    @draft = none
-  }
-
-  fn type_in(text: Str) {
+  fn type_in(text: Str, input: InputEvent?) {
     workspace.select_path(path)
     @draft = none
     if Pitch.parse(text) is some(pitch) {
-      workspace.write_pitch(pitch)
+      is_erasing = input is some(change) and change.input_type.starts_with("delete")
+      if is_erasing { workspace.erase_to(pitch) } else { workspace.write_pitch(pitch) }
     } else if text.trim() == "-" {
       workspace.edit_part(:write(:tie))
     } else {
-      @draft = text
+      @draft = Draft { position, text }
     }
   }
 
   fn leave() {
-    if @draft is some(text) and text.is_blank() {
+    if @typed is some(text) and text.is_blank() {
       // A press on another row has already picked that one.
       picked = copy workspace.cursor
       workspace.select_path(path)
@@ -186,8 +195,8 @@ view NoteField(sound: Sound, path: List<Int>, position: Int) {
     autocomplete="off"
     autocapitalize="off"
     spellcheck="false"
-    value={@draft else @written}
-    on.input={type_in(value)}
+    value={@typed else @written}
+    on.input={type_in(value, browser.event_of(event.handle)?.as<InputEvent>())}
     on.focus={enter_field(:note)}
     on.blur={leave()}
     on.keydown={undo_draft(event)}

@@ -2,6 +2,7 @@
 import icons { Icon }
 import ./music/edits { Edit }
 import ./music/solfa { Degree, Octave, Pitch, major_scale }
+import ./rows
 import ./workspace
 
 pub table Tool | label: Str | keys: Str             | tip: Str {
@@ -24,7 +25,13 @@ pub table edit_for(tool: Tool) -> Edit {
 
 pub view Tools() {
   <div class="tools">
-    <div class="keys" role="group" aria-label="Sound">
+    // A click and a tap both send a mousedown, just before the note's field loses the focus.
+    <div
+      class="keys"
+      role="group"
+      aria-label="Sound"
+      on.mousedown={if not event.target_is_self { rows.refill_note() }}
+    >
       for degree in major_scale {
         <button
           class="degree"

@@ -58,6 +58,11 @@ var last_retouch: Retouch? = none
 
 pub fn end_retouch() { @last_retouch = none }
 
+// Erasing "d'" a letter at a time writes "d" on the way. If that was the latest change, this is the
+// pitch that she began with.
+var erased: Pitch? = none
+live before_erasing: Pitch? = if @last_retouch == :note(@cursor) { @erased } else { none }
+
 pub live can_undo = @history.can_undo()
 pub live can_redo = @history.can_redo()
 
@@ -128,6 +133,7 @@ pub fn revise(revised: Song, take place: Cursor, retouch: Retouch? = none) {
   if revised != @song {
     if retouch is none or retouch != @last_retouch { @history.record(snapshot()) }
     @last_retouch = retouch
+    @erased = none
     save(revised)
   }
 
@@ -180,6 +186,21 @@ pub fn edit_part(change: Edit) {
 
 pub fn write_pitch(pitch: Pitch) {
   edit_part(:write(:note(Note { pitch, syllable: @note?.syllable else "" })))
+}
+
+pub fn erase_to(left: Pitch) {
+  whole = copy if @before_erasing is none { @note?.pitch } else { @before_erasing }
+  write_pitch(left)
+  @erased = whole
+}
+
+pub fn take_back_erasing() {
+  write_pitch(@before_erasing else return)
+
+  // If erasing was all that this run of changes did, it leaves no step to undo.
+  var state = snapshot()
+  if @history.undo(edit state) and state.song != @song { @history.redo(edit state) }
+  end_retouch()
 }
 
 // A rest or a tie that's given a syllable becomes a doh.
