@@ -6,15 +6,30 @@ import ./music/shorthand { read_bar }
 import ./music/song { Song }
 import ./synth { Speakers }
 
-data Ear {}
+// Its clock begins to run `delay` after it's first read.
+type Ear { delay: Duration = 0s, first_read: Moment? = none }
 
 Ear is Speakers {
   fn wake(self) {}
   fn silence(self) {}
-  fn queue_bar(self, _notes: [SungNote], _clicks: [F64], _seconds: F64, _cuts_off: Bool) {}
+  fn queue_bar(self, _notes: [SungNote], _clicks: [F64], _start: F64, _cuts_off: Bool) {}
+
+  fn time(edit self) -> F64 {
+    first_read = @first_read else Clock.now()
+    @first_read = first_read
+    F64(max((Clock.now() - first_read - @delay).ms(), 0)) / 1000.0
+  }
 }
 
 with test_tabs, Speakers = Ear {}
+
+// Within one wait, the Ear's clock only keeps up with the page's as far as its last frame. Short
+// waits make it tick as a real audio clock does.
+const tick = 20ms
+
+fn listen(time: Duration) {
+  for _ in 0..time.ms() / tick.ms() { wait(tick) }
+}
 
 // Each bar that's been played, as the voice and the MIDI number of each note.
 fn bars_heard() -> List<Text> {
@@ -29,11 +44,11 @@ test "a muted voice is left out, and comes back at the next bar line" {
   tab.type("Tempo", "120")
   tab.click("Hear Leader")
   tab.click("Play")
-  wait(500ms)
+  listen(500ms)
   tab.click("Hear Leader")
   tab.click("Hear Tenor")
   tab.click("Hear Bass")
-  wait(1s)
+  listen(1s)
   expect bars_heard() == ["bass 53, bass 48", "leader 69, leader 67, leader 65, alto 60"]
 }
 
@@ -56,7 +71,7 @@ test "the pulse only clicks when it's asked for, and muting leaves it as it was"
   tab.click("Loop bar 1")
   tab.click("Hear the pulse")
   tab.click("Hear Leader")
-  wait(4s)
+  listen(4s)
   expect Speakers.queue_bar.calls.map(call => copy call.args.clicks)
     == [[], [0.0, 0.5, 1.0, 1.5, 2.0, 2.5]]
 }
@@ -68,9 +83,9 @@ test "a new note, key and tempo are heard from the next bar line" {
   tab.click("m")
   tab.type("Doh is", "D")
   tab.type("Tempo", "30")
-  wait(3s)
-  expect bars_heard() == ["leader 60", "leader 66"]
-  expect Speakers.queue_bar.calls.map(call => call.args.seconds) == [2.0, 4.0]
+  listen(7s)
+  expect bars_heard() == ["leader 60", "leader 66", "leader 66"]
+  expect Speakers.queue_bar.calls.map(call => call.args.start) == [0.1, 2.1, 6.1]
 }
 
 test "a tie is sung once in the song, and afresh each time in a loop of its bar" {
@@ -78,10 +93,10 @@ test "a tie is sung once in the song, and afresh each time in a loop of its bar"
   tab = open_with(Song { key: :c, tempo: 60, bars })
   tab.set_frame_rate(2)
   tab.click("Play")
-  wait(3s)
+  listen(3s)
   tab.click("Next bar")
   tab.click("Loop bar 2")
-  wait(1500ms)
+  listen(1500ms)
   expect bars_heard() == ["leader 60", "", "leader 60", "leader 60"]
 }
 
@@ -91,22 +106,22 @@ test "Stop silences what's been queued, and nothing more is played" {
   tab.click("Play")
   silences = Speakers.silence.calls.size
   tab.click("Stop")
-  wait(5s)
+  listen(5s)
   expect Speakers.silence.calls.size == silences + 1 and bars_heard().size == 1
 }
 
-// The MIDI numbers that are sounding halfway through each bar that's been played.
+// The MIDI numbers that are sounding halfway through each of the drone's bars.
 fn sounding_in_each_bar() -> List<List<Int>> {
-  var ringing = List<(Int, F64, F64)>(), bar_line = 0.0, heard = List<List<Int>>()
+  var ringing = List<(Int, F64, F64)>(), heard = List<List<Int>>()
   for call in Speakers.queue_bar.calls {
+    bar_line = call.args.start
     if call.args.cuts_off { ringing.clear() }
     for note in call.args.notes {
       ringing.push((note.midi, bar_line + note.start, bar_line + note.start + note.length))
     }
 
-    middle = bar_line + call.args.seconds / 2.0
+    middle = bar_line + 0.5
     heard.push(ringing.filter(((_, from, to)) => from <= middle < to).map(it => it.0))
-    bar_line += call.args.seconds
   }
 
   heard
@@ -118,16 +133,16 @@ fn play_drone() -> test_tabs.BrowserTab {
   tab = open_with(Song { key: :c, tempo: 60, bars })
   tab.set_frame_rate(2)
   tab.click("Play")
-  wait(500ms)
+  listen(500ms)
   tab
 }
 
 test "a voice that's muted in a long tie stops at the next bar line, and can come back in" {
   tab = play_drone()
   tab.click("Hear Bass")
-  wait(2s)
+  listen(2s)
   tab.click("Hear Bass")
-  wait(2s)
+  listen(2s)
   expect sounding_in_each_bar().map(midis => midis.sorted()) == [[48, 67], [67], [67], [48, 67]]
 }
 
@@ -137,7 +152,7 @@ test "a long tie that's edited as it's sung is heard as it's now written" {
   tab.click("r")
   tab.click("Bass, bar 4, beat 1: tie")
   tab.click("Rest")
-  wait(4s)
+  listen(4s)
   expect sounding_in_each_bar().map(midis => midis.sorted()) == [[48, 67], [50, 67], [50, 67], [67]]
 }
 
@@ -145,6 +160,6 @@ test "a long tie isn't sung again for a change that doesn't touch it" {
   tab = play_drone()
   tab.click("m")
   tab.click("Hear Alto")
-  wait(4s)
+  listen(4s)
   expect bars_heard() == ["leader 67, bass 48", "leader 67", "leader 67", "leader 67"]
 }

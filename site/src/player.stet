@@ -4,6 +4,9 @@ import ./music/song { Voice }
 import ./synth { Speakers }
 import ./workspace
 
+// Sound is queued this many seconds ahead, so that a late timer doesn't make the music stumble.
+const latency = 0.1
+
 pub type Mode = stopped | whole_song | one_bar
 
 // `start` and `length` are in seconds, on the clock that `now` reads.
@@ -18,6 +21,9 @@ pub var progress = 0.0
 
 var pass: Pass? = none
 var opened_at = Clock.monotonic()
+
+// When the bars that have been queued will end, on the audio clock.
+var queued_until = 0.0
 
 pub live sounding_bar = @pass?.bar
 
@@ -49,6 +55,7 @@ task perform {
   run while @mode != :stopped
   restart on @mode
 
+  @queued_until = 0.0
   var played = 0, start = now(), ringing = List<SungNote>()
   loop {
     bar = if @mode == :one_bar { workspace.cursor.bar } else { played }
@@ -60,10 +67,10 @@ task perform {
     await sleep_until(start + length)
 
     // After a long pause, as when the device has slept, go on from now rather than catch up.
-    start = max(start + length, now() - synth.latency)
+    start = max(start + length, now() - latency)
   }
 
-  await sleep_until(start + synth.latency)
+  await sleep_until(start + latency)
   stop()
 }
 
@@ -75,9 +82,17 @@ fn play_bar(index: Int, edit ringing: List<SungNote>) -> F64 {
   turn = turn_for(bars, workspace.song.key, tempo, @muted, ringing)
   clicks: List<F64> = if @has_clicks { click_times(bars[0], tempo) } else { [] }
   seconds = seconds_in(bars[0], tempo)
-  Speakers.queue_bar(turn.notes, clicks, seconds, turn.cuts_off)
+  start = next_bar_line()
+  Speakers.queue_bar(turn.notes, clicks, start, turn.cuts_off)
+  @queued_until = start + seconds
   ringing = turn.ringing
   seconds
+}
+
+// Returns when the next bar should begin, on the audio clock.
+fn next_bar_line() -> F64 {
+  time = Speakers.time()
+  if time < @queued_until < time + 3.0 * latency { @queued_until } else { time + latency }
 }
 
 task move_playhead {
@@ -86,7 +101,7 @@ task move_playhead {
   loop {
     _ = await Window.next_frame()
     if @pass is some(pass) {
-      @progress = ((now() - synth.latency - pass.start) / pass.length).clamp(0.0, 1.0)
+      @progress = ((now() - latency - pass.start) / pass.length).clamp(0.0, 1.0)
     }
   }
 }

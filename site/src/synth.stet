@@ -3,16 +3,16 @@ import browser
 import ./music/performance { SungNote }
 import ./music/song { Voice }
 
-// Sound is queued this many seconds ahead, so that a late timer doesn't make the music stumble.
-pub const latency = 0.1
-
 // All that the page plays goes through here, so that a test can listen in.
 pub port Speakers {
   wake()
   silence()
 
-  // With `cuts_off`, any note from an earlier bar stops as this one begins.
-  queue_bar(notes: [SungNote], clicks: [F64], seconds: F64, cuts_off: Bool)
+  // Reads the audio clock, in seconds. It stands still until the speakers have started.
+  time() -> F64
+
+  // `start` is on that clock. With `cuts_off`, any note from an earlier bar stops then.
+  queue_bar(notes: [SungNote], clicks: [F64], start: F64, cuts_off: Bool)
 }
 
 pub data Synth {}
@@ -20,8 +20,9 @@ pub data Synth {}
 pub Synth is Speakers {
   fn wake(self) { wake() }
   fn silence(self) { silence() }
-  fn queue_bar(self, notes: [SungNote], clicks: [F64], seconds: F64, cuts_off: Bool) {
-    queue_bar(notes, clicks, seconds, cuts_off)
+  fn time(self) -> F64 { time() }
+  fn queue_bar(self, notes: [SungNote], clicks: [F64], start: F64, cuts_off: Bool) {
+    queue_bar(notes, clicks, start, cuts_off)
   }
 }
 
@@ -30,7 +31,6 @@ var output: GainNode? = none
 
 // The notes reach the output through this, which is swapped for another to cut them off.
 var choir: GainNode? = none
-var next_bar_at = 0.0
 
 // The voices stand apart, as they would in the hall, which makes each easier to follow.
 table pan_of(voice: Voice) -> F64 {
@@ -48,7 +48,6 @@ fn wake() {
   volume = GainNode(context, gain: 0.8)
   volume.connect(context.destination)
   @output = volume
-  @next_bar_at = 0.0
 }
 
 fn silence() {
@@ -57,12 +56,11 @@ fn silence() {
   @choir = none
 }
 
-fn queue_bar(notes: [SungNote], clicks: [F64], seconds: F64, cuts_off: Bool) {
+fn time() -> F64 { @audio?.current_time else 0.0 }
+
+fn queue_bar(notes: [SungNote], clicks: [F64], start: F64, cuts_off: Bool) {
   context = @audio else return
   speaker = @output else return
-  now = context.current_time
-  start = if now < @next_bar_at < now + 3.0 * latency { @next_bar_at } else { now + latency }
-  @next_bar_at = start + seconds
   if cuts_off { cut_off(start) }
   singers = @choir else new_choir(context, speaker)
   for note in notes { sing(context, singers, note, start + note.start) }
