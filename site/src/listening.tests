@@ -1,6 +1,6 @@
 // Listens to what the page sends to its speakers.
 import test_tabs { open_tab, wait }
-import ./helpers { open_with }
+import ./helpers { open_with, solo }
 import ./music/performance { SungNote }
 import ./music/shorthand { read_bar }
 import ./music/song { Song }
@@ -162,4 +162,26 @@ test "a long tie isn't sung again for a change that doesn't touch it" {
   tab.click("Hear Alto")
   listen(4s)
   expect bars_heard() == ["leader 67, bass 48", "leader 67", "leader 67", "leader 67"]
+}
+
+fn ms(seconds: F64) -> Int {
+  (seconds * 1000.0).round().to_int() else panic("it's a short song")
+}
+
+// When each note begins and how long it lasts, in milliseconds on the audio clock.
+fn rhythm_heard() -> List<(Int, Int)> {
+  Speakers.queue_bar.calls.flat_map(
+    call => call.args.notes.map(note => (ms(call.args.start + note.start), ms(note.length)))
+  )
+}
+
+test "speakers that start half a second late play every note in full"
+    with Speakers = Ear { delay: 500ms } {
+  tab = open_with(Song { ..solo(2, "d r | m f"), tempo: 60 })
+  tab.set_frame_rate(2)
+  tab.click("Play")
+  silences = Speakers.silence.calls.size
+  listen(4580ms)
+  expect rhythm_heard() == [(100, 1000), (1100, 1000), (2100, 1000), (3100, 1000)]
+  expect Speakers.silence.calls.size == silences
 }
