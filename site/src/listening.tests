@@ -185,3 +185,27 @@ test "speakers that start half a second late play every note in full"
   expect rhythm_heard() == [(100, 1000), (1100, 1000), (2100, 1000), (3100, 1000)]
   expect Speakers.silence.calls.size == silences
 }
+
+test "however late the speakers start, up to two seconds, all is heard in time and then it stops"
+    with Speakers = Ear { delay: each(0s, 100ms, 240ms, 1s, 2s) } {
+  set_time_limit(120s)
+  (steps, leader, rhythm): (Int, Str, List<(Int, Int)>) = each(
+    (1, "d", [(100, 500)]),
+    (
+      1,
+      "d | r | - | m f | . | s",
+      [(100, 500), (600, 1000), (1600, 250), (1850, 250), (2600, 500)],
+    ),
+    (5, "d | r", [(100, 2500), (2600, 2500)]),
+  )
+  (last_start, last_length) = rhythm[rhythm.size - 1]
+  tab = open_with(Song { ..solo(steps, leader), tempo: 120 })
+  tab.set_frame_rate(2)
+  tab.click("Play")
+  silences = Speakers.silence.calls.size
+  while ms(Speakers.time()) < last_start + last_length - tick.ms() { wait(tick) }
+  expect rhythm_heard() == rhythm
+  expect Speakers.silence.calls.size == silences and tab.is_visible("Stop")
+  listen(200ms)
+  expect tab.is_visible("Play")
+}
