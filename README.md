@@ -9,11 +9,6 @@ It's written in Stet, whose pages are experimental, and has only been tried in C
     stet prove          # proves the claims
     stet release        # writes the site to site/dist
 
-## Questions for the owner
-
-- **Should each tab have its own song?** Opening a song in one tab opens it in the others, and clears their Undo, so two songs can't be compared side by side.
-- **Should the sound or the playhead give way when speakers are slow to start?** If they take over 0.2 s, the first bar is cut short by that much, to keep up with the playhead. It could be played in full, with the playhead running ahead.
-
 ## Using it
 
 - **Write.** Pick a note on the chart, and its bar opens in the outline. Type a note (`d r m f s l t`, `fe`, `s,` or `d'`) and a syllable, or use the keypad. A dash is a tie, and an emptied note becomes a rest when its field is left. The keypad's note and octave keys act as if it hadn't been emptied.
@@ -23,16 +18,18 @@ It's written in Stet, whose pages are experimental, and has only been tried in C
 - **Keep.** Songs are saved in the browser as they change. *Songs* downloads and opens them as files. A saved song that can't be read is left as it is, and the sample opens instead. *Help* lists the keys.
 - **Undo.** All that's typed in one visit to a field is one step. Undo goes back 200 steps, until the page is reloaded, another song is opened or another tab makes a change.
 
-## Where the brief was silent
+## Rules beyond the brief
 
 - The "smallest common pulse" is the fewest equal pulses in a bar on which every note begins and ends. The chart also gives the longest pulse that fits every bar. Over a million pulses is called too fine to count.
 - Two voices are enough for a shared entry, and a tie isn't an entry.
 - A breath is a silence of all four voices that lasts at least a fifth of a second, exactly, at the song's tempo. The whole silence counts, across any bar lines, but those at the song's start and end aren't joined. A shorter silence is marked nowhere.
 - *Cues* lists a breath once, where it begins, with its whole length. The chart and *Teach this bar* mark it in every bar that it reaches, with the length that falls there. A sliver is drawn wide enough to see.
-- A tie holds whatever came before it, across beats and bars, and is silent after a rest. So an edit can change how long a note from another beat is held, but never when it begins.
+- A tie holds whatever came before it, across beats and bars, and is silent after a rest. So rewriting that changes what's held, and an edit inside a beat can change how long a note from another is held, but never when it begins.
 - Remove makes a *whole beat* one rest of the same weight, and moves nothing. If it's a rest already, Remove takes it away, unless it's the bar's only beat.
 - Adding, weighting or taking away a whole beat divides that voice's bar afresh. That isn't an edit inside a beat, and a message says so if it shifts a note in another beat. A note is taken with its ties, even from the bar before, and has shifted if it begins or ends at another time. Moving a beat swaps it with its neighbor, and moves no other.
 - An indented beat leaves a tie behind if the voice's next sound is a tie, in that bar or at the start of the next, and otherwise a rest. A part can leave its beat only from the end, into a whole-beat rest or tie that follows in the bar, since anything else would shift other notes.
+- The sound comes first. If the speakers start up to two seconds late, every bar is played in full and in time, and the song stops once it's all been heard. The playhead runs ahead by that much, and a change counts from its next bar line. A longer delay can cut bars short.
+- All tabs show the same song. Opening a song in one opens it in the others, and clears their Undo.
 - Tenor and bass sound an octave below what's written.
 - The limits are 100 bars, 12 steps to a bar, 12 parts to a division, weights up to 8, four levels, and 96 notes, rests and ties in one voice's bar. The whole song is worked out again at each key, which takes about 0.2 s for 100 bars of eight notes a voice, and seconds for a song at every limit.
 
@@ -76,7 +73,7 @@ The limits are conditions on the types. A song is checked against them when it's
 - Every kind of edit is compared with a flat model of the words, at every level, and moves no note outside the part that it shares out afresh (edits.tests).
 - A file is tried on both sides of the limits on bars, steps, parts, weights, levels and sounds, and songs are saved and read back.
 - Page tests read back the chart, the outline, the lesson and the cues, including for the finest rhythms that can be written. They also cover undo, the keys, saving, damaged songs, deleting, files, two tabs, the playhead, a phone's width and random use.
-- listening.tests sees all that's sent to the synthesizer: muting, clicks, loops, and changes made while a song plays. No test hears the synthesizer itself, so its sound and its cutting off of a note are only run, and nobody has listened to it.
+- listening.tests sees all that's sent to the synthesizer: muting, clicks, loops, changes made while a song plays, and a faked audio clock that starts late. No test hears the synthesizer itself, so its sound and its cutting off of a note are only run, and nobody has listened to it.
 - With the print styles on, the controls are hidden and the sample's bars fit the width. On the screen and with those styles, each note fits its cell or is written out, in the fonts that the test has. Nothing has been printed on paper.
 
 ## Stet's parts

@@ -209,3 +209,11 @@ test "however late the speakers start, up to two seconds, all is heard in time a
   listen(200ms)
   expect tab.is_visible("Play")
 }
+
+test "the song still ends if the speakers never start" with Speakers = Ear { delay: 1h } {
+  tab = open_with(Song { ..solo(1, "d | r"), tempo: 60 })
+  tab.set_frame_rate(2)
+  tab.click("Play")
+  listen(4500ms)
+  expect tab.is_visible("Play")
+}

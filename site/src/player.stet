@@ -7,6 +7,10 @@ import ./workspace
 // Sound is queued this many seconds ahead, so that a late timer doesn't make the music stumble.
 const latency = 0.1
 
+// Speakers may start two seconds late, and the playhead then runs ahead of them. It's never let
+// further ahead than this, so that a song still ends if they don't start at all.
+const longest_lead = 2.0 + 3.0 * latency
+
 pub type Mode = stopped | whole_song | one_bar
 
 // `start` and `length` are in seconds, on the clock that `now` reads.
@@ -71,6 +75,8 @@ task perform {
   }
 
   await sleep_until(start + latency)
+  while Speakers.time() < @queued_until and now() < start + longest_lead { await sleep(50ms) }
+
   stop()
 }
 
@@ -92,7 +98,7 @@ fn play_bar(index: Int, edit ringing: List<SungNote>) -> F64 {
 // Returns when the next bar should begin, on the audio clock.
 fn next_bar_line() -> F64 {
   time = Speakers.time()
-  if time < @queued_until < time + 3.0 * latency { @queued_until } else { time + latency }
+  if time < @queued_until { min(@queued_until, time + longest_lead) } else { time + latency }
 }
 
 task move_playhead {

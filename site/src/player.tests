@@ -15,7 +15,10 @@ test "the song plays through at its tempo, and stops by itself" {
   expect tab.count(css("#bar-3 .playhead")) == 1 and tab.count(css(".playhead")) == 1
   tab.click("Teach this bar")
   expect tab.texts(css("h3")) == ["Bar 3"] and tab.count(css(".hand")) == 1
-  wait(2s)
+
+  // Chromium's audio clock doesn't skip ahead with the test's, so the page waits up to two more
+  // seconds for it. listening.tests has the exact time at which a song stops.
+  wait(4s)
   expect tab.is_visible("Play") and tab.count(css(".hand")) == 0
 }
 
