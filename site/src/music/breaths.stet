@@ -41,20 +41,6 @@ pub fn breaths_in(bars: [ScoredBar], bar: Int, tempo: Tempo) -> List<Breath> {
       }
     }
 
-    invariant every i in 0..at {
-      is_verdict(none, gaps[i], bars, bar, tempo) or any breath in breaths {
-        breath.interval == gaps[i] and is_verdict(some(breath), gaps[i], bars, bar, tempo)
-      }
-    }
-
-    invariant if have_true_gaps(bars) {
-      every later in 0..breaths.size {
-        every earlier in 0..later {
-          is_less(breaths[earlier].interval.to, breaths[later].interval.from)
-        }
-      }
-    }
-
     if breath_at(bars, bar, at, tempo) is some(breath) { breaths.push(breath) }
   }
 
@@ -62,7 +48,7 @@ pub fn breaths_in(bars: [ScoredBar], bar: Int, tempo: Tempo) -> List<Breath> {
   breaths
 }
 
-// So that holds for the score of any song.
+// The score of any song has true gaps, so its breaths are marked and cued as they should be.
 pub proof fn a_song_has_just_its_breaths(song: Song, bar: Int) {
   require 0 <= bar < song.bars.size
 

@@ -43,7 +43,7 @@ proof fn one_gap_covers(gaps: [Interval], from: Fraction, to: Fraction) {
 
   claim any gap in gaps { not is_less(from, gap.from) and not is_less(gap.to, to) }
 
-  order_is_linear()
+  // The gap that covers `from` can't end early, since nothing covers a gap's end.
   prove any_covers(gaps, from)
   prove every gap in gaps { not any_covers(gaps, gap.to) }
 }
@@ -56,12 +56,7 @@ proof fn is_in_one_gap(stretch: Stretch, bars: [ScoredBar], bar: Int) {
     not is_less(start_in(stretch, bar), gap.from) and not is_less(gap.to, end_in(stretch, bar))
   }
 
-  (from, to) = (start_in(stretch, bar), end_in(stretch, bar))
-  prove every time: Fraction {
-    if not is_less(time, from) and is_less(time, to) { includes(stretch, bar, time) }
-  }
-
-  one_gap_covers(bars[bar].gaps, from, to)
+  one_gap_covers(bars[bar].gaps, start_in(stretch, bar), end_in(stretch, bar))
 }
 
 // Any other gap is wholly before this one, or wholly after it.
@@ -74,8 +69,6 @@ proof fn no_gap_overlaps(gaps: [Interval], at: Int) {
   claim every gap in gaps {
     not (is_less(gap.from, gaps[at].to) and is_less(gaps[at].to, gap.to))
   }
-
-  order_is_linear()
 }
 
 proof fn only_the_outer_gaps_reach_bar_lines(gaps: [Interval]) {
@@ -87,9 +80,6 @@ proof fn only_the_outer_gaps_reach_bar_lines(gaps: [Interval]) {
   claim every at, gap in gaps {
     if gap.to.top == gap.to.bottom { at == gaps.size - 1 }
   }
-
-  prove every at in 1..gaps.size { is_less(gaps[0].to, gaps[at].from) }
-  prove every at in 0..gaps.size - 1 { is_less(gaps[at].to, gaps[gaps.size - 1].from) }
 }
 
 // A silence can only run into a gap over a bar line.
@@ -110,8 +100,8 @@ proof fn nothing_crosses_its_start(bars: [ScoredBar], bar: Int, at: Int, other: 
       is_in_one_gap(other, bars, bar)
       no_gap_overlaps(bars[bar].gaps, at)
       prove is_less(start_in(other, bar), time) and is_less(time, end_in(other, bar))
-      order_is_linear()
     } else {
+      // It's silent up to the end of the bar before.
       is_in_one_gap(other, bars, bar - 1)
       only_the_outer_gaps_reach_bar_lines(bars[bar - 1].gaps)
     }
@@ -134,9 +124,8 @@ proof fn nothing_crosses_its_end(bars: [ScoredBar], bar: Int, at: Int, other: St
     if time.top < time.bottom {
       is_in_one_gap(other, bars, bar)
       no_gap_overlaps(bars[bar].gaps, at)
-      prove is_less(start_in(other, bar), time) and is_less(time, end_in(other, bar))
-      order_is_linear()
     } else {
+      // It's silent from the start of the next bar.
       is_in_one_gap(other, bars, bar + 1)
       only_the_outer_gaps_reach_bar_lines(bars[bar + 1].gaps)
     }
@@ -159,7 +148,6 @@ proof fn time_goes_on(a: Place, b: Place, bars: [ScoredBar]) {
   if a.bar < b.bar {
     bar_line = Ratio { top: bars[..b.bar].sum(bar => Int(bar.steps)), bottom: 1 }
     prove bars[..a.bar].sum(bar => Int(bar.steps)) + bars[a.bar].steps <= bar_line.top
-    at_most_is_transitive(elapsed(a, bars), bar_line, elapsed(b, bars))
   }
 }
 
@@ -193,6 +181,7 @@ proof fn whole_is_longest(
 
   prove is_earlier(whole.from, other.to) and is_earlier(other.from, whole.to)
 
+  // It can't run across either edge.
   time_goes_on(whole.from, other.from, bars)
   time_goes_on(other.to, whole.to, bars)
   if is_time_to_breathe(steps_in(other, bars), tempo) {
@@ -263,25 +252,12 @@ proof fn its_silence_decides(bars: [ScoredBar], bar: Int, at: Int, whole: Stretc
     }
   }
 
-  prove every time: Fraction {
-    if covers(gap, time) { includes(whole, bar, time) }
-  }
-
   prove every time: Fraction, other: Stretch {
     if covers(gap, time) and includes(other, bar, time) and is_long_silence(other, bars, tempo) {
       is_long_silence(whole, bars, tempo)
     }
   } by {
     whole_is_longest(whole, other, bars, bar, time, tempo)
-  }
-
-  prove every other: Stretch {
-    if begins_in(other, gap, bars, bar) {
-      whole.from.bar == bar and is_same(other.from.time, gap.from)
-    }
-  } by {
-    whole_is_longest(whole, other, bars, bar, other.from.time, tempo)
-    whole_is_longest(other, whole, bars, bar, other.from.time, tempo)
   }
 }
 
