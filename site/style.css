@@ -30,6 +30,11 @@ html, body { background: var(--desk); }
   .paper { padding: 0.75rem; }
 }
 
+/* Here the keypad is at the foot of the page, where a message would cover it. */
+@media (width < 56rem) {
+  .toasts { --toasts-inset: 7rem 1rem auto auto; }
+}
+
 @media print {
   :root { --desk: white; --paper: white; }
 }

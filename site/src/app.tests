@@ -1,4 +1,4 @@
-import test_tabs { css, open_tab }
+import test_tabs { css, open_tab, wait }
 import ./helpers { open_with }
 import ./music/breaths { breaths_in }
 import ./music/drawn { draw_solo, draw_song }
@@ -16,6 +16,16 @@ test "every view fits a phone" {
     tab.click(name)
     expect not tab.overflows_horizontally(css("html"))
   }
+}
+
+test "on a phone, the message that notes have moved covers neither the keypad nor Undo" {
+  tab = open_tab("/")
+  tab.resize(360, 740)
+  tab.tap("Add")
+  wait(1s)
+  expect not tab.bounding_box(css(".toast")).overlaps(tab.bounding_box(css(".tools")))
+  tab.focus("Undo")
+  expect not tab.bounding_box(css(".toast")).overlaps(tab.bounding_box("Undo"))
 }
 
 test "the chart brings the chosen bar into view" {
