@@ -46,7 +46,7 @@ The rules are in site/src/music, which has no vars or views. The proofs end at t
 
 - **Editing inside one beat never shifts a note outside it.** The other beats have the same notes, rests and ties at the same times, except that an outdented part replaces the whole-beat rest or tie after its beat. Indenting a whole beat changes only it and the beat that it joins. This is about what's written, so it doesn't cover what a tie in another beat then holds.
 - **Indenting a beat never changes what the voice sings after that beat.** Every later note, rest and tie, to the end of the song, has the pitch or the silence that it had.
-- **A change to a whole beat keeps what's written in the others.** Adding, removing, weighting or moving a beat leaves their notes, weights and order as they were. They keep their times too when two other beats swap, and when Remove meets anything but a single rest, which it makes a rest. When to show the message is only tested.
+- **A change to a whole beat keeps what's written in the others.** Adding, removing, weighting or moving a beat leaves their notes, weights and order as they were. When two beats swap, the rest keep their times too. So they do when Remove clears a beat, which it does to anything but a single rest. When to show the message is only tested.
 - **An edit leaves the other voices and bars alone,** and the title, key and tempo. So does copying a line. Adding, deleting or resizing a bar changes no other bar, and resizing loses nothing that's been written. That the page passes on the bar, voice and part that she chose is only tested.
 - **A valid edit is accepted,** which is one that makes sense where it's made and stays within the limits. That the others are refused is only tested.
 - **An edit that's only about time loses no word.** Weighting a part, or indenting or outdenting within a beat, keeps every note, in its order. The rest of what each edit does inside its beat is only tested.
@@ -55,7 +55,7 @@ The rules are in site/src/music, which has no vars or views. The proofs end at t
 
 - **Each voice is shown with its own line,** and with its ties followed across beats and bars. It sounds just when, and at the pitch that, its notes and ties say. That no held note is listed twice is only tested.
 - **Voices enter together only at exactly equal times.** An entry lists just the voices that have a note written to begin at its time, no such meeting is missed, and entries come in order, once each. The note that's looked up for a cue is the one that begins then.
-- **A moment is marked as a breath exactly when it's in a silence of all four voices that lasts a fifth of a second or more,** across any bar lines (breaths.stet, spelled out in silences.stet). So no breath falls in a written note. **Each such silence has one cue,** where it begins and with its whole length, and there are no others. That the page passes on the song's tempo is only tested.
+- **A moment is marked as a breath exactly when it's in a silence of all four voices that lasts a fifth of a second or more,** across any bar lines (breaths.stet, spelled out in silences.stet). So no breath falls in a written note. **Each such silence has one cue,** where it begins and with its whole length, and there are no others. Passing on the song's tempo, and making each cue a row of the table, are only tested.
 - **A bar's pulse is the smallest count on which every note begins and ends,** and so each entry falls on a count. **The song's pulse is the longest that goes into every bar's.** Either is called too fine only if it would take over a million.
 - **Nothing overflows** in working out the score, the breaths or either pulse, for any song within the limits, and no index is out of range. The same goes for an edit, leaving aside its two counts of levels and sounds. Running out of memory or stack isn't covered, and nor are the views' own sums or naming a cross-rhythm.
 
