@@ -13,8 +13,8 @@ It's written in Stet, whose pages are experimental, and has only been tried in C
 
 - **Write.** Pick a note on the chart, and its bar opens in the outline. Type a note (`d r m f s l t`, `fe`, `s,` or `d'`) and a syllable, or use the keypad. A dash is a tie, and an emptied note becomes a rest when its field is left. The keypad's note and octave keys act as if it hadn't been emptied.
 - **Divide.** A bar lasts a number of *steps*, and each voice cuts it into its own beats, so the leader can have three where the basses have two. Split a beat into parts, give a part more weight, or indent a note to squeeze it into the one before.
-- **Teach.** *Rehearsal chart* draws each bar to scale. *Teach this bar* shows a bar as a wheel, with the counts on which each voice sings. *Cues* lists the syllables that fall together, and the breaths. A voice whose notes may be too crowded to read, on the screen or on A4 paper, is also written out above its bar.
-- **Listen.** Play the song or loop a bar, with any of the voices and a click on the pulse. A change is heard from the next bar line. If it affects a note that's tied over that line, all the notes that are tied over it are sung afresh.
+- **Teach.** A busy bar is cut into *figures*, each with its own count. *Rehearsal chart* draws each bar to scale, with its steps, cuts and pulses. *Teach this bar* shows a bar, or the figure that's picked, as a wheel, with the counts on which each voice sings. *Cues* lists the syllables that fall together, and the breaths. A voice whose notes may be too crowded to read, on the screen or on A4 paper, is also written out above its bar.
+- **Listen.** Play the song, or loop a bar or a figure, with any of the voices and a click on the pulse. A change is heard from the next bar line, or a figure's next time round. If it affects a note that's tied over a bar line, all the notes that are tied over it are sung afresh.
 - **Keep.** Songs are saved in the browser as they change. *Songs* downloads and opens them as files. A saved song that can't be read is left as it is, and the sample opens instead. *Help* lists the keys.
 - **Undo.** All that's typed in one visit to a field is one step. Undo goes back 200 steps, until the page is reloaded, another song is opened or another tab makes a change.
 
@@ -23,7 +23,7 @@ It's written in Stet, whose pages are experimental, and has only been tried in C
 - The "smallest common pulse" is the fewest equal pulses in a bar on which every note begins and ends. The chart also gives the longest pulse that fits every bar. Over a million pulses is called too fine to count.
 - Two voices are enough for a shared entry, and a tie isn't an entry.
 - A breath is a silence of all four voices that lasts at least a fifth of a second, exactly, at the song's tempo. The whole silence counts, across any bar lines, but those at the song's start and end aren't joined. A shorter silence is marked nowhere.
-- *Cues* lists a breath once, where it begins, with its whole length. The chart and *Teach this bar* mark it in every bar that it reaches, with the length that falls there. A sliver is drawn wide enough to see.
+- *Cues* lists a breath once, where it begins, with its whole length. The chart marks it in every bar that it reaches, and *Teach this bar* in every figure, with the length that falls there. A sliver is drawn wide enough to see.
 - A tie holds whatever came before it, across beats and bars, and is silent after a rest. So rewriting that changes what's held, and an edit inside a beat can change how long a note from another is held, but never when it begins.
 - Remove makes a *whole beat* one rest of the same weight, and moves nothing. If it's a rest already, Remove takes it away, unless it's the bar's only beat.
 - Adding, weighting or taking away a whole beat divides that voice's bar afresh. That isn't an edit inside a beat, and a message says so if it shifts a note in another beat. A note is taken with its ties, even from the bar before, and has shifted if it begins or ends at another time. Moving a beat swaps it with its neighbor, and moves no other.
@@ -32,6 +32,18 @@ It's written in Stet, whose pages are experimental, and has only been tried in C
 - All tabs show the same song. Opening a song in one opens it in the others, and clears their Undo.
 - Tenor and bass sound an octave below what's written.
 - The limits are 100 bars, 12 steps to a bar, 12 parts to a division, weights up to 8, four levels, and 96 notes, rests and ties in one voice's bar. The whole song is worked out again at each key, which takes about 0.2 s for 100 bars of eight notes a voice, and seconds for a song at every limit.
+
+### Figures
+
+- **Cuts.** A bar is cut at each line between its steps, except one that's strictly inside a voice's whole beat when that voice begins or ends a note off the steps, in that beat or at its edges. A note is taken with its ties.
+- **Counts.** A figure's count is the fewest equal pulses that fill it, with every beginning and end of a note inside it on a pulse. Over a million is too fine to count, and *Cues* then gives a place as "Step 3, 1/3 of the figure".
+- **A bar stays one figure** if it has 8 pulses or fewer, or if cutting would give any figure a higher count than the bar's. A bar that's too fine to count is cut wherever it can be, even if a figure is still too fine.
+- **Cross-rhythms.** A voice is *even* in a figure if it begins two or more notes there, the first at the figure's start and the rest at equal shares of its length. How long they're held doesn't matter, and a note that's held into the figure isn't one of them. The name lists the even voices' numbers of notes, once each and from the Leader down, as in "3 against 2". A number is only listed if it crosses another, which means that neither divides the other.
+- **The chart** rules and numbers each figure's pulses from 1. Past 36 in a figure it does so only for the shared entries, and gives the count. Numbers that would collide take turns on several lines. The steps are numbered below the bar.
+- **Picking.** Going to another bar picks its first figure, and so does adding or deleting a bar, or opening a song. A pick is remembered by its first step, so after an edit it's the figure that holds that step, or else the last. It isn't saved, shared between tabs or undone.
+- **While the song or a bar plays,** the wheel and the counts follow the sounding figure, and picking one of that bar's figures also goes to that bar. While a figure loops they show the pick at once, though it's only heard from the next time round.
+- **A looped figure** sings afresh a note that's held into it, and stops one that's held past it. If an edit or a move leaves a bar of one figure, it loops that whole bar, and its button stays until it's stopped.
+- **The click** is on each figure's own pulses, however the song is played. If they're under 0.07 s apart or too fine to count, it's on that figure's steps.
 
 ## What's proved
 
