@@ -57,7 +57,7 @@ test "the finest rhythms that can be written are shown in every view" {
   tab.click("Teach this bar")
   expect tab.texts(css(".advice")) == ["These rhythms only share a pulse that’s too fine to count."]
   tab.click("Cues")
-  expect tab.texts(css(".cues td"))[..3] == ["1", "0 of the bar", "Breathe for 10 steps"]
+  expect tab.texts(css(".cues td"))[..3] == ["1", "Step 1, 1 of 1", "Breathe for 10 steps"]
 }
 
 // The page runs as JavaScript, where the other tests of the score don't.

@@ -2,10 +2,11 @@
 import fields
 import extra/data_table
 import ./music/entries { Entry, note_at }
-import ./music/fraction { Fraction }
+import ./music/figures { Figure, figures_of }
+import ./music/fraction { BarTime, Fraction }
 import ./music/score { ScoredBar }
 import ./music/song { Voice }
-import ./wording { steps_label }
+import ./wording { figure_label, figure_noun, steps_label }
 import ./workspace
 
 pub data Cue {
@@ -24,7 +25,7 @@ pub Cue is fields.Fields
 pub view Cues() {
   live columns = [
     data_table.column("bar", "Bar", sortable: false, width: 56),
-    data_table.column("count", "Count", sortable: false, width: 136, cell_class: "wrap"),
+    data_table.column("count", "Count", sortable: false, width: 156, cell_class: "wrap"),
     data_table.column("what", "Cue", sortable: false, width: 170, cell_class: "wrap"),
   ] + Voice.all.map(voice_column)
   live cues = workspace.score.flat_map(cues_in)
@@ -49,31 +50,43 @@ fn voice_column(voice: Voice) -> data_table.Column {
 }
 
 fn cues_in(bar: ScoredBar) -> List<Cue> {
-  var timed = bar.entries.map(entry => (entry.time, entry_cue(bar, entry)))
+  figures = figures_of(bar)
+  var timed = bar.entries.map(entry => (entry.time, entry_cue(bar, figures, entry)))
   for breath in workspace.breaths_by_bar[bar.index] {
     if not breath.begins_here { continue }
     time = breath.interval.from
-    timed.push((time, cue_at(bar, time, "Breathe for {steps_label(breath.whole_steps)}")))
+    what = "Breathe for {steps_label(breath.whole_steps)}"
+    timed.push((time, cue_at(bar, figures, time, what)))
   }
 
   timed.sort_with((a, b) => a.0.is_before(b.0))
   timed.map(((_, cue)) => cue)
 }
 
-fn cue_at(bar: ScoredBar, time: Fraction, what: Str) -> Cue {
-  count = if bar.pulse_at(time) is some(number) and bar.pulses is some(pulses) {
-    "{number} of {pulses}"
-  } else {
-    "{time.label()} of the bar"
+fn cue_at(bar: ScoredBar, figures: [Figure], time: BarTime, what: Str) -> Cue {
+  figure = figures.first_where(it => it.holds(time)) else panic("the figures fill the bar")
+  Cue {
+    id: "{bar.index} {time.label()}",
+    bar: bar.index + 1,
+    count: count_label(figure, time),
+    what,
   }
-
-  Cue { id: "{bar.index} {time.label()}", bar: bar.index + 1, count, what }
 }
 
-fn entry_cue(bar: ScoredBar, entry: Entry) -> Cue {
+fn count_label(figure: Figure, time: BarTime) -> Text {
+  count = if figure.pulse_at(time) is some(number) and figure.pulses is some(pulses) {
+    "{number} of {pulses}"
+  } else {
+    "{figure.share_at(time).label()} of the {figure_noun(figure)}"
+  }
+
+  if figure.is_whole_bar() { count } else { "{figure_label(figure)}, {count}" }
+}
+
+fn entry_cue(bar: ScoredBar, figures: [Figure], entry: Entry) -> Cue {
   what = if entry.voices.size == Voice.all.size { "All four enter" } else { "Enter together" }
   Cue {
-    ..cue_at(bar, entry.time, what),
+    ..cue_at(bar, figures, entry.time, what),
     leader: sung_at(bar, :leader, entry.time),
     alto: sung_at(bar, :alto, entry.time),
     tenor: sung_at(bar, :tenor, entry.time),

@@ -1,5 +1,6 @@
 import test_tabs { BrowserTab, css, open_tab }
-import ./helpers { open_with, solo }
+import ./helpers { open_bar, open_with, solo }
+import ./music/cases { duet, fine_bar, ordinary_bar, quickening_bar, wide_triplet_bar }
 
 with test_tabs
 
@@ -14,14 +15,47 @@ test "the cues list the syllables that fall together, and the breaths, in order"
     "2|1 of 6|Enter together|si- (m)|||wo- (d)",
     "2|4 of 6|Enter together||ma (s,)|ma (m)|za (d)",
     "2|6 of 6|Breathe for 1/3 step||||",
-    "3|1 of 12|All four enter|ka- (l)|ka- (f)|ka- (d')|ka- (f)",
-    "3|4 of 12|Enter together||nye (f)||nye (f)",
-    "3|7 of 12|Enter together|nye (t)|ka- (r)||ka- (s)",
-    "3|10 of 12|Enter together||nye (r)|nye (s)|nye (s,)",
-    "4|1 of 12|All four enter|son- (s)|son- (m)|son- (d')|son- (d)",
-    "4|7 of 12|Enter together||ke (d)|ke (s)|ke (d)",
-    "4|10 of 12|Breathe for 1/2 step||||",
+    "3|Step 1, 1 of 6|All four enter|ka- (l)|ka- (f)|ka- (d')|ka- (f)",
+    "3|Step 1, 4 of 6|Enter together||nye (f)||nye (f)",
+    "3|Step 2, 1 of 6|Enter together|nye (t)|ka- (r)||ka- (s)",
+    "3|Step 2, 4 of 6|Enter together||nye (r)|nye (s)|nye (s,)",
+    "4|Step 1, 1 of 3|All four enter|son- (s)|son- (m)|son- (d')|son- (d)",
+    "4|Step 2, 1 of 2|Enter together||ke (d)|ke (s)|ke (d)",
+    "4|Step 2, 2 of 2|Breathe for 1/2 step||||",
   ]
+}
+
+fn counts_cued(tab: BrowserTab) -> List<Text> {
+  tab.click("Cues")
+  tab.texts(css(".cues .cue-count"))
+}
+
+test "a count in a cut bar is given within its figure" {
+  expect counts_cued(open_bar(ordinary_bar())) == [
+    "Step 1, 1 of 6", "Step 2, 1 of 4", "Step 3, 1 of 4", "Step 3, 3 of 4", "Step 4, 1 of 2",
+    "Step 4, 2 of 2",
+  ]
+  expect counts_cued(open_bar(wide_triplet_bar()))
+    == ["Steps 1–2, 1 of 6", "Step 3, 1 of 4", "Step 4, 1 of 1"]
+  expect counts_cued(open_bar(fine_bar())) == ["Step 1, 1 of 729", "Step 2, 1 of 2197"]
+}
+
+test "a count in a bar of one figure names no step" {
+  expect counts_cued(open_bar(duet(3, "s s s s", bass: "d d d"))) == ["1 of 12"]
+}
+
+test "a breath across a cut has one cue, with its whole length" {
+  expect cue_rows(open_bar(quickening_bar())) == [
+    "1|Step 1, 1 of 1|Breathe for 3/2 steps||||",
+    "1|Step 3, 1 of 3|Enter together|si (l)|||oh (d)",
+  ]
+}
+
+test "a place in a figure that's too fine to count is given as a share of it" {
+  (fine, finer) = ("((d r*8) m*8) (s*3 l*8)", "((d*5 r*8)*5 m*8) (s l*6)")
+  expect counts_cued(open_bar(duet(2, ". ({fine})", bass: ". ({finer})")))
+    == ["Step 1, 1 of 1", "Step 2, 0 of the figure", "Step 2, 1/2 of the figure"]
+  expect counts_cued(open_bar(duet(1, fine, bass: finer))) == ["0 of the bar", "1/2 of the bar"]
 }
 
 test "a silence is a breath at a fifth of a second, and is marked nowhere once it's shorter" {
@@ -38,7 +72,7 @@ test "a silence is a breath at a fifth of a second, and is marked nowhere once i
 
 test "a breath across bar lines has one cue, and is marked in each bar that it reaches" {
   (leader, cue) = each(
-    ("d (r*7 .) | (. m*7) f", "1|16 of 16|Breathe for 1/4 step||||"),
+    ("d (r*7 .) | (. m*7) f", "1|Step 2, 8 of 8|Breathe for 1/4 step||||"),
     ("d . | . . | . m", "1|2 of 2|Breathe for 4 steps||||"),
   )
   song = solo(2, leader)

@@ -1,7 +1,7 @@
 import json
 import test_tabs { BrowserTab, css, open_tab }
 import ./music/shorthand { read_bar }
-import ./music/song { Song, Steps }
+import ./music/song { Bar, Song, Steps }
 
 // A song that the leader sings alone, as in "d r | - m".
 pub fn solo(steps: Steps, leader: Str) -> Song {
@@ -15,6 +15,9 @@ pub fn open_with(song: Song) -> BrowserTab {
   tab.reload()
   tab
 }
+
+// Opens it on a song of one bar, in C, with a step each second.
+pub fn open_bar(bar: Bar) -> BrowserTab { open_with(Song { key: :c, tempo: 60, bars: [bar] }) }
 
 pub fn saved_song(tab: BrowserTab) -> Song? {
   id = json.try_decode<Text>(tab.stored(:local, "open-song") else "") else "first"

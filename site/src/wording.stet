@@ -1,4 +1,5 @@
 // How the page puts times, sounds and lists into words.
+import ./music/figures { Figure }
 import ./music/fraction { Fraction }
 import ./music/part { Sound }
 import ./music/song { Song }
@@ -12,6 +13,17 @@ pub fn steps_label(steps: Fraction) -> Text {
 }
 
 pub fn pulses_label(pulses: Int?) -> Text { pulses?.with_noun("pulse") else "too fine to count" }
+
+// Gives "Step 3" or "Steps 1–2".
+pub fn figure_label(figure: Figure) -> Text {
+  (first, last) = (figure.span.from + 1, figure.span.to)
+  if first == last { "Step {first}" } else { "Steps {first}–{last}" }
+}
+
+// What to call a figure in a sentence.
+pub fn figure_noun(figure: Figure) -> Str {
+  if figure.is_whole_bar() { "bar" } else { "figure" }
+}
 
 // Names a place in the outline, as in "beat 2" or "part 2.1".
 pub fn place_label(path: [Int]) -> Text {

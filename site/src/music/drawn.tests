@@ -1,6 +1,7 @@
 // Draws lines and songs that go right up to the limits. Stet's own generator keeps a recursive
 // type small, and its voices would seldom meet.
 import random
+import ./figures { figures_of }
 import ./layout
 import ./part { Line, Note, Part, Sound, levels, sound_count }
 import ./score
@@ -90,6 +91,27 @@ pub fn draw_solo(seed: u64) -> Song {
   }
 
   Song { tempo: 20 + rng.below(141), bars }
+}
+
+// Beats seldom fall on the steps by chance, so here each bar's steps fit one of its voices' beats.
+pub fn draw_in_step(seed: u64) -> Song {
+  var song = draw_song(seed), rng = random.new(seed)
+  for edit bar in song.bars {
+    shares = bar.lines[rng.below(4)].beats.sum(beat => Int(beat.weight))
+    if shares <= 12 { bar.steps = shares * (1 + rng.below(min(12 / shares, 2))) }
+  }
+
+  song
+}
+
+test "the songs that are drawn in step have figures of every kind" {
+  bars = List
+    .filled_by(400, seed => score.score_of(draw_in_step(u64(seed)).bars))
+    .flat_map(scored => scored)
+  cut = bars.filter(bar => figures_of(bar).size > 1)
+  figures = cut.flat_map(figures_of)
+  expect cut.size >= 100 and cut.count(bar => bar.pulses is none) >= 10
+  expect figures.count(it => it.steps() > 1) >= 20 and figures.count(it => it.pulses is none) >= 10
 }
 
 test "the songs that are drawn reach every limit of an outline" {

@@ -1,9 +1,10 @@
 // Checks songs of full depth and weight against a plain model. No grid is fine enough for those, so
 // this one lists each voice's notes on a timeline, in fractions of its own.
 import ./breaths { breaths_in }
-import ./drawn { draw_solo, draw_song }
+import ./drawn { draw_in_step, draw_solo, draw_song }
 import ./edits { Edit, apply_to_song }
 import ./entries { note_at }
+import ./figures { figures_of }
 import ./fraction { Fraction }
 import ./part { Note, Part, Sound }
 import ./performance { notes_to_sing }
@@ -186,6 +187,75 @@ test "each bar's pulse and the whole song's match the timeline's" (seed: u64) {
 
   expect common_pulse(scored).map(pulse => ratio(pulse.top, pulse.bottom))
     == count_for(shares_of_song).map(count => ratio(steps, count))
+}
+
+fn Ratio.minus(self, other: Ratio) -> Ratio { @plus(ratio(-other.over, other.under)) }
+
+// A run of steps, with its place on the timeline.
+data Run { first: Int, steps: Int, from: Ratio, to: Ratio }
+
+fn run_of(song: Song, bar: Int, first: Int, end: Int) -> Run {
+  at = [first, end].map(step => on_timeline(bar, Fraction(step, song.bars[bar].steps)))
+  Run { first, steps: end - first, from: at[0], to: at[1] }
+}
+
+fn Run.has(self, moment: Ratio) -> Bool { not moment.is_below(@from) and moment.is_below(@to) }
+
+fn Run.share(self, moment: Ratio) -> Ratio {
+  (gone, all) = (moment.minus(@from), @to.minus(@from))
+  ratio(gone.over * all.under, gone.under * all.over)
+}
+
+fn Run.count(self, song: Song) -> Int? {
+  everyone = List.filled_by(4, voice => sung_by(song, voice)).flat_map(notes => notes)
+  moments = everyone.flat_map(sung => [sung.from, sung.to]).filter(moment => @has(moment))
+  count_for(moments.map(moment => @share(moment)))
+}
+
+fn may_cut(song: Song, bar: Int, step: Int) -> Bool {
+  line = on_timeline(bar, Fraction(step, song.bars[bar].steps))
+  for voice, written in song.bars[bar].lines {
+    var from = ratio(bar, 1)
+    for beat in written.beats {
+      to = from.plus(ratio(Int(beat.weight), written.beats.sum(it => Int(it.weight))))
+      for moment in sung_by(song, voice).flat_map(sung => [sung.from, sung.to]) {
+        if from.is_below(line) and line.is_below(to) and steps_until(song, moment).under > 1 {
+          if not moment.is_below(from) and not to.is_below(moment) { return false }
+        }
+      }
+
+      from = to
+    }
+  }
+
+  true
+}
+
+fn runs_in(song: Song, bar: Int) -> List<Run> {
+  steps = Int(song.bars[bar].steps)
+  cuts = List.filled_by(steps + 1, step => Int(step)).filter(step => may_cut(song, bar, step))
+  runs = List.filled_by(cuts.size - 1, i => run_of(song, bar, cuts[i], cuts[i + 1]))
+  whole = run_of(song, bar, 0, steps)
+  pulses = whole.count(song) else return runs
+  if pulses <= 8 or runs.any(run => (run.count(song) else 1_000_001) > pulses) { return [whole] }
+  runs
+}
+
+test "the figures, their counts and each note's count match the timeline's" (seed: u64) {
+  song = each(draw_in_step(seed), draw_song(seed), draw_solo(seed))
+  for index, bar in score_of(song.bars) {
+    (figures, runs) = (figures_of(bar), runs_in(song, index))
+    expect figures.map(it => (it.span.from, Int(it.steps()), it.pulses.map(count => Int(count))))
+      == runs.map(run => (run.first, run.steps, run.count(song)))
+    for at, run in runs {
+      pulses = run.count(song) else continue
+      for voice, lane in bar.lanes {
+        shares = sung_by(song, voice).filter(it => run.has(it.from)).map(it => run.share(it.from))
+        expect figures[at].onsets(lane).map(onset => figures[at].pulse_at(onset.time))
+          == shares.map(share => some(Int(share.over * pulses / share.under) + 1))
+      }
+    }
+  }
 }
 
 test "played bar by bar, each voice sings the timeline's notes" (seed: u64) {

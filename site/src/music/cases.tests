@@ -1,0 +1,28 @@
+// Bars that the tests of figures share.
+import ./shorthand { read_bar }
+import ./song { Bar, Steps }
+
+pub fn duet(steps: Steps, leader: Str, bass: Str = ".") -> Bar {
+  read_bar(steps, [leader, ".", ".", bass])
+}
+
+// It has 48 pulses, and its figures count 6, 4, 4 and 2.
+pub fn ordinary_bar() -> Bar {
+  duet(4, "(s s l) (s*3 m) (r m s m) (r d)", bass: "(d d) (d d) (s, s,) (s, d)")
+}
+
+// Its first figure is Steps 1–2.
+pub fn wide_triplet_bar() -> Bar { read_bar(4, ["(d r m)*2 (f s l t) d", "s", ".", "d d d d"]) }
+
+// It begins with a breath, and its figures count 1, 2, 3 and 5.
+pub fn quickening_bar() -> Bar {
+  leader = ". (. s:Nko-) (l:si s:ya- m:mi) (r:ngi- m:ya- r:bo- d:nga d:we)"
+  duet(4, leader, bass: ". . d:oh -")
+}
+
+pub fn three_then_four_bar() -> Bar { duet(2, "(d r m) (f s l t)") }
+
+// It's too fine to count, but its figures aren't.
+pub fn fine_bar() -> Bar {
+  duet(2, "(((d r*8) m*8) f*8) (((d*5 r*8)*5 m*8)*5 f*8)", bass: "d d")
+}
