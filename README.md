@@ -39,7 +39,7 @@ It's written in Stet, whose pages are experimental, and has only been tried in C
 - **Counts.** A figure's count is the fewest equal pulses that fill it, with every beginning and end of a note inside it on a pulse. Over a million is too fine to count, and *Cues* then gives a place as "Step 3, 1/3 of the figure".
 - **A bar stays one figure** if it has 8 pulses or fewer, or if cutting would give any figure a higher count than the bar's. A bar that's too fine to count is cut wherever it can be, even if a figure is still too fine.
 - **Cross-rhythms.** A voice is *even* in a figure if it begins two or more notes there, the first at the figure's start and the rest at equal shares of its length. How long they're held doesn't matter, and a note that's held into the figure isn't one of them. The name lists the even voices' numbers of notes, once each and from the Leader down, as in "3 against 2". A number is only listed if it crosses another, which means that neither divides the other.
-- **The chart** rules and numbers each figure's pulses from 1. Past 36 in a figure it does so only for the shared entries, and gives the count. Numbers that would collide take turns on several lines. The steps are numbered below the bar.
+- **The chart** rules and numbers each figure's pulses from 1. Past 36 in a figure it does so only for the shared entries, and gives the count. Numbers that would collide take turns on several lines. Above them, each figure is a band with its steps and its cross-rhythm, even in a bar of one figure.
 - **Picking.** Going to another bar picks its first figure, and so does adding or deleting a bar, or opening a song. A pick is remembered by its first step, so after an edit it's the figure that holds that step, or else the last. It isn't saved, shared between tabs or undone.
 - **While the song or a bar plays,** the wheel and the counts follow the sounding figure, and picking one of that bar's figures also goes to that bar. While a figure loops they show the pick at once, though it's only heard from the next time round.
 - **A looped figure** sings afresh a note that's held into it, and stops one that's held past it. If an edit or a move leaves a bar of one figure, it loops that whole bar, and its button stays until it's stopped.

@@ -6,6 +6,7 @@
   --font-heading: "Iowan Old Style", "Palatino Linotype", Palatino, Georgia, serif;
   --desk: light-dark(#f5efe4, #171412);
   --paper: light-dark(#fffdf8, #221e1b);
+  --band: light-dark(#efe9dd, #332d28);
   --together: light-dark(#b97f00, #f2c14e);
   --breath: light-dark(#1a6f9e, #86cdf2);
   --breath-wash: light-dark(#d9eefa, #1d3b4c);

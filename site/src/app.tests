@@ -50,7 +50,11 @@ test "the finest rhythms that can be written are shown in every view" {
 
   tab = open_with(Song { bars: [read_bar(12, [lines[0], lines[1], ".", "."])] })
   expect tab.texts(css(".pulses, .common-pulse b")) == ["too fine to count", "too fine to count"]
-  expect tab.count(css(".entry")) == 0 and tab.count(css(".count span")) == 0
+  expect tab.count(css(".entry")) == 0
+
+  // Nobody sings in the first nine steps, which each count 1.
+  expect tab.texts(css(".count span")) == List.filled(9, "1")
+  expect tab.texts(css("[aria-label='Steps 10–12'] p")) == ["too fine to count"]
 
   // The last note has 1/12 of 1/12 of 1/12 of 1/12 of twelve steps.
   expect tab.texts(css(".rows .length")).last() == "1/1728"

@@ -10,7 +10,6 @@
 .bars {
   display: flex;
   flex-wrap: wrap;
-  align-items: end;
   row-gap: 1rem;
   padding: 0 2px 2px var(--names);
   isolation: isolate;
@@ -18,6 +17,8 @@
 
 .bar {
   position: relative;
+  display: flex;
+  flex-direction: column;
   flex-basis: 19rem;
   min-width: var(--width-needed);
   background: var(--paper);
@@ -49,13 +50,28 @@ header b { padding: 0.05rem 0.5rem; border-radius: 1rem; background: var(--desk)
 /* It wraps to the bar's width, and doesn't add to it. */
 .written-out { contain: inline-size; margin: 0 0 0.2rem; color: var(--voice); font-size: 0.85rem; }
 
-.count { position: relative; height: var(--count); color: var(--muted-foreground); font-size: 0.7rem; }
-.count span { position: absolute; translate: -50%; }
+/* Each figure is a band, so a cut is a gap between two. */
+.figures { display: flex; flex: 1; margin-bottom: 0.15rem; font-size: 0.72rem; line-height: 1.45; }
+.figure { border-right: 4px solid transparent; border-radius: 0 0.55rem 0.55rem 0; background: var(--band) padding-box; }
+.figure p { margin: 0; padding: 0 0.3rem; }
+.cross-rhythm { font-weight: 600; }
+.steps { display: flex; margin-right: -4px; }
+.step { flex: 1; container-type: inline-size; }
+.step b { display: block; width: max-content; padding: 0 0.2rem; border-radius: 0 0 0.3rem; background: var(--muted-foreground); color: var(--paper); }
+
+@container (width > 3.2rem) {
+  .step b { padding: 0 0.3rem; }
+  .step b::before { content: "Step "; }
+}
+
+.count { position: relative; height: calc(var(--count) + var(--top-line) * 1em); color: var(--muted-foreground); font-size: 0.7rem; }
+.count span { position: absolute; bottom: calc(var(--line) * 1em); line-height: var(--count); translate: -50%; }
 .count .shared { color: var(--foreground); font-weight: 700; }
 
 .staff { position: relative; box-shadow: -1px 0 var(--input), 1px 0 var(--input); }
-.rule, .breath, .entry { position: absolute; inset-block: 0; }
+.rule, .cut, .breath, .entry { position: absolute; inset-block: 0; }
 .rule { border-left: 1px solid color-mix(in srgb, var(--foreground) 8%, transparent); }
+.cut { border-left: 1px solid color-mix(in srgb, var(--foreground) 30%, transparent); }
 
 /* However little of a breath falls in a bar, it's wide enough to see. */
 .breath {
@@ -174,6 +190,7 @@ header b { padding: 0.05rem 0.5rem; border-radius: 1rem; background: var(--desk)
 .legend li { display: flex; gap: 0.4rem; align-items: center; margin: 0; }
 .legend .common-pulse { margin-left: auto; }
 .legend b { color: var(--foreground); }
+.swatch.run { width: 1.4rem; height: 0.9rem; border-left: 0.5rem solid var(--muted-foreground); border-radius: 0 0.3rem 0.3rem 0; background: var(--band); }
 .swatch.some { width: 7px; height: 7px; border-radius: 50%; background: var(--foreground); }
 .swatch.all { width: 11px; height: 11px; border-radius: 50%; background: var(--together); }
 .swatch.air { width: 1.1rem; height: 0.9rem; background: var(--breath-wash); }
@@ -194,4 +211,6 @@ header b { padding: 0.05rem 0.5rem; border-radius: 1rem; background: var(--desk)
 @media print {
   .chart { overflow: visible; }
   .bar { min-width: min(var(--width-needed), 100%); }
+  .count { height: calc(var(--count) + var(--top-paper-line) * 1em); }
+  .count span { bottom: calc(var(--paper-line) * 1em); }
 }

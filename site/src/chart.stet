@@ -1,22 +1,29 @@
 // The rehearsal chart, in which every voice of a bar is drawn against the same time.
 import ./music/entries { Entry }
-import ./music/fraction { Fraction }
+import ./music/figures { Figure, figures_of }
+import ./music/fraction { BarTime, Fraction }
 import ./music/layout { Cell }
 import ./music/score { Lane, ScoredBar, common_pulse }
 import ./music/singing { Interval }
 import ./music/song { Voice }
 import ./player
-import ./wording { division_label, place_label, pulses_label, sound_label, steps_label }
+import ./wording {
+  cross_rhythm_label, division_label, figure_label, place_label, pulses_label, sound_label,
+  steps_label,
+}
 import ./workspace { Cursor }
 
-// Beyond this many pulses, only those with a shared entry are numbered.
+// Beyond this many pulses in a figure, only those with a shared entry are numbered.
 const most_numbered_pulses = 36
 
 // These widths are in rem.
 const narrowest_bar = 14.0
 const widest_bar = 120.0
 const paper_width = 40.0
+const widest_for_numbers = 46.0
 const pulse_width = 1.15
+const digit_width = 0.42
+const number_margin = 0.11
 const letter_width = 0.5
 const wide_letter_width = 0.85
 const cell_margin = 1.0
@@ -39,6 +46,7 @@ pub view Chart() {
     </div>
   </div>
   <ul class="legend">
+    <li><span class="swatch run"></span>"A figure and its steps"</li>
     <li><span class="swatch some"></span>"Enter together"</li>
     <li><span class="swatch all"></span>"All four enter"</li>
     <li><span class="swatch air"></span>"Everyone can breathe"</li>
@@ -50,13 +58,16 @@ pub view Chart() {
 }
 
 view ChartBar(bar: ScoredBar, breaths: [Interval]) {
+  live figures = figures_of(bar)
+  live width = width_needed(bar, @figures)
+
   <section
     id="bar-{bar.index + 1}"
     class="bar"
     class.current={workspace.cursor.bar == bar.index}
     aria-label="Bar {bar.index + 1}"
     style.flex-grow={bar.steps}
-    style.--width-needed="{width_needed(bar)}rem"
+    style.--width-needed="{@width}rem"
   >
     <div class="names" aria-hidden="true">
       <span class="count-name">"Count"</span>
@@ -67,9 +78,12 @@ view ChartBar(bar: ScoredBar, breaths: [Interval]) {
       <span class="pulses">{pulses_label(bar.pulses)}</span>
     </header>
     for lane in bar.lanes { <WrittenOut lane={lane}/> }
-    <Count bar={bar}/>
+    <div class="figures">
+      for figure in @figures key figure.span.from { <FigureBand bar={bar} figure={figure}/> }
+    </div>
+    <Count bar={bar} figures={@figures} width={@width}/>
     <div class="staff">
-      <Backdrop bar={bar} breaths={breaths}/>
+      <Backdrop bar={bar} figures={@figures} breaths={breaths}/>
       for lane in bar.lanes { <ChartLane bar={bar.index} lane={lane}/> }
       for i, entry in bar.entries key i { <EntryMark entry={entry}/> }
       if player.sounding_bar == bar.index { <Playhead/> }
@@ -87,22 +101,77 @@ view WrittenOut(lane: Lane) {
   </p>
 }
 
-view Count(bar: ScoredBar) {
-  <div class="count" aria-hidden="true">
-    for i, time in numbered_times(bar) key i {
-      number = bar.pulse_at(time) else continue
+view FigureBand(bar: ScoredBar, figure: Figure) {
+  <div
+    class="figure"
+    role="group"
+    aria-label={figure_label(figure)}
+    style.width="{percent(figure.span.length())}%"
+  >
+    <div class="steps">
+      for step in figure.span.from..figure.span.to { <span class="step"><b>"{step + 1}"</b></span> }
+    </div>
+    if cross_rhythm_label(figure, bar.lanes) is some(name) { <p class="cross-rhythm">{name}</p> }
+
+    // Where the numbers don't give the count, it's said here, as a whole bar's is in its header.
+    if not figure.is_whole_bar() and not is_numbered_in_full(figure) {
+      <p class="figure-pulses">{pulses_label(figure.pulses)}</p>
+    }
+  </div>
+}
+
+data Numeral { time: BarTime, text: Text }
+
+view Count(bar: ScoredBar, figures: [Figure], width: F64) {
+  live numerals = figures.flat_map(figure => numerals_of(bar, figure))
+  live lines = lines_for(@numerals, width)
+  live paper_lines = lines_for(@numerals, min(width, paper_width))
+
+  <div
+    class="count"
+    aria-hidden="true"
+    style.--top-line={@lines.max() else 0}
+    style.--top-paper-line={@paper_lines.max() else 0}
+  >
+    for i, numeral in @numerals key i {
       <span
-        class.shared={bar.entries.any(entry => entry.time.equals(time))}
-        style.left="{percent(time)}%"
+        class.shared={bar.entries.any(entry => entry.time.equals(numeral.time))}
+        style.left="{percent(numeral.time)}%"
+        style.--line={@lines[i]}
+        style.--paper-line={@paper_lines[i]}
       >
-        "{number}"
+        {numeral.text}
       </span>
     }
   </div>
 }
 
-view Backdrop(bar: ScoredBar, breaths: [Interval]) {
-  for i, time in numbered_times(bar) key i {
+fn numerals_of(bar: ScoredBar, figure: Figure) -> List<Numeral> {
+  numbered_times(bar, figure)
+    .filter_map(time => Numeral { time, text: "{try figure.pulse_at(time)}" })
+}
+
+// Each number goes on the lowest line that has room for it, in a bar of this width.
+fn lines_for(numerals: [Numeral], width: F64) -> List<Int> {
+  var lines = List<Int>(), filled_to = List<F64>()
+  for numeral in numerals {
+    middle = numeral.time.to_float() * width
+    half = (F64(numeral.text.size) * digit_width + number_margin) / 2.0
+    line = filled_to.find_where(end => end <= middle - half) else filled_to.size
+    if line == filled_to.size {
+      filled_to.push(middle + half)
+    } else {
+      filled_to[line] = middle + half
+    }
+
+    lines.push(line)
+  }
+
+  lines
+}
+
+view Backdrop(bar: ScoredBar, figures: [Figure], breaths: [Interval]) {
+  for i, time in figures.flat_map(figure => numbered_times(bar, figure)) key i {
     <span class="rule" style.left="{percent(time)}%"></span>
   }
   for i, breath in breaths key i {
@@ -113,6 +182,9 @@ view Backdrop(bar: ScoredBar, breaths: [Interval]) {
       style.--from="{percent(breath.from)}%"
       style.width="{percent(breath.length())}%"
     ></span>
+  }
+  for figure in figures[1..] key figure.span.from {
+    <span class="cut" style.left="{percent(figure.span.start())}%"></span>
   }
 }
 
@@ -179,15 +251,24 @@ view EntryMark(entry: Entry) {
 
 pub fn percent(share: Fraction) -> F64 { (share.to_float() * 100_000.0).round() / 1000.0 }
 
-pub fn numbered_times(bar: ScoredBar) -> List<Fraction> {
-  pulses = bar.pulses else return []
-  if pulses > most_numbered_pulses { return bar.entries.map(entry => entry.time) }
-  List.filled_by(pulses, i => Fraction(i, pulses))
+fn is_numbered_in_full(figure: Figure) -> Bool {
+  figure.pulses is some(pulses) and pulses <= most_numbered_pulses
+}
+
+pub fn numbered_times(bar: ScoredBar, figure: Figure) -> List<BarTime> {
+  pulses = figure.pulses else return []
+  if is_numbered_in_full(figure) { return figure.divided_in(pulses) }
+  figure.entries(bar).map(entry => entry.time)
 }
 
 // A bar is drawn to scale, so it's as wide as its most crowded syllable needs.
-fn width_needed(bar: ScoredBar) -> F64 {
-  var width = max(narrowest_bar, F64(numbered_times(bar).size) * pulse_width)
+fn width_needed(bar: ScoredBar, figures: [Figure]) -> F64 {
+  var width = narrowest_bar
+  for figure in figures {
+    numbers = F64(numbered_times(bar, figure).size) * pulse_width
+    width = max(width, min(numbers / figure.span.length().to_float(), widest_for_numbers))
+  }
+
   for lane in bar.lanes { width = max(width, width_to_read(lane)) }
 
   min(width, widest_bar)

@@ -1,5 +1,6 @@
 import test_tabs { css, open_tab }
-import ./helpers { open_with, solo }
+import ./helpers { open_bar, open_with, solo }
+import ./music/cases { duet, fine_bar, ordinary_bar, wide_triplet_bar }
 import ./music/drawn { draw_song }
 import ./music/score { score_of }
 import ./music/shorthand { read_bar }
@@ -22,7 +23,7 @@ test "shared entries are marked on just the voices that enter" {
   expect tab.attribute(css("#bar-1 .entry"), "aria-label") == "Together: Leader, Bass"
   expect tab.count(css("#bar-1 .dot:first-child, #bar-1 .dot:last-child")) == 2
   expect tab.count(css("#bar-1 .dot")) == 2
-  expect tab.texts(css("#bar-3 .count .shared")) == ["1", "4", "7", "10"]
+  expect tab.texts(css("#bar-3 .count .shared")) == ["1", "4", "1", "4"]
   expect tab.count(css("#bar-3 .dot")) == 4 + 2 + 3 + 3
   expect tab.count(css("#bar-3 .everyone")) == 1
 }
@@ -43,6 +44,74 @@ test "notes, entries and breaths are drawn where they fall in the bar" {
   }
 
   expect tab.attribute(css("#bar-2 .breath"), "aria-label") == "Breath for 1/3 step"
+}
+
+test "every bar's steps are numbered, and each figure has its own count and cross-rhythm" {
+  tab = open_bar(ordinary_bar())
+  expect tab.texts(css(".pulses, .common-pulse b")) == ["48 pulses", "1/12 step"]
+  expect tab.texts(css(".step")) == ["1", "2", "3", "4"]
+  expect tab.texts(css(".count span")).join(" ") == "1 2 3 4 5 6 1 2 3 4 1 2 3 4 1 2"
+  expect tab.count(css(".rule")) == 16 and tab.count(css(".cut")) == 3
+  expect tab.texts(css("[aria-label='Step 1'] p")) == ["3 against 2"]
+  expect tab.count(css(".figure p")) == 1
+}
+
+test "a bar of one figure has its steps and its cross-rhythm, and no cut" {
+  tab = open_bar(duet(3, "s s s s", bass: "d d d"))
+  expect tab.texts(css(".step")) == ["1", "2", "3"] and tab.count(css(".count span")) == 12
+  expect tab.texts(css(".figure p")) == ["4 against 3"] and tab.count(css(".cut")) == 0
+}
+
+test "steps, cuts and pulses are drawn where they fall, on the screen and on paper" {
+  tab = open_bar(wide_triplet_bar())
+  tab.resize(720, 1000)
+  tab.set_printing(each(false, true))
+  staff = tab.bounding_box(css(".staff"))
+  pulses: List<Int> = [0, 4, 8, 12, 16, 20, 24, 27, 30, 33, 36]
+  marks: List<(Str, F64, List<Int>)> = [
+    (".step", 0.0, [0, 12, 24, 36]),
+    (".figure", 0.0, [0, 24, 36]),
+    (".cut", 0.0, [24, 36]),
+    (".rule", 0.0, pulses),
+    (".count span", 0.5, pulses),
+  ]
+  for (selector, anchor, places) in marks {
+    boxes = tab.bounding_boxes(css(selector))
+    expect boxes.size == places.size
+    for i, box in boxes {
+      expect (box.x + box.width * anchor - staff.x - staff.width * F64(places[i]) / 48.0).abs()
+        < 0.5
+    }
+  }
+
+  expect tab.texts(css("[aria-label='Steps 1–2'] p")) == ["3 against 2"]
+}
+
+test "past 36 pulses in a figure, only its shared entries are ruled and numbered" {
+  nine = "(d d d d d d d d d)"
+  tab = open_bar(duet(2, "{nine} {nine}", bass: "(d d d d) (d*3 d*2)"))
+  expect tab.texts(css(".count span")) == List.filled_by(36, i => "{i + 1}") + ["1"]
+  expect tab.count(css(".rule")) == 37
+  expect tab.texts(css(".figure-pulses")) == ["45 pulses"]
+
+  fine = open_bar(fine_bar())
+  expect fine.texts(css(".pulses, .figure-pulses"))
+    == ["too fine to count", "729 pulses", "2,197 pulses"]
+  expect fine.texts(css(".count span")) == ["1", "1"]
+}
+
+test "no two pulses' numbers collide, however many figures share a bar" {
+  (steps, leader, bass) = each((4, "(d d d d d) ", "(d d d d) "), (12, "(d*2 d*7) ", "(d d*3) "))
+  tab = open_bar(duet(steps, leader.repeat(steps), bass: bass.repeat(steps)))
+  tab.resize(720, 1000)
+  for is_printing in [false, true] {
+    tab.set_printing(is_printing)
+    boxes = tab.bounding_boxes(css(".count span"))
+    expect boxes.size == if steps == 4 { 80 } else { 432 }
+    for i, box in boxes {
+      expect boxes[..i].all(other => other.y != box.y or other.x + other.width < box.x)
+    }
+  }
 }
 
 // Each bar has a note over and over, from roomy to crowded.

@@ -1,10 +1,12 @@
 // A bar drawn as a clock face, with a ring for each voice. Time runs clockwise from the top.
 import math { tau }
 import ./chart { numbered_times, percent }
+import ./music/figures { Figure }
 import ./music/fraction { Fraction }
 import ./music/score { Lane, ScoredBar }
 import ./music/singing { Interval }
 import ./music/song { Voice }
+import ./music/span { Span }
 import ./player
 
 const rim = 104.0
@@ -47,7 +49,8 @@ pub view Wheel(bar: ScoredBar, breaths: [Interval]) {
     for i, breath in breaths key i {
       <g class="air"><Arc interval={wide_enough_to_see(breath)} radius={rim / 2.0} width={rim}/></g>
     }
-    for i, time in numbered_times(bar) key i {
+    whole = Figure { span: Span { from: 0, to: bar.steps, ticks: bar.steps }, pulses: bar.pulses }
+    for i, time in numbered_times(bar, whole) key i {
       number = bar.pulse_at(time) else continue
       (x, y) = point(time, number_radius)
       <g class="tick"><Spoke time={time}/></g>

@@ -2,6 +2,7 @@
 import ./music/figures { Figure }
 import ./music/fraction { Fraction }
 import ./music/part { Sound }
+import ./music/score { Lane }
 import ./music/song { Song }
 
 pub fn title_of(song: Song) -> Text {
@@ -23,6 +24,12 @@ pub fn figure_label(figure: Figure) -> Text {
 // What to call a figure in a sentence.
 pub fn figure_noun(figure: Figure) -> Str {
   if figure.is_whole_bar() { "bar" } else { "figure" }
+}
+
+// Gives "3 against 2", or none if no rhythms cross.
+pub fn cross_rhythm_label(figure: Figure, lanes: [Lane]) -> Text? {
+  counts = figure.cross_rhythm(lanes)
+  if counts.is_empty() { none } else { counts.map(count => "{count}").join(" against ") }
 }
 
 // Names a place in the outline, as in "beat 2" or "part 2.1".

@@ -1,4 +1,5 @@
 // Cuts a bar into figures, which are runs of whole steps that are each counted on their own.
+import ./entries { Entry }
 import ./fraction { BarTime, Fraction }
 import ./pulse { Pulses, fewest_pulses }
 import ./score { Lane, Onset, ScoredBar }
@@ -85,8 +86,17 @@ pub fn Figure.pulse_at(self, time: BarTime) -> Int? {
   share.top * (try @pulses) / share.bottom + 1
 }
 
+// Returns the starts of `count` equal pieces of the figure.
+pub fn Figure.divided_in(self, count: Pulses) -> List<BarTime> {
+  List.filled_by(count, i => Fraction(@span.from * count + i * @steps(), @span.ticks * count))
+}
+
 pub fn Figure.onsets(self, lane: Lane) -> List<Onset> {
   lane.onsets().filter(onset => @holds(onset.time))
+}
+
+pub fn Figure.entries(self, bar: ScoredBar) -> List<Entry> {
+  bar.entries.filter(entry => @holds(entry.time))
 }
 
 // Returns [3, 2] for three against two. It's empty unless two voices fill the figure with evenly
