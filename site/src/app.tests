@@ -59,6 +59,7 @@ test "the finest rhythms that can be written are shown in every view" {
   // The last note has 1/12 of 1/12 of 1/12 of 1/12 of twelve steps.
   expect tab.texts(css(".rows .length")).last() == "1/1728"
   tab.click("Teach this bar")
+  tab.click("Steps 10–12 too fine to count")
   expect tab.texts(css(".advice")) == ["These rhythms only share a pulse that’s too fine to count."]
   tab.click("Cues")
   expect tab.texts(css(".cues td"))[..3] == ["1", "Step 1, 1 of 1", "Breathe for 10 steps"]
@@ -80,7 +81,13 @@ test "the page marks the entries and breaths that the score has, in songs of any
   }
 
   tab.click("Teach this bar")
-  expect tab.count(css(".wheel .meeting")) == scored[0].entries.size
+  var meetings = tab.count(css(".wheel .meeting"))
+  for _ in 1..tab.count(css(".choice")) {
+    tab.press_in(css("#figures [aria-selected=true]"), "right")
+    meetings += tab.count(css(".wheel .meeting"))
+  }
+
+  expect meetings == scored[0].entries.size
   tab.click("Cues")
   expect tab.count(css(".cues .cue-what"))
     == scored.sum(bar => bar.entries.size + by_bar[bar.index].count(breath => breath.begins_here))

@@ -82,6 +82,7 @@ test "a breath across bar lines has one cue, and is marked in each bar that it r
   tab.click("Teach this bar")
   for bar in 1..=song.bars.size {
     if bar > 1 { tab.click("Next bar") }
+    if bar == 1 and tab.count(css(".choice")) > 0 { tab.click("Step 2 count 8") }
     expect tab.count(css(".wheel .air")) == 1
   }
 }

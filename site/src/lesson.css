@@ -6,6 +6,14 @@
   print-color-adjust: exact;
 }
 
+.figures { flex-wrap: wrap; gap: 0.4rem; overflow: visible; border: 0; box-shadow: none; }
+.figures :global([role="tab"]) { align-items: stretch; height: auto; margin: 0; padding: 0; border: 0; border-radius: 0.5rem; box-shadow: none; }
+.choice { display: grid; align-content: start; padding: 0.3rem 0.5rem; border: 2px solid transparent; border-radius: 0.5rem; background: var(--band); color: var(--foreground); line-height: 1.3; text-align: left; }
+.choice small { color: inherit; }
+.choice.sounding { border-color: var(--primary-text); }
+.figures :global([aria-selected="true"]) .choice { background: var(--foreground); color: var(--paper); }
+.taught { margin: 0; padding: 0.75rem 0 0; }
+
 h3 { margin: 0; font: 700 1.5rem var(--font-heading); }
 .advice { margin: 0.25rem 0 0.75rem; font-size: 1rem; }
 

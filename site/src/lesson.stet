@@ -1,29 +1,84 @@
-// How to teach the chosen bar: what to count, and on which counts each voice sings.
-import ./music/fraction { Fraction }
+// How to teach the chosen bar, a figure at a time: what to count, and on which counts each voice
+// sings.
+import widgets/tabs
+import ./music/figures { Figure, figure_with, figures_of }
+import ./music/fraction { BarTime, Fraction }
 import ./music/score { Lane, ScoredBar }
 import ./music/singing { Interval }
 import ./player
 import ./wheel { Wheel }
-import ./wording { steps_label }
+import ./wording { cross_rhythm_label, figure_label, figure_noun, figure_title, steps_label }
 import ./workspace
+
+// Nothing is picked in a bar that's only shown because it's sounding.
+const no_step = -1
 
 pub view Lesson() {
   live bar: ScoredBar =
     workspace.score.first_where(it => player.sounding_bar == it.index) else workspace.bar
-  live breaths = workspace.breaths_by_bar[@bar.index].map(breath => breath.interval)
-  live counts = @bar.cross_rhythm().map(count => "{count}")
+  live figures = figures_of(@bar)
+  live picked = if @bar.index == workspace.cursor.bar {
+    workspace.figure.span.from
+  } else {
+    no_step
+  }
+
+  live sounding: Figure? = if player.sounding_bar == @bar.index {
+    @figures.last_where(figure => figure.span.start().to_float() <= player.progress)
+  } else {
+    none
+  }
+
+  live shown: Figure = @sounding else workspace.figure
+
+  if @figures.size == 1 {
+    <FigureLesson bar={@bar} figure={@shown} is_sounding={@sounding == @shown}/>
+    return
+  }
+
+  <tabs.Tabs
+    id="figures"
+    class="figures"
+    aria-label="Figure"
+    items={@figures.map(figure => Int(figure.span.from))}
+    selected={@picked}
+    on.select={workspace.pick_figure(@bar.index, value)}
+  >
+    view label(step) {
+      figure = figure_with(@figures, step)
+      <FigureChoice bar={@bar} figure={figure} is_sounding={@sounding == figure}/>
+    }
+  </tabs.Tabs>
+  <tabs.Panel id="figures" class="taught">
+    <FigureLesson bar={@bar} figure={@shown} is_sounding={@sounding == @shown}/>
+  </tabs.Panel>
+}
+
+view FigureChoice(bar: ScoredBar, figure: Figure, is_sounding: Bool) {
+  <span class="choice" class.sounding={is_sounding}>
+    <b>{figure_label(figure)}</b>
+    <small>
+      if figure.pulses is some(pulses) { " count {pulses}" } else { " too fine to count" }
+    </small>
+    if cross_rhythm_label(figure, bar.lanes) is some(name) { <small>" {name}"</small> }
+  </span>
+}
+
+view FigureLesson(bar: ScoredBar, figure: Figure, is_sounding: Bool) {
+  live breaths =
+    workspace.breaths_by_bar[bar.index].filter_map(breath => figure.clip(breath.interval))
 
   <div class="lesson">
-    <Wheel bar={@bar} breaths={@breaths}/>
+    <Wheel bar={bar} figure={figure} breaths={@breaths} is_sounding={is_sounding}/>
     <div>
       <h3>
-        "Bar {@bar.index + 1}"
-        if not @counts.is_empty() { ": {@counts.join(" against ")}" }
+        {figure_title(bar.index, figure)}
+        if cross_rhythm_label(figure, bar.lanes) is some(name) { ": {name}" }
       </h3>
-      if @bar.lanes.all(lane => lane.tones.is_empty()) {
+      if bar.lanes.all(lane => lane.tones.is_empty()) {
         <p class="advice">"Nobody sings in this bar yet. Give a beat a note in the outline."</p>
-      } else if @bar.pulses is some(pulses) {
-        <Counting bar={@bar} breaths={@breaths} pulses={pulses}/>
+      } else if figure.pulses is some(pulses) {
+        <Counting bar={bar} figure={figure} breaths={@breaths} pulses={pulses}/>
       } else {
         <p class="advice">"These rhythms only share a pulse that’s too fine to count."</p>
       }
@@ -31,30 +86,42 @@ pub view Lesson() {
   </div>
 }
 
-view Counting(bar: ScoredBar, breaths: [Interval], pulses: Int) {
+view Counting(bar: ScoredBar, figure: Figure, breaths: [Interval], pulses: Int) {
+  live entries = figure.entries(bar)
+
   <p class="advice">
-    "Count to " <b>"{pulses}"</b> ". Each pulse lasts {steps_label(Fraction(bar.steps, pulses))}."
+    "Count to "
+    <b>"{pulses}"</b>
+    ". Each pulse lasts {steps_label(Fraction(figure.steps(), pulses))}."
   </p>
   <dl>
-    for lane in bar.lanes { <VoiceCounts bar={bar} lane={lane}/> }
+    for lane in bar.lanes {
+      <VoiceCounts bar={bar.index} figure={figure} lane={lane}/>
+    }
     <div class="together">
       <dt>"Together"</dt>
       <dd>
-        if bar.entries.is_empty() { "never in this bar" }
-        for i, entry in bar.entries key i {
-          <CountChip bar={bar} time={entry.time} label="{entry.voices.size} voices"/>
+        if @entries.is_empty() { "never in this {figure_noun(figure)}" }
+        for i, entry in @entries key i {
+          <CountChip
+            bar={bar.index}
+            figure={figure}
+            time={entry.time}
+            label="{entry.voices.size} voices"
+          />
         }
       </dd>
     </div>
     <div class="breathe">
       <dt>"Breathe"</dt>
       <dd>
-        if breaths.is_empty() { "no shared gap in this bar is long enough" }
+        if breaths.is_empty() { "no shared gap in this {figure_noun(figure)} is long enough" }
         for i, breath in breaths key i {
           <CountChip
-            bar={bar}
+            bar={bar.index}
+            figure={figure}
             time={breath.from}
-            label="for {breath.length().times(pulses).label()}"
+            label="for {figure.share_of(breath).times(pulses).label()}"
           />
         }
       </dd>
@@ -62,29 +129,31 @@ view Counting(bar: ScoredBar, breaths: [Interval], pulses: Int) {
   </dl>
 }
 
-view VoiceCounts(bar: ScoredBar, lane: Lane) {
+view VoiceCounts(bar: Int, figure: Figure, lane: Lane) {
+  live onsets = figure.onsets(lane)
+
   <div class="voice-{lane.voice.name}">
     <dt>{lane.voice.label}</dt>
     <dd>
-      if lane.onsets().is_empty() {
-        if lane.tones.is_empty() { "rests" } else { "holds its note" }
+      if @onsets.is_empty() {
+        if figure.tones(lane).is_empty() { "rests" } else { "holds its note" }
       }
-      for i, onset in lane.onsets() key i {
+      for i, onset in @onsets key i {
         label = if onset.note.syllable.is_blank() {
           onset.note.pitch.label()
         } else {
           onset.note.syllable
         }
-        <CountChip bar={bar} time={onset.time} label={label}/>
+        <CountChip bar={bar} figure={figure} time={onset.time} label={label}/>
       }
     </dd>
   </div>
 }
 
-view CountChip(bar: ScoredBar, time: Fraction, label: Str) {
-  live is_ahead = player.sounding_bar == bar.index and player.progress <= time.to_float()
+view CountChip(bar: Int, figure: Figure, time: BarTime, label: Str) {
+  live is_ahead = player.sounding_bar == bar and player.progress <= time.to_float()
 
-  number = bar.pulse_at(time) else return
+  number = figure.pulse_at(time) else return
 
   <span class="on-count" class.ahead={@is_ahead}><b>"{number}"</b> " {label}"</span>
 }

@@ -14,7 +14,7 @@ test "the song plays through at its tempo, and stops by itself" {
   wait(2500ms)
   expect tab.count(css("#bar-3 .playhead")) == 1 and tab.count(css(".playhead")) == 1
   tab.click("Teach this bar")
-  expect tab.texts(css("h3")) == ["Bar 3"] and tab.count(css(".hand")) == 1
+  expect tab.texts(css("h3")) == ["Bar 3, Step 1: 3 against 2"] and tab.count(css(".hand")) == 1
 
   // Chromium's audio clock doesn't skip ahead with the test's, so the page waits up to two more
   // seconds for it. listening.tests has the exact time at which a song stops.

@@ -60,7 +60,8 @@ test "a weight shares out its own beat, and no other" {
   tab.type("Weight of part 1.2", "×3")
   expect lengths(tab) == "1 1/5 3/5 1/5 1 2/3 1/3"
   expect tab.texts(css("#bar-3 .pulses")) == ["60 pulses"]
-  expect tab.texts(css("#bar-3 .count span")) == ["1", "16", "31", "46"]
+  expect tab.texts(css("#bar-3 .count .shared")) == ["1", "6", "1", "4"]
+  expect tab.count(css("#bar-3 .count span")) == 10 + 6
 }
 
 test "Enter goes to the next syllable, and the arrows visit every row" {

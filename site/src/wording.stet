@@ -21,6 +21,11 @@ pub fn figure_label(figure: Figure) -> Text {
   if first == last { "Step {first}" } else { "Steps {first}–{last}" }
 }
 
+// Gives "Bar 2, Step 3", or just "Bar 2" for a bar of one figure.
+pub fn figure_title(bar: Int, figure: Figure) -> Text {
+  if figure.is_whole_bar() { "Bar {bar + 1}" } else { "Bar {bar + 1}, {figure_label(figure)}" }
+}
+
 // What to call a figure in a sentence.
 pub fn figure_noun(figure: Figure) -> Str {
   if figure.is_whole_bar() { "bar" } else { "figure" }

@@ -5,6 +5,7 @@ import extra/undo
 import widgets/toasts
 import ./music/breaths { breaths_in }
 import ./music/edits { Edit }
+import ./music/figures { Figure, figure_with, figures_of }
 import ./music/part { Note, Sound, Syllable, part_at }
 import ./music/samples
 import ./music/score { score_of }
@@ -45,6 +46,10 @@ pub live song: Song = @opened.1
 var chosen = Cursor {}
 pub live cursor = if @chosen.is_in(@song) { @chosen } else { Cursor {} }
 
+// The figure to teach is remembered by its first step, until she goes to another bar.
+data Pick { song_id: Text, bar: Int, step: Int }
+var pick: Pick? = none
+
 data Snapshot { song: Song, cursor: Cursor }
 
 const undo_steps = 200
@@ -71,12 +76,29 @@ pub live breaths_by_bar = @score.map(scored => breaths_in(@score, scored.index, 
 pub live bar = @score[@cursor.bar]
 pub live line = @song.bars[@cursor.bar].line(@cursor.voice)
 
+// Another tab may have taken her to another bar or song.
+live picked_step = if @pick is some(it) and it.song_id == @song_id and it.bar == @cursor.bar {
+  it.step
+} else {
+  0
+}
+
+pub live figure: Figure = figure_with(figures_of(@bar), @picked_step)
+
 pub live note: Note? = match part_at(@line.beats, @cursor.path)?.body {
   some(:single(:note(found))) => found
   else => none
 }
 
-pub fn select(place: Cursor) { @chosen = place }
+pub fn select(place: Cursor) {
+  if place.bar != @cursor.bar { @pick = none }
+  @chosen = place
+}
+
+pub fn pick_figure(in_bar: Int, step: Int) {
+  if in_bar != @cursor.bar { select(Cursor { bar: in_bar, voice: @cursor.voice }) }
+  @pick = Pick { song_id: @song_id, bar: in_bar, step }
+}
 
 pub fn select_path(path: [Int]) { @chosen = Cursor { ..@cursor, path } }
 
@@ -106,6 +128,7 @@ pub fn open_song(id: Str) {
 fn switch_to(id: Str) {
   @last_opened.set(id)
   @chosen = Cursor {}
+  @pick = none
   forget_history()
 }
 
@@ -130,6 +153,8 @@ fn forget_history() {
 
 // Every change to the song goes through here.
 pub fn revise(revised: Song, take place: Cursor, retouch: Retouch? = none) {
+  // Adding or deleting a bar can put another at the same place.
+  if place.bar != @cursor.bar or revised.bars.size != @song.bars.size { @pick = none }
   if revised != @song {
     if retouch is none or retouch != @last_retouch { @history.record(snapshot()) }
     @last_retouch = retouch
@@ -143,6 +168,11 @@ pub fn revise(revised: Song, take place: Cursor, retouch: Retouch? = none) {
 fn snapshot() -> Snapshot { Snapshot { song: @song, cursor: @cursor } }
 
 fn restore(take state: Snapshot) {
+  (bars, at) = (state.song.bars, state.cursor.bar)
+  if at != @cursor.bar or (bars.size != @song.bars.size and bars[at] != @song.bars[at]) {
+    @pick = none
+  }
+
   @last_retouch = none
   save(state.song)
   @chosen = state.cursor

@@ -3,6 +3,7 @@ import ./entries { Entry }
 import ./fraction { BarTime, Fraction }
 import ./pulse { Pulses, fewest_pulses }
 import ./score { Lane, Onset, ScoredBar }
+import ./singing { Interval, Tone }
 import ./song { Steps, max_steps }
 import ./span { Span }
 
@@ -21,6 +22,13 @@ pub fn figures_of(bar: ScoredBar) -> List<Figure> {
   if limit <= most_uncut_pulses { return [whole] }
   figures = cut_up(bar)
   if figures.all(it => it.pulses is some(pulses) and pulses <= limit) { figures } else { [whole] }
+}
+
+// Returns the figure that holds a step, counting from 0, or else the last.
+pub fn figure_with(figures: [Figure], step: Int) -> Figure {
+  require not figures.is_empty()
+
+  figures.first_where(figure => step < figure.span.to) else figures[figures.size - 1]
 }
 
 fn cut_up(bar: ScoredBar) -> List<Figure> {
@@ -79,6 +87,28 @@ pub fn Figure.holds(self, time: BarTime) -> Bool { holds(@span, time) }
 
 // Returns how far through the figure a moment of its bar is, from 0 to 1.
 pub fn Figure.share_at(self, time: BarTime) -> Fraction { share_at(@span, time) }
+
+// Returns how much of the figure an interval takes up.
+pub fn Figure.share_of(self, interval: Interval) -> Fraction {
+  length = interval.length()
+  Fraction(length.top * @span.ticks, length.bottom * @steps())
+}
+
+// Returns as much of an interval as falls in the figure.
+pub fn Figure.clip(self, interval: Interval) -> Interval? {
+  from = if interval.from.is_before(@span.start()) { @span.start() } else { interval.from }
+  to = if @span.end().is_before(interval.to) { @span.end() } else { interval.to }
+  if from.is_before(to) { Interval { from, to } } else { none }
+}
+
+// Returns as much of each tone as falls in the figure. One that began earlier is held over.
+pub fn Figure.tones(self, lane: Lane) -> List<Tone> {
+  lane.tones.filter_map(tone => Tone {
+    interval: try @clip(tone.interval),
+    pitch: tone.pitch,
+    is_held_over: tone.is_held_over or not @holds(tone.interval.from),
+  })
+}
 
 // Returns the pulse on which a tone begins or ends, counting from 1.
 pub fn Figure.pulse_at(self, time: BarTime) -> Int? {

@@ -1,6 +1,7 @@
 import ./cases { duet, fine_bar, ordinary_bar, quickening_bar, wide_triplet_bar }
 import ./samples
 import ./score { score_of }
+import ./shorthand { read_bar }
 import ./song { Bar, Voice }
 
 // Each figure's first and last steps and its count, which is 0 if it's too fine.
@@ -69,6 +70,11 @@ test "a bar that can be counted stays whole if a figure would be too fine" {
   filler = "m*8 ".repeat(6)
   bar = scored(duet(4, "(((d {filler} r*8 r*2) {filler} r*4) {filler}) . ."))
   expect counts(bar) == [(1, 4, 3 * 49 * 53 * 59)]
+}
+
+test "only even rhythms that really cross are named" {
+  expect names(scored(read_bar(2, ["s s s s", "m m", "s*2 s s", "."]))) == [[]]
+  expect names(scored(read_bar(2, ["s s s s", "m m m", "s s s", "d"]))) == [[4, 3]]
 }
 
 test "a cross-rhythm is named for the figure alone, and a note that's held into it isn't counted" {

@@ -207,17 +207,6 @@ fn Lane.final_pitch(self) -> Pitch? {
 
 pub fn ScoredBar.lane(self, voice: Voice) -> read Lane { @lanes[Int(voice)] }
 
-// Returns the pulse on which a tone begins or ends, counting from 1.
-pub fn ScoredBar.pulse_at(self, time: BarTime) -> Int? {
-  claim never panics
-  claim (result is none) == (@pulses is none)
-  claim if result is some(count) and @pulses is some(pulses) and is_on_pulse(time, pulses) {
-    (count - 1) * time.bottom == time.top * pulses
-  }
-
-  time.top * (try @pulses) / time.bottom + 1
-}
-
 // Returns the length, in steps, of the longest pulse that can count every bar.
 pub fn common_pulse(bars: [ScoredBar]) -> Fraction? {
   require 1 <= bars.size <= max_bars
@@ -257,17 +246,4 @@ pub fn Lane.onsets(self) -> List<Onset> {
   @cells.filter_map(cell => {
     if cell.sound is :note(note) { some(Onset { time: cell.span.start(), note }) } else { none }
   })
-}
-
-// Returns [3, 2] for three against two. It's empty unless two voices fill the bar with evenly
-// spaced notes, and neither just subdivides the other's.
-pub fn ScoredBar.cross_rhythm(self) -> List<Int> {
-  var counts = List<Int>()
-  for lane in @lanes {
-    onsets = lane.onsets()
-    is_even = onsets.size.all_below(i => onsets[i].time.equals(Fraction(i, onsets.size)))
-    if is_even and onsets.size > 1 and not counts.has(onsets.size) { counts.push(onsets.size) }
-  }
-
-  counts.filter(count => counts.any(other => count % other != 0 and other % count != 0))
 }

@@ -43,8 +43,3 @@ test "a long song of bars with unrelated fine pulses doesn't overflow" {
 
   expect common_pulse(score_of(fine + List.filled(each(0, 1, 98), Bar.silent(10)))) is none
 }
-
-test "only even rhythms that really cross are named" {
-  expect score_of([read_bar(2, ["s s s s", "m m", "s*2 s s", "."])])[0].cross_rhythm() == []
-  expect score_of([read_bar(2, ["s s s s", "m m m", "s s s", "d"])])[0].cross_rhythm() == [4, 3]
-}
