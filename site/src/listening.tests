@@ -1,6 +1,7 @@
 // Listens to what the page sends to its speakers.
 import test_tabs { open_tab, wait }
-import ./helpers { open_with, solo }
+import ./helpers { open_bar, open_with, solo }
+import ./music/cases { three_then_four_bar }
 import ./music/performance { SungNote }
 import ./music/shorthand { read_bar }
 import ./music/song { Song }
@@ -173,6 +174,17 @@ fn rhythm_heard() -> List<(Int, Int)> {
   Speakers.queue_bar.calls.flat_map(
     call => call.args.notes.map(note => (ms(call.args.start + note.start), ms(note.length)))
   )
+}
+
+fn clicks_heard() -> List<Int> {
+  Speakers.queue_bar.calls.flat_map(call => call.args.clicks.map(it => ms(call.args.start + it)))
+}
+
+test "a cut bar clicks on its figures' pulses, in the song and in a loop" {
+  tab = open_bar(three_then_four_bar())
+  tab.click("Hear the pulse")
+  tab.click(each("Play", "Loop bar 1"))
+  expect clicks_heard() == [100, 433, 767, 1100, 1350, 1600, 1850]
 }
 
 test "speakers that start half a second late play every note in full"

@@ -1,4 +1,5 @@
 // Turns a scored bar into pitches and seconds. Times are from the start of that bar.
+import ./figures { Figure, figures_of }
 import ./fraction { Fraction }
 import ./score { ScoredBar }
 import ./solfa { SongKey }
@@ -9,7 +10,9 @@ const shortest_click_gap = 0.07
 
 pub data SungNote { voice: Voice, midi: Int, start: F64, length: F64, is_held_over: Bool }
 
-pub fn seconds_in(bar: ScoredBar, tempo: Tempo) -> F64 { F64(bar.steps) * 60.0 / F64(tempo) }
+pub fn seconds_for(steps: Int, tempo: Tempo) -> F64 { F64(steps) * 60.0 / F64(tempo) }
+
+pub fn seconds_in(bar: ScoredBar, tempo: Tempo) -> F64 { seconds_for(bar.steps, tempo) }
 
 // What to do at one bar line. `ringing` is what will then be left of these notes, or of earlier
 // ones, at the next.
@@ -87,13 +90,20 @@ fn seconds_held(later_bars: [ScoredBar], voice: Voice, tempo: Tempo) -> F64 {
   seconds
 }
 
-// There's a click on every pulse, or on every step if the pulses are too quick to hear.
 pub fn click_times(bar: ScoredBar, tempo: Tempo) -> List<F64> {
-  seconds = seconds_in(bar, tempo)
-  count = if bar.pulses is some(pulses) and seconds / F64(pulses) >= shortest_click_gap {
+  figures_of(bar).flat_map(figure => {
+    figure_clicks(figure, tempo).map(time => seconds_for(figure.span.from, tempo) + time)
+  })
+}
+
+// There's a click on every pulse, or on every step if the pulses are too quick to hear. The times
+// are from the start of the figure.
+pub fn figure_clicks(figure: Figure, tempo: Tempo) -> List<F64> {
+  seconds = seconds_for(figure.steps(), tempo)
+  count = if figure.pulses is some(pulses) and seconds / F64(pulses) >= shortest_click_gap {
     pulses
   } else {
-    Int(bar.steps)
+    Int(figure.steps())
   }
 
   List.filled_by(count, i => seconds * F64(i) / F64(count))
