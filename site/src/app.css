@@ -25,6 +25,10 @@ main { display: grid; grid-template-columns: minmax(0, 1fr); gap: 1rem; align-it
   .top h1 { width: 24rem; }
 }
 
+@media (56rem <= width < 64rem) {
+  .top h1 { width: 10rem; font-size: 0.95rem; line-height: 1.1; }
+}
+
 @media (width < 56rem) {
   .top { column-gap: 0.25rem; padding-inline: 0.5rem; }
   .top h1 { flex: 1; font-size: 0.95rem; line-height: 1.1; }

@@ -1,5 +1,6 @@
 import test_tabs { css, open_tab, wait }
 import ./helpers { open_with }
+import ./music/cases { duet }
 import ./music/breaths { breaths_in }
 import ./music/drawn { draw_solo, draw_song }
 import ./music/score { score_of }
@@ -15,6 +16,21 @@ test "every view fits a phone" {
   for name in ["Rehearsal chart", "Teach this bar", "Cues"] {
     tab.click(name)
     expect not tab.overflows_horizontally(css("html"))
+  }
+}
+
+test "the controls fit, and stay as tall, when the longest figure's loop shows" {
+  bar = duet(12, "{"d ".repeat(9)}(d r m f s)*3")
+  tab = open_with(Song { tempo: 160, bars: [duet(1, "d"), bar] })
+  tab.click("Teach this bar")
+  for width in [320, 360, 480, 700, 896, 1024, 1216] {
+    tab.resize(width, 740)
+    height = tab.bounding_box(css(".top")).height
+    tab.click("Next bar")
+    tab.click("Steps 10–12 count 5")
+    expect tab.is_visible("Loop steps 10–12") and tab.bounding_box(css(".top")).height == height
+    expect not tab.overflows_horizontally(css("html, .top, .loop"))
+    tab.click("Previous bar")
   }
 }
 

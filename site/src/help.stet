@@ -40,6 +40,11 @@ pub view Help() {
           <b>"Pulses. "</b>
           "Each bar is counted in the fewest equal pulses on which every note begins and ends."
         </p>
+        <p>
+          <b>"Figures. "</b>
+          "A bar of more than 8 pulses is cut between its steps, where it can be, into figures that "
+          "each have their own count. Pick one in Teach this bar, and loop it."
+        </p>
         <shortcuts.Sheet commands={keyboard.commands}/>
       </div>
     </dialog.Sheet>

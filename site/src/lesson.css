@@ -10,7 +10,7 @@
 .figures :global([role="tab"]) { align-items: stretch; height: auto; margin: 0; padding: 0; border: 0; border-radius: 0.5rem; box-shadow: none; }
 .choice { display: grid; align-content: start; padding: 0.3rem 0.5rem; border: 2px solid transparent; border-radius: 0.5rem; background: var(--band); color: var(--foreground); line-height: 1.3; text-align: left; }
 .choice small { color: inherit; }
-.choice.sounding { border-color: var(--primary-text); }
+.choice.sounding { border-color: var(--together); box-shadow: 0 0 0 1px var(--together); }
 .figures :global([aria-selected="true"]) .choice { background: var(--foreground); color: var(--paper); }
 .taught { margin: 0; padding: 0.75rem 0 0; }
 

@@ -14,8 +14,9 @@ import ./workspace
 const no_step = -1
 
 pub view Lesson() {
-  live bar: ScoredBar =
-    workspace.score.first_where(it => player.sounding_bar == it.index) else workspace.bar
+  // A looped figure follows the pick, so there the pick is shown without waiting to be heard.
+  live followed: Int? = if player.mode == :one_figure { none } else { player.sounding_bar }
+  live bar: ScoredBar = workspace.score.first_where(it => @followed == it.index) else workspace.bar
   live figures = figures_of(@bar)
   live picked = if @bar.index == workspace.cursor.bar {
     workspace.figure.span.from
@@ -29,7 +30,11 @@ pub view Lesson() {
     none
   }
 
-  live shown: Figure = @sounding else workspace.figure
+  live shown: Figure = if @followed is not none and @sounding is some(figure) {
+    figure
+  } else {
+    workspace.figure
+  }
 
   if @figures.size == 1 {
     <FigureLesson bar={@bar} figure={@shown} is_sounding={@sounding == @shown}/>

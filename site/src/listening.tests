@@ -1,10 +1,10 @@
 // Listens to what the page sends to its speakers.
-import test_tabs { open_tab, wait }
+import test_tabs { css, open_tab, wait }
 import ./helpers { open_bar, open_with, solo }
-import ./music/cases { three_then_four_bar }
+import ./music/cases { duet, three_then_four_bar, wide_triplet_bar }
 import ./music/performance { SungNote }
 import ./music/shorthand { read_bar }
-import ./music/song { Song }
+import ./music/song { Bar, Song }
 import ./synth { Speakers }
 
 // Its clock begins to run `delay` after it's first read.
@@ -228,4 +228,97 @@ test "the song still ends if the speakers never start" with Speakers = Ear { del
   tab.click("Play")
   listen(4500ms)
   expect tab.is_visible("Play")
+}
+
+// Each time round, as when it begins and then each note's MIDI number, start and length.
+fn rounds_heard() -> List<Text> {
+  Speakers.queue_bar.calls.map(call => {
+    notes = call.args.notes.map(note => "{note.midi} {ms(note.start)}+{ms(note.length)}")
+    "{ms(call.args.start)}: {notes.join(", ")}"
+  })
+}
+
+fn loop_step_2(bar: Bar) -> test_tabs.BrowserTab {
+  tab = open_bar(bar)
+  tab.set_frame_rate(2)
+  tab.click("Teach this bar")
+  tab.click("Step 2 count 4")
+  tab.click("Loop step 2")
+  tab
+}
+
+const four_quarters = "65 0+250, 67 250+250, 69 500+250, 71 750+250"
+
+test "a looped figure is sung afresh each time, and another pick is heard from the next" {
+  tab = loop_step_2(duet(3, "(d r m) (f s l t) (d .)", bass: "d - (- s)"))
+  listen(1500ms)
+  tab.click("Step 3 count 2")
+  expect tab.texts(css("h3")) == ["Bar 1, Step 3"] and tab.count(css(".hand")) == 0
+  listen(1s)
+  expect tab.count(css(".hand")) == 1 and tab.attribute("Loop step 3", "aria-pressed") == "true"
+  expect rounds_heard() == [
+    "100: {four_quarters}, 48 0+1000",
+    "1100: {four_quarters}, 48 0+1000",
+    "2100: 60 0+500, 48 0+500, 55 500+500",
+  ]
+}
+
+test "an edit that leaves one figure loops the whole bar, and Undo brings the pick back" {
+  tab = loop_step_2(three_then_four_bar())
+  tab.click("Remove")
+  listen(1500ms)
+  expect tab.attribute("Loop steps 1–2", "aria-pressed") == "true"
+  tab.click("Undo")
+  expect tab.texts(css("h3")) == ["Bar 1, Step 2"]
+  listen(3s)
+  expect rounds_heard() == [
+    "100: {four_quarters}",
+    "1100: 65 1000+250, 67 1250+250, 69 1500+250, 71 1750+250",
+    "3100: {four_quarters}",
+    "4100: {four_quarters}",
+  ]
+}
+
+test "a looped figure has its own clicks, and takes up muting and tempo the next time round" {
+  tab = loop_step_2(duet(2, "(d r m) (f s l t)", bass: "d"))
+  tab.click("Hear Leader")
+  tab.click("Hear the pulse")
+  tab.type("Tempo", "30")
+  listen(3500ms)
+  expect rounds_heard() == ["100: {four_quarters}, 48 0+1000", "1100: 48 0+2000", "3100: 48 0+2000"]
+  expect clicks_heard() == [1100, 1600, 2100, 2600, 3100, 3600, 4100, 4600]
+}
+
+test "a looped figure goes round with no gap, however late the speakers start"
+    with Speakers = Ear { delay: each(240ms, 2s) } {
+  _ = loop_step_2(three_then_four_bar())
+  listen(4500ms)
+  expect rhythm_heard() == List.filled_by(20, i => (100 + 250 * i, 250))
+}
+
+test "a figure's loop replaces what was playing, and can be stopped from any view" {
+  tab = open_bar(wide_triplet_bar())
+  tab.set_frame_rate(2)
+  tab.click(each("Play", "Loop bar 1"))
+  wakes = Speakers.wake.calls.size
+  tab.click("Loop steps 1–2")
+  expect Speakers.wake.calls.size == wakes + 1 and tab.is_visible("Play")
+  expect tab.attribute("Loop bar 1", "aria-pressed") == "false"
+  expect bars_heard()[1..] == ["leader 60, leader 62, leader 64, alto 67, bass 48, bass 48"]
+  tab.click(each("Rehearsal chart", "Teach this bar", "Cues"))
+  silences = Speakers.silence.calls.size
+  tab.click("Loop steps 1–2")
+  listen(2500ms)
+  expect Speakers.silence.calls.size == silences + 1 and bars_heard().size == 2
+}
+
+test "a bar of one figure only offers a figure's loop while one is running" {
+  tab = open_with(Song { key: :c, tempo: 60, bars: [three_then_four_bar(), duet(1, "s")] })
+  tab.set_frame_rate(2)
+  tab.click("Loop step 1")
+  tab.click("Next bar")
+  listen(1500ms)
+  expect bars_heard() == ["leader 60, leader 62, leader 64", "leader 67"]
+  tab.click("Loop step 1")
+  expect tab.texts(css(".loop")) == ["Loop bar 2"]
 }

@@ -1,6 +1,8 @@
-// Plays the song a bar at a time, so that a change is heard from the next bar line.
-import ./music/performance { SungNote, click_times, seconds_in, turn_for }
+// Plays the song a bar at a time, so that a change is heard from the next bar line. A looped figure
+// is played as if it were a short bar.
+import ./music/performance { SungNote, click_times, figure_clicks, round_of, seconds_in, turn_for }
 import ./music/song { Voice }
+import ./music/span { Span, whole_bar }
 import ./synth { Speakers }
 import ./workspace
 
@@ -11,16 +13,17 @@ const latency = 0.1
 // further ahead than this, so that a song still ends if they don't start at all.
 const longest_lead = 2.0 + 3.0 * latency
 
-pub type Mode = stopped | whole_song | one_bar
+pub type Mode = stopped | whole_song | one_bar | one_figure
 
-// `start` and `length` are in seconds, on the clock that `now` reads.
-data Pass { bar: Int, start: F64, length: F64 }
+// `span` is the part of the bar that's played. `start` and `length` are in seconds, on the clock
+// that `now` reads.
+data Pass { bar: Int, span: Span, start: F64, length: F64 }
 
 pub var mode = Mode.stopped
 pub var muted = List<Voice>()
 pub var has_clicks = false
 
-// How much of the sounding bar has been heard, from 0 to 1.
+// How far along the sounding bar the music is, from 0 to 1.
 pub var progress = 0.0
 
 var pass: Pass? = none
@@ -62,11 +65,16 @@ task perform {
   @queued_until = 0.0
   var played = 0, start = now(), ringing = List<SungNote>()
   loop {
-    bar = if @mode == :one_bar { workspace.cursor.bar } else { played }
+    bar = if @mode == :whole_song { played } else { workspace.cursor.bar }
     if bar >= workspace.score.size { break }
-    length = play_bar(bar, edit ringing)
-    @pass = Pass { bar, start, length }
-    @progress = 0.0
+    (span, length): (Span, F64) = if @mode == :one_figure {
+      (workspace.figure.span, play_figure())
+    } else {
+      (whole_bar, play_bar(bar, edit ringing))
+    }
+
+    @pass = Pass { bar, span, start, length }
+    @progress = span.start().to_float()
     played += 1
     await sleep_until(start + length)
 
@@ -88,11 +96,24 @@ fn play_bar(index: Int, edit ringing: List<SungNote>) -> F64 {
   turn = turn_for(bars, workspace.song.key, tempo, @muted, ringing)
   clicks: List<F64> = if @has_clicks { click_times(bars[0], tempo) } else { [] }
   seconds = seconds_in(bars[0], tempo)
-  start = next_bar_line()
-  Speakers.queue_bar(turn.notes, clicks, start, turn.cuts_off)
-  @queued_until = start + seconds
+  queue(turn.notes, clicks, seconds, turn.cuts_off)
   ringing = turn.ringing
   seconds
+}
+
+// Returns how many seconds the picked figure lasts.
+fn play_figure() -> F64 {
+  tempo = workspace.song.tempo
+  round = round_of(workspace.bar, workspace.figure, workspace.song.key, tempo, @muted)
+  clicks: List<F64> = if @has_clicks { figure_clicks(workspace.figure, tempo) } else { [] }
+  queue(round.notes, clicks, round.seconds, false)
+  round.seconds
+}
+
+fn queue(notes: [SungNote], clicks: [F64], seconds: F64, cuts_off: Bool) {
+  start = next_bar_line()
+  Speakers.queue_bar(notes, clicks, start, cuts_off)
+  @queued_until = start + seconds
 }
 
 // Returns when the next bar should begin, on the audio clock.
@@ -107,7 +128,8 @@ task move_playhead {
   loop {
     _ = await Window.next_frame()
     if @pass is some(pass) {
-      @progress = ((now() - latency - pass.start) / pass.length).clamp(0.0, 1.0)
+      heard = ((now() - latency - pass.start) / pass.length).clamp(0.0, 1.0)
+      @progress = pass.span.start().to_float() + heard * pass.span.length().to_float()
     }
   }
 }

@@ -1,5 +1,6 @@
 import test_tabs { css, open_tab, wait }
-import ./helpers { open_with }
+import ./helpers { open_bar, open_with }
+import ./music/cases { ordinary_bar }
 import ./music/shorthand { read_bar }
 import ./music/song { Song }
 
@@ -59,6 +60,18 @@ test "the playhead is halfway along a bar when half of it has been heard" {
   wait(2100ms)
   staff = tab.bounding_box(css("#bar-1 .staff"))
   expect 0.48 < (tab.bounding_box(css(".playhead")).x - staff.x) / staff.width < 0.52
+}
+
+test "the playhead goes round just the looped figure" {
+  tab = open_bar(ordinary_bar())
+  tab.set_frame_rate(20)
+  tab.click("Teach this bar")
+  tab.click("Step 3 count 4")
+  tab.click("Rehearsal chart")
+  tab.click("Loop step 3")
+  wait(1600ms)
+  staff = tab.bounding_box(css(".staff"))
+  expect 0.61 < (tab.bounding_box(css(".playhead")).x - staff.x) / staff.width < 0.64
 }
 
 test "the real synthesizer plays on after a long tie is cut off" {

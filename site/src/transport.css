@@ -9,8 +9,21 @@
 .mixer button { padding: 0.15rem 0.55rem; border: 1px dashed var(--input); border-radius: 1rem; }
 .mixer [aria-pressed="true"] { border: 1px solid transparent; background: color-mix(in srgb, var(--voice) 14%, var(--paper)); color: var(--voice); }
 
+/* Below these widths there's always room for a figure's loop, so nothing moves down when it shows. */
+@media (width < 76rem) {
+  .transport { flex: 1; }
+  .loop :global(svg) { display: none; }
+}
+
 @media (width < 56rem) {
-  .transport { order: 1; width: 100%; }
+  .transport { flex: 1 0 100%; order: 1; }
+}
+
+@media (width < 30rem) {
+  .transport { flex-wrap: wrap; gap: 0.25rem; }
+  .loop { flex: 1; padding-inline: 0.25rem; }
+  .tempo { flex-basis: 100%; grid-template-columns: minmax(0, 1fr) 7rem; gap: 0.5rem; align-items: center; margin: 0; }
+  .tempo input { width: 100%; }
 }
 
 @media print {

@@ -2,6 +2,7 @@
 import icons { Icon }
 import ./music/song { Song, Tempo, Voice }
 import ./player
+import ./wording { figure_label }
 import ./workspace
 
 pub view Transport() {
@@ -18,6 +19,17 @@ pub view Transport() {
     <button class="loop" aria-pressed={player.mode == :one_bar} on.click={player.toggle(:one_bar)}>
       <Icon name={icons.repeat}/>"Loop bar {workspace.cursor.bar + 1}"
     </button>
+
+    // An edit can leave a looping bar uncut, and she must still be able to stop it.
+    if not workspace.figure.is_whole_bar() or player.mode == :one_figure {
+      <button
+        class="loop"
+        aria-pressed={player.mode == :one_figure}
+        on.click={player.toggle(:one_figure)}
+      >
+        <Icon name={icons.repeat}/>"Loop {figure_label(workspace.figure).lower_ascii()}"
+      </button>
+    }
     <div class="tempo">
       <input
         type="range"

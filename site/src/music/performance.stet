@@ -2,7 +2,7 @@
 import ./figures { Figure, figures_of }
 import ./fraction { Fraction }
 import ./score { ScoredBar }
-import ./solfa { SongKey }
+import ./solfa { Pitch, SongKey }
 import ./song { Tempo, Voice }
 
 // Clicks that are closer than this many seconds blur into a buzz.
@@ -68,7 +68,7 @@ pub fn notes_to_sing(
 
       notes.push(SungNote {
         voice: lane.voice,
-        midi: song_key.doh + tone.pitch.semitones_above_doh() + 12 * lane.voice.octave,
+        midi: midi_of(tone.pitch, lane.voice, song_key),
         start: tone.interval.from.to_float() * seconds,
         length: tone.interval.length().to_float() * seconds + held,
         is_held_over: tone.is_held_over,
@@ -77,6 +77,10 @@ pub fn notes_to_sing(
   }
 
   notes
+}
+
+fn midi_of(pitch: Pitch, voice: Voice, song_key: SongKey) -> Int {
+  song_key.doh + pitch.semitones_above_doh() + 12 * voice.octave
 }
 
 fn seconds_held(later_bars: [ScoredBar], voice: Voice, tempo: Tempo) -> F64 {
@@ -88,6 +92,30 @@ fn seconds_held(later_bars: [ScoredBar], voice: Voice, tempo: Tempo) -> F64 {
   }
 
   seconds
+}
+
+// One time round a looped figure. The notes' times are from the start of the figure.
+pub data Round { seconds: F64, notes: List<SungNote> }
+
+pub fn round_of(
+  bar: ScoredBar,
+  figure: Figure,
+  song_key: SongKey,
+  tempo: Tempo,
+  muted: [Voice],
+) -> Round {
+  seconds = seconds_for(figure.steps(), tempo)
+  notes = bar.lanes.filter(lane => not muted.has(lane.voice)).flat_map(lane => {
+    figure.tones(lane).map(tone => SungNote {
+      voice: lane.voice,
+      midi: midi_of(tone.pitch, lane.voice, song_key),
+      start: figure.share_at(tone.interval.from).to_float() * seconds,
+      length: figure.share_of(tone.interval).to_float() * seconds,
+      is_held_over: tone.is_held_over,
+    })
+  })
+
+  Round { seconds, notes }
 }
 
 pub fn click_times(bar: ScoredBar, tempo: Tempo) -> List<F64> {

@@ -7,7 +7,7 @@ import ./entries { note_at }
 import ./figures { figures_of }
 import ./fraction { Fraction }
 import ./part { Note, Part, Sound }
-import ./performance { notes_to_sing }
+import ./performance { notes_to_sing, round_of }
 import ./score { common_pulse, score_of }
 import ./shifts { shifts_other_notes }
 import ./song { Song, Voice }
@@ -277,6 +277,33 @@ test "played bar by bar, each voice sings the timeline's notes" (seed: u64) {
       expect midi == song.key.doh + pitch.degree.semitones + 12 * octave
       expect (from - seconds_until(song, expected[at].from)).abs() < 1e-9
       expect (to - seconds_until(song, expected[at].to)).abs() < 1e-9
+    }
+  }
+}
+
+test "a looped figure has just what the timeline has in its steps" (seed: u64, muted: Voice) {
+  song = draw_in_step(seed)
+  for index, bar in score_of(song.bars) {
+    for figure in figures_of(bar) {
+      run = run_of(song, index, figure.span.from, figure.span.to)
+      (start, end) = (seconds_until(song, run.from), seconds_until(song, run.to))
+      round = round_of(bar, figure, song.key, song.tempo, [muted])
+      expect (round.seconds - (end - start)).abs() < 1e-9
+      for voice in Voice.all {
+        played = round.notes.filter(note => note.voice == voice)
+        expected = sung_by(song, Int(voice)).filter(
+          sung => voice != muted and sung.from.is_below(run.to) and run.from.is_below(sung.to)
+        )
+        expect played.size == expected.size
+        for at, sung in expected {
+          (note, pitch) = (played[at], sung.note.pitch)
+          octave = if voice is :tenor | :bass { pitch.octave - 1 } else { Int(pitch.octave) }
+          expect note.midi == song.key.doh + pitch.degree.semitones + 12 * octave
+          expect (start + note.start - max(seconds_until(song, sung.from), start)).abs() < 1e-9
+          expect (start + note.start + note.length - min(seconds_until(song, sung.to), end)).abs()
+            < 1e-9
+        }
+      }
     }
   }
 }
