@@ -43,9 +43,10 @@
 .names span { color: var(--voice); padding-top: var(--bracket); }
 .names .count-name { padding: 0; color: var(--muted-foreground); font-size: 0.7rem; font-weight: 400; }
 
-header { display: flex; gap: 0.5rem; align-items: baseline; margin-bottom: 0.2rem; font-size: 0.78rem; }
+header { display: flex; gap: 0.5rem; align-items: center; align-self: start; margin-bottom: 0.2rem; font-size: 0.78rem; white-space: nowrap; }
 header b { padding: 0.05rem 0.5rem; border-radius: 1rem; background: var(--desk); }
 .pulses { color: var(--muted-foreground); }
+.margin, .scroll-hint { display: none; }
 
 /* It wraps to the bar's width, and doesn't add to it. */
 .written-out { contain: inline-size; margin: 0 0 0.2rem; color: var(--voice); font-size: 0.85rem; }
@@ -196,16 +197,28 @@ header b { padding: 0.05rem 0.5rem; border-radius: 1rem; background: var(--desk)
 .swatch.air { width: 1.1rem; height: 0.9rem; background: var(--breath-wash); }
 
 @media screen {
+  .chart { container-type: inline-size; }
+  .bars { --room: calc(100cqw - var(--names) - 2px); }
+  header { position: sticky; left: var(--names); }
+
+  /* This has no width unless the bar needs more room than there is. */
+  .scroll-hint { display: block; max-width: calc((var(--width-needed) - var(--room)) * 1000); overflow: hidden; }
+  .scroll-hint span { display: flex; gap: 0.25rem; align-items: center; padding: 0.05rem 0.5rem; border-radius: 1rem; background: var(--primary-text); color: var(--paper); font-weight: 600; }
+  .scroll-hint span::after { content: "Scroll for more"; }
+
   .fits-screen { display: none; }
   .current header b { background: var(--foreground); color: var(--paper); }
   .cell.selected { box-shadow: inset 0 0 0 2px var(--voice); }
 }
 
-/* On a phone the bars stay in one row, so that the outline is just below them. The gap
-   uncovers each bar's names. */
+/* On a phone the bars stay in one row, so that the outline is just below them. The names
+   are given once, and the bars slide under them. */
 @media screen and (width < 56rem) {
-  .bars { flex-wrap: nowrap; column-gap: calc(var(--names) + 0.5rem); }
-  .bar { flex-basis: 16rem; flex-shrink: 0; }
+  .bars { flex-wrap: nowrap; column-gap: 0.5rem; width: max-content; min-width: 100%; padding-left: 0; }
+  .bar { flex-basis: auto; flex-shrink: 0; width: min(16rem, var(--room) - 1.5rem); }
+  .bar .names { display: none; }
+  .margin { position: sticky; left: 0; z-index: 2; display: flex; flex: none; align-items: end; background: var(--paper); }
+  .margin .names { position: static; width: calc(var(--names) - 0.5rem); }
 }
 
 @media print {

@@ -1,4 +1,5 @@
 // The rehearsal chart, in which every voice of a bar is drawn against the same time.
+import icons { Icon }
 import ./music/entries { Entry }
 import ./music/figures { Figure, figures_of }
 import ./music/fraction { BarTime, Fraction }
@@ -24,6 +25,7 @@ const widest_for_numbers = 46.0
 const pulse_width = 1.15
 const digit_width = 0.42
 const number_margin = 0.11
+const thin_letter_width = 0.3
 const letter_width = 0.5
 const wide_letter_width = 0.85
 const cell_margin = 1.0
@@ -40,6 +42,7 @@ pub view Chart() {
 
   <div class="chart">
     <div class="bars">
+      <div class="margin"><Names/></div>
       for bar in workspace.score {
         <ChartBar bar={bar} breaths={workspace.breaths_by_bar[bar.index].map(it => it.interval)}/>
       }
@@ -69,13 +72,13 @@ view ChartBar(bar: ScoredBar, breaths: [Interval]) {
     style.flex-grow={bar.steps}
     style.--width-needed="{@width}rem"
   >
-    <div class="names" aria-hidden="true">
-      <span class="count-name">"Count"</span>
-      for voice in Voice.all { <span class="voice-{voice.name}">{voice.label}</span> }
-    </div>
+    <Names/>
     <header>
       <b>"Bar {bar.index + 1}"</b>
       <span class="pulses">{pulses_label(bar.pulses)}</span>
+      <span class="scroll-hint" aria-hidden="true">
+        <span><Icon name={icons.move_horizontal}/></span>
+      </span>
     </header>
     for lane in bar.lanes { <WrittenOut lane={lane}/> }
     <div class="figures">
@@ -89,6 +92,13 @@ view ChartBar(bar: ScoredBar, breaths: [Interval]) {
       if player.sounding_bar == bar.index { <Playhead/> }
     </div>
   </section>
+}
+
+view Names() {
+  <div class="names" aria-hidden="true">
+    <span class="count-name">"Count"</span>
+    for voice in Voice.all { <span class="voice-{voice.name}">{voice.label}</span> }
+  </div>
 }
 
 // A bar can only be so wide, so a voice whose notes may then be cut off is also given in full.
@@ -292,8 +302,11 @@ fn width_to_read(lane: Lane) -> F64 {
 fn text_width(text: Str) -> F64 {
   var width = 0.0
   for letter in text.chars {
-    is_narrow = letter is ' '..='?' | 'a'..='l' | 'n'..='v' | 'x'..='z'
-    width += if is_narrow { letter_width } else { wide_letter_width }
+    width += match letter {
+      'i' | 'j' | 'l' | ',' | '-' | '.' | '\'' => thin_letter_width
+      ' '..='?' | 'a'..='k' | 'n'..='v' | 'x'..='z' => letter_width
+      else => wide_letter_width
+    }
   }
 
   width

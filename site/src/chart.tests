@@ -1,6 +1,6 @@
 import test_tabs { css, open_tab }
 import ./helpers { open_bar, open_with, solo }
-import ./music/cases { duet, fine_bar, ordinary_bar, wide_triplet_bar }
+import ./music/cases { duet, fine_bar, ordinary_bar, quickening_bar, wide_triplet_bar }
 import ./music/drawn { draw_song }
 import ./music/score { score_of }
 import ./music/shorthand { read_bar }
@@ -114,11 +114,53 @@ test "no two pulses' numbers collide, however many figures share a bar" {
   }
 }
 
+fn has_scroll_hint(tab: test_tabs.BrowserTab, bar: Int) -> Bool {
+  hint = css("#bar-{bar} .scroll-hint")
+  tab.is_visible(hint) and tab.bounding_box(hint).width > 0.0
+}
+
+test "nine quick notes can all be read at 1400 by 900, without scrolling" {
+  tab = open_bar(quickening_bar())
+  tab.resize(1400, 900)
+  expect tab.count(css(".voice-leader .syllable")) == 9
+  expect not tab.overflows_horizontally(css(".chart, .cell")) and not has_scroll_hint(tab, 1)
+}
+
+test "a bar says that it scrolls just when it doesn't fit, and never on paper" {
+  tab = open_with(Song { bars: [quickening_bar(), duet(2, "d r")] })
+  for width in [360, 700, 890, 900, 1200, 1360, 1400] {
+    tab.resize(width, 900)
+    is_too_wide =
+      tab.bounding_box(css("#bar-1")).width + 60.0 > tab.bounding_box(css(".chart")).width
+    expect is_too_wide == (width < 1400)
+    expect has_scroll_hint(tab, 1) == is_too_wide and not has_scroll_hint(tab, 2)
+  }
+
+  tab.resize(720, 1000)
+  tab.set_printing(true)
+  expect not has_scroll_hint(tab, 1)
+}
+
+test "on a phone the voices are named once, in full, wherever the chart has scrolled to" {
+  tab = open_tab("/")
+  tab.resize(each(360, 390), 800)
+  for bar in 1..=4 {
+    if bar > 1 { tab.click("Next bar") }
+    expect tab.texts(css(".names span")) == ["Count", "Leader", "Alto", "Tenor", "Bass"]
+    name = tab.bounding_box(css(".margin .voice-bass"))
+    lane = tab.bounding_box(css("#bar-{bar} .lane.voice-bass"))
+    expect name.x == tab.bounding_box(css(".chart")).x and name.x + name.width < lane.x
+    expect (name.y + name.height / 2.0 - lane.y - lane.height / 2.0).abs() < 1.0
+  }
+}
+
 // Each bar has a note over and over, from roomy to crowded.
 fn crowded_song() -> Song {
   var bars = List<Bar>()
   for beats in [2, 3, 4, 5, 9, 12] {
-    lines = ["ma,", "fe'':i", "d:mmm", "s:WOZA-"].map(note => "({note} {note} {note} {note}) ")
+    lines = ["ma,", "fe'':i", "d:mmm", "s:WOZA-", "l,:jili-"].map(
+      note => "({note} {note} {note} {note}) "
+    )
     for line in lines { bars.push(read_bar(4, [line.repeat(beats), ".", ".", "."])) }
   }
 
