@@ -2,6 +2,7 @@
 import ./figures { Figure, figures_of }
 import ./fraction { Fraction }
 import ./score { ScoredBar }
+import ./singing { Tone }
 import ./solfa { Pitch, SongKey }
 import ./song { Tempo, Voice }
 
@@ -104,18 +105,41 @@ pub fn round_of(
   tempo: Tempo,
   muted: [Voice],
 ) -> Round {
-  seconds = seconds_for(figure.steps(), tempo)
+  claim result.seconds == F64(figure.span.to - figure.span.from) * 60.0 / F64(tempo)
+
+  // `Figure.tones` gives just what's sung in the figure. Each is played, unless its voice is muted.
+  claim every note in result.notes {
+    not muted.has(note.voice) and any lane in bar.lanes {
+      any tone in figure.tones(lane) {
+        identical(note, note_in(figure, tone, lane.voice, song_key, tempo))
+      }
+    }
+  }
+
+  claim every lane in bar.lanes {
+    muted.has(lane.voice) or every tone in figure.tones(lane) {
+      any note in result.notes {
+        identical(note, note_in(figure, tone, lane.voice, song_key, tempo))
+      }
+    }
+  }
+
   notes = bar.lanes.filter(lane => not muted.has(lane.voice)).flat_map(lane => {
-    figure.tones(lane).map(tone => SungNote {
-      voice: lane.voice,
-      midi: midi_of(tone.pitch, lane.voice, song_key),
-      start: figure.share_at(tone.interval.from).to_float() * seconds,
-      length: figure.share_of(tone.interval).to_float() * seconds,
-      is_held_over: tone.is_held_over,
-    })
+    figure.tones(lane).map(tone => note_in(figure, tone, lane.voice, song_key, tempo))
   })
 
-  Round { seconds, notes }
+  Round { seconds: seconds_for(figure.steps(), tempo), notes }
+}
+
+fn note_in(figure: Figure, tone: Tone, voice: Voice, song_key: SongKey, tempo: Tempo) -> SungNote {
+  seconds = seconds_for(figure.steps(), tempo)
+  SungNote {
+    voice,
+    midi: midi_of(tone.pitch, voice, song_key),
+    start: figure.share_at(tone.interval.from).to_float() * seconds,
+    length: figure.share_of(tone.interval).to_float() * seconds,
+    is_held_over: tone.is_held_over,
+  }
 }
 
 pub fn click_times(bar: ScoredBar, tempo: Tempo) -> List<F64> {
