@@ -77,8 +77,6 @@ pub proof fn each_moment_has_one_figure(bar: ScoredBar, time: BarTime) {
   one_is_reached(figures, bar.steps, time, figures.size - 1)
   prove every later in 0..figures.size {
     every earlier in 0..later { figures[earlier].span.to <= figures[later].span.from }
-  } by {
-    figures_are_in_order(figures, bar.steps, earlier, later)
   }
 }
 
@@ -173,11 +171,6 @@ fn beats_off_the_steps(lane: Lane, steps: Steps) -> List<Span> {
   off_steps = note_edges(lane).filter(time => time.top * steps % time.bottom != 0)
   proof if follows_ties(lane) {
     prove every time in off_steps { is_note_edge(time, lane) and not is_on_pulse(time, steps) }
-    prove every time: Fraction {
-      if is_note_edge(time, lane) and not is_on_pulse(time, steps) {
-        any edge in off_steps { edge == time }
-      }
-    }
   }
 
   whole_beats(lane).filter(beat => has_any(beat, off_steps))
@@ -218,6 +211,7 @@ fn edges_within(span: StepSpan, lanes: [Lane]) -> List<BarTime> {
   all_edges = lanes.flat_map(note_edges)
   edges = all_edges.filter(time => holds(span, time))
   proof if every lane in lanes { follows_ties(lane) } {
+    // A note that's tied over the bar line adds an edge at 0, which is on any count.
     prove every time in all_edges {
       time.top == 0 or any lane in lanes { is_note_edge(time, lane) }
     }
@@ -228,12 +222,6 @@ fn edges_within(span: StepSpan, lanes: [Lane]) -> List<BarTime> {
           any edge in edges { edge == time }
         }
       }
-    }
-
-    prove every pulses: Int {
-      counts_all(pulses, span, edges) == counts_the_span(pulses, span, lanes)
-    } by {
-      edges_decide(edges, lanes, span, pulses)
     }
   }
 

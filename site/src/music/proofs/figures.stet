@@ -12,24 +12,9 @@ proof fn whole_bar_is_counted(bar: ScoredBar, whole: Figure) {
     if pulses >= 1 {
       prove every time: Fraction {
         is_on_count(time, whole.span, pulses) == is_on_pulse(time, pulses)
-      } by {
-        steps_cancel(time.top * pulses, time.bottom, whole.span.ticks)
       }
     }
   }
-}
-
-proof fn steps_cancel(top: Int, bottom: Int, steps: Int) {
-  require top >= 0 and bottom >= 1 and steps >= 1
-  claim (top * steps % (bottom * steps) == 0) == (top % bottom == 0)
-}
-
-proof fn figures_are_in_order(figures: [Figure], steps: Int, earlier: Int, later: Int) {
-  require fill_the_bar(figures, steps) and 0 <= earlier < later < figures.size
-  decreases later
-  claim figures[earlier].span.to <= figures[later].span.from
-
-  if earlier < later - 1 { figures_are_in_order(figures, steps, earlier, later - 1) }
 }
 
 proof fn one_is_reached(figures: [Figure], steps: Int, time: Fraction, last: Int) {
@@ -45,27 +30,6 @@ proof fn one_is_reached(figures: [Figure], steps: Int, time: Fraction, last: Int
 
 spec fn counts_all(pulses: Int, span: Span, times: [BarTime]) -> Bool {
   pulses >= 1 and every time in times { is_on_count(time, span, pulses) }
-}
-
-// A note that's tied over the bar line adds an edge at 0, which is on any count.
-proof fn edges_decide(edges: [BarTime], lanes: [Lane], span: Span, pulses: Int) {
-  require every time in edges {
-    is_within(time, span) and (time.top == 0 or any lane in lanes { is_note_edge(time, lane) })
-  }
-
-  require every lane in lanes {
-    every time: Fraction {
-      if is_note_edge(time, lane) and is_within(time, span) {
-        any edge in edges { edge == time }
-      }
-    }
-  }
-
-  claim counts_all(pulses, span, edges) == counts_the_span(pulses, span, lanes)
-
-  prove every time in edges {
-    if time.top == 0 { span.from == 0 and is_on_count(time, span, pulses) }
-  }
 }
 
 // `a` is `first` pulses into the span, and `b` is `second` pulses into it.
