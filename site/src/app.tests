@@ -1,6 +1,6 @@
 import test_tabs { css, open_tab, wait }
-import ./helpers { open_with }
-import ./music/cases { duet }
+import ./helpers { open_bar, open_with }
+import ./music/cases { duet, ordinary_bar }
 import ./music/breaths { breaths_in }
 import ./music/drawn { draw_solo, draw_song }
 import ./music/score { score_of }
@@ -58,6 +58,16 @@ test "no run of random clicks and typing breaks the page" {
   tab.run_random_steps(200)
 }
 
+test "nor does a run that begins with a figure looping in the lesson" {
+  set_time_limit(120s)
+  tab = open_bar(ordinary_bar())
+  tab.set_frame_rate(4)
+  tab.click("Teach this bar")
+  tab.click("Step 4 count 2")
+  tab.click("Loop step 4")
+  tab.run_random_steps(80)
+}
+
 test "the finest rhythms that can be written are shown in every view" {
   lines = ["d*8", "d*7"].map(last => {
     filler = "{".*8 ".repeat(10)}{last}"
@@ -77,6 +87,8 @@ test "the finest rhythms that can be written are shown in every view" {
   tab.click("Teach this bar")
   tab.click("Steps 10–12 too fine to count")
   expect tab.texts(css(".advice")) == ["These rhythms only share a pulse that’s too fine to count."]
+  tab.click("Loop steps 10–12")
+  expect tab.count(css(".hand")) == 1
   tab.click("Cues")
   expect tab.texts(css(".cues td"))[..3] == ["1", "Step 1, 1 of 1", "Breathe for 10 steps"]
 }

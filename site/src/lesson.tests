@@ -1,4 +1,5 @@
-import test_tabs { BrowserTab, css, open_tab, wait }
+import json
+import test_tabs { BrowserTab, becomes_true, css, open_tab, wait }
 import ./helpers { open_bar, open_with, saved_song }
 import ./music/cases { duet, fine_bar, ordinary_bar, quickening_bar, wide_triplet_bar }
 import ./music/song { Bar, Song }
@@ -191,4 +192,20 @@ test "picking a figure of the sounding bar goes to that bar" {
   tab.click(choice)
   tab.click("Stop")
   expect taught(tab) == "Bar 2, {title}"
+}
+
+test "a pick is this tab's own, lasts through another's edit, and ends when it opens another song" {
+  tab = teach([ordinary_bar()])
+  tab.click("Step 3 count 4")
+  other = open_tab("/")
+  expect other.is_visible("Loop step 1")
+  other.type("Syllable of part 1.1", "la")
+  expect becomes_true(1s, () => tab.value("Syllable of part 1.1") == "la")
+  expect taught(tab) == "Bar 1, Step 3"
+
+  song = Song { title: "Another", bars: [wide_triplet_bar()] }
+  other.store_file("songs/another", json.encode(song.to_text()).bytes)
+  other.store(:local, "open-song", json.encode("another"))
+  expect becomes_true(1s, () => tab.value("Title") == "Another")
+  expect taught(tab) == "Bar 1, Steps 1–2: 3 against 2"
 }
