@@ -25,7 +25,7 @@ pub Cue is fields.Fields
 pub view Cues() {
   live columns = [
     data_table.column("bar", "Bar", sortable: false, width: 56),
-    data_table.column("count", "Count", sortable: false, width: 156, cell_class: "wrap"),
+    data_table.column("count", "Count", sortable: false, width: 184, cell_class: "wrap"),
     data_table.column("what", "Cue", sortable: false, width: 170, cell_class: "wrap"),
   ] + Voice.all.map(voice_column)
   live cues = workspace.score.flat_map(cues_in)
