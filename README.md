@@ -13,7 +13,7 @@ It's written in Stet, whose pages are experimental, and has only been tried in C
 
 - **Write.** Pick a note on the chart, and its bar opens in the outline. Type a note (`d r m f s l t`, `fe`, `s,` or `d'`) and a syllable, or use the keypad. A dash is a tie, and an emptied note becomes a rest when its field is left. The keypad's note and octave keys act as if it hadn't been emptied.
 - **Divide.** A bar lasts a number of *steps*, and each voice cuts it into its own beats, so the leader can have three where the basses have two. Split a beat into parts, give a part more weight, or indent a note to squeeze it into the one before.
-- **Teach.** A busy bar is cut into *figures*, each with its own count. *Rehearsal chart* draws each bar to scale, with its steps, cuts and pulses. *Teach this bar* shows a bar, or the figure that's picked, as a wheel, with the counts on which each voice sings. *Cues* lists the syllables that fall together, and the breaths. A voice whose notes may be too crowded to read, on the screen or on A4 paper, is also written out above its bar.
+- **Teach.** A busy bar is cut into *figures*, each with its own count. *Rehearsal chart* draws each bar to scale, with its steps, cuts and pulses. *Teach this bar* shows a bar, or the figure that's picked, as a wheel, with the counts on which each voice sings. *Cues* lists the syllables that fall together, and the breaths. A voice whose notes may be too crowded to read, on the screen or on A4 paper, is also written out above its bar. A bar that's wider than the chart says that it scrolls.
 - **Listen.** Play the song, or loop a bar or a figure, with any of the voices and a click on the pulse. A change is heard from the next bar line, or a figure's next time round. If it affects a note that's tied over a bar line, all the notes that are tied over it are sung afresh.
 - **Keep.** Songs are saved in the browser as they change. *Songs* downloads and opens them as files. A saved song that can't be read is left as it is, and the sample opens instead. *Help* lists the keys.
 - **Undo.** All that's typed in one visit to a field is one step. Undo goes back 200 steps, until the page is reloaded, another song is opened or another tab makes a change.
@@ -41,7 +41,7 @@ It's written in Stet, whose pages are experimental, and has only been tried in C
 - **Cross-rhythms.** A voice is *even* in a figure if it begins two or more notes there, the first at the figure's start and the rest at equal shares of its length. How long they're held doesn't matter, and a note that's held into the figure isn't one of them. The name lists the even voices' numbers of notes, once each and from the Leader down, as in "3 against 2". A number is only listed if it crosses another, which means that neither divides the other.
 - **The chart** rules and numbers each figure's pulses from 1. Past 36 in a figure it does so only for the shared entries, and gives the count. Numbers that would collide take turns on several lines. Above them, each figure is a band with its steps and its cross-rhythm, even in a bar of one figure.
 - **Picking.** Going to another bar picks its first figure, and so does adding or deleting a bar, or opening a song. A pick is remembered by its first step, so after an edit it's the figure that holds that step, or else the last. It isn't saved, shared between tabs or undone.
-- **While the song or a bar plays,** the wheel and the counts follow the sounding figure, and picking one of that bar's figures also goes to that bar. While a figure loops they show the pick at once, though it's only heard from the next time round.
+- **While the song or a bar plays,** the wheel and the counts follow the sounding figure, and picking a figure of the sounding bar also goes to that bar. While a figure loops they show the pick at once, though it's only heard from the next time round.
 - **A looped figure** sings afresh a note that's held into it, and stops one that's held past it. If an edit or a move leaves a bar of one figure, it loops that whole bar, and its button stays until it's stopped.
 - **The click** is on each figure's own pulses, however the song is played. If they're under 0.07 s apart or too fine to count, it's on that figure's steps.
 
@@ -71,9 +71,17 @@ The rules are in site/src/music, which has no vars or views. The proofs end at t
 - **A bar's pulse is the smallest count on which every note begins and ends,** and so each entry falls on a count. **The song's pulse is the longest that goes into every bar's.** Either is called too fine only if it would take over a million.
 - **Nothing overflows** in working out the score, the breaths or either pulse, for any song within the limits, and no index is out of range. The same goes for an edit, leaving aside its two counts of levels and sounds. Running out of memory or stack isn't covered, and nor are the views' own sums or naming a cross-rhythm.
 
+**Figures** (figures.stet, spelled out in counting.stet)
+
+- **A bar's figures fill it exactly,** so each moment is in just one. **Each has the smallest count on which its notes begin and end,** and is called too fine only if that's over a million. No figure counts higher than a bar that can be counted.
+- **A bar that's cut is cut just where the rule says.** One of 8 pulses or fewer never is, and one that's too fine always is where it can be. That the other bars stay whole only when a figure would count higher is only tested.
+- **Two notes in a bar get the same figure and count exactly when they begin at the same time.** A figure that's too fine gives no counts. Naming a cross-rhythm and remembering the pick are only tested.
+- **Nothing overflows** in cutting a bar, counting its figures or finding a note's count.
+
 **Playing** (performance.stet)
 
 - **A muted voice is given no note at a bar line,** and if it's holding one, the held notes are cut off. Keeping track of what's being held, and playing everyone else, are only tested.
+- **A looped figure is given the length of its steps, and just what's sung in them** by the voices that aren't muted. At each moment inside the figure a voice has the pitch that's written, and outside it none. Turning those exact times into seconds and pitches into keys, keeping repeated notes apart, and starting each time round as the last ends are only tested. So are the clicks.
 
 ## What's checked as it runs
 
@@ -81,12 +89,12 @@ The limits are conditions on the types. A song is checked against them when it's
 
 ## What's only tested
 
-- Whole scores are compared with two plain models. One writes simple rhythms out on a grid (model.tests). The other takes four levels and weights up to 8, and also checks the breaths, the song's pulse, what's sung after an indent, when notes are said to have moved, and each note's pitch and time in playback (timeline.tests).
+- Whole scores are compared with two plain models. One writes simple rhythms out on a grid (model.tests). The other takes four levels and weights up to 8, and also checks the breaths, the song's pulse, the figures and their counts, what's sung after an indent, when notes are said to have moved, and each note's pitch and time in playback and in a looped figure (timeline.tests).
 - Every kind of edit is compared with a flat model of the words, at every level, and moves no note outside the part that it shares out afresh (edits.tests).
 - A file is tried on both sides of the limits on bars, steps, parts, weights, levels and sounds, and songs are saved and read back.
-- Page tests read back the chart, the outline, the lesson and the cues, including for the finest rhythms that can be written. They also cover undo, the keys, saving, damaged songs, deleting, files, two tabs, the playhead, a phone's width and random use.
+- Page tests read back the chart, the outline, the lesson and the cues, including for the finest rhythms that can be written. They also cover picking a figure, undo, the keys, saving, damaged songs, deleting, files, two tabs, the playhead, a phone's width and random use.
 - listening.tests sees all that's sent to the synthesizer: muting, clicks, loops, changes made while a song plays, and a faked audio clock that starts late. No test hears the synthesizer itself, so its sound and its cutting off of a note are only run, and nobody has listened to it.
-- With the print styles on, the controls are hidden and the sample's bars fit the width. On the screen and with those styles, each note fits its cell or is written out, in the fonts that the test has. Nothing has been printed on paper.
+- With the print styles on, the controls are hidden and the sample's bars fit the width. On the screen and with those styles, each note fits its cell or is written out and no two pulses' numbers collide, in the fonts that the test has. Nothing has been printed on paper.
 
 ## Stet's parts
 

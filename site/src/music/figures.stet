@@ -2,11 +2,11 @@
 part proofs/figures
 
 import ./counting {
-  are_cut_by_the_rule, is_beat_off_the_steps, is_inside, counts_the_span, fill_the_bar,
-  has_its_count, is_note_edge, is_on_count, is_scored, is_whole_beat, is_within, touches,
+  are_cut_by_the_rule, counts_the_span, fill_the_bar, has_its_count, is_beat_off_the_steps,
+  is_inside, is_note_edge, is_on_count, is_scored, is_whole_beat, is_within, touches,
 }
 import ./entries { Entry }
-import ./faithful { counts_everyone, follows_ties, is_counted_by }
+import ./faithful { counts_everyone, follows_ties }
 import ./fraction { BarTime, Fraction, is_less, is_same, order_is_linear }
 import ./pulse { Pulses, fewest_pulses, fits_all, is_on_pulse }
 import ./score { Lane, Onset, ScoredBar, score_of }
