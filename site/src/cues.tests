@@ -1,12 +1,20 @@
 import test_tabs { BrowserTab, css, open_tab }
 import ./helpers { open_bar, open_with, solo }
 import ./music/cases { duet, fine_bar, ordinary_bar, quickening_bar, wide_triplet_bar }
+import ./music/shorthand { read_bar }
+import ./music/song { Song }
 
 with test_tabs
 
+const paper_width = 720
+
+fn rows_shown(tab: BrowserTab) -> List<Text> {
+  tab.texts(css(".cues td")).chunks(7).list().map(cells => cells.join("|"))
+}
+
 fn cue_rows(tab: BrowserTab) -> List<Text> {
   tab.click("Cues")
-  tab.texts(css(".cues td")).chunks(7).list().map(cells => cells.join("|"))
+  rows_shown(tab)
 }
 
 test "the cues list the syllables that fall together, and the breaths, in order" {
@@ -90,4 +98,69 @@ test "a breath across bar lines has one cue, and is marked in each bar that it r
 test "a short silence that ends at the bar line isn't a breath" {
   tab = open_with(solo(2, "d (r*7 .) | m f"))
   expect tab.count(css(".breath")) == 0 and cue_rows(tab).is_empty()
+}
+
+fn print_cues(tab: BrowserTab) {
+  tab.click("Cues")
+  tab.resize(paper_width, 1000)
+  tab.set_printing(true)
+}
+
+// Nothing has to be scrolled to, is cut off, leaves its cell or is past an edge.
+fn can_all_be_read(tab: BrowserTab, width: Int) -> Bool {
+  not tab.overflows_horizontally(css("html, .cues, .cues th, .cues td"))
+    and tab.bounding_boxes(css(".cues th, .cues td"))
+      .all(box => box.x >= 0.0 and box.x + box.width <= F64(width))
+}
+
+test "the sample's cues have all seven columns on paper" {
+  tab = open_tab("/")
+  print_cues(tab)
+  rows = rows_shown(tab)
+  expect tab.texts(css(".cues th")) == ["Bar", "Count", "Cue", "Leader", "Alto", "Tenor", "Bass"]
+  expect rows.size == 11 and rows[0] == "1|1 of 6|Enter together|Wo- (s)|||Wo- (d)"
+  expect rows[8] == "4|Step 1, 1 of 3|All four enter|son- (s)|son- (m)|son- (d')|son- (d)"
+  expect can_all_be_read(tab, paper_width)
+}
+
+test "the sample's cues have all four voices' columns at 1024 by 720" {
+  tab = open_tab("/")
+  tab.resize(1024, 720)
+  tab.click("Cues")
+  expect tab.texts(css(".cues th"))[3..] == ["Leader", "Alto", "Tenor", "Bass"]
+  expect can_all_be_read(tab, 1024)
+}
+
+test "long words in a cue can be read in full, on the screen and on paper" {
+  leader = "(d:Siyahamba r:ekukhanyeni m:kwenkhosi)*8 (d r)*4"
+  tab = open_bar(read_bar(12, [
+    leader,
+    "fe':Hallelujah",
+    "s:Masithokoze",
+    "ma,:Ngiyakuthandamntanami",
+  ]))
+  words: List<Text> = [
+    "Siyahamba (d)",
+    "Hallelujah (fe')",
+    "Masithokoze (s)",
+    "Ngiyakuthandamntanami (ma,)",
+  ]
+  tab.click("Cues")
+  for width in [360, 768, 1024] {
+    tab.resize(width, 720)
+    expect tab.texts(css(".cues td"))[3..] == words and can_all_be_read(tab, width)
+  }
+
+  print_cues(tab)
+  expect rows_shown(tab) == ["1|Steps 1–8, 1 of 3|All four enter|{words.join("|")}"]
+  expect can_all_be_read(tab, paper_width)
+}
+
+test "a hundred bars' cues are all on paper" {
+  set_time_limit(120s)
+  tab = open_with(Song { tempo: 60, bars: List.filled(100, quickening_bar()) })
+  print_cues(tab)
+  rows = rows_shown(tab)
+  expect rows.size == 200 and rows.last() == "100|Step 3, 1 of 3|Enter together|si (l)|||oh (d)"
+  expect can_all_be_read(tab, paper_width)
 }
