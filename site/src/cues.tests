@@ -1,8 +1,12 @@
 import test_tabs { BrowserTab, css, open_tab }
 import ./helpers { open_bar, open_with, solo }
 import ./music/cases { duet, fine_bar, ordinary_bar, quickening_bar, wide_triplet_bar }
+import ./music/breaths { breaths_in }
+import ./music/drawn { draw_solo, draw_song }
+import ./music/part { max_syllable_size }
+import ./music/score { score_of }
 import ./music/shorthand { read_bar }
-import ./music/song { Song }
+import ./music/song { Song, Voice }
 
 with test_tabs
 
@@ -163,4 +167,39 @@ test "a hundred bars' cues are all on paper" {
   rows = rows_shown(tab)
   expect rows.size == 200 and rows.last() == "100|Step 3, 1 of 3|Enter together|si (l)|||oh (d)"
   expect can_all_be_read(tab, paper_width)
+}
+
+// Its last bar has a three-digit number, and the widest syllables that can be written.
+fn widest_song() -> Song {
+  note = "ma,,:{"W".repeat(max_syllable_size)}"
+  Song { bars: List.filled(99, duet(1, "d")) + [read_bar(12, [note, note, note, note])] }
+}
+
+test "any song's cues can be read at any width, and paper has every cue and every voice" {
+  set_time_limit(120s)
+  song = each(widest_song(), draw_song(1), draw_song(2), draw_song(3), draw_solo(6), draw_solo(7))
+  tab = open_with(song)
+  tab.click("Cues")
+
+  // The page's layout changes after 768 and at 896.
+  for width in [360, 500, 768, 769, 895, 896, 1024, 1280, 1920] {
+    tab.resize(width, 720)
+    expect can_all_be_read(tab, width)
+  }
+
+  print_cues(tab)
+  bars = score_of(song.bars)
+  entries = bars.flat_map(bar => bar.entries)
+  breaths = bars.flat_map(bar => breaths_in(bars, bar.index, song.tempo))
+  expect rows_shown(tab).size == entries.size + breaths.count(breath => breath.begins_here)
+  for voice in Voice.all {
+    expect tab.texts(css(".cue-{voice.name}")).count(words => not words.is_empty())
+      == entries.count(entry => entry.voices.has(voice))
+  }
+
+  // The second is A4 with margins of an inch.
+  for width in [paper_width, 600] {
+    tab.resize(width, 1000)
+    expect can_all_be_read(tab, width)
+  }
 }
