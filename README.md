@@ -45,6 +45,10 @@ It's written in Stet, whose pages are experimental, and has only been tried in C
 - **A looped figure** sings afresh a note that's held into it, and stops one that's held past it. If an edit or a move leaves a bar of one figure, it loops that whole bar, and its button stays until it's stopped.
 - **The click** is on each figure's own pulses, however the song is played. If they're under 0.07 s apart or too fine to count, it's on that figure's steps.
 
+### On paper and in a small window
+
+- ***Cues* never scrolls sideways,** from 360 pixels up or on paper. Its seven columns share the width, and a word that's too long for its column is broken across lines.
+
 ## What's proved
 
 The rules are in site/src/music, which has no vars or views. The proofs end at the values that it gives the page, so all the drawing is only tested.

@@ -3,3 +3,14 @@
 @media screen {
   .cues { max-height: max(20rem, 100dvh - 14rem); }
 }
+
+/* The columns share the width that there is, whatever is in them, and the voices get equal shares.
+   On a narrower screen the table draws each cue as a card. */
+@media print, (width > 48rem) {
+  .cues { margin-inline: 0; padding-inline: 0; }
+  .cues :global(table) { width: 100%; min-width: 0; table-layout: fixed; }
+  .cues :global(:is(th, td)) { padding-inline: 0.3rem; font-size: inherit; text-align: start; }
+  .cues :global(td) { white-space: normal; overflow-wrap: anywhere; }
+  .cues :global(th:first-child) { width: 2.5rem; }
+  .cues :global(th:is(:nth-child(2), :nth-child(3))) { width: 19%; }
+}

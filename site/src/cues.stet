@@ -24,9 +24,9 @@ pub Cue is fields.Fields
 
 pub view Cues() {
   live columns = [
-    data_table.column("bar", "Bar", sortable: false, width: 56),
-    data_table.column("count", "Count", sortable: false, width: 184, cell_class: "wrap"),
-    data_table.column("what", "Cue", sortable: false, width: 170, cell_class: "wrap"),
+    data_table.column("bar", "Bar", sortable: false),
+    data_table.column("count", "Count", sortable: false),
+    data_table.column("what", "Cue", sortable: false),
   ] + Voice.all.map(voice_column)
   live cues = workspace.score.flat_map(cues_in)
   live listing = data_table.table(@cues, cue => cue.id, @columns, is_paged: false)
@@ -46,7 +46,7 @@ pub view Cues() {
 }
 
 fn voice_column(voice: Voice) -> data_table.Column {
-  data_table.column(voice.name, voice.label, sortable: false, width: 108, cell_class: "wrap")
+  data_table.column(voice.name, voice.label, sortable: false)
 }
 
 fn cues_in(bar: ScoredBar) -> List<Cue> {
