@@ -203,3 +203,24 @@ test "any song's cues can be read at any width, and paper has every cue and ever
     expect can_all_be_read(tab, width)
   }
 }
+
+test "on a phone a cue is headed by its bar, and leaves out the voices that have nothing" {
+  tab = open_tab("/")
+  tab.resize(390, 844)
+  tab.click("Cues")
+  expect card(tab, 1) == ["Bar 1", "1 of 6", "Enter together", "Wo- (s)", "Wo- (d)"]
+  expect voices_named(tab, 1) == [:leader, :bass]
+  expect card(tab, 4) == ["Bar 2", "6 of 6", "Breathe for 1/3 step"]
+  expect voices_named(tab, 4).is_empty()
+}
+
+fn card(tab: BrowserTab, cue: Int) -> List<Text> {
+  tab.texts(css(".cues tbody tr:nth-of-type({cue}) td"))
+}
+
+// A card names each cell that it shows by that cell's label.
+fn voices_named(tab: BrowserTab, cue: Int) -> List<Voice> {
+  Voice.all.filter(
+    voice => tab.is_visible(css(".cues tbody tr:nth-of-type({cue}) [data-label={voice.label}]"))
+  )
+}
