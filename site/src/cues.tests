@@ -169,6 +169,17 @@ test "a hundred bars' cues are all on paper" {
   expect can_all_be_read(tab, paper_width)
 }
 
+// Under headings, each row has a cell for every one. Without them, it says that its number is a
+// bar's, and has no empty cell.
+fn is_labeled(tab: BrowserTab) -> Bool {
+  (bars, cells) = (tab.texts(css(".cues td:first-child")), tab.texts(css(".cues td")))
+  if tab.is_visible(css(".cues th")) {
+    return cells.size == 7 * bars.size and bars.all(bar => bar.to_int() is not none)
+  }
+
+  bars.all(bar => bar.starts_with("Bar ")) and not cells.has("")
+}
+
 // Its last bar has a three-digit number, and the widest syllables that can be written.
 fn widest_song() -> Song {
   note = "ma,,:{"W".repeat(max_syllable_size)}"
@@ -184,7 +195,7 @@ test "any song's cues can be read at any width, and paper has every cue and ever
   // The page's layout changes after 768 and at 896.
   for width in [360, 500, 768, 769, 895, 896, 1024, 1280, 1920] {
     tab.resize(width, 720)
-    expect can_all_be_read(tab, width)
+    expect can_all_be_read(tab, width) and is_labeled(tab)
   }
 
   print_cues(tab)
@@ -200,7 +211,7 @@ test "any song's cues can be read at any width, and paper has every cue and ever
   // The second is A4 with margins of an inch.
   for width in [paper_width, 600] {
     tab.resize(width, 1000)
-    expect can_all_be_read(tab, width)
+    expect can_all_be_read(tab, width) and is_labeled(tab)
   }
 }
 
