@@ -40,6 +40,7 @@ pub view Cues() {
 
   <data_table.Table table={@listing} label="Cues" class="cues">
     view cell(cue, field) {
+      if field == "bar" { <span class="card-only">"Bar "</span> }
       <span class="cue-{field} voice-{field}">{@listing.cell_text(cue, field)}</span>
     }
   </data_table.Table>
