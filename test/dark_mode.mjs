@@ -3,8 +3,6 @@
 import assert from "node:assert";
 import { withTab } from "./chromium.mjs";
 
-const views = ["Rehearsal chart", "Cues", "Teach this bar"];
-
 async function expectSamePrintout(tab, what) {
   await tab.emulate("print", "light");
   const light = await tab.picture();
@@ -16,11 +14,32 @@ async function expectSamePrintout(tab, what) {
   assert.equal(desk, "rgb(23, 20, 18)", `the screen isn't dark after printing ${what}`);
 }
 
+async function expectSameInEveryView(tab, song) {
+  const views = await tab.run(() =>
+    [...document.querySelectorAll("#views [role=tab]")].map((it) => it.textContent),
+  );
+  assert(views.length >= 3);
+  for (const view of views) {
+    await tab.click(view);
+    await expectSamePrintout(tab, `${view} of ${song}`);
+  }
+}
+
 await withTab(async (tab) => {
   await tab.click("Next bar");
   await tab.click("Next bar");
-  for (const view of views) {
-    await tab.click(view);
-    await expectSamePrintout(tab, `the sample's ${view}`);
+  await expectSameInEveryView(tab, "the sample at bar 3");
+
+  for (const song of ["Harder cross-rhythms", "New song"]) {
+    await tab.click("Songs");
+    await tab.click(song);
+    await expectSameInEveryView(tab, song);
+  }
+
+  // An open dialog is printed in place of the page.
+  for (const dialog of ["Songs", "Help"]) {
+    await tab.click(dialog);
+    await expectSamePrintout(tab, dialog);
+    await tab.click("Close");
   }
 });
