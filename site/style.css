@@ -37,5 +37,5 @@ html, body { background: var(--desk); }
 }
 
 @media print {
-  :root { --desk: white; --paper: white; }
+  :root { --desk: white; --paper: white; color-scheme: light; }
 }

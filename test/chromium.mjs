@@ -91,6 +91,9 @@ export async function withTab(use) {
   const profile = fs.mkdtempSync(path.join(os.tmpdir(), "rhythms-"));
   const flags = ["--headless", "--hide-scrollbars", "--remote-debugging-pipe"];
 
+  // Redrawing only what has changed shades a few edges differently, depending on what came before.
+  flags.push("--disable-partial-raster");
+
   // Root can't have Chromium's sandbox. Everyone else keeps it.
   if (process.getuid?.() === 0) flags.push("--no-sandbox");
   const browser = spawn(process.env.CHROME_PATH ?? "chromium", [...flags, `--user-data-dir=${profile}`], {
