@@ -73,6 +73,17 @@ class Tab {
     await this.settle();
   }
 
+  async openSong(song) {
+    await this.click("Songs");
+    await this.run((text) => {
+      const [chosen, input] = [new DataTransfer(), document.querySelector("input[type=file]")];
+      chosen.items.add(new File([text], "song.json"));
+      input.files = chosen.files;
+      input.dispatchEvent(new Event("change", { bubbles: true }));
+    }, JSON.stringify(song));
+    await this.until((title) => document.querySelector("p.title").textContent === title, song.title);
+  }
+
   async emulate(media, scheme) {
     const features = [{ name: "prefers-color-scheme", value: scheme }];
     await this.send("Emulation.setEmulatedMedia", { media, features });
