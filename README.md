@@ -48,6 +48,7 @@ It's written in Stet, whose pages are experimental, and has only been tried in C
 ### On paper and in a small window
 
 - ***Cues* never scrolls sideways,** from 360 pixels up or on paper. Its seven columns share the width, and a word that's too long for its column is broken across lines. On a screen of 768 pixels or less, each cue is a card that's headed "Bar 1" and leaves out the voices that have nothing in it.
+- **Paper gets every cue,** though the screen draws only those in view. A song near every limit has some 18,000, which take 750 pages and about a minute to lay out.
 - **Paper is always light.** Only the screen follows the device's dark mode.
 
 ## What's proved

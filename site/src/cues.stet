@@ -1,4 +1,5 @@
 // A list of every shared entry and breath in the song, with the syllables that fall together.
+import browser
 import fields
 import extra/data_table
 import ./music/entries { Entry, note_at }
@@ -23,6 +24,13 @@ pub data Cue {
 pub Cue is fields.Fields
 
 pub view Cues() {
+  var is_printing = false
+
+  task watch_printing {
+    window.on_beforeprint(_ => @is_printing = true)
+    window.on_afterprint(_ => @is_printing = false)
+  }
+
   live columns = [
     data_table.column("bar", "Bar", sortable: false),
     data_table.column("count", "Count", sortable: false),
@@ -39,11 +47,28 @@ pub view Cues() {
   }
 
   <data_table.Table table={@listing} label="Cues" class="cues">
-    view cell(cue, field) {
-      if field == "bar" { <span class="card-only">"Bar "</span> }
-      <span class="cue-{field} voice-{field}">{@listing.cell_text(cue, field)}</span>
+    view body() {
+      // The table's own rows stop at 10,000 on paper, and a song can have more cues than that.
+      if @is_printing {
+        for index, row in @listing.page key row.id {
+          <CueRow listing={@listing} index={index} row={row}/>
+        }
+      } else {
+        <data_table.Rows table={@listing}>
+          view row(index, row) { <CueRow listing={@listing} index={index} row={row}/> }
+        </data_table.Rows>
+      }
     }
   </data_table.Table>
+}
+
+view CueRow(listing: data_table.table<Cue>, index: Size, row: data_table.Row<Cue>) {
+  <data_table.TableRow table={listing} index={index} row={row}>
+    view cell(cue, field) {
+      if field == "bar" { <span class="card-only">"Bar "</span> }
+      <span class="cue-{field} voice-{field}">{listing.cell_text(cue, field)}</span>
+    }
+  </data_table.TableRow>
 }
 
 fn voice_column(voice: Voice) -> data_table.Column {
