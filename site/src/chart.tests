@@ -1,4 +1,4 @@
-import test_tabs { css, open_tab }
+import test_tabs { BrowserTab, css, open_tab }
 import ./helpers { open_bar, open_with, solo }
 import ./music/cases { duet, fine_bar, ordinary_bar, quickening_bar, wide_triplet_bar }
 import ./music/drawn { draw_song }
@@ -7,6 +7,8 @@ import ./music/shorthand { read_bar }
 import ./music/song { Bar, Song }
 
 with test_tabs
+
+const names_width = 60.0
 
 test "the chart has each voice's notes and syllables, and each bar's count" {
   tab = open_tab("/")
@@ -114,7 +116,7 @@ test "no two pulses' numbers collide, however many figures share a bar" {
   }
 }
 
-fn has_scroll_hint(tab: test_tabs.BrowserTab, bar: Int) -> Bool {
+fn has_scroll_hint(tab: BrowserTab, bar: Int) -> Bool {
   hint = css("#bar-{bar} .scroll-hint")
   tab.is_visible(hint) and tab.bounding_box(hint).width > 0.0
 }
@@ -131,7 +133,7 @@ test "a bar says that it scrolls just when it doesn't fit, and never on paper" {
   for width in [360, 700, 890, 900, 1200, 1360, 1400] {
     tab.resize(width, 900)
     is_too_wide =
-      tab.bounding_box(css("#bar-1")).width + 60.0 > tab.bounding_box(css(".chart")).width
+      tab.bounding_box(css("#bar-1")).width + names_width > tab.bounding_box(css(".chart")).width
     expect is_too_wide == (width < 1400)
     expect has_scroll_hint(tab, 1) == is_too_wide and not has_scroll_hint(tab, 2)
   }
@@ -151,6 +153,46 @@ test "on a phone the voices are named once, in full, wherever the chart has scro
     lane = tab.bounding_box(css("#bar-{bar} .lane.voice-bass"))
     expect name.x == tab.bounding_box(css(".chart")).x and name.x + name.width < lane.x
     expect (name.y + name.height / 2.0 - lane.y - lane.height / 2.0).abs() < 1.0
+  }
+}
+
+const first_note = css("#bar-1 [aria-label*='Leader, bar 1, beat 1:']")
+const last_note = css("#bar-1 [aria-label$='d we']")
+
+// It's between the voices' names and the chart's right edge.
+fn is_in_view(tab: BrowserTab, target: Str) -> Bool {
+  (chart, box) = (tab.bounding_box(css(".chart")), tab.bounding_box(target))
+  chart.x + names_width - 1.0 <= box.x and box.x + box.width <= chart.x + chart.width
+}
+
+// Bar 1 is on the screen, and its "si" is right above its "oh".
+fn is_bar_1_in_place(tab: BrowserTab) -> Bool {
+  bar = tab.bounding_box(css("#bar-1"))
+  (si, oh) = (css("#bar-1 [aria-label$='l si']"), css("#bar-1 [aria-label$='d oh']"))
+  0.0 <= bar.y and bar.y + bar.height <= 720.0 and tab.bounding_box(si).x == tab.bounding_box(oh).x
+}
+
+fn open_wide_bars() -> BrowserTab {
+  tab = open_with(Song { tempo: 60, bars: List.filled(24, quickening_bar()) })
+  tab.resize(1280, 720)
+  tab
+}
+
+test "a plain mouse reaches both ends of a wide bar, which stays on the screen" {
+  tab = open_wide_bars()
+  expect not is_in_view(tab, last_note)
+  tab.click("Scroll bar 1 right")
+  expect is_in_view(tab, last_note) and not is_in_view(tab, first_note) and is_bar_1_in_place(tab)
+  tab.click("Scroll bar 1 left")
+  expect is_in_view(tab, first_note) and is_bar_1_in_place(tab)
+}
+
+test "a note that's picked in the outline comes into view, and its field keeps the focus" {
+  tab = open_wide_bars()
+  for (field, note) in [("Note of part 4.5", last_note), ("Note of beat 1", first_note)] {
+    expect not is_in_view(tab, note)
+    tab.click(field)
+    expect is_in_view(tab, note) and tab.is_focused(field) and is_bar_1_in_place(tab)
   }
 }
 
