@@ -2,6 +2,7 @@ import test_tabs { BrowserTab, css, open_tab }
 import ./helpers { open_bar, open_with, solo }
 import ./music/cases { duet, fine_bar, ordinary_bar, quickening_bar, wide_triplet_bar }
 import ./music/drawn { draw_song }
+import ./music/part { sound_count }
 import ./music/score { score_of }
 import ./music/shorthand { read_bar }
 import ./music/song { Bar, Song }
@@ -194,6 +195,98 @@ test "a note that's picked in the outline comes into view, and its field keeps t
     tab.click(field)
     expect is_in_view(tab, note) and tab.is_focused(field) and is_bar_1_in_place(tab)
   }
+}
+
+// Opens a song at its second bar, which is between two that fit.
+fn open_around(wide: Bar, width: Int) -> BrowserTab {
+  tab = open_with(Song { bars: [duet(2, "d r"), wide, duet(2, "m f")] })
+  tab.resize(width, 720)
+  tab.click("Next bar")
+  tab
+}
+
+// The drawn bars whose leader has the most notes, and one with a note that's wider than the chart.
+fn wide_bars() -> List<Bar> {
+  bars = List.filled_by(12, seed => draw_song(u64(seed))).flat_map(song => song.bars)
+  bars.sorted_by(bar => -sound_count(bar.line(:leader).beats))[..2]
+    + [duet(4, "d:oh*8 (r:Siyahamba m:ekukhanyeni)", bass: "d*8 s,")]
+}
+
+// The steps, the counts and the four voices all begin and end at the same place.
+fn is_lined_up(tab: BrowserTab) -> Bool {
+  rows = tab.bounding_boxes(css("#bar-2 :is(.figures, .count, .staff, .lane)"))
+  rows.size == 7 and rows.all(row => row.x == rows[0].x and row.width == rows[0].width)
+}
+
+test "at any width, the buttons show all of a wide bar in turn, and keep it lined up" {
+  set_time_limit(120s)
+  tab = open_around(wide_bars()[each(0, 2)], each(360, 768, 896, 1280))
+  chart = tab.bounding_box(css(".chart"))
+  (left, right) = (chart.x + names_width, chart.x + chart.width)
+  for way in ["right", "left"] {
+    tab.hover("Scroll bar 2 {way}")
+    var staff = tab.bounding_box(css("#bar-2 .staff"))
+    loop {
+      tab.click("Scroll bar 2 {way}")
+      moved = tab.bounding_box(css("#bar-2 .staff"))
+      expect is_lined_up(tab) and moved.y == staff.y and (moved.x - staff.x).abs() < right - left
+      if moved.x == staff.x { break }
+      staff = moved
+    }
+
+    gap = if way == "right" { right - staff.x - staff.width } else { staff.x - left }
+    expect -1.0 < gap < 4.0
+  }
+}
+
+// All of what's picked shows, or else its start does, where its words are.
+fn shows_pick(tab: BrowserTab) -> Bool {
+  (chart, cells) = (tab.bounding_box(css(".chart")), tab.bounding_boxes(css(".cell.selected")))
+  (left, right) = (chart.x + names_width, chart.x + chart.width)
+  (from, to) = (cells[0].x, cells[cells.size - 1].x + cells[cells.size - 1].width)
+  from > left - 1.0 and (to <= right or from < left + 1.0)
+}
+
+test "any row that's picked comes into view, even a second time, and only sideways" {
+  set_time_limit(120s)
+  tab = open_around(wide_bars()[each(0..3)], each(360, 896))
+  rows = tab.count(css(".rows li"))
+  for row in [rows - 1, rows - 1, 0, 0, rows / 2, 1, rows - 2] {
+    for _ in 0..2 {
+      tab.click("Scroll bar 2 {if row < rows / 2 { "right" } else { "left" }}")
+    }
+
+    field = css("#note-{row}, #group-{row}")
+    tab.hover(field)
+    top = tab.bounding_box(css(".chart")).y
+    tab.click(field)
+    expect shows_pick(tab) and tab.is_focused(field) and is_lined_up(tab)
+    expect tab.bounding_box(css(".chart")).y == top
+  }
+}
+
+test "the picked note stays in view as edits move it, and when the chart is opened again" {
+  tab = open_bar(quickening_bar())
+  tab.resize(each(360, 1280), 720)
+  tab.type("Syllable of part 4.5", "Ngiyakuthanda")
+  expect shows_pick(tab)
+  for label in ["Split in 2", "Undo", "Undo", "Redo"] {
+    tab.click(label)
+    expect shows_pick(tab)
+  }
+
+  tab.click("Cues")
+  tab.click("Rehearsal chart")
+  expect shows_pick(tab)
+}
+
+test "a bar that has been scrolled is whole on paper" {
+  tab = open_wide_bars()
+  tab.click("Note of part 4.5")
+  tab.resize(720, 1000)
+  tab.set_printing(true)
+  expect is_in_view(tab, first_note) and is_in_view(tab, last_note)
+  expect not tab.overflows_horizontally(css("html"))
 }
 
 // Each bar has a note over and over, from roomy to crowded.
