@@ -13,7 +13,7 @@ It's written in Stet, whose pages are experimental, and has only been tried in C
 
 - **Write.** Pick a note on the chart, and its bar opens in the outline. Type a note (`d r m f s l t`, `fe`, `s,` or `d'`) and a syllable, or use the keypad. A dash is a tie, and an emptied note becomes a rest when its field is left. The keypad's note and octave keys act as if it hadn't been emptied.
 - **Divide.** A bar lasts a number of *steps*, and each voice cuts it into its own beats, so the leader can have three where the basses have two. Split a beat into parts, give a part more weight, or indent a note to squeeze it into the one before.
-- **Teach.** A busy bar is cut into *figures*, each with its own count. *Rehearsal chart* draws each bar to scale, with its steps, cuts and pulses. *Teach this bar* shows a bar, or the figure that's picked, as a wheel, with the counts on which each voice sings. *Cues* lists the syllables that fall together, and the breaths. A voice whose notes may be too crowded to read, on the screen or on A4 paper, is also written out above its bar. A bar that's wider than the chart says that it scrolls.
+- **Teach.** A busy bar is cut into *figures*, each with its own count. *Rehearsal chart* draws each bar to scale, with its steps, cuts and pulses. *Teach this bar* shows a bar, or the figure that's picked, as a wheel, with the counts on which each voice sings. *Cues* lists the syllables that fall together, and the breaths. A voice whose notes may be too crowded to read, on the screen or on A4 paper, is also written out above its bar. A bar that's wider than the chart has buttons that scroll it.
 - **Listen.** Play the song, or loop a bar or a figure, with any of the voices and a click on the pulse. A change is heard from the next bar line, or a figure's next time round. If it affects a note that's tied over a bar line, all the notes that are tied over it are sung afresh.
 - **Keep.** Songs are saved in the browser as they change. *Songs* downloads and opens them as files. A saved song that can't be read is left as it is, and the sample opens instead. *Help* lists the keys.
 - **Undo.** All that's typed in one visit to a field is one step. Undo goes back 200 steps, until the page is reloaded, another song is opened or another tab makes a change.
@@ -49,6 +49,8 @@ It's written in Stet, whose pages are experimental, and has only been tried in C
 
 - ***Cues* never scrolls sideways,** from 360 pixels up or on paper. Its seven columns share the width, and a word that's too long for its column is broken across lines. On a screen of 768 pixels or less, each cue is a card that's headed "Bar 1" and leaves out the voices that have nothing in it.
 - **Paper gets every cue,** though the screen draws only those in view. A song near every limit has some 18,000, which take 750 pages and about a minute to lay out.
+- **A wide bar scrolls by itself,** with its steps, counts and voices together, by its two buttons or a sideways wheel or swipe. It has no scroll bar. Below 896 pixels the bars are in one row, which scrolls as a whole, and the buttons go as far as their own bar's ends.
+- **The picked note is brought into view sideways** whenever it's picked, even again, or its bar is edited. If it's wider than the chart, its start is shown. Only a change of bar moves the page up or down.
 - **Paper is always light.** Only the screen follows the device's dark mode.
 
 ## What's proved

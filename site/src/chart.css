@@ -20,7 +20,7 @@
   display: flex;
   flex-direction: column;
   flex-basis: 19rem;
-  min-width: var(--width-needed);
+  min-width: min(var(--width-needed), 100%);
   background: var(--paper);
   break-inside: avoid;
   scroll-margin: 5rem 0 1rem var(--names);
@@ -50,6 +50,9 @@ header b { padding: 0.05rem 0.5rem; border-radius: 1rem; background: var(--desk)
 
 /* It wraps to the bar's width, and doesn't add to it. */
 .written-out { contain: inline-size; margin: 0 0 0.2rem; color: var(--voice); font-size: 0.85rem; }
+
+/* This holds all that's drawn to scale, so it can only be scrolled together. */
+.pane { display: flex; flex: 1; flex-direction: column; }
 
 /* Each figure is a band, so a cut is a gap between two. */
 .figures { display: flex; flex: 1; margin-bottom: 0.15rem; font-size: 0.72rem; line-height: 1.45; }
@@ -199,23 +202,36 @@ header b { padding: 0.05rem 0.5rem; border-radius: 1rem; background: var(--desk)
 @media screen {
   .chart { container-type: inline-size; }
   .bars { --room: calc(100cqw - var(--names) - 2px); }
-  header { position: sticky; left: var(--names); }
+  header, .scroll-hint { position: sticky; left: var(--names); }
 
-  /* This has no width unless the bar needs more room than there is. */
-  .scroll-hint { display: block; max-width: calc((var(--width-needed) - var(--room)) * 1000); overflow: hidden; }
-  .scroll-hint span { display: flex; gap: 0.25rem; align-items: center; padding: 0.05rem 0.5rem; border-radius: 1rem; background: var(--primary-text); color: var(--paper); font-weight: 600; }
-  .scroll-hint span::after { content: "Scroll for more"; }
+  /* This has no width, and so no buttons, unless the bar needs more room than there is. */
+  .scroll-hint { display: block; width: min((var(--width-needed) - var(--room)) * 1000, 10rem); container-type: inline-size; }
+  .scroll-hint div { display: flex; gap: 0.25rem; margin-bottom: 0.2rem; }
+  .scroll-hint button { display: flex; flex: none; align-items: center; height: 1.5rem; min-height: 0; padding: 0 0.3rem; border-radius: 1rem; background: var(--primary-text); color: var(--paper); font-size: 0.78rem; font-weight: 600; }
+  .more::before { content: "Scroll for more"; padding-left: 0.2rem; }
+
+  @container (width = 0) {
+    .scroll-hint div { display: none; }
+  }
 
   .fits-screen { display: none; }
   .current header b { background: var(--foreground); color: var(--paper); }
   .cell.selected { box-shadow: inset 0 0 0 2px var(--voice); }
 }
 
+/* A bar that's too wide scrolls by itself. Its padding is for the marks that overhang its ends, and
+   the notes of the bar before stay above that. A scroll bar would lift the voices off their names. */
+@media screen and (width >= 56rem) {
+  .pane { margin: 0 -2px -2px -0.5rem; padding: 0 2px 2px 0.5rem; overflow: auto hidden; scrollbar-width: none; }
+  .pane > * { min-width: var(--width-needed); }
+  .cell { z-index: 1; }
+}
+
 /* On a phone the bars stay in one row, so that the outline is just below them. The names
    are given once, and the bars slide under them. */
 @media screen and (width < 56rem) {
   .bars { flex-wrap: nowrap; column-gap: 0.5rem; width: max-content; min-width: 100%; padding-left: 0; }
-  .bar { flex-basis: auto; flex-shrink: 0; width: min(16rem, var(--room) - 1.5rem); }
+  .bar { flex-basis: auto; flex-shrink: 0; width: min(16rem, var(--room) - 1.5rem); min-width: var(--width-needed); }
   .bar .names { display: none; }
   .margin { position: sticky; left: 0; z-index: 2; display: flex; flex: none; align-items: end; background: var(--paper); }
   .margin .names { position: static; width: calc(var(--names) - 0.5rem); }
@@ -223,7 +239,6 @@ header b { padding: 0.05rem 0.5rem; border-radius: 1rem; background: var(--desk)
 
 @media print {
   .chart { overflow: visible; }
-  .bar { min-width: min(var(--width-needed), 100%); }
   .count { height: calc(var(--count) + var(--top-paper-line) * 1em); }
   .count span { bottom: calc(var(--paper-line) * 1em); }
 }

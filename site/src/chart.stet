@@ -8,6 +8,7 @@ import ./music/score { Lane, ScoredBar, common_pulse }
 import ./music/singing { Interval }
 import ./music/song { Voice }
 import ./player
+import ./scrolling
 import ./wording {
   cross_rhythm_label, division_label, figure_label, place_label, pulses_label, sound_label,
   steps_label,
@@ -33,14 +34,22 @@ const cell_margin = 1.0
 pub view Chart() {
   live bar_to_show = player.sounding_bar else workspace.cursor.bar
 
-  task keep_in_view {
+  // This comes first, so that on a phone the chart opens at the sounding bar.
+  task keep_note_in_view {
+    restart on workspace.times_chosen, workspace.cursor, workspace.bar
+
+    await next_draw()
+    scrolling.show_picked()
+  }
+
+  task keep_bar_in_view {
     restart on @bar_to_show
 
     await next_draw()
     Window.scroll_into_view("bar-{@bar_to_show + 1}")
   }
 
-  <div class="chart">
+  <div id="chart" class="chart">
     <div class="bars">
       <div class="margin"><Names/></div>
       for bar in workspace.score {
@@ -76,22 +85,44 @@ view ChartBar(bar: ScoredBar, breaths: [Interval]) {
     <header>
       <b>"Bar {bar.index + 1}"</b>
       <span class="pulses">{pulses_label(bar.pulses)}</span>
-      <span class="scroll-hint" aria-hidden="true">
-        <span><Icon name={icons.move_horizontal}/></span>
-      </span>
     </header>
     for lane in bar.lanes { <WrittenOut lane={lane}/> }
-    <div class="figures">
-      for figure in @figures key figure.span.from { <FigureBand bar={bar} figure={figure}/> }
-    </div>
-    <Count bar={bar} figures={@figures} width={@width}/>
-    <div class="staff">
-      <Backdrop bar={bar} figures={@figures} breaths={breaths}/>
-      for lane in bar.lanes { <ChartLane bar={bar.index} lane={lane}/> }
-      for i, entry in bar.entries key i { <EntryMark entry={entry}/> }
-      if player.sounding_bar == bar.index { <Playhead/> }
+    <ScrollHint bar={bar.index}/>
+    <div id="pane-{bar.index + 1}" class="pane">
+      <div class="figures">
+        for figure in @figures key figure.span.from { <FigureBand bar={bar} figure={figure}/> }
+      </div>
+      <Count bar={bar} figures={@figures} width={@width}/>
+      <div class="staff">
+        <Backdrop bar={bar} figures={@figures} breaths={breaths}/>
+        for lane in bar.lanes { <ChartLane bar={bar.index} lane={lane}/> }
+        for i, entry in bar.entries key i { <EntryMark entry={entry}/> }
+        if player.sounding_bar == bar.index { <Playhead/> }
+      </div>
     </div>
   </section>
+}
+
+// This goes below any voices that are written out, so it shows on the same screen as the notes.
+view ScrollHint(bar: Int) {
+  <div class="scroll-hint">
+    <div>
+      <button
+        class="plain"
+        aria-label="Scroll bar {bar + 1} left"
+        on.click={scrolling.scroll_bar(bar, :left)}
+      >
+        <Icon name={icons.chevron_left}/>
+      </button>
+      <button
+        class="plain more"
+        aria-label="Scroll bar {bar + 1} right"
+        on.click={scrolling.scroll_bar(bar, :right)}
+      >
+        <Icon name={icons.chevron_right}/>
+      </button>
+    </div>
+  </div>
 }
 
 view Names() {

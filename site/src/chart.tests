@@ -1,4 +1,4 @@
-import test_tabs { BrowserTab, css, open_tab }
+import test_tabs { BrowserTab, css, open_tab, wait }
 import ./helpers { open_bar, open_with, solo }
 import ./music/cases { duet, fine_bar, ordinary_bar, quickening_bar, wide_triplet_bar }
 import ./music/drawn { draw_song }
@@ -133,8 +133,8 @@ test "a bar says that it scrolls just when it doesn't fit, and never on paper" {
   tab = open_with(Song { bars: [quickening_bar(), duet(2, "d r")] })
   for width in [360, 700, 890, 900, 1200, 1360, 1400] {
     tab.resize(width, 900)
-    is_too_wide =
-      tab.bounding_box(css("#bar-1")).width + names_width > tab.bounding_box(css(".chart")).width
+    is_too_wide = tab.bounding_box(css("#bar-1 .staff")).width + names_width
+      > tab.bounding_box(css(".chart")).width
     expect is_too_wide == (width < 1400)
     expect has_scroll_hint(tab, 1) == is_too_wide and not has_scroll_hint(tab, 2)
   }
@@ -278,6 +278,34 @@ test "the picked note stays in view as edits move it, and when the chart is open
   tab.click("Cues")
   tab.click("Rehearsal chart")
   expect shows_pick(tab)
+}
+
+test "the buttons are next to the notes, however much is written out above them" {
+  line = "({"d:Siyahamba ".repeat(8)}) ".repeat(12)
+  tab = open_bar(read_bar(12, [line, line, line, line]))
+  tab.resize(896, 720)
+  expect tab.bounding_box(css("#bar-1")).height > 720.0
+  staff = tab.bounding_box(css(".staff"))
+  expect staff.y + staff.height - tab.bounding_box("Scroll bar 1 right").y < 360.0
+}
+
+test "a note can be picked at its very end, next to the following bar" {
+  tab = open_tab("/")
+  note = "Leader, bar 1, beat 3: s ni"
+  tab.point_at(note, tab.bounding_box(note).width - 4.0, 20.0)
+  tab.click(note)
+  expect tab.name_of(css(".cell.selected")) == note
+}
+
+test "on a phone the chart opens at the sounding bar, and not at the picked note" {
+  tab = open_with(solo(2, "d | r | m"))
+  tab.resize(360, 740)
+  tab.set_frame_rate(4)
+  tab.click("Cues")
+  tab.click("Play")
+  wait(4s)
+  tab.click("Rehearsal chart")
+  expect tab.is_visible(css("#bar-3 .playhead")) and is_in_view(tab, css("#bar-3"))
 }
 
 test "a bar that has been scrolled is whole on paper" {

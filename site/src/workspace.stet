@@ -46,6 +46,9 @@ pub live song: Song = @opened.1
 var chosen = Cursor {}
 pub live cursor = if @chosen.is_in(@song) { @chosen } else { Cursor {} }
 
+// This goes up even when she picks the same part again, which she may have scrolled away from.
+pub var times_chosen = 0
+
 // The figure to teach is remembered by its first step, until she goes to another bar.
 data Pick { song_id: Text, bar: Int, step: Int }
 var pick: Pick? = none
@@ -93,6 +96,7 @@ pub live note: Note? = match part_at(@line.beats, @cursor.path)?.body {
 pub fn select(place: Cursor) {
   if place.bar != @cursor.bar { @pick = none }
   @chosen = place
+  @times_chosen += 1
 }
 
 pub fn pick_figure(in_bar: Int, step: Int) {
@@ -100,7 +104,7 @@ pub fn pick_figure(in_bar: Int, step: Int) {
   @pick = Pick { song_id: @song_id, bar: in_bar, step }
 }
 
-pub fn select_path(path: [Int]) { @chosen = Cursor { ..@cursor, path } }
+pub fn select_path(path: [Int]) { select(Cursor { ..@cursor, path }) }
 
 pub fn saved_song(id: Str) -> Song? { Song.from_text(try @saved.all.get(id)) }
 
