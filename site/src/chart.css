@@ -202,7 +202,6 @@ header b { padding: 0.05rem 0.5rem; border-radius: 1rem; background: var(--desk)
 @media screen {
   .chart { container-type: inline-size; }
   .bars { --room: calc(100cqw - var(--names) - 2px); }
-  header, .scroll-hint { position: sticky; left: var(--names); }
 
   /* This has no width, and so no buttons, unless the bar needs more room than there is. */
   .scroll-hint { display: block; width: min((var(--width-needed) - var(--room)) * 1000, 10rem); container-type: inline-size; }
@@ -233,6 +232,7 @@ header b { padding: 0.05rem 0.5rem; border-radius: 1rem; background: var(--desk)
   .bars { flex-wrap: nowrap; column-gap: 0.5rem; width: max-content; min-width: 100%; padding-left: 0; }
   .bar { flex-basis: auto; flex-shrink: 0; width: min(16rem, var(--room) - 1.5rem); min-width: var(--width-needed); }
   .bar .names { display: none; }
+  header, .scroll-hint { position: sticky; left: var(--names); }
   .margin { position: sticky; left: 0; z-index: 2; display: flex; flex: none; align-items: end; background: var(--paper); }
   .margin .names { position: static; width: calc(var(--names) - 0.5rem); }
 }
