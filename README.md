@@ -6,6 +6,7 @@ It's written in Stet, whose pages are experimental, and has only been tried in C
 
     stet run --watch    # serves the page, and needs Node 22.15 or later
     stet test           # runs the tests, some of them in Chromium
+    stet test --scripts # also checks the built site's printout, in test/
     stet prove          # proves the claims
     stet release        # writes the site to site/dist
 
@@ -47,7 +48,7 @@ It's written in Stet, whose pages are experimental, and has only been tried in C
 
 ### On paper and in a small window
 
-- ***Cues* never scrolls sideways,** from 360 pixels up or on paper. Its seven columns share the width, and a word that's too long for its column is broken across lines. On a screen of 768 pixels or less, each cue is a card that's headed "Bar 1" and leaves out the voices that have nothing in it.
+- **Cues never scrolls sideways,** from 360 pixels up or on paper. Its seven columns share the width, and a word that's too long for its column is broken across lines. On a screen of 768 pixels or less, each cue is a card that's headed "Bar 1" and leaves out the voices that have nothing in it.
 - **Paper gets every cue,** though the screen draws only those in view. A song near every limit has some 18,000, which take 750 pages and about a minute to lay out.
 - **A wide bar scrolls by itself,** with its steps, counts and voices together, by its two buttons or a sideways wheel or swipe. It has no scroll bar. Below 896 pixels the bars are in one row, which scrolls as a whole, and the buttons go as far as their own bar's ends.
 - **The picked note is brought into view sideways** whenever it's picked, even again, or its bar is edited. If it's wider than the chart, its start is shown. Only a change of bar moves the page up or down.
@@ -102,7 +103,9 @@ The limits are conditions on the types. A song is checked against them when it's
 - A file is tried on both sides of the limits on bars, steps, parts, weights, levels and sounds, and songs are saved and read back.
 - Page tests read back the chart, the outline, the lesson and the cues, including for the finest rhythms that can be written. They also cover picking a figure, undo, the keys, saving, damaged songs, deleting, files, two tabs, the playhead, a phone's width and random use.
 - listening.tests sees all that's sent to the synthesizer: muting, clicks, loops, changes made while a song plays, and a faked audio clock that starts late. No test hears the synthesizer itself, so its sound and its cutting off of a note are only run, and nobody has listened to it.
-- With the print styles on, the controls are hidden and the sample's bars fit the width. On the screen and with those styles, each note fits its cell or is written out and no two pulses' numbers collide, in the fonts that the test has. Nothing has been printed on paper.
+- With the print styles on, the controls are hidden and the sample's bars fit the width. On the screen and with those styles, each note fits its cell or is written out and no two pulses' numbers collide, in the fonts that the test has.
+- Drawn songs' cues are checked for anything cut off or past an edge, at nine widths and with the print styles, where they're also counted against the score. Wide bars are scrolled from end to end at four widths with their rows lined up, and picked and edited notes are seen to come into view.
+- The scripts in test/ drive the built site in Chromium. They compare pictures of each view's print layout in light and dark mode, check the size of the cues' type, and count 18,000 cues at the moment of printing. Nothing has been printed on paper.
 
 ## Stet's parts
 
