@@ -51,7 +51,7 @@ It's written in Stet, whose pages are experimental, and has only been tried in C
 - **Cues never scrolls sideways,** from 360 pixels up or on paper. Its seven columns share the width, and a word that's too long for its column is broken across lines. On a screen of 768 pixels or less, each cue is a card that's headed "Bar 1" and leaves out the voices that have nothing in it.
 - **Paper gets every cue,** though the screen draws only those in view. A song near every limit has some 18,000, which take 750 pages and about a minute to lay out.
 - **A wide bar scrolls by itself,** with its steps, counts and voices together, by its two buttons or a sideways wheel or swipe. It has no scroll bar. Below 896 pixels the bars are in one row, which scrolls as a whole, and the buttons go as far as their own bar's ends.
-- **The picked note is brought into view sideways** whenever it's picked, even again, or its bar is edited. If it's wider than the chart, its start is shown. Only a change of bar moves the page up or down.
+- **The picked note is brought into view sideways** whenever it's picked, even again, or its bar is edited. If it's wider than the chart, its start is shown. Picking within a bar doesn't move the page up or down.
 - **Paper is always light.** Only the screen follows the device's dark mode.
 
 ## What's proved

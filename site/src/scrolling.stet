@@ -43,7 +43,7 @@ pub fn show_picked() {
   bring_into_view(workspace.cursor.bar, Stretch { left: first.left, right: last.right })
 }
 
-// Scrolls no further than it has to. If `wanted` doesn't fit, it shows the start, where the words are.
+// Scrolls no further than it has to. If `wanted` doesn't fit, its start is shown, with its words.
 fn bring_into_view(bar: Int, wanted: Stretch) {
   shown = room() else return
   shift = min(wanted.left - shown.left, max(wanted.right - shown.right, 0.0))
