@@ -14,6 +14,7 @@ It's written in Stet, whose pages are experimental, and has only been tried in C
 
 - **Write.** Pick a note on the chart, and its bar opens in the outline. Type a note (`d r m f s l t`, `fe`, `s,` or `d'`) and a syllable, or use the keypad. A dash is a tie, and an emptied note becomes a rest when its field is left. The keypad's note and octave keys act as if it hadn't been emptied.
 - **Divide.** A bar lasts a number of *steps*, and each voice cuts it into its own beats, so the leader can have three where the basses have two. Split a beat into parts, give a part more weight, or indent a note to squeeze it into the one before.
+- **Dot.** *Dot*, or Ctrl+. from the note's row, makes the picked note half as long again, with time from the next note or rest.
 - **Teach.** A busy bar is cut into *figures*, each with its own count. *Rehearsal chart* draws each bar to scale, with its steps, cuts and pulses. *Teach this bar* shows a bar, or the figure that's picked, as a wheel, with the counts on which each voice sings. *Cues* lists the syllables that fall together, and the breaths. A voice whose notes may be too crowded to read, on the screen or on A4 paper, is also written out above its bar. A bar that's wider than the chart has buttons that scroll it.
 - **Listen.** Play the song, or loop a bar or a figure, with any of the voices and a click on the pulse. A change is heard from the next bar line, or a figure's next time round. If it affects a note that's tied over a bar line, all the notes that are tied over it are sung afresh.
 - **Keep.** Songs are saved in the browser as they change. *Songs* downloads and opens them as files. A saved song that can't be read is left as it is, and the sample opens instead. *Help* lists the keys.
@@ -33,6 +34,15 @@ It's written in Stet, whose pages are experimental, and has only been tried in C
 - All tabs show the same song. Opening a song in one opens it in the others, and clears their Undo.
 - Tenor and bass sound an octave below what's written.
 - The limits are 100 bars, 12 steps to a bar, 12 parts to a division, weights up to 8, four levels, and 96 notes, rests and ties in one voice's bar. The whole song is worked out again at each key, which takes about 0.2 s for 100 bars of eight notes a voice, and seconds for a song at every limit.
+
+### Dots
+
+**A question for the owner.** The ticket for Dot takes the time from the next note in the bar, but the brief says that editing inside one beat never shifts a note outside it. They clash when a beat's last part is followed by a note in the next beat, as r is in `(d r) s`. The brief wins, so that dot is refused, with a message. Should a dot be an exception to the brief?
+
+- **A dot** makes a note exactly half as long again, or changes nothing. The note begins where it did. The voice's next note or rest in the bar begins that much later and ends where it did, and nothing else moves.
+- **Only weights change,** so no row, pitch or syllable does. Where a division's parts have new lengths, its weights become the smallest whole numbers that give them, and other divisions keep theirs. A second press dots the note at its new length.
+- **Across a beat's end.** A beat's last part can take its time from a rest in the next beat, since no note shifts. A note that's a whole beat can take it from a note too. Like weighting a whole beat, that isn't an edit inside a beat, and the same message says that another note has moved.
+- **A dot is refused,** with the reason and no step to undo, for a rest, a tie or something divided, if a tie or nothing follows in the bar, if the next note or rest would have no time left, or if a weight would be over 8. Only the next row gives time, even if a tie holds it on.
 
 ### Figures
 
