@@ -1,4 +1,6 @@
 // The changes that can be made to a line, and how far each one may reach.
+import ./dotted { ends_its_beat }
+import ./dotting { dot }
 import ./layout { Cell, cells_are_as_written, cells_of }
 import ./part {
   Body, Line, Part, Parts, Sound, Weight, are_within, depth, levels, silence, sound_at, sound_count,
@@ -18,6 +20,7 @@ pub type Edit =
   | split(Pieces)
   | merge
   | weigh(Weight)
+  | dot
   | add_after
   | remove
   | move_earlier
@@ -25,18 +28,25 @@ pub type Edit =
   | indent
   | outdent
 
-pub table Refusal | message: Str {
-  no_such_part    | "That part isn’t there any more."
-  too_many_parts  | "A bar, a beat or a part can be divided into 12 at most."
-  too_deep        | "The outline goes four levels deep at most."
-  too_busy        | "A voice can have 96 notes, rests and ties in a bar at most."
-  is_divided      | "This is already divided. Choose one of its parts, or merge it first."
-  is_undivided    | "This isn’t divided, so there’s nothing to merge."
-  only_beat       | "A bar needs at least one beat."
-  nothing_before  | "There’s nothing before this at the same level."
-  nothing_after   | "There’s nothing after this at the same level."
-  already_a_beat  | "This is already a whole beat."
-  no_room_outside | "That would shift the notes around it. Only a beat’s last part can leave, into a rest or a tie that follows."
+pub table Refusal  | message: Str {
+  no_such_part     | "That part isn’t there any more."
+  too_many_parts   | "A bar, a beat or a part can be divided into 12 at most."
+  too_deep         | "The outline goes four levels deep at most."
+  too_busy         | "A voice can have 96 notes, rests and ties in a bar at most."
+  is_divided       | "This is already divided. Choose one of its parts, or merge it first."
+  is_undivided     | "This isn’t divided, so there’s nothing to merge."
+  only_beat        | "A bar needs at least one beat."
+  nothing_before   | "There’s nothing before this at the same level."
+  nothing_after    | "There’s nothing after this at the same level."
+  already_a_beat   | "This is already a whole beat."
+  no_room_outside  | "That would shift the notes around it. Only a beat’s last part can leave, into a rest or a tie that follows."
+  not_a_note       | "Only a note can be dotted, and not a rest, a tie or something divided."
+  is_tied          | "This note is held on by a tie, so it can’t be dotted."
+  ends_bar         | "Nothing follows this note in the bar, so there’s no time for a dot to take."
+  shifts_next_beat | "A dot here would shift a note in the next beat. A beat’s last part can only take time from a rest."
+  note_too_short   | "The next note is too short. A dot would leave it no time."
+  rest_too_short   | "The next rest is too short. A dot would leave it no time."
+  too_heavy        | "A dot here would need a weight over 8."
 }
 
 // `path` is where the edited part is now, or else the part to work on next.
@@ -44,8 +54,9 @@ pub data Edited { line: Line, path: List<Int> }
 
 data Siblings { parts: Parts, path: List<Int> }
 
-// These are the only edits that aren't inside a beat. They change how the bar is cut into beats.
+// These are the only edits that reach past their beat's time, and change how the bar is cut up.
 pub spec fn redivides_bar(beats: [Part], path: [Int], change: Edit) -> Bool {
+  if change is :dot { return ends_its_beat(beats, path) }
   path.size == 1 and match change {
     :weigh(_) | :add_after | :move_earlier | :move_later => true
     :remove => beats.get(path[0])?.body == silence.body
@@ -94,7 +105,7 @@ pub spec fn swaps(before: [Part], after: [Part], first: Int) -> Bool {
 // A whole beat's indent isn't one of these, since it leaves a rest or a tie, and nor is the outdent
 // that takes that back.
 pub spec fn only_retimes(path: [Int], change: Edit) -> Bool {
-  change is :weigh(_)
+  change is :weigh(_) | :dot
     or (change is :indent and path.size > 1)
     or (change is :outdent and path.size > 2)
 }
@@ -129,6 +140,7 @@ pub fn apply(line: Line, path: [Int], change: Edit, is_tied_over: Bool) -> Edite
 
   prove are_within(line.beats, part.max_levels)
   edited = match (path, change) {
+    (_, :dot) => Siblings { parts: dot(line, path), path }
     ([beat], :indent) => indent_beat(line.beats, beat, is_tied_over)
     ([beat, at], :outdent) => leave_beat(line.beats, beat, at)
     ([beat], :remove)
@@ -256,6 +268,7 @@ spec fn keeps_sounds(before: [Part], after: [Part], change: Edit) -> Bool {
 }
 
 fn edit_within(parts: Parts, path: [Int], change: Edit) -> Siblings fails Refusal {
+  proved require change is not :dot
   claim if succeeds
       and (path.size > 2
         or (path.size == 2 and change is not :outdent)
@@ -293,6 +306,7 @@ fn edit_within(parts: Parts, path: [Int], change: Edit) -> Siblings fails Refusa
 
 fn edit_sibling(parts: Parts, at: Int, change: Edit) -> Siblings {
   require 0 <= at < parts.size
+  proved require change is not :dot
   claim every spare: Int {
     if can_edit_part(parts, at, change, spare) and are_within(parts, spare + 1) {
       succeeds
@@ -330,6 +344,7 @@ fn edit_sibling(parts: Parts, at: Int, change: Edit) -> Siblings {
     :move_later => splice(parts, at, 2, [parts[at + 1], parts[at]], [at + 1])
     :indent => indent(parts, at)
     :outdent => fail Refusal.already_a_beat
+    :dot => panic("a dot is made on the whole line")
   }
 }
 

@@ -82,6 +82,11 @@ test "an outline can't outgrow its limits" {
   expect edit_line("d", [0, 1], :remove) fails Refusal.no_such_part
 }
 
+// A dot that takes time from the next beat's rest gives the same times in other ticks.
+fn is_alike(a: Cell, b: Cell) -> Bool {
+  a.sound == b.sound and a.span.start().equals(b.span.start()) and a.span.end().equals(b.span.end())
+}
+
 test "no run of edits loses its place, or disturbs a note in another beat" (
   steps: List<(u8, Edit)>,
   is_tied_over: Bool,
@@ -99,7 +104,9 @@ test "no run of edits loses its place, or disturbs a note in another beat" (
     if path.size > 1 {
       outside = cells_of(line).filter(cell => cell.path[0] != path[0] and cell.sound != :rest)
       after = cells_of(edited.line)
-      for lost in outside.filter(cell => not after.has(cell)) {
+      for lost in outside.filter(
+        cell => not after.any(it => it.path == cell.path and is_alike(it, cell))
+      ) {
         expect change is :outdent and lost.sound is :tie and lost.path == edited.path
       }
     }
@@ -118,7 +125,7 @@ test "an edit anywhere in a full outline keeps its place, or is refused for a re
   paths = cells_of(line).map(cell => cell.path) + layout.groups_of(line).map(group => group.path)
   changes: List<Edit> = [
     :write(:tie), :split(2 + rng.below(11)), :merge, :weigh(1 + rng.below(8)), :add_after, :remove,
-    :move_earlier, :move_later, :indent, :outdent,
+    :move_earlier, :move_later, :indent, :outdent, :dot,
   ]
 
   for _ in 0..8 {
@@ -188,7 +195,7 @@ fn sounds_after(cells: [Cell], path: [Int], change: Edit, is_tied_over: Bool) ->
     :indent if path.size == 1 and is_held => before + own + [:tie] + after
     :indent if path.size == 1 => before + own + [:rest] + after
     :outdent if path.size == 2 => before + own + after[1..]
-    :weigh(_) | :indent | :outdent => sounds
+    :weigh(_) | :dot | :indent | :outdent => sounds
   }
 }
 
@@ -197,6 +204,7 @@ fn reach_of(path: [Int], change: Edit) -> [Int] {
   match change {
     :write(_) | :split(_) | :merge => path
     :outdent => path[..path.size - 2]
+    :dot => path[..0]
     else => path[..path.size - 1]
   }
 }
@@ -212,7 +220,7 @@ test "an edit at any level changes just the words that it should, and no time be
   path = paths[rng.below(paths.size)]
   changes: List<Edit> = [
     :write(:tie), :split(2 + rng.below(11)), :merge, :weigh(1 + rng.below(8)), :add_after, :remove,
-    :move_earlier, :move_later, :indent, :outdent,
+    :move_earlier, :move_later, :indent, :outdent, :dot,
   ]
 
   for change in changes {
@@ -220,11 +228,7 @@ test "an edit at any level changes just the words that it should, and no time be
     after = cells_of(edited.line)
     expect after.map(cell => cell.sound) == sounds_after(cells, path, change, is_tied_over)
     for cell in cells.filter(it => not is_under(it, reach_of(path, change))) {
-      expect after.any(it => {
-        it.sound == cell.sound
-          and it.span.start().equals(cell.span.start())
-          and it.span.end().equals(cell.span.end())
-      })
+      expect after.any(it => is_alike(it, cell))
     }
   }
 }

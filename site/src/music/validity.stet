@@ -1,11 +1,16 @@
 // Says which edits have to be accepted: those that make sense where they're made, and that leave
 // the line within its limits.
+import ./dotted { can_reweigh, dotted_length }
 import ./edits { Edit }
+import ./layout { Cell, cells_of, time_of }
 import ./part { Line, Part, depth, max_levels, max_parts, max_sounds, silence, sounds_in }
+import ./span { whole_bar }
 
 pub spec fn is_valid(line: Line, path: [Int], change: Edit) -> Bool {
   sounds_in(line.beats).size + sounds_added(path, change) <= max_sounds
-    and if path.size == 2 and change is :outdent {
+    and if change is :dot {
+      can_dot(line, path)
+    } else if path.size == 2 and change is :outdent {
       can_leave_beat(line.beats, path[0], path[1])
     } else if path.size == 1 and change is :indent {
       can_join(line.beats, path[0], max_levels - 1)
@@ -49,7 +54,7 @@ pub spec fn can_edit_part(parts: [Part], at: Int, change: Edit, spare: Int) -> B
     :move_later => at < parts.size - 1
     // If there are just the two of them, they go on being their parent's parts, at the same level.
     :indent => can_join(parts, at, if parts.size == 2 { spare + 1 } else { spare })
-    :outdent => false
+    :outdent | :dot => false
   }
 }
 
@@ -72,6 +77,23 @@ pub spec fn can_leave_beat(beats: [Part], beat: Int, at: Int) -> Bool {
     and beats[beat].body is :group(children)
     and 0 < at == children.size - 1
     and beats[beat + 1].body is :single(:rest | :tie)
+}
+
+pub spec fn can_dot(line: Line, path: [Int]) -> Bool {
+  cells = cells_of(line)
+  any at in 0..cells.size - 1 {
+    cells[at].path == path
+      and can_take_time(cells[at], cells[at + 1])
+      and can_reweigh(line.beats, time_of(whole_bar), cells[at].span)
+  }
+}
+
+// A part of a beat can't take time from a note in another.
+pub spec fn can_take_time(note: Cell, next: Cell) -> Bool {
+  is_free_to_shift = note.path.size == 1 or next.path.first() == note.path.first()
+  note.sound is :note(_)
+    and (next.sound is :rest or (next.sound is :note(_) and is_free_to_shift))
+    and dotted_length(time_of(next.span), note.span) > 0
 }
 
 // Only a file that was written by hand has a group of one. An edit undoes any on its way down, and
