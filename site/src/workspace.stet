@@ -205,7 +205,8 @@ pub fn edit_part(change: Edit) {
   }
 
   new_line = edited.song.bars[@cursor.bar].line(@cursor.voice)
-  if shifts_other_notes(@line, new_line, @cursor.path[0], @bar.lane(@cursor.voice).held_over) {
+  held_over = @bar.lane(@cursor.voice).held_over
+  if shifts_other_notes(@line, new_line, @cursor.path[0], change, held_over) {
     toasts.show("This voice's other notes in the bar have moved. Undo puts them back.")
   }
 

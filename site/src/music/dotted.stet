@@ -34,7 +34,8 @@ pub spec fn share_at(parts: [Part], time: Time, at: Int) -> Time {
 
 pub spec fn ends_its_beat(beats: [Part], path: [Int]) -> Bool {
   if path.is_empty() or not 0 <= path[0] < beats.size { return false }
-  (own, beat) = (time_due(beats, time_of(whole_bar), path), share_at(beats, time_of(whole_bar), path[0]))
+  (own, beat) =
+    (time_due(beats, time_of(whole_bar), path), share_at(beats, time_of(whole_bar), path[0]))
   own.to * beat.ticks == beat.to * own.ticks
 }
 

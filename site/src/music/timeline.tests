@@ -350,12 +350,12 @@ test "a change to a whole beat is warned of just when it retimes a note of anoth
       is_earlier or not sung.from.is_below(to)
     })
 
-    for tried in [change, :add_after, :remove] {
+    for tried in [change, :add_after, :remove, :dot] {
       edited = apply_to_song(song, index, :leader, [at], tried) catch _ { continue }
       after = sung_by(edited.song, 0)
-      is_warned = shifts_other_notes(line, edited.song.bars[index].lines[0], at, held_over)
+      is_warned = shifts_other_notes(line, edited.song.bars[index].lines[0], at, tried, held_over)
       redivides =
-        tried is :add_after | :weigh(_) or (tried is :remove and beat.body is :single(:rest))
+        tried is :add_after | :weigh(_) | :dot or (tried is :remove and beat.body is :single(:rest))
       expect is_warned == (redivides and others.any(sung => not after.has(sung)))
 
       // No note begins elsewhere without a warning, unless she swapped it or squeezed it.
