@@ -6,10 +6,12 @@ import ./edits { Edit, apply_to_song }
 import ./entries { note_at }
 import ./figures { figures_of }
 import ./fraction { Fraction }
-import ./part { Note, Part, Sound }
+import ./layout { cells_of }
+import ./part { Line, Note, Part, Sound, Weight }
 import ./performance { notes_to_sing, round_of }
 import ./score { common_pulse, score_of }
 import ./shifts { shifts_other_notes }
+import ./shorthand { read_line }
 import ./song { Song, Voice }
 
 // It's always in lowest terms, so `==` compares two.
@@ -364,4 +366,111 @@ test "a change to a whole beat is warned of just when it retimes a note of anoth
       }
     }
   }
+}
+
+fn sounds_within(part: Part) -> Int {
+  if part.body is :group(inner) { inner.sum(sounds_within) } else { 1 }
+}
+
+// The parts with the weights that make their sounds last as in `after`, or none if one is over 8.
+fn weighed_for(parts: [Part], before: [Written], after: [Written]) -> List<Part>? {
+  var weighed = List<Part>(), lengths = List<Ratio>(), first = 0, has_changed = false
+  for part in parts {
+    end = first + sounds_within(part)
+    (was, now) = (before[first..end], after[first..end])
+    length = now[now.size - 1].to.minus(now[0].from)
+    if length != was[was.size - 1].to.minus(was[0].from) { has_changed = true }
+    lengths.push(length)
+    weighed.push(match part.body {
+      :group(inner) => Part { ..part, body: :group(try weighed_for(inner, was, now)) }
+      :single(_) => part
+    })
+
+    first = end
+  }
+
+  if not has_changed { return weighed }
+  var unit = lengths[0]
+  for it in lengths {
+    unit = ratio(gcd(unit.over * it.under, it.over * unit.under), unit.under * it.under)
+  }
+
+  for at, length in lengths {
+    weighed[at].weight = try Weight.of(Int(length.over * unit.under / (length.under * unit.over)))
+  }
+
+  weighed
+}
+
+// The beats once the bar's sound number `at` is dotted, or none if it can't be.
+fn with_dot(beats: [Part], at: Int) -> List<Part>? {
+  var before = List<Written>()
+  write_out(edit before, beats, ratio(0, 1), ratio(1, 1))
+  (note, next) = (before[at], try before.get(at + 1))
+  if note.sound is not :note(_) or next.sound is :tie { return none }
+  for count, beat in beats {
+    is_last_part = beat.body is :group(_) and beats[..count + 1].sum(sounds_within) == at + 1
+    if is_last_part and next.sound is :note(_) { return none }
+  }
+
+  length = note.to.minus(note.from)
+  end = note.to.plus(ratio(length.over, 2 * length.under))
+  if not end.is_below(next.to) { return none }
+  var after = copy before
+  after[at].to = end
+  after[at + 1].from = end
+  weighed_for(beats, before, after)
+}
+
+// Dots each of a line's sounds in turn, and returns how many of those dots were made.
+fn check_dots(line: Line) -> Int {
+  var made = 0
+  for at, cell in cells_of(line) {
+    edited = edits.apply(line, cell.path, :dot, false) catch _ {
+      expect with_dot(line.beats, at) is none
+      continue
+    }
+
+    expect with_dot(line.beats, at) == edited.line.beats and edited.path == cell.path
+    made += 1
+  }
+
+  made
+}
+
+test "any note is dotted, or refused, just as on the timeline" (seed: u64) {
+  for bar in draw_song(seed).bars {
+    for line in bar.lines { _ = check_dots(line) }
+  }
+}
+
+// Few dots can be made deep in a drawn line, so this tries small weights in shapes of every depth.
+test "so is each note of small lines, however they're divided and weighted" {
+  shape = each(
+    "A B C",
+    "(A B) C",
+    "A (B C)",
+    "(A B C)*2 s*2",
+    "((A B) C) s",
+    "(A (B C)) s",
+    "(d A) (B C)",
+    "((d A) (B C))",
+    "(((A B) C) .)",
+    "(. (A (B C)))",
+    "(((d A)*2)*2 ((B C)))",
+    "((A)) (B) C",
+  )
+  var made = 0
+  for b in ["r", ".", "-"] {
+    for n in 0..64 {
+      weights = [n % 4, n / 4 % 4, n / 16].map(choice => [1, 2, 3, 8][choice])
+      written = shape
+        .replace("A", "d:la*{weights[0]}")
+        .replace("B", "{b}*{weights[1]}")
+        .replace("C", "m:lo*{weights[2]}")
+      made += check_dots(read_line(written))
+    }
+  }
+
+  expect made >= 10
 }
