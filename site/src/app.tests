@@ -44,6 +44,17 @@ test "on a phone, the message that notes have moved covers neither the keypad no
   expect not tab.bounding_box(css(".toast")).overlaps(tab.bounding_box("Undo"))
 }
 
+test "on a phone, Dot and its neighbors fit their labels, and its refusal covers none of them" {
+  tab = open_bar(duet(2, "(d r) s"))
+  tab.resize(360, 740)
+  expect not tab.overflows_horizontally(css("html, .tools, .arrange"))
+  expect tab.bounding_box("Dot").width >= 24.0
+  tab.tap("Leader, bar 1, part 1.2: r")
+  tab.tap("Dot")
+  wait(1s)
+  expect not tab.bounding_box(css(".toast")).overlaps(tab.bounding_box(css(".tools")))
+}
+
 test "the chart brings the chosen bar into view" {
   tab = open_tab("/")
   tab.resize(360, 740)

@@ -1,6 +1,6 @@
 import test_tabs { BrowserTab, css, open_tab }
 import ./helpers { open_bar, open_with, solo }
-import ./music/cases { duet, fine_bar, ordinary_bar, quickening_bar, wide_triplet_bar }
+import ./music/cases { duet, fine_bar, hamba_bar, ordinary_bar, quickening_bar, wide_triplet_bar }
 import ./music/breaths { breaths_in }
 import ./music/drawn { draw_solo, draw_song }
 import ./music/part { max_syllable_size }
@@ -35,6 +35,24 @@ test "the cues list the syllables that fall together, and the breaths, in order"
     "4|Step 2, 1 of 2|Enter together||ke (d)|ke (s)|ke (d)",
     "4|Step 2, 2 of 2|Breathe for 1/2 step||||",
   ]
+}
+
+test "a dot brings the next note in with another voice's" {
+  tab = open_bar(hamba_bar())
+  tab.click("Leader, bar 1, part 1.1: d ham-")
+  expect cue_rows(tab)[1] == "1|3 of 8|Enter together|ba (r)|||ham- (d)"
+  tab.click("Dot")
+  expect rows_shown(tab)[1] == "1|4 of 8|Enter together|ba (r)|||ba (s,)"
+}
+
+test "a dot shortens a breath, which a quicker tempo then loses" {
+  tab = open_bar(duet(2, "(d:A- .) r:men"))
+  tab.click("Leader, bar 1, part 1.1: d A-")
+  expect cue_rows(tab) == ["1|2 of 4|Breathe for 1/2 step||||"]
+  tab.click("Dot")
+  expect rows_shown(tab) == ["1|4 of 8|Breathe for 1/4 step||||"]
+  tab.type("Tempo", "80")
+  expect tab.count(css(".cues .cue-what")) == 0
 }
 
 fn counts_cued(tab: BrowserTab) -> List<Text> {

@@ -27,6 +27,12 @@ pub view Help() {
           "of a ×1 beside it, and together they always fill their parent exactly."
         </p>
         <p>
+          <b>"Dotting. "</b>
+          "Dot makes a note half as long again, and sets the weights for you. The time comes from the "
+          "next note or rest in the bar. A beat’s last part can only take it from a rest, so that no "
+          "note in the next beat is shifted."
+        </p>
+        <p>
           <b>"Indenting. "</b>
           "An indented note is squeezed into the time of the one before it. A whole beat leaves a rest "
           "behind, so that the other beats stay put, or a tie if a tie comes next."

@@ -1,7 +1,7 @@
 // Listens to what the page sends to its speakers.
 import test_tabs { css, open_tab, wait }
 import ./helpers { open_bar, open_with, solo }
-import ./music/cases { duet, three_then_four_bar, wide_triplet_bar }
+import ./music/cases { duet, hamba_bar, three_then_four_bar, wide_triplet_bar }
 import ./music/performance { SungNote }
 import ./music/shorthand { read_bar }
 import ./music/song { Bar, Song }
@@ -178,6 +178,18 @@ fn rhythm_heard() -> List<(Int, Int)> {
 
 fn clicks_heard() -> List<Int> {
   Speakers.queue_bar.calls.flat_map(call => call.args.clicks.map(it => ms(call.args.start + it)))
+}
+
+test "after a dot, the leader and the basses sing their \"ba\" together" {
+  tab = open_bar(hamba_bar())
+  tab.click("Leader, bar 1, part 1.1: d ham-")
+  tab.click("Dot")
+  tab.click("Play")
+
+  // The bar begins at 100.
+  (leader, bass) = (rhythm_heard()[..3], rhythm_heard()[3..])
+  expect leader == [(100, 750), (850, 250), (1100, 1000)]
+  expect bass == [(100, 250), (350, 250), (600, 250), (850, 250), (1100, 1000)]
 }
 
 test "a cut bar clicks on its figures' pulses, in the song and in a loop" {

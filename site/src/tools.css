@@ -6,4 +6,4 @@ button { flex: 1; min-width: 0; padding-inline: 0; }
 .word { flex: 1.7; }
 .degree { color: var(--voice); font: 700 1.15rem var(--font-heading); }
 .degree[aria-pressed="true"] { border-color: var(--voice); background: var(--voice); color: var(--paper); }
-.arrange { flex-direction: column; gap: 0.1rem; height: auto; padding-block: 0.35rem; font-size: 0.75rem; }
+.arrange { flex: auto; flex-direction: column; gap: 0.1rem; height: auto; padding-block: 0.35rem; font-size: 0.75rem; }

@@ -6,6 +6,7 @@ import ./rows
 import ./workspace
 
 pub table Tool | label: Str | keys: Str             | tip: Str {
+  dot          | "Dot"      | "mod+."               | "Make the note half as long again, with time from the next"
   indent       | "Indent"   | "mod+]"               | "Squeeze it into the time of the one before"
   outdent      | "Outdent"  | "mod+["               | "Take it back out of its parent"
   add          | "Add"      | "mod+enter"           | "Add another after it, at the same level"
@@ -15,6 +16,7 @@ pub table Tool | label: Str | keys: Str             | tip: Str {
 }
 
 pub table edit_for(tool: Tool) -> Edit {
+  :dot     => :dot
   :indent  => :indent
   :outdent => :outdent
   :add     => :add_after
@@ -92,6 +94,7 @@ pub view Tools() {
 
 view ToolIcon(tool: Tool) {
   match tool {
+    :dot => <Icon name={icons.dot} style.stroke-width="6"/>
     :indent => <Icon name={icons.arrow_right_to_line}/>
     :outdent => <Icon name={icons.arrow_left_to_line}/>
     :add => <Icon name={icons.plus}/>

@@ -1,5 +1,6 @@
 import test_tabs { css, open_tab, role }
-import ./helpers { lengths, notes, open_with, saved_song, solo, words }
+import ./helpers { lengths, notes, open_bar, open_with, saved_song, solo, words }
+import ./music/cases { duet }
 import ./music/samples
 import ./music/shorthand { read_bar, read_line }
 import ./music/song { Song }
@@ -96,6 +97,80 @@ test "a weight is warned of when another note begins or ends elsewhere, even a h
   expect tab.value("Weight of {place}") == "2" and tab.is_visible(warning) == is_warned
 }
 
+test "a dotted note stays picked, and one Undo takes the dot back" {
+  tab = open_with(solo(2, "(d r m f) s"))
+  tab.click("Leader, bar 1, part 1.2: r")
+  tab.click("Dot")
+  expect saved_song(tab) == solo(2, "(d*2 r*3 m f*2) s") and lengths(tab) == "1 1/4 3/8 1/8 1/4 1"
+  expect tab.texts(css(".rows [aria-current=true] .place")) == ["1.2"]
+  tab.click("Undo")
+  expect saved_song(tab) == solo(2, "(d r m f) s") and tab.is_disabled("Undo")
+  tab.click("Redo")
+  expect saved_song(tab) == solo(2, "(d*2 r*3 m f*2) s")
+}
+
+test "each press dots the note at its new length, until the next is too short" {
+  tab = open_with(solo(2, "(d r*2) s"))
+  tab.click("Leader, bar 1, part 1.1: d")
+  for expected in ["(d r) s", "(d*3 r) s", "(d*3 r) s"] {
+    expect tab.count(css(".toast")) == 0
+    tab.click("Dot")
+    expect saved_song(tab) == solo(2, expected)
+  }
+
+  expect tab.has_text(css(".toast"), "The next note is too short.")
+  tab.click("Undo")
+  expect saved_song(tab) == solo(2, "(d r) s")
+}
+
+test "a dot says that a note has moved only if it's in another beat" {
+  (steps, written, place, dotted, is_warned) = each(
+    (2, "((d r) m) s", "part 1.1.2", "((d*2 r*3)*5 m*3) s", false),
+    (2, "(d (r*3 m)) s", "part 1.1", "(d*3 (r m)) s", false),
+    (4, "d . m f", "beat 1", "d*3 . m*2 f*2", false),
+    (2, "(d r) (. m)", "part 1.2", "(d*2 r*3)*5 (. m*2)*3", false),
+    (2, "d r", "beat 1", "d*3 r", true),
+    (2, "d*2 r*2", "beat 1", "d*3 r", true),
+    (5, "d*2 r*3", "beat 1", "d*3 r*2", true),
+  )
+  tab = open_with(solo(steps, written))
+  tab.focus("Note of {place}")
+  tab.click("Dot")
+  expect saved_song(tab) == solo(steps, dotted) and tab.is_visible(warning) == is_warned
+}
+
+test "a dot that can't be made changes nothing, adds no step to undo, and says why" {
+  (written, row, reason) = each(
+    ("(d*2 r) s", "Note of part 1.1", "The next note is too short."),
+    ("(d*2 .) s", "Note of part 1.1", "The next rest is too short."),
+    ("(d*3 r*4) s", "Note of part 1.1", "would need a weight over 8"),
+    ("(d -) s", "Note of part 1.1", "held on by a tie"),
+    ("(d -) s", "Note of part 1.2", "Only a note can be dotted"),
+    ("(. r) s", "Note of part 1.1", "Only a note can be dotted"),
+    ("(d r) s", "beat 1, in 2 parts", "Only a note can be dotted"),
+    ("(d r) s", "Note of beat 2", "Nothing follows this note in the bar"),
+    ("(d r) s | . m", "Note of beat 2", "Nothing follows this note in the bar"),
+    ("(d r) s", "Note of part 1.2", "would shift a note in the next beat"),
+  )
+  tab = open_with(solo(2, written))
+  tab.focus(row)
+  tab.click("Dot")
+  expect saved_song(tab) == solo(2, written) and tab.is_disabled("Undo")
+  expect tab.has_text(css(".toast"), reason)
+}
+
+test "the keys dot the row that's being typed in, as a step of its own, and the lesson follows" {
+  tab = open_bar(duet(2, "d", bass: "(d r:ba) m:we"))
+  tab.click("Teach this bar")
+  tab.click(role(:tab, "Bass"))
+  tab.type("Syllable of part 1.1", "ham-")
+  tab.press("ctrl+.")
+  expect tab.is_focused("Syllable of part 1.1")
+  expect tab.texts(css(".lesson .voice-bass .on-count")) == ["1 ham-", "4 ba", "5 we"]
+  tab.press("ctrl+z")
+  expect tab.texts(css(".lesson .voice-bass .on-count")) == ["1 ham-", "2 ba", "3 we"]
+}
+
 test "the keys edit the row that's being typed in, and the focus follows it" {
   tab = open_tab("/")
   tab.press_in("Syllable of beat 2", "ctrl+]")
@@ -133,6 +208,7 @@ test "help opens and closes" {
   tab = open_tab("/")
   tab.click("Help")
   expect tab.is_visible(role(:dialog))
+  expect tab.has_text(role(:dialog), "Dot makes a note half as long again")
   tab.click("Close")
   expect not tab.is_visible(role(:dialog))
 }

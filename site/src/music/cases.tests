@@ -20,6 +20,11 @@ pub fn quickening_bar() -> Bar {
   duet(4, leader, bass: ". . d:oh -")
 }
 
+// Dotting the leader's first note puts the next with the basses' "ba".
+pub fn hamba_bar() -> Bar {
+  duet(2, "(d:ham- r:ba) m:we", bass: "(d:si- d:ya- d:ham- s,:ba) d:we")
+}
+
 pub fn three_then_four_bar() -> Bar { duet(2, "(d r m) (f s l t)") }
 
 // It's too fine to count, but its figures aren't.
