@@ -94,7 +94,7 @@ pub view Tools() {
 
 view ToolIcon(tool: Tool) {
   match tool {
-    :dot => <Icon name={icons.dot} style.stroke-width="6"/>
+    :dot => <Icon name={icons.circle_small} style.fill="currentColor"/>
     :indent => <Icon name={icons.arrow_right_to_line}/>
     :outdent => <Icon name={icons.arrow_left_to_line}/>
     :add => <Icon name={icons.plus}/>
