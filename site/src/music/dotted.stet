@@ -1,5 +1,6 @@
 // Spells out what a dot does to a line's times and weights. `note` is the dotted note's old span.
-import ./layout { Time, share_of, time_due, time_of }
+import ./fraction { is_same }
+import ./layout { Cell, Time, share_of, time_due, time_of }
 import ./part { Part, max_weight }
 import ./span { Span, whole_bar }
 
@@ -28,8 +29,14 @@ pub spec fn dotted_length(time: Time, note: Span) -> Int {
   dotted_time(time, note).to - dotted_time(time, note).from
 }
 
+pub spec fn are_alike(a: Time, b: Time) -> Bool {
+  a.from * b.ticks == b.from * a.ticks and a.to * b.ticks == b.to * a.ticks
+}
+
+pub spec fn weights_of(parts: [Part]) -> [Int] { parts.map(part => Int(part.weight)) }
+
 pub spec fn share_at(parts: [Part], time: Time, at: Int) -> Time {
-  share_of(time, parts.map(part => Int(part.weight)), at)
+  share_of(time, weights_of(parts), at)
 }
 
 pub spec fn ends_its_beat(beats: [Part], path: [Int]) -> Bool {
@@ -63,5 +70,51 @@ pub spec fn can_reweigh(parts: [Part], time: Time, note: Span) -> Bool {
   })
     and every at in 0..parts.size {
       if parts[at].body is :group(inner) { can_reweigh(inner, share_at(parts, time, at), note) }
+    }
+}
+
+// The weights give the lengths, and no smaller ones do.
+pub spec fn are_smallest(weights: [Int], lengths: [Int]) -> Bool {
+  weights.size == lengths.size > 0
+    and (every at, length in lengths {
+      length > 0
+        and 1 <= weights[at] <= max_weight
+        and weights[at] * lengths[0] == weights[0] * length
+    })
+    and every first in 1..weights[0] { not can_begin_with(first, lengths) }
+}
+
+// Only weights have changed, and only in the divisions whose parts have new lengths.
+pub spec fn is_reweighed(before: [Part], after: [Part], time: Time, note: Span) -> Bool {
+  after.size == before.size
+    and (if has_new_lengths(before, time, note) {
+      are_smallest(weights_of(after), dotted_lengths(before, time, note))
+    } else {
+      weights_of(after) == weights_of(before)
+    })
+    and every at in 0..before.size {
+      match before[at].body {
+        :single(_) => after[at].body == before[at].body
+        :group(inner) => after[at].body is :group(now)
+          and is_reweighed(inner, now, share_at(before, time, at), note)
+      }
+    }
+}
+
+pub spec fn is_half_as_long_again(now: Span, was: Span) -> Bool {
+  2 * (now.to - now.from) * was.ticks == 3 * (was.to - was.from) * now.ticks
+}
+
+// `now` is what cell number `i` should become when number `at` is dotted. The cells fill the bar,
+// so the next one begins just where the dotted one ends.
+pub spec fn follows_dot(cells: [Cell], at: Int, i: Int, now: Cell) -> Bool {
+  was = cells[i]
+  now.path == was.path
+    and now.sound == was.sound
+    and (i == at + 1 or is_same(now.span.start(), was.span.start()))
+    and if i == at {
+      is_half_as_long_again(now.span, was.span)
+    } else {
+      is_same(now.span.end(), was.span.end())
     }
 }

@@ -1,6 +1,7 @@
 // The changes that can be made to a line, and how far each one may reach.
 import ./dotted { ends_its_beat }
-import ./dotting { dot }
+import ./dotting { a_dot_is_exact, dot, is_dotted }
+import ./fraction { is_same }
 import ./layout { Cell, cells_are_as_written, cells_of }
 import ./part {
   Body, Line, Part, Parts, Sound, Weight, are_within, depth, levels, silence, sound_at, sound_count,
@@ -122,6 +123,10 @@ pub fn apply(line: Line, path: [Int], change: Edit, is_tied_over: Bool) -> Edite
     sounds_in(result.line.beats) == sounds_in(line.beats)
   }
 
+  claim if succeeds and change is :dot {
+    is_dotted(line, result.line.beats, path) and result.path == path
+  }
+
   claim if succeeds and change is :write(sound) {
     sound_at(result.line.beats, result.path) == sound
   }
@@ -226,12 +231,26 @@ pub proof fn no_note_is_disturbed(
   claim if apply(line, path, change, is_tied_over) returns edited
       and cells_of(line) returns before
       and cells_of(edited.line) returns after {
-    if before.has(cell) { after.has(cell) }
+    if before.has(cell) {
+      any now in after { is_unmoved(cell, now) }
+    }
   }
 
-  if cell.path.size > 0 and not is_involved(line.beats, cell.path[0], path, change) {
+  if change is :dot {
+    if apply(line, path, change, is_tied_over) returns edited {
+      a_dot_is_exact(line, edited.line, path)
+    }
+  } else if cell.path.size > 0 and not is_involved(line.beats, cell.path[0], path, change) {
     other_notes_stay(line, path, change, is_tied_over, cell)
   }
+}
+
+// A dot that takes time from the next beat's rest leaves the same times in other ticks.
+pub spec fn is_unmoved(was: Cell, now: Cell) -> Bool {
+  now.path == was.path
+    and now.sound == was.sound
+    and is_same(now.span.start(), was.span.start())
+    and is_same(now.span.end(), was.span.end())
 }
 
 // Two beats that change places have the same time between them, so no other beat moves.

@@ -97,7 +97,7 @@ pub proof fn cells_are_in_order(cells: [Cell], earlier: Int, later: Int) {
 }
 
 // The span is coarse enough to be divided this many times over, each time as finely as is allowed.
-spec fn has_room(span: Span, levels: Int) -> Bool {
+pub spec fn has_room(span: Span, levels: Int) -> Bool {
   finest = max_weight * max_parts
   match levels {
     0 => true
