@@ -38,7 +38,6 @@ pub fn dot(line: Line, path: [Int]) -> Parts fails Refusal {
   }
 
   prove every other in 0..cells.size { other == at or cells[other].path != path } by {
-    if other < at { layout.cells_are_in_order(cells, other, at) }
     if other > at { layout.cells_are_in_order(cells, at, other) }
   }
 
@@ -65,6 +64,7 @@ pub fn dot(line: Line, path: [Int]) -> Parts fails Refusal {
   beats
 }
 
+// `beats` is the line with that note dotted, and the dot was one that could be made.
 pub spec fn is_dotted(line: Line, beats: [Part], path: [Int]) -> Bool {
   cells = cells_of(line)
   any at in 0..cells.size - 1 {

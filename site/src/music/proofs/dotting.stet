@@ -28,7 +28,7 @@ proof fn rows_stay(before: [Part], after: [Part], time: Time, note: Span, path: 
   }
 }
 
-spec fn is_sound(time: Time) -> Bool { time.from < time.to and time.ticks > 0 }
+spec fn has_length(time: Time) -> Bool { time.from < time.to and time.ticks > 0 }
 
 spec fn is_inside(inner: Time, outer: Time) -> Bool {
   outer.from * inner.ticks <= inner.from * outer.ticks
@@ -36,17 +36,17 @@ spec fn is_inside(inner: Time, outer: Time) -> Bool {
 }
 
 proof fn shares_are_inside(parts: [Part], time: Time, at: Int) {
-  require is_sound(time) and 0 <= at < parts.size
-  claim is_sound(share_at(parts, time, at)) and is_inside(share_at(parts, time, at), time)
+  require has_length(time) and 0 <= at < parts.size
+  claim has_length(share_at(parts, time, at)) and is_inside(share_at(parts, time, at), time)
 
   shares = weights_of(parts)
   prove 0 <= shares[..at].sum() and shares[..at].sum() + shares[at] <= shares.sum()
 }
 
 proof fn times_are_inside(parts: [Part], time: Time, path: [Int]) {
-  require is_sound(time)
+  require has_length(time)
   decreases path.size
-  claim is_sound(time_due(parts, time, path)) and is_inside(time_due(parts, time, path), time)
+  claim has_length(time_due(parts, time, path)) and is_inside(time_due(parts, time, path), time)
 
   if path.first() is some(at) and 0 <= at < parts.size {
     shares_are_inside(parts, time, at)
@@ -61,18 +61,17 @@ spec fn is_clear_of(time: Time, note: Span) -> Bool {
 }
 
 proof fn distant_parts_stay(before: [Part], after: [Part], time: Time, note: Span) {
-  require is_reweighed(before, after, time, note) and is_sound(time) and is_clear_of(time, note)
+  require is_reweighed(before, after, time, note) and has_length(time) and is_clear_of(time, note)
   claim identical(after, before)
 
   prove every at in 0..before.size {
-    is_sound(share_at(before, time, at)) and is_clear_of(share_at(before, time, at), note)
+    has_length(share_at(before, time, at)) and is_clear_of(share_at(before, time, at), note)
   } by {
     shares_are_inside(before, time, at)
   }
 
   prove not has_new_lengths(before, time, note)
   prove every at in 0..before.size { identical(after[at], before[at]) } by {
-    prove weights_of(after)[at] == weights_of(before)[at]
     if before[at].body is :group(inner) and after[at].body is :group(now) {
       distant_parts_stay(inner, now, share_at(before, time, at), note)
     }
@@ -99,14 +98,7 @@ proof fn other_beats_stay(before: [Part], after: [Part], note: Span, path: [Int]
     prove if at > beat { shares[..beat].sum() + shares[beat] <= shares[..at].sum() }
   }
 
-  prove every at in 0..before.size { is_sound(share_at(before, bar, at)) } by {
-    shares_are_inside(before, bar, at)
-  }
-
   prove not has_new_lengths(before, bar, note)
-  prove every at in 0..before.size { after[at].weight == before[at].weight } by {
-    prove weights_of(after)[at] == shares[at]
-  }
 
   prove every at in 0..before.size { at == beat or identical(after[at], before[at]) } by {
     if at != beat and before[at].body is :group(inner) and after[at].body is :group(now) {
@@ -125,9 +117,10 @@ spec fn dotted_edge(parts: [Part], time: Time, note: Span, count: Int) -> Int {
   )
 }
 
+// The new weights add up in step with the dotted edges, at the first part's rate.
 proof fn edges_follow_weights(before: [Part], after: [Part], time: Time, note: Span, count: Int) {
   require is_reweighed(before, after, time, note)
-    and is_sound(time)
+    and has_length(time)
     and 0 <= count <= before.size
     and before.size > 0
   decreases count
@@ -143,13 +136,11 @@ proof fn edges_follow_weights(before: [Part], after: [Part], time: Time, note: S
     edges_follow_weights(before, after, time, note, count - 1)
     length = dotted_length(share_at(before, time, count - 1), note)
     prove dotted_lengths(before, time, note)[count - 1] == length
-    prove weights_of(before)[..count].sum()
-      == weights_of(before)[..count - 1].sum() + weights_of(before)[count - 1]
+
+    // A part lasts from one edge to the next, so the lengths add up as the weights do.
     prove length
       == dotted_edge(before, time, note, count) - dotted_edge(before, time, note, count - 1)
     prove weights_of(after)[count - 1] * first == weights_of(after)[0] * length
-    prove weights_of(after)[..count].sum()
-      == weights_of(after)[..count - 1].sum() + weights_of(after)[count - 1]
   }
 }
 
@@ -158,6 +149,7 @@ proof fn ticks_scale(tick: Int, ticks: Int, note: Span, factor: Int) {
   claim dotted_tick(tick * factor, ticks * factor, note) == dotted_tick(tick, ticks, note) * factor
 }
 
+// So dividing the parent's new time, `now`, by the new weights gives just those edges.
 proof fn edges_are_dotted(
   before: [Part],
   after: [Part],
@@ -167,7 +159,7 @@ proof fn edges_are_dotted(
   count: Int,
 ) {
   require is_reweighed(before, after, time, note)
-    and is_sound(time)
+    and has_length(time)
     and 0 <= count <= before.size
     and before.size > 0
   require are_alike(now, dotted_time(time, note))
@@ -189,6 +181,7 @@ proof fn edges_are_dotted(
     == shares.sum() * (dotted_edge(before, time, note, count) - whole.from * total)
 }
 
+// The same goes at every level, down to the part at `path`.
 proof fn times_are_dotted(
   before: Parts,
   after: [Part],
@@ -197,7 +190,7 @@ proof fn times_are_dotted(
   note: Span,
   path: [Int],
 ) {
-  require is_reweighed(before, after, time, note) and is_sound(time)
+  require is_reweighed(before, after, time, note) and has_length(time)
   require are_alike(now, dotted_time(time, note))
   decreases path.size
   claim are_alike(time_due(after, now, path), dotted_time(time_due(before, time, path), note))
@@ -209,7 +202,6 @@ proof fn times_are_dotted(
     shares_are_inside(before, time, at)
     prove weights_of(before)[..at + 1].sum()
       == weights_of(before)[..at].sum() + weights_of(before)[at]
-    prove weights_of(after)[..at + 1].sum() == weights_of(after)[..at].sum() + weights_of(after)[at]
     prove dotted_time(share, note).from == dotted_edge(before, time, note, at)
     prove dotted_time(share, note).to == dotted_edge(before, time, note, at + 1)
     prove are_alike(new_share, dotted_time(share, note))
@@ -223,9 +215,7 @@ proof fn the_note_grows_by_half(note: Span, now: Span) {
   require are_alike(time_of(now), dotted_time(time_of(note), note))
   claim is_half_as_long_again(now, note)
 
-  prove not is_end_of(note, note.from, note.ticks)
   prove now.from * note.ticks == note.from * now.ticks
-  prove 2 * now.to * note.ticks == (3 * note.to - note.from) * now.ticks
 }
 
 // Each cell is still there after cell number `at` is dotted, and only those two have new times.
@@ -250,7 +240,6 @@ proof fn cell_is_dotted(line: Line, dotted: Line, before: [Cell], after: [Cell],
   prove every now in after {
     if now.path == was.path { follows_dot(before, at, i, now) }
   } by {
-    prove now.sound == was.sound
     prove are_alike(time_of(now.span), dotted_time(time_of(was.span), note))
     prove is_same(now.span.start(), was.span.start()) or i == at + 1
     prove is_same(now.span.end(), was.span.end()) or i == at
