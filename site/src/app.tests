@@ -1,5 +1,5 @@
 import test_tabs { css, open_tab, wait }
-import ./helpers { open_bar, open_with }
+import ./helpers { open_bar, open_with, saved_song, solo }
 import ./music/cases { duet, ordinary_bar }
 import ./music/breaths { breaths_in }
 import ./music/drawn { draw_solo, draw_song }
@@ -102,6 +102,19 @@ test "the finest rhythms that can be written are shown in every view" {
   expect tab.count(css(".hand")) == 1
   tab.click("Cues")
   expect tab.texts(css(".cues td"))[..3] == ["1", "Step 1, 1 of 1", "Breathe for 10 steps"]
+}
+
+// Working out these weights takes numbers that a JavaScript number can't hold exactly.
+test "a note is dotted exactly in nearly the finest rhythm that can be written" {
+  outer = "{".*8 ".repeat(10)}d*7"
+  songs = ["{".*7 ".repeat(10)}r*7 m*7", "{".*2 ".repeat(10)}r*3 m"].map(inner => {
+    solo(12, "{outer} ({outer} ({outer} ({inner})*8)*8)*8")
+  })
+
+  tab = open_with(songs[0])
+  tab.focus("Note of part 12.12.12.11")
+  tab.click("Dot")
+  expect saved_song(tab) == songs[1]
 }
 
 // The page runs as JavaScript, where the other tests of the score don't.
