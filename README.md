@@ -75,12 +75,18 @@ The rules are in site/src/music, which has no vars or views. The proofs end at t
 
 **Editing** (edits.stet, indenting.stet, validity.stet, song.stet)
 
-- **Editing inside one beat never shifts a note outside it.** The other beats have the same notes, rests and ties at the same times, except that an outdented part replaces the whole-beat rest or tie after its beat. Indenting a whole beat changes only it and the beat that it joins. This is about what's written, so it doesn't cover what a tie in another beat then holds.
+- **Editing inside one beat never shifts a note outside it.** The other beats have the same notes, rests and ties at the same times, except that an outdented part replaces the whole-beat rest or tie after its beat, and that dotting a beat's last part shortens the rest that follows. Indenting a whole beat changes only it and the beat that it joins. This is about what's written, so it doesn't cover what a tie in another beat then holds.
 - **Indenting a beat never changes what the voice sings after that beat.** Every later note, rest and tie, to the end of the song, has the pitch or the silence that it had.
-- **A change to a whole beat keeps what's written in the others.** Adding, removing, weighting or moving a beat leaves their notes, weights and order as they were. When two beats swap, the rest keep their times too. So they do when Remove clears a beat, which it does to anything but a single rest. When to show the message is only tested.
+- **A change to a whole beat keeps what's written in the others,** but for the weights that a dot sets. Adding, removing, weighting or moving a beat leaves their notes, weights and order as they were. When two beats swap, the rest keep their times too. So they do when Remove clears a beat, which it does to anything but a single rest. When to show the message is only tested.
 - **An edit leaves the other voices and bars alone,** and the title, key and tempo. So does copying a line. Adding, deleting or resizing a bar changes no other bar, and resizing loses nothing that's been written. That the page passes on the bar, voice and part that she chose is only tested.
 - **A valid edit is accepted,** which is one that makes sense where it's made and stays within the limits. That the others are refused is only tested.
-- **An edit that's only about time loses no word.** Weighting a part, or indenting or outdenting within a beat, keeps every note, in its order. The rest of what each edit does inside its beat is only tested.
+- **An edit that's only about time loses no word.** Weighting a part, dotting a note, or indenting or outdenting within a beat, keeps every note, in its order. The rest of what each edit does inside its beat is only tested, apart from a dot.
+
+**Dots** (dotting.stet, spelled out in dotted.stet and validity.stet)
+
+- **A dot makes the note exactly half as long again,** from where it began. The next note or rest ends where it did, and every other note, rest and tie keeps its time.
+- **A dot loses no row, and changes no pitch or syllable.** A division with a part that begins or ends at another time gets the smallest weights that give its parts' lengths, and the others keep theirs.
+- **A dot is made exactly when the rules above allow it,** and a refusal gives the page no song to save. Which reason is given, that Undo gains no step, and the message that a note has moved are only tested.
 
 **The score** (`score_of` in score.stet, whose claim is spelled out in faithful.stet and ties.stet)
 
@@ -108,10 +114,10 @@ The limits are conditions on the types. A song is checked against them when it's
 
 ## What's only tested
 
-- Whole scores are compared with two plain models. One writes simple rhythms out on a grid (model.tests). The other takes four levels and weights up to 8, and also checks the breaths, the song's pulse, the figures and their counts, what's sung after an indent, when notes are said to have moved, and each note's pitch and time in playback and in a looped figure (timeline.tests).
+- Whole scores are compared with two plain models. One writes simple rhythms out on a grid (model.tests). The other takes four levels and weights up to 8, and also checks the breaths, the song's pulse, the figures and their counts, what's sung after an indent, each dot's weights or its refusal, when notes are said to have moved, and each note's pitch and time in playback and in a looped figure (timeline.tests).
 - Every kind of edit is compared with a flat model of the words, at every level, and moves no note outside the part that it shares out afresh (edits.tests).
 - A file is tried on both sides of the limits on bars, steps, parts, weights, levels and sounds, and songs are saved and read back.
-- Page tests read back the chart, the outline, the lesson and the cues, including for the finest rhythms that can be written. They also cover picking a figure, undo, the keys, saving, damaged songs, deleting, files, two tabs, the playhead, a phone's width and random use.
+- Page tests read back the chart, the outline, the lesson and the cues, including for the finest rhythms that can be written. They also cover dots, picking a figure, undo, the keys, saving, damaged songs, deleting, files, two tabs, the playhead, a phone's width and random use.
 - listening.tests sees all that's sent to the synthesizer: muting, clicks, loops, changes made while a song plays, and a faked audio clock that starts late. No test hears the synthesizer itself, so its sound and its cutting off of a note are only run, and nobody has listened to it.
 - With the print styles on, the controls are hidden and the sample's bars fit the width. On the screen and with those styles, each note fits its cell or is written out and no two pulses' numbers collide, in the fonts that the test has.
 - Drawn songs' cues are checked for anything cut off or past an edge, at nine widths and with the print styles, where they're also counted against the score. Wide bars are scrolled from end to end at four widths with their rows lined up, and picked and edited notes are seen to come into view.
