@@ -66,7 +66,7 @@ It's written in Stet, whose pages are experimental, and has only been tried in C
 
 ## What's proved
 
-The rules are in site/src/music, which has no vars or views. The proofs end at the values that it gives the page, so all the drawing is only tested.
+The rules are in site/src/music, which has no vars or views. The proofs end at the values that it gives the page. So drawing, saving, Undo, the messages and the order in which bars are played are only tested.
 
 **Time** (span.stet, layout.stet)
 
@@ -75,37 +75,40 @@ The rules are in site/src/music, which has no vars or views. The proofs end at t
 
 **Editing** (edits.stet, indenting.stet, validity.stet, song.stet)
 
-- **Editing inside one beat never shifts a note outside it.** The other beats have the same notes, rests and ties at the same times, except that an outdented part replaces the whole-beat rest or tie after its beat, and that dotting a beat's last part shortens the rest that follows. Indenting a whole beat changes only it and the beat that it joins. This is about what's written, so it doesn't cover what a tie in another beat then holds.
-- **Indenting a beat never changes what the voice sings after that beat.** Every later note, rest and tie, to the end of the song, has the pitch or the silence that it had.
-- **A change to a whole beat keeps what's written in the others,** but for the weights that a dot sets. Adding, removing, weighting or moving a beat leaves their notes, weights and order as they were. When two beats swap, the rest keep their times too. So they do when Remove clears a beat, which it does to anything but a single rest. When to show the message is only tested.
+These rules are about what's written. A tie holds whatever comes before it, so an edit can change what a later tie sings, even in another bar. Indenting a whole beat is the only edit that's proved not to.
+
+- **Editing inside one beat never shifts a note outside it.** The other beats' rests and ties stay put too, with two exceptions. A part that's outdented from its beat replaces the rest or tie that was the next beat, and a dot on a beat's last part shortens the rest that follows.
+- **Indenting a whole beat changes only it and the beat that it joins.** What the voice sings after them keeps its pitches and silences, to the end of the song.
+- **Adding, taking away, weighting or dotting a whole beat can shift the other beats,** but it keeps their notes, in order. It keeps their weights too, unless it's a dot.
+- **Swapping two beats moves no other,** and nor does clearing one with Remove. Remove clears any beat but a single rest, which it takes away.
 - **An edit leaves the other voices and bars alone,** and the title, key and tempo. So does copying a line. Adding, deleting or resizing a bar changes no other bar, and resizing loses nothing that's been written. That the page passes on the bar, voice and part that she chose is only tested.
-- **A valid edit is accepted,** which is one that makes sense where it's made and stays within the limits. That the others are refused is only tested.
+- **A valid edit is accepted,** which is one that makes sense where it's made and stays within the limits. That the others are refused is only tested, apart from a dot.
 - **An edit that's only about time loses no word.** Weighting a part, dotting a note, or indenting or outdenting within a beat, keeps every note, in its order. The rest of what each edit does inside its beat is only tested, apart from a dot.
 
 **Dots** (dotting.stet, spelled out in dotted.stet and validity.stet)
 
 - **A dot makes the note exactly half as long again,** from where it began. The next note or rest ends where it did, and every other note, rest and tie keeps its time.
 - **A dot loses no row, and changes no pitch or syllable.** A division with a part that begins or ends at another time gets the smallest weights that give its parts' lengths, and the others keep theirs.
-- **A dot is made exactly when the rules above allow it,** and a refusal gives the page no song to save. Which reason is given, that Undo gains no step, and the message that a note has moved are only tested.
+- **A dot is made exactly when the rules above allow it,** and a refused one leaves the song as it was.
 
 **The score** (`score_of` in score.stet, whose claim is spelled out in faithful.stet and ties.stet)
 
 - **Each voice is shown with its own line,** and with its ties followed across beats and bars. It sounds just when, and at the pitch that, its notes and ties say. That no held note is listed twice is only tested.
 - **Voices enter together only at exactly equal times.** An entry lists just the voices that have a note written to begin at its time, no such meeting is missed, and entries come in order, once each. The note that's looked up for a cue is the one that begins then.
 - **A moment is marked as a breath exactly when it's in a silence of all four voices that lasts a fifth of a second or more,** across any bar lines (breaths.stet, spelled out in silences.stet). So no breath falls in a written note. **Each such silence has one cue,** where it begins and with its whole length, and there are no others. Passing on the song's tempo, and making each cue a row of the table, are only tested.
-- **A bar's pulse is the smallest count on which every note begins and ends,** and so each entry falls on a count. **The song's pulse is the longest that goes into every bar's.** Either is called too fine only if it would take over a million.
+- **A bar's pulse is the smallest count on which every note begins and ends,** and so each entry falls on a count. **The song's pulse is the longest that goes into every bar's.** A bar is called too fine only if it would take over a million pulses, and the song only if all its bars together would.
 - **Nothing overflows** in working out the score, the breaths or either pulse, for any song within the limits, and no index is out of range. The same goes for an edit, leaving aside its two counts of levels and sounds. Running out of memory or stack isn't covered, and nor are the views' own sums or naming a cross-rhythm.
 
 **Figures** (figures.stet, spelled out in counting.stet)
 
 - **A bar's figures fill it exactly,** so each moment is in just one. **Each has the smallest count on which its notes begin and end,** and is called too fine only if that's over a million. No figure counts higher than a bar that can be counted.
-- **A bar that's cut is cut just where the rule says.** One of 8 pulses or fewer never is, and one that's too fine always is where it can be. That the other bars stay whole only when a figure would count higher is only tested.
+- **A bar is only cut where the rule for cuts says,** and then at every such place. One of 8 pulses or fewer stays whole, and one that's too fine is cut wherever it can be. That no other bar is left whole without need is only tested.
 - **Two notes in a bar get the same figure and count exactly when they begin at the same time.** A figure that's too fine gives no counts. Naming a cross-rhythm and remembering the pick are only tested.
 - **Nothing overflows** in cutting a bar, counting its figures or finding a note's count.
 
 **Playing** (performance.stet)
 
-- **A muted voice is given no note at a bar line,** and if it's holding one, the held notes are cut off. Keeping track of what's being held, and playing everyone else, are only tested.
+- **A muted voice is given nothing to sing from the next bar line,** and a note that it's holding is marked to be cut off. Keeping track of what's being held, and playing everyone else, are only tested.
 - **A looped figure is given the length of its steps, and just what's sung in them** by the voices that aren't muted. At each moment inside the figure a voice has the pitch that's written, and outside it none. Turning those exact times into seconds and pitches into keys, keeping repeated notes apart, and starting each time round as the last ends are only tested. So are the clicks.
 
 ## What's checked as it runs
