@@ -84,6 +84,11 @@ class Tab {
     await this.until((title) => document.querySelector("p.title").textContent === title, song.title);
   }
 
+  async resize(width, height) {
+    const size = { width, height, deviceScaleFactor: 1, mobile: false };
+    await this.send("Emulation.setDeviceMetricsOverride", size);
+  }
+
   async emulate(media, scheme) {
     const features = [{ name: "prefers-color-scheme", value: scheme }];
     await this.send("Emulation.setEmulatedMedia", { media, features });
@@ -95,12 +100,27 @@ class Tab {
   }
 }
 
+// Returns the flags for a Chromium that prints at once, to a PDF in its profile. With --headless, a
+// print that the page begins would wait in its dialog for ever.
+function addPrinter(profile) {
+  const printer = { id: "Save as PDF", origin: "local", account: "" };
+  const appState = JSON.stringify({ version: 2, recentDestinations: [printer] });
+  const preferences = {
+    savefile: { default_directory: profile },
+    printing: { print_preview_sticky_settings: { appState } },
+  };
+  fs.mkdirSync(path.join(profile, "Default"));
+  fs.writeFileSync(path.join(profile, "Default", "Preferences"), JSON.stringify(preferences));
+  return ["--ozone-platform=headless", "--kiosk-printing", "--no-first-run"];
+}
+
 // Gives `use` a tab that's as wide as paper, and shows the sample.
-export async function withTab(use) {
+export async function withTab(use, { hasPrinter = false } = {}) {
   const server = http.createServer(serveSite).listen(0, "127.0.0.1");
   await once(server, "listening");
   const profile = fs.mkdtempSync(path.join(os.tmpdir(), "rhythms-"));
-  const flags = ["--headless", "--hide-scrollbars", "--remote-debugging-pipe"];
+  const flags = hasPrinter ? addPrinter(profile) : ["--headless"];
+  flags.push("--hide-scrollbars", "--remote-debugging-pipe");
 
   // Redrawing only what has changed shades a few edges differently, depending on what came before.
   flags.push("--disable-partial-raster");
@@ -116,8 +136,7 @@ export async function withTab(use) {
     const { targetId } = await send("Target.createTarget", { url: "about:blank" });
     const { sessionId } = await send("Target.attachToTarget", { targetId, flatten: true });
     const tab = new Tab((method, params) => send(method, params, sessionId));
-    const size = { width: 720, height: 1400, deviceScaleFactor: 1, mobile: false };
-    await tab.send("Emulation.setDeviceMetricsOverride", size);
+    await tab.resize(720, 1400);
     await tab.send("Page.navigate", { url: `http://127.0.0.1:${server.address().port}/` });
     await tab.until(() => document.querySelector(".chart") !== null);
     await use(tab);
