@@ -59,7 +59,7 @@ It's written in Stet, whose pages are experimental, and has only been tried in C
 ### On paper and in a small window
 
 - **Cues never scrolls sideways,** from 360 pixels up or on paper. Its seven columns share the width, and a word that's too long for its column is broken across lines. On a screen of 768 pixels or less, each cue is a card that's headed "Bar 1" and leaves out the voices that have nothing in it.
-- **Paper gets every cue,** though the screen draws only those in view. A song near every limit has some 18,000, which take 750 pages and about a minute to lay out.
+- **Paper gets the whole of the view that's showing,** whether the page's Print button or the browser begins the print. So it gets every cue, though the screen draws only those in view. A song near every limit has some 18,000, which take 750 pages and about a minute to lay out.
 - **A wide bar scrolls by itself,** with its steps, counts and voices together, by its two buttons or a sideways wheel or swipe. It has no scroll bar. Below 896 pixels the bars are in one row, which scrolls as a whole, and the buttons go as far as their own bar's ends.
 - **The picked note is brought into view sideways** whenever it's picked, even again, or its bar is edited. If it's wider than the chart, its start is shown. Picking within a bar doesn't move the page up or down.
 - **Paper is always light.** Only the screen follows the device's dark mode.
@@ -124,7 +124,7 @@ The limits are conditions on the types. A song is checked against them when it's
 - listening.tests sees all that's sent to the synthesizer: muting, clicks, loops, changes made while a song plays, and a faked audio clock that starts late. No test hears the synthesizer itself, so its sound and its cutting off of a note are only run, and nobody has listened to it.
 - With the print styles on, the controls are hidden and the sample's bars fit the width. On the screen and with those styles, each note fits its cell or is written out and no two pulses' numbers collide, in the fonts that the test has.
 - Drawn songs' cues are checked for anything cut off or past an edge, at nine widths and with the print styles, where they're also counted against the score. Wide bars are scrolled from end to end at four widths with their rows lined up, and picked and edited notes are seen to come into view.
-- The scripts in test/ drive the built site in Chromium. They compare pictures of each view's print layout in light and dark mode, check the size of the cues' type, and count 18,000 cues at the moment of printing. Nothing has been printed on paper.
+- The scripts in test/ drive the built site in Chromium. They compare pictures of each view's print layout in light and dark mode, check the size of the cues' type, and count 18,000 cues at the moment of printing. They also print each view to a PDF, by the Print button and by the browser, and read back what the printer is given. Nothing has been printed on paper.
 
 ## Stet's parts
 

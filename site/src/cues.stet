@@ -1,5 +1,4 @@
 // A list of every shared entry and breath in the song, with the syllables that fall together.
-import browser
 import fields
 import extra/data_table
 import ./music/entries { Entry, note_at }
@@ -7,6 +6,7 @@ import ./music/figures { Figure, figures_of }
 import ./music/fraction { BarTime, Fraction }
 import ./music/score { ScoredBar }
 import ./music/song { Voice }
+import ./printing
 import ./wording { figure_label, figure_noun, steps_label }
 import ./workspace
 
@@ -24,13 +24,6 @@ pub data Cue {
 pub Cue is fields.Fields
 
 pub view Cues() {
-  var is_printing = false
-
-  task watch_printing {
-    window.on_beforeprint(_ => @is_printing = true)
-    window.on_afterprint(_ => @is_printing = false)
-  }
-
   live columns = [
     data_table.column("bar", "Bar", sortable: false),
     data_table.column("count", "Count", sortable: false),
@@ -49,7 +42,7 @@ pub view Cues() {
   <data_table.Table table={@listing} label="Cues" class="cues">
     view body() {
       // The table's own rows stop at 10,000 on paper, and a song can have more cues than that.
-      if @is_printing {
+      if printing.is_printing {
         for index, row in @listing.page key row.id {
           <CueRow listing={@listing} index={index} row={row}/>
         }

@@ -6,6 +6,7 @@ import widgets/dialog
 import widgets/toasts
 import ./music/samples
 import ./music/song { Bar, Song }
+import ./printing
 import ./wording { title_of }
 import ./workspace
 
@@ -16,7 +17,7 @@ pub view Songbook() {
     class="ghost icon wide-only"
     aria-label="Print"
     data-tip="Print this sheet"
-    on.click={Window.print()}
+    on.click={printing.print()}
   >
     <Icon name={icons.printer}/>
   </button>
