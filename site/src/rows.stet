@@ -158,9 +158,9 @@ view NoteField(sound: Sound, path: List<Int>, position: Int) {
     @draft = none
     if Pitch.parse(text) is some(pitch) {
       is_erasing = input is some(change) and change.input_type.starts_with("delete")
-      if is_erasing { workspace.erase_to(pitch) } else { workspace.write_pitch(pitch) }
+      if is_erasing { workspace.erase_to(pitch) } else { workspace.type_pitch(pitch) }
     } else if text.trim() == "-" {
-      workspace.edit_part(:write(:tie))
+      workspace.type_sound(:tie)
     } else {
       @draft = Draft { position, text }
     }
@@ -171,7 +171,7 @@ view NoteField(sound: Sound, path: List<Int>, position: Int) {
       // A press on another row has already picked that one.
       picked = copy workspace.cursor
       workspace.select_path(path)
-      workspace.edit_part(:write(:rest))
+      workspace.type_sound(:rest)
       workspace.select(picked)
     }
 
@@ -181,6 +181,7 @@ view NoteField(sound: Sound, path: List<Int>, position: Int) {
   // The draft is her latest change, though the song's history doesn't have it.
   fn undo_draft(event: KeyEvent) {
     if @draft is none or shortcuts.keys_of(event) != keyboard.undo_keys { return }
+    if workspace.is_retouched { workspace.undo_change() }
     @draft = none
     event.prevent_default()
     event.stop_propagation()
@@ -214,7 +215,7 @@ view SyllableField(sound: Sound, path: List<Int>, position: Int) {
 
   fn type_in(text: Str) {
     workspace.select_path(path)
-    workspace.write_syllable(Syllable.of(text) else return)
+    workspace.type_syllable(Syllable.of(text) else return)
   }
 
   <input

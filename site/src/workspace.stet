@@ -59,20 +59,25 @@ const undo_steps = 200
 
 var history = undo.History<Snapshot>.new(max_steps: undo_steps)
 
-// A run of changes to one note, the title or the tempo is a single step to undo. It ends when the
-// focus moves.
-pub type Retouch = note(Cursor) | title | tempo
-var last_retouch: Retouch? = none
+// A run of changes to one row, the title or the tempo is a single step to undo. It ends when the
+// focus moves, and only then goes into the history, so one that comes to nothing leaves no trace.
+pub type Retouch = row(Cursor) | title | tempo
+data Retouching { retouch: Retouch, before: Snapshot }
+var retouching: Retouching? = none
+pub live is_retouched = @retouching is some(it) and it.before.song != @song
 
-pub fn end_retouch() { @last_retouch = none }
+pub fn end_retouch() {
+  if @is_retouched and @retouching is some(it) { @history.record(it.before) }
+  @retouching = none
+}
 
 // Erasing "d'" a letter at a time writes "d" on the way. If that was the latest change, this is the
 // pitch that she began with.
 var erased: Pitch? = none
-live before_erasing: Pitch? = if @last_retouch == :note(@cursor) { @erased } else { none }
+live before_erasing: Pitch? = if @retouching?.retouch == :row(@cursor) { @erased } else { none }
 
-pub live can_undo = @history.can_undo()
-pub live can_redo = @history.can_redo()
+pub live can_undo = @history.can_undo() or @is_retouched
+pub live can_redo = @history.can_redo() and not @is_retouched
 
 pub live score = score_of(@song.bars)
 pub live breaths_by_bar = @score.map(scored => breaths_in(@score, scored.index, @song.tempo))
@@ -152,7 +157,7 @@ pub fn delete_song(id: Str) {
 
 fn forget_history() {
   @history.clear()
-  @last_retouch = none
+  @retouching = none
 }
 
 // Every change to the song goes through here.
@@ -160,13 +165,21 @@ pub fn revise(revised: Song, take place: Cursor, retouch: Retouch? = none) {
   // Adding or deleting a bar can put another at the same place.
   if place.bar != @cursor.bar or revised.bars.size != @song.bars.size { @pick = none }
   if revised != @song {
-    if retouch is none or retouch != @last_retouch { @history.record(snapshot()) }
-    @last_retouch = retouch
+    if retouch is none or retouch != @retouching?.retouch { begin_step(retouch) }
     @erased = none
     save(revised)
   }
 
   @chosen = place
+}
+
+fn begin_step(retouch: Retouch?) {
+  end_retouch()
+  if retouch is some(kind) {
+    @retouching = Retouching { retouch: kind, before: snapshot() }
+  } else {
+    @history.record(snapshot())
+  }
 }
 
 fn snapshot() -> Snapshot { Snapshot { song: @song, cursor: @cursor } }
@@ -177,23 +190,24 @@ fn restore(take state: Snapshot) {
     @pick = none
   }
 
-  @last_retouch = none
   save(state.song)
   @chosen = state.cursor
 }
 
 pub fn undo_change() {
+  end_retouch()
   var state = snapshot()
   if @history.undo(edit state) { restore(state) }
 }
 
 pub fn redo_change() {
+  end_retouch()
   var state = snapshot()
   if @history.redo(edit state) { restore(state) }
 }
 
 // Edits the part at the cursor, or says why it can't.
-pub fn edit_part(change: Edit) {
+pub fn edit_part(change: Edit, retouch: Retouch? = none) {
   claim before revise(revised, _, _) {
     last edits.apply_to_song returned edited and revised == edited.song
   }
@@ -210,17 +224,20 @@ pub fn edit_part(change: Edit) {
     toasts.show("This voice's other notes in the bar have moved. Undo puts them back.")
   }
 
-  retouch: Retouch? = if @note is not none and change is :write(:note(_)) {
-    :note(@cursor)
-  } else {
-    none
-  }
-
   revise(edited.song, Cursor { ..@cursor, path: edited.path }, retouch)
 }
 
+// All that's typed in a row's fields goes through here, whatever it makes of the row.
+pub fn type_sound(sound: Sound) { edit_part(:write(sound), retouch: :row(@cursor)) }
+
+pub fn type_pitch(pitch: Pitch) { type_sound(:note(Note { pitch, syllable: @note?.syllable else "" })) }
+
 pub fn write_pitch(pitch: Pitch) {
-  edit_part(:write(:note(Note { pitch, syllable: @note?.syllable else "" })))
+  if @note is some(before) {
+    edit_part(:write(:note(Note { ..before, pitch })), retouch: :row(@cursor))
+  } else {
+    edit_part(:write(:note(Note { pitch })))
+  }
 }
 
 pub fn erase_to(left: Pitch) {
@@ -231,14 +248,10 @@ pub fn erase_to(left: Pitch) {
 
 pub fn take_back_erasing() {
   write_pitch(@before_erasing else return)
-
-  // If erasing was all that this run of changes did, it leaves no step to undo.
-  var state = snapshot()
-  if @history.undo(edit state) and state.song != @song { @history.redo(edit state) }
   end_retouch()
 }
 
 // A rest or a tie that's given a syllable becomes a doh.
-pub fn write_syllable(syllable: Syllable) {
-  edit_part(:write(:note(Note { pitch: @note?.pitch else Pitch { degree: :d }, syllable })))
+pub fn type_syllable(syllable: Syllable) {
+  type_sound(:note(Note { pitch: @note?.pitch else Pitch { degree: :d }, syllable }))
 }
