@@ -1,7 +1,7 @@
 // What a visit to one of a row's fields leaves in the song, and in Undo.
 import random
-import test_tabs { BrowserTab }
-import ./helpers { open_with, saved_song, solo }
+import test_tabs { BrowserTab, css }
+import ./helpers { notes, open_with, saved_song, solo }
 
 with test_tabs
 
@@ -35,6 +35,47 @@ test "a note and then its syllable are two steps" {
     tab.click(button)
     expect saved_song(tab) == solo(1, row)
   }
+}
+
+test "text that isn't a note is refused whole, however she leaves the field" {
+  set_time_limit(120s)
+  text = each("fi", "doh'", "-x")
+  tab = open_with(solo(2, "s,:ba r"))
+  tab.type("Note of beat 1", text)
+  match each("enter", "tab", "click") {
+    "click" => tab.click("Title")
+    key => tab.press(key)
+  }
+
+  expect tab.has_text(css(".toast"), "“{text}”") and tab.is_disabled("Undo")
+  expect tab.value("Note of beat 1") == "s," and tab.value("Syllable of beat 1") == "ba"
+  tab.reload()
+  expect saved_song(tab) == solo(2, "s,:ba r") and notes(tab, 1, "leader") == "s, r"
+}
+
+test "the chart follows as she types, and a mistake can be put right" {
+  tab = open_with(solo(2, "s,:ba r"))
+  visit(tab, "Note of beat 1", "f")
+  expect notes(tab, 1, "leader") == "f r"
+  for key in ["i", "backspace", "e", "enter"] { tab.press(key) }
+  expect saved_song(tab) == solo(2, "fe:ba r") and tab.count(css(".toast")) == 0
+}
+
+test "the keypad acts on a mistyped note as it was before" {
+  tab = open_with(solo(2, "s,:ba r"))
+  tab.type("Note of beat 1", "fi")
+  tab.click("l")
+  expect saved_song(tab) == solo(2, "l,:ba r")
+  tab.click("Undo")
+  expect saved_song(tab) == solo(2, "s,:ba r") and tab.is_disabled("Undo")
+}
+
+test "a shortcut acts on an erased note as it was before" {
+  tab = open_with(solo(2, "(d':ka r) m"))
+  visit(tab, "Note of part 1.1", "end backspace backspace ctrl+.")
+  expect saved_song(tab) == solo(2, "(d':ka*3 r) m")
+  tab.click("Undo")
+  expect saved_song(tab) == solo(2, "(d':ka r) m") and tab.is_disabled("Undo")
 }
 
 // These run through notes, ties, empty fields and mistakes, in any order.
