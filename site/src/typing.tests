@@ -1,7 +1,11 @@
 // What a visit to one of a row's fields leaves in the song, and in Undo.
 import random
-import test_tabs { BrowserTab, css }
+import test_tabs { BrowserTab, css, wait }
 import ./helpers { notes, open_with, saved_song, solo }
+import ./music/edits { Edit, apply_to_song }
+import ./music/solfa { Pitch }
+import ./music/song { Song }
+import ./tools { Tool, edit_for }
 
 with test_tabs
 
@@ -109,5 +113,67 @@ test "whatever is typed, Undo and Redo stop at just the songs that she left a fi
     }
 
     expect tab.is_disabled(button)
+  }
+}
+
+// What the whole of a field's text makes of a row, in shorthand. It's none if the text is mistyped.
+fn meaning_of(text: Str, row: Str) -> Text? {
+  if text == "" { return "." }
+  if text == "-" { return "-" }
+  if Pitch.parse(text) is none { return none }
+  "{text}:{row.cut(':').1 else ""}"
+}
+
+fn song_with(row: Str) -> Song { solo(2, "(m {row} r) s") }
+
+fn after_edit(row: Str, change: Edit) -> Song {
+  apply_to_song(song_with(row), 0, :leader, [0, 1], change).song catch _ { song_with(row) }
+}
+
+test "however a note's field is left, all of its text counts or none of it does" {
+  set_time_limit(120s)
+  (row, seed) = each(("s,:ba", 0), ("d':ka", 1), (".", 2), ("-", 3))
+  var rng = random.new(u64(seed))
+  tab = open_with(song_with(row))
+  exits: List<Text> = ["enter", "tab", "up", "click", "keypad", "ctrl+z", "shortcut"]
+  for exit in exits + exits + exits {
+    visit(tab, "Note of part 1.2", draw_keys(edit rng))
+    text = tab.value("Note of part 1.2")
+    meaning = meaning_of(text, row)
+    left: Text = meaning else row
+    acted_on: Text = if text == "" { row } else { left }
+    expected = match exit {
+      "click" => {
+        tab.click("Title")
+        song_with(left)
+      }
+      "keypad" => {
+        tab.click("Split in 3")
+        after_edit(left, :split(3))
+      }
+      "shortcut" => {
+        tool = Tool.all[rng.below(Tool.all.size)]
+        tab.press(tool.keys.replace("mod", "ctrl"))
+        after_edit(acted_on, edit_for(tool))
+      }
+      key => {
+        tab.press(key)
+        song_with(if key == "ctrl+z" { row } else { left })
+      }
+    }
+
+    tab.click("Title")
+    expect (text, exit, saved_song(tab)) == (text, exit, some(expected))
+    is_named = tab.texts(css(".toast")).any(message => message.contains("“{text}”"))
+    expect (text, exit, is_named) == (text, exit, meaning is none and exit != "ctrl+z")
+
+    // On the way back there's nothing but what she typed in full.
+    while not tab.is_disabled("Undo") {
+      tab.click("Undo")
+      expect saved_song(tab) == song_with(left) or saved_song(tab) == song_with(row)
+    }
+
+    expect saved_song(tab) == song_with(row)
+    wait(10s)
   }
 }
