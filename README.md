@@ -12,13 +12,13 @@ It's written in Stet, whose pages are experimental, and has only been tried in C
 
 ## Using it
 
-- **Write.** Pick a note on the chart, and its bar opens in the outline. Type a note (`d r m f s l t`, `fe`, `s,` or `d'`) and a syllable, or use the keypad. A dash is a tie, and an emptied note becomes a rest when its field is left. The keypad's note and octave keys act as if it hadn't been emptied.
+- **Write.** Pick a note on the chart, and its bar opens in the outline. Type a note (`d r m f s l t`, `fe`, `s,` or `d'`) and a syllable, or use the keypad. A dash is a tie, and an emptied note becomes a rest when its field is left. Anything else is refused.
 - **Divide.** A bar lasts a number of *steps*, and each voice cuts it into its own beats, so the leader can have three where the basses have two. Split a beat into parts, give a part more weight, or indent a note to squeeze it into the one before.
 - **Dot.** *Dot*, or Ctrl+. from the note's row, makes the picked note half as long again, with time from the next note or rest.
 - **Teach.** A busy bar is cut into *figures*, each with its own count. *Rehearsal chart* draws each bar to scale, with its steps, cuts and pulses. *Teach this bar* shows a bar, or the figure that's picked, as a wheel, with the counts on which each voice sings. *Cues* lists the syllables that fall together, and the breaths. A voice whose notes may be too crowded to read, on the screen or on A4 paper, is also written out above its bar. A bar that's wider than the chart has buttons that scroll it.
 - **Listen.** Play the song, or loop a bar or a figure, with any of the voices and a click on the pulse. A change is heard from the next bar line, or a figure's next time round. If it affects a note that's tied over a bar line, all the notes that are tied over it are sung afresh.
 - **Keep.** Songs are saved in the browser as they change. *Songs* downloads and opens them as files. A saved song that can't be read is left as it is, and the sample opens instead. *Help* lists the keys.
-- **Undo.** All that's typed in one visit to a field is one step. Undo goes back 200 steps, until the page is reloaded, another song is opened or another tab makes a change.
+- **Undo.** All that's typed in one visit to a field is one step, or none if it leaves the song as it was. Undo goes back 200 steps, until the page is reloaded, another song is opened or another tab makes a change.
 
 ## Rules beyond the brief
 
@@ -34,6 +34,13 @@ It's written in Stet, whose pages are experimental, and has only been tried in C
 - All tabs show the same song. Opening a song in one opens it in the others, and clears their Undo.
 - Tenor and bass sound an octave below what's written.
 - The limits are 100 bars, 12 steps to a bar, 12 parts to a division, weights up to 8, four levels, and 96 notes, rests and ties in one voice's bar. The whole song is worked out again at each key, which takes about 0.2 s for 100 bars of eight notes a voice, and seconds for a song at every limit.
+
+### Typing a note
+
+- **The chart follows** each key while the text is a note or a tie. While it's mistyped, the row is as it was before that typing, and while it's empty, as it was before the erasing.
+- **A mistyped note is refused whole** when its field is left, as it is by Enter even in the last row. The row keeps its note and syllable, Undo gains no step, and a message names the text.
+- **A shortcut** in an emptied or mistyped note acts on the row as it was before that typing, and so does the keypad in a mistyped one. Ctrl+Z there takes back only the typing.
+- **In an emptied note,** the keypad's note and octave keys act as if it hadn't been emptied. Its other buttons, such as Dot, leave the field first, so they find a rest with no syllable.
 
 ### Dots
 

@@ -9,6 +9,7 @@ import ./sheet { Sheet }
 import ./songbook { Songbook }
 import ./synth { Speakers, Synth }
 import ./transport { Transport }
+import ./typing
 import ./workspace
 
 with Speakers = Synth {}
@@ -47,7 +48,7 @@ view TopBar() {
         class="ghost icon"
         aria-label="Undo"
         data-tip="Undo"
-        disabled={not workspace.can_undo}
+        disabled={not workspace.can_undo and not typing.is_emptied}
         on.click={workspace.undo_change()}
       >
         <Icon name={icons.undo_2}/>

@@ -2,11 +2,10 @@
 import widgets/shortcuts { Command }
 import ./rows
 import ./tools { Tool, edit_for }
+import ./typing
 import ./workspace
 
 pub type Shortcut = tool(Tool) | split | merge | undo | redo
-
-pub const undo_keys = "mod+z"
 
 pub const commands: List<Command<Shortcut>> = Tool.all.map(tool => Command {
   id: Shortcut.tool(tool),
@@ -16,7 +15,7 @@ pub const commands: List<Command<Shortcut>> = Tool.all.map(tool => Command {
   + [
     Command { id: Shortcut.split, label: "Split in 2", keys: "mod+/" },
     Command { id: Shortcut.merge, label: "Merge", keys: "mod+j" },
-    Command { id: Shortcut.undo, label: "Undo", keys: undo_keys },
+    Command { id: Shortcut.undo, label: "Undo", keys: "mod+z" },
     Command { id: Shortcut.redo, label: "Redo", keys: "mod+shift+z" },
   ]
 
@@ -26,7 +25,15 @@ pub fn press(event: KeyEvent) {
   // The outline is made of text fields, whose own undo knows nothing of the song. So these
   // shortcuts are taken even from a field.
   key = KeyEvent { ..event, in_text_field: false }
-  match @listener.press(key, commands) else return {
+  shortcut = @listener.press(key, commands) else return
+
+  // An emptied or mistyped note is her latest change, though the song's history doesn't have it.
+  if typing.is_unfinished {
+    if shortcut == :undo { return typing.take_back() }
+    typing.refuse()
+  }
+
+  match shortcut {
     :tool(tool) => workspace.edit_part(edit_for(tool))
     :split => workspace.edit_part(:split(2))
     :merge => tools.merge()

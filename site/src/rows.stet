@@ -1,12 +1,10 @@
 // The rows of the outline: one for each beat of the voice, and one for each part inside it.
 import browser
-import widgets/shortcuts
 import ./chart { percent }
-import ./keyboard
 import ./music/part { Sound, Syllable, Weight, max_syllable_size, max_weight, part_at }
 import ./music/score { Lane }
-import ./music/solfa { Pitch }
 import ./music/span { Span }
+import ./typing
 import ./wording { place_label }
 import ./workspace
 
@@ -19,24 +17,6 @@ live rows = rows_of(workspace.bar.lane(workspace.cursor.voice))
 
 // The keys stay in the column where she last typed.
 var column = Column.note
-
-// What's been typed in a note's field but isn't in the song. An emptied field only becomes a rest
-// when it's left, so that retyping a note doesn't lose its syllable.
-data Draft { position: Int, text: Text }
-var draft: Draft? = none
-
-// After any other change, the draft's row may be showing a different part.
-task drop_draft {
-  restart on workspace.line, workspace.cursor.bar, workspace.cursor.voice
-
-  @draft = none
-}
-
-// Puts an emptied note back, so that leaving its field won't make it a rest.
-pub fn refill_note() {
-  if @draft is some(typed) and typed.text.is_blank() { workspace.take_back_erasing() }
-  @draft = none
-}
 
 fn rows_of(lane: Lane) -> List<Row> {
   sounds = lane.cells.map(it => Row { path: it.path, span: it.span, content: :sound(it.sound) })
@@ -67,7 +47,11 @@ fn move_by_key(event: KeyEvent, position: Int) {
   match event.key {
     "ArrowUp" => focus_row(position - 1)
     "ArrowDown" => focus_row(position + 1)
-    "Enter" => focus_next_sound(position)
+    "Enter" => {
+      // The last row keeps the focus, and so gets no blur.
+      typing.leave_note()
+      focus_next_sound(position)
+    }
     else => return
   }
 
@@ -145,8 +129,8 @@ view OutlineRow(row: Row, position: Int) {
 }
 
 view NoteField(sound: Sound, path: List<Int>, position: Int) {
-  live typed: Text? = if @draft?.position == position { @draft?.text } else { none }
-  live is_wrong = @typed is some(text) and not text.is_blank()
+  live typed = typing.unfinished_text(path)
+  live is_wrong = @typed is not none and typing.is_mistyped
   live written: Text = match sound {
     :note(note) => note.pitch.label()
     :tie => "-"
@@ -155,36 +139,7 @@ view NoteField(sound: Sound, path: List<Int>, position: Int) {
 
   fn type_in(text: Str, input: InputEvent?) {
     workspace.select_path(path)
-    @draft = none
-    if Pitch.parse(text) is some(pitch) {
-      is_erasing = input is some(change) and change.input_type.starts_with("delete")
-      if is_erasing { workspace.erase_to(pitch) } else { workspace.type_pitch(pitch) }
-    } else if text.trim() == "-" {
-      workspace.type_sound(:tie)
-    } else {
-      @draft = Draft { position, text }
-    }
-  }
-
-  fn leave() {
-    if @typed is some(text) and text.is_blank() {
-      // A press on another row has already picked that one.
-      picked = copy workspace.cursor
-      workspace.select_path(path)
-      workspace.type_sound(:rest)
-      workspace.select(picked)
-    }
-
-    @draft = none
-  }
-
-  // The draft is her latest change, though the song's history doesn't have it.
-  fn undo_draft(event: KeyEvent) {
-    if @draft is none or shortcuts.keys_of(event) != keyboard.undo_keys { return }
-    if workspace.is_retouched { workspace.undo_change() }
-    @draft = none
-    event.prevent_default()
-    event.stop_propagation()
+    typing.type_note(text, sound, input is some(change) and change.input_type.starts_with("delete"))
   }
 
   <input
@@ -199,9 +154,7 @@ view NoteField(sound: Sound, path: List<Int>, position: Int) {
     value={@typed else @written}
     on.input={type_in(value, browser.event_of(event.handle)?.as<InputEvent>())}
     on.focus={enter_field(:note)}
-    on.blur={leave()}
-    on.keydown={undo_draft(event)}
-    on.keydown.enter={leave()}
+    on.blur={typing.leave_note()}
   />
   if @is_wrong {
     <small class="hint" role="alert">

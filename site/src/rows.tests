@@ -1,6 +1,6 @@
 import test_tabs { css, open_tab, role }
 import ./helpers { lengths, notes, open_with, saved_song, solo, words }
-import ./music/shorthand { read_line }
+import ./keyboard
 
 with test_tabs
 
@@ -159,7 +159,7 @@ fn among_equal_lines(browser: Str) -> test_tabs.BrowserTab {
   tab
 }
 
-test "no shortcut makes an emptied note silence anything but itself" {
+test "a shortcut acts on an emptied note as if it hadn't been emptied" {
   set_time_limit(120s)
   keys = keyboard.commands[each(0..keyboard.commands.size)].keys.replace("mod", "ctrl")
   (tab, untouched) = (among_equal_lines("one"), among_equal_lines("other"))
@@ -168,19 +168,9 @@ test "no shortcut makes an emptied note silence anything but itself" {
   tab.press(keys)
   tab.click("Title")
 
-  // Enter makes it a rest at once. Otherwise it's put back, unless the shortcut is refused.
-  untouched.focus("Note of beat 2")
-  if keys == "ctrl+enter" { untouched.click("Rest") }
+  // Ctrl+Z only takes back the emptying.
   untouched.press_in("Note of beat 2", keys)
-  expected = if keys == "ctrl+z" {
-    some(at_first)
-  } else if saved_song(untouched) == at_first {
-    some(at_first.with_line(1, :leader, read_line("s:Wo- . s:ni")))
-  } else {
-    saved_song(untouched)
-  }
-
-  expect saved_song(tab) == expected
+  expect saved_song(tab) == if keys == "ctrl+z" { some(at_first) } else { saved_song(untouched) }
 }
 
 test "emptying a note makes no difference to what a click then picks" {

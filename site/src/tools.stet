@@ -2,7 +2,7 @@
 import icons { Icon }
 import ./music/edits { Edit }
 import ./music/solfa { Degree, Octave, Pitch, major_scale }
-import ./rows
+import ./typing
 import ./workspace
 
 pub table Tool | label: Str | keys: Str             | tip: Str {
@@ -32,7 +32,7 @@ pub view Tools() {
       class="keys"
       role="group"
       aria-label="Sound"
-      on.mousedown={if not event.target_is_self { rows.refill_note() }}
+      on.mousedown={if not event.target_is_self { typing.refill_note() }}
     >
       for degree in major_scale {
         <button

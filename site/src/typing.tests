@@ -1,6 +1,6 @@
 // What a visit to one of a row's fields leaves in the song, and in Undo.
 import random
-import test_tabs { BrowserTab, css, wait }
+import test_tabs { BrowserTab, becomes_true, css, open_tab, wait }
 import ./helpers { notes, open_with, saved_song, solo }
 import ./music/edits { Edit, apply_to_song }
 import ./music/solfa { Pitch }
@@ -63,6 +63,32 @@ test "the chart follows as she types, and a mistake can be put right" {
   expect notes(tab, 1, "leader") == "f r"
   for key in ["i", "backspace", "e", "enter"] { tab.press(key) }
   expect saved_song(tab) == solo(2, "fe:ba r") and tab.count(css(".toast")) == 0
+}
+
+test "a refusal in the last row leaves Redo as it was" {
+  tab = open_with(solo(2, "s,:ba r"))
+  for button in ["m", "Undo"] { tab.click(button) }
+  visit(tab, "Note of beat 2", "f i enter")
+  expect tab.value("Note of beat 2") == "r" and tab.is_disabled("Undo")
+  tab.click("Redo")
+  expect saved_song(tab) == solo(2, "m,:ba r")
+}
+
+test "half a note isn't saved even if she never leaves its field" {
+  tab = open_with(solo(2, "s,:ba r"))
+  visit(tab, "Note of beat 1", each("f i", "end backspace backspace"))
+  tab.reload()
+  expect saved_song(tab) == solo(2, "s,:ba r")
+}
+
+test "a refusal keeps what another tab has changed since she began to type" {
+  tab = open_with(solo(2, "s,:ba r | m"))
+  other = open_tab("/")
+  visit(tab, "Note of beat 1", "f")
+  for button in ["Next bar", "l"] { other.click(button) }
+  expect becomes_true(1s, () => notes(tab, 2, "leader") == "l")
+  for key in ["i", "enter"] { tab.press(key) }
+  expect saved_song(tab) == solo(2, "s,:ba r | l")
 }
 
 test "the keypad acts on a mistyped note as it was before" {

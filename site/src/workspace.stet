@@ -64,17 +64,12 @@ var history = undo.History<Snapshot>.new(max_steps: undo_steps)
 pub type Retouch = row(Cursor) | title | tempo
 data Retouching { retouch: Retouch, before: Snapshot }
 var retouching: Retouching? = none
-pub live is_retouched = @retouching is some(it) and it.before.song != @song
+live is_retouched = @retouching is some(it) and it.before.song != @song
 
 pub fn end_retouch() {
   if @is_retouched and @retouching is some(it) { @history.record(it.before) }
   @retouching = none
 }
-
-// Erasing "d'" a letter at a time writes "d" on the way. If that was the latest change, this is the
-// pitch that she began with.
-var erased: Pitch? = none
-live before_erasing: Pitch? = if @retouching?.retouch == :row(@cursor) { @erased } else { none }
 
 pub live can_undo = @history.can_undo() or @is_retouched
 pub live can_redo = @history.can_redo() and not @is_retouched
@@ -166,7 +161,6 @@ pub fn revise(revised: Song, take place: Cursor, retouch: Retouch? = none) {
   if place.bar != @cursor.bar or revised.bars.size != @song.bars.size { @pick = none }
   if revised != @song {
     if retouch is none or retouch != @retouching?.retouch { begin_step(retouch) }
-    @erased = none
     save(revised)
   }
 
@@ -230,25 +224,12 @@ pub fn edit_part(change: Edit, retouch: Retouch? = none) {
 // All that's typed in a row's fields goes through here, whatever it makes of the row.
 pub fn type_sound(sound: Sound) { edit_part(:write(sound), retouch: :row(@cursor)) }
 
-pub fn type_pitch(pitch: Pitch) { type_sound(:note(Note { pitch, syllable: @note?.syllable else "" })) }
-
 pub fn write_pitch(pitch: Pitch) {
   if @note is some(before) {
     edit_part(:write(:note(Note { ..before, pitch })), retouch: :row(@cursor))
   } else {
     edit_part(:write(:note(Note { pitch })))
   }
-}
-
-pub fn erase_to(left: Pitch) {
-  whole = copy if @before_erasing is none { @note?.pitch } else { @before_erasing }
-  write_pitch(left)
-  @erased = whole
-}
-
-pub fn take_back_erasing() {
-  write_pitch(@before_erasing else return)
-  end_retouch()
 }
 
 // A rest or a tie that's given a syllable becomes a doh.
