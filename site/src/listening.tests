@@ -4,7 +4,7 @@ import ./helpers { open_bar, open_with, solo }
 import ./music/cases { duet, hamba_bar, three_then_four_bar, wide_triplet_bar }
 import ./music/performance { SungNote }
 import ./music/shorthand { read_bar }
-import ./music/song { Bar, Song }
+import ./music/song { Bar, Song, Tempo }
 import ./synth { Speakers }
 
 // Its clock begins to run `delay` after it's first read.
@@ -333,4 +333,23 @@ test "a bar of one figure only offers a figure's loop while one is running" {
   expect bars_heard() == ["leader 60, leader 62, leader 64", "leader 67"]
   tab.click("Loop step 1")
   expect tab.texts(css(".loop")) == ["Loop bar 2"]
+}
+
+// A page test's timers are never late. So this asks what would happen if one were: how much has
+// been queued, at every moment, for the speakers to go on with.
+test "whatever plays, the page could be busy for 0.8 s, and nothing is fixed over a second ahead"
+    with Speakers = Ear { delay: each(0s, 500ms) } {
+  set_time_limit(120s)
+  (button, tempo, length) =
+    each(("Play", 160, 750), ("Loop bar 1", 80, 1500), ("Loop step 1", 160, 375))
+  tab = open_with(Song { tempo: Tempo(tempo), bars: List.filled(8, three_then_four_bar()) })
+  tab.set_frame_rate(2)
+  tab.click(button)
+  for _ in 0..150 {
+    starts = Speakers.queue_bar.calls.map(call => ms(call.args.start))
+    expect starts == List.filled_by(starts.size, i => 100 + i * length)
+    until_last = starts[starts.size - 1] - ms(Speakers.time())
+    expect until_last <= 1000 and until_last + length >= 800
+    wait(tick)
+  }
 }
