@@ -7,6 +7,7 @@ It's written in Stet, whose pages are experimental, and has only been tried in C
     stet run --watch    # serves the page, and needs Node 22.15 or later
     stet test           # runs the tests, some of them in Chromium
     stet test --scripts # also checks the built site's printout, in test/
+    stet build && SITE=site/tmp/site slow/steady_playback.mjs   # times real playback
     stet prove          # proves the claims
     stet release        # writes the site to site/dist
 
@@ -16,7 +17,7 @@ It's written in Stet, whose pages are experimental, and has only been tried in C
 - **Divide.** A bar lasts a number of *steps*, and each voice cuts it into its own beats, so the leader can have three where the basses have two. Split a beat into parts, give a part more weight, or indent a note to squeeze it into the one before.
 - **Dot.** *Dot*, or Ctrl+. from the note's row, makes the picked note half as long again, with time from the next note or rest.
 - **Teach.** A busy bar is cut into *figures*, each with its own count. *Rehearsal chart* draws each bar to scale, with its steps, cuts and pulses. *Teach this bar* shows a bar, or the figure that's picked, as a wheel, with the counts on which each voice sings. *Cues* lists the syllables that fall together, and the breaths. A voice whose notes may be too crowded to read, on the screen or on A4 paper, is also written out above its bar. A bar that's wider than the chart has buttons that scroll it.
-- **Listen.** Play the song, or loop a bar or a figure, with any of the voices and a click on the pulse. A change is heard from the next bar line, or a figure's next time round. If it affects a note that's tied over a bar line, all the notes that are tied over it are sung afresh.
+- **Listen.** Play the song, or loop a bar or a figure, with any of the voices and a click on the pulse. A change, including muting, is heard no later than the first bar line, or a figure's first time round, that's over a second away. Stop stops at once.
 - **Keep.** Songs are saved in the browser as they change. *Songs* downloads and opens them as files. A saved song that can't be read is left as it is, and the sample opens instead. *Help* lists the keys.
 - **Undo.** All that's typed in one visit to a field is one step, or none if it leaves the song as it was. Undo goes back 200 steps, until the page is reloaded, another song is opened or another tab makes a change.
 
@@ -30,7 +31,6 @@ It's written in Stet, whose pages are experimental, and has only been tried in C
 - Remove makes a *whole beat* one rest of the same weight, and moves nothing. If it's a rest already, Remove takes it away, unless it's the bar's only beat.
 - Adding, weighting or taking away a whole beat divides that voice's bar afresh. That isn't an edit inside a beat, and a message says so if it shifts a note in another beat. A note is taken with its ties, even from the bar before, and has shifted if it begins or ends at another time. Moving a beat swaps it with its neighbor, and moves no other.
 - An indented beat leaves a tie behind if the voice's next sound is a tie, in that bar or at the start of the next, and otherwise a rest. A part can leave its beat only from the end, into a whole-beat rest or tie that follows in the bar, since anything else would shift other notes.
-- The sound comes first. If the speakers start up to two seconds late, every bar is played in full and in time, and the song stops once it's all been heard. The playhead runs ahead by that much, and a change counts from its next bar line. A longer delay can cut bars short.
 - All tabs show the same song. Opening a song in one opens it in the others, and clears their Undo.
 - Tenor and bass sound an octave below what's written.
 - The limits are 100 bars, 12 steps to a bar, 12 parts to a division, weights up to 8, four levels, and 96 notes, rests and ties in one voice's bar. The whole song is worked out again at each key, which takes about 0.2 s for 100 bars of eight notes a voice, and seconds for a song at every limit.
@@ -51,6 +51,13 @@ It's written in Stet, whose pages are experimental, and has only been tried in C
 - **Across a beat's end.** A beat's last part can take its time from a rest in the next beat, since no note shifts. A note that's a whole beat can take it from a note too. Like weighting a whole beat, that isn't an edit inside a beat, and the same message says that another note has moved.
 - **A dot is refused,** with the reason and no step to undo, for a rest, a tie or something divided, if a tie or nothing follows in the bar, if the next note or rest would have no time left, or if a weight would be over 8. Only the next row gives time, even if a tie holds it on.
 
+### Playback
+
+- **Each bar begins exactly as the last ends,** and so does each time round a loop. A bar is handed to the speakers 0.9 s before it begins, and can't be changed after that.
+- **The page can be busy for 0.8 s** at a stretch before the sound suffers. Any longer can put a pause at a bar line, as an edit of a song near every limit may, but no bar is skipped.
+- **If a change affects a note that's tied over a bar line,** all the notes that are tied over it are sung afresh.
+- **The sound comes first.** If the speakers start up to two seconds late, every bar is played in full and in time, and the song stops once it's all been heard. The playhead runs ahead by that much. If that's over 0.9 s, a change counts from the playhead's next bar line. A longer delay can cut bars short.
+
 ### Figures
 
 - **Cuts.** A bar is cut at each line between its steps, except one that's strictly inside a voice's whole beat when that voice begins or ends a note off the steps, in that beat or at its edges. A note is taken with its ties.
@@ -59,7 +66,7 @@ It's written in Stet, whose pages are experimental, and has only been tried in C
 - **Cross-rhythms.** A voice is *even* in a figure if it begins two or more notes there, the first at the figure's start and the rest at equal shares of its length. How long they're held doesn't matter, and a note that's held into the figure isn't one of them. The name lists the even voices' numbers of notes, once each and from the Leader down, as in "3 against 2". A number is only listed if it crosses another, which means that neither divides the other.
 - **The chart** rules and numbers each figure's pulses from 1. Past 36 in a figure it does so only for the shared entries, and gives the count. Numbers that would collide take turns on several lines. Above them, each figure is a band with its steps and its cross-rhythm, even in a bar of one figure.
 - **Picking.** Going to another bar picks its first figure, and so does adding or deleting a bar, or opening a song. A pick is remembered by its first step, so after an edit it's the figure that holds that step, or else the last. It isn't saved, shared between tabs or undone.
-- **While the song or a bar plays,** the wheel and the counts follow the sounding figure, and picking a figure of the sounding bar also goes to that bar. While a figure loops they show the pick at once, though it's only heard from the next time round.
+- **While the song or a bar plays,** the wheel and the counts follow the sounding figure, and picking a figure of the sounding bar also goes to that bar. While a figure loops they show the pick at once, though it may not be heard until the first time round that's over a second away.
 - **A looped figure** sings afresh a note that's held into it, and stops one that's held past it. If an edit or a move leaves a bar of one figure, it loops that whole bar, and its button stays until it's stopped.
 - **The click** is on each figure's own pulses, however the song is played. If they're under 0.07 s apart or too fine to count, it's on that figure's steps.
 
@@ -115,7 +122,7 @@ These rules are about what's written. A tie holds whatever comes before it, so a
 
 **Playing** (performance.stet)
 
-- **A muted voice is given nothing to sing from the next bar line,** and a note that it's holding is marked to be cut off. Keeping track of what's being held, and playing everyone else, are only tested.
+- **A muted voice is given nothing to sing in the next bar that's handed to the speakers,** and a note that it's holding is marked to be cut off. How soon that is, keeping track of what's being held, and playing everyone else, are only tested.
 - **A looped figure is given the length of its steps, and just what's sung in them** by the voices that aren't muted. At each moment inside the figure a voice has the pitch that's written, and outside it none. Turning those exact times into seconds and pitches into keys, keeping repeated notes apart, and starting each time round as the last ends are only tested. So are the clicks.
 
 ## What's checked as it runs
@@ -128,10 +135,11 @@ The limits are conditions on the types. A song is checked against them when it's
 - Every kind of edit is compared with a flat model of the words, at every level, and moves no note outside the part that it shares out afresh (edits.tests).
 - A file is tried on both sides of the limits on bars, steps, parts, weights, levels and sounds, and songs are saved and read back.
 - Page tests read back the chart, the outline, the lesson and the cues, including for the finest rhythms that can be written. They also cover dots, picking a figure, undo, the keys, saving, damaged songs, deleting, files, two tabs, the playhead, a phone's width and random use.
-- listening.tests sees all that's sent to the synthesizer: muting, clicks, loops, changes made while a song plays, and a faked audio clock that starts late. No test hears the synthesizer itself, so its sound and its cutting off of a note are only run, and nobody has listened to it.
+- listening.tests sees all that's sent to the synthesizer: muting, clicks, loops, changes made while a song plays, a faked audio clock that starts late, and how much has been queued at each moment. No test hears the synthesizer itself, so its sound and its cutting off of a note are only run, and nobody has listened to it.
 - With the print styles on, the controls are hidden and the sample's bars fit the width. On the screen and with those styles, each note fits its cell or is written out and no two pulses' numbers collide, in the fonts that the test has.
 - Drawn songs' cues are checked for anything cut off or past an edge, at nine widths and with the print styles, where they're also counted against the score. Wide bars are scrolled from end to end at four widths with their rows lined up, and picked and edited notes are seen to come into view.
 - The scripts in test/ drive the built site in Chromium. They compare pictures of each view's print layout in light and dark mode, check the size of the cues' type, and count 18,000 cues at the moment of printing. They also print each view to a PDF, by the Print button and by the browser, and read back what the printer is given. Nothing has been printed on paper.
+- slow/steady_playback.mjs, which the gate doesn't run, times 16 bar lines of a 100-bar song in Chromium: untouched, while she types, and at a phone's width with the processor slowed four times.
 
 ## Stet's parts
 

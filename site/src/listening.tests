@@ -39,7 +39,7 @@ fn bars_heard() -> List<Text> {
   )
 }
 
-test "a muted voice is left out, and comes back at the next bar line" {
+test "a muted voice is left out, and comes back at the first bar line that's over a second away" {
   tab = open_tab("/")
   tab.set_frame_rate(2)
   tab.type("Tempo", "120")
@@ -50,7 +50,11 @@ test "a muted voice is left out, and comes back at the next bar line" {
   tab.click("Hear Tenor")
   tab.click("Hear Bass")
   listen(1s)
-  expect bars_heard() == ["bass 53, bass 48", "leader 69, leader 67, leader 65, alto 60"]
+  expect bars_heard() == [
+    "bass 53, bass 48",
+    "alto 60, tenor 57, bass 53, bass 53",
+    "leader 74, leader 74, leader 77, leader 76, leader 72, alto 70, alto 70, alto 67, alto 67",
+  ]
 }
 
 test "each voice's button mutes that voice and no other" {
@@ -77,7 +81,7 @@ test "the pulse only clicks when it's asked for, and muting leaves it as it was"
     == [[], [0.0, 0.5, 1.0, 1.5, 2.0, 2.5]]
 }
 
-test "a new note, key and tempo are heard from the next bar line" {
+test "a new note, key and tempo are heard from a bar line that's over a second away" {
   tab = open_with(Song { key: :c, tempo: 60, bars: [read_bar(2, ["d", ".", ".", "."])] })
   tab.set_frame_rate(2)
   tab.click("Loop bar 1")
@@ -97,8 +101,24 @@ test "a tie is sung once in the song, and afresh each time in a loop of its bar"
   listen(3s)
   tab.click("Next bar")
   tab.click("Loop bar 2")
-  listen(1500ms)
+  listen(500ms)
   expect bars_heard() == ["leader 60", "", "leader 60", "leader 60"]
+}
+
+test "a loop stays on the chosen bar, follows a new choice, and can be stopped" {
+  tab = open_tab("/")
+  tab.set_frame_rate(10)
+  tab.type("Tempo", "120")
+  tab.click("Loop bar 1")
+  wait(2500ms)
+  expect tab.count(css("#bar-1 .playhead")) == 1
+  tab.click("Next bar")
+  wait(1s)
+  expect tab.count(css("#bar-1 .playhead")) == 1
+  wait(1s)
+  expect tab.count(css("#bar-2 .playhead")) == 1
+  tab.click("Loop bar 2")
+  expect tab.count(css(".playhead")) == 0
 }
 
 test "Stop silences what's been queued, and nothing more is played" {
@@ -128,17 +148,17 @@ fn sounding_in_each_bar() -> List<List<Int>> {
   heard
 }
 
-// The basses hold one note through four bars of a second each, under a leader who doesn't.
+// The basses hold one note through four bars of a second each, under a leader who doesn't. It's
+// been queued, and the first bar line is just over a second away.
 fn play_drone() -> test_tabs.BrowserTab {
   bars = ["d", "-", "-", "-"].map(bass => read_bar(1, ["s", ".", ".", bass]))
   tab = open_with(Song { key: :c, tempo: 60, bars })
   tab.set_frame_rate(2)
   tab.click("Play")
-  listen(500ms)
   tab
 }
 
-test "a voice that's muted in a long tie stops at the next bar line, and can come back in" {
+test "a voice that's muted in a long tie stops at a bar line, and can come back in" {
   tab = play_drone()
   tab.click("Hear Bass")
   listen(2s)
@@ -261,17 +281,18 @@ fn loop_step_2(bar: Bar) -> test_tabs.BrowserTab {
 
 const four_quarters = "65 0+250, 67 250+250, 69 500+250, 71 750+250"
 
-test "a looped figure is sung afresh each time, and another pick is heard from the next" {
+test "a looped figure is sung afresh each time, and another pick is heard from a later time round" {
   tab = loop_step_2(duet(3, "(d r m) (f s l t) (d .)", bass: "d - (- s)"))
-  listen(1500ms)
+  listen(1s)
   tab.click("Step 3 count 2")
   expect tab.texts(css("h3")) == ["Bar 1, Step 3"] and tab.count(css(".hand")) == 0
-  listen(1s)
+  listen(1500ms)
   expect tab.count(css(".hand")) == 1 and tab.attribute("Loop step 3", "aria-pressed") == "true"
   expect rounds_heard() == [
     "100: {four_quarters}, 48 0+1000",
     "1100: {four_quarters}, 48 0+1000",
     "2100: 60 0+500, 48 0+500, 55 500+500",
+    "3100: 60 0+500, 48 0+500, 55 500+500",
   ]
 }
 
@@ -282,7 +303,7 @@ test "an edit that leaves one figure loops the whole bar, and Undo brings the pi
   expect tab.attribute("Loop steps 1–2", "aria-pressed") == "true"
   tab.click("Undo")
   expect tab.texts(css("h3")) == ["Bar 1, Step 2"]
-  listen(3s)
+  listen(2s)
   expect rounds_heard() == [
     "100: {four_quarters}",
     "1100: 65 1000+250, 67 1250+250, 69 1500+250, 71 1750+250",
@@ -304,7 +325,7 @@ test "a looped figure has its own clicks, and takes up muting and tempo the next
 test "a looped figure goes round with no gap, however late the speakers start"
     with Speakers = Ear { delay: each(240ms, 2s) } {
   _ = loop_step_2(three_then_four_bar())
-  listen(4500ms)
+  listen(4200ms)
   expect rhythm_heard() == List.filled_by(20, i => (100 + 250 * i, 250))
 }
 
@@ -329,7 +350,7 @@ test "a bar of one figure only offers a figure's loop while one is running" {
   tab.set_frame_rate(2)
   tab.click("Loop step 1")
   tab.click("Next bar")
-  listen(1500ms)
+  listen(500ms)
   expect bars_heard() == ["leader 60, leader 62, leader 64", "leader 67"]
   tab.click("Loop step 1")
   expect tab.texts(css(".loop")) == ["Loop bar 2"]

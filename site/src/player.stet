@@ -1,13 +1,19 @@
-// Plays the song a bar at a time, so that a change is heard from the next bar line. A looped figure
-// is played as if it were a short bar.
+// Plays the song a bar at a time, so that a change is soon heard. A looped figure is played as if
+// it were a short bar.
 import ./music/performance { SungNote, click_times, figure_clicks, round_of, seconds_in, turn_for }
 import ./music/song { Voice }
 import ./music/span { Span, whole_bar }
 import ./synth { Speakers }
 import ./workspace
 
-// Sound is queued this many seconds ahead, so that a late timer doesn't make the music stumble.
+// The first bar is heard this many seconds after it's queued.
 const latency = 0.1
+
+// The others are queued this many seconds ahead, so that a busy page doesn't make the music
+// stumble. A queued bar can't be changed, so this has to stay under the second that README.md
+// promises.
+const lookahead = 0.9
+const top_up_interval = 50ms
 
 // Speakers may start two seconds late, and the playhead then runs ahead of them. It's never let
 // further ahead than this, so that a song still ends if they don't start at all.
@@ -19,6 +25,8 @@ pub type Mode = stopped | whole_song | one_bar | one_figure
 // that `now` reads.
 data Pass { bar: Int, span: Span, start: F64, length: F64 }
 
+fn Pass.end(self) -> F64 { @start + @length }
+
 pub var mode = Mode.stopped
 pub var muted = List<Voice>()
 pub var has_clicks = false
@@ -26,18 +34,20 @@ pub var has_clicks = false
 // How far along the sounding bar the music is, from 0 to 1.
 pub var progress = 0.0
 
-var pass: Pass? = none
+// The first is sounding, and the rest have been queued after it.
+var passes = List<Pass>()
+var ringing = List<SungNote>()
 var opened_at = Clock.monotonic()
 
 // When the bars that have been queued will end, on the audio clock.
 var queued_until = 0.0
 
-pub live sounding_bar = @pass?.bar
+pub live sounding_bar = @passes.first()?.bar
 
 pub fn toggle(wanted: Mode) {
   if @mode == wanted { return stop() }
   Speakers.wake()
-  @mode = wanted
+  switch_to(wanted)
 }
 
 pub fn toggle_voice(voice: Voice) {
@@ -48,56 +58,79 @@ pub fn toggle_clicks() { @has_clicks = not @has_clicks }
 
 fn stop() {
   Speakers.silence()
-  @mode = :stopped
-  @pass = none
+  switch_to(:stopped)
+}
+
+fn switch_to(wanted: Mode) {
+  @mode = wanted
+  @passes = []
+  @ringing = []
+  @queued_until = 0.0
 }
 
 fn now() -> F64 { F64((Clock.monotonic() - @opened_at).ms()) / 1000.0 }
 
-fn sleep_until(time: F64) {
-  await sleep(Duration.from_ms(((time - now()) * 1000.0).to_int_clamped(0, Int.max_value())))
-}
-
+// A run of keys can keep every timer waiting, so each change to the song also tops up the queue.
 task perform {
   run while @mode != :stopped
-  restart on @mode
+  restart on @mode, workspace.song
 
-  @queued_until = 0.0
-  var played = 0, start = now(), ringing = List<SungNote>()
   loop {
-    bar = if @mode == :whole_song { played } else { workspace.cursor.bar }
-    if bar >= workspace.score.size { break }
-    (span, length): (Span, F64) = if @mode == :one_figure {
-      (workspace.figure.span, play_figure())
-    } else {
-      (whole_bar, play_bar(bar, edit ringing))
-    }
-
-    @pass = Pass { bar, span, start, length }
-    @progress = span.start().to_float()
-    played += 1
-    await sleep_until(start + length)
-
-    // After a long pause, as when the device has slept, go on from now rather than catch up.
-    start = max(start + length, now() - latency)
+    queue_ahead()
+    if is_over() { break }
+    await sleep(top_up_interval)
   }
-
-  await sleep_until(start + latency)
-  while Speakers.time() < @queued_until and now() < start + longest_lead { await sleep(50ms) }
 
   stop()
 }
 
+fn queue_ahead() {
+  // The clocks are read once, so that this ends even if a bar takes longer to queue than to sing.
+  (audio_time, page_time) = (Speakers.time(), now())
+  while is_due(audio_time, page_time) { queue_pass(next_bar() else return) }
+}
+
+// If the speakers are very late, it's the playhead that needs the next bar first.
+fn is_due(audio_time: F64, page_time: F64) -> Bool {
+  last = @passes.last() else return true
+  @queued_until < audio_time + lookahead or last.end() < page_time + latency
+}
+
+fn next_bar() -> Int? {
+  if @mode != :whole_song { return workspace.cursor.bar }
+  next = if @passes.last() is some(last) { last.bar + 1 } else { 0 }
+  if next < workspace.score.size { next } else { none }
+}
+
+fn is_over() -> Bool {
+  last = @passes.last() else return false
+  is_heard = Speakers.time() >= @queued_until or now() + latency >= last.end() + longest_lead
+  next_bar() is none and now() >= last.end() and is_heard
+}
+
+fn queue_pass(bar: Int) {
+  // After a long pause, as when the device has slept, go on from now rather than catch up.
+  start = if @passes.last() is some(last) { max(last.end(), now()) } else { now() + latency }
+  (span, length): (Span, F64) = if @mode == :one_figure {
+    (workspace.figure.span, play_figure())
+  } else {
+    (whole_bar, play_bar(bar))
+  }
+
+  if @passes.is_empty() { @progress = span.start().to_float() }
+  @passes.push(Pass { bar, span, start, length })
+}
+
 // Returns how many seconds the bar lasts.
-fn play_bar(index: Int, edit ringing: List<SungNote>) -> F64 {
+fn play_bar(index: Int) -> F64 {
   tempo = workspace.song.tempo
   is_alone = @mode == :one_bar
   bars = workspace.score[index..if is_alone { index + 1 } else { workspace.score.size }]
-  turn = turn_for(bars, workspace.song.key, tempo, @muted, ringing)
+  turn = turn_for(bars, workspace.song.key, tempo, @muted, @ringing)
   clicks: List<F64> = if @has_clicks { click_times(bars[0], tempo) } else { [] }
   seconds = seconds_in(bars[0], tempo)
   queue(turn.notes, clicks, seconds, turn.cuts_off)
-  ringing = turn.ringing
+  @ringing = turn.ringing
   seconds
 }
 
@@ -127,8 +160,9 @@ task move_playhead {
 
   loop {
     _ = await Window.next_frame()
-    if @pass is some(pass) {
-      heard = ((now() - latency - pass.start) / pass.length).clamp(0.0, 1.0)
+    while @passes.get(1) is some(next) and next.start <= now() { _ = @passes.remove(0) }
+    if @passes.first() is some(pass) {
+      heard = ((now() - pass.start) / pass.length).clamp(0.0, 1.0)
       @progress = pass.span.start().to_float() + heard * pass.span.length().to_float()
     }
   }

@@ -23,20 +23,6 @@ test "the song plays through at its tempo, and stops by itself" {
   expect tab.is_visible("Play") and tab.count(css(".hand")) == 0
 }
 
-test "a loop stays on the chosen bar, follows a new choice, and can be stopped" {
-  tab = open_tab("/")
-  tab.set_frame_rate(10)
-  tab.type("Tempo", "120")
-  tab.click("Loop bar 1")
-  wait(2500ms)
-  expect tab.count(css("#bar-1 .playhead")) == 1
-  tab.click("Next bar")
-  wait(1s)
-  expect tab.count(css("#bar-2 .playhead")) == 1
-  tab.click("Loop bar 2")
-  expect tab.count(css(".playhead")) == 0
-}
-
 test "the music stops if its last bar is deleted, or another song is opened" {
   tab = open_tab("/")
   tab.set_frame_rate(10)
