@@ -1,7 +1,9 @@
 import json
 import test_tabs { BrowserTab, css, open_tab }
+import ./music/performance { SungNote }
 import ./music/shorthand { read_bar }
 import ./music/song { Bar, Song, Steps }
+import ./synth { Speakers }
 
 // A song that the leader sings alone, as in "d r | - m".
 pub fn solo(steps: Steps, leader: Str) -> Song {
@@ -38,3 +40,18 @@ pub fn words(tab: BrowserTab, bar: Int, voice: Str) -> Text {
 
 // Reads each row's length in steps off the outline.
 pub fn lengths(tab: BrowserTab) -> Text { tab.texts(css(".rows .length")).join(" ") }
+
+// Stands in for the speakers. Its clock begins to run `delay` after it's first read.
+pub data Ear { delay: Duration = 0s, first_read: Moment? = none }
+
+pub Ear is Speakers {
+  fn wake(self) {}
+  fn silence(self) {}
+  fn queue_bar(self, _notes: [SungNote], _clicks: [F64], _start: F64, _cuts_off: Bool) {}
+
+  fn time(edit self) -> F64 {
+    first_read = @first_read else Clock.now()
+    @first_read = first_read
+    F64(max((Clock.now() - first_read - @delay).ms(), 0)) / 1000.0
+  }
+}

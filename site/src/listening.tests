@@ -1,26 +1,10 @@
 // Listens to what the page sends to its speakers.
 import test_tabs { css, open_tab, wait }
-import ./helpers { open_bar, open_with, solo }
+import ./helpers { Ear, open_bar, open_with, solo }
 import ./music/cases { duet, hamba_bar, three_then_four_bar, wide_triplet_bar }
-import ./music/performance { SungNote }
 import ./music/shorthand { read_bar }
 import ./music/song { Bar, Song, Tempo }
 import ./synth { Speakers }
-
-// Its clock begins to run `delay` after it's first read.
-type Ear { delay: Duration = 0s, first_read: Moment? = none }
-
-Ear is Speakers {
-  fn wake(self) {}
-  fn silence(self) {}
-  fn queue_bar(self, _notes: [SungNote], _clicks: [F64], _start: F64, _cuts_off: Bool) {}
-
-  fn time(edit self) -> F64 {
-    first_read = @first_read else Clock.now()
-    @first_read = first_read
-    F64(max((Clock.now() - first_read - @delay).ms(), 0)) / 1000.0
-  }
-}
 
 with test_tabs, Speakers = Ear {}
 
