@@ -1,14 +1,15 @@
 // The order in which bars are sung, when some are added or deleted as the song plays.
+import random
 import test_tabs { BrowserTab, css, wait }
 import ./helpers { Ear, open_with, solo }
-import ./music/song { Song }
+import ./music/song { Song, Tempo }
 import ./synth { Speakers }
 
 with test_tabs, Speakers = Ear {}
 
-// Each bar lasts a second, and the first is heard at 0.1 s.
-fn play(leader: Str, picked_bar: Int) -> BrowserTab {
-  tab = open_with(Song { ..solo(1, leader), key: :c, tempo: 60 })
+// Each bar has one step, and the first is heard at 0.1 s.
+fn play(leader: Str, picked_bar: Int, tempo: Tempo = 60) -> BrowserTab {
+  tab = open_with(Song { ..solo(1, leader), key: :c, tempo })
   tab.set_frame_rate(20)
   for _ in 1..picked_bar { tab.click("Next bar") }
   tab.click("Play")
@@ -30,11 +31,14 @@ table name_of(midi: Int?) -> Str {
   else     => "?"
 }
 
-// Lets the song end, and returns what was sung in each second.
-fn sung(tab: BrowserTab) -> Text {
+// Lets the song end, and returns what was sung in each bar. They have to follow without a pause.
+fn sung(tab: BrowserTab, bar_seconds: F64 = 1.0) -> Text {
   while tab.is_visible("Stop") { wait(500ms) }
   calls = Speakers.queue_bar.calls
-  for i, call in calls { expect (call.args.start - 0.1 - F64(i)).abs() < 1e-9 }
+  for i, call in calls {
+    expect (call.args.start - 0.1 - F64(i) * bar_seconds).abs() < 1e-9
+  }
+
   calls.map(call => "{name_of(call.args.notes.first()?.midi)}").join(" ")
 }
 
@@ -73,4 +77,111 @@ test "a bar that's added further on is sung in its turn" {
   wait(500ms)
   tab.click("New bar")
   expect sung(tab) == "d r m · f"
+}
+
+// Two bars may sing the same note, so the model numbers them.
+data ModelBar { number: Int, note: Text }
+
+type Model {
+  bars: List<ModelBar>,
+  undone: List<List<ModelBar>> = [],
+  done: List<List<ModelBar>> = [],
+  // For each bar that has gone, the one that followed it as it went.
+  heirs: Map<Int, Int?> = Map(),
+}
+
+fn Model.position(self, number: Int) -> Int? { @bars.find_where(bar => bar.number == number) }
+
+fn Model.become(edit self, take bars: List<ModelBar>) {
+  for i, bar in @bars {
+    if not bars.has(bar) { @heirs[bar.number] = @bars.get(i + 1)?.number }
+  }
+
+  @bars = bars
+}
+
+fn Model.after(self, number: Int) -> ModelBar? {
+  if @position(number) is some(at) { return @bars.get(at + 1) }
+  heir = try try @heirs.get(number)
+  if @position(heir) is some(at) { @bars[at] } else { @after(heir) }
+}
+
+// Makes one change on the page and in the model, if it can be made. A new bar gets `number`.
+fn change_a_bar(tab: BrowserTab, edit model: Model, edit rng: random.Rng, near: Int, number: Int) {
+  var bars = model.bars
+  at = (near + rng.below(4) - 2).clamp(0, bars.size - 1)
+  (silent, repeated) = (ModelBar { number, note: "·" }, ModelBar { ..bars[at], number })
+  tab.click(css("#bar-{at + 1} .voice-leader .cell"))
+  match rng.below(10) {
+    0 => {
+      tab.click("New bar")
+      bars.insert(at + 1, silent)
+    }
+    1 => {
+      choose(tab, "New bar before it")
+      bars.insert(at, silent)
+    }
+    2 => {
+      choose(tab, "Repeat this bar")
+      bars.insert(at + 1, repeated)
+    }
+    3 => {
+      choose(tab, "Repeat it at the end")
+      bars.push(repeated)
+    }
+    4..=6 if bars.size > 1 => {
+      choose(tab, "Delete this bar")
+      _ = bars.remove(at)
+    }
+    7 | 8 => {
+      earlier = model.done.pop() else return
+      tab.click("Undo")
+      model.undone.push(bars)
+      return model.become(earlier)
+    }
+    else => {
+      later = model.undone.pop() else return
+      tab.click("Redo")
+      model.done.push(bars)
+      return model.become(later)
+    }
+  }
+
+  model.done.push(model.bars)
+  model.undone.clear()
+  model.become(bars)
+}
+
+test "however bars come and go, each is followed by what follows it, and keeps the playhead" {
+  set_time_limit(120s)
+  var rng = random.new(u64(each(0..6)))
+  written: List<Text> = ["d", "r", "r", "m", "f", "s", "d", "m"]
+  var model = Model {
+    bars: List.filled_by(written.size, i => ModelBar { number: i, note: written[i] }),
+  }
+
+  var heard = [model.bars[0]].list(), numbers = written.size
+  tab = play(written.join(" | "), 1, tempo: 30)
+  wait(100ms)
+
+  // Half a second into a bar its end is over a second away, and a second later the next is fixed.
+  for turn in 0..100 {
+    sounding = copy heard.get(turn) else break
+    for _ in 0..2 {
+      wait(500ms)
+      for _ in 0..if turn < 6 { rng.below(3) } else { 0 } {
+        change_a_bar(tab, edit model, edit rng, model.position(sounding.number) else turn, numbers)
+        numbers += 1
+      }
+
+      expect tab.texts(css(".bar:has(.playhead) header b"))
+        == if model.position(sounding.number) is some(at) { ["Bar {at + 1}"] } else { [] }
+
+      // Where nothing followed, a bar can still be added up to the song's very end.
+      if heard.size == turn + 1 and model.after(sounding.number) is some(next) { heard.push(next) }
+      wait(500ms)
+    }
+  }
+
+  expect sung(tab, bar_seconds: 2.0) == heard.map(bar => copy bar.note).join(" ")
 }
