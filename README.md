@@ -55,6 +55,8 @@ It's written in Stet, whose pages are experimental, and has only been tried in C
 
 - **Each bar begins exactly as the last ends,** and so does each time round a loop. A bar is handed to the speakers 0.9 s before it begins, and can't be changed after that.
 - **The page can be busy for 0.8 s** at a stretch before the sound suffers. Any longer can put a pause at a bar line, as an edit of a song near every limit may, but no bar is skipped.
+- **After a bar is added, repeated or deleted,** or that's undone or redone, the song goes on with what now follows the sounding bar, and the playhead stays with that bar. If the sounding bar is deleted, it finishes with no playhead, and the one that followed it comes next. A bar that's been handed to the speakers counts as sounding, so one that's added just before it isn't sung that time.
+- **After another tab's change,** the song goes on with the bar that has the next number.
 - **If a change affects a note that's tied over a bar line,** all the notes that are tied over it are sung afresh.
 - **The sound comes first.** If the speakers start up to two seconds late, every bar is played in full and in time, and the song stops once it's all been heard. The playhead runs ahead by that much. If that's over 0.9 s, a change counts from the playhead's next bar line. A longer delay can cut bars short.
 
@@ -80,7 +82,7 @@ It's written in Stet, whose pages are experimental, and has only been tried in C
 
 ## What's proved
 
-The rules are in site/src/music, which has no vars or views. The proofs end at the values that it gives the page. So drawing, saving, Undo, the messages and the order in which bars are played are only tested.
+The rules are in site/src/music, which has no vars or views. The proofs end at the values that it gives the page. So drawing, printing, typing, saving, Undo, the messages, and when and in what order bars are played are only tested.
 
 **Time** (span.stet, layout.stet)
 
@@ -136,6 +138,8 @@ The limits are conditions on the types. A song is checked against them when it's
 - A file is tried on both sides of the limits on bars, steps, parts, weights, levels and sounds, and songs are saved and read back.
 - Page tests read back the chart, the outline, the lesson and the cues, including for the finest rhythms that can be written. They also cover dots, picking a figure, undo, the keys, saving, damaged songs, deleting, files, two tabs, the playhead, a phone's width and random use.
 - listening.tests sees all that's sent to the synthesizer: muting, clicks, loops, changes made while a song plays, a faked audio clock that starts late, and how much has been queued at each moment. No test hears the synthesizer itself, so its sound and its cutting off of a note are only run, and nobody has listened to it.
+- order.tests adds, repeats and deletes drawn bars during play, with Undo and Redo, and compares what's sung and the playhead with a plain list.
+- typing.tests types drawn keys into notes, rests and ties, leaves the field in each way, and checks the song, the message and every stop of Undo and Redo.
 - With the print styles on, the controls are hidden and the sample's bars fit the width. On the screen and with those styles, each note fits its cell or is written out and no two pulses' numbers collide, in the fonts that the test has.
 - Drawn songs' cues are checked for anything cut off or past an edge, at nine widths and with the print styles, where they're also counted against the score. Wide bars are scrolled from end to end at four widths with their rows lined up, and picked and edited notes are seen to come into view.
 - The scripts in test/ drive the built site in Chromium. They compare pictures of each view's print layout in light and dark mode, check the size of the cues' type, and count 18,000 cues at the moment of printing. They also print each view to a PDF, by the Print button and by the browser, and read back what the printer is given. Nothing has been printed on paper.

@@ -35,7 +35,7 @@ pub view BarHeader() {
       aria-label="New bar"
       data-tip="New bar after this one"
       disabled={@is_full}
-      on.click={insert(Bar.silent(workspace.bar.steps), @at + 1)}
+      on.click={workspace.insert_bar(Bar.silent(workspace.bar.steps), @at + 1)}
     >
       <Icon name={icons.square_plus}/>
     </button>
@@ -46,13 +46,22 @@ pub view BarHeader() {
 view BarMenu() {
   <menus.Menu class="ghost icon" aria-label="More for this bar">
     view label() { <Icon name={icons.ellipsis}/> }
-    <menus.MenuItem disabled={@is_full} on.click={insert(workspace.song.bars[@at], @at + 1)}>
+    <menus.MenuItem
+      disabled={@is_full}
+      on.click={workspace.insert_bar(workspace.song.bars[@at], @at + 1)}
+    >
       "Repeat this bar"
     </menus.MenuItem>
-    <menus.MenuItem disabled={@is_full} on.click={insert(workspace.song.bars[@at], @bar_count)}>
+    <menus.MenuItem
+      disabled={@is_full}
+      on.click={workspace.insert_bar(workspace.song.bars[@at], @bar_count)}
+    >
       "Repeat it at the end"
     </menus.MenuItem>
-    <menus.MenuItem disabled={@is_full} on.click={insert(Bar.silent(workspace.bar.steps), @at)}>
+    <menus.MenuItem
+      disabled={@is_full}
+      on.click={workspace.insert_bar(Bar.silent(workspace.bar.steps), @at)}
+    >
       "New bar before it"
     </menus.MenuItem>
     for voice in Voice.all {
@@ -61,21 +70,13 @@ view BarMenu() {
         "Copy {workspace.cursor.voice.label} to {voice.label}"
       </menus.MenuItem>
     }
-    <menus.MenuItem disabled={@bar_count == 1} on.click={delete()}>
+    <menus.MenuItem disabled={@bar_count == 1} on.click={workspace.delete_bar(@at)}>
       "Delete this bar"
     </menus.MenuItem>
   </menus.Menu>
 }
 
 pub fn start_of(bar: Int) -> Cursor { Cursor { bar, voice: workspace.cursor.voice } }
-
-fn insert(bar: Bar, position: Int) {
-  workspace.revise(workspace.song.with_bar(position, bar), start_of(position))
-}
-
-fn delete() {
-  workspace.revise(workspace.song.without_bar(@at), start_of(min(@at, @bar_count - 2)))
-}
 
 fn set_steps(steps: Steps) {
   workspace.revise(workspace.song.with_steps(@at, steps), start_of(@at))

@@ -1,6 +1,6 @@
 // The order in which bars are sung, when some are added or deleted as the song plays.
 import random
-import test_tabs { BrowserTab, css, wait }
+import test_tabs { BrowserTab, becomes_true, css, open_tab, wait }
 import ./helpers { Ear, open_with, solo }
 import ./music/song { Song, Tempo }
 import ./synth { Speakers }
@@ -184,4 +184,21 @@ test "however bars come and go, each is followed by what follows it, and keeps t
   }
 
   expect sung(tab, bar_seconds: 2.0) == heard.map(bar => copy bar.note).join(" ")
+}
+
+test "after another tab's change, the song goes on with the next bar's number" {
+  tab = play("d | r | m | f | s", 1)
+  other = open_tab("/")
+  wait(1150ms)
+  choose(other, "Delete this bar")
+  expect becomes_true(40ms, () => under_playhead(tab) == ["m"])
+  expect sung(tab) == "d r f s"
+}
+
+test "the playhead stays with a looped bar when one is added before it" {
+  tab = play("d | r", 2)
+  tab.click("Loop bar 2")
+  wait(500ms)
+  choose(tab, "New bar before it")
+  expect under_playhead(tab) == ["r"]
 }

@@ -1,5 +1,6 @@
 // Plays the song a bar at a time, so that a change is soon heard. A looped figure is played as if
 // it were a short bar.
+import ./music/lineup { BarId }
 import ./music/performance { SungNote, click_times, figure_clicks, round_of, seconds_in, turn_for }
 import ./music/song { Voice }
 import ./music/span { Span, whole_bar }
@@ -23,7 +24,7 @@ pub type Mode = stopped | whole_song | one_bar | one_figure
 
 // `span` is the part of the bar that's played. `start` and `length` are in seconds, on the clock
 // that `now` reads.
-data Pass { bar: Int, span: Span, start: F64, length: F64 }
+data Pass { bar: BarId, span: Span, start: F64, length: F64 }
 
 fn Pass.end(self) -> F64 { @start + @length }
 
@@ -42,7 +43,8 @@ var opened_at = Clock.monotonic()
 // When the bars that have been queued will end, on the audio clock.
 var queued_until = 0.0
 
-pub live sounding_bar = @passes.first()?.bar
+// This is none while a bar that has been deleted is finishing.
+pub live sounding_bar: Int? = if @passes.first() is some(pass) { workspace.lineup.position_of(pass.bar) } else { none }
 
 pub fn toggle(wanted: Mode) {
   if @mode == wanted { return stop() }
@@ -98,7 +100,7 @@ fn is_due(audio_time: F64, page_time: F64) -> Bool {
 
 fn next_bar() -> Int? {
   if @mode != :whole_song { return workspace.cursor.bar }
-  next = if @passes.last() is some(last) { last.bar + 1 } else { 0 }
+  next = if @passes.last() is some(last) { workspace.lineup.position_after(last.bar) } else { 0 }
   if next < workspace.score.size { next } else { none }
 }
 
@@ -118,7 +120,7 @@ fn queue_pass(bar: Int) {
   }
 
   if @passes.is_empty() { @progress = span.start().to_float() }
-  @passes.push(Pass { bar, span, start, length })
+  @passes.push(Pass { bar: workspace.lineup.id_at(bar), span, start, length })
 }
 
 // Returns how many seconds the bar lasts.

@@ -6,12 +6,13 @@ import widgets/toasts
 import ./music/breaths { breaths_in }
 import ./music/edits { Edit }
 import ./music/figures { Figure, figure_with, figures_of }
+import ./music/lineup { Lineup }
 import ./music/part { Note, Sound, Syllable, part_at }
 import ./music/samples
 import ./music/score { score_of }
 import ./music/shifts { shifts_other_notes }
 import ./music/solfa { Pitch }
-import ./music/song { Song, Voice }
+import ./music/song { Bar, Song, Voice }
 
 pub data Cursor { bar: Int = 0, voice: Voice = :leader, path: List<Int> = [0] }
 
@@ -53,7 +54,9 @@ pub var times_chosen = 0
 data Pick { song_id: Text, bar: Int, step: Int }
 var pick: Pick? = none
 
-data Snapshot { song: Song, cursor: Cursor }
+pub var lineup = Lineup()
+
+data Snapshot { song: Song, lineup: Lineup, cursor: Cursor }
 
 const undo_steps = 200
 
@@ -167,6 +170,18 @@ pub fn revise(revised: Song, take place: Cursor, retouch: Retouch? = none) {
   @chosen = place
 }
 
+// Bars are only added and deleted by these two, which keep the lineup in step with the song.
+pub fn insert_bar(added: Bar, position: Int) {
+  revise(@song.with_bar(position, added), Cursor { bar: position, voice: @cursor.voice })
+  @lineup.insert(position)
+}
+
+pub fn delete_bar(position: Int) {
+  next = Cursor { bar: min(position, @song.bars.size - 2), voice: @cursor.voice }
+  revise(@song.without_bar(position), next)
+  @lineup.remove(position)
+}
+
 fn begin_step(retouch: Retouch?) {
   end_retouch()
   if retouch is some(kind) {
@@ -176,7 +191,7 @@ fn begin_step(retouch: Retouch?) {
   }
 }
 
-fn snapshot() -> Snapshot { Snapshot { song: @song, cursor: @cursor } }
+fn snapshot() -> Snapshot { Snapshot { song: @song, lineup: @lineup, cursor: @cursor } }
 
 fn restore(take state: Snapshot) {
   (bars, at) = (state.song.bars, state.cursor.bar)
@@ -185,6 +200,7 @@ fn restore(take state: Snapshot) {
   }
 
   save(state.song)
+  @lineup.restore(state.lineup)
   @chosen = state.cursor
 }
 
