@@ -23,15 +23,16 @@ It's written in Stet, whose pages are experimental, and has only been tried in C
 
 ## Rules beyond the brief
 
-- The "smallest common pulse" is the fewest equal pulses in a bar on which every note begins and ends. The chart also gives the longest pulse that fits every bar. Over a million pulses is called too fine to count.
+- The "smallest common pulse" is the fewest equal pulses in a bar on which every note begins and ends. The chart also gives the longest pulse that fits every bar. Over a million pulses is called too fine to count. For the song that's over all its bars together, so repeating the same music can make it too fine.
 - Two voices are enough for a shared entry, and a tie isn't an entry.
 - A breath is a silence of all four voices that lasts at least a fifth of a second, exactly, at the song's tempo. The whole silence counts, across any bar lines, but those at the song's start and end aren't joined. A shorter silence is marked nowhere.
 - *Cues* lists a breath once, where it begins, with its whole length. The chart marks it in every bar that it reaches, and *Teach this bar* in every figure, with the length that falls there. A sliver is drawn wide enough to see.
-- A tie holds whatever came before it, across beats and bars, and is silent after a rest. So rewriting that changes what's held, and an edit inside a beat can change how long a note from another is held, but never when it begins.
+- A tie holds whatever came before it, across beats and bars, and is silent after a rest. So rewriting that changes what's held, and an edit inside a beat can change how long a note from another is held, but never when it begins. No message says that an edit has changed what a tie holds, even in a later bar.
 - Remove makes a *whole beat* one rest of the same weight, and moves nothing. If it's a rest already, Remove takes it away, unless it's the bar's only beat.
-- Adding, weighting or taking away a whole beat divides that voice's bar afresh. That isn't an edit inside a beat, and a message says so if it shifts a note in another beat. A note is taken with its ties, even from the bar before, and has shifted if it begins or ends at another time. Moving a beat swaps it with its neighbor, and moves no other.
+- Adding, weighting or taking away a whole beat divides that voice's bar afresh. That isn't an edit inside a beat, and a message says so if it shifts a note in another beat. A note is taken with its ties, and has shifted if it begins or ends at another time. One that's held over from the bar before counts as the first beat's own, so weighting the tie that begins a bar changes that note's length with no message. Moving a beat swaps it with its neighbor, and moves no other.
 - An indented beat leaves a tie behind if the voice's next sound is a tie, in that bar or at the start of the next, and otherwise a rest. A part can leave its beat only from the end, into a whole-beat rest or tie that follows in the bar, since anything else would shift other notes.
 - All tabs show the same song. Opening a song in one opens it in the others, and clears their Undo.
+- *Songs* lists each song by its title, bars and key, and doesn't mark the one that's open. So two songs can look the same there, even when one is being deleted.
 - Tenor and bass sound an octave below what's written.
 - The limits are 100 bars, 12 steps to a bar, 12 parts to a division, weights up to 8, four levels, and 96 notes, rests and ties in one voice's bar. The whole song is worked out again at each key, which takes about 0.2 s for 100 bars of eight notes a voice, and seconds for a song at every limit.
 
@@ -41,15 +42,16 @@ It's written in Stet, whose pages are experimental, and has only been tried in C
 - **A mistyped note is refused whole** when its field is left, as it is by Enter even in the last row. The row keeps its note and syllable, Undo gains no step, and a message names the text.
 - **A shortcut** in an emptied or mistyped note acts on the row as it was before that typing, and so does the keypad in a mistyped one. Ctrl+Z there takes back only the typing.
 - **In an emptied note,** the keypad's note and octave keys act as if it hadn't been emptied. Its other buttons, such as Dot, leave the field first, so they find a rest with no syllable.
+- **A syllable typed on a rest or a tie** makes it a doh, whatever pitch the tie was holding.
+- **A fault that remains:** on a phone, the first tap on the keypad after a mistyped note can be lost, since the keypad moves as the hint goes. The text is still refused, and a second tap works.
 
 ### Dots
 
-**A question for the owner.** The ticket for Dot takes the time from the next note in the bar, but the brief says that editing inside one beat never shifts a note outside it. They clash when a beat's last part is followed by a note in the next beat, as r is in `(d r) s`. The brief wins, so that dot is refused, with a message. Should a dot be an exception to the brief?
-
 - **A dot** makes a note exactly half as long again, or changes nothing. The note begins where it did. The voice's next note or rest in the bar begins that much later and ends where it did, and nothing else moves.
 - **Only weights change,** so no row, pitch or syllable does. Where a division's parts have new lengths, its weights become the smallest whole numbers that give them, and other divisions keep theirs. A second press dots the note at its new length.
-- **Across a beat's end.** A beat's last part can take its time from a rest in the next beat, since no note shifts. A note that's a whole beat can take it from a note too. Like weighting a whole beat, that isn't an edit inside a beat, and the same message says that another note has moved.
+- **Across a beat's end.** A beat's last part can take its time from a rest in the next beat, since no note shifts. It can't take it from a note, since editing inside one beat never shifts a note outside it, so r in `(d r) s` is refused. A note that's a whole beat can take it from a note too. Like weighting a whole beat, that isn't an edit inside a beat, and the same message says that another note has moved.
 - **A dot is refused,** with the reason and no step to undo, for a rest, a tie or something divided, if a tie or nothing follows in the bar, if the next note or rest would have no time left, or if a weight would be over 8. Only the next row gives time, even if a tie holds it on.
+- **From the keyboard,** a dot is Ctrl+. in the note's row. Tab picks each row that it passes, so it reaches the Dot button with the bar's last row picked.
 
 ### Playback
 
@@ -78,6 +80,7 @@ It's written in Stet, whose pages are experimental, and has only been tried in C
 - **Paper gets the whole of the view that's showing,** whether the page's Print button or the browser begins the print. So it gets every cue, though the screen draws only those in view. A song near every limit has some 18,000, which take 750 pages and about a minute to lay out.
 - **A wide bar scrolls by itself,** with its steps, counts and voices together, by its two buttons or a sideways wheel or swipe. It has no scroll bar. Below 896 pixels the bars are in one row, which scrolls as a whole, and the buttons go as far as their own bar's ends.
 - **The picked note is brought into view sideways** whenever it's picked, even again, or its bar is edited. If it's wider than the chart, its start is shown. Picking within a bar doesn't move the page up or down.
+- **Paper gives the key but not the tempo,** though its breaths are those of the song's tempo.
 - **Paper is always light.** Only the screen follows the device's dark mode.
 
 ## What's proved

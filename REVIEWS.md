@@ -1,5 +1,7 @@
 # Reviews
 
+Nothing below is still open but the lost tap on a phone. The other bugs are fixed, a mistyped note is now refused whole, and the owner has settled the other questions as the page behaves, which README.md describes.
+
 ## 2027-01-09, after Dot
 
 Songs are in the ticket's shorthand, with `|` between bars. All of this was seen on the built site, in Chromium.
