@@ -7,13 +7,12 @@ It's written in Stet, whose pages are experimental, and has only been tried in C
     stet run --watch    # serves the page, and needs Node 22.15 or later
     stet test           # runs the tests, some of them in Chromium
     stet test --scripts # also checks the built site's printout, in test/
-    stet build && SITE=site/tmp/site slow/steady_playback.mjs   # times real playback
     stet prove          # proves the claims
     stet release        # writes the site to site/dist
 
 ## Using it
 
-- **Write.** Pick a note on the chart, and its bar opens in the outline. Type a note (`d r m f s l t`, `fe`, `s,` or `d'`) and a syllable, or use the keypad. A dash is a tie, and an emptied note becomes a rest when its field is left. Anything else is refused.
+- **Write.** Pick a note on the chart, and its bar opens in the outline. Type a note (`d r m f s l t`, `fe`, `s,` or `d'`) and a syllable, or use the keypad. A dash is a tie, and an emptied note becomes a rest when its field is left. A mistyped note is refused.
 - **Divide.** A bar lasts a number of *steps*, and each voice cuts it into its own beats, so the leader can have three where the basses have two. Split a beat into parts, give a part more weight, or indent a note to squeeze it into the one before.
 - **Dot.** *Dot*, or Ctrl+. from the note's row, makes the picked note half as long again, with time from the next note or rest.
 - **Teach.** A busy bar is cut into *figures*, each with its own count. *Rehearsal chart* draws each bar to scale, with its steps, cuts and pulses. *Teach this bar* shows a bar, or the figure that's picked, as a wheel, with the counts on which each voice sings. *Cues* lists the syllables that fall together, and the breaths. A voice whose notes may be too crowded to read, on the screen or on A4 paper, is also written out above its bar. A bar that's wider than the chart has buttons that scroll it.
@@ -49,14 +48,14 @@ It's written in Stet, whose pages are experimental, and has only been tried in C
 
 - **A dot** makes a note exactly half as long again, or changes nothing. The note begins where it did. The voice's next note or rest in the bar begins that much later and ends where it did, and nothing else moves.
 - **Only weights change,** so no row, pitch or syllable does. Where a division's parts have new lengths, its weights become the smallest whole numbers that give them, and other divisions keep theirs. A second press dots the note at its new length.
-- **Across a beat's end.** A beat's last part can take its time from a rest in the next beat, since no note shifts. It can't take it from a note, since editing inside one beat never shifts a note outside it, so r in `(d r) s` is refused. A note that's a whole beat can take it from a note too. Like weighting a whole beat, that isn't an edit inside a beat, and the same message says that another note has moved.
+- **Across a beat's end.** A beat's last part can take its time from a rest in the next beat, since no note shifts. It can't take it from a note, since editing inside one beat never shifts a note outside it, so r in `(d r) s` is refused. A note that's a whole beat can take it from either. Like weighting a whole beat, that isn't an edit inside a beat, and the same message says that another note has moved.
 - **A dot is refused,** with the reason and no step to undo, for a rest, a tie or something divided, if a tie or nothing follows in the bar, if the next note or rest would have no time left, or if a weight would be over 8. Only the next row gives time, even if a tie holds it on.
 - **From the keyboard,** a dot is Ctrl+. in the note's row. Tab picks each row that it passes, so it reaches the Dot button with the bar's last row picked.
 
 ### Playback
 
 - **Each bar begins exactly as the last ends,** and so does each time round a loop. A bar is handed to the speakers 0.9 s before it begins, and can't be changed after that.
-- **The page can be busy for 0.8 s** at a stretch before the sound suffers. Any longer can put a pause at a bar line, as an edit of a song near every limit may, but no bar is skipped.
+- **The page can be busy for about 0.8 s** at a stretch before the sound suffers, counting the time that it takes to hand a bar over. Any longer can put a pause at a bar line, as an edit of a song near every limit may, but no bar is skipped.
 - **After a bar is added, repeated or deleted,** or that's undone or redone, the song goes on with what now follows the sounding bar, and the playhead stays with that bar. If the sounding bar is deleted, it finishes with no playhead, and the one that followed it comes next. A bar that's been handed to the speakers counts as sounding, so one that's added just before it isn't sung that time.
 - **After another tab's change,** the song goes on with the bar that has the next number.
 - **If a change affects a note that's tied over a bar line,** all the notes that are tied over it are sung afresh.
@@ -146,7 +145,7 @@ The limits are conditions on the types. A song is checked against them when it's
 - With the print styles on, the controls are hidden and the sample's bars fit the width. On the screen and with those styles, each note fits its cell or is written out and no two pulses' numbers collide, in the fonts that the test has.
 - Drawn songs' cues are checked for anything cut off or past an edge, at nine widths and with the print styles, where they're also counted against the score. Wide bars are scrolled from end to end at four widths with their rows lined up, and picked and edited notes are seen to come into view.
 - The scripts in test/ drive the built site in Chromium. They compare pictures of each view's print layout in light and dark mode, check the size of the cues' type, and count 18,000 cues at the moment of printing. They also print each view to a PDF, by the Print button and by the browser, and read back what the printer is given. Nothing has been printed on paper.
-- slow/steady_playback.mjs, which the gate doesn't run, times 16 bar lines of a 100-bar song in Chromium: untouched, while she types, and at a phone's width with the processor slowed four times.
+- slow/steady_playback.mjs, which is run by hand as it says at its top, times 16 bar lines of a 100-bar song in Chromium: untouched, while she types, and at a phone's width with the processor slowed four times.
 
 ## Stet's parts
 

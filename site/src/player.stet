@@ -44,7 +44,11 @@ var opened_at = Clock.monotonic()
 var queued_until = 0.0
 
 // This is none while a bar that has been deleted is finishing.
-pub live sounding_bar: Int? = if @passes.first() is some(pass) { workspace.lineup.position_of(pass.bar) } else { none }
+pub live sounding_bar: Int? = if @passes.first() is some(pass) {
+  workspace.lineup.position_of(pass.bar)
+} else {
+  none
+}
 
 pub fn toggle(wanted: Mode) {
   if @mode == wanted { return stop() }
