@@ -1,5 +1,5 @@
 import test_tabs { css, open_tab }
-import ./helpers { lengths, notes, open_with, saved_song, words }
+import ./helpers { choose, lengths, notes, open_with, saved_song, words }
 import ./music/samples
 import ./music/song { Song }
 
@@ -18,10 +18,8 @@ test "a new bar is silent, and has a beat on each step until it's written in" {
 
 test "a bar is repeated, and a line is copied to another voice" {
   tab = open_tab("/")
-  tab.click("More for this bar")
-  tab.click("Repeat it at the end")
-  tab.click("More for this bar")
-  tab.click("Copy Leader to Tenor")
+  choose(tab, "Repeat it at the end")
+  choose(tab, "Copy Leader to Tenor")
   expect words(tab, 5, "tenor") == "Wo- za- ni" and words(tab, 1, "tenor") == ""
   expect tab.count(css("#bar-5 .entry")) == 3 and tab.is_disabled("Next bar")
 }
@@ -29,10 +27,7 @@ test "a bar is repeated, and a line is copied to another voice" {
 test "every bar but one can be deleted, and Undo brings them back" {
   tab = open_tab("/")
   tab.click("Next bar")
-  for _ in 0..3 {
-    tab.click("More for this bar")
-    tab.click("Delete this bar")
-  }
+  for _ in 0..3 { choose(tab, "Delete this bar") }
 
   expect tab.texts(css("h2")) == ["Bar 1 of 1"]
   tab.click("More for this bar")
@@ -56,8 +51,7 @@ test "bars are added and deleted just where the menu says" {
   bars = samples.wozani().bars
   for choice in ["Repeat this bar", "New bar before it", "Delete this bar"] {
     tab.click("Next bar")
-    tab.click("More for this bar")
-    tab.click(choice)
+    choose(tab, choice)
   }
 
   expect saved_song(tab)?.bars == [bars[0], bars[1], bars[1], Bar.silent(2), bars[3]]

@@ -1,5 +1,5 @@
 import json
-import test_tabs { BrowserTab, css, open_tab }
+import test_tabs { BrowserTab, css, open_tab, wait }
 import ./music/performance { SungNote }
 import ./music/shorthand { read_bar }
 import ./music/song { Bar, Song, Steps }
@@ -20,6 +20,12 @@ pub fn open_with(song: Song) -> BrowserTab {
 
 // Opens it on a song of one bar, in C, with a step each second.
 pub fn open_bar(bar: Bar) -> BrowserTab { open_with(Song { key: :c, tempo: 60, bars: [bar] }) }
+
+// Chooses an item from the picked bar's menu.
+pub fn choose(tab: BrowserTab, item: Str) {
+  tab.click("More for this bar")
+  tab.click(item)
+}
 
 pub fn saved_song(tab: BrowserTab) -> Song? {
   id = json.try_decode<Text>(tab.stored(:local, "open-song") else "") else "first"
@@ -54,4 +60,12 @@ pub Ear is Speakers {
     @first_read = first_read
     F64(max((Clock.now() - first_read - @delay).ms(), 0)) / 1000.0
   }
+}
+
+pub const tick = 20ms
+
+// The Ear's clock can stand still for the whole of one wait, so this waits in short ticks, as a real
+// audio clock moves. Longer ticks make a long test quicker.
+pub fn listen(time: Duration, ticks: Duration = tick) {
+  for _ in 0..time.ms() / ticks.ms() { wait(ticks) }
 }

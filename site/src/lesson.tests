@@ -1,6 +1,6 @@
 import json
 import test_tabs { BrowserTab, becomes_true, css, open_tab, wait }
-import ./helpers { open_bar, open_with, saved_song }
+import ./helpers { choose, open_bar, open_with, saved_song }
 import ./music/cases { duet, fine_bar, ordinary_bar, quickening_bar, wide_triplet_bar }
 import ./music/song { Bar, Song }
 
@@ -143,8 +143,7 @@ test "going to another bar picks its first figure, and moving within the bar doe
     expect taught(tab) == "Bar 2, Step 1: 3 against 2"
     tab.click("Previous bar")
   } else {
-    tab.click("More for this bar")
-    tab.click("Delete this bar")
+    choose(tab, "Delete this bar")
   }
 
   expect taught(tab) == "Bar 1, Step 1: 3 against 2"

@@ -1,20 +1,12 @@
 // Listens to what the page sends to its speakers.
 import test_tabs { css, open_tab, wait }
-import ./helpers { Ear, open_bar, open_with, solo }
+import ./helpers { Ear, listen, open_bar, open_with, solo, tick }
 import ./music/cases { duet, hamba_bar, three_then_four_bar, wide_triplet_bar }
 import ./music/shorthand { read_bar }
 import ./music/song { Bar, Song, Tempo }
 import ./synth { Speakers }
 
 with test_tabs, Speakers = Ear {}
-
-// Within one wait, the Ear's clock only keeps up with the page's as far as its last frame. Short
-// waits make it tick as a real audio clock does.
-const tick = 20ms
-
-fn listen(time: Duration) {
-  for _ in 0..time.ms() / tick.ms() { wait(tick) }
-}
 
 // Each bar that's been played, as the voice and the MIDI number of each note.
 fn bars_heard() -> List<Text> {

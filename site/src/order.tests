@@ -1,7 +1,7 @@
 // The order in which bars are sung, when some are added or deleted as the song plays.
 import random
 import test_tabs { BrowserTab, becomes_true, css, open_tab, wait }
-import ./helpers { Ear, open_with, solo }
+import ./helpers { Ear, choose, listen, open_with, solo }
 import ./music/song { Song, Tempo }
 import ./synth { Speakers }
 
@@ -14,17 +14,6 @@ fn play(leader: Str, picked_bar: Int, tempo: Tempo = 60) -> BrowserTab {
   for _ in 1..picked_bar { tab.click("Next bar") }
   tab.click("Play")
   tab
-}
-
-// The Ear's clock can stand still for the whole of one wait, so a short one follows.
-fn half_a_second() {
-  wait(400ms)
-  wait(100ms)
-}
-
-fn choose(tab: BrowserTab, item: Str) {
-  tab.click("More for this bar")
-  tab.click(item)
 }
 
 table name_of(midi: Int?) -> Str {
@@ -174,7 +163,7 @@ test "however bars come and go, each is followed by what follows it, and keeps t
   for turn in 0..100 {
     sounding = copy heard.get(turn) else break
     for _ in 0..2 {
-      half_a_second()
+      listen(500ms, ticks: 250ms)
       for _ in 0..if turn < 6 { rng.below(3) } else { 0 } {
         change_a_bar(tab, edit model, edit rng, model.position(sounding.number) else turn, numbers)
         numbers += 1
@@ -185,7 +174,7 @@ test "however bars come and go, each is followed by what follows it, and keeps t
 
       // Where nothing followed, a bar can still be added up to the song's very end.
       if heard.size == turn + 1 and model.after(sounding.number) is some(next) { heard.push(next) }
-      half_a_second()
+      listen(500ms, ticks: 250ms)
     }
   }
 

@@ -1,5 +1,5 @@
 import test_tabs { css, open_tab, wait }
-import ./helpers { open_bar, open_with }
+import ./helpers { choose, open_bar, open_with }
 import ./music/cases { ordinary_bar }
 import ./music/shorthand { read_bar }
 import ./music/song { Song }
@@ -29,8 +29,7 @@ test "the music stops if its last bar is deleted, or another song is opened" {
   tab.click("Teach this bar")
   tab.click("Play")
   wait(7s)
-  tab.click("More for this bar")
-  tab.click("Delete this bar")
+  choose(tab, "Delete this bar")
   wait(2s)
   tab.click("Play")
   tab.click("Songs")

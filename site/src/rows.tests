@@ -1,5 +1,5 @@
 import test_tabs { css, open_tab, role }
-import ./helpers { lengths, notes, open_with, saved_song, solo, words }
+import ./helpers { choose, lengths, notes, open_with, saved_song, solo, words }
 import ./keyboard
 
 with test_tabs
@@ -84,8 +84,7 @@ test "Enter makes an emptied note a rest, even in the last row" {
 
 test "Ctrl+Z in an emptied note puts it back, and undoes nothing else" {
   tab = open_tab("/")
-  tab.click("More for this bar")
-  tab.click("Copy Leader to Tenor")
+  choose(tab, "Copy Leader to Tenor")
   tab.type("Note of beat 1", "")
   tab.press("ctrl+z")
   tab.press("enter")
@@ -150,10 +149,7 @@ test "however a note was emptied, a note key does just what it would have done" 
 // A bar has been repeated and a line copied, so Undo and Redo each lead to a line that's the same.
 fn among_equal_lines(browser: Str) -> test_tabs.BrowserTab {
   tab = open_tab("/", browser: browser)
-  for choice in ["Repeat this bar", "Copy Leader to Tenor"] {
-    tab.click("More for this bar")
-    tab.click(choice)
-  }
+  for choice in ["Repeat this bar", "Copy Leader to Tenor"] { choose(tab, choice) }
 
   tab.click("Undo")
   tab

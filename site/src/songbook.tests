@@ -60,8 +60,7 @@ test "two tabs share a song, and Undo in one can't erase the other's work" {
   (first, second) = (open_tab("/"), open_tab("/"))
   first.click("Alto, bar 4, beat 1: m son-")
   first.click("f")
-  second.click("More for this bar")
-  second.click("Delete this bar")
+  helpers.choose(second, "Delete this bar")
   expect notes(first, 3, "alto") == "f d ·" and notes(second, 3, "alto") == "f d ·"
   expect first.texts(css("h2")) == ["Bar 1 of 3"] and first.is_disabled("Undo")
 }
