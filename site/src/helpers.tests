@@ -1,4 +1,5 @@
 import json
+import random
 import test_tabs { BrowserTab, css, open_tab, wait }
 import ./music/performance { SungNote }
 import ./music/shorthand { read_bar }
@@ -46,6 +47,23 @@ pub fn words(tab: BrowserTab, bar: Int, voice: Str) -> Text {
 
 // Reads each row's length in steps off the outline.
 pub fn lengths(tab: BrowserTab) -> Text { tab.texts(css(".rows .length")).join(" ") }
+
+// A field's text is selected as it's entered, so the first letter replaces it.
+pub fn visit(tab: BrowserTab, field: Str, keys: Str) {
+  tab.click(field)
+  tab.press("ctrl+a")
+  for key in keys.words() { tab.press(key) }
+}
+
+// These run through notes, ties, empty fields and mistakes, in any order.
+const bursts: List<Text> = [
+  "s ,", "f e", "d '", "f i", "d o h", "l", "'", "-", "x", "backspace", "end backspace",
+  "end backspace backspace backspace", "ctrl+a backspace", "ctrl+a m", "ctrl+a -",
+]
+
+pub fn draw_keys(edit rng: random.Rng) -> Text {
+  List.filled_by(1 + rng.below(3), _ => copy bursts[rng.below(bursts.size)]).join(" ")
+}
 
 // Stands in for the speakers. Its clock begins to run `delay` after it's first read.
 pub data Ear { delay: Duration = 0s, first_read: Moment? = none }

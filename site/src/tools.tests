@@ -182,28 +182,6 @@ test "the keys edit the row that's being typed in, and the focus follows it" {
   expect tab.is_focused("Syllable of beat 2") and notes(tab, 1, "leader") == "s l s"
 }
 
-test "a half-typed note isn't applied to the part that takes its row" {
-  tab = open_tab("/")
-  tab.type("Note of beat 1", "")
-  tab.press("ctrl+down")
-  expect notes(tab, 1, "leader") == "l s s"
-}
-
-test "typing a syllable is one step to undo, and a refused edit is none" {
-  tab = open_tab("/")
-  tab.click("Indent")
-  expect tab.is_disabled("Undo")
-  tab.type("Syllable of beat 1", "H")
-  tab.type("Syllable of beat 1", "Ha")
-  tab.click("Rest")
-  tab.click("Undo")
-  expect words(tab, 1, "leader") == "Ha za- ni"
-  tab.click("Undo")
-  expect words(tab, 1, "leader") == "Wo- za- ni" and tab.is_disabled("Undo")
-  tab.click("Redo")
-  expect words(tab, 1, "leader") == "Ha za- ni"
-}
-
 test "help opens and closes" {
   tab = open_tab("/")
   tab.click("Help")
@@ -226,36 +204,6 @@ test "an edit is saved in the chosen bar and voice, and nowhere else" {
   var expected = samples.wozani()
   expected.bars[2].lines[2] = read_line("d':ka- (- (s:nye s))")
   expect saved_song(tab) == expected
-}
-
-test "Undo brings back a syllable that she came back to and typed over" {
-  tab = open_tab("/")
-  tab.type("Syllable of beat 1", "Thu-")
-  tab.click("Next bar")
-  tab.click("Previous bar")
-  tab.type("Syllable of beat 1", "x")
-  tab.click("Undo")
-  expect words(tab, 1, "leader") == "Thu- za- ni"
-}
-
-test "each visit to a field is one step to undo, wherever she goes in between" {
-  (field, values) = each(
-    ("Syllable of beat 1", ["H", "Ha", "x", "xo"]),
-    ("Note of beat 1", ["f", "fe", "t", "ta"]),
-    ("Title", ["S", "Si", "x", "xo"]),
-    ("Tempo", ["70", "80", "90", "100"]),
-  )
-  tab = open_tab("/")
-  at_first = tab.value(field)
-  for value in values[..2] { tab.type(field, value) }
-  tab.click(each("Note of beat 2", "Hear Alto", "Teach this bar"))
-  for value in values[2..] { tab.type(field, value) }
-  for expected in [values[1], at_first[..]] {
-    tab.click("Undo")
-    expect tab.value(field) == expected
-  }
-
-  expect tab.is_disabled("Undo")
 }
 
 test "the keys split the row that's being typed in, and merge it again" {

@@ -1,7 +1,8 @@
-// What a visit to one of a row's fields leaves in the song, and in Undo.
+// What becomes of a note that's half typed: first mistyped ones, then emptied ones, and then both.
 import random
-import test_tabs { BrowserTab, becomes_true, css, open_tab, wait }
-import ./helpers { notes, open_with, saved_song, solo }
+import test_tabs { BrowserTab, becomes_true, css, open_tab, role, wait }
+import ./helpers { choose, draw_keys, notes, open_with, saved_song, solo, visit, words }
+import ./keyboard
 import ./music/edits { Edit, apply_to_song }
 import ./music/solfa { Pitch }
 import ./music/song { Song }
@@ -9,36 +10,13 @@ import ./tools { Tool, edit_for }
 
 with test_tabs
 
-// A field's text is selected as it's entered, so the first letter replaces it.
-fn visit(tab: BrowserTab, field: Str, keys: Str) {
-  tab.click(field)
-  tab.press("ctrl+a")
-  for key in keys.words() { tab.press(key) }
-}
-
-test "one Undo gives back the row as it was before the visit" {
-  (row, field, keys) = each(
-    ("s,:ba", "Note", "end backspace backspace"),
-    ("s,:ba", "Note", "end backspace backspace enter"),
-    (".", "Note", "s ,"),
-    (".", "Syllable", "h a m"),
-    ("-", "Note", "f e"),
-  )
-  tab = open_with(solo(2, "{row} r"))
-  visit(tab, "{field} of beat 1", keys)
-  if each(false, true) { tab.press("ctrl+z") } else { tab.click("Undo") }
-  tab.click("Title")
-  expect saved_song(tab) == solo(2, "{row} r") and tab.is_disabled("Undo")
-}
-
-test "a note and then its syllable are two steps" {
-  tab = open_with(solo(1, "."))
-  visit(tab, "Note of beat 1", "s ,")
-  visit(tab, "Syllable of beat 1", "h a m")
-  for (button, row) in [("Undo", "s,"), ("Undo", "."), ("Redo", "s,"), ("Redo", "s,:ham")] {
-    tab.click(button)
-    expect saved_song(tab) == solo(1, row)
-  }
+test "a mistyped note is explained, and changes nothing" {
+  tab = open_tab("/")
+  tab.type("Note of beat 1", "x")
+  expect tab.is_visible(css(".hint"))
+  tab.press("enter")
+  expect not tab.is_visible(css(".hint"))
+  expect tab.value("Note of beat 1") == "s" and notes(tab, 1, "leader") == "s l s"
 }
 
 test "text that isn't a note is refused whole, however she leaves the field" {
@@ -100,6 +78,115 @@ test "the keypad acts on a mistyped note as it was before" {
   expect saved_song(tab) == solo(2, "s,:ba r") and tab.is_disabled("Undo")
 }
 
+test "clearing a note to retype it keeps its syllable" {
+  tab = open_tab("/")
+  tab.type("Note of beat 2", "")
+  tab.type("Note of beat 2", "t")
+  expect notes(tab, 1, "leader") == "s t s" and words(tab, 1, "leader") == "Wo- za- ni"
+}
+
+test "an emptied note becomes a rest in its own voice, when another is picked" {
+  tab = open_tab("/")
+  tab.type("Note of beat 1", "")
+  tab.click(role(:tab, "Bass"))
+  expect notes(tab, 1, "leader") == "· l s" and notes(tab, 1, "bass") == "d s,"
+}
+
+test "Enter makes an emptied note a rest, even in the last row" {
+  tab = open_tab("/")
+  tab.type("Note of beat 3", "")
+  tab.press("enter")
+  expect notes(tab, 1, "leader") == "s l ·"
+}
+
+test "the row that she picks stays picked, as an emptied note becomes a rest" {
+  tab = open_tab("/")
+  tab.type("Note of beat 1", "")
+  tab.click(css("#row-2 .length"))
+  tab.click("m")
+  expect notes(tab, 1, "leader") == "· l m"
+}
+
+test "emptying a note makes no difference to what a click then picks" {
+  target = each(
+    css("#row-2 .length"),
+    css("#row-2 .place"),
+    css("#syllable-2"),
+    role(:tab, "Bass"),
+    role(:button, "Alto, bar 3, part 2.1: r ka-"),
+  )
+  (tab, untouched) = (open_tab("/"), open_tab("/", browser: "other"))
+  tab.type("Note of beat 1", "")
+  tab.click(target)
+  untouched.click(target)
+  expect notes(tab, 1, "leader") == "· l s"
+  expect tab.attribute(css(".selected"), "aria-label")
+    == untouched.attribute(css(".selected"), "aria-label")
+}
+
+test "the keypad keeps an emptied note's syllable and octave, as one step to undo" {
+  tab = open_with(solo(2, "d':Wo- r"))
+  tab.type("Note of beat 1", "")
+  tab.click("s")
+  expect notes(tab, 1, "leader") == "s' r" and words(tab, 1, "leader") == "Wo-"
+  tab.click("Undo")
+  expect saved_song(tab) == solo(2, "d':Wo- r")
+  tab.type("Note of beat 1", "")
+  tab.click("Title")
+  expect saved_song(tab) == solo(2, ". r")
+}
+
+// The first beat as it is now, and after each press of Undo.
+fn undo_all(tab: BrowserTab) -> List<Text> {
+  var seen = List<Text>()
+  loop {
+    seen.push("{tab.value("Note of beat 1")} {tab.value("Syllable of beat 1")}")
+    if tab.is_disabled("Undo") { return seen }
+    tab.click("Undo")
+  }
+}
+
+type Erasing = not_at_all | at_once | by_letter
+
+test "however a note was emptied, a note key does just what it would have done" {
+  set_time_limit(120s)
+  (button, is_touch) = (role(:button, each("s", "d", "Octave up")), each(false, true))
+  tab = open_with(solo(2, "d':Wo- r"))
+  for retyped in [false, true] {
+    var outcomes = List<List<Text>>()
+    for erasing in Erasing.all {
+      tab.focus("Note of beat 1")
+      if retyped { tab.type("Note of beat 1", "fe,") }
+      if erasing == :at_once { tab.type("Note of beat 1", "") }
+      if erasing == :by_letter {
+        tab.press("end")
+        while tab.value("Note of beat 1") != "" { tab.press("backspace") }
+      }
+
+      if is_touch { tab.tap(button) } else { tab.click(button) }
+      tab.click("Title")
+      outcomes.push(undo_all(tab))
+      expect (erasing, outcomes.last()) == (erasing, outcomes.first())
+    }
+  }
+}
+
+test "Ctrl+Z in an emptied note puts it back, and undoes nothing else" {
+  tab = open_tab("/")
+  choose(tab, "Copy Leader to Tenor")
+  tab.type("Note of beat 1", "")
+  tab.press("ctrl+z")
+  tab.press("enter")
+  expect words(tab, 1, "leader") == "Wo- za- ni" and words(tab, 1, "tenor") == "Wo- za- ni"
+}
+
+test "a half-typed note isn't applied to the part that takes its row" {
+  tab = open_tab("/")
+  tab.type("Note of beat 1", "")
+  tab.press("ctrl+down")
+  expect notes(tab, 1, "leader") == "l s s"
+}
+
 test "a shortcut acts on an erased note as it was before" {
   tab = open_with(solo(2, "(d':ka r) m"))
   visit(tab, "Note of part 1.1", "end backspace backspace ctrl+.")
@@ -108,38 +195,27 @@ test "a shortcut acts on an erased note as it was before" {
   expect saved_song(tab) == solo(2, "(d':ka r) m") and tab.is_disabled("Undo")
 }
 
-// These run through notes, ties, empty fields and mistakes, in any order.
-const bursts: List<Text> = [
-  "s ,", "f e", "d '", "f i", "d o h", "l", "'", "-", "x", "backspace", "end backspace",
-  "end backspace backspace backspace", "ctrl+a backspace", "ctrl+a m", "ctrl+a -",
-]
+// A bar has been repeated and a line copied, so Undo and Redo each lead to a line that's the same.
+fn among_equal_lines(browser: Str) -> BrowserTab {
+  tab = open_tab("/", browser: browser)
+  for choice in ["Repeat this bar", "Copy Leader to Tenor"] { choose(tab, choice) }
 
-fn draw_keys(edit rng: random.Rng) -> Text {
-  List.filled_by(1 + rng.below(3), _ => copy bursts[rng.below(bursts.size)]).join(" ")
+  tab.click("Undo")
+  tab
 }
 
-test "whatever is typed, Undo and Redo stop at just the songs that she left a field with" {
+test "a shortcut acts on an emptied note as if it hadn't been emptied" {
   set_time_limit(120s)
-  var rng = random.new(u64(each(0..4)))
-  var stops = [solo(2, "s,:ba . - (d':ka .)")].list()
-  tab = open_with(stops[0])
-  for _ in 0..20 {
-    place = ["beat 1", "beat 2", "beat 3", "part 4.1", "part 4.2"][rng.below(5)]
-    visit(tab, "{["Note", "Note", "Syllable"][rng.below(3)]} of {place}", draw_keys(edit rng))
-    if rng.below(2) == 0 { tab.press("enter") }
-    tab.click("Title")
-    left = saved_song(tab) else panic("it was saved before it was opened")
-    if left != stops.last() { stops.push(left) }
-  }
+  keys = keyboard.commands[each(0..keyboard.commands.size)].keys.replace("mod", "ctrl")
+  (tab, untouched) = (among_equal_lines("one"), among_equal_lines("other"))
+  at_first = saved_song(tab) else panic("it's been changed, so it's saved")
+  tab.type("Note of beat 2", "")
+  tab.press(keys)
+  tab.click("Title")
 
-  for (button, songs) in [("Undo", stops.reversed()), ("Redo", stops)] {
-    for song in songs[1..] {
-      tab.click(button)
-      expect saved_song(tab) == song
-    }
-
-    expect tab.is_disabled(button)
-  }
+  // Ctrl+Z only takes back the emptying.
+  untouched.press_in("Note of beat 2", keys)
+  expect saved_song(tab) == if keys == "ctrl+z" { some(at_first) } else { saved_song(untouched) }
 }
 
 // What the whole of a field's text makes of a row, in shorthand. It's none if the text is mistyped.
