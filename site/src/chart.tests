@@ -280,6 +280,15 @@ test "the picked note stays in view as edits move it, and when the chart is open
   expect shows_pick(tab)
 }
 
+test "a refused note is brought back into view" {
+  tab = open_wide_bars()
+  tab.type("Note of part 4.5", "x")
+  tab.scroll_by(css("#pane-1"), -2000.0, 0.0)
+  expect not is_in_view(tab, last_note)
+  tab.press("enter")
+  expect is_in_view(tab, last_note)
+}
+
 test "the buttons are next to the notes, however much is written out above them" {
   line = "({"d:Siyahamba ".repeat(8)}) ".repeat(12)
   tab = open_bar(read_bar(12, [line, line, line, line]))

@@ -1,6 +1,6 @@
 // Where Undo and Redo stop.
 import random
-import test_tabs { open_tab }
+import test_tabs { open_tab, role }
 import ./helpers { draw_keys, open_with, saved_song, solo, visit, words }
 
 with test_tabs
@@ -73,6 +73,34 @@ test "each visit to a field is one step to undo, wherever she goes in between" {
   }
 
   expect tab.is_disabled("Undo")
+}
+
+test "two presses of one key are one step, and a press of another is the next" {
+  tab = open_with(solo(2, "s,:ba r"))
+  for button in ["Octave up", "Octave up", "l"] { tab.click(role(:button, button)) }
+  expect saved_song(tab) == solo(2, "l':ba r")
+  for line in ["s':ba r", "s,:ba r"] {
+    tab.click("Undo")
+    expect saved_song(tab) == solo(2, line)
+  }
+
+  expect tab.is_disabled("Undo")
+}
+
+test "a syllable that's typed on a tie makes it a doh, as one step" {
+  tab = open_with(solo(2, "s:ha -"))
+  visit(tab, "Syllable of beat 2", "l e")
+  expect saved_song(tab) == solo(2, "s:ha d:le")
+  tab.click("Undo")
+  expect saved_song(tab) == solo(2, "s:ha -")
+}
+
+test "Undo goes back 200 steps, and no further" {
+  set_time_limit(120s)
+  tab = open_with(solo(1, "d"))
+  for click in 0..201 { tab.click(role(:button, ["r", "m", "f"][click % 3])) }
+  for _ in 0..200 { tab.click("Undo") }
+  expect saved_song(tab) == solo(1, "r") and tab.is_disabled("Undo")
 }
 
 test "whatever is typed, Undo and Redo stop at just the songs that she left a field with" {

@@ -1,6 +1,6 @@
 import json
 import test_tabs { BrowserTab, becomes_true, css, open_tab, wait }
-import ./helpers { choose, open_bar, open_with, saved_song }
+import ./helpers { choose, open_bar, open_with, saved_song, solo }
 import ./music/cases { duet, fine_bar, ordinary_bar, quickening_bar, wide_triplet_bar }
 import ./music/song { Bar, Song }
 
@@ -162,6 +162,28 @@ test "after an edit the pick is the figure that holds its first step, or else th
   expect taught(tab) == "Bar 1, Steps 1–4: 3 against 2"
   tab.click("Undo")
   expect taught(tab) == "Bar 1, Step 4"
+}
+
+fn two_busy_bars() -> List<Bar> {
+  solo(4, "(s s l) (s*3 m) (r m s m) (r d) | (d r m) (f s l t) d (r m)").bars
+}
+
+test "Undo drops the pick if it puts another bar in the picked one's place, but not for an edit" {
+  tab = teach(two_busy_bars())
+  choose(tab, "Delete this bar")
+  tab.click("Step 2 count 4")
+  tab.click("Undo")
+  expect taught(tab) == "Bar 1, Step 1"
+
+  // Octave up is disabled until a note is picked, and not a divided beat.
+  for target in ["Note of part 1.1", "Step 3 count 4", "Octave up", "Undo"] { tab.click(target) }
+  expect taught(tab) == "Bar 1, Step 3"
+}
+
+test "the pick lasts when Undo takes away a later bar" {
+  tab = teach(two_busy_bars())
+  for button in ["New bar", "Previous bar", "Step 3 count 4", "Undo"] { tab.click(button) }
+  expect tab.texts(css("h2")) == ["Bar 1 of 2"] and taught(tab) == "Bar 1, Step 3"
 }
 
 test "the lesson follows the sounding figure, and then goes back to the pick" {

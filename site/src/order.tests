@@ -2,14 +2,14 @@
 import random
 import test_tabs { BrowserTab, becomes_true, css, open_tab, wait }
 import ./helpers { Ear, choose, listen, open_with, solo }
-import ./music/song { Song, Tempo }
+import ./music/song { Song, Steps, Tempo }
 import ./synth { Speakers }
 
 with test_tabs, Speakers = Ear {}
 
-// Each bar has one step, and the first is heard at 0.1 s.
-fn play(leader: Str, picked_bar: Int, tempo: Tempo = 60) -> BrowserTab {
-  tab = open_with(Song { ..solo(1, leader), key: :c, tempo })
+// The first bar is heard at 0.1 s.
+fn play(leader: Str, picked_bar: Int, tempo: Tempo = 60, steps: Steps = 1) -> BrowserTab {
+  tab = open_with(Song { ..solo(steps, leader), key: :c, tempo })
   tab.set_frame_rate(20)
   for _ in 1..picked_bar { tab.click("Next bar") }
   tab.click("Play")
@@ -65,6 +65,26 @@ test "a sounding bar that's deleted finishes, and the one that followed it comes
   wait(each(1150ms, 1500ms))
   choose(tab, "Delete this bar")
   expect sung(tab) == "d r m f"
+}
+
+test "the sounding bar and the next can both be deleted, and no playhead shows as it finishes" {
+  tab = play("d | r | m | f", 2, steps: 3)
+  listen(3500ms, ticks: 250ms)
+  for _ in 0..2 { choose(tab, "Delete this bar") }
+  for _ in 0..5 {
+    listen(500ms, ticks: 250ms)
+    expect under_playhead(tab).is_empty()
+  }
+
+  listen(500ms, ticks: 250ms)
+  expect under_playhead(tab) == ["f"] and sung(tab, bar_seconds: 3.0) == "d r f"
+}
+
+test "a bar that's deleted once it's been handed to the speakers is still sung" {
+  tab = play("d | r | m | f | s", 2)
+  listen(600ms)
+  choose(tab, "Delete this bar")
+  expect sung(tab) == "d r m f s"
 }
 
 test "a bar that's added further on is sung in its turn" {

@@ -43,6 +43,15 @@ test "the chart follows as she types, and a mistake can be put right" {
   expect saved_song(tab) == solo(2, "fe:ba r") and tab.count(css(".toast")) == 0
 }
 
+test "a click on the chart refuses a mistyped note, and picks what was clicked" {
+  tab = open_with(solo(2, "s,:ba r | m f"))
+  visit(tab, "Note of beat 1", "f i")
+  tab.click("Leader, bar 2, beat 2: f")
+  expect tab.has_text(css(".toast"), "“fi”") and tab.is_disabled("Undo")
+  expect saved_song(tab) == solo(2, "s,:ba r | m f")
+  expect tab.name_of(css(".cell.selected")) == "Leader, bar 2, beat 2: f"
+}
+
 test "a refusal in the last row leaves Redo as it was" {
   tab = open_with(solo(2, "s,:ba r"))
   for button in ["m", "Undo"] { tab.click(button) }
@@ -105,6 +114,43 @@ test "the row that she picks stays picked, as an emptied note becomes a rest" {
   tab.click(css("#row-2 .length"))
   tab.click("m")
   expect notes(tab, 1, "leader") == "· l m"
+}
+
+test "Undo goes back to the emptied note's row, though she had picked another" {
+  tab = open_with(solo(3, "d r m"))
+  tab.type("Note of beat 2", "")
+  tab.click(css("#row-2 .length"))
+  tab.click("Undo")
+  expect tab.name_of(css(".cell.selected")) == "Leader, bar 1, beat 2: r"
+}
+
+test "the Undo button can take back an emptied note, though it's the first change" {
+  tab = open_with(solo(2, "d:ka r"))
+  tab.type("Note of beat 1", "")
+  tab.click("Undo")
+  expect saved_song(tab) == solo(2, "d:ka r") and not tab.is_disabled("Redo")
+}
+
+test "an emptied note is forgotten if another tab deletes its bar" {
+  tab = open_with(solo(2, "d r | m f s"))
+  other = open_tab("/")
+  tab.click("Next bar")
+  tab.type("Note of beat {each(1, 3)}", "")
+  other.click("Next bar")
+  choose(other, "Delete this bar")
+  expect becomes_true(1s, () => tab.texts(css("h2")) == ["Bar 1 of 1"])
+  tab.click("Title")
+  expect saved_song(tab) == solo(2, "d r") and tab.count(css(".toast")) == 0
+}
+
+test "Dot finds an emptied note a rest, and one Undo brings the note back" {
+  tab = open_with(solo(2, "d':ka r"))
+  tab.type("Note of beat 1", "")
+  tab.click("Dot")
+  expect saved_song(tab) == solo(2, ". r")
+  expect tab.has_text(css(".toast"), "Only a note can be dotted")
+  tab.click("Undo")
+  expect saved_song(tab) == solo(2, "d':ka r") and tab.is_disabled("Undo")
 }
 
 test "emptying a note makes no difference to what a click then picks" {
