@@ -4,6 +4,7 @@ import widgets/toasts
 import widgets/tooltips
 import ./help { Help }
 import ./keyboard
+import ./library
 import ./outline { Outline }
 import ./sheet { Sheet }
 import ./songbook { Songbook }
@@ -15,7 +16,7 @@ import ./workspace
 with Speakers = Synth {}
 
 view Page() {
-  if workspace.is_loading { return }
+  if library.is_loading { return }
   <div on.keydown={keyboard.press(event)} on.focusin={workspace.end_retouch()}>
     <TopBar/>
     <main>

@@ -1,11 +1,12 @@
 // Moving between bars, and adding, copying and deleting them.
 import icons { Icon }
 import widgets/menus
+import ./library
 import ./music/song { Bar, Steps, Voice, max_bars, max_steps }
 import ./workspace { Cursor }
 
 live at = workspace.cursor.bar
-live bar_count = workspace.song.bars.size
+live bar_count = library.song.bars.size
 live is_full = @bar_count == max_bars
 
 pub view BarHeader() {
@@ -48,13 +49,13 @@ view BarMenu() {
     view label() { <Icon name={icons.ellipsis}/> }
     <menus.MenuItem
       disabled={@is_full}
-      on.click={workspace.insert_bar(workspace.song.bars[@at], @at + 1)}
+      on.click={workspace.insert_bar(library.song.bars[@at], @at + 1)}
     >
       "Repeat this bar"
     </menus.MenuItem>
     <menus.MenuItem
       disabled={@is_full}
-      on.click={workspace.insert_bar(workspace.song.bars[@at], @bar_count)}
+      on.click={workspace.insert_bar(library.song.bars[@at], @bar_count)}
     >
       "Repeat it at the end"
     </menus.MenuItem>
@@ -79,9 +80,9 @@ view BarMenu() {
 pub fn start_of(bar: Int) -> Cursor { Cursor { bar, voice: workspace.cursor.voice } }
 
 fn set_steps(steps: Steps) {
-  workspace.revise(workspace.song.with_steps(@at, steps), start_of(@at))
+  workspace.revise(library.song.with_steps(@at, steps), start_of(@at))
 }
 
 fn copy_line_to(voice: Voice) {
-  workspace.revise(workspace.song.with_line(@at, voice, workspace.line), Cursor { bar: @at, voice })
+  workspace.revise(library.song.with_line(@at, voice, workspace.line), Cursor { bar: @at, voice })
 }

@@ -1,11 +1,12 @@
 // The song's title and key, at the top of its sheet.
+import ./library
 import ./music/solfa { SongKey }
 import ./music/song { Song, Title, max_title_size }
 import ./wording { title_of }
 import ./workspace
 
 pub view Heading() {
-  live title: Text = workspace.song.title
+  live title: Text = library.song.title
 
   <header>
     // The title keeps its keys, which would otherwise be shortcuts for the outline.
@@ -18,12 +19,12 @@ pub view Heading() {
       on.input={set_title(value)}
       on.keydown={event.stop_propagation()}
     />
-    <p class="title">{title_of(workspace.song)}</p>
+    <p class="title">{title_of(library.song)}</p>
     <label>
       "Doh is"
       <select
-        value={workspace.song.key}
-        on.change={workspace.revise(Song { ..workspace.song, key: value }, workspace.cursor)}
+        value={library.song.key}
+        on.change={workspace.revise(Song { ..library.song, key: value }, workspace.cursor)}
       >
         for choice in SongKey.all { <option value={choice.name}>{choice.label}</option> }
       </select>
@@ -33,5 +34,5 @@ pub view Heading() {
 
 fn set_title(text: Str) {
   title = Title.of(text) else return
-  workspace.revise(Song { ..workspace.song, title }, workspace.cursor, retouch: :title)
+  workspace.revise(Song { ..library.song, title }, workspace.cursor, retouch: :title)
 }

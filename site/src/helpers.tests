@@ -82,8 +82,8 @@ pub Ear is Speakers {
 
 pub const tick = 20ms
 
-// The Ear's clock can stand still for the whole of one wait, so this waits in short ticks, as a real
-// audio clock moves. Longer ticks make a long test quicker.
+// The Ear's clock can stand still for the whole of one wait, so this waits in short ticks, as a
+// real audio clock moves. Longer ticks make a long test quicker.
 pub fn listen(time: Duration, ticks: Duration = tick) {
   for _ in 0..time.ms() / ticks.ms() { wait(ticks) }
 }

@@ -1,5 +1,6 @@
 // Plays the song a bar at a time, so that a change is soon heard. A looped figure is played as if
 // it were a short bar.
+import ./library
 import ./music/lineup { BarId }
 import ./music/performance { SungNote, click_times, figure_clicks, round_of, seconds_in, turn_for }
 import ./music/song { Voice }
@@ -79,7 +80,7 @@ fn now() -> F64 { F64((Clock.monotonic() - @opened_at).ms()) / 1000.0 }
 // A run of keys can keep every timer waiting, so each change to the song also tops up the queue.
 task perform {
   run while @mode != :stopped
-  restart on @mode, workspace.song
+  restart on @mode, library.song
 
   loop {
     queue_ahead()
@@ -129,10 +130,10 @@ fn queue_pass(bar: Int) {
 
 // Returns how many seconds the bar lasts.
 fn play_bar(index: Int) -> F64 {
-  tempo = workspace.song.tempo
+  tempo = library.song.tempo
   is_alone = @mode == :one_bar
   bars = workspace.score[index..if is_alone { index + 1 } else { workspace.score.size }]
-  turn = turn_for(bars, workspace.song.key, tempo, @muted, @ringing)
+  turn = turn_for(bars, library.song.key, tempo, @muted, @ringing)
   clicks: List<F64> = if @has_clicks { click_times(bars[0], tempo) } else { [] }
   seconds = seconds_in(bars[0], tempo)
   queue(turn.notes, clicks, seconds, turn.cuts_off)
@@ -142,8 +143,8 @@ fn play_bar(index: Int) -> F64 {
 
 // Returns how many seconds the picked figure lasts.
 fn play_figure() -> F64 {
-  tempo = workspace.song.tempo
-  round = round_of(workspace.bar, workspace.figure, workspace.song.key, tempo, @muted)
+  tempo = library.song.tempo
+  round = round_of(workspace.bar, workspace.figure, library.song.key, tempo, @muted)
   clicks: List<F64> = if @has_clicks { figure_clicks(workspace.figure, tempo) } else { [] }
   queue(round.notes, clicks, round.seconds, false)
   round.seconds
@@ -175,7 +176,7 @@ task move_playhead {
 }
 
 task stop_for_another_song {
-  restart on workspace.song_id
+  restart on library.song_id
 
   stop()
 }

@@ -4,11 +4,11 @@ import icons { Icon }
 import uploads
 import widgets/dialog
 import widgets/toasts
+import ./library
 import ./music/samples
 import ./music/song { Bar, Song }
 import ./printing
 import ./wording { title_of }
-import ./workspace
 
 var is_open = false
 
@@ -52,12 +52,12 @@ pub view Songbook() {
 }
 
 view SongList() {
-  live listed = workspace.song_ids
-    .filter_map(id => some((title_of(try workspace.saved_song(id)), copy id)))
+  live listed = library.song_ids
+    .filter_map(id => some((title_of(try library.saved_song(id)), copy id)))
     .sorted()
 
   <p class="muted">
-    if workspace.has_unread_songs() {
+    if library.has_unread_songs() {
       "Some of your songs couldn’t be read, and have been left as they are. Reloading may help. "
     } else if @listed.is_empty() {
       "There are none yet. "
@@ -66,7 +66,7 @@ view SongList() {
   </p>
   <ul class="list">
     for (title, id) in @listed key id {
-      song = workspace.saved_song(id) else continue
+      song = library.saved_song(id) else continue
       <li>
         <div>
           <button class="link" on.click={choose(id)}>{title}</button>
@@ -84,12 +84,12 @@ view SongList() {
 }
 
 fn choose(id: Str) {
-  workspace.open_song(id)
+  library.open_song(id)
   @is_open = false
 }
 
 fn add(song: Song) {
-  workspace.add_song(song)
+  library.add_song(song)
   @is_open = false
 }
 
@@ -111,6 +111,6 @@ action delete(id: Text, title: Text) {
   skip if running
 
   if await dialog.confirm("Delete “{title}” for good?", accept: "Delete", is_destructive: true) {
-    workspace.delete_song(id)
+    library.delete_song(id)
   }
 }

@@ -1,12 +1,13 @@
 // The controls for listening.
 import icons { Icon }
+import ./library
 import ./music/song { Song, Tempo, Voice }
 import ./player
 import ./wording { figure_label }
 import ./workspace
 
 pub view Transport() {
-  live tempo = Int(workspace.song.tempo)
+  live tempo = Int(library.song.tempo)
 
   <div class="transport">
     <button class="primary play" on.click={player.toggle(:whole_song)}>
@@ -70,5 +71,5 @@ pub view Mixer() {
 
 fn set_tempo(wanted: Int) {
   tempo = Tempo.of(wanted) else return
-  workspace.revise(Song { ..workspace.song, tempo }, workspace.cursor, retouch: :tempo)
+  workspace.revise(Song { ..library.song, tempo }, workspace.cursor, retouch: :tempo)
 }

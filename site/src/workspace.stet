@@ -1,14 +1,12 @@
 // The song that's open, and the composer's place in it.
-import page
-import storage
 import extra/undo
 import widgets/toasts
+import ./library
 import ./music/breaths { breaths_in }
 import ./music/edits { Edit }
 import ./music/figures { Figure, figure_with, figures_of }
 import ./music/lineup { Lineup }
 import ./music/part { Note, Sound, Syllable, part_at }
-import ./music/samples
 import ./music/score { score_of }
 import ./music/shifts { shifts_other_notes }
 import ./music/solfa { Pitch }
@@ -26,26 +24,9 @@ pub fn Cursor.holds(self, other: Cursor) -> Bool {
   is_same_line and other.path.size >= @path.size and other.path[..@path.size] == @path
 }
 
-// Earlier versions saved a newcomer's song under this id, without noting that it was open.
-const first_id = "first"
-
-// The sample stands in when there's no song to open, and is only saved once it's been changed. Its
-// id is a new one, since a song that seems to be missing may just not have been read.
-var sample_id = "{page.uuid()}"
-
-// Storage won't take a type that contains itself, so each song is kept as its text.
-live saved = storage.records<Text>("songs", on.outside_change: forget_history())
-live last_opened = storage.slot<Text>("open-song", first_id, on.outside_change: forget_history())
-
-pub live is_loading = @saved.is_loading
-pub live song_ids = @saved.all.keys()
-live opened = song_or_sample(@last_opened.value)
-pub live song_id: Text = @opened.0
-pub live song: Song = @opened.1
-
 // Another tab may take away the part that was chosen here.
 var chosen = Cursor {}
-pub live cursor = if @chosen.is_in(@song) { @chosen } else { Cursor {} }
+pub live cursor = if @chosen.is_in(library.song) { @chosen } else { Cursor {} }
 
 // This goes up even when she picks the same part again, which she may have scrolled away from.
 pub var times_chosen = 0
@@ -67,7 +48,7 @@ var history = undo.History<Snapshot>.new(max_steps: undo_steps)
 pub type Retouch = row(Cursor) | title | tempo
 data Retouching { retouch: Retouch, before: Snapshot }
 var retouching: Retouching? = none
-live is_retouched = @retouching is some(it) and it.before.song != @song
+live is_retouched = @retouching is some(it) and it.before.song != library.song
 
 pub fn end_retouch() {
   if @is_retouched and @retouching is some(it) { @history.record(it.before) }
@@ -77,13 +58,15 @@ pub fn end_retouch() {
 pub live can_undo = @history.can_undo() or @is_retouched
 pub live can_redo = @history.can_redo() and not @is_retouched
 
-pub live score = score_of(@song.bars)
-pub live breaths_by_bar = @score.map(scored => breaths_in(@score, scored.index, @song.tempo))
+pub live score = score_of(library.song.bars)
+pub live breaths_by_bar = @score.map(scored => breaths_in(@score, scored.index, library.song.tempo))
 pub live bar = @score[@cursor.bar]
-pub live line = @song.bars[@cursor.bar].line(@cursor.voice)
+pub live line = library.song.bars[@cursor.bar].line(@cursor.voice)
 
 // Another tab may have taken her to another bar or song.
-live picked_step = if @pick is some(it) and it.song_id == @song_id and it.bar == @cursor.bar {
+live picked_step = if @pick is some(it)
+    and it.song_id == library.song_id
+    and it.bar == @cursor.bar {
   it.step
 } else {
   0
@@ -104,56 +87,17 @@ pub fn select(place: Cursor) {
 
 pub fn pick_figure(in_bar: Int, step: Int) {
   if in_bar != @cursor.bar { select(Cursor { bar: in_bar, voice: @cursor.voice }) }
-  @pick = Pick { song_id: @song_id, bar: in_bar, step }
+  @pick = Pick { song_id: library.song_id, bar: in_bar, step }
 }
 
 pub fn select_path(path: [Int]) { select(Cursor { ..@cursor, path }) }
 
-pub fn saved_song(id: Str) -> Song? { Song.from_text(try @saved.all.get(id)) }
-
-pub fn has_unread_songs() -> Bool {
-  @saved.is_unavailable
-    or not @saved.unreadable.is_empty()
-    or @song_ids.any(id => saved_song(id) is none)
-}
-
-fn song_or_sample(id: Str) -> (Text, Song) {
-  if saved_song(id) is some(found) { return (id, found) }
-  (@sample_id, saved_song(@sample_id) else samples.wozani())
-}
-
-fn save(changed: Song) {
-  id: Text = @song_id
-  @saved.set(id, changed.to_text())
-  if @last_opened.value != id { @last_opened.set(id) }
-}
-
-pub fn open_song(id: Str) {
-  if id != @song_id { switch_to(id) }
-}
-
-fn switch_to(id: Str) {
-  @last_opened.set(id)
+pub fn start_over() {
   @chosen = Cursor {}
   @pick = none
-  forget_history()
 }
 
-pub fn add_song(added: Song) {
-  id = "{page.uuid()}"
-  @saved.set(id, added.to_text())
-  open_song(id)
-}
-
-pub fn delete_song(id: Str) {
-  was_open = id == @song_id
-  @saved.remove(id)
-  if was_open {
-    switch_to(@song_ids.first_where(it => saved_song(it) is not none) else @sample_id)
-  }
-}
-
-fn forget_history() {
+pub fn forget_history() {
   @history.clear()
   @retouching = none
 }
@@ -161,10 +105,10 @@ fn forget_history() {
 // Every change to the song goes through here.
 pub fn revise(revised: Song, take place: Cursor, retouch: Retouch? = none) {
   // Adding or deleting a bar can put another at the same place.
-  if place.bar != @cursor.bar or revised.bars.size != @song.bars.size { @pick = none }
-  if revised != @song {
+  if place.bar != @cursor.bar or revised.bars.size != library.song.bars.size { @pick = none }
+  if revised != library.song {
     if retouch is none or retouch != @retouching?.retouch { begin_step(retouch) }
-    save(revised)
+    library.save(revised)
   }
 
   @chosen = place
@@ -172,13 +116,13 @@ pub fn revise(revised: Song, take place: Cursor, retouch: Retouch? = none) {
 
 // Bars are only added and deleted by these two, which keep the lineup in step with the song.
 pub fn insert_bar(added: Bar, position: Int) {
-  revise(@song.with_bar(position, added), Cursor { bar: position, voice: @cursor.voice })
+  revise(library.song.with_bar(position, added), Cursor { bar: position, voice: @cursor.voice })
   @lineup.insert(position)
 }
 
 pub fn delete_bar(position: Int) {
-  next = Cursor { bar: min(position, @song.bars.size - 2), voice: @cursor.voice }
-  revise(@song.without_bar(position), next)
+  next = Cursor { bar: min(position, library.song.bars.size - 2), voice: @cursor.voice }
+  revise(library.song.without_bar(position), next)
   @lineup.remove(position)
 }
 
@@ -191,15 +135,18 @@ fn begin_step(retouch: Retouch?) {
   }
 }
 
-fn snapshot() -> Snapshot { Snapshot { song: @song, lineup: @lineup, cursor: @cursor } }
+fn snapshot() -> Snapshot {
+  Snapshot { song: library.song, lineup: @lineup, cursor: @cursor }
+}
 
 fn restore(take state: Snapshot) {
   (bars, at) = (state.song.bars, state.cursor.bar)
-  if at != @cursor.bar or (bars.size != @song.bars.size and bars[at] != @song.bars[at]) {
+  if at != @cursor.bar
+      or (bars.size != library.song.bars.size and bars[at] != library.song.bars[at]) {
     @pick = none
   }
 
-  save(state.song)
+  library.save(state.song)
   @lineup.restore(state.lineup)
   @chosen = state.cursor
 }
@@ -223,7 +170,7 @@ pub fn edit_part(change: Edit, retouch: Retouch? = none) {
   }
 
   edited = edits.apply_to_song(
-    @song, @cursor.bar, @cursor.voice, @cursor.path, change,
+    library.song, @cursor.bar, @cursor.voice, @cursor.path, change,
   ) catch refusal {
     return toasts.show(refusal.message)
   }
