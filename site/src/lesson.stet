@@ -5,6 +5,7 @@ import ./music/figures { Figure, figure_with, figures_of }
 import ./music/fraction { BarTime, Fraction }
 import ./music/score { Lane, ScoredBar }
 import ./music/singing { Interval }
+import ./pick
 import ./player
 import ./wheel { Wheel }
 import ./wording { cross_rhythm_label, figure_label, figure_noun, figure_title, steps_label }
@@ -18,11 +19,7 @@ pub view Lesson() {
   live followed: Int? = if player.mode == :one_figure { none } else { player.sounding_bar }
   live bar: ScoredBar = workspace.score.first_where(it => @followed == it.index) else workspace.bar
   live figures = figures_of(@bar)
-  live picked = if @bar.index == workspace.cursor.bar {
-    workspace.figure.span.from
-  } else {
-    no_step
-  }
+  live picked = if @bar.index == workspace.cursor.bar { pick.figure.span.from } else { no_step }
 
   live sounding: Figure? = if player.sounding_bar == @bar.index {
     @figures.last_where(figure => figure.span.start().to_float() <= player.progress)
@@ -33,7 +30,7 @@ pub view Lesson() {
   live shown: Figure = if @followed is not none and @sounding is some(figure) {
     figure
   } else {
-    workspace.figure
+    pick.figure
   }
 
   if @figures.size == 1 {
@@ -47,7 +44,7 @@ pub view Lesson() {
     aria-label="Figure"
     items={@figures.map(figure => Int(figure.span.from))}
     selected={@picked}
-    on.select={workspace.pick_figure(@bar.index, value)}
+    on.select={pick.choose(@bar.index, value)}
   >
     view label(step) {
       figure = figure_with(@figures, step)

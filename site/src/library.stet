@@ -3,7 +3,7 @@ import page
 import storage
 import ./music/samples
 import ./music/song { Song }
-import ./workspace
+import ./workspace { Cursor }
 
 // Earlier versions saved a newcomer's song under this id, without noting that it was open.
 const first_id = "first"
@@ -48,7 +48,7 @@ pub fn open_song(id: Str) {
 }
 
 fn switch_to(id: Str) {
-  workspace.start_over()
+  workspace.move_to(Cursor {}, :opened)
   @last_opened.set(id)
   workspace.forget_history()
 }

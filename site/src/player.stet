@@ -5,6 +5,7 @@ import ./music/lineup { BarId }
 import ./music/performance { SungNote, click_times, figure_clicks, round_of, seconds_in, turn_for }
 import ./music/song { Voice }
 import ./music/span { Span, whole_bar }
+import ./pick
 import ./synth { Speakers }
 import ./workspace
 
@@ -119,7 +120,7 @@ fn queue_pass(bar: Int) {
   // After a long pause, as when the device has slept, go on from now rather than catch up.
   start = if @passes.last() is some(last) { max(last.end(), now()) } else { now() + latency }
   (span, length): (Span, F64) = if @mode == :one_figure {
-    (workspace.figure.span, play_figure())
+    (pick.figure.span, play_figure())
   } else {
     (whole_bar, play_bar(bar))
   }
@@ -144,8 +145,8 @@ fn play_bar(index: Int) -> F64 {
 // Returns how many seconds the picked figure lasts.
 fn play_figure() -> F64 {
   tempo = library.song.tempo
-  round = round_of(workspace.bar, workspace.figure, library.song.key, tempo, @muted)
-  clicks: List<F64> = if @has_clicks { figure_clicks(workspace.figure, tempo) } else { [] }
+  round = round_of(workspace.bar, pick.figure, library.song.key, tempo, @muted)
+  clicks: List<F64> = if @has_clicks { figure_clicks(pick.figure, tempo) } else { [] }
   queue(round.notes, clicks, round.seconds, false)
   round.seconds
 }

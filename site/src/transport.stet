@@ -2,6 +2,7 @@
 import icons { Icon }
 import ./library
 import ./music/song { Song, Tempo, Voice }
+import ./pick
 import ./player
 import ./wording { figure_label }
 import ./workspace
@@ -22,13 +23,13 @@ pub view Transport() {
     </button>
 
     // An edit can leave a looping bar uncut, and she must still be able to stop it.
-    if not workspace.figure.is_whole_bar() or player.mode == :one_figure {
+    if not pick.figure.is_whole_bar() or player.mode == :one_figure {
       <button
         class="loop"
         aria-pressed={player.mode == :one_figure}
         on.click={player.toggle(:one_figure)}
       >
-        <Icon name={icons.repeat}/>"Loop {figure_label(workspace.figure).lower_ascii()}"
+        <Icon name={icons.repeat}/>"Loop {figure_label(pick.figure).lower_ascii()}"
       </button>
     }
     <div class="tempo">

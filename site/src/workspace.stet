@@ -4,13 +4,13 @@ import widgets/toasts
 import ./library
 import ./music/breaths { breaths_in }
 import ./music/edits { Edit }
-import ./music/figures { Figure, figure_with, figures_of }
 import ./music/lineup { Lineup }
 import ./music/part { Note, Sound, Syllable, part_at }
 import ./music/score { score_of }
 import ./music/shifts { shifts_other_notes }
 import ./music/solfa { Pitch }
 import ./music/song { Bar, Song, Voice }
+import ./pick
 
 pub data Cursor { bar: Int = 0, voice: Voice = :leader, path: List<Int> = [0] }
 
@@ -30,10 +30,6 @@ pub live cursor = if @chosen.is_in(library.song) { @chosen } else { Cursor {} }
 
 // This goes up even when she picks the same part again, which she may have scrolled away from.
 pub var times_chosen = 0
-
-// The figure to teach is remembered by its first step, until she goes to another bar.
-data Pick { song_id: Text, bar: Int, step: Int }
-var pick: Pick? = none
 
 pub var lineup = Lineup()
 
@@ -63,39 +59,23 @@ pub live breaths_by_bar = @score.map(scored => breaths_in(@score, scored.index, 
 pub live bar = @score[@cursor.bar]
 pub live line = library.song.bars[@cursor.bar].line(@cursor.voice)
 
-// Another tab may have taken her to another bar or song.
-live picked_step = if @pick is some(it)
-    and it.song_id == library.song_id
-    and it.bar == @cursor.bar {
-  it.step
-} else {
-  0
-}
-
-pub live figure: Figure = figure_with(figures_of(@bar), @picked_step)
-
 pub live note: Note? = match part_at(@line.beats, @cursor.path)?.body {
   some(:single(:note(found))) => found
   else => none
 }
 
-pub fn select(place: Cursor) {
-  if place.bar != @cursor.bar { @pick = none }
+// If the song is changing too, call this first.
+pub fn move_to(take place: Cursor, move: pick.Move) {
+  pick.follow(place.bar, move)
   @chosen = place
+}
+
+pub fn select(place: Cursor) {
+  move_to(place, :selected)
   @times_chosen += 1
 }
 
-pub fn pick_figure(in_bar: Int, step: Int) {
-  if in_bar != @cursor.bar { select(Cursor { bar: in_bar, voice: @cursor.voice }) }
-  @pick = Pick { song_id: library.song_id, bar: in_bar, step }
-}
-
 pub fn select_path(path: [Int]) { select(Cursor { ..@cursor, path }) }
-
-pub fn start_over() {
-  @chosen = Cursor {}
-  @pick = none
-}
 
 pub fn forget_history() {
   @history.clear()
@@ -104,14 +84,10 @@ pub fn forget_history() {
 
 // Every change to the song goes through here.
 pub fn revise(revised: Song, take place: Cursor, retouch: Retouch? = none) {
-  // Adding or deleting a bar can put another at the same place.
-  if place.bar != @cursor.bar or revised.bars.size != library.song.bars.size { @pick = none }
-  if revised != library.song {
-    if retouch is none or retouch != @retouching?.retouch { begin_step(retouch) }
-    library.save(revised)
-  }
-
-  @chosen = place
+  is_changed = revised != library.song
+  if is_changed and (retouch is none or retouch != @retouching?.retouch) { begin_step(retouch) }
+  move_to(place, :edited(revised.bars))
+  if is_changed { library.save(revised) }
 }
 
 // Bars are only added and deleted by these two, which keep the lineup in step with the song.
@@ -140,15 +116,9 @@ fn snapshot() -> Snapshot {
 }
 
 fn restore(take state: Snapshot) {
-  (bars, at) = (state.song.bars, state.cursor.bar)
-  if at != @cursor.bar
-      or (bars.size != library.song.bars.size and bars[at] != library.song.bars[at]) {
-    @pick = none
-  }
-
+  move_to(state.cursor, :restored(state.song.bars))
   library.save(state.song)
   @lineup.restore(state.lineup)
-  @chosen = state.cursor
 }
 
 pub fn undo_change() {
