@@ -3,6 +3,7 @@ import widgets/dialog
 import widgets/toasts
 import widgets/tooltips
 import ./help { Help }
+import ./history
 import ./keyboard
 import ./library
 import ./outline { Outline }
@@ -11,13 +12,12 @@ import ./songbook { Songbook }
 import ./synth { Speakers, Synth }
 import ./transport { Transport }
 import ./typing
-import ./workspace
 
 with Speakers = Synth {}
 
 view Page() {
   if library.is_loading { return }
-  <div on.keydown={keyboard.press(event)} on.focusin={workspace.end_retouch()}>
+  <div on.keydown={keyboard.press(event)} on.focusin={history.end_visit()}>
     <TopBar/>
     <main>
       <Outline/>
@@ -49,8 +49,8 @@ view TopBar() {
         class="ghost icon"
         aria-label="Undo"
         data-tip="Undo"
-        disabled={not workspace.can_undo and not typing.is_emptied}
-        on.click={workspace.undo_change()}
+        disabled={not history.can_undo and not typing.is_emptied}
+        on.click={history.undo_step()}
       >
         <Icon name={icons.undo_2}/>
       </button>
@@ -58,8 +58,8 @@ view TopBar() {
         class="ghost icon"
         aria-label="Redo"
         data-tip="Redo"
-        disabled={not workspace.can_redo}
-        on.click={workspace.redo_change()}
+        disabled={not history.can_redo}
+        on.click={history.redo_step()}
       >
         <Icon name={icons.redo_2}/>
       </button>

@@ -1,8 +1,10 @@
 // Moving between bars, and adding, copying and deleting them.
 import icons { Icon }
 import widgets/menus
+import ./editing
 import ./library
 import ./music/song { Bar, Steps, Voice, max_bars, max_steps }
+import ./order
 import ./workspace { Cursor }
 
 live at = workspace.cursor.bar
@@ -36,7 +38,7 @@ pub view BarHeader() {
       aria-label="New bar"
       data-tip="New bar after this one"
       disabled={@is_full}
-      on.click={workspace.insert_bar(Bar.silent(workspace.bar.steps), @at + 1)}
+      on.click={order.insert_bar(Bar.silent(workspace.bar.steps), @at + 1)}
     >
       <Icon name={icons.square_plus}/>
     </button>
@@ -49,19 +51,19 @@ view BarMenu() {
     view label() { <Icon name={icons.ellipsis}/> }
     <menus.MenuItem
       disabled={@is_full}
-      on.click={workspace.insert_bar(library.song.bars[@at], @at + 1)}
+      on.click={order.insert_bar(library.song.bars[@at], @at + 1)}
     >
       "Repeat this bar"
     </menus.MenuItem>
     <menus.MenuItem
       disabled={@is_full}
-      on.click={workspace.insert_bar(library.song.bars[@at], @bar_count)}
+      on.click={order.insert_bar(library.song.bars[@at], @bar_count)}
     >
       "Repeat it at the end"
     </menus.MenuItem>
     <menus.MenuItem
       disabled={@is_full}
-      on.click={workspace.insert_bar(Bar.silent(workspace.bar.steps), @at)}
+      on.click={order.insert_bar(Bar.silent(workspace.bar.steps), @at)}
     >
       "New bar before it"
     </menus.MenuItem>
@@ -71,7 +73,7 @@ view BarMenu() {
         "Copy {workspace.cursor.voice.label} to {voice.label}"
       </menus.MenuItem>
     }
-    <menus.MenuItem disabled={@bar_count == 1} on.click={workspace.delete_bar(@at)}>
+    <menus.MenuItem disabled={@bar_count == 1} on.click={order.delete_bar(@at)}>
       "Delete this bar"
     </menus.MenuItem>
   </menus.Menu>
@@ -80,9 +82,9 @@ view BarMenu() {
 pub fn start_of(bar: Int) -> Cursor { Cursor { bar, voice: workspace.cursor.voice } }
 
 fn set_steps(steps: Steps) {
-  workspace.revise(library.song.with_steps(@at, steps), start_of(@at))
+  editing.revise(library.song.with_steps(@at, steps), start_of(@at))
 }
 
 fn copy_line_to(voice: Voice) {
-  workspace.revise(library.song.with_line(@at, voice, workspace.line), Cursor { bar: @at, voice })
+  editing.revise(library.song.with_line(@at, voice, workspace.line), Cursor { bar: @at, voice })
 }

@@ -1,4 +1,5 @@
 // The song's title and key, at the top of its sheet.
+import ./editing
 import ./library
 import ./music/solfa { SongKey }
 import ./music/song { Song, Title, max_title_size }
@@ -24,7 +25,7 @@ pub view Heading() {
       "Doh is"
       <select
         value={library.song.key}
-        on.change={workspace.revise(Song { ..library.song, key: value }, workspace.cursor)}
+        on.change={editing.revise(Song { ..library.song, key: value }, workspace.cursor)}
       >
         for choice in SongKey.all { <option value={choice.name}>{choice.label}</option> }
       </select>
@@ -34,5 +35,5 @@ pub view Heading() {
 
 fn set_title(text: Str) {
   title = Title.of(text) else return
-  workspace.revise(Song { ..library.song, title }, workspace.cursor, retouch: :title)
+  editing.revise(Song { ..library.song, title }, workspace.cursor, field: :title)
 }

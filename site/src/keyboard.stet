@@ -1,9 +1,10 @@
 // The page's keyboard shortcuts.
 import widgets/shortcuts { Command }
+import ./editing
+import ./history
 import ./rows
 import ./tools { Tool, edit_for }
 import ./typing
-import ./workspace
 
 pub type Shortcut = tool(Tool) | split | merge | undo | redo
 
@@ -34,11 +35,11 @@ pub fn press(event: KeyEvent) {
   }
 
   match shortcut {
-    :tool(tool) => workspace.edit_part(edit_for(tool))
-    :split => workspace.edit_part(:split(2))
+    :tool(tool) => editing.edit_part(edit_for(tool))
+    :split => editing.edit_part(:split(2))
     :merge => tools.merge()
-    :undo => workspace.undo_change()
-    :redo => workspace.redo_change()
+    :undo => history.undo_step()
+    :redo => history.redo_step()
   }
 
   rows.focus_cursor()

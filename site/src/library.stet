@@ -1,6 +1,7 @@
 // The songs that are saved in the browser, and which of them is open.
 import page
 import storage
+import ./history
 import ./music/samples
 import ./music/song { Song }
 import ./workspace { Cursor }
@@ -13,10 +14,8 @@ const first_id = "first"
 var sample_id = "{page.uuid()}"
 
 // Storage won't take a type that contains itself, so each song is kept as its text.
-live saved = storage.records<Text>("songs", on.outside_change: workspace.forget_history())
-
-live last_opened =
-  storage.slot<Text>("open-song", first_id, on.outside_change: workspace.forget_history())
+live saved = storage.records<Text>("songs", on.outside_change: history.forget())
+live last_opened = storage.slot<Text>("open-song", first_id, on.outside_change: history.forget())
 
 pub live is_loading = @saved.is_loading
 pub live song_ids = @saved.all.keys()
@@ -50,7 +49,7 @@ pub fn open_song(id: Str) {
 fn switch_to(id: Str) {
   workspace.move_to(Cursor {}, :opened)
   @last_opened.set(id)
-  workspace.forget_history()
+  history.forget()
 }
 
 pub fn add_song(added: Song) {

@@ -5,6 +5,7 @@ import ./music/lineup { BarId }
 import ./music/performance { SungNote, click_times, figure_clicks, round_of, seconds_in, turn_for }
 import ./music/song { Voice }
 import ./music/span { Span, whole_bar }
+import ./order
 import ./pick
 import ./synth { Speakers }
 import ./workspace
@@ -47,7 +48,7 @@ var queued_until = 0.0
 
 // This is none while a bar that has been deleted is finishing.
 pub live sounding_bar: Int? = if @passes.first() is some(pass) {
-  workspace.lineup.position_of(pass.bar)
+  order.lineup.position_of(pass.bar)
 } else {
   none
 }
@@ -106,7 +107,7 @@ fn is_due(audio_time: F64, page_time: F64) -> Bool {
 
 fn next_bar() -> Int? {
   if @mode != :whole_song { return workspace.cursor.bar }
-  next = if @passes.last() is some(last) { workspace.lineup.position_after(last.bar) } else { 0 }
+  next = if @passes.last() is some(last) { order.lineup.position_after(last.bar) } else { 0 }
   if next < workspace.score.size { next } else { none }
 }
 
@@ -126,7 +127,7 @@ fn queue_pass(bar: Int) {
   }
 
   if @passes.is_empty() { @progress = span.start().to_float() }
-  @passes.push(Pass { bar: workspace.lineup.id_at(bar), span, start, length })
+  @passes.push(Pass { bar: order.lineup.id_at(bar), span, start, length })
 }
 
 // Returns how many seconds the bar lasts.

@@ -1,6 +1,7 @@
 // The rows of the outline: one for each beat of the voice, and one for each part inside it.
 import browser
 import ./chart { percent }
+import ./editing
 import ./music/part { Sound, Syllable, Weight, max_syllable_size, max_weight, part_at }
 import ./music/score { Lane }
 import ./music/span { Span }
@@ -86,7 +87,7 @@ view OutlineRow(row: Row, position: Int) {
 
   fn weigh(chosen: Int) {
     workspace.select_path(row.path)
-    workspace.edit_part(:weigh(Weight.of(chosen) else return))
+    editing.edit_part(:weigh(Weight.of(chosen) else return))
   }
 
   <li
@@ -168,7 +169,7 @@ view SyllableField(sound: Sound, path: List<Int>, position: Int) {
 
   fn type_in(text: Str) {
     workspace.select_path(path)
-    workspace.type_syllable(Syllable.of(text) else return)
+    editing.type_syllable(Syllable.of(text) else return)
   }
 
   <input

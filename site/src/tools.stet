@@ -1,5 +1,6 @@
 // The buttons under the outline, and the keys that do the same jobs.
 import icons { Icon }
+import ./editing
 import ./music/edits { Edit }
 import ./music/solfa { Degree, Octave, Pitch, major_scale }
 import ./typing
@@ -61,17 +62,17 @@ pub view Tools() {
       </button>
     </div>
     <div class="keys">
-      <button class="word" on.click={workspace.edit_part(:write(:rest))}>"Rest"</button>
+      <button class="word" on.click={editing.edit_part(:write(:rest))}>"Rest"</button>
       <button
         class="word"
         data-tip="Hold the note before"
-        on.click={workspace.edit_part(:write(:tie))}
+        on.click={editing.edit_part(:write(:tie))}
       >
         "Tie"
       </button>
       <span>"Split in"</span>
       for pieces in 2..=5 {
-        <button aria-label="Split in {pieces}" on.click={workspace.edit_part(:split(pieces))}>
+        <button aria-label="Split in {pieces}" on.click={editing.edit_part(:split(pieces))}>
           "{pieces}"
         </button>
       }
@@ -82,7 +83,7 @@ pub view Tools() {
         <button
           class="ghost arrange"
           data-tip={tool.tip}
-          on.click={workspace.edit_part(edit_for(tool))}
+          on.click={editing.edit_part(edit_for(tool))}
         >
           <ToolIcon tool={tool}/>
           {tool.label}
@@ -105,7 +106,7 @@ view ToolIcon(tool: Tool) {
 }
 
 fn write_degree(degree: Degree) {
-  workspace.write_pitch(Pitch { degree, octave: workspace.note?.pitch.octave else 0 })
+  editing.write_pitch(Pitch { degree, octave: workspace.note?.pitch.octave else 0 })
 }
 
 fn shifted(octaves: Int) -> Pitch? {
@@ -113,12 +114,12 @@ fn shifted(octaves: Int) -> Pitch? {
   Pitch { ..pitch, octave: try Octave.of(pitch.octave + octaves) }
 }
 
-fn shift(octaves: Int) { workspace.write_pitch(shifted(octaves) else return) }
+fn shift(octaves: Int) { editing.write_pitch(shifted(octaves) else return) }
 
 // From a note, Merge applies to its parent, so that it reverses a split.
 pub fn merge() {
   path = workspace.cursor.path
   is_sound = workspace.bar.lane(workspace.cursor.voice).cells.any(cell => cell.path == path)
   if is_sound and path.size > 1 { workspace.select_path(path[..path.size - 1]) }
-  workspace.edit_part(:merge)
+  editing.edit_part(:merge)
 }

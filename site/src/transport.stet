@@ -1,5 +1,6 @@
 // The controls for listening.
 import icons { Icon }
+import ./editing
 import ./library
 import ./music/song { Song, Tempo, Voice }
 import ./pick
@@ -72,5 +73,5 @@ pub view Mixer() {
 
 fn set_tempo(wanted: Int) {
   tempo = Tempo.of(wanted) else return
-  workspace.revise(Song { ..library.song, tempo }, workspace.cursor, retouch: :tempo)
+  editing.revise(Song { ..library.song, tempo }, workspace.cursor, field: :tempo)
 }

@@ -1,6 +1,8 @@
 // Typing in a note's field. The song follows the text while it's a note or a tie. A mistake puts
 // the row back at once, so the start of one is never left in the song.
 import widgets/toasts
+import ./editing
+import ./history
 import ./music/part { Line, Note, Sound }
 import ./music/solfa { Pitch }
 import ./workspace { Cursor }
@@ -54,7 +56,7 @@ fn read_sound(text: Str, before: Sound) -> Sound? {
 pub fn type_note(text: Str, shown: Sound, is_erasing: Bool) {
   (before, unerased) = copy (@draft?.before else shown, @draft?.unerased else shown)
   sound: Sound = if text.is_blank() { unerased } else { read_sound(text, before) else before }
-  workspace.type_sound(sound)
+  editing.type_sound(sound)
   @draft = Draft {
     place: workspace.cursor,
     text,
@@ -71,15 +73,15 @@ fn close_draft(take sound: Sound) {
   // A press on another row has already picked that one.
   picked = copy workspace.cursor
   workspace.select(typed.place)
-  workspace.type_sound(sound)
+  editing.type_sound(sound)
   workspace.select(picked)
-  workspace.end_retouch()
+  history.end_visit()
 }
 
 pub fn leave_note() {
   if @is_emptied { return close_draft(:rest) }
   if @is_mistyped { return refuse() }
-  if @draft.take() is not none { workspace.end_retouch() }
+  if @draft.take() is not none { history.end_visit() }
 }
 
 // Gives the row back what it had before she typed in it.
