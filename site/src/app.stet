@@ -49,7 +49,7 @@ view TopBar() {
         class="ghost icon"
         aria-label="Undo"
         data-tip="Undo"
-        disabled={not history.can_undo and not typing.is_emptied}
+        disabled={not typing.can_undo}
         on.click={history.undo_step()}
       >
         <Icon name={icons.undo_2}/>

@@ -36,7 +36,7 @@ pub view Chart() {
 
   // This comes first, so that on a phone the chart opens at the sounding bar.
   task keep_note_in_view {
-    restart on workspace.times_chosen, workspace.cursor, workspace.bar
+    restart on workspace.times_shown, workspace.cursor, workspace.bar
 
     await next_draw()
     scrolling.show_picked()

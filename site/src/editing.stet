@@ -18,41 +18,45 @@ pub fn revise(revised: Song, take place: Cursor, field: Field? = none) {
   if is_changed { library.save(revised) }
 }
 
-// Edits the part at the cursor, or says why it can't.
-pub fn edit_part(change: Edit, field: Field? = none) {
+// Edits the part at the cursor, as a step of its own.
+pub fn edit_picked(change: Edit) { edit_part(workspace.cursor, change, none) }
+
+// All that's typed in a row's fields goes through here, whatever it makes of the row.
+pub fn type_sound(place: Cursor, sound: Sound) { edit_part(place, :write(sound), :row(place)) }
+
+// Edits a part, or says why it can't. If the cursor is on the part, it goes where the edit says.
+fn edit_part(place: Cursor, change: Edit, field: Field?) {
   claim before revise(revised, _, _) {
     last edits.apply_to_song returned edited and revised == edited.song
   }
 
-  edited = edits.apply_to_song(
-    library.song, workspace.cursor.bar, workspace.cursor.voice, workspace.cursor.path, change,
-  ) catch refusal {
+  (bar, voice) = (place.bar, place.voice)
+  edited = edits.apply_to_song(library.song, bar, voice, place.path, change) catch refusal {
     return toasts.show(refusal.message)
   }
 
-  new_line = edited.song.bars[workspace.cursor.bar].line(workspace.cursor.voice)
-  held_over = workspace.bar.lane(workspace.cursor.voice).held_over
-  if shifts_other_notes(workspace.line, new_line, workspace.cursor.path[0], change, held_over) {
+  (old_line, new_line) = (library.song.bars[bar].line(voice), edited.song.bars[bar].line(voice))
+  held_over = workspace.score[bar].lane(voice).held_over
+  if shifts_other_notes(old_line, new_line, place.path[0], change, held_over) {
     toasts.show("This voice's other notes in the bar have moved. Undo puts them back.")
   }
 
-  revise(edited.song, Cursor { ..workspace.cursor, path: edited.path }, field)
+  path = if place == workspace.cursor { edited.path } else { workspace.cursor.path }
+  revise(edited.song, Cursor { ..workspace.cursor, path }, field)
 }
-
-// All that's typed in a row's fields goes through here, whatever it makes of the row.
-pub fn type_sound(sound: Sound) { edit_part(:write(sound), field: :row(workspace.cursor)) }
 
 // A note's pitch is changed as if in its field, so two presses of Octave up are one step. On a rest
 // or a tie the key writes a new note, and that's a step of its own, just as Rest or Tie is.
 pub fn write_pitch(pitch: Pitch) {
   if workspace.note is some(before) {
-    type_sound(:note(Note { ..before, pitch }))
+    type_sound(workspace.cursor, :note(Note { ..before, pitch }))
   } else {
-    edit_part(:write(:note(Note { pitch })))
+    edit_picked(:write(:note(Note { pitch })))
   }
 }
 
 // A rest or a tie that's given a syllable becomes a doh.
 pub fn type_syllable(syllable: Syllable) {
-  type_sound(:note(Note { pitch: workspace.note?.pitch else Pitch { degree: :d }, syllable }))
+  pitch = workspace.note?.pitch else Pitch { degree: :d }
+  type_sound(workspace.cursor, :note(Note { pitch, syllable }))
 }

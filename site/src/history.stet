@@ -26,11 +26,12 @@ pub live can_redo = @steps.can_redo() and not @has_visit_changed_song
 pub fn note_change(field: Field?) {
   if field is not none and field == @open_visit?.field { return }
   end_visit()
-  if field is some(visited) {
-    @open_visit = Visit { field: visited, before: snapshot() }
-  } else {
-    @steps.record(snapshot())
-  }
+  visited = field else return @steps.record(snapshot())
+
+  // Undo goes back to the row that changed, even if a press has already picked another.
+  var before = snapshot()
+  if visited is :row(place) { before.cursor = place }
+  @open_visit = Visit { field: visited, before }
 }
 
 pub fn end_visit() {

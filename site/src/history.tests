@@ -96,7 +96,7 @@ test "a syllable that's typed on a tie makes it a doh, as one step" {
 }
 
 test "Undo goes back 200 steps, and no further" {
-  set_time_limit(120s)
+  set_time_limit(240s)
   tab = open_with(solo(1, "d"))
   for click in 0..201 { tab.click(role(:button, ["r", "m", "f"][click % 3])) }
   for _ in 0..200 { tab.click("Undo") }

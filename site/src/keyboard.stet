@@ -28,15 +28,13 @@ pub fn press(event: KeyEvent) {
   key = KeyEvent { ..event, in_text_field: false }
   shortcut = @listener.press(key, commands) else return
 
-  // An emptied or mistyped note is her latest change, though the song's history doesn't have it.
-  if typing.is_unfinished {
-    if shortcut == :undo { return typing.take_back() }
-    typing.refuse()
-  }
+  // If Ctrl+Z takes back some typing, it undoes nothing else.
+  has_closed_draft = typing.exit_by(if shortcut == :undo { :undo_key } else { :other_shortcut })
+  if has_closed_draft and shortcut == :undo { return }
 
   match shortcut {
-    :tool(tool) => editing.edit_part(edit_for(tool))
-    :split => editing.edit_part(:split(2))
+    :tool(tool) => editing.edit_picked(edit_for(tool))
+    :split => editing.edit_picked(:split(2))
     :merge => tools.merge()
     :undo => history.undo_step()
     :redo => history.redo_step()

@@ -50,7 +50,7 @@ fn move_by_key(event: KeyEvent, position: Int) {
     "ArrowDown" => focus_row(position + 1)
     "Enter" => {
       // The last row keeps the focus, and so gets no blur.
-      typing.leave_note()
+      typing.exit_by(:leave_field)
       focus_next_sound(position)
     }
     else => return
@@ -87,7 +87,7 @@ view OutlineRow(row: Row, position: Int) {
 
   fn weigh(chosen: Int) {
     workspace.select_path(row.path)
-    editing.edit_part(:weigh(Weight.of(chosen) else return))
+    editing.edit_picked(:weigh(Weight.of(chosen) else return))
   }
 
   <li
@@ -155,7 +155,7 @@ view NoteField(sound: Sound, path: List<Int>, position: Int) {
     value={@typed else @written}
     on.input={type_in(value, browser.event_of(event.handle)?.as<InputEvent>())}
     on.focus={enter_field(:note)}
-    on.blur={typing.leave_note()}
+    on.blur={typing.exit_by(:leave_field)}
   />
   if @is_wrong {
     <small class="hint" role="alert">

@@ -33,7 +33,7 @@ pub view Tools() {
       class="keys"
       role="group"
       aria-label="Sound"
-      on.mousedown={if not event.target_is_self { typing.refill_note() }}
+      on.mousedown={if not event.target_is_self { typing.exit_by(:pitch_key) }}
     >
       for degree in major_scale {
         <button
@@ -62,17 +62,17 @@ pub view Tools() {
       </button>
     </div>
     <div class="keys">
-      <button class="word" on.click={editing.edit_part(:write(:rest))}>"Rest"</button>
+      <button class="word" on.click={editing.edit_picked(:write(:rest))}>"Rest"</button>
       <button
         class="word"
         data-tip="Hold the note before"
-        on.click={editing.edit_part(:write(:tie))}
+        on.click={editing.edit_picked(:write(:tie))}
       >
         "Tie"
       </button>
       <span>"Split in"</span>
       for pieces in 2..=5 {
-        <button aria-label="Split in {pieces}" on.click={editing.edit_part(:split(pieces))}>
+        <button aria-label="Split in {pieces}" on.click={editing.edit_picked(:split(pieces))}>
           "{pieces}"
         </button>
       }
@@ -83,7 +83,7 @@ pub view Tools() {
         <button
           class="ghost arrange"
           data-tip={tool.tip}
-          on.click={editing.edit_part(edit_for(tool))}
+          on.click={editing.edit_picked(edit_for(tool))}
         >
           <ToolIcon tool={tool}/>
           {tool.label}
@@ -121,5 +121,5 @@ pub fn merge() {
   path = workspace.cursor.path
   is_sound = workspace.bar.lane(workspace.cursor.voice).cells.any(cell => cell.path == path)
   if is_sound and path.size > 1 { workspace.select_path(path[..path.size - 1]) }
-  editing.edit_part(:merge)
+  editing.edit_picked(:merge)
 }

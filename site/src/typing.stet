@@ -19,28 +19,50 @@ data Draft {
   line: Line,
 }
 
+// The text is `readable` if it's a note or a tie.
+type Reading = readable | emptied | mistyped
+
+// What she can do while there's a draft.
+pub type Exit =
+  // She presses Enter, or the focus goes anywhere else, as it does after a press of any button.
+  | leave_field
+  // She presses one of the keypad's notes or octaves, which hasn't yet taken the focus.
+  | pitch_key
+  | undo_key
+  | other_shortcut
+
+type Outcome = stay_open | keep_text | make_rest | unerase | revert | revert_and_say
+
+// What becomes of a half-typed note. The views only say which exit she took.
+table outcome_of(reading: Reading, exit: Exit) -> Outcome {
+  :readable | :leave_field                    => :keep_text
+  :readable | _                               => :stay_open
+  :emptied  | :leave_field                    => :make_rest
+  :emptied  | :pitch_key                      => :unerase
+  :emptied  | :undo_key or :other_shortcut    => :revert
+  :mistyped | :leave_field or :other_shortcut => :revert_and_say
+  :mistyped | :pitch_key                      => :stay_open
+  :mistyped | :undo_key                       => :revert
+}
+
 var draft: Draft? = none
 
-pub live is_emptied = @draft is some(typed) and typed.text.is_blank()
+live reading: Reading? = @draft.map(reading_of)
 
-pub live is_mistyped =
-  @draft is some(typed) and not @is_emptied and read_sound(typed.text, typed.before) is none
+pub live is_mistyped = @reading == :mistyped
 
-pub live is_unfinished = @is_emptied or @is_mistyped
+// Whether the Undo button has anything to do. Pressing it leaves the field first, which makes an
+// emptied note a rest, and so adds a step.
+pub live can_undo = history.can_undo or @reading == :emptied
 
 // The field of the part at `path` shows this in place of what the song has.
 pub fn unfinished_text(path: [Int]) -> Text? {
-  if @is_unfinished and @draft?.place.path == path { @draft?.text } else { none }
+  if @reading != :readable and @draft?.place.path == path { @draft?.text } else { none }
 }
 
-// After any other change, the draft's row may be showing a different part.
-task drop_draft {
-  restart on workspace.line, workspace.cursor.bar, workspace.cursor.voice
-
-  typed = @draft else return
-  is_same_line =
-    typed.place.bar == workspace.cursor.bar and typed.place.voice == workspace.cursor.voice
-  if not is_same_line or typed.line != workspace.line { @draft = none }
+fn reading_of(typed: Draft) -> Reading {
+  if typed.text.is_blank() { return :emptied }
+  if read_sound(typed.text, typed.before) is none { :mistyped } else { :readable }
 }
 
 // Returns the note or tie that `text` makes of a row that had `before`.
@@ -56,7 +78,7 @@ fn read_sound(text: Str, before: Sound) -> Sound? {
 pub fn type_note(text: Str, shown: Sound, is_erasing: Bool) {
   (before, unerased) = copy (@draft?.before else shown, @draft?.unerased else shown)
   sound: Sound = if text.is_blank() { unerased } else { read_sound(text, before) else before }
-  editing.type_sound(sound)
+  editing.type_sound(workspace.cursor, sound)
   @draft = Draft {
     place: workspace.cursor,
     text,
@@ -66,37 +88,38 @@ pub fn type_note(text: Str, shown: Sound, is_erasing: Bool) {
   }
 }
 
-// Leaves the draft's row with `sound`, and ends that step to undo.
-fn close_draft(take sound: Sound) {
-  typed = @draft.take() else return
-
-  // A press on another row has already picked that one.
-  picked = copy workspace.cursor
-  workspace.select(typed.place)
-  editing.type_sound(sound)
-  workspace.select(picked)
-  history.end_visit()
-}
-
-pub fn leave_note() {
-  if @is_emptied { return close_draft(:rest) }
-  if @is_mistyped { return refuse() }
-  if @draft.take() is not none { history.end_visit() }
-}
-
-// Gives the row back what it had before she typed in it.
-pub fn take_back() { close_draft(@draft?.before else return) }
-
-// The same, with a message if that was a mistake.
-pub fn refuse() {
-  if @is_mistyped and @draft is some(typed) {
-    toasts.show("“{typed.text.trim()}” isn’t a note or a tie, so the row is as it was.")
+// Returns whether that closed a draft.
+pub fn exit_by(exit: Exit) -> ignorable Bool {
+  typed = copy @draft else return false
+  match outcome_of(reading_of(typed), exit) {
+    :stay_open => return false
+    :keep_text => {}
+    :make_rest => rewrite_row(typed, :rest)
+    :unerase => rewrite_row(typed, typed.unerased)
+    :revert => rewrite_row(typed, typed.before)
+    :revert_and_say => {
+      toasts.show("“{typed.text.trim()}” isn’t a note or a tie, so the row is as it was.")
+      rewrite_row(typed, typed.before)
+    }
   }
 
-  take_back()
+  @draft = none
+  history.end_visit()
+  true
 }
 
-// Puts an emptied note back, so that leaving its field won't make it a rest.
-pub fn refill_note() {
-  if @is_emptied { close_draft(@draft?.unerased else return) }
+// The row may no longer be the picked one, since a press on another picks that before the blur.
+fn rewrite_row(typed: Draft, sound: Sound) {
+  editing.type_sound(typed.place, sound)
+  workspace.show_cursor()
+}
+
+// After any other change, the draft's row may be showing a different part, so nothing is written.
+task forget_stale_draft {
+  restart on workspace.line, workspace.cursor.bar, workspace.cursor.voice
+
+  typed = @draft else return
+  is_same_line =
+    typed.place.bar == workspace.cursor.bar and typed.place.voice == workspace.cursor.voice
+  if not is_same_line or typed.line != workspace.line { @draft = none }
 }

@@ -22,8 +22,9 @@ pub fn Cursor.holds(self, other: Cursor) -> Bool {
 var chosen = Cursor {}
 pub live cursor = if @chosen.is_in(library.song) { @chosen } else { Cursor {} }
 
-// This goes up even when she picks the same part again, which she may have scrolled away from.
-pub var times_chosen = 0
+// The chart brings the cursor into view whenever this goes up. It does so even when she picks the
+// same part again, since she may have scrolled away.
+pub var times_shown = 0
 
 pub live score = score_of(library.song.bars)
 pub live breaths_by_bar = @score.map(scored => breaths_in(@score, scored.index, library.song.tempo))
@@ -43,7 +44,9 @@ pub fn move_to(take place: Cursor, move: pick.Move) {
 
 pub fn select(place: Cursor) {
   move_to(place, :selected)
-  @times_chosen += 1
+  show_cursor()
 }
+
+pub fn show_cursor() { @times_shown += 1 }
 
 pub fn select_path(path: [Int]) { select(Cursor { ..@cursor, path }) }
