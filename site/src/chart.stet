@@ -7,7 +7,7 @@ import ./music/layout { Cell }
 import ./music/score { Lane, ScoredBar, common_pulse }
 import ./music/singing { Interval }
 import ./music/song { Voice }
-import ./player
+import ./playhead
 import ./scrolling
 import ./wording {
   cross_rhythm_label, division_label, figure_label, place_label, pulses_label, sound_label,
@@ -32,7 +32,7 @@ const wide_letter_width = 0.85
 const cell_margin = 1.0
 
 pub view Chart() {
-  live bar_to_show = player.sounding_bar else workspace.cursor.bar
+  live bar_to_show = playhead.sounding_bar else workspace.cursor.bar
 
   // This comes first, so that on a phone the chart opens at the sounding bar.
   task keep_note_in_view {
@@ -97,7 +97,7 @@ view ChartBar(bar: ScoredBar, breaths: [Interval]) {
         <Backdrop bar={bar} figures={@figures} breaths={breaths}/>
         for lane in bar.lanes { <ChartLane bar={bar.index} lane={lane}/> }
         for i, entry in bar.entries key i { <EntryMark entry={entry}/> }
-        if player.sounding_bar == bar.index { <Playhead/> }
+        if playhead.sounding_bar == bar.index { <Playhead/> }
       </div>
     </div>
   </section>
@@ -344,5 +344,5 @@ fn text_width(text: Str) -> F64 {
 }
 
 view Playhead() {
-  <span class="playhead" style.left="{player.progress * 100.0}%"></span>
+  <span class="playhead" style.left="{playhead.progress * 100.0}%"></span>
 }

@@ -7,6 +7,7 @@ import ./music/score { Lane, ScoredBar }
 import ./music/singing { Interval }
 import ./pick
 import ./player
+import ./playhead
 import ./wheel { Wheel }
 import ./wording { cross_rhythm_label, figure_label, figure_noun, figure_title, steps_label }
 import ./workspace
@@ -16,13 +17,13 @@ const no_step = -1
 
 pub view Lesson() {
   // A looped figure follows the pick, so there the pick is shown without waiting to be heard.
-  live followed: Int? = if player.mode == :one_figure { none } else { player.sounding_bar }
+  live followed: Int? = if player.mode == :one_figure { none } else { playhead.sounding_bar }
   live bar: ScoredBar = workspace.score.first_where(it => @followed == it.index) else workspace.bar
   live figures = figures_of(@bar)
   live picked = if @bar.index == workspace.cursor.bar { pick.figure.span.from } else { no_step }
 
-  live sounding: Figure? = if player.sounding_bar == @bar.index {
-    @figures.last_where(figure => figure.span.start().to_float() <= player.progress)
+  live sounding: Figure? = if playhead.sounding_bar == @bar.index {
+    @figures.last_where(figure => figure.span.start().to_float() <= playhead.progress)
   } else {
     none
   }
@@ -153,7 +154,7 @@ view VoiceCounts(bar: Int, figure: Figure, lane: Lane) {
 }
 
 view CountChip(bar: Int, figure: Figure, time: BarTime, label: Str) {
-  live is_ahead = player.sounding_bar == bar and player.progress <= time.to_float()
+  live is_ahead = playhead.sounding_bar == bar and playhead.progress <= time.to_float()
 
   number = figure.pulse_at(time) else return
 

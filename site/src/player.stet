@@ -1,57 +1,36 @@
 // Plays the song a bar at a time, so that a change is soon heard. A looped figure is played as if
-// it were a short bar.
+// it were a short bar. Each bar goes to the speakers' queue and to the playhead, which each keep
+// their own clock.
 import ./library
-import ./music/lineup { BarId }
 import ./music/performance { SungNote, click_times, figure_clicks, round_of, seconds_in, turn_for }
 import ./music/song { Voice }
 import ./music/span { Span, whole_bar }
 import ./order
 import ./pick
+import ./playhead { Pass }
+import ./speaker_queue
 import ./synth { Speakers }
 import ./workspace
 
-// The first bar is heard this many seconds after it's queued.
-const latency = 0.1
-
-// The others are queued this many seconds ahead, so that a busy page doesn't make the music
-// stumble. A queued bar can't be changed, so this has to stay under the second that README.md
-// promises.
-const lookahead = 0.9
 const top_up_interval = 50ms
-
-// Speakers may start two seconds late, and the playhead then runs ahead of them. It's never let
-// further ahead than this, so that a song still ends if they don't start at all.
-const longest_lead = 2.0 + 3.0 * latency
 
 pub type Mode = stopped | whole_song | one_bar | one_figure
 
-// `span` is the part of the bar that's played. `start` and `length` are in seconds, on the clock
-// that `now` reads.
-data Pass { bar: BarId, span: Span, start: F64, length: F64 }
-
-fn Pass.end(self) -> F64 { @start + @length }
+// What's to be heard of one bar. `ringing` is what will be left of its tied notes as it ends.
+data Passage {
+  span: Span,
+  seconds: F64,
+  notes: List<SungNote>,
+  clicks: List<F64>,
+  cuts_off: Bool = false,
+  ringing: List<SungNote> = [],
+}
 
 pub var mode = Mode.stopped
 pub var muted = List<Voice>()
 pub var has_clicks = false
 
-// How far along the sounding bar the music is, from 0 to 1.
-pub var progress = 0.0
-
-// The first is sounding, and the rest have been queued after it.
-var passes = List<Pass>()
 var ringing = List<SungNote>()
-var opened_at = Clock.monotonic()
-
-// When the bars that have been queued will end, on the audio clock.
-var queued_until = 0.0
-
-// This is none while a bar that has been deleted is finishing.
-pub live sounding_bar: Int? = if @passes.first() is some(pass) {
-  order.lineup.position_of(pass.bar)
-} else {
-  none
-}
 
 pub fn toggle(wanted: Mode) {
   if @mode == wanted { return stop() }
@@ -72,12 +51,10 @@ fn stop() {
 
 fn switch_to(wanted: Mode) {
   @mode = wanted
-  @passes = []
   @ringing = []
-  @queued_until = 0.0
+  playhead.clear()
+  speaker_queue.clear()
 }
-
-fn now() -> F64 { F64((Clock.monotonic() - @opened_at).ms()) / 1000.0 }
 
 // A run of keys can keep every timer waiting, so each change to the song also tops up the queue.
 task perform {
@@ -85,7 +62,7 @@ task perform {
   restart on @mode, library.song
 
   loop {
-    queue_ahead()
+    top_up()
     if is_over() { break }
     await sleep(top_up_interval)
   }
@@ -93,75 +70,65 @@ task perform {
   stop()
 }
 
-fn queue_ahead() {
+fn top_up() {
   // The clocks are read once, so that this ends even if a bar takes longer to queue than to sing.
-  (audio_time, page_time) = (Speakers.time(), now())
-  while is_due(audio_time, page_time) { queue_pass(next_bar() else return) }
-}
+  (audio_time, page_time) = (speaker_queue.now(), playhead.now())
 
-// If the speakers are very late, it's the playhead that needs the next bar first.
-fn is_due(audio_time: F64, page_time: F64) -> Bool {
-  last = @passes.last() else return true
-  @queued_until < audio_time + lookahead or last.end() < page_time + latency
+  // If the speakers are very late, it's the playhead that needs the next bar first.
+  while speaker_queue.needs_more(audio_time) or playhead.needs_more(page_time) {
+    queue_bar(next_bar() else return)
+  }
 }
 
 fn next_bar() -> Int? {
   if @mode != :whole_song { return workspace.cursor.bar }
-  next = if @passes.last() is some(last) { order.lineup.position_after(last.bar) } else { 0 }
+  next = if playhead.last_bar() is some(last) { order.lineup.position_after(last) } else { 0 }
   if next < workspace.score.size { next } else { none }
 }
 
 fn is_over() -> Bool {
-  last = @passes.last() else return false
-  is_heard = Speakers.time() >= @queued_until or now() + latency >= last.end() + longest_lead
-  next_bar() is none and now() >= last.end() and is_heard
+  playhead.has_finished()
+    and next_bar() is none
+    and (speaker_queue.is_all_heard() or playhead.is_too_far_ahead())
 }
 
-fn queue_pass(bar: Int) {
-  // After a long pause, as when the device has slept, go on from now rather than catch up.
-  start = if @passes.last() is some(last) { max(last.end(), now()) } else { now() + latency }
-  (span, length): (Span, F64) = if @mode == :one_figure {
-    (pick.figure.span, play_figure())
-  } else {
-    (whole_bar, play_bar(bar))
-  }
-
-  if @passes.is_empty() { @progress = span.start().to_float() }
-  @passes.push(Pass { bar: order.lineup.id_at(bar), span, start, length })
+fn queue_bar(index: Int) {
+  start = playhead.next_start()
+  passage = if @mode == :one_figure { figure_passage() } else { bar_passage(index) }
+  speaker_queue.hand_over(passage.notes, passage.clicks, passage.seconds, passage.cuts_off)
+  @ringing = passage.ringing
+  playhead.add(Pass {
+    bar: order.lineup.id_at(index),
+    span: passage.span,
+    start,
+    seconds: passage.seconds,
+  })
 }
 
-// Returns how many seconds the bar lasts.
-fn play_bar(index: Int) -> F64 {
+fn bar_passage(index: Int) -> Passage {
   tempo = library.song.tempo
   is_alone = @mode == :one_bar
   bars = workspace.score[index..if is_alone { index + 1 } else { workspace.score.size }]
   turn = turn_for(bars, library.song.key, tempo, @muted, @ringing)
-  clicks: List<F64> = if @has_clicks { click_times(bars[0], tempo) } else { [] }
-  seconds = seconds_in(bars[0], tempo)
-  queue(turn.notes, clicks, seconds, turn.cuts_off)
-  @ringing = turn.ringing
-  seconds
+  Passage {
+    span: whole_bar,
+    seconds: seconds_in(bars[0], tempo),
+    notes: turn.notes,
+    clicks: if @has_clicks { click_times(bars[0], tempo) } else { [] },
+    cuts_off: turn.cuts_off,
+    ringing: turn.ringing,
+  }
 }
 
-// Returns how many seconds the picked figure lasts.
-fn play_figure() -> F64 {
+fn figure_passage() -> Passage {
   tempo = library.song.tempo
   round = round_of(workspace.bar, pick.figure, library.song.key, tempo, @muted)
-  clicks: List<F64> = if @has_clicks { figure_clicks(pick.figure, tempo) } else { [] }
-  queue(round.notes, clicks, round.seconds, false)
-  round.seconds
-}
-
-fn queue(notes: [SungNote], clicks: [F64], seconds: F64, cuts_off: Bool) {
-  start = next_bar_line()
-  Speakers.queue_bar(notes, clicks, start, cuts_off)
-  @queued_until = start + seconds
-}
-
-// Returns when the next bar should begin, on the audio clock.
-fn next_bar_line() -> F64 {
-  time = Speakers.time()
-  if time < @queued_until { min(@queued_until, time + longest_lead) } else { time + latency }
+  Passage {
+    span: pick.figure.span,
+    seconds: round.seconds,
+    notes: round.notes,
+    clicks: if @has_clicks { figure_clicks(pick.figure, tempo) } else { [] },
+  }
 }
 
 task move_playhead {
@@ -169,11 +136,7 @@ task move_playhead {
 
   loop {
     _ = await Window.next_frame()
-    while @passes.get(1) is some(next) and next.start <= now() { _ = @passes.remove(0) }
-    if @passes.first() is some(pass) {
-      heard = ((now() - pass.start) / pass.length).clamp(0.0, 1.0)
-      @progress = pass.span.start().to_float() + heard * pass.span.length().to_float()
-    }
+    playhead.advance()
   }
 }
 

@@ -6,7 +6,7 @@ import ./music/fraction { Fraction }
 import ./music/score { Lane, ScoredBar }
 import ./music/singing { Interval }
 import ./music/song { Voice }
-import ./player
+import ./playhead
 import ./wording { figure_title }
 
 const rim = 104.0
@@ -107,7 +107,7 @@ view Arc(sector: Sector, radius: F64, width: F64) {
 }
 
 view Hand(figure: Figure) {
-  live turn = (player.progress - figure.span.start().to_float()) / figure.span.length().to_float()
+  live turn = (playhead.progress - figure.span.start().to_float()) / figure.span.length().to_float()
 
   <line class="hand" y2={-rim} transform="rotate({@turn * 360.0})"/>
 }
