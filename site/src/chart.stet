@@ -2,34 +2,19 @@
 import icons { Icon }
 import ./music/entries { Entry }
 import ./music/figures { Figure, figures_of }
-import ./music/fraction { BarTime, Fraction }
 import ./music/layout { Cell }
 import ./music/score { Lane, ScoredBar, common_pulse }
 import ./music/singing { Interval }
 import ./music/song { Voice }
 import ./playhead
+import ./ruler { is_numbered_in_full, numbered_times, numerals_of, percent }
 import ./scrolling
+import ./widths { lines_for, paper_width, widest_bar, width_needed, width_to_read }
 import ./wording {
   cross_rhythm_label, division_label, figure_label, place_label, pulses_label, sound_label,
   steps_label,
 }
 import ./workspace { Cursor }
-
-// Beyond this many pulses in a figure, only those with a shared entry are numbered.
-const most_numbered_pulses = 36
-
-// These widths are in rem.
-const narrowest_bar = 14.0
-const widest_bar = 120.0
-const paper_width = 40.0
-const widest_for_numbers = 46.0
-const pulse_width = 1.15
-const digit_width = 0.42
-const number_margin = 0.11
-const thin_letter_width = 0.3
-const letter_width = 0.5
-const wide_letter_width = 0.85
-const cell_margin = 1.0
 
 pub view Chart() {
   live bar_to_show = playhead.sounding_bar else workspace.cursor.bar
@@ -161,8 +146,6 @@ view FigureBand(bar: ScoredBar, figure: Figure) {
   </div>
 }
 
-data Numeral { time: BarTime, text: Text }
-
 view Count(bar: ScoredBar, figures: [Figure], width: F64) {
   live numerals = figures.flat_map(figure => numerals_of(bar, figure))
   live lines = lines_for(@numerals, width)
@@ -185,30 +168,6 @@ view Count(bar: ScoredBar, figures: [Figure], width: F64) {
       </span>
     }
   </div>
-}
-
-fn numerals_of(bar: ScoredBar, figure: Figure) -> List<Numeral> {
-  numbered_times(bar, figure)
-    .filter_map(time => Numeral { time, text: "{try figure.pulse_at(time)}" })
-}
-
-// Each number goes on the lowest line that has room for it, in a bar of this width.
-fn lines_for(numerals: [Numeral], width: F64) -> List<Int> {
-  var lines = List<Int>(), filled_to = List<F64>()
-  for numeral in numerals {
-    middle = numeral.time.to_float() * width
-    half = (F64(numeral.text.size) * digit_width + number_margin) / 2.0
-    line = filled_to.find_where(end => end <= middle - half) else filled_to.size
-    if line == filled_to.size {
-      filled_to.push(middle + half)
-    } else {
-      filled_to[line] = middle + half
-    }
-
-    lines.push(line)
-  }
-
-  lines
 }
 
 view Backdrop(bar: ScoredBar, figures: [Figure], breaths: [Interval]) {
@@ -288,59 +247,6 @@ view EntryMark(entry: Entry) {
   >
     for voice in Voice.all { <span class.dot={entry.voices.has(voice)}></span> }
   </div>
-}
-
-pub fn percent(share: Fraction) -> F64 { (share.to_float() * 100_000.0).round() / 1000.0 }
-
-fn is_numbered_in_full(figure: Figure) -> Bool {
-  figure.pulses is some(pulses) and pulses <= most_numbered_pulses
-}
-
-pub fn numbered_times(bar: ScoredBar, figure: Figure) -> List<BarTime> {
-  pulses = figure.pulses else return []
-  if is_numbered_in_full(figure) { return figure.divided_in(pulses) }
-  figure.entries(bar).map(entry => entry.time)
-}
-
-// A bar is drawn to scale, so it's as wide as its most crowded syllable needs.
-fn width_needed(bar: ScoredBar, figures: [Figure]) -> F64 {
-  var width = narrowest_bar
-  for figure in figures {
-    numbers = F64(numbered_times(bar, figure).size) * pulse_width
-    width = max(width, min(numbers / figure.span.length().to_float(), widest_for_numbers))
-  }
-
-  for lane in bar.lanes { width = max(width, width_to_read(lane)) }
-
-  min(width, widest_bar)
-}
-
-fn width_to_read(lane: Lane) -> F64 {
-  var width = 0.0
-  for cell in lane.cells {
-    text = if cell.sound is :note(note) {
-      max(text_width(note.pitch.label()), text_width(note.syllable))
-    } else {
-      0.0
-    }
-
-    width = max(width, (text + cell_margin) / cell.span.length().to_float())
-  }
-
-  width
-}
-
-fn text_width(text: Str) -> F64 {
-  var width = 0.0
-  for letter in text.chars {
-    width += match letter {
-      'i' | 'j' | 'l' | ',' | '-' | '.' | '\'' => thin_letter_width
-      ' '..='?' | 'a'..='k' | 'n'..='v' | 'x'..='z' => letter_width
-      else => wide_letter_width
-    }
-  }
-
-  width
 }
 
 view Playhead() {

@@ -1,10 +1,10 @@
 // The rows of the outline: one for each beat of the voice, and one for each part inside it.
 import browser
-import ./chart { percent }
 import ./editing
 import ./music/part { Sound, Syllable, Weight, max_syllable_size, max_weight, part_at }
 import ./music/score { Lane }
 import ./music/span { Span }
+import ./ruler { percent }
 import ./typing
 import ./wording { place_label }
 import ./workspace

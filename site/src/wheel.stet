@@ -1,12 +1,12 @@
 // A figure drawn as a clock face, with a ring for each voice. Time runs clockwise from the top.
 import math { tau }
-import ./chart { numbered_times, percent }
 import ./music/figures { Figure }
 import ./music/fraction { Fraction }
 import ./music/score { Lane, ScoredBar }
 import ./music/singing { Interval }
 import ./music/song { Voice }
 import ./playhead
+import ./ruler { numbered_times, percent }
 import ./wording { figure_title }
 
 const rim = 104.0
