@@ -1,7 +1,7 @@
 // How to teach the chosen bar, a figure at a time: what to count, and on which counts each voice
 // sings.
 import widgets/tabs
-import ./music/figures { Figure, figure_with, figures_of }
+import ./music/figures { Figure, figures_of }
 import ./music/fraction { BarTime, Fraction }
 import ./music/score { Lane, ScoredBar }
 import ./music/singing { Interval }
@@ -12,30 +12,27 @@ import ./wheel { Wheel }
 import ./wording { cross_rhythm_label, figure_label, figure_noun, figure_title, steps_label }
 import ./workspace
 
-// Nothing is picked in a bar that's only shown because it's sounding.
-const no_step = -1
+// The lesson follows whatever is sounding, unless that's a looped figure. The loop itself follows
+// the pick, which is then shown without waiting to be heard.
+live follows_music = player.mode != :one_figure
 
 pub view Lesson() {
-  // A looped figure follows the pick, so there the pick is shown without waiting to be heard.
-  live followed: Int? = if player.mode == :one_figure { none } else { playhead.sounding_bar }
-  live bar: ScoredBar = workspace.score.first_where(it => @followed == it.index) else workspace.bar
-  live figures = figures_of(@bar)
-  live picked = if @bar.index == workspace.cursor.bar { pick.figure.span.from } else { no_step }
+  live sounding: ScoredBar? = workspace.score.first_where(it => playhead.sounding_bar == it.index)
+  live bar: ScoredBar = if @follows_music { @sounding else workspace.bar } else { workspace.bar }
 
-  live sounding: Figure? = if playhead.sounding_bar == @bar.index {
-    @figures.last_where(figure => figure.span.start().to_float() <= playhead.progress)
-  } else {
-    none
-  }
+  <BarLesson bar={@bar}/>
+}
 
-  live shown: Figure = if @followed is not none and @sounding is some(figure) {
-    figure
-  } else {
-    pick.figure
-  }
+view BarLesson(bar: ScoredBar) {
+  live figures = figures_of(bar)
+
+  // Nothing is picked in a bar that's only shown because it's sounding.
+  live picked: Figure? = if bar.index == workspace.cursor.bar { pick.figure } else { none }
+  live sounding: Figure? = playhead.figure_in(bar.index, @figures)
+  live taught: Figure = if @follows_music { @sounding else pick.figure } else { pick.figure }
 
   if @figures.size == 1 {
-    <FigureLesson bar={@bar} figure={@shown} is_sounding={@sounding == @shown}/>
+    <FigureLesson bar={bar} figure={@taught} is_sounding={@sounding == @taught}/>
     return
   }
 
@@ -43,17 +40,17 @@ pub view Lesson() {
     id="figures"
     class="figures"
     aria-label="Figure"
-    items={@figures.map(figure => Int(figure.span.from))}
+    items={@figures.map(figure => some(figure))}
     selected={@picked}
-    on.select={pick.choose(@bar.index, value)}
+    on.select={if value is some(figure) { pick.choose(bar.index, figure) }}
   >
-    view label(step) {
-      figure = figure_with(@figures, step)
-      <FigureChoice bar={@bar} figure={figure} is_sounding={@sounding == figure}/>
+    view label(item) {
+      figure = item else return
+      <FigureChoice bar={bar} figure={figure} is_sounding={@sounding == figure}/>
     }
   </tabs.Tabs>
   <tabs.Panel id="figures" class="taught">
-    <FigureLesson bar={@bar} figure={@shown} is_sounding={@sounding == @shown}/>
+    <FigureLesson bar={bar} figure={@taught} is_sounding={@sounding == @taught}/>
   </tabs.Panel>
 }
 

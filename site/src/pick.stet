@@ -20,12 +20,12 @@ live first_step = if @remembered is some(it)
 
 pub live figure: Figure = figure_with(figures_of(workspace.bar), @first_step)
 
-pub fn choose(bar: Int, step: Int) {
+pub fn choose(bar: Int, chosen: Figure) {
   if bar != workspace.cursor.bar {
     workspace.select(Cursor { bar, voice: workspace.cursor.voice })
   }
 
-  @remembered = Pick { song_id: library.song_id, bar, step }
+  @remembered = Pick { song_id: library.song_id, bar, step: chosen.span.from }
 }
 
 // Why the cursor is being placed. An edit, an Undo or a Redo gives the song's new bars.

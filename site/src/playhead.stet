@@ -1,5 +1,6 @@
 // Where the music is shown to be. All its times are on the page's clock, so it runs ahead of
 // speakers that start late. Their clock is in speaker_queue.stet.
+import ./music/figures { Figure }
 import ./music/lineup { BarId }
 import ./music/span { Span }
 import ./order
@@ -28,6 +29,12 @@ pub live sounding_bar: Int? = if @passes.first() is some(pass) {
   order.lineup.position_of(pass.bar)
 } else {
   none
+}
+
+// Which of a bar's figures is sounding, if any is.
+pub fn figure_in(bar: Int, figures: [Figure]) -> Figure? {
+  if @sounding_bar != bar { return none }
+  figures.last_where(figure => figure.span.start().to_float() <= @progress)
 }
 
 pub fn now() -> PageTime {
