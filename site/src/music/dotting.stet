@@ -1,20 +1,14 @@
 // Dots a note. That moves just one moment in its line, at which it ends and the next one begins.
-part proofs/dotting
+part specs/dotting, proofs/dotting
 
-import ./dotted {
-  are_alike, are_smallest, can_begin_with, can_reweigh, dotted_length, dotted_lengths, dotted_tick,
-  dotted_time, ends_its_beat, follows_dot, is_end_of, is_half_as_long_again, has_new_lengths,
-  is_reweighed, share_at, weights_of,
-}
 import ./edits { Refusal, keeps_other_beats }
 import ./fraction { BarTime, is_same, max_ticks }
-import ./layout { Cell, Time, cells_of, has_room, lays_out, time_due, time_of }
+import ./layout { Cell, Time, cells_of, has_room, lays_out, share_of, time_due, time_of }
 import ./part {
   Line, Part, Parts, depth, greatest_depth, max_weight, part_at, sound_at, sounds_in, sounds_under,
   weights,
 }
 import ./span { Span, whole_bar }
-import ./validity { can_dot, can_take_time }
 
 // This bounds `new_tick`, and leaves room to multiply by a weight.
 const max_new_tick = 3 * max_ticks * max_ticks
@@ -62,46 +56,6 @@ pub fn dot(line: Line, path: [Int]) -> Parts fails Refusal {
   }
 
   beats
-}
-
-// `beats` is the line with that note dotted, and the dot was one that could be made.
-pub spec fn is_dotted(line: Line, beats: [Part], path: [Int]) -> Bool {
-  cells = cells_of(line)
-  any at in 0..cells.size - 1 {
-    cells[at].path == path
-      and can_take_time(cells[at], cells[at + 1])
-      and is_reweighed(line.beats, beats, time_of(whole_bar), cells[at].span)
-  }
-}
-
-// A dot makes the note exactly half as long again, and only the next note or rest gives way.
-pub proof fn a_dot_is_exact(line: Line, dotted: Line, path: [Int]) {
-  require is_dotted(line, dotted.beats, path)
-  claim if cells_of(line) returns before and cells_of(dotted) returns after {
-    any at in 0..before.size - 1 {
-      before[at].path == path
-        and can_take_time(before[at], before[at + 1])
-        and every i in 0..before.size {
-          any now in after { follows_dot(before, at, i, now) }
-        }
-    }
-  }
-
-  if cells_of(line) returns before and cells_of(dotted) returns after {
-    prove every at in 0..before.size - 1 {
-      if is_reweighed(line.beats, dotted.beats, time_of(whole_bar), before[at].span) {
-        every i in 0..before.size {
-          any now in after { follows_dot(before, at, i, now) }
-        }
-      }
-    } by {
-      prove every i in 0..before.size {
-        any now in after { follows_dot(before, at, i, now) }
-      } by {
-        cell_is_dotted(line, dotted, before, after, at, i)
-      }
-    }
-  }
 }
 
 // How long a span is once `note` is dotted, with each of its ticks cut into `2 * note.ticks`.

@@ -1,18 +1,18 @@
-// The changes that can be made to a line, and how far each one may reach.
-import ./dotted { ends_its_beat }
-import ./dotting { a_dot_is_exact, dot, is_dotted }
+// The changes that can be made to a line.
+part specs/edits, proofs/edits
+
+import ./dotting { a_dot_is_exact, can_dot, dot, ends_its_beat, is_dotted }
+import ./faithful { held_into }
 import ./fraction { is_same }
 import ./layout { Cell, cells_are_as_written, cells_of }
 import ./part {
-  Body, Line, Part, Parts, Sound, Weight, are_within, depth, levels, silence, sound_at, sound_count,
-  sounds_in, sounds_under,
+  Body, Line, Part, Parts, Sound, Weight, are_within, depth, levels, max_levels, max_parts,
+  max_sounds, silence, sound_at, sound_count, sounds_in, sounds_under,
 }
+import ./solfa { Pitch }
 import ./song { Song, Voice, differ_only_in }
 import ./span
-import ./validity {
-  can_edit, can_edit_part, can_join, can_leave_beat, can_outdent, is_valid, meets_an_only_child,
-  sounds_added,
-}
+import ./ties { pitch_after }
 
 pub type Pieces = Int where 2 <= it <= part.max_parts
 
@@ -54,62 +54,6 @@ pub table Refusal  | message: Str {
 pub data Edited { line: Line, path: List<Int> }
 
 data Siblings { parts: Parts, path: List<Int> }
-
-// These are the only edits that reach past their beat's time, and change how the bar is cut up.
-pub spec fn redivides_bar(beats: [Part], path: [Int], change: Edit) -> Bool {
-  if change is :dot { return ends_its_beat(beats, path) }
-  path.size == 1 and match change {
-    :weigh(_) | :add_after | :move_earlier | :move_later => true
-    :remove => beats.get(path[0])?.body == silence.body
-    else => false
-  }
-}
-
-pub spec fn have_same_weights(before: [Part], after: [Part]) -> Bool {
-  after.size == before.size and every i in 0..before.size { after[i].weight == before[i].weight }
-}
-
-// Indenting a whole beat also changes the beat that it goes into, and a part that leaves its beat
-// takes the place of the rest or tie after it.
-pub spec fn is_involved(beats: [Part], beat: Int, path: [Int], change: Edit) -> Bool {
-  path.first() == beat
-    or (change is :indent and path.size == 1 and beat == path[0] - 1)
-    or (change is :outdent
-      and path.size == 2
-      and beat == path[0] + 1
-      and beats.get(beat)?.body is some(:single(:rest | :tie)))
-}
-
-pub spec fn keeps_other_beats(before: [Part], after: [Part], path: [Int], change: Edit) -> Bool {
-  have_same_weights(before, after) and every beat in 0..before.size {
-    is_involved(before, beat, path, change) or identical(after[beat], before[beat])
-  }
-}
-
-// Even then, the beats that she didn't pick keep their weights and all that's written in them.
-pub spec fn redivides_as_asked(before: [Part], after: [Part], at: Int, change: Edit) -> Bool {
-  0 <= at < before.size and match change {
-    :weigh(weight) => after == before[..at] + [Part { ..before[at], weight }] + before[at + 1..]
-    :add_after => after.size == before.size + 1 and after[..at + 1] + after[at + 2..] == before
-    :remove => after == before[..at] + before[at + 1..]
-    :move_earlier => swaps(before, after, at - 1)
-    :move_later => swaps(before, after, at)
-    else => true
-  }
-}
-
-pub spec fn swaps(before: [Part], after: [Part], first: Int) -> Bool {
-  0 <= first < before.size - 1
-    and after == before[..first] + [before[first + 1], before[first]] + before[first + 2..]
-}
-
-// A whole beat's indent isn't one of these, since it leaves a rest or a tie, and nor is the outdent
-// that takes that back.
-pub spec fn only_retimes(path: [Int], change: Edit) -> Bool {
-  change is :weigh(_) | :dot
-    or (change is :indent and path.size > 1)
-    or (change is :outdent and path.size > 2)
-}
 
 // `is_tied_over` says that the voice's next bar begins with a tie.
 pub fn apply(line: Line, path: [Int], change: Edit, is_tied_over: Bool) -> Edited fails Refusal {
@@ -185,105 +129,6 @@ pub fn apply_to_song(song: Song, at: Int, voice: Voice, path: [Int], change: Edi
 
 fn begins_with_tie(song: Song, at: Int, voice: Voice) -> Bool {
   song.bars.get(at) is some(bar) and first_sound(:group(bar.line(voice).beats)) is :tie
-}
-
-// Editing inside one beat never shifts a note outside it. The other beats have just the cells that
-// they had, with the same sounds at the same times.
-pub proof fn other_notes_stay(
-  line: Line,
-  path: [Int],
-  change: Edit,
-  is_tied_over: Bool,
-  cell: Cell,
-) {
-  require not redivides_bar(line.beats, path, change)
-  require cell.path.size > 0 and not is_involved(line.beats, cell.path[0], path, change)
-
-  claim if apply(line, path, change, is_tied_over) returns edited
-      and cells_of(line) returns before
-      and cells_of(edited.line) returns after {
-    after.has(cell) == before.has(cell)
-  }
-
-  if apply(line, path, change, is_tied_over) returns edited
-      and cells_of(line) returns before
-      and cells_of(edited.line) returns after {
-    cells_are_as_written(before, line, cell)
-    cells_are_as_written(after, edited.line, cell)
-  }
-}
-
-// The same from the singers' side: whatever is done to a part of a beat, nobody has to relearn a
-// note in another. Nor a tie, but for the whole beat that an outdented part takes.
-pub proof fn no_note_is_disturbed(
-  line: Line,
-  path: [Int],
-  change: Edit,
-  is_tied_over: Bool,
-  cell: Cell,
-) {
-  require path.size > 1 and cell.path.first() != path[0] and cell.sound is not :rest
-  require not (change is :outdent
-    and path.size == 2
-    and cell.sound is :tie
-    and cell.path == [path[0] + 1])
-
-  claim if apply(line, path, change, is_tied_over) returns edited
-      and cells_of(line) returns before
-      and cells_of(edited.line) returns after {
-    if before.has(cell) {
-      any now in after { is_unmoved(cell, now) }
-    }
-  }
-
-  if change is :dot {
-    if apply(line, path, change, is_tied_over) returns edited {
-      a_dot_is_exact(line, edited.line, path)
-    }
-  } else if cell.path.size > 0 and not is_involved(line.beats, cell.path[0], path, change) {
-    other_notes_stay(line, path, change, is_tied_over, cell)
-  }
-}
-
-// A dot that takes time from the next beat's rest leaves the same times in other ticks.
-pub spec fn is_unmoved(was: Cell, now: Cell) -> Bool {
-  now.path == was.path
-    and now.sound == was.sound
-    and is_same(now.span.start(), was.span.start())
-    and is_same(now.span.end(), was.span.end())
-}
-
-// Two beats that change places have the same time between them, so no other beat moves.
-pub proof fn a_swap_moves_no_other_beat(before: Line, after: Line, first: Int, cell: Cell) {
-  require swaps(before.beats, after.beats, first)
-  require cell.path.size > 0 and cell.path[0] != first and cell.path[0] != first + 1
-
-  claim if cells_of(before) returns earlier and cells_of(after) returns later {
-    later.has(cell) == earlier.has(cell)
-  }
-
-  at = cell.path[0]
-  (old_weights, new_weights) =
-    (before.beats.map(beat => Int(beat.weight)), after.beats.map(beat => Int(beat.weight)))
-  prove new_weights
-    == old_weights[..first]
-      + [old_weights[first + 1], old_weights[first]]
-      + old_weights[first + 2..]
-  prove new_weights.sum() == old_weights.sum()
-  if 0 <= at < before.beats.size { prove new_weights[..at].sum() == old_weights[..at].sum() }
-
-  prove sound_at(after.beats, cell.path) == sound_at(before.beats, cell.path)
-  prove layout.is_on_time(cell, after.beats, span.whole_bar)
-    == layout.is_on_time(cell, before.beats, span.whole_bar)
-  if cells_of(before) returns earlier and cells_of(after) returns later {
-    cells_are_as_written(earlier, before, cell)
-    cells_are_as_written(later, after, cell)
-  }
-}
-
-spec fn keeps_sounds(before: [Part], after: [Part], change: Edit) -> Bool {
-  if change is :indent | :outdent | :weigh(_) { return sounds_in(after) == sounds_in(before) }
-  sounds_in(after).size <= sounds_in(before).size + sounds_added([], change)
 }
 
 fn edit_within(parts: Parts, path: [Int], change: Edit) -> Siblings fails Refusal {

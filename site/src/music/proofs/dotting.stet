@@ -1,5 +1,35 @@
 part of dotting
 
+// A dot makes the note exactly half as long again, and only the next note or rest gives way.
+pub proof fn a_dot_is_exact(line: Line, dotted: Line, path: [Int]) {
+  require is_dotted(line, dotted.beats, path)
+  claim if cells_of(line) returns before and cells_of(dotted) returns after {
+    any at in 0..before.size - 1 {
+      before[at].path == path
+        and can_take_time(before[at], before[at + 1])
+        and every i in 0..before.size {
+          any now in after { follows_dot(before, at, i, now) }
+        }
+    }
+  }
+
+  if cells_of(line) returns before and cells_of(dotted) returns after {
+    prove every at in 0..before.size - 1 {
+      if is_reweighed(line.beats, dotted.beats, time_of(whole_bar), before[at].span) {
+        every i in 0..before.size {
+          any now in after { follows_dot(before, at, i, now) }
+        }
+      }
+    } by {
+      prove every i in 0..before.size {
+        any now in after { follows_dot(before, at, i, now) }
+      } by {
+        cell_is_dotted(line, dotted, before, after, at, i)
+      }
+    }
+  }
+}
+
 proof fn sounds_stay(before: [Part], after: [Part], time: Time, note: Span) {
   require is_reweighed(before, after, time, note)
   claim sounds_in(after) == sounds_in(before)

@@ -1,8 +1,33 @@
-// Spells out what a dot does to a line's times and weights. `note` is the dotted note's old span.
-import ./fraction { is_same }
-import ./layout { Cell, Time, share_of, time_due, time_of }
-import ./part { Part, max_weight }
-import ./span { Span, whole_bar }
+// Says when a dot can be made, and what it does to a line's times and weights. Where `note` is a
+// Span, it's the time that the dotted note had before.
+part of dotting
+
+// `beats` is the line with that note dotted, and the dot was one that could be made.
+pub spec fn is_dotted(line: Line, beats: [Part], path: [Int]) -> Bool {
+  cells = cells_of(line)
+  any at in 0..cells.size - 1 {
+    cells[at].path == path
+      and can_take_time(cells[at], cells[at + 1])
+      and is_reweighed(line.beats, beats, time_of(whole_bar), cells[at].span)
+  }
+}
+
+pub spec fn can_dot(line: Line, path: [Int]) -> Bool {
+  cells = cells_of(line)
+  any at in 0..cells.size - 1 {
+    cells[at].path == path
+      and can_take_time(cells[at], cells[at + 1])
+      and can_reweigh(line.beats, time_of(whole_bar), cells[at].span)
+  }
+}
+
+// A part of a beat can't take time from a note in another.
+pub spec fn can_take_time(note: Cell, next: Cell) -> Bool {
+  is_free_to_shift = note.path.size == 1 or next.path.first() == note.path.first()
+  note.sound is :note(_)
+    and (next.sound is :rest or (next.sound is :note(_) and is_free_to_shift))
+    and dotted_length(time_of(next.span), note.span) > 0
+}
 
 pub spec fn is_end_of(note: Span, tick: Int, ticks: Int) -> Bool {
   tick * note.ticks == note.to * ticks
