@@ -1,13 +1,8 @@
 // Finds the silences that are long enough to breathe in.
-part proofs/breaths
+part specs/breaths, proofs/breaths
 
-import ./faithful { anyone_sings, are_the_gaps }
 import ./fraction { BarTime, Fraction, is_less, is_same, order_is_linear }
-import ./score { ScoredBar, score_of }
-import ./silences {
-  Ratio, are_the_cues, are_the_marks, difference, elapsed, includes, is_cue_for, is_earlier,
-  is_edge, is_in_song, is_silent, is_time_to_breathe, is_whole_silence, lasts, steps_in,
-}
+import ./score { ScoredBar, anyone_sings, are_the_gaps, score_of }
 import ./singing { Interval, any_covers, are_apart, covers }
 import ./song { Song, Tempo, max_bars, max_steps }
 
@@ -21,10 +16,6 @@ pub data Stretch { from: Place, to: Place }
 
 // `interval` is as much of a breath as falls in one bar, and `whole_steps` is the length of it all.
 pub data Breath { interval: Interval, begins_here: Bool, whole_steps: Fraction }
-
-spec fn have_true_gaps(bars: [ScoredBar]) -> Bool {
-  every bar in bars { are_the_gaps(bar.gaps, bar.lanes) }
-}
 
 pub fn breaths_in(bars: [ScoredBar], bar: Int, tempo: Tempo) -> List<Breath> {
   require 0 <= bar < bars.size <= max_bars
@@ -46,15 +37,6 @@ pub fn breaths_in(bars: [ScoredBar], bar: Int, tempo: Tempo) -> List<Breath> {
 
   proof if have_true_gaps(bars) { verdicts_add_up(breaths, bars, bar, tempo) }
   breaths
-}
-
-// The score of any song has true gaps, so its breaths are marked and cued as they should be.
-pub proof fn a_song_has_just_its_breaths(song: Song, bar: Int) {
-  require 0 <= bar < song.bars.size
-
-  claim if score_of(song.bars) returns bars and breaths_in(bars, bar, song.tempo) returns breaths {
-    are_the_marks(breaths, bars, bar, song.tempo) and are_the_cues(breaths, bars, bar, song.tempo)
-  }
 }
 
 fn breath_at(bars: [ScoredBar], bar: Int, at: Int, tempo: Tempo) -> Breath? {

@@ -2,17 +2,17 @@
 part specs/edits, proofs/edits
 
 import ./dotting { a_dot_is_exact, can_dot, dot, ends_its_beat, is_dotted }
-import ./faithful { held_into }
 import ./fraction { is_same }
 import ./layout { Cell, cells_are_as_written, cells_of }
 import ./part {
   Body, Line, Part, Parts, Sound, Weight, are_within, depth, levels, max_levels, max_parts,
   max_sounds, silence, sound_at, sound_count, sounds_in, sounds_under,
 }
+import ./score { held_into }
+import ./singing { pitch_after }
 import ./solfa { Pitch }
 import ./song { Song, Voice, differ_only_in }
 import ./span
-import ./ties { pitch_after }
 
 pub type Pieces = Int where 2 <= it <= part.max_parts
 

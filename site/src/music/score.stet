@@ -1,20 +1,22 @@
 // Puts the rules together, to give all that the page shows about each bar.
-part proofs/score
+part specs/score, proofs/score
 
 import ./entries { Entry, are_the_entries, enters_at, shared_entries }
-import ./faithful {
-  anyone_sings, are_the_gaps, begins_a_note, counts_everyone, counts_the_song, follows_ties,
-  is_counted_by, is_the_common_pulse, is_the_pulse, is_true_to, shows_line,
+import ./fraction { BarTime, Fraction, is_less, is_same }
+import ./layout {
+  Cell, Group, Time, cells_are_as_written, cells_of, fills, groups_of, is_on_time, lays_out,
+  outlines, time_due,
 }
-import ./fraction { BarTime, Fraction, is_same }
-import ./layout { Cell, Group, cells_are_as_written, cells_of, groups_of, is_on_time, lays_out }
-import ./part { Line, Note, sound_at }
+import ./part { Line, Note, sound_at, sounds_in }
 import ./pulse { Pulses, fewest_pulses, fits_all, is_on_pulse }
-import ./singing { Interval, Tone, any_covers, gaps_between, covers, sound_as_written, tones_of }
+import ./singing {
+  Interval, Tone, any_covers, are_apart, begin_as_written, covers, end_as_the_bar_does,
+  end_as_written, gaps_between, is_during, is_release, pitch_after, pitch_in, sings,
+  sound_as_written, tones_of,
+}
 import ./solfa { Pitch }
 import ./song { Bar, Steps, Voice, max_bars }
 import ./span { whole_bar }
-import ./ties { is_during, pitch_in, sings }
 
 // One voice in one bar. `held_over` is what it was singing as the bar before ended.
 pub data Lane {
@@ -57,61 +59,6 @@ pub fn score_of(bars: [Bar]) -> List<ScoredBar> {
   }
 
   scored
-}
-
-// A voice is shown entering just when it has a note written to begin at exactly that time.
-pub proof fn entries_are_as_written(bars: [Bar], index: Int, entry: Entry, voice: Voice) {
-  require 0 <= index < bars.size
-
-  spec line = bars[index].lines[Int(voice)]
-
-  claim if score_of(bars) returns scored and scored[index].entries.has(entry) {
-    entry.voices.has(voice) == begins_a_note(line, entry.time)
-  }
-
-  if score_of(bars) returns scored {
-    enters_as_written(scored[index].lanes[Int(voice)].cells, line, entry.time)
-  }
-}
-
-// Nobody is told to breathe in the middle of a note that's written for them.
-pub proof fn no_gap_cuts_a_note(bars: [Bar], index: Int, voice: Voice, cell: Cell, time: Fraction) {
-  require 0 <= index < bars.size and cell.sound is :note(_) and is_during(time, cell)
-
-  spec beats = bars[index].lines[Int(voice)].beats
-
-  require sound_at(beats, cell.path) == cell.sound and is_on_time(cell, beats, whole_bar)
-
-  claim if score_of(bars) returns scored { not any_covers(scored[index].gaps, time) }
-
-  if score_of(bars) returns scored and cell.sound is :note(note) {
-    lane = scored[index].lanes[Int(voice)]
-    cells_are_as_written(lane.cells, bars[index].lines[Int(voice)], cell)
-    prove sings(lane.cells, lane.held_over, note.pitch, time)
-  }
-}
-
-// No entry is called between two counts.
-pub proof fn entries_fall_on_counts(bars: [Bar], index: Int, entry: Entry) {
-  require 0 <= index < bars.size
-
-  claim if score_of(bars) returns scored and scored[index].pulses is some(pulses) {
-    if scored[index].entries.has(entry) { is_on_pulse(entry.time, pulses) }
-  }
-
-  if score_of(bars) returns scored
-      and scored[index].pulses is some(pulses)
-      and scored[index].entries.has(entry) {
-    lane = scored[index].lanes[Int(entry.voices[0])]
-    prove enters_at(lane.cells, entry.time) and is_counted_by(lane, pulses)
-    prove every cell in lane.cells {
-      if cell.sound is :note(_) and is_same(cell.span.start(), entry.time) {
-        is_on_pulse(entry.time, pulses)
-      }
-    } by {
-      same_time_is_on_pulse(cell.span.start(), entry.time, pulses)
-    }
-  }
 }
 
 fn lane_of(bar: Bar, voice: Voice, held_over: Pitch?) -> Lane {

@@ -1,19 +1,13 @@
 // Finds what each voice is singing, and the places where none of them is.
+part specs/singing
+
 import ./fraction { BarTime, Fraction, is_less, is_same, order_is_linear }
 import ./layout { Cell, are_joined, cells_are_in_order, end_of, sounds_of }
+import ./part { Sound }
 import ./solfa { Pitch }
-import ./ties { is_during, is_release, pitch_after, pitch_in, sings }
 
 // It includes `from`, and stops just short of `to`.
 pub data Interval { from: BarTime, to: BarTime } where from.is_before(to)
-
-pub spec fn covers(interval: Interval, time: Fraction) -> Bool {
-  not is_less(time, interval.from) and is_less(time, interval.to)
-}
-
-pub spec fn any_covers(intervals: [Interval], time: Fraction) -> Bool {
-  any interval in intervals { covers(interval, time) }
-}
 
 pub fn Interval.length(self) -> Fraction {
   claim never panics
@@ -26,56 +20,6 @@ pub fn Interval.length(self) -> Fraction {
 
 // A note together with the ties that hold it, as far as the end of its bar.
 pub data Tone { interval: Interval, pitch: Pitch, is_held_over: Bool }
-
-// At each moment, the tones have just the pitch that the voice is singing.
-pub spec fn sound_as_written(tones: [Tone], cells: [Cell], held_over: Pitch?) -> Bool {
-  every pitch: Pitch, time: Fraction {
-    (any tone in tones { tone.pitch == pitch and covers(tone.interval, time) })
-      == sings(cells, held_over, pitch, time)
-  }
-}
-
-// Each note begins a tone. No other tone begins, but for one that's held over the bar line.
-pub spec fn begin_as_written(tones: [Tone], cells: [Cell]) -> Bool {
-  (every cell in cells {
-    if cell.sound is :note(_) {
-      any tone in tones {
-        not tone.is_held_over and tone.interval.from == cell.span.start()
-      }
-    }
-  })
-    and every tone in tones {
-      any at in 0..cells.size {
-        tone.interval.from == cells[at].span.start()
-          and if tone.is_held_over {
-            at == 0 and cells[at].sound is :tie
-          } else {
-            cells[at].sound is :note(_)
-          }
-      }
-    }
-}
-
-// A tone ends wherever a note is let go, and nowhere else.
-pub spec fn end_as_written(tones: [Tone], cells: [Cell], held_over: Pitch?) -> Bool {
-  (every at in 0..cells.size {
-    if is_release(cells, at, held_over) {
-      any tone in tones { tone.interval.to == cells[at].span.end() }
-    }
-  })
-    and every tone in tones {
-      any at in 0..cells.size {
-        is_release(cells, at, held_over) and tone.interval.to == cells[at].span.end()
-      }
-    }
-}
-
-// If the voice is singing as the bar ends, that's its last tone.
-pub spec fn end_as_the_bar_does(tones: [Tone], cells: [Cell], held_over: Pitch?) -> Bool {
-  if cells.size > 0 and pitch_in(cells, cells.size - 1, held_over) is some(pitch) {
-    tones.last()?.pitch == pitch and tones.last()?.interval.to == end_of(cells)
-  }
-}
 
 // `held_over` is what the voice was singing as the last bar ended. A tie after a rest is silent.
 pub fn tones_of(cells: [Cell], held_over: Pitch?) -> List<Tone> {
@@ -151,13 +95,6 @@ fn lengthen(held: Interval, tie: Cell) -> Interval {
 }
 
 const whole_bar = Interval { from: Fraction(0, 1), to: Fraction(1, 1) }
-
-// They're in order, and no two touch, so one gap is never shown as two.
-pub spec fn are_apart(gaps: [Interval]) -> Bool {
-  every later in 0..gaps.size {
-    every earlier in 0..later { is_less(gaps[earlier].to, gaps[later].from) }
-  }
-}
 
 // Returns what's left of a bar once all that's sung has been taken out.
 pub fn gaps_between(sung: [Interval]) -> List<Interval> {

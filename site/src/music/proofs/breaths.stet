@@ -1,5 +1,14 @@
 part of breaths
 
+// The score of any song has true gaps, so its breaths are marked and cued as they should be.
+pub proof fn a_song_has_just_its_breaths(song: Song, bar: Int) {
+  require 0 <= bar < song.bars.size
+
+  claim if score_of(song.bars) returns bars and breaths_in(bars, bar, song.tempo) returns breaths {
+    are_the_marks(breaths, bars, bar, song.tempo) and are_the_cues(breaths, bars, bar, song.tempo)
+  }
+}
+
 spec fn is_a_gap(bars: [ScoredBar], bar: Int, at: Int) -> Bool {
   0 <= bar < bars.size and 0 <= at < bars[bar].gaps.size
 }

@@ -1,5 +1,60 @@
 part of score
 
+// A voice is shown entering just when it has a note written to begin at exactly that time.
+pub proof fn entries_are_as_written(bars: [Bar], index: Int, entry: Entry, voice: Voice) {
+  require 0 <= index < bars.size
+
+  spec line = bars[index].lines[Int(voice)]
+
+  claim if score_of(bars) returns scored and scored[index].entries.has(entry) {
+    entry.voices.has(voice) == begins_a_note(line, entry.time)
+  }
+
+  if score_of(bars) returns scored {
+    enters_as_written(scored[index].lanes[Int(voice)].cells, line, entry.time)
+  }
+}
+
+// Nobody is told to breathe in the middle of a note that's written for them.
+pub proof fn no_gap_cuts_a_note(bars: [Bar], index: Int, voice: Voice, cell: Cell, time: Fraction) {
+  require 0 <= index < bars.size and cell.sound is :note(_) and is_during(time, cell)
+
+  spec beats = bars[index].lines[Int(voice)].beats
+
+  require sound_at(beats, cell.path) == cell.sound and is_on_time(cell, beats, whole_bar)
+
+  claim if score_of(bars) returns scored { not any_covers(scored[index].gaps, time) }
+
+  if score_of(bars) returns scored and cell.sound is :note(note) {
+    lane = scored[index].lanes[Int(voice)]
+    cells_are_as_written(lane.cells, bars[index].lines[Int(voice)], cell)
+    prove sings(lane.cells, lane.held_over, note.pitch, time)
+  }
+}
+
+// No entry is called between two counts.
+pub proof fn entries_fall_on_counts(bars: [Bar], index: Int, entry: Entry) {
+  require 0 <= index < bars.size
+
+  claim if score_of(bars) returns scored and scored[index].pulses is some(pulses) {
+    if scored[index].entries.has(entry) { is_on_pulse(entry.time, pulses) }
+  }
+
+  if score_of(bars) returns scored
+      and scored[index].pulses is some(pulses)
+      and scored[index].entries.has(entry) {
+    lane = scored[index].lanes[Int(entry.voices[0])]
+    prove enters_at(lane.cells, entry.time) and is_counted_by(lane, pulses)
+    prove every cell in lane.cells {
+      if cell.sound is :note(_) and is_same(cell.span.start(), entry.time) {
+        is_on_pulse(entry.time, pulses)
+      }
+    } by {
+      same_time_is_on_pulse(cell.span.start(), entry.time, pulses)
+    }
+  }
+}
+
 proof fn tones_cover_singing(lane: Lane, time: Fraction) {
   require sound_as_written(lane.tones, lane.cells, lane.held_over)
   claim (any tone in lane.tones { covers(tone.interval, time) })

@@ -1,11 +1,5 @@
 // Says what it is for a bar's figures to fill it, to be cut where they should, and to be counted.
-import ./faithful { follows_ties, is_the_pulse }
-import ./figures { Figure }
-import ./fraction { Fraction, is_less }
-import ./pulse { is_on_pulse }
-import ./score { Lane, ScoredBar }
-import ./span { Span }
-import ./ties { is_release }
+part of figures
 
 // It's as much as the figures rely on, and `score_of` gives no other kind of bar.
 pub spec fn is_scored(bar: ScoredBar) -> Bool {

@@ -1,9 +1,5 @@
 // Says what a silence of all four voices is, across bar lines, and which silences are breaths.
-import ./breaths { Breath, Place, Stretch }
-import ./faithful { anyone_sings }
-import ./fraction { Fraction, is_less, is_same }
-import ./score { ScoredBar }
-import ./singing { covers }
+part of breaths
 
 pub spec fn is_earlier(a: Place, b: Place) -> Bool {
   a.bar < b.bar or (a.bar == b.bar and is_less(a.time, b.time))
@@ -121,4 +117,8 @@ pub spec fn are_the_cues(breaths: [Breath], bars: [ScoredBar], bar: Int, tempo: 
         is_less(breaths[earlier].interval.to, breaths[later].interval.from)
       }
     }
+}
+
+spec fn have_true_gaps(bars: [ScoredBar]) -> Bool {
+  every bar in bars { are_the_gaps(bar.gaps, bar.lanes) }
 }

@@ -1,18 +1,5 @@
 // Says what it is for a scored bar to be true to the song that was written.
-import ./entries { are_the_entries }
-import ./fraction { Fraction, is_less }
-import ./layout { Time, fills, lays_out, outlines, time_due }
-import ./part { Line, sound_at, sounds_in }
-import ./pulse { Pulses, is_on_pulse }
-import ./score { Lane, ScoredBar }
-import ./singing {
-  Interval, any_covers, are_apart, begin_as_written, end_as_the_bar_does, end_as_written,
-  sound_as_written,
-}
-import ./solfa { Pitch }
-import ./song { Bar, Voice }
-import ./span { whole_bar }
-import ./ties { is_release, pitch_after, sings }
+part of score
 
 pub spec fn is_true_to(bar: ScoredBar, bars: [Bar], index: Int) -> Bool {
   0 <= index < bars.size
