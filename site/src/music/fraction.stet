@@ -1,4 +1,5 @@
 // Exact fractions. Every time in a song is one, and floats are only for drawing and for sound.
+part specs/fraction, proofs/fraction
 
 // A fraction isn't kept in lowest terms, so compare two with `equals` and not with `==`.
 pub data Fraction { top: Int, bottom: Int } where top >= 0 and bottom >= 1
@@ -8,10 +9,6 @@ pub const max_ticks = 84_934_656
 
 // A time as a share of its bar. Any two can be compared without overflow.
 pub type BarTime = Fraction where it.top <= it.bottom <= max_ticks
-
-pub spec fn is_same(a: Fraction, b: Fraction) -> Bool { a.top * b.bottom == b.top * a.bottom }
-
-pub spec fn is_less(a: Fraction, b: Fraction) -> Bool { a.top * b.bottom < b.top * a.bottom }
 
 pub fn Fraction.new(top: Int, bottom: Int) -> Fraction { Fraction { top, bottom } }
 
@@ -42,16 +39,4 @@ pub fn Fraction.to_float(self) -> F64 { F64(@top) / F64(@bottom) }
 pub fn Fraction.label(self) -> Text {
   lowest = @in_lowest_terms()
   if lowest.bottom == 1 { "{lowest.top}" } else { "{lowest.top}/{lowest.bottom}" }
-}
-
-pub proof fn same_is_transitive(a: Fraction, b: Fraction, c: Fraction) {
-  require is_same(a, b) and is_same(b, c)
-  claim is_same(a, c)
-}
-
-// Wherever `b` is, it's after `a` or before `c`.
-pub proof fn order_is_linear() {
-  claim every a: Fraction, b: Fraction, c: Fraction {
-    if is_less(a, c) { is_less(a, b) or is_less(b, c) }
-  }
 }

@@ -1,5 +1,5 @@
 // Finds the fewest equal pulses that a bar can be counted in.
-part proofs/pulse
+part specs/pulse, proofs/pulse
 
 import ./fraction { Fraction }
 
@@ -7,14 +7,6 @@ import ./fraction { Fraction }
 pub const max_pulses = 1_000_000
 
 pub type Pulses = Int where 1 <= it <= max_pulses
-
-pub spec fn is_on_pulse(time: Fraction, pulses: Int) -> Bool {
-  time.top * pulses % time.bottom == 0
-}
-
-pub spec fn fits_all(times: [Fraction], pulses: Int) -> Bool {
-  pulses >= 1 and every time in times { is_on_pulse(time, pulses) }
-}
 
 // Returns the least count that puts every time on a pulse, or none if that's over `max_pulses`.
 pub fn fewest_pulses(times: [Fraction]) -> Pulses? {

@@ -1,4 +1,6 @@
 // A song, just as the composer writes it. Everything else is worked out from this.
+part specs/song
+
 import json { Json }
 import ./part { Line, silence }
 import ./solfa { SongKey }
@@ -37,19 +39,6 @@ pub fn Bar.silent(steps: Steps) -> Bar {
 
 pub fn Bar.line(self, voice: Voice) -> edit Line { @lines[Int(voice)] }
 
-pub spec fn have_same_heading(a: Song, b: Song) -> Bool {
-  a.title == b.title and a.key == b.key and a.tempo == b.tempo
-}
-
-// The songs are the same, apart from what one voice does in one bar.
-pub spec fn differ_only_in(a: Song, b: Song, at: Int, voice: Voice) -> Bool {
-  have_same_heading(a, b) and a.bars.size == b.bars.size and every i, bar in a.bars {
-    b.bars[i].steps == bar.steps and every other: Voice {
-      (i == at and other == voice) or identical(b.bars[i].line(other), bar.line(other))
-    }
-  }
-}
-
 pub fn Song.with_line(take self, at: Int, voice: Voice, line: Line) -> Song {
   require 0 <= at < @bars.size
   claim differ_only_in(old self, result, at, voice)
@@ -75,12 +64,6 @@ pub fn Song.without_bar(take self, at: Int) -> Song {
 
   _ = @bars.remove(at)
   self
-}
-
-pub spec fn is_blank(bar: Bar) -> Bool {
-  every line in bar.lines {
-    line.beats.size == bar.steps and every beat in line.beats { beat == silence }
-  }
 }
 
 // A bar that hasn't been written in yet goes on having a beat on each step.
