@@ -87,13 +87,24 @@ fn is_alike(a: Cell, b: Cell) -> Bool {
   a.sound == b.sound and a.span.start().equals(b.span.start()) and a.span.end().equals(b.span.end())
 }
 
+fn paths_in(line: Line) -> List<List<Int>> {
+  cells_of(line).map(cell => cell.path) + layout.groups_of(line).map(group => group.path)
+}
+
+fn one_of_each_edit(edit rng: random.Rng) -> List<Edit> {
+  [
+    :write(:tie), :split(2 + rng.below(11)), :merge, :weigh(1 + rng.below(8)), :add_after, :remove,
+    :move_earlier, :move_later, :indent, :outdent, :dot,
+  ]
+}
+
 test "no run of edits loses its place, or disturbs a note in another beat" (
   steps: List<(u8, Edit)>,
   is_tied_over: Bool,
 ) {
   var line = read_line("(d (r m)*2 f) s . (l - t)*3")
   for (choice, change) in steps {
-    paths = cells_of(line).map(cell => cell.path) + layout.groups_of(line).map(group => group.path)
+    paths = paths_in(line)
     path = paths[Int(choice) % paths.size]
     edited = apply(line, path, change, is_tied_over) catch refusal {
       expect refusal != :no_such_part
@@ -122,12 +133,8 @@ test "an edit anywhere in a full outline keeps its place, or is refused for a re
 ) {
   var rng = random.new(seed)
   line = draw_line(edit rng, 4)
-  paths = cells_of(line).map(cell => cell.path) + layout.groups_of(line).map(group => group.path)
-  changes: List<Edit> = [
-    :write(:tie), :split(2 + rng.below(11)), :merge, :weigh(1 + rng.below(8)), :add_after, :remove,
-    :move_earlier, :move_later, :indent, :outdent, :dot,
-  ]
-
+  paths = paths_in(line)
+  changes = one_of_each_edit(edit rng)
   for _ in 0..8 {
     path = paths[rng.below(paths.size)]
     for change in changes {
@@ -216,14 +223,9 @@ test "an edit at any level changes just the words that it should, and no time be
   var rng = random.new(seed)
   line = draw_line(edit rng, 4)
   cells = cells_of(line)
-  paths = cells.map(cell => cell.path) + layout.groups_of(line).map(group => group.path)
+  paths = paths_in(line)
   path = paths[rng.below(paths.size)]
-  changes: List<Edit> = [
-    :write(:tie), :split(2 + rng.below(11)), :merge, :weigh(1 + rng.below(8)), :add_after, :remove,
-    :move_earlier, :move_later, :indent, :outdent, :dot,
-  ]
-
-  for change in changes {
+  for change in one_of_each_edit(edit rng) {
     edited = apply(line, path, change, is_tied_over) catch _ { continue }
     after = cells_of(edited.line)
     expect after.map(cell => cell.sound) == sounds_after(cells, path, change, is_tied_over)
