@@ -22,7 +22,9 @@ pub fn revise(revised: Song, take place: Cursor, field: Field? = none) {
 pub fn edit_picked(change: Edit) { edit_part(workspace.cursor, change, none) }
 
 // All that's typed in a row's fields goes through here, whatever it makes of the row.
-pub fn type_sound(place: Cursor, sound: Sound) { edit_part(place, :write(sound), :row(place)) }
+pub fn type_sound(place: Cursor, sound: Sound) {
+  edit_part(place, :local(:write(sound)), :row(place))
+}
 
 // Edits a part, or says why it can't. If the cursor is on the part, it goes where the edit says.
 fn edit_part(place: Cursor, change: Edit, field: Field?) {
@@ -51,7 +53,7 @@ pub fn write_pitch(pitch: Pitch) {
   if workspace.note is some(before) {
     type_sound(workspace.cursor, :note(Note { ..before, pitch }))
   } else {
-    edit_picked(:write(:note(Note { pitch })))
+    edit_picked(:local(:write(:note(Note { pitch }))))
   }
 }
 

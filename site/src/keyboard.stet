@@ -34,7 +34,7 @@ pub fn press(event: KeyEvent) {
 
   match shortcut {
     :tool(tool) => editing.edit_picked(edit_for(tool))
-    :split => editing.edit_picked(:split(2))
+    :split => editing.edit_picked(:local(:split(2)))
     :merge => tools.merge()
     :undo => history.undo_step()
     :redo => history.redo_step()

@@ -87,7 +87,7 @@ view OutlineRow(row: Row, position: Int) {
 
   fn weigh(chosen: Int) {
     workspace.select_path(row.path)
-    editing.edit_picked(:weigh(Weight.of(chosen) else return))
+    editing.edit_picked(:local(:weigh(Weight.of(chosen) else return)))
   }
 
   <li

@@ -18,12 +18,12 @@ pub table Tool | label: Str | keys: Str             | tip: Str {
 
 pub table edit_for(tool: Tool) -> Edit {
   :dot     => :dot
-  :indent  => :indent
-  :outdent => :outdent
-  :add     => :add_after
-  :remove  => :remove
-  :earlier => :move_earlier
-  :later   => :move_later
+  :indent  => :local(:indent)
+  :outdent => :local(:outdent)
+  :add     => :local(:add_after)
+  :remove  => :local(:remove)
+  :earlier => :local(:move_earlier)
+  :later   => :local(:move_later)
 }
 
 pub view Tools() {
@@ -62,17 +62,20 @@ pub view Tools() {
       </button>
     </div>
     <div class="keys">
-      <button class="word" on.click={editing.edit_picked(:write(:rest))}>"Rest"</button>
+      <button class="word" on.click={editing.edit_picked(:local(:write(:rest)))}>"Rest"</button>
       <button
         class="word"
         data-tip="Hold the note before"
-        on.click={editing.edit_picked(:write(:tie))}
+        on.click={editing.edit_picked(:local(:write(:tie)))}
       >
         "Tie"
       </button>
       <span>"Split in"</span>
       for pieces in 2..=5 {
-        <button aria-label="Split in {pieces}" on.click={editing.edit_picked(:split(pieces))}>
+        <button
+          aria-label="Split in {pieces}"
+          on.click={editing.edit_picked(:local(:split(pieces)))}
+        >
           "{pieces}"
         </button>
       }
@@ -121,5 +124,5 @@ pub fn merge() {
   path = workspace.cursor.path
   is_sound = workspace.bar.lane(workspace.cursor.voice).cells.any(cell => cell.path == path)
   if is_sound and path.size > 1 { workspace.select_path(path[..path.size - 1]) }
-  editing.edit_picked(:merge)
+  editing.edit_picked(:local(:merge))
 }

@@ -297,7 +297,7 @@ test "however a note's field is left, all of its text counts or none of it does"
       }
       "keypad" => {
         tab.click("Split in 3")
-        after_edit(left, :split(3))
+        after_edit(left, :local(:split(3)))
       }
       "shortcut" => {
         tool = Tool.all[rng.below(Tool.all.size)]

@@ -16,12 +16,15 @@ import ./span
 
 pub type Pieces = Int where 2 <= it <= part.max_parts
 
-pub type Edit =
+// A dot is worked out from the times of the whole line. Any other edit is local, and needs only the
+// part and those around it.
+pub type Edit = dot | local(LocalEdit)
+
+pub type LocalEdit =
   | write(Sound)
   | split(Pieces)
   | merge
   | weigh(Weight)
-  | dot
   | add_after
   | remove
   | move_earlier
@@ -71,7 +74,7 @@ pub fn apply(line: Line, path: [Int], change: Edit, is_tied_over: Bool) -> Edite
     is_dotted(line, result.line.beats, path) and result.path == path
   }
 
-  claim if succeeds and change is :write(sound) {
+  claim if succeeds and change is :local(:write(sound)) {
     sound_at(result.line.beats, result.path) == sound
   }
 
@@ -83,21 +86,21 @@ pub fn apply(line: Line, path: [Int], change: Edit, is_tied_over: Bool) -> Edite
     redivides_as_asked(line.beats, result.line.beats, path[0], change)
   }
 
-  claim if succeeds and path.size == 1 and change is :remove {
+  claim if succeeds and path.size == 1 and change is :local(:remove) {
     redivides_bar(line.beats, path, change) or sound_at(result.line.beats, path) == :rest
   }
 
   prove are_within(line.beats, part.max_levels)
   edited = match (path, change) {
     (_, :dot) => Siblings { parts: dot(line, path), path }
-    ([beat], :indent) => indent_beat(line.beats, beat, is_tied_over)
-    ([beat, at], :outdent) => leave_beat(line.beats, beat, at)
-    ([beat], :remove)
+    ([beat], :local(:indent)) => indent_beat(line.beats, beat, is_tied_over)
+    ([beat, at], :local(:outdent)) => leave_beat(line.beats, beat, at)
+    ([beat], :local(:remove))
       if line.beats.get(beat) is some(picked) and picked.body is not :single(:rest) => Siblings {
         parts: with_body(line.beats, beat, silence.body),
         path,
       }
-    else => edit_within(line.beats, path, change)
+    (_, :local(other)) => edit_within(line.beats, path, other)
   }
 
   prove if is_valid(line, path, change) { are_within(edited.parts, part.max_levels) }
@@ -131,8 +134,7 @@ fn begins_with_tie(song: Song, at: Int, voice: Voice) -> Bool {
   song.bars.get(at) is some(bar) and first_sound(:group(bar.line(voice).beats)) is :tie
 }
 
-fn edit_within(parts: Parts, path: [Int], change: Edit) -> Siblings fails Refusal {
-  proved require change is not :dot
+fn edit_within(parts: Parts, path: [Int], change: LocalEdit) -> Siblings fails Refusal {
   claim if succeeds
       and (path.size > 2
         or (path.size == 2 and change is not :outdent)
@@ -153,7 +155,10 @@ fn edit_within(parts: Parts, path: [Int], change: Edit) -> Siblings fails Refusa
   }
 
   claim if succeeds { keeps_sounds(parts, result.parts, change) }
-  claim if succeeds and path.size == 1 { redivides_as_asked(parts, result.parts, path[0], change) }
+  claim if succeeds and path.size == 1 {
+    redivides_as_asked(parts, result.parts, path[0], :local(change))
+  }
+
   claim if succeeds { result.path.size > 0 }
   claim if succeeds and change is :write(sound) { sound_at(result.parts, result.path) == sound }
 
@@ -168,9 +173,8 @@ fn edit_within(parts: Parts, path: [Int], change: Edit) -> Siblings fails Refusa
   Siblings { parts: with_body(parts, at, body_of(inner.parts)), path: [at] + inner_path }
 }
 
-fn edit_sibling(parts: Parts, at: Int, change: Edit) -> Siblings {
+fn edit_sibling(parts: Parts, at: Int, change: LocalEdit) -> Siblings {
   require 0 <= at < parts.size
-  proved require change is not :dot
   claim every spare: Int {
     if can_edit_part(parts, at, change, spare) and are_within(parts, spare + 1) {
       succeeds
@@ -186,7 +190,7 @@ fn edit_sibling(parts: Parts, at: Int, change: Edit) -> Siblings {
     keeps_sounds(parts, result.parts, change) and result.path.size > 0
   }
 
-  claim if succeeds { redivides_as_asked(parts, result.parts, at, change) }
+  claim if succeeds { redivides_as_asked(parts, result.parts, at, :local(change)) }
 
   body = parts[at].body
   match change {
@@ -208,7 +212,6 @@ fn edit_sibling(parts: Parts, at: Int, change: Edit) -> Siblings {
     :move_later => splice(parts, at, 2, [parts[at + 1], parts[at]], [at + 1])
     :indent => indent(parts, at)
     :outdent => fail Refusal.already_a_beat
-    :dot => panic("a dot is made on the whole line")
   }
 }
 

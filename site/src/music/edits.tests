@@ -4,8 +4,8 @@ import ./layout { cells_of }
 import ./part { part_at }
 import ./shorthand { read_line }
 
-fn edit_line(text: Str, path: [Int], change: Edit) -> Edited {
-  apply(read_line(text), path, change, false)
+fn edit_line(text: Str, path: [Int], change: LocalEdit) -> Edited {
+  apply(read_line(text), path, :local(change), false)
 }
 
 fn gives(text: Str, path: [Int]) -> Edited { Edited { line: read_line(text), path } }
@@ -13,7 +13,11 @@ fn gives(text: Str, path: [Int]) -> Edited { Edited { line: read_line(text), pat
 test "a split keeps the syllable on its first piece, and a merge takes it back" {
   expect edit_line("d:la*2 r", [0], :split(3)) == gives("(d:la d d)*2 r", [0, 0])
   expect edit_line("((d:la m) f)*2 r", [0], :merge) == gives("d:la*2 r", [0])
-  expect edit_line("(d r) m", [0], each(Edit.split(2), Edit.write(:rest))) fails Refusal.is_divided
+  expect edit_line(
+    "(d r) m",
+    [0],
+    each(LocalEdit.split(2), LocalEdit.write(:rest)),
+  ) fails Refusal.is_divided
   expect edit_line("(d r) m", [1], :merge) fails Refusal.is_undivided
 }
 
@@ -92,18 +96,21 @@ fn paths_in(line: Line) -> List<List<Int>> {
 }
 
 fn one_of_each_edit(edit rng: random.Rng) -> List<Edit> {
-  [
+  locals: List<LocalEdit> = [
     :write(:tie), :split(2 + rng.below(11)), :merge, :weigh(1 + rng.below(8)), :add_after, :remove,
-    :move_earlier, :move_later, :indent, :outdent, :dot,
+    :move_earlier, :move_later, :indent, :outdent,
   ]
+  locals.map(local => Edit.local(local)) + [:dot]
 }
 
 test "no run of edits loses its place, or disturbs a note in another beat" (
-  steps: List<(u8, Edit)>,
+  steps: List<(u8, u8, LocalEdit)>,
   is_tied_over: Bool,
 ) {
   var line = read_line("(d (r m)*2 f) s . (l - t)*3")
-  for (choice, change) in steps {
+  for (choice, chance, local) in steps {
+    // A generated Edit would be a dot half of the time, and crowd out the other ten kinds.
+    change: Edit = if chance % 11 == 10 { :dot } else { :local(local) }
     paths = paths_in(line)
     path = paths[Int(choice) % paths.size]
     edited = apply(line, path, change, is_tied_over) catch refusal {
@@ -118,7 +125,7 @@ test "no run of edits loses its place, or disturbs a note in another beat" (
       for lost in outside.filter(
         cell => not after.any(it => it.path == cell.path and is_alike(it, cell))
       ) {
-        expect change is :outdent and lost.sound is :tie and lost.path == edited.path
+        expect change is :local(:outdent) and lost.sound is :tie and lost.path == edited.path
       }
     }
 
@@ -147,7 +154,7 @@ test "an edit anywhere in a full outline keeps its place, or is refused for a re
       expect landed is not none
 
       // The cursor goes with a part that's moved, so the next key acts on the same one.
-      if change is :move_earlier | :move_later | :indent | :outdent {
+      if change is :local(:move_earlier | :move_later | :indent | :outdent) {
         expect landed?.body == part_at(line.beats, path)?.body
       }
     }
@@ -166,9 +173,10 @@ test "a group of one gives up its level to an edit that needs it" {
   expect edit_line("(((d) r) m)", [0, 0, 0, 0], :split(2)) == gives("(((d d) r) m)", [0, 0, 0, 0])
 }
 
-test "an edit of a part that isn't there is refused" (change: Edit) {
+test "an edit of a part that isn't there is refused" (change: LocalEdit) {
   path: List<Int> = each([], [-1], [2], [2, 0], [1, 0], [0, 0, 2], [0, 0, -1], [0, 1, 0])
   expect edit_line("((d r) m) .", path, change) fails Refusal.no_such_part
+  expect apply(read_line("((d r) m) ."), path, :dot, false) fails Refusal.no_such_part
 }
 
 fn is_under(cell: Cell, path: [Int]) -> Bool {
@@ -182,15 +190,16 @@ fn wordless(sound: Sound) -> Sound {
 // What an edit should leave, worked out on the flat list of what's sung and not on the outline.
 fn sounds_after(cells: [Cell], path: [Int], change: Edit, is_tied_over: Bool) -> List<Sound> {
   sounds = cells.map(cell => cell.sound)
+  :local(local) = change else return sounds
   from = cells.find_where(cell => is_under(cell, path)) else panic("the path is in the line")
   to = from + cells.count(cell => is_under(cell, path))
   (before, own, after) = (sounds[..from], sounds[from..to], sounds[to..])
-  step = if change is :move_earlier { -1 } else { 1 }
+  step = if local is :move_earlier { -1 } else { 1 }
   neighbor = path[..path.size - 1] + [path[path.size - 1] + step]
   passed = cells.count(cell => is_under(cell, neighbor))
   is_whole_rest = cells[from].path.size == 1 and own[0] is :rest
   is_held = if after.is_empty() { is_tied_over } else { after[0] is :tie }
-  match change {
+  match local {
     :write(sound) => before + [sound] + after
     :split(pieces) => before + own + List.filled(pieces - 1, wordless(own[0])) + after
     :merge => before + own[..1] + after
@@ -202,15 +211,15 @@ fn sounds_after(cells: [Cell], path: [Int], change: Edit, is_tied_over: Bool) ->
     :indent if path.size == 1 and is_held => before + own + [:tie] + after
     :indent if path.size == 1 => before + own + [:rest] + after
     :outdent if path.size == 2 => before + own + after[1..]
-    :weigh(_) | :dot | :indent | :outdent => sounds
+    :weigh(_) | :indent | :outdent => sounds
   }
 }
 
 // The part within which an edit may move notes. It's empty if that's the whole bar.
 fn reach_of(path: [Int], change: Edit) -> [Int] {
   match change {
-    :write(_) | :split(_) | :merge => path
-    :outdent => path[..path.size - 2]
+    :local(:write(_) | :split(_) | :merge) => path
+    :local(:outdent) => path[..path.size - 2]
     :dot => path[..0]
     else => path[..path.size - 1]
   }

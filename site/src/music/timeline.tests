@@ -2,7 +2,7 @@
 // this one lists each voice's notes on a timeline, in fractions of its own.
 import ./breaths { breaths_in }
 import ./drawn { draw_in_step, draw_solo, draw_song }
-import ./edits { Edit, apply_to_song }
+import ./edits { Edit, LocalEdit, apply_to_song }
 import ./entries { note_at }
 import ./figures { figures_of }
 import ./fraction { Fraction }
@@ -325,7 +325,7 @@ test "whichever beat is indented, the voice sings just the same after it" (
   for index, bar in song.bars {
     weights = bar.line(voice).beats.map(beat => Int(beat.weight))
     for beat in 1..weights.size {
-      edited = apply_to_song(song, index, voice, [beat], :indent) catch _ { continue }
+      edited = apply_to_song(song, index, voice, [beat], :local(:indent)) catch _ { continue }
       end = on_timeline(index, Fraction(weights[..beat + 1].sum(), weights.sum()))
       expect sung_from(end, edited.song, voice) == sung_from(end, song, voice)
     }
@@ -334,7 +334,7 @@ test "whichever beat is indented, the voice sings just the same after it" (
 
 test "a change to a whole beat is warned of just when it retimes a note of another" (
   seed: u64,
-  change: Edit,
+  change: LocalEdit,
 ) {
   song = draw_solo(seed)
   notes = sung_by(song, 0)
@@ -352,16 +352,16 @@ test "a change to a whole beat is warned of just when it retimes a note of anoth
       is_earlier or not sung.from.is_below(to)
     })
 
-    for tried in [change, :add_after, :remove, :dot] {
+    for tried in [Edit.local(change), :local(:add_after), :local(:remove), :dot] {
       edited = apply_to_song(song, index, :leader, [at], tried) catch _ { continue }
       after = sung_by(edited.song, 0)
       is_warned = shifts_other_notes(line, edited.song.bars[index].lines[0], at, tried, held_over)
-      redivides =
-        tried is :add_after | :weigh(_) | :dot or (tried is :remove and beat.body is :single(:rest))
+      redivides = tried is :dot | :local(:add_after | :weigh(_))
+        or (tried is :local(:remove) and beat.body is :single(:rest))
       expect is_warned == (redivides and others.any(sung => not after.has(sung)))
 
       // No note begins elsewhere without a warning, unless she swapped it or squeezed it.
-      if not is_warned and tried is not :move_earlier | :move_later | :indent {
+      if not is_warned and tried is not :local(:move_earlier | :move_later | :indent) {
         expect others.all(sung => after.any(it => it.from == sung.from and it.note == sung.note))
       }
     }

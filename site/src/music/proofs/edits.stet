@@ -36,7 +36,7 @@ pub proof fn no_note_is_disturbed(
   cell: Cell,
 ) {
   require path.size > 1 and cell.path.first() != path[0] and cell.sound is not :rest
-  require not (change is :outdent
+  require not (change is :local(:outdent)
     and path.size == 2
     and cell.sound is :tie
     and cell.path == [path[0] + 1])
@@ -104,11 +104,11 @@ pub proof fn what_follows_is_sung_as_before(
   require 0 <= later < written_in(song, bar, voice).size
   require bar > at or later < sounds_in(beats[beat + 1..]).size
 
-  claim if apply_to_song(song, at, voice, [beat], :indent) returns edited {
+  claim if apply_to_song(song, at, voice, [beat], :local(:indent)) returns edited {
     sung_on(edited.song, bar, voice, later) == sung_on(song, bar, voice, later)
   }
 
-  if apply_to_song(song, at, voice, [beat], :indent) returns edited {
+  if apply_to_song(song, at, voice, [beat], :local(:indent)) returns edited {
     (before, after) = (written_in(song, at, voice), written_in(edited.song, at, voice))
     count = sounds_in(beats[..beat + 1]).size
     held = held_into(song.bars, at, voice)

@@ -3,10 +3,15 @@ part of edits
 
 // An edit is valid if it makes sense where it's made, and leaves the line within its limits.
 pub spec fn is_valid(line: Line, path: [Int], change: Edit) -> Bool {
+  match change {
+    :dot => can_dot(line, path)
+    :local(local) => is_valid_locally(line, path, local)
+  }
+}
+
+pub spec fn is_valid_locally(line: Line, path: [Int], change: LocalEdit) -> Bool {
   sounds_in(line.beats).size + sounds_added(path, change) <= max_sounds
-    and if change is :dot {
-      can_dot(line, path)
-    } else if path.size == 2 and change is :outdent {
+    and if path.size == 2 and change is :outdent {
       can_leave_beat(line.beats, path[0], path[1])
     } else if path.size == 1 and change is :indent {
       can_join(line.beats, path[0], max_levels - 1)
@@ -18,7 +23,7 @@ pub spec fn is_valid(line: Line, path: [Int], change: Edit) -> Bool {
 }
 
 // An indented beat leaves a rest or a tie behind.
-pub spec fn sounds_added(path: [Int], change: Edit) -> Int {
+pub spec fn sounds_added(path: [Int], change: LocalEdit) -> Int {
   match change {
     :split(pieces) => pieces - 1
     :add_after => 1
@@ -28,7 +33,7 @@ pub spec fn sounds_added(path: [Int], change: Edit) -> Int {
 }
 
 // `spare` is how many more times one of these parts may be divided.
-pub spec fn can_edit(parts: [Part], path: [Int], change: Edit, spare: Int) -> Bool {
+pub spec fn can_edit(parts: [Part], path: [Int], change: LocalEdit, spare: Int) -> Bool {
   decreases path.size
 
   if path.is_empty() or not 0 <= path[0] < parts.size { return false }
@@ -38,7 +43,7 @@ pub spec fn can_edit(parts: [Part], path: [Int], change: Edit, spare: Int) -> Bo
   can_edit(children, path[1..], change, spare - 1)
 }
 
-pub spec fn can_edit_part(parts: [Part], at: Int, change: Edit, spare: Int) -> Bool {
+pub spec fn can_edit_part(parts: [Part], at: Int, change: LocalEdit, spare: Int) -> Bool {
   0 <= at < parts.size and match change {
     :write(_) => parts[at].body is :single(_)
     :split(_) => parts[at].body is :single(_) and spare >= 1
@@ -50,7 +55,7 @@ pub spec fn can_edit_part(parts: [Part], at: Int, change: Edit, spare: Int) -> B
     :move_later => at < parts.size - 1
     // If there are just the two of them, they go on being their parent's parts, at the same level.
     :indent => can_join(parts, at, if parts.size == 2 { spare + 1 } else { spare })
-    :outdent | :dot => false
+    :outdent => false
   }
 }
 
@@ -87,10 +92,10 @@ pub spec fn meets_an_only_child(parts: [Part], path: [Int]) -> Bool {
 
 // These are the only edits that reach past their beat's time, and change how the bar is cut up.
 pub spec fn redivides_bar(beats: [Part], path: [Int], change: Edit) -> Bool {
-  if change is :dot { return ends_its_beat(beats, path) }
-  path.size == 1 and match change {
-    :weigh(_) | :add_after | :move_earlier | :move_later => true
-    :remove => beats.get(path[0])?.body == silence.body
+  match change {
+    :dot => ends_its_beat(beats, path)
+    :local(:weigh(_) | :add_after | :move_earlier | :move_later) => path.size == 1
+    :local(:remove) => path.size == 1 and beats.get(path[0])?.body == silence.body
     else => false
   }
 }
@@ -103,8 +108,8 @@ pub spec fn have_same_weights(before: [Part], after: [Part]) -> Bool {
 // takes the place of the rest or tie after it.
 pub spec fn is_involved(beats: [Part], beat: Int, path: [Int], change: Edit) -> Bool {
   path.first() == beat
-    or (change is :indent and path.size == 1 and beat == path[0] - 1)
-    or (change is :outdent
+    or (change is :local(:indent) and path.size == 1 and beat == path[0] - 1)
+    or (change is :local(:outdent)
       and path.size == 2
       and beat == path[0] + 1
       and beats.get(beat)?.body is some(:single(:rest | :tie)))
@@ -119,11 +124,13 @@ pub spec fn keeps_other_beats(before: [Part], after: [Part], path: [Int], change
 // Even then, the beats that she didn't pick keep their weights and all that's written in them.
 pub spec fn redivides_as_asked(before: [Part], after: [Part], at: Int, change: Edit) -> Bool {
   0 <= at < before.size and match change {
-    :weigh(weight) => after == before[..at] + [Part { ..before[at], weight }] + before[at + 1..]
-    :add_after => after.size == before.size + 1 and after[..at + 1] + after[at + 2..] == before
-    :remove => after == before[..at] + before[at + 1..]
-    :move_earlier => swaps(before, after, at - 1)
-    :move_later => swaps(before, after, at)
+    :local(:weigh(weight)) =>
+      after == before[..at] + [Part { ..before[at], weight }] + before[at + 1..]
+    :local(:add_after) =>
+      after.size == before.size + 1 and after[..at + 1] + after[at + 2..] == before
+    :local(:remove) => after == before[..at] + before[at + 1..]
+    :local(:move_earlier) => swaps(before, after, at - 1)
+    :local(:move_later) => swaps(before, after, at)
     else => true
   }
 }
@@ -136,9 +143,9 @@ pub spec fn swaps(before: [Part], after: [Part], first: Int) -> Bool {
 // A whole beat's indent isn't one of these, since it leaves a rest or a tie, and nor is the outdent
 // that takes that back.
 pub spec fn only_retimes(path: [Int], change: Edit) -> Bool {
-  change is :weigh(_) | :dot
-    or (change is :indent and path.size > 1)
-    or (change is :outdent and path.size > 2)
+  change is :dot | :local(:weigh(_))
+    or (change is :local(:indent) and path.size > 1)
+    or (change is :local(:outdent) and path.size > 2)
 }
 
 // A dot that takes time from the next beat's rest leaves the same times in other ticks.
@@ -149,7 +156,7 @@ pub spec fn is_unmoved(was: Cell, now: Cell) -> Bool {
     and is_same(now.span.end(), was.span.end())
 }
 
-spec fn keeps_sounds(before: [Part], after: [Part], change: Edit) -> Bool {
+spec fn keeps_sounds(before: [Part], after: [Part], change: LocalEdit) -> Bool {
   if change is :indent | :outdent | :weigh(_) { return sounds_in(after) == sounds_in(before) }
   sounds_in(after).size <= sounds_in(before).size + sounds_added([], change)
 }
