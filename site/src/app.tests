@@ -1,7 +1,7 @@
 import test_tabs { css, open_tab, wait }
-import ./helpers { open_bar, open_with, saved_song, solo }
-import ./music/cases { duet, ordinary_bar }
+import ./helpers { open_bar, open_with, saved_song }
 import ./music/breaths { breaths_in }
+import ./music/cases { duet, finest_around, finest_ending, ordinary_bar, solo }
 import ./music/drawn { draw_solo, draw_song }
 import ./music/score { score_of }
 import ./music/shorthand { read_bar }
@@ -80,11 +80,7 @@ test "nor does a run that begins with a figure looping in the lesson" {
 }
 
 test "the finest rhythms that can be written are shown in every view" {
-  lines = ["d*8", "d*7"].map(last => {
-    filler = "{".*8 ".repeat(10)}{last}"
-    "{filler} ({filler} ({filler} ({filler} d*8)*8)*8)*8"
-  })
-
+  lines = ["d*8", "d*7"].map(eleventh => finest_ending(eleventh))
   tab = open_with(Song { bars: [read_bar(12, [lines[0], lines[1], ".", "."])] })
   expect tab.texts(css(".pulses, .common-pulse b")) == ["too fine to count", "too fine to count"]
   expect tab.count(css(".entry")) == 0
@@ -106,9 +102,8 @@ test "the finest rhythms that can be written are shown in every view" {
 
 // Working out these weights takes numbers that a JavaScript number can't hold exactly.
 test "a note is dotted exactly in nearly the finest rhythm that can be written" {
-  outer = "{".*8 ".repeat(10)}d*7"
   songs = ["{".*7 ".repeat(10)}r*7 m*7", "{".*2 ".repeat(10)}r*3 m"].map(inner => {
-    solo(12, "{outer} ({outer} ({outer} ({inner})*8)*8)*8")
+    solo(12, finest_around("d*7", inner))
   })
 
   tab = open_with(songs[0])
@@ -159,7 +154,7 @@ test "paper gets the whole chart, and none of the controls" {
 test "quick notes and a long title can be read on paper" {
   title = "Siyahamba ekukhanyeni kwenkhosi, for the Easter festival at Orlando West hall"
   leader = "(d:ngi-*7 (r:ya- m:thwa)) s - ."
-  tab = open_with(Song { title, bars: [read_bar(4, [leader, ".", ".", "d:dum d:dum"])] })
+  tab = open_with(Song { title, bars: [duet(4, leader, bass: "d:dum d:dum")] })
   tab.resize(720, 1000)
   tab.set_printing(true)
   expect tab.overflows_horizontally(css(".lane.voice-leader .cell"))

@@ -1,6 +1,6 @@
 import test_tabs { BrowserTab, css, open_tab, wait }
-import ./helpers { open_bar, open_with, solo }
-import ./music/cases { duet, fine_bar, ordinary_bar, quickening_bar, wide_triplet_bar }
+import ./helpers { open_bar, open_with }
+import ./music/cases { duet, fine_bar, ordinary_bar, quickening_bar, solo, wide_triplet_bar }
 import ./music/drawn { draw_song }
 import ./music/part { sound_count }
 import ./music/score { score_of }
@@ -333,7 +333,7 @@ fn crowded_song() -> Song {
     lines = ["ma,", "fe'':i", "d:mmm", "s:WOZA-", "l,:jili-"].map(
       note => "({note} {note} {note} {note}) "
     )
-    for line in lines { bars.push(read_bar(4, [line.repeat(beats), ".", ".", "."])) }
+    for line in lines { bars.push(duet(4, line.repeat(beats))) }
   }
 
   Song { bars }

@@ -1,7 +1,9 @@
 import test_tabs { BrowserTab, css, open_tab }
-import ./helpers { open_bar, open_with, solo }
-import ./music/cases { duet, fine_bar, hamba_bar, ordinary_bar, quickening_bar, wide_triplet_bar }
+import ./helpers { open_bar, open_with }
 import ./music/breaths { breaths_in }
+import ./music/cases {
+  duet, fine_bar, hamba_bar, ordinary_bar, quickening_bar, solo, wide_triplet_bar,
+}
 import ./music/drawn { draw_solo, draw_song }
 import ./music/part { max_syllable_size }
 import ./music/score { score_of }

@@ -2,14 +2,8 @@ import json
 import random
 import test_tabs { BrowserTab, css, open_tab, wait }
 import ./music/performance { SungNote }
-import ./music/shorthand { read_bar }
-import ./music/song { Bar, Song, Steps }
+import ./music/song { Bar, Song }
 import ./synth { Speakers }
-
-// A song that the leader sings alone, as in "d r | - m".
-pub fn solo(steps: Steps, leader: Str) -> Song {
-  Song { bars: leader.split('|').list().map(line => read_bar(steps, [line, ".", ".", "."])) }
-}
 
 // Opens the page on a song that has been saved before.
 pub fn open_with(song: Song) -> BrowserTab {

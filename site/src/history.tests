@@ -1,7 +1,8 @@
 // Where Undo and Redo stop.
 import random
 import test_tabs { open_tab, role }
-import ./helpers { draw_keys, open_with, saved_song, solo, visit, words }
+import ./helpers { draw_keys, open_with, saved_song, visit, words }
+import ./music/cases { solo }
 
 with test_tabs
 

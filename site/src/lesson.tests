@@ -1,7 +1,7 @@
 import json
 import test_tabs { BrowserTab, becomes_true, css, open_tab, wait }
-import ./helpers { choose, open_bar, open_with, saved_song, solo }
-import ./music/cases { duet, fine_bar, ordinary_bar, quickening_bar, wide_triplet_bar }
+import ./helpers { choose, open_bar, open_with, saved_song }
+import ./music/cases { duet, fine_bar, ordinary_bar, quickening_bar, solo, wide_triplet_bar }
 import ./music/song { Bar, Song }
 
 with test_tabs

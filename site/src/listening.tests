@@ -1,7 +1,7 @@
 // Listens to what the page sends to its speakers.
 import test_tabs { css, open_tab, wait }
-import ./helpers { Ear, listen, open_bar, open_with, solo, tick }
-import ./music/cases { duet, hamba_bar, three_then_four_bar, wide_triplet_bar }
+import ./helpers { Ear, listen, open_bar, open_with, tick }
+import ./music/cases { duet, hamba_bar, solo, three_then_four_bar, wide_triplet_bar }
 import ./music/shorthand { read_bar }
 import ./music/song { Bar, Song, Tempo }
 import ./synth { Speakers }
@@ -47,7 +47,7 @@ test "each voice's button mutes that voice and no other" {
 }
 
 test "the pulse only clicks when it's asked for, and muting leaves it as it was" {
-  tab = open_with(Song { tempo: 60, bars: [read_bar(3, ["d d d", ".", ".", "d d"])] })
+  tab = open_with(Song { tempo: 60, bars: [duet(3, "d d d", bass: "d d")] })
   tab.set_frame_rate(2)
   tab.click("Loop bar 1")
   tab.click("Hear the pulse")
@@ -58,7 +58,7 @@ test "the pulse only clicks when it's asked for, and muting leaves it as it was"
 }
 
 test "a new note, key and tempo are heard from a bar line that's over a second away" {
-  tab = open_with(Song { key: :c, tempo: 60, bars: [read_bar(2, ["d", ".", ".", "."])] })
+  tab = open_with(Song { key: :c, tempo: 60, bars: [duet(2, "d")] })
   tab.set_frame_rate(2)
   tab.click("Loop bar 1")
   tab.click("m")
@@ -70,8 +70,7 @@ test "a new note, key and tempo are heard from a bar line that's over a second a
 }
 
 test "a tie is sung once in the song, and afresh each time in a loop of its bar" {
-  bars = ["d", "-"].map(line => read_bar(1, [line, ".", ".", "."]))
-  tab = open_with(Song { key: :c, tempo: 60, bars })
+  tab = open_with(Song { ..solo(1, "d | -"), key: :c, tempo: 60 })
   tab.set_frame_rate(2)
   tab.click("Play")
   listen(3s)
@@ -127,7 +126,7 @@ fn sounding_in_each_bar() -> List<List<Int>> {
 // The basses hold one note through four bars of a second each, under a leader who doesn't. It's
 // been queued, and the first bar line is just over a second away.
 fn play_drone() -> test_tabs.BrowserTab {
-  bars = ["d", "-", "-", "-"].map(bass => read_bar(1, ["s", ".", ".", bass]))
+  bars = ["d", "-", "-", "-"].map(bass => duet(1, "s", bass: bass))
   tab = open_with(Song { key: :c, tempo: 60, bars })
   tab.set_frame_rate(2)
   tab.click("Play")

@@ -1,7 +1,8 @@
 // The order in which bars are sung, when some are added or deleted as the song plays.
 import random
 import test_tabs { BrowserTab, becomes_true, css, open_tab, wait }
-import ./helpers { Ear, choose, listen, open_with, solo }
+import ./helpers { Ear, choose, listen, open_with }
+import ./music/cases { solo }
 import ./music/song { Song, Steps, Tempo }
 import ./synth { Speakers }
 

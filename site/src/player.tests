@@ -1,7 +1,6 @@
 import test_tabs { css, open_tab, wait }
 import ./helpers { choose, open_bar, open_with }
-import ./music/cases { ordinary_bar }
-import ./music/shorthand { read_bar }
+import ./music/cases { duet, ordinary_bar }
 import ./music/song { Song }
 
 with test_tabs
@@ -60,10 +59,7 @@ test "the playhead goes round just the looped figure" {
 }
 
 test "the real synthesizer plays on after a long tie is cut off" {
-  tab = open_with(Song {
-    tempo: 60,
-    bars: ["d", "-", "-"].map(bass => read_bar(1, ["s", ".", ".", bass])),
-  })
+  tab = open_with(Song { tempo: 60, bars: ["d", "-", "-"].map(bass => duet(1, "s", bass: bass)) })
 
   tab.set_frame_rate(4)
   tab.click("Play")

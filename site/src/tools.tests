@@ -1,9 +1,8 @@
 import test_tabs { css, open_tab, role }
-import ./helpers { lengths, notes, open_bar, open_with, saved_song, solo, words }
-import ./music/cases { duet }
+import ./helpers { lengths, notes, open_bar, open_with, saved_song, words }
+import ./music/cases { duet, solo }
 import ./music/samples
-import ./music/shorthand { read_bar, read_line }
-import ./music/song { Song }
+import ./music/shorthand { read_line }
 
 with test_tabs
 
@@ -230,7 +229,7 @@ test "whatever a button under the outline does to a row, keys can do without lea
       ("Merge", "ctrl+j"),
     ]
     + Tool.all.map(tool => ("{tool.label}", tool.keys.replace("mod", "ctrl")))
-  song = Song { bars: [read_bar(2, ["((d s:la m) f) l", ".", ".", "."])] }
+  song = solo(2, "((d s:la m) f) l")
   tab = open_with(song)
   expect tab.count(css(".tools button")) == ways.size
   for (button, keys) in ways {

@@ -1,8 +1,9 @@
 // What becomes of a note that's half typed: first mistyped ones, then emptied ones, and then both.
 import random
 import test_tabs { BrowserTab, becomes_true, css, open_tab, role, wait }
-import ./helpers { choose, draw_keys, notes, open_with, saved_song, solo, visit, words }
+import ./helpers { choose, draw_keys, notes, open_with, saved_song, visit, words }
 import ./keyboard
+import ./music/cases { solo }
 import ./music/edits { Edit, apply_to_song }
 import ./music/solfa { Pitch }
 import ./music/song { Song }

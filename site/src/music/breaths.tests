@@ -1,10 +1,10 @@
+import ./cases { finest_beginning, finest_ending, solo }
 import ./score { score_of }
-import ./shorthand { read_bar }
 import ./song { Steps }
 
 // The leader sings alone. Each breath is given as its first bar and its length in steps.
 fn cues_of(steps: Steps, tempo: Tempo, leader: Str) -> List<Text> {
-  bars = score_of(leader.split('|').list().map(line => read_bar(steps, [line, ".", ".", "."])))
+  bars = score_of(solo(steps, leader).bars)
   bars.flat_map(bar => {
     breaths_in(bars, bar.index, tempo)
       .filter(breath => breath.begins_here)
@@ -23,8 +23,6 @@ test "a silence runs on through silent ties, and stops at a note on the bar line
 }
 
 test "the longest silence, between the finest notes, is measured exactly" {
-  rests = ".*8 ".repeat(11)
-  first = "(((d*8 {rests})*8 {rests})*8 {rests})*8 {rests}"
-  last = "{rests} ({rests} ({rests} ({rests} d*8)*8)*8)*8"
-  expect cues_of(12, 160, "{first} | {". | ".repeat(98)}{last}") == ["1: 1036799/864"]
+  leader = "{finest_beginning()} | {". | ".repeat(98)}{finest_ending()}"
+  expect cues_of(12, 160, leader) == ["1: 1036799/864"]
 }

@@ -1,3 +1,4 @@
+import ./cases { duet, finest_ending, solo }
 import ./samples
 import ./shorthand { read_bar }
 
@@ -14,32 +15,23 @@ test "the sample songs are counted as a choir would count them" {
 }
 
 test "a note that's tied over bar lines leaves no room to breathe" {
-  leader = [". s", "-", "- .", "-"]
-  bars = score_of(leader.map(line => read_bar(2, [line, ".", ".", "."])))
+  bars = score_of(solo(2, ". s | - | - . | -").bars)
   expect bars.map(bar => bar.gaps.map(gap => gap.from.label()).join(" ")) == ["0", "", "1/2", "0"]
 }
 
 test "the pulse counts where notes begin and end, and nothing else" {
-  expect score_of([read_bar(2, ["(s - -) (. . . . .)", ".", ".", "."])])[0].pulses == 2
-  expect score_of([read_bar(2, ["s*4 .", ".", ".", "."])])[0].pulses == 5
+  expect score_of([duet(2, "(s - -) (. . . . .)")])[0].pulses == 2
+  expect score_of([duet(2, "s*4 .")])[0].pulses == 5
 }
 
 test "the finest outlines that can be written don't overflow" {
-  lines = ["d*8", "d*7", "d*5", "d"].map(last => {
-    filler = "{".*8 ".repeat(10)}{last}"
-    "{filler} ({filler} ({filler} ({filler} d*8)*8)*8)*8"
-  })
-
+  lines = ["d*8", "d*7", "d*5", "d"].map(eleventh => finest_ending(eleventh))
   bars = score_of([read_bar(12, lines.map(line => line[..]))])
   expect bars[0].pulses is none and common_pulse(bars) is none
   expect bars[0].gaps.all(gap => gap.length().times(12).label() != "0")
 }
 
 test "a long song of bars with unrelated fine pulses doesn't overflow" {
-  fine = ["d*7", "d"].map(last => {
-    filler = "{".*8 ".repeat(10)}{last}"
-    read_bar(1, ["{filler} ({filler} ({filler} ({filler} d*8)*8)*8)*8", ".", ".", "."])
-  })
-
+  fine = ["d*7", "d"].map(eleventh => duet(1, finest_ending(eleventh)))
   expect common_pulse(score_of(fine + List.filled(each(0, 1, 98), Bar.silent(10)))) is none
 }

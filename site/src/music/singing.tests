@@ -1,3 +1,4 @@
+import ./cases { finest_beginning, finest_ending }
 import ./layout { cells_of }
 import ./shorthand { read_line }
 
@@ -35,9 +36,7 @@ test "there's no gap while a voice holds a tie, or where rests only touch" {
 }
 
 test "a gap between two heavily weighted notes can be measured in pulses" {
-  rests = ".*8 ".repeat(11)
-  first = "(((d*8 {rests})*8 {rests})*8 {rests})*8 {rests}"
-  sung = [first, "{rests} ({rests} ({rests} ({rests} d*8)*8)*8)*8"]
+  sung = [finest_beginning(), finest_ending()]
   gaps = gaps_between(sung.flat_map(text => tones_in(text)).map(tone => tone.interval))
   expect gaps.map(gap => gap.length().times(20_736).label()) == ["20734"]
 }
