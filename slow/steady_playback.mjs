@@ -6,12 +6,11 @@
 import assert from "node:assert";
 import { setTimeout as sleep } from "node:timers/promises";
 import { withTab } from "../test/chromium.mjs";
+import { repeatedBar } from "../test/songs.mjs";
 
-// Every voice has `(d:a r:b)` four times, so a bar is 32 notes of a quarter of a second.
-const note = (degree, syllable) => ({ body: { single: { note: { pitch: { degree }, syllable } } } });
-const line = { beats: Array(4).fill({ body: { group: [note("d", "a"), note("r", "b")] } }) };
-const bar = { steps: 4, lines: Array(4).fill(line) };
-const song = { title: "A hundred bars", key: "c", tempo: 120, bars: Array(100).fill(bar) };
+// A bar is 32 notes of a quarter of a second.
+const lines = Array(4).fill("(d:a r:b)".repeat(4));
+const song = repeatedBar({ title: "A hundred bars", tempo: 120, barCount: 100, steps: 4, lines });
 const [notesInBar, barsHeard] = [32, 17];
 
 // Notes when each oscillator is to start, and how far off that was when it was told.

@@ -2,15 +2,12 @@
 // Paper gets the whole of the view that's showing, however the print is begun.
 import assert from "node:assert";
 import { withTab } from "./chromium.mjs";
+import { repeatedBar } from "./songs.mjs";
 
-// Each bar has four cues, since the Leader and the Alto sing `d:a r:b m:c f:d`.
+// Each bar has four cues, since the Leader and the Alto sing the same.
 function duet(barCount) {
-  const beats = [..."drmf"].map((degree, i) => {
-    return { body: { single: { note: { pitch: { degree, octave: 0 }, syllable: "abcd"[i] } } } };
-  });
-  const rest = { beats: [{ body: { single: "rest" } }] };
-  const bar = { steps: 4, lines: [{ beats }, { beats }, rest, rest] };
-  return { title: `${barCount} bars`, key: "c", tempo: 60, bars: Array(barCount).fill(bar) };
+  const line = "d:a r:b m:c f:d";
+  return repeatedBar({ title: `${barCount} bars`, barCount, steps: 4, lines: [line, line, ".", "."] });
 }
 
 // These listeners are added after the page's own, so they see just what the printer is given.

@@ -2,24 +2,19 @@
 // The printout has every cue of a song near every limit, in type that can be read.
 import assert from "node:assert";
 import { withTab } from "./chromium.mjs";
+import { repeatedBar } from "./songs.mjs";
 
 function smallestType(selector) {
   const sizes = [...document.querySelectorAll(selector)].map((it) => getComputedStyle(it).fontSize);
   return Math.min(...sizes.map(parseFloat));
 }
 
-// Twelve beats of eight notes, which is all that a voice's bar can hold.
-function fullLine(weights) {
-  const note = { pitch: { degree: "d", octave: 0 }, syllable: "la" };
-  const group = weights.map((weight) => ({ body: { single: { note } }, weight }));
-  return { beats: Array(12).fill({ body: { group }, weight: 1 }) };
-}
-
-// The women enter together in eighths and the men in fifteenths. All four meet only on the beat,
-// so each beat has 15 cues.
-const [women, men] = [fullLine([1, 1, 1, 1, 1, 1, 1, 1]), fullLine([1, 2, 2, 2, 2, 2, 2, 2])];
-const bar = { steps: 12, lines: [women, women, men, men] };
-const song = { title: "Every limit", key: "c", tempo: 60, bars: Array(100).fill(bar) };
+// Twelve beats of eight notes are all that a voice's bar can hold. The women enter together in
+// eighths and the men in fifteenths. All four meet only on the beat, so each beat has 15 cues.
+const women = `(${"d:la ".repeat(8)})`.repeat(12);
+const men = `(d:la ${"d:la*2 ".repeat(7)})`.repeat(12);
+const lines = [women, women, men, men];
+const song = repeatedBar({ title: "Every limit", barCount: 100, steps: 12, lines });
 
 await withTab(async (tab) => {
   await tab.emulate("print", "light");
