@@ -1,4 +1,4 @@
-import test_tabs { css, open_tab, wait }
+import test_tabs { BrowserTab, css, open_tab, role, wait }
 import ./helpers { open_bar, open_with, saved_song }
 import ./music/breaths { breaths_in }
 import ./music/cases { duet, finest_around, finest_ending, ordinary_bar, solo }
@@ -9,6 +9,39 @@ import ./music/song { Song }
 import ./wording { pulses_label }
 
 with test_tabs
+
+// Types down a column of the outline, with Enter after each word.
+fn type_down(tab: BrowserTab, first_field: Str, text: Str) {
+  tab.click(first_field)
+  for word in text.words() {
+    for letter in word.chars { tab.press("{letter}") }
+    tab.press("enter")
+  }
+}
+
+test "README.md's example runs as shown" {
+  tab = open_tab("/")
+  for button in ["Songs", "New song"] { tab.click(button) }
+  tab.type("Length of the bar", "2 steps")
+  tab.click("Add")
+  type_down(tab, "Note of beat 1", "s l s")
+  type_down(tab, "Syllable of beat 1", "wo- za- ni")
+  tab.click(role(:tab, "Bass"))
+  type_down(tab, "Note of beat 1", "d s,")
+  type_down(tab, "Syllable of beat 1", "wo- za")
+  expect saved_song(tab)?.bars == [read_bar(2, ["s:wo- l:za- s:ni", ". .", ". .", "d:wo- s,:za"])]
+  expect tab.texts(css(".pulses, .cross-rhythm")) == ["6 pulses", "3 against 2"]
+  expect tab.count(css(".entry")) == 1 and tab.texts(css(".count .shared")) == ["1"]
+
+  tab.click("Teach this bar")
+  expect tab.texts(css(".advice")) == ["Count to 6. Each pulse lasts 1/3 step."]
+  expect tab.texts(css(".lesson .voice-leader .on-count")) == ["1 wo-", "3 za-", "5 ni"]
+  expect tab.texts(css(".lesson .voice-bass .on-count")) == ["1 wo-", "4 za"]
+
+  tab.click("Cues")
+  expect tab.texts(css(".cues td"))
+    == ["1", "1 of 6", "Enter together", "wo- (s)", "", "", "wo- (d)"]
+}
 
 test "every view fits a phone" {
   tab = open_tab("/")
