@@ -13,7 +13,7 @@ import ./workspace { Cursor }
 // `place`. With a `field`, it's part of her visit to that, and otherwise it's a step of its own.
 pub fn revise(revised: Song, take place: Cursor, field: Field? = none) {
   is_changed = revised != library.song
-  if is_changed { history.note_change(field) }
+  if is_changed { history.begin_change(field) }
   workspace.move_to(place, :edited(revised.bars))
   if is_changed { library.save(revised) }
 }

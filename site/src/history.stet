@@ -23,7 +23,7 @@ pub live can_undo = @steps.can_undo() or @has_visit_changed_song
 pub live can_redo = @steps.can_redo() and not @has_visit_changed_song
 
 // Call this just before the song changes. A change that's in no field is a step of its own.
-pub fn note_change(field: Field?) {
+pub fn begin_change(field: Field?) {
   if field is not none and field == @open_visit?.field { return }
   end_visit()
   visited = field else return @steps.record(snapshot())
